@@ -1,0 +1,254 @@
+// The bytecode that modders write conversions in, and the check that turns it into a Program.
+//
+// A conversion runs long after its mod was accepted, when it's too late to refuse anything. So the
+// check rules out all that could go wrong then: each op gets operands of the right kinds, jumps
+// only go forward, and an op that has no answer makes the routine return a value that the modder
+// chose.
+import ./values { Kind, Value, pack_float, pack_object }
+
+// Ops work on a stack. One with two operands pops the right one first, and needs two of one kind.
+pub type Op =
+  | push(Value)
+  // Pushes the value that's being converted. Only a retype has one.
+  | input
+  // Pushes another field of the same object. Only an added field's first value may use this.
+  | field(Text)
+  // These take ints or floats. Dividing ints rounds toward 0.
+  | add
+  | subtract
+  | multiply
+  | divide
+  | min
+  | max
+  | less
+  // Takes ints, and has the sign of the left one.
+  | remainder
+  // Takes any kind.
+  | equal
+  // Takes a bool.
+  | invert
+  // Takes texts.
+  | join
+  // Rounds a float to the nearest whole float, with halves away from 0.
+  | round
+  // Takes a float, which is cut toward 0, a bool or a text.
+  | to_int
+  // Takes an int or a text.
+  | to_float
+  // Takes an int, a float or a bool.
+  | to_text
+  // Skips this many of the ops that follow.
+  | skip(Int)
+  // Pops a bool, and skips if it's false.
+  | skip_unless(Int)
+
+// The code has to leave one value on the stack, of the same kind as `otherwise`. That's the result
+// if an op has no answer: an overflow, a division by zero, or a text that isn't a number.
+pub data Routine { code: List<Op>, otherwise: Value }
+
+pub fn Routine.new(take code: List<Op>, take otherwise: Value) -> Routine {
+  Routine { code, otherwise }
+}
+
+pub fn Routine.constant(value: Value) -> Routine { Routine([:push(value)], value) }
+
+pub table Flaw     | message: Str {
+  no_input         | "only a retype has an input"
+  no_such_field    | "it names a field that the routine can't see"
+  too_few_operands | "the stack has too few values"
+  wrong_operands   | "the values on the stack are of the wrong kind"
+  skips_outside    | "it skips backward, or past the end"
+  unreachable      | "nothing leads to it"
+  branches_differ  | "the branches that meet here leave different stacks"
+  wrong_result     | "it has to leave one value, of the same kind as `otherwise`"
+}
+
+// `at` is the op's position from 0, or the code's size for a flaw in how it ends.
+internal data Flawed { at: Size, flaw: Flaw }
+
+internal type Opcode =
+  | word
+  | literal
+  | input
+  | load
+  | add_int
+  | subtract_int
+  | multiply_int
+  | divide_int
+  | remainder_int
+  | min_int
+  | max_int
+  | less_int
+  | equal_word
+  | add_float
+  | subtract_float
+  | multiply_float
+  | divide_float
+  | min_float
+  | max_float
+  | less_float
+  | equal_float
+  | round_float
+  | equal_text
+  | join_text
+  | invert_bool
+  | int_to_float
+  | int_to_text
+  | float_to_int
+  | float_to_text
+  | bool_to_int
+  | bool_to_text
+  | text_to_int
+  | text_to_float
+  | jump
+  | jump_unless
+
+// The stack's depth at each op is known, so `at` says where the first operand and the result are.
+internal data Instruction { opcode: Opcode, at: Size, operand: Int = 0 }
+
+// Checked code. The operand of a `literal` is a position in `literals`, and that of a `load` is a
+// column. `otherwise` is a `word` or a `literal`.
+internal data Program {
+  code: List<Instruction>,
+  otherwise: Instruction,
+  literals: List<Text>,
+  depth: Size,
+  kind: Kind,
+}
+
+// A field that a routine may read.
+internal data Readable { column: Size, kind: Kind }
+
+// Returns the instruction for an op whose operands are of this kind, and the kind of its result.
+table typed(op: Op, kind: Kind) -> (Opcode, Kind)? {
+  :add       | :int                     => (:add_int, :int)
+  :add       | :float                   => (:add_float, :float)
+  :subtract  | :int                     => (:subtract_int, :int)
+  :subtract  | :float                   => (:subtract_float, :float)
+  :multiply  | :int                     => (:multiply_int, :int)
+  :multiply  | :float                   => (:multiply_float, :float)
+  :divide    | :int                     => (:divide_int, :int)
+  :divide    | :float                   => (:divide_float, :float)
+  :min       | :int                     => (:min_int, :int)
+  :min       | :float                   => (:min_float, :float)
+  :max       | :int                     => (:max_int, :int)
+  :max       | :float                   => (:max_float, :float)
+  :less      | :int                     => (:less_int, :bool)
+  :less      | :float                   => (:less_float, :bool)
+  :remainder | :int                     => (:remainder_int, :int)
+  :equal     | :int or :bool or :object => (:equal_word, :bool)
+  :equal     | :float                   => (:equal_float, :bool)
+  :equal     | :text                    => (:equal_text, :bool)
+  :invert    | :bool                    => (:invert_bool, :bool)
+  :join      | :text                    => (:join_text, :text)
+  :round     | :float                   => (:round_float, :float)
+  :to_int    | :float                   => (:float_to_int, :int)
+  :to_int    | :bool                    => (:bool_to_int, :int)
+  :to_int    | :text                    => (:text_to_int, :int)
+  :to_float  | :int                     => (:int_to_float, :float)
+  :to_float  | :text                    => (:text_to_float, :float)
+  :to_text   | :int                     => (:int_to_text, :text)
+  :to_text   | :float                   => (:float_to_text, :text)
+  :to_text   | :bool                    => (:bool_to_text, :text)
+  _          | _                        => none
+}
+
+type Checker {
+  // The position of the op that's being checked.
+  at: Size = 0,
+  stack: List<Kind> = [],
+  is_reached: Bool = true,
+  // For each position that a skip leads to, the stack that it brings.
+  landings: Map<Int, List<Kind>> = Map(),
+  literals: List<Text> = [],
+}
+
+internal fn compile(routine: Routine, input: Kind?, fields: fn(Str) -> Readable?) -> Program {
+  var checker = Checker {}, code = List<Instruction>(), depth = 0
+  for at, op in routine.code {
+    checker.arrive(at)
+    code.push(match op {
+      :push(value) => checker.push_value(value)
+      :input => checker.push(:input, 0, input else fail checker.flawed(:no_input))
+      :field(name) => {
+        field = fields(name) else fail checker.flawed(:no_such_field)
+        checker.push(:load, field.column, field.kind)
+      }
+      :add | :subtract | :multiply | :divide | :min | :max => checker.apply(op, 2)
+      :less | :remainder | :equal | :join => checker.apply(op, 2)
+      :invert | :round | :to_int | :to_float | :to_text => checker.apply(op, 1)
+      :skip(count) => checker.jump(:jump, count, routine.code.size)
+      :skip_unless(count) => {
+        if checker.pop(1) != :bool { fail checker.flawed(:wrong_operands) }
+        checker.jump(:jump_unless, count, routine.code.size)
+      }
+    })
+
+    depth = max(depth, checker.stack.size)
+  }
+
+  checker.arrive(routine.code.size)
+  kind = routine.otherwise.kind()
+  if checker.stack != [kind] { fail checker.flawed(:wrong_result) }
+  otherwise = checker.push_value(routine.otherwise)
+  Program { code, otherwise, literals: checker.literals, depth, kind }
+}
+
+fn Checker.flawed(self, flaw: Flaw) -> Flawed { Flawed { at: @at, flaw } }
+
+// Moves on to an op, which may be reached from the one before, by a skip, or both.
+fn Checker.arrive(edit self, at: Size) {
+  @at = at
+  if @landings.swap_remove(at) is some(stack) {
+    if @is_reached and stack != @stack { fail @flawed(:branches_differ) }
+    @stack = stack
+    @is_reached = true
+  }
+
+  if not @is_reached { fail @flawed(:unreachable) }
+}
+
+fn Checker.push(edit self, opcode: Opcode, operand: Int, kind: Kind) -> Instruction {
+  @stack.push(kind)
+  Instruction { opcode, at: @stack.size - 1, operand }
+}
+
+fn Checker.push_value(edit self, value: Value) -> Instruction {
+  match value {
+    :int(number) => @push(:word, number, :int)
+    :float(number) => @push(:word, pack_float(number), :float)
+    :bool(truth) => @push(:word, Int(truth), :bool)
+    :object(object) => @push(:word, pack_object(object), :object)
+    :text(text) => {
+      @literals.push(text)
+      @push(:literal, @literals.size - 1, :text)
+    }
+  }
+}
+
+// Pops operands that all have one kind, and returns it.
+fn Checker.pop(edit self, count: Size) -> Kind {
+  require count >= 1
+
+  if @stack.size < count { fail @flawed(:too_few_operands) }
+  kinds = @stack.split_off(@stack.size - count)
+  if kinds.any(kind => kind != kinds[0]) { fail @flawed(:wrong_operands) }
+  kinds[0]
+}
+
+fn Checker.apply(edit self, op: Op, operands: Size) -> Instruction {
+  (opcode, kind) = typed(op, @pop(operands)) else fail @flawed(:wrong_operands)
+  @push(opcode, 0, kind)
+}
+
+fn Checker.jump(edit self, opcode: Opcode, count: Int, end: Size) -> Instruction {
+  if not 0 <= count < end - @at { fail @flawed(:skips_outside) }
+  target = @at + 1 + count
+  if @landings.get(target) is some(stack) and stack != @stack {
+    fail Flawed { at: target, flaw: :branches_differ }
+  }
+
+  @landings[target] = @stack
+  @is_reached = opcode == :jump_unless
+  Instruction { opcode, at: @stack.size, operand: target }
+}
