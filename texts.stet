@@ -3,7 +3,11 @@
 
 type Entry { text: Text, holders: Int }
 
-internal type Texts { entries: List<Entry> = [], vacant: List<Int> = [] }
+internal type Texts {
+  entries: List<Entry> = [],
+  vacant: List<Int> = [],
+  literals: Map<Text, Int> = Map(),
+}
 
 internal fn Texts.new() -> Texts { Texts {} }
 
@@ -17,6 +21,14 @@ internal fn Texts.add(edit self, take text: Text) -> Int {
 
   @entries.push(entry)
   @entries.size - 1
+}
+
+// Returns the number of a text from a routine's code. It's stored once, and never freed.
+internal fn Texts.literal(edit self, text: Str) -> Int {
+  if @literals.get(text) is some(id) { return id }
+  id = @add(text)
+  @literals[text] = id
+  id
 }
 
 internal fn Texts.get(self, id: Int) -> Str {
@@ -42,5 +54,5 @@ internal fn Texts.release(edit self, id: Int) {
   }
 }
 
-// The number of texts that something still holds.
-internal fn Texts.size(self) -> Int { @entries.size - @vacant.size }
+// The number of texts that something still holds, apart from literals.
+internal fn Texts.size(self) -> Int { @entries.size - @vacant.size - @literals.size }
