@@ -1,0 +1,65 @@
+import outlive { AccessError, Field, FieldName, Refusal, World }
+import ./village { look, spawn, village, write }
+
+fn creature_field(world: World, name: Str) -> Field {
+  world.field(world.class("Creature") else panic("no class"), name) else panic("no field")
+}
+
+test "a new object has its class's values, and each object has its own" {
+  var world = village()
+  ann = spawn(edit world, "Creature")
+  bo = spawn(edit world, "Creature")
+  write(edit world, ann, "name", :text("Ann"))
+  write(edit world, ann, "health", :int(-3))
+  expect look(edit world, ann, "name") == :text("Ann")
+  expect look(edit world, ann, "health") == :int(-3)
+  expect look(edit world, bo, "name") == :text("Peasant")
+  expect look(edit world, bo, "health") == :int(10)
+  expect world.size() == 2 and world.class_of(ann) == world.class("Creature")
+}
+
+test "each kind has its own way to read and write" {
+  var world = village()
+  ann = spawn(edit world, "Creature")
+  world.set_text(ann, creature_field(world, "name"), "Ann")
+  world.set_int(ann, creature_field(world, "level"), 4)
+  world.set_float(ann, creature_field(world, "speed"), -0.25)
+  world.set_bool(ann, creature_field(world, "is_hostile"), true)
+  world.set_object(ann, creature_field(world, "friend"), ann)
+  expect world.text(ann, creature_field(world, "name")) == "Ann"
+  expect world.int(ann, creature_field(world, "level")) == 4
+  expect world.float(ann, creature_field(world, "speed")) == -0.25
+  expect world.bool(ann, creature_field(world, "is_hostile"))
+  expect world.object(ann, creature_field(world, "friend")) == ann
+}
+
+test "a field can't be used as another kind, or on another class" {
+  var world = village()
+  ann = spawn(edit world, "Creature")
+  name = creature_field(world, "name")
+  expect world.int(ann, name) fails AccessError.wrong_kind
+  expect world.set(ann, name, :int(1)) fails AccessError.wrong_kind
+  expect world.get(spawn(edit world, "Item"), name) fails AccessError.wrong_class
+  expect world.text(ann, name) == "Peasant"
+}
+
+test "a reference to a removed object doesn't lead to the one that takes its place" {
+  var world = village()
+  ann = spawn(edit world, "Creature")
+  expect world.remove(ann)
+  bo = spawn(edit world, "Creature")
+  expect bo != ann and not world.has(ann) and world.class_of(ann) is none
+  expect world.get(ann, creature_field(world, "name")) fails AccessError.gone
+  expect not world.remove(ann)
+  expect world.has(bo)
+}
+
+test "a name can't be used twice" {
+  var world = village()
+  expect world.define("Item", []) fails Refusal.class_exists("Item")
+  expect world.define("Door", [("key", :int(0)), ("key", :int(1))]) fails Refusal.name_taken(
+    FieldName { class: "Door", field: "key" }
+  )
+
+  expect world.class("Door") is none
+}

@@ -1,0 +1,32 @@
+// A small world that the tests share.
+import outlive { Object, Value, World }
+
+// Returns a world with no objects, whose classes are Creature and Item.
+pub fn village() -> World {
+  var world = World()
+  _ = world.define("Creature", [
+    ("name", :text("Peasant")),
+    ("level", :int(1)),
+    ("health", :int(10)),
+    ("speed", :float(1.5)),
+    ("is_hostile", :bool(false)),
+    ("friend", :object(none)),
+  ])
+
+  _ = world.define("Item", [("weight", :int(1))])
+  world
+}
+
+pub fn spawn(edit world: World, class: Str) -> Object {
+  world.spawn(world.class(class) else panic("no class is named {class}"))
+}
+
+// Returns none if the object has no field of that name.
+pub fn look(edit world: World, object: Object, name: Str) -> Value? {
+  world.get(object, try world.field(try world.class_of(object), name))
+}
+
+pub fn write(edit world: World, object: Object, name: Str, value: Value) {
+  class = world.class_of(object) else panic("the object is gone")
+  world.set(object, world.field(class, name) else panic("no field is named {name}"), value)
+}
