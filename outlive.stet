@@ -2,11 +2,14 @@
 
 pub module
 
+import hint
 import ./layouts { Layouts }
+import ./mods
 import ./plans { Converter }
 import ./refusals
+import ./routines
 import ./rows { Place, Rows }
-import ./schema { Schema }
+import ./schema { Fields, Schema, game }
 import ./texts { Texts }
 import ./values { pack, pack_float, pack_object, unpack, unpack_float, unpack_object }
 
@@ -14,8 +17,16 @@ pub type Kind = values.Kind
 pub type Object = values.Object
 pub type Value = values.Value
 
+pub type Mod = mods.Mod
+pub type Op = routines.Op
+pub type Routine = routines.Routine
+
 pub type AccessError = refusals.AccessError
+pub type BadRoutine = refusals.BadRoutine
+pub type Clash = refusals.Clash
+pub type Conflict = refusals.Conflict
 pub type FieldName = refusals.FieldName
+pub type Flaw = routines.Flaw
 pub type Full = refusals.Full
 pub type Refusal = refusals.Refusal
 
@@ -24,14 +35,22 @@ pub type Class { index: u32 }
 
 pub Class is Equal
 
-// Look a field up once, and use it for any number of objects.
+// Look a field up once, and use it for any number of objects. It stops working while its mod is
+// off.
 pub type Field { class: u32, column: u32, pub readonly kind: Kind }
 
 pub Field is Equal
 
+// `classes` are those that the mod changes.
+type Installed { classes: List<Class> }
+
 pub type World {
   schemas: List<Schema> = [],
+  // Each class's fields, with the mods that are on now.
+  fields: List<Fields> = [],
   class_names: Map<Text, Class> = Map(),
+  installed: Map<Text, Installed> = Map(),
+  mods_on: Set<Text> = Set(),
   layouts: Layouts = Layouts(),
   rows: Rows = Rows(),
   texts: Texts = Texts(),
@@ -46,9 +65,11 @@ pub fn World.new() -> World { World {} }
 pub fn World.define(edit self, name: Str, fields: [(Str, Value)]) -> Class fails Refusal {
   if @class_names.has(name) { fail Refusal.class_exists(name) }
   schema = Schema(name, fields)
+  columns = schema.fields(Set())
   class = Class { index: u32(@schemas.size) }
-  @layouts.add_class(schema.fields.values())
+  @layouts.add_class(columns.values())
   @schemas.push(schema)
+  @fields.push(columns)
   @class_names[name] = class
   class
 }
@@ -57,12 +78,57 @@ pub fn World.class(self, name: Str) -> Class? { @class_names.get(name) }
 
 // Finds a field by the name that it has now.
 pub fn World.field(self, class: Class, name: Str) -> Field? {
-  schema = @schemas[class.index]
-  column = try schema.fields.get(name)
-  Field { class: class.index, column: u32(column), kind: schema.columns[column].kind }
+  column = try @fields[class.index].get(name)
+  kind = @schemas[class.index].columns[column].kind
+  Field { class: class.index, column: u32(column), kind }
 }
 
-pub fn World.field_names(self, class: Class) -> List<Text> { @schemas[class.index].fields.keys() }
+pub fn World.field_names(self, class: Class) -> List<Text> { @fields[class.index].keys() }
+
+// Mods
+
+// Checks a mod's changes and routines, and keeps it, switched off.
+pub fn World.install(edit self, mod: Mod) fails Refusal {
+  if mod.name == game { fail :unnamed_mod }
+  if @installed.has(mod.name) { fail :mod_exists(mod.name) }
+  drafts = mod.changes.map((name, changes) => {
+    class = @class(name) else fail Refusal.no_such_class(name)
+    (class, @schemas[class.index].draft(mod.name, changes))
+  })
+
+  @installed[mod.name] = Installed { classes: drafts.map(((class, _)) => class) }
+  for (class, draft) in take drafts { @schemas[class.index].accept(draft) }
+}
+
+pub fn World.is_on(self, mod: Str) -> Bool { @mods_on.has(mod) }
+
+// Applies a mod, unless it conflicts with one that's on. Each object is converted when one of its
+// fields is next read or written.
+pub fn World.switch_on(edit self, mod: Str) fails Refusal {
+  installed = @installed.get(mod) else fail :not_installed(mod)
+  var mods_on = copy @mods_on
+  mods_on.add(mod)
+  @switch(mods_on, installed.classes)
+}
+
+// Takes a mod's changes back. Objects keep its data for when it's on again.
+pub fn World.switch_off(edit self, mod: Str) fails Refusal {
+  installed = @installed.get(mod) else fail :not_installed(mod)
+  var mods_on = copy @mods_on
+  _ = mods_on.swap_remove(mod)
+  @switch(mods_on, installed.classes)
+}
+
+fn World.switch(edit self, take mods_on: Set<Text>, classes: [Class]) fails Refusal {
+  // Every class is checked before any is changed.
+  changed = classes.map(class => (class, @schemas[class.index].fields(mods_on)))
+  for (class, fields) in take changed {
+    @layouts.set_live(class.index, fields.values(), @rows)
+    @fields[class.index] = fields
+  }
+
+  @mods_on = mods_on
+}
 
 // Objects
 
@@ -77,8 +143,8 @@ pub fn World.class_of(self, object: Object) -> Class? {
 
 pub fn World.spawn(edit self, class: Class) -> Object fails Full {
   if @rows.is_full() { fail Full {} }
-  route = @layouts.spawn_route(class.index, @schemas[class.index].columns, edit @texts)
-  @converter.run(route.plan, edit @texts)
+  route = @layouts.route(@layouts.blank(class.index), @schemas[class.index].columns, edit @texts)
+  @converter.run(route.plan, [], edit @texts)
   @rows.add(route.target, @converter.row)
 }
 
@@ -161,7 +227,23 @@ inline fn World.slot(edit self, object: Object, field: Field, kind: Kind) -> edi
     fails AccessError {
   if field.kind != kind { fail AccessError.wrong_kind }
   access = @layouts.access(field.class, field.column)
-  place = @rows.find(object) else fail AccessError.gone
-  if @rows.format(place).version != access.version { fail AccessError.wrong_class }
+  var place = @rows.find(object) else fail AccessError.gone
+  if @rows.format(place).version != access.version { place = @touch(object, place, field) }
   @rows.slot(place, access.slot)
+}
+
+// The slow path of an access: either the call is wrong, or the object is outdated.
+fn World.touch(edit self, object: Object, place: Place, field: Field) -> Place fails AccessError {
+  hint.no_inline()
+  if @layouts.all[@rows.format(place).layout].class != field.class { fail :wrong_class }
+  if @layouts.access(field.class, field.column).is_off() { fail :field_is_off }
+  @convert(object, place)
+}
+
+// Brings an outdated object up to date, and returns its new place.
+fn World.convert(edit self, object: Object, place: Place) -> Place {
+  layout = @rows.format(place).layout
+  route = @layouts.route(layout, @schemas[@layouts.all[layout].class].columns, edit @texts)
+  @converter.run(route.plan, @rows.slots(place), edit @texts)
+  @rows.move(object, route.target, @converter.row)
 }

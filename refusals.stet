@@ -1,9 +1,28 @@
 // Why a world turns a call down. A call that fails has changed nothing.
+import ./routines { Flaw }
 
-// A class or a mod that can't be accepted.
-pub type Refusal = class_exists(Text) | name_taken(FieldName)
+// A class, a mod or a switch that can't be accepted.
+pub type Refusal =
+  | class_exists(Text)
+  | no_such_class(Text)
+  | name_taken(FieldName)
+  | unnamed_mod
+  | mod_exists(Text)
+  | not_installed(Text)
+  | bad_routine(BadRoutine)
+  | conflict(Conflict)
 
 pub data FieldName { class: Text, field: Text }
+
+// `at` is the op's position from 0, or the code's size for a flaw in how it ends.
+pub data BadRoutine { name: FieldName, at: Size, flaw: Flaw }
+
+// Two mods that can't be on together. `first` is the one that was installed first.
+pub data Conflict { name: FieldName, first: Text, second: Text, clash: Clash }
+
+pub table Clash | message: Str {
+  same_name     | "each have a field of that name"
+}
 
 pub FieldName is Shown {
   fn text(self) -> Text { "{@class}.{@field}" }
@@ -13,7 +32,15 @@ pub Refusal is Shown {
   fn text(self) -> Text {
     match self {
       :class_exists(class) => "there's already a class named {class}"
+      :no_such_class(class) => "there's no class named {class}"
       :name_taken(name) => "there's already a field named {name}"
+      :unnamed_mod => "a mod needs a name"
+      :mod_exists(mod) => "there's already a mod named {mod}"
+      :not_installed(mod) => "the mod {mod} isn't installed"
+      :bad_routine(bad) => "{bad.name}: a routine is wrong at op {bad.at}: {bad.flaw.message}"
+      :conflict(Conflict { name, first, second, clash }) => {
+        "{name}: the mods {first} and {second} {clash.message}"
+      }
     }
   }
 }
@@ -22,6 +49,7 @@ pub table AccessError | message: Str {
   gone                | "the object has been removed"
   wrong_class         | "the field belongs to another class"
   wrong_kind          | "the field holds another kind of value"
+  field_is_off        | "the field's mod is switched off"
 }
 
 pub AccessError is Shown {

@@ -1,29 +1,121 @@
-// What the game has declared about one class. It knows nothing of objects.
-import ./refusals { FieldName, Refusal }
-import ./routines { Program, Routine, compile }
+// What the game and its mods have declared about one class, and which fields follow from a choice
+// of mods. It knows nothing of objects.
+import ./mods { Change }
+import ./refusals { BadRoutine, Clash, Conflict, FieldName, Refusal }
+import ./routines { Program, Readable, Routine, compile }
 import ./values { Kind, Value }
 
-// A column is what one slot of an object holds. It's known by its position in `Schema.columns`.
+// The game's own fields are declared as if by a mod of this name, which is always on.
+internal const game = ""
+
+// A column is what one slot of an object holds. It's known by its position in `Schema.columns`, and
+// its routine only reads columns that come before it.
 internal data Column { kind: Kind, first: Program }
+
+// A field, and the mod that it comes from.
+data History { column: Size, name: Text, mod: Text }
+
+// The fields that one mod changes.
+data Patch { mod: Text, fields: List<History> }
+
+// The column of each field that scripts can see, by its name, in the order that they were declared.
+internal type Fields = Map<Text, Size>
 
 internal type Schema {
   internal readonly name: Text,
   internal readonly columns: List<Column> = [],
-  // The column of each field that scripts can see, by its name.
-  internal readonly fields: Map<Text, Size> = Map(),
+  // In the order that the mods were installed, whether they're on or off.
+  patches: List<Patch> = [],
+}
+
+// One mod's changes, while they're checked. The schema stays as it is until it accepts them.
+internal type Draft {
+  mod: Text,
+  // The fields as the mod sees them, by name.
+  view: Map<Text, History>,
+  // The columns that will follow the schema's.
+  columns: List<Column> = [],
 }
 
 internal fn Schema.new(name: Str, fields: [(Str, Value)]) -> Schema {
   var schema = Schema { name }
-  for (field, value) in fields {
-    if schema.fields.has(field) { fail Refusal.name_taken(FieldName { class: name, field }) }
-    first = compile(Routine.constant(value), none, _ => none) catch _ {
-      panic("a constant is a sound routine")
-    }
+  changes = fields.map(((field, value)) => Change.add(field, Routine.constant(value)))
+  schema.accept(schema.draft(game, changes))
+  schema
+}
 
-    schema.fields[field] = schema.columns.size
-    schema.columns.push(Column { kind: first.kind, first })
+// Returns the fields that the class has with these mods on, or fails if two of them conflict.
+internal fn Schema.fields(self, mods: Set<Text>) -> Fields {
+  Map.of_pairs(@view(mods).map((name, field) => (name, field.column)))
+}
+
+fn Schema.view(self, mods: Set<Text>) -> Map<Text, History> {
+  var view = Map<Text, History>()
+  for patch in @patches {
+    if patch.mod != game and not mods.has(patch.mod) { continue }
+    for field in patch.fields {
+      if view.get(field.name) is some(other) {
+        fail @conflict(field.name, other.mod, field.mod, :same_name)
+      }
+
+      view[field.name] = field
+    }
   }
 
-  schema
+  view
+}
+
+internal fn Schema.draft(self, mod: Str, changes: [Change]) -> Draft {
+  var draft = Draft { mod, view: @view(Set()) }
+  for change in changes {
+    match change {
+      :add(name, first) => draft.add(self, name, first)
+    }
+  }
+
+  draft
+}
+
+// The draft has to come from this schema, as it is now.
+internal fn Schema.accept(edit self, take draft: Draft) {
+  fields = draft.view.values().filter(field => field.mod == draft.mod)
+  @patches.push(Patch { mod: draft.mod, fields })
+  @columns.append(draft.columns)
+}
+
+fn Draft.add(edit self, schema: Schema, name: Str, routine: Routine) {
+  if @view.has(name) { fail Refusal.name_taken(schema.field_name(name)) }
+  first = schema.compile(name, routine, other => {
+    column = (try @view.get(other)).column
+    Readable { column, kind: @kind_of(schema, column) }
+  })
+
+  column = @push_column(schema, Column { kind: first.kind, first })
+  @view[name] = History { column, name, mod: @mod }
+}
+
+fn Draft.push_column(edit self, schema: Schema, take column: Column) -> Size {
+  @columns.push(column)
+  schema.columns.size + @columns.size - 1
+}
+
+fn Draft.kind_of(self, schema: Schema, column: Size) -> Kind {
+  accepted = schema.columns.size
+  if column < accepted { schema.columns[column].kind } else { @columns[column - accepted].kind }
+}
+
+fn Schema.compile(self, field: Str, routine: Routine, fields: fn(Str) -> Readable?) -> Program {
+  compile(routine, none, fields) catch flawed {
+    fail Refusal.bad_routine(BadRoutine {
+      name: @field_name(field),
+      at: flawed.at,
+      flaw: flawed.flaw,
+    })
+  }
+}
+
+fn Schema.field_name(self, field: Str) -> FieldName { FieldName { class: @name, field } }
+
+fn Schema.conflict(self, field: Str, first: Str, second: Str, clash: Clash) -> Refusal {
+  :conflict(Conflict { name: @field_name(field), first, second, clash })
 }

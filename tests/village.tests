@@ -1,5 +1,5 @@
 // A small world that the tests share.
-import outlive { Object, Value, World }
+import outlive { Mod, Object, Routine, Value, World }
 
 // Returns a world with no objects, whose classes are Creature and Item.
 pub fn village() -> World {
@@ -29,4 +29,17 @@ pub fn look(edit world: World, object: Object, name: Str) -> Value? {
 pub fn write(edit world: World, object: Object, name: Str, value: Value) {
   class = world.class_of(object) else panic("the object is gone")
   world.set(object, world.field(class, name) else panic("no field is named {name}"), value)
+}
+
+pub fn apply(edit world: World, mod: Mod) {
+  world.install(mod)
+  world.switch_on(mod.name)
+}
+
+// Gives each creature ten mana for each level, and a school.
+pub fn magic() -> Mod {
+  var mod = Mod("magic")
+  mod.add("Creature", "mana", Routine([:field("level"), :push(:int(10)), :multiply], :int(0)))
+  mod.add("Creature", "school", Routine.constant(:text("none")))
+  mod
 }

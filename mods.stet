@@ -1,0 +1,18 @@
+// What a modder declares. Nothing here is checked until a world installs the mod.
+import ./routines { Routine }
+
+internal type Change = add(Text, Routine)
+
+pub type Mod {
+  pub readonly name: Text,
+  // The changes to each class, in the order that they were declared.
+  internal readonly changes: Map<Text, List<Change>> = Map(),
+}
+
+pub fn Mod.new(name: Str) -> Mod { Mod { name } }
+
+// Adds a field. `first` gives each object its first value, from the fields that the object has when
+// it first meets this mod.
+pub fn Mod.add(edit self, class: Str, field: Str, first: Routine) {
+  @changes.get_or_insert(class, []).push(:add(field, first))
+}
