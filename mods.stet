@@ -1,7 +1,7 @@
 // What a modder declares. Nothing here is checked until a world installs the mod.
 import ./routines { Routine }
 
-internal type Change = add(Text, Routine)
+internal type Change = add(Text, Routine) | rename(Text, Text)
 
 pub type Mod {
   pub readonly name: Text,
@@ -15,4 +15,9 @@ pub fn Mod.new(name: Str) -> Mod { Mod { name } }
 // it first meets this mod.
 pub fn Mod.add(edit self, class: Str, field: Str, first: Routine) {
   @changes.get_or_insert(class, []).push(:add(field, first))
+}
+
+// Gives a field another name. Its value stays as it is.
+pub fn Mod.rename(edit self, class: Str, field: Str, new_name: Str) {
+  @changes.get_or_insert(class, []).push(:rename(field, new_name))
 }

@@ -35,8 +35,8 @@ pub type Class { index: u32 }
 
 pub Class is Equal
 
-// Look a field up once, and use it for any number of objects. It stops working while its mod is
-// off.
+// Look a field up once, and use it for any number of objects. It keeps working through a rename,
+// but not while its mod is off.
 pub type Field { class: u32, column: u32, pub readonly kind: Kind }
 
 pub Field is Equal

@@ -5,6 +5,7 @@ import ./routines { Flaw }
 pub type Refusal =
   | class_exists(Text)
   | no_such_class(Text)
+  | no_such_field(FieldName)
   | name_taken(FieldName)
   | unnamed_mod
   | mod_exists(Text)
@@ -17,11 +18,12 @@ pub data FieldName { class: Text, field: Text }
 // `at` is the op's position from 0, or the code's size for a flaw in how it ends.
 pub data BadRoutine { name: FieldName, at: Size, flaw: Flaw }
 
-// Two mods that can't be on together. `first` is the one that was installed first.
+// Two mods that can't be on together.
 pub data Conflict { name: FieldName, first: Text, second: Text, clash: Clash }
 
 pub table Clash | message: Str {
   same_name     | "each have a field of that name"
+  renames       | "give it different names"
 }
 
 pub FieldName is Shown {
@@ -33,6 +35,7 @@ pub Refusal is Shown {
     match self {
       :class_exists(class) => "there's already a class named {class}"
       :no_such_class(class) => "there's no class named {class}"
+      :no_such_field(name) => "the mod can't see a field named {name}"
       :name_taken(name) => "there's already a field named {name}"
       :unnamed_mod => "a mod needs a name"
       :mod_exists(mod) => "there's already a mod named {mod}"

@@ -12,8 +12,14 @@ internal const game = ""
 // its routine only reads columns that come before it.
 internal data Column { kind: Kind, first: Program }
 
-// A field, and the mod that it comes from.
-data History { column: Size, name: Text, mod: Text }
+// One of a field's names, and the mod that gave it.
+data Entry<T> { value: T, mod: Text }
+
+// All that has happened to a field, as some choice of mods sees it, oldest first. Two mods agree on
+// a field if one's history is the start of the other's, so their order never matters.
+data History { column: Size, names: List<Entry<Text>> } where names.size > 0
+
+fn History.name(self) -> read Entry<Text> { @names[@names.size - 1] }
 
 // The fields that one mod changes.
 data Patch { mod: Text, fields: List<History> }
@@ -50,19 +56,39 @@ internal fn Schema.fields(self, mods: Set<Text>) -> Fields {
 }
 
 fn Schema.view(self, mods: Set<Text>) -> Map<Text, History> {
-  var view = Map<Text, History>()
+  var merged = Map<Size, History>()
   for patch in @patches {
     if patch.mod != game and not mods.has(patch.mod) { continue }
     for field in patch.fields {
-      if view.get(field.name) is some(other) {
-        fail @conflict(field.name, other.mod, field.mod, :same_name)
+      edit known = merged.get_or_insert(field.column, field)
+      if merge(edit known.names, field.names) is some(at) {
+        fail @conflict(known.names[at - 1].value, known.names[at].mod, patch.mod, :renames)
       }
-
-      view[field.name] = field
     }
   }
 
+  var view = Map<Text, History>()
+  for field in merged.values().sorted_by(field => field.column) {
+    name = field.name()
+    if view.get(name.value) is some(other) {
+      fail @conflict(name.value, other.name().mod, name.mod, :same_name)
+    }
+
+    view[name.value] = field
+  }
+
   view
+}
+
+// Adds what's new in another history. If the two disagree, returns where, and changes nothing.
+fn merge<T: Equal + Copy + Owned>(edit known: List<Entry<T>>, other: [Entry<T>]) -> Size? {
+  common = min(known.size, other.size)
+  for at in 0..common {
+    if known[at].value != other[at].value { return at }
+  }
+
+  known.extend(other[common..])
+  none
 }
 
 internal fn Schema.draft(self, mod: Str, changes: [Change]) -> Draft {
@@ -70,6 +96,7 @@ internal fn Schema.draft(self, mod: Str, changes: [Change]) -> Draft {
   for change in changes {
     match change {
       :add(name, first) => draft.add(self, name, first)
+      :rename(name, new_name) => draft.rename(self, name, new_name)
     }
   }
 
@@ -78,7 +105,7 @@ internal fn Schema.draft(self, mod: Str, changes: [Change]) -> Draft {
 
 // The draft has to come from this schema, as it is now.
 internal fn Schema.accept(edit self, take draft: Draft) {
-  fields = draft.view.values().filter(field => field.mod == draft.mod)
+  fields = draft.view.values().filter(field => field.name().mod == draft.mod)
   @patches.push(Patch { mod: draft.mod, fields })
   @columns.append(draft.columns)
 }
@@ -91,7 +118,16 @@ fn Draft.add(edit self, schema: Schema, name: Str, routine: Routine) {
   })
 
   column = @push_column(schema, Column { kind: first.kind, first })
-  @view[name] = History { column, name, mod: @mod }
+  @view[name] = History { column, names: [Entry { value: name, mod: @mod }] }
+}
+
+// Only a mod's last name for a field counts, so that it can swap two names by way of a third.
+fn Draft.rename(edit self, schema: Schema, name: Str, new_name: Str) {
+  field = @view.swap_remove(name) else fail Refusal.no_such_field(schema.field_name(name))
+  if @view.has(new_name) { fail Refusal.name_taken(schema.field_name(new_name)) }
+  var names = field.names.filter(entry => entry.mod != @mod)
+  if names.last()?.value != new_name { names.push(Entry { value: new_name, mod: @mod }) }
+  @view[new_name] = History { ..field, names }
 }
 
 fn Draft.push_column(edit self, schema: Schema, take column: Column) -> Size {

@@ -1,5 +1,5 @@
 import outlive { AccessError, BadRoutine, Conflict, FieldName, Mod, Refusal, Routine }
-import ./village { apply, look, magic, spawn, village, write }
+import ./village { apply, creature_field, look, magic, spawn, village, write }
 
 test "an added field starts from the object's own fields, as they were when the mod came on" {
   var world = village()
@@ -16,7 +16,7 @@ test "a mod's fields are hidden while it's off, and come back as they were" {
   ann = spawn(edit world, "Creature")
   apply(edit world, magic())
   write(edit world, ann, "school", :text("fire"))
-  mana = world.field(world.class("Creature") else panic("no class"), "mana") else panic("no field")
+  mana = creature_field(world, "mana")
 
   world.switch_off("magic")
   expect not world.is_on("magic") and look(edit world, ann, "mana") is none

@@ -1,9 +1,5 @@
-import outlive { AccessError, Field, FieldName, Refusal, World }
-import ./village { look, spawn, village, write }
-
-fn creature_field(world: World, name: Str) -> Field {
-  world.field(world.class("Creature") else panic("no class"), name) else panic("no field")
-}
+import outlive { AccessError, FieldName, Refusal }
+import ./village { creature_field, look, spawn, village, write }
 
 test "a new object has its class's values, and each object has its own" {
   var world = village()

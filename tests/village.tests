@@ -1,5 +1,5 @@
 // A small world that the tests share.
-import outlive { Mod, Object, Routine, Value, World }
+import outlive { Clash, Conflict, Field, FieldName, Mod, Object, Refusal, Routine, Value, World }
 
 // Returns a world with no objects, whose classes are Creature and Item.
 pub fn village() -> World {
@@ -42,4 +42,18 @@ pub fn magic() -> Mod {
   mod.add("Creature", "mana", Routine([:field("level"), :push(:int(10)), :multiply], :int(0)))
   mod.add("Creature", "school", Routine.constant(:text("none")))
   mod
+}
+
+pub fn renaming(name: Str, field: Str, new_name: Str) -> Mod {
+  var mod = Mod(name)
+  mod.rename("Creature", field, new_name)
+  mod
+}
+
+pub fn creature_field(world: World, name: Str) -> Field {
+  world.field(world.class("Creature") else panic("no class"), name) else panic("no field")
+}
+
+pub fn conflict(field: Str, first: Str, second: Str, clash: Clash) -> Refusal {
+  :conflict(Conflict { name: FieldName { class: "Creature", field }, first, second, clash })
 }
