@@ -5,11 +5,16 @@ internal type Change = add(Text, Routine) | rename(Text, Text)
 
 pub type Mod {
   pub readonly name: Text,
+  internal readonly needed: List<Text> = [],
   // The changes to each class, in the order that they were declared.
   internal readonly changes: Map<Text, List<Change>> = Map(),
 }
 
 pub fn Mod.new(name: Str) -> Mod { Mod { name } }
+
+// Builds on another mod, which has to be installed first, and be on whenever this one is. A mod's
+// changes name the fields as the game, the mods it needs and its own earlier changes leave them.
+pub fn Mod.needs(edit self, other: Str) { @needed.push_unique(other) }
 
 // Adds a field. `first` gives each object its first value, from the fields that the object has when
 // it first meets this mod.

@@ -41,8 +41,12 @@ pub type Field { class: u32, column: u32, pub readonly kind: Kind }
 
 pub Field is Equal
 
-// `classes` are those that the mod changes.
-type Installed { classes: List<Class> }
+type Installed {
+  // This includes what those mods need in turn.
+  needed: Set<Text>,
+  // The classes that the mod changes.
+  classes: List<Class>,
+}
 
 pub type World {
   schemas: List<Schema> = [],
@@ -91,12 +95,17 @@ pub fn World.field_names(self, class: Class) -> List<Text> { @fields[class.index
 pub fn World.install(edit self, mod: Mod) fails Refusal {
   if mod.name == game { fail :unnamed_mod }
   if @installed.has(mod.name) { fail :mod_exists(mod.name) }
+  var needed = Set.of(mod.needed)
+  for name in mod.needed {
+    needed.add_all((@installed.get(name) else fail :not_installed(name)).needed)
+  }
+
   drafts = mod.changes.map((name, changes) => {
     class = @class(name) else fail Refusal.no_such_class(name)
-    (class, @schemas[class.index].draft(mod.name, changes))
+    (class, @schemas[class.index].draft(mod.name, needed, changes))
   })
 
-  @installed[mod.name] = Installed { classes: drafts.map(((class, _)) => class) }
+  @installed[mod.name] = Installed { needed, classes: drafts.map(((class, _)) => class) }
   for (class, draft) in take drafts { @schemas[class.index].accept(draft) }
 }
 
@@ -106,6 +115,10 @@ pub fn World.is_on(self, mod: Str) -> Bool { @mods_on.has(mod) }
 // fields is next read or written.
 pub fn World.switch_on(edit self, mod: Str) fails Refusal {
   installed = @installed.get(mod) else fail :not_installed(mod)
+  for name in installed.needed {
+    if not @mods_on.has(name) { fail :needs(name) }
+  }
+
   var mods_on = copy @mods_on
   mods_on.add(mod)
   @switch(mods_on, installed.classes)
@@ -114,6 +127,10 @@ pub fn World.switch_on(edit self, mod: Str) fails Refusal {
 // Takes a mod's changes back. Objects keep its data for when it's on again.
 pub fn World.switch_off(edit self, mod: Str) fails Refusal {
   installed = @installed.get(mod) else fail :not_installed(mod)
+  for name, other in @installed {
+    if other.needed.has(mod) and @mods_on.has(name) { fail :needed_by(name) }
+  }
+
   var mods_on = copy @mods_on
   _ = mods_on.swap_remove(mod)
   @switch(mods_on, installed.classes)

@@ -10,6 +10,8 @@ pub type Refusal =
   | unnamed_mod
   | mod_exists(Text)
   | not_installed(Text)
+  | needs(Text)
+  | needed_by(Text)
   | bad_routine(BadRoutine)
   | conflict(Conflict)
 
@@ -40,6 +42,8 @@ pub Refusal is Shown {
       :unnamed_mod => "a mod needs a name"
       :mod_exists(mod) => "there's already a mod named {mod}"
       :not_installed(mod) => "the mod {mod} isn't installed"
+      :needs(mod) => "the mod {mod} has to be switched on first"
+      :needed_by(mod) => "the mod {mod} has to be switched off first"
       :bad_routine(bad) => "{bad.name}: a routine is wrong at op {bad.at}: {bad.flaw.message}"
       :conflict(Conflict { name, first, second, clash }) => {
         "{name}: the mods {first} and {second} {clash.message}"

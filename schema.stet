@@ -46,7 +46,7 @@ internal type Draft {
 internal fn Schema.new(name: Str, fields: [(Str, Value)]) -> Schema {
   var schema = Schema { name }
   changes = fields.map(((field, value)) => Change.add(field, Routine.constant(value)))
-  schema.accept(schema.draft(game, changes))
+  schema.accept(schema.draft(game, Set(), changes))
   schema
 }
 
@@ -91,8 +91,8 @@ fn merge<T: Equal + Copy + Owned>(edit known: List<Entry<T>>, other: [Entry<T>])
   none
 }
 
-internal fn Schema.draft(self, mod: Str, changes: [Change]) -> Draft {
-  var draft = Draft { mod, view: @view(Set()) }
+internal fn Schema.draft(self, mod: Str, needed: Set<Text>, changes: [Change]) -> Draft {
+  var draft = Draft { mod, view: @view(needed) }
   for change in changes {
     match change {
       :add(name, first) => draft.add(self, name, first)

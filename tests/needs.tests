@@ -1,0 +1,60 @@
+import outlive { FieldName, Mod, Refusal, Routine }
+import ./village { apply, conflict, look, magic, renaming, spawn, village }
+
+fn needing(take mod: Mod, other: Str) -> Mod {
+  mod.needs(other)
+  mod
+}
+
+test "a mod sees the fields of the mods that it needs, and of theirs, but no others" {
+  var world = village(), archmage = needing(Mod("archmage"), "souls")
+  ann = spawn(edit world, "Creature")
+  apply(edit world, magic())
+  expect world.install(renaming("souls", "mana", "soul")) fails Refusal.no_such_field(FieldName {
+    class: "Creature",
+    field: "mana",
+  })
+
+  apply(edit world, needing(renaming("souls", "mana", "soul"), "magic"))
+  archmage.add(
+    "Creature",
+    "title",
+    Routine([:field("school"), :field("soul"), :to_text, :join], :text("")),
+  )
+  apply(edit world, archmage)
+  expect look(edit world, ann, "title") == :text("none10")
+}
+
+test "a mod is only on while those that it needs are" {
+  var world = village()
+  souls = needing(renaming("souls", "mana", "soul"), "magic")
+  expect world.install(souls) fails Refusal.not_installed("magic")
+  world.install(magic())
+  world.install(souls)
+  expect world.switch_on("souls") fails Refusal.needs("magic")
+  world.switch_on("magic")
+  world.switch_on("souls")
+  expect world.switch_off("magic") fails Refusal.needed_by("souls")
+  world.switch_off("souls")
+  world.switch_off("magic")
+}
+
+test "a mod can change a field again if it needs the mod that changed it first" {
+  var world = village()
+  ann = spawn(edit world, "Creature")
+  apply(edit world, renaming("vigor", "health", "vigor"))
+  apply(edit world, needing(renaming("life", "vigor", "life"), "vigor"))
+  expect look(edit world, ann, "life") == :int(10)
+  world.install(needing(renaming("blood", "vigor", "blood"), "vigor"))
+  expect world.switch_on("blood") fails (conflict("vigor", "life", "blood", :renames))
+}
+
+test "a mod can't be switched off if that would give two fields one name" {
+  var world = village(), rival = Mod("rival")
+  rival.add("Creature", "mana", Routine.constant(:int(0)))
+  apply(edit world, magic())
+  apply(edit world, needing(renaming("souls", "mana", "soul"), "magic"))
+  apply(edit world, rival)
+  expect world.switch_off("souls") fails (conflict("mana", "magic", "rival", :same_name))
+  expect world.is_on("souls")
+}
