@@ -18,8 +18,15 @@ const switched_off = Access { version: 0, slot: 0 }
 // A plan, and the layout of the rows that it makes.
 internal data Route { plan: Plan, target: Format }
 
-// `route` is made when an object first needs it, and leads to the class's current version.
-internal data Layout { class: Size, version: Int, columns: List<Size>, route: Route? = none }
+internal data Layout {
+  class: Size,
+  version: Int,
+  columns: List<Size>,
+  // For each field, the column that scripts could see most recently, as of this version.
+  newest: List<Size>,
+  // This is made when an object first needs it, and leads to the class's current version.
+  route: Route? = none,
+}
 
 type ClassLayouts {
   version: Int = 0,
@@ -75,11 +82,11 @@ fn Layouts.start_version(edit self, class: Size, live: [Size]) {
     state.access[column] = Access { version: state.version, slot: u32(slot) }
   }
 
-  @classes[class].blank = @add_layout(class, [])
+  @classes[class].blank = @add_layout(class, [], [])
 }
 
-fn Layouts.add_layout(edit self, class: Size, columns: [Size]) -> Size {
-  layout = Layout { class, version: @classes[class].version, columns }
+fn Layouts.add_layout(edit self, class: Size, columns: [Size], newest: [Size]) -> Size {
+  layout = Layout { class, version: @classes[class].version, columns, newest }
   id = @vacant.pop() else @all.size
   if id == @all.size { @all.push(layout) } else { @all[id] = layout }
   @classes[class].layouts.push(id)
@@ -106,11 +113,24 @@ internal inline fn Layouts.route(
 }
 
 fn Layouts.plan_route(edit self, layout: Size, columns: [Column], edit texts: Texts) {
-  Layout { class, version, columns: held, .. } = @all[layout]
+  Layout { class, version, columns: held, newest, .. } = @all[layout]
   was_live = @classes[class].last_live.map(last => last >= version)
-  plan = Plan(columns, Gap { held, was_live, live: @classes[class].live }, edit texts)
-  target = @classes[class].current.get(plan.columns) else @add_layout(class, plan.columns)
+  plan = Plan(columns, Gap { held, newest, was_live, live: @classes[class].live }, edit texts)
+  target = @classes[class].current.get(plan.columns) else {
+    @add_layout(class, plan.columns, newest_of(plan.columns, columns, @classes[class].last_live))
+  }
+
   @classes[class].current[plan.columns] = target
   format = Format { layout: target, version: @classes[class].version, slots: plan.columns.size }
   @all[layout].route = Route { plan, target: format }
+}
+
+fn newest_of(held: [Size], columns: [Column], last_live: [Int]) -> List<Size> {
+  var by_field = Map<Size, Size>()
+  for column in held {
+    edit newest = by_field.get_or_insert(columns[column].root, column)
+    if last_live[column] > last_live[newest] { newest = column }
+  }
+
+  by_field.values()
 }

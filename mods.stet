@@ -1,7 +1,7 @@
 // What a modder declares. Nothing here is checked until a world installs the mod.
 import ./routines { Routine }
 
-internal type Change = add(Text, Routine) | rename(Text, Text)
+internal type Change = add(Text, Routine) | rename(Text, Text) | retype(Text, Routine, Routine)
 
 pub type Mod {
   pub readonly name: Text,
@@ -25,4 +25,11 @@ pub fn Mod.add(edit self, class: Str, field: Str, first: Routine) {
 // Gives a field another name. Its value stays as it is.
 pub fn Mod.rename(edit self, class: Str, field: Str, new_name: Str) {
   @changes.get_or_insert(class, []).push(:rename(field, new_name))
+}
+
+// Changes what a field holds. `forward` converts its value when the mod comes on, and `back` when
+// it goes off. They needn't be exact inverses, because the object keeps both values: one that the
+// field hasn't moved on from comes back as it was.
+pub fn Mod.retype(edit self, class: Str, field: Str, forward: Routine, back: Routine) {
+  @changes.get_or_insert(class, []).push(:retype(field, forward, back))
 }

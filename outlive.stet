@@ -29,6 +29,7 @@ pub type FieldName = refusals.FieldName
 pub type Flaw = routines.Flaw
 pub type Full = refusals.Full
 pub type Refusal = refusals.Refusal
+pub type Role = refusals.Role
 
 // Like an Object, a Class or a Field is only for use with the world that it came from.
 pub type Class { index: u32 }
@@ -36,7 +37,7 @@ pub type Class { index: u32 }
 pub Class is Equal
 
 // Look a field up once, and use it for any number of objects. It keeps working through a rename,
-// but not while its mod is off.
+// but not while its mod is off or another mod has retyped it.
 pub type Field { class: u32, column: u32, pub readonly kind: Kind }
 
 pub Field is Equal

@@ -18,7 +18,10 @@ pub type Refusal =
 pub data FieldName { class: Text, field: Text }
 
 // `at` is the op's position from 0, or the code's size for a flaw in how it ends.
-pub data BadRoutine { name: FieldName, at: Size, flaw: Flaw }
+pub data BadRoutine { name: FieldName, role: Role, at: Size, flaw: Flaw }
+
+// Which argument of `Mod.add` or `Mod.retype` a routine was.
+pub type Role = first | forward | back
 
 // Two mods that can't be on together.
 pub data Conflict { name: FieldName, first: Text, second: Text, clash: Clash }
@@ -26,6 +29,7 @@ pub data Conflict { name: FieldName, first: Text, second: Text, clash: Clash }
 pub table Clash | message: Str {
   same_name     | "each have a field of that name"
   renames       | "give it different names"
+  retypes       | "convert it differently"
 }
 
 pub FieldName is Shown {
@@ -44,7 +48,9 @@ pub Refusal is Shown {
       :not_installed(mod) => "the mod {mod} isn't installed"
       :needs(mod) => "the mod {mod} has to be switched on first"
       :needed_by(mod) => "the mod {mod} has to be switched off first"
-      :bad_routine(bad) => "{bad.name}: a routine is wrong at op {bad.at}: {bad.flaw.message}"
+      :bad_routine(bad) => {
+        "{bad.name}: the {bad.role.name} routine is wrong at op {bad.at}: {bad.flaw.message}"
+      }
       :conflict(Conflict { name, first, second, clash }) => {
         "{name}: the mods {first} and {second} {clash.message}"
       }
@@ -56,7 +62,7 @@ pub table AccessError | message: Str {
   gone                | "the object has been removed"
   wrong_class         | "the field belongs to another class"
   wrong_kind          | "the field holds another kind of value"
-  field_is_off        | "the field's mod is switched off"
+  field_is_off        | "the field has been switched off or retyped since it was looked up"
 }
 
 pub AccessError is Shown {

@@ -61,6 +61,7 @@ pub table Flaw     | message: Str {
   unreachable      | "nothing leads to it"
   branches_differ  | "the branches that meet here leave different stacks"
   wrong_result     | "it has to leave one value, of the same kind as `otherwise`"
+  wrong_way_back   | "it has to give the kind that the field had before"
 }
 
 // `at` is the op's position from 0, or the code's size for a flaw in how it ends.
@@ -114,6 +115,11 @@ internal data Program {
   literals: List<Text>,
   depth: Size,
   kind: Kind,
+}
+
+// The columns that the code reads.
+internal fn Program.loads(self) -> List<Size> {
+  @code.filter_map(step => if step.opcode == :load { Size(step.operand) } else { none })
 }
 
 // A field that a routine may read.

@@ -93,6 +93,7 @@ test "a mod with a mistake isn't installed, and can be once that's mended" {
   name = FieldName { class: "Item", field: "price" }
   expect world.install(unsound) fails Refusal.bad_routine(BadRoutine {
     name,
+    role: :first,
     at: 1,
     flaw: :too_few_operands,
   })

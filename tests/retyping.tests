@@ -1,0 +1,108 @@
+import outlive { AccessError, BadRoutine, FieldName, Mod, Refusal, Routine }
+import ./village { apply, conflict, creature_field, look, magic, renaming, spawn, village, write }
+
+fn retyping(name: Str, field: Str, forward: Routine, back: Routine) -> Mod {
+  var mod = Mod(name)
+  mod.retype("Creature", field, forward, back)
+  mod
+}
+
+fn to_int() -> Routine { Routine([:input, :to_int], :int(0)) }
+
+fn to_float() -> Routine { Routine([:input, :to_float], :float(0.0)) }
+
+fn to_text() -> Routine { Routine([:input, :to_text], :text("")) }
+
+test "a retyped field comes back exactly, though the way back loses its fraction" {
+  var world = village()
+  ann = spawn(edit world, "Creature")
+  apply(edit world, retyping("wounds", "health", to_float(), to_int()))
+  expect look(edit world, ann, "health") == :float(10.0)
+  write(edit world, ann, "health", :float(6.75))
+  world.switch_off("wounds")
+  if each(false, true) { expect look(edit world, ann, "health") == :int(6) }
+  world.switch_on("wounds")
+  expect look(edit world, ann, "health") == :float(6.75)
+}
+
+test "trying a mod that loses detail, and removing it, leaves the game's value as it was" {
+  var world = village()
+  ann = spawn(edit world, "Creature")
+  apply(edit world, retyping("grid", "speed", to_int(), to_float()))
+  if each(false, true) { expect look(edit world, ann, "speed") == :int(1) }
+  world.switch_off("grid")
+  expect look(edit world, ann, "speed") == :float(1.5)
+}
+
+test "a write while the mod is off isn't undone when it comes back" {
+  var world = village()
+  ann = spawn(edit world, "Creature")
+  apply(edit world, retyping("wounds", "health", to_float(), to_int()))
+  write(edit world, ann, "health", :float(6.75))
+  world.switch_off("wounds")
+  write(edit world, ann, "health", :int(2))
+  world.switch_on("wounds")
+  expect look(edit world, ann, "health") == :float(2.0)
+}
+
+test "a value that a routine has no answer for isn't lost" {
+  var world = village()
+  ann = spawn(edit world, "Creature")
+  apply(edit world, retyping("numbers", "name", to_int(), to_text()))
+  expect look(edit world, ann, "name") == :int(0)
+  world.switch_off("numbers")
+  expect look(edit world, ann, "name") == :text("Peasant")
+}
+
+test "a script that knew the old kind is stopped, and works again once the mod is off" {
+  var world = village()
+  ann = spawn(edit world, "Creature")
+  health = creature_field(world, "health")
+  apply(edit world, retyping("wounds", "health", to_float(), to_int()))
+  expect world.set_int(ann, health, 1) fails AccessError.field_is_off
+  world.set_float(ann, creature_field(world, "health"), 4.5)
+  world.switch_off("wounds")
+  expect world.int(ann, health) == 4
+}
+
+test "another mod's routine reads a retyped field's latest value, in the kind that it knows" {
+  var world = village()
+  ann = spawn(edit world, "Creature")
+  apply(edit world, retyping("progress", "level", to_float(), to_int()))
+  write(edit world, ann, "level", :float(3.5))
+  apply(edit world, magic())
+  expect look(edit world, ann, "mana") == :int(30) and look(edit world, ann, "level") == :float(3.5)
+}
+
+test "two different retypes of one field are refused, but a rename beside one isn't" {
+  var world = village()
+  ann = spawn(edit world, "Creature")
+  apply(edit world, retyping("wounds", "health", to_float(), to_int()))
+  apply(edit world, renaming("vigor", "health", "vigor"))
+  halves = Routine([:input, :to_float, :push(:float(2.0)), :multiply], :float(0.0))
+  world.install(retyping("rival", "health", each(to_text(), halves), to_int()))
+  expect world.switch_on("rival") fails (conflict("health", "wounds", "rival", :retypes))
+  expect look(edit world, ann, "vigor") == :float(10.0)
+}
+
+test "the very same retype by two mods is made once" {
+  var world = village()
+  ann = spawn(edit world, "Creature")
+  tenfold = Routine([:input, :push(:int(10)), :multiply], :int(0))
+  tenth = Routine([:input, :push(:int(10)), :divide], :int(0))
+  for name in ["a", "b"] { apply(edit world, retyping(name, "health", tenfold, tenth)) }
+  world.switch_off("a")
+  expect look(edit world, ann, "health") == :int(100)
+}
+
+test "a retype has to lead back to the old kind, and can't read other fields" {
+  var world = village()
+  name = FieldName { class: "Creature", field: "health" }
+  expect world.install(retyping("a", "health", to_float(), to_text())) fails Refusal.bad_routine(
+    BadRoutine { name, role: :back, at: 2, flaw: :wrong_way_back }
+  )
+
+  expect world.install(
+    retyping("a", "health", Routine([:field("level")], :int(0)), to_int())
+  ) fails Refusal.bad_routine(BadRoutine { name, role: :forward, at: 0, flaw: :no_such_field })
+}
