@@ -99,6 +99,10 @@ internal inline fn Layouts.access(self, class: u32, column: u32) -> Access {
 
 internal fn Access.is_off(self) -> Bool { self == switched_off }
 
+internal fn Layouts.outdated(self) -> List<Size> {
+  @classes.flat_map(class => class.layouts.filter(id => @all[id].version != class.version))
+}
+
 internal fn Layouts.blank(self, class: Size) -> Size { @classes[class].blank }
 
 // Returns the way from a layout to its class's current version. `columns` are that class's.

@@ -148,6 +148,23 @@ fn World.switch(edit self, take mods_on: Set<Text>, classes: [Class]) fails Refu
   @mods_on = mods_on
 }
 
+// The number of objects that are waiting to be converted.
+pub fn World.outdated_count(self) -> Int { @layouts.outdated().sum(layout => @rows.count(layout)) }
+
+// Converts up to `limit` outdated objects now, as on a loading screen or in a frame's spare time,
+// and returns how many that was. Nothing requires it, and it changes no field.
+pub fn World.catch_up(edit self, limit: Int = Int.max_value()) -> Int {
+  var count = 0
+  for layout in @layouts.outdated() {
+    while count < limit and @rows.last_of(layout) is some(object) {
+      _ = @convert(object, @rows.find(object) else panic("a row belongs to an object"))
+      count += 1
+    }
+  }
+
+  count
+}
+
 // Objects
 
 pub fn World.size(self) -> Int { @rows.size }

@@ -10,3 +10,28 @@ test "a text is freed when it's overwritten, and when its object is removed" {
   expect world.remove(gate)
   expect world.texts.size() == 0
 }
+
+// A world with one Sign, and a mod, not yet on, that retypes its field and adds one.
+fn world_with_sign() -> (World, Object) {
+  var world = World(), mod = Mod("labels")
+  sign = world.define("Sign", [("miles", :int(3))])
+  to_text = Routine([:input, :to_text], :text(""))
+  mod.retype("Sign", "miles", to_text, Routine([:input, :to_int], :int(0)))
+  mod.add("Sign", "label", Routine([:field("miles"), :push(:text(" miles")), :join], :text("")))
+  world.install(mod)
+  object = world.spawn(sign)
+  (world, object)
+}
+
+test "layouts don't pile up as a mod is switched off and on" {
+  (start, _) = world_with_sign()
+  var world = copy start
+  for _ in 0..50 {
+    world.switch_on("labels")
+    _ = world.catch_up()
+    world.switch_off("labels")
+    _ = world.catch_up()
+  }
+
+  expect world.layouts.all.size <= 3
+}

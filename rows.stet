@@ -52,6 +52,18 @@ internal fn Rows.has_rows(self, layout: Size) -> Bool {
   @tables.get(layout) is some(table) and not table.is_empty()
 }
 
+internal fn Rows.count(self, layout: Size) -> Int {
+  table = @tables.get(layout) else return 0
+  table.sum(id => @chunks[id].words.size / (@chunks[id].format.slots + 1))
+}
+
+// Returns the object in a layout's last row, which is the cheapest one to move out.
+internal fn Rows.last_of(self, layout: Size) -> Object? {
+  words = @chunks[try (try @tables.get(layout)).last()].words
+  index = u32(words[words.size - 1])
+  Object { index, generation: @places[index].generation }
+}
+
 internal fn Rows.is_full(self) -> Bool { @vacant_places.is_empty() and @places.size >= 1 << 32 }
 
 internal fn Rows.add(edit self, format: Format, slots: [Int]) -> Object {

@@ -38,6 +38,7 @@ test "every object keeps its row while others come, go and move" (seed: u64) {
 
   for layout in 0..widths.size {
     expect rows.has_rows(layout) == model.any(row => row.layout == layout)
+    expect rows.count(layout) == model.count(row => row.layout == layout)
   }
 }
 
