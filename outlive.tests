@@ -1,4 +1,5 @@
 // These look inside a World. The tests of what its users see are in tests/.
+import ./tests/random_play { play }
 
 test "a text is freed when it's overwritten, and when its object is removed" {
   var world = World()
@@ -34,4 +35,11 @@ test "layouts don't pile up as a mod is switched off and on" {
   }
 
   expect world.layouts.all.size <= 3
+}
+
+test "no text outlives the objects that held it, whatever mods came and went" (seed: u64) {
+  played = play(seed)
+  var world = copy played.late
+  for object in played.objects { expect world.remove(object) }
+  expect world.texts.size() == 0
 }
