@@ -153,7 +153,7 @@ fn Draft.rename(edit self, schema: Schema, name: Str, new_name: Str) {
 }
 
 fn Draft.retype(edit self, schema: Schema, name: Str, there: Routine, home: Routine) {
-  field = @view.get(name) else fail Refusal.no_such_field(schema.field_name(name))
+  var field = @view.swap_remove(name) else fail Refusal.no_such_field(schema.field_name(name))
   parent = field.column().value
   kind = @kind_of(schema, parent)
   forward = schema.compile(name, :forward, there, kind, _ => none)
@@ -166,9 +166,9 @@ fn Draft.retype(edit self, schema: Schema, name: Str, there: Routine, home: Rout
   origin = Origin.retype(Retype { parent, forward, back })
   column = Column { root: field.root(), kind: forward.kind, origin }
   shared = schema.columns.find(column)
-  entry = Entry<Size> { value: shared else @next_column(schema), mod: @mod }
+  field.columns.push(Entry { value: shared else @next_column(schema), mod: @mod })
   if shared is none { @columns.push(column) }
-  @view[name] = History { ..field, columns: field.columns + [entry] }
+  @view[name] = field
 }
 
 fn Draft.next_column(self, schema: Schema) -> Size { schema.columns.size + @columns.size }

@@ -1,0 +1,122 @@
+// Plays mods on a world of a million objects, checks every one, and prints how long each part took.
+import outlive { Class, Field, Mod, Object, Routine, World }
+import random
+
+const count = 1_000_000
+
+fn main() {
+  var world = World()
+  creature = world.define("Creature", [
+    ("name", :text("Peasant")),
+    ("level", :int(1)),
+    ("health", :int(10)),
+    ("gold", :int(0)),
+    ("x", :float(0.0)),
+    ("y", :float(0.0)),
+    ("is_hostile", :bool(false)),
+    ("friend", :object(none)),
+  ])
+
+  var objects = List<Object>()
+  time_each("spawn", () => { objects = List.filled_by(count, _ => world.spawn(creature)) })
+  level = field(world, creature, "level")
+  friend = field(world, creature, "friend")
+  for at, object in objects {
+    world.set_int(object, level, at)
+    world.set_object(object, friend, objects[(at + 1) % count])
+  }
+
+  var shuffled = copy objects, rng = random.new(1)
+  rng.shuffle(edit shuffled)
+  time_each("read, in order", () => read_levels(edit world, objects, level))
+  time_each("read, at random", () => read_levels(edit world, shuffled, level))
+  time_plain_list()
+
+  time("install a mod and switch it on", () => {
+    world.install(overhaul())
+    world.switch_on("overhaul")
+  })
+
+  check(world.outdated_count() == count, "a switch converted something")
+  time_each("first touch, in order", () => read_levels(edit world, objects, level))
+  time_each("read again, in order", () => read_levels(edit world, objects, level))
+  vigor = field(world, creature, "vigor")
+  for at, object in objects { world.set_float(object, vigor, F64(at) + 0.25) }
+
+  time("switch it off", () => world.switch_off("overhaul"))
+  time_each("first touch, at random", () => read_levels(edit world, shuffled, level))
+  health = field(world, creature, "health")
+  for at, object in objects {
+    check(world.int(object, health) == at, "health wasn't converted")
+  }
+
+  // A few objects are touched between switches, and so are left behind in a thousand layouts.
+  time("switch it 1,001 times", () => {
+    for round in 0..=1000 {
+      if round % 2 == 0 { world.switch_on("overhaul") } else { world.switch_off("overhaul") }
+      if round < 1000 { _ = world.int(shuffled[round], level) }
+    }
+  })
+
+  time_each("catch up", () => check(world.catch_up() == count, "an object was left outdated"))
+  mana = field(world, creature, "mana")
+  for at, object in objects {
+    check(world.float(object, vigor) == F64(at) + 0.25, "vigor wasn't restored")
+    check(world.int(object, mana) == at * 10, "mana wasn't restored")
+    check(world.object(object, friend) == objects[(at + 1) % count], "a reference changed")
+  }
+
+  time_each("remove, at random", () => {
+    for object in shuffled { check(world.remove(object), "an object was lost") }
+  })
+}
+
+fn overhaul() -> Mod {
+  var mod = Mod("overhaul")
+  mod.add("Creature", "mana", Routine([:field("level"), :push(:int(10)), :multiply], :int(0)))
+  mod.add("Creature", "school", Routine.constant(:text("none")))
+  to_float = Routine([:input, :to_float], :float(0.0))
+  mod.retype("Creature", "health", to_float, Routine([:input, :to_int], :int(0)))
+  mod.rename("Creature", "health", "vigor")
+  mod
+}
+
+fn read_levels(edit world: World, objects: [Object], level: Field) {
+  var total = 0
+  for object in objects { total += world.int(object, level) }
+  check(total == count * (count - 1) / 2, "a level changed")
+}
+
+// For comparison: records of the same size in a List, with no mods and no way to remove one.
+fn time_plain_list() {
+  records = List.filled_by(count, at => [at; 8])
+  var order = List.filled_by(count, at => at), rng = random.new(1)
+  for title in ["a plain list, in order", "a plain list, at random"] {
+    time_each(title, () => {
+      check(order.sum(at => records[at][1]) == count * (count - 1) / 2, "the list is wrong")
+    })
+
+    rng.shuffle(edit order)
+  }
+}
+
+fn field(world: World, class: Class, name: Str) -> Field {
+  world.field(class, name) else panic("a field is missing")
+}
+
+fn check(holds: Bool, problem: Str) {
+  if not holds { panic("{problem}") }
+}
+
+fn time<E>(title: Str, work: fn() fails E) fails E {
+  start = Clock.monotonic()
+  work()
+  Console.print("{title.pad_end(32)}{Clock.monotonic() - start}")
+}
+
+fn time_each<E>(title: Str, work: fn() fails E) fails E {
+  start = Clock.monotonic()
+  work()
+  nanoseconds = (Clock.monotonic() - start).float_seconds() * 1e9 / F64(count)
+  Console.print("{title.pad_end(32)}{nanoseconds.to_fixed(1)} ns an object")
+}
