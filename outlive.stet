@@ -68,6 +68,8 @@ pub fn World.new() -> World { World {} }
 
 // Declares one of the game's classes. Each field's value is what a new object starts with.
 pub fn World.define(edit self, name: Str, fields: [(Str, Value)]) -> Class fails Refusal {
+  claim if fails { identical(self, old self) }
+
   if @class_names.has(name) { fail Refusal.class_exists(name) }
   schema = Schema(name, fields)
   columns = schema.fields(Set())
@@ -94,6 +96,9 @@ pub fn World.field_names(self, class: Class) -> List<Text> { @fields[class.index
 
 // Checks a mod's changes and routines, and keeps it, switched off.
 pub fn World.install(edit self, mod: Mod) fails Refusal {
+  claim if fails { identical(self, old self) }
+  claim @has_objects_of(old self) and identical(@mods_on, old @mods_on)
+
   if mod.name == game { fail :unnamed_mod }
   if @installed.has(mod.name) { fail :mod_exists(mod.name) }
   var needed = Set.of(mod.needed)
@@ -115,6 +120,9 @@ pub fn World.is_on(self, mod: Str) -> Bool { @mods_on.has(mod) }
 // Applies a mod, unless it conflicts with one that's on. Each object is converted when one of its
 // fields is next read or written.
 pub fn World.switch_on(edit self, mod: Str) fails Refusal {
+  claim if fails { identical(self, old self) } else { @is_on(mod) }
+  claim @has_objects_of(old self)
+
   installed = @installed.get(mod) else fail :not_installed(mod)
   for name in installed.needed {
     if not @mods_on.has(name) { fail :needs(name) }
@@ -127,6 +135,9 @@ pub fn World.switch_on(edit self, mod: Str) fails Refusal {
 
 // Takes a mod's changes back. Objects keep its data for when it's on again.
 pub fn World.switch_off(edit self, mod: Str) fails Refusal {
+  claim if fails { identical(self, old self) } else { not @is_on(mod) }
+  claim @has_objects_of(old self)
+
   installed = @installed.get(mod) else fail :not_installed(mod)
   for name, other in @installed {
     if other.needed.has(mod) and @mods_on.has(name) { fail :needed_by(name) }
@@ -146,6 +157,11 @@ fn World.switch(edit self, take mods_on: Set<Text>, classes: [Class]) fails Refu
   }
 
   @mods_on = mods_on
+}
+
+// No object has been added, removed, moved or changed.
+spec fn World.has_objects_of(self, other: World) -> Bool {
+  identical(@rows, other.rows) and identical(@texts, other.texts)
 }
 
 // The number of objects that are waiting to be converted.
@@ -185,6 +201,9 @@ pub fn World.spawn(edit self, class: Class) -> Object fails Full {
 
 // Removes an object for good. Returns false if it had already been removed.
 pub fn World.remove(edit self, object: Object) -> Bool {
+  claim result == (old self).has(object) and not @has(object)
+  claim every other: Object { other == object or @has(other) == (old self).has(other) }
+
   place = @rows.find(object) else return false
   layout = @layouts.all[@rows.format(place).layout]
   columns = @schemas[layout.class].columns
@@ -277,6 +296,8 @@ fn World.touch(edit self, object: Object, place: Place, field: Field) -> Place f
 
 // Brings an outdated object up to date, and returns its new place.
 fn World.convert(edit self, object: Object, place: Place) -> Place {
+  claim every other: Object { @has(other) == (old self).has(other) }
+
   layout = @rows.format(place).layout
   route = @layouts.route(layout, @schemas[@layouts.all[layout].class].columns, edit @texts)
   @converter.run(route.plan, @rows.slots(place), edit @texts)

@@ -98,6 +98,9 @@ fn Schema.view(self, mods: Set<Text>) -> Map<Text, History> {
 
 // Adds what's new in another history. If the two disagree, returns where, and changes nothing.
 fn merge<T: Equal + Copy + Owned>(edit known: List<Entry<T>>, other: [Entry<T>]) -> Size? {
+  claim (result is none)
+    == every at in 0..min((old known).size, other.size) { (old known)[at].value == other[at].value }
+
   common = min(known.size, other.size)
   for at in 0..common {
     if known[at].value != other[at].value { return at }

@@ -6,8 +6,9 @@ pub type Kind = int | float | bool | text | object
 pub type Value = int(Int) | float(F64) | bool(Bool) | text(Text) | object(Object?)
 
 // Refers to one object for as long as it exists, and to nothing afterward. Use it only with the
-// world that it came from. The generation is never 0, so that a slot of 0 can mean "no object".
-pub type Object { internal index: u32, internal generation: u32 } where generation != 0
+// world that it came from. The generation is odd, so it matches no vacant place, and a slot of 0
+// can mean "no object".
+pub type Object { internal index: u32, internal generation: u32 } where generation % 2 == 1
 
 pub Object is Equal
 
