@@ -104,3 +104,14 @@ test "a mod with a mistake isn't installed, and can be once that's mended" {
   apply(edit world, magic())
   expect world.install(magic()) fails Refusal.mod_exists("magic")
 }
+
+test "a class with no fields can gain one, and lose it again" {
+  var world = village(), names = Mod("names")
+  rock = world.spawn(world.define("Rock", []))
+  names.add("Rock", "name", Routine.constant(:text("Boulder")))
+  apply(edit world, names)
+  expect look(edit world, rock, "name") == :text("Boulder")
+  world.switch_off("names")
+  expect world.catch_up() == 1 and look(edit world, rock, "name") is none
+  expect world.remove(rock)
+}

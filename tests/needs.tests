@@ -58,3 +58,15 @@ test "a mod can't be switched off if that would give two fields one name" {
   expect world.switch_off("souls") fails (conflict("mana", "magic", "rival", :same_name))
   expect world.is_on("souls")
 }
+
+test "a mod can't need two mods that conflict over a class that it changes" {
+  var world = village()
+  world.install(renaming("vigor", "health", "vigor"))
+  world.install(renaming("life", "health", "life"))
+  expect world.install(needing(needing(magic(), "vigor"), "life")) fails (conflict(
+    "health",
+    "vigor",
+    "life",
+    :renames,
+  ))
+}

@@ -106,3 +106,13 @@ test "a retype has to lead back to the old kind, and can't read other fields" {
     retyping("a", "health", Routine([:field("level")], :int(0)), to_int())
   ) fails Refusal.bad_routine(BadRoutine { name, role: :forward, at: 0, flaw: :no_such_field })
 }
+
+test "a refusal tells the modder where the mistake is" {
+  var world = village(), messages = List<Text>()
+  for field in ["luck", "is_hostile"] {
+    world.install(retyping("a", field, to_float(), to_int())) catch e { messages.push("{e}") }
+  }
+
+  expect messages[0] == "the mod can't see a field named Creature.luck"
+  expect messages[1].starts_with("Creature.is_hostile: the forward routine is wrong at op 1: ")
+}
