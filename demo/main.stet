@@ -86,7 +86,11 @@ fn describe(edit world: World, object: Object, name: Str) -> Text {
     :float(number) => number.to_fixed(2)
     :bool(truth) => "{truth}"
     :text(text) => text
-    :object(some(other)) => describe(edit world, other, "name")
+    :object(some(other)) => if get(edit world, other, "name") is some(:text(text)) {
+      text
+    } else {
+      "?"
+    }
     :object(none) => "none"
   }
 }
