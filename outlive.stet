@@ -1,4 +1,6 @@
-// An object runtime that lets mods add, rename and retype fields.
+// An object runtime that lets mods add, rename and retype fields. Switching a mod touches no
+// object. Each is converted when a script next reads or writes it, and keeps the data of mods that
+// are off.
 
 pub module
 
