@@ -4,7 +4,6 @@
 
 pub module
 
-import hint
 import ./layouts { Layouts }
 import ./mods
 import ./plans { Converter }
@@ -290,7 +289,6 @@ inline fn World.slot(edit self, object: Object, field: Field, kind: Kind) -> edi
 
 // The slow path of an access: either the call is wrong, or the object is outdated.
 fn World.touch(edit self, object: Object, place: Place, field: Field) -> Place fails AccessError {
-  hint.no_inline()
   if @layouts.all[@rows.format(place).layout].class != field.class { fail :wrong_class }
   if @layouts.access(field.class, field.column).is_off() { fail :field_is_off }
   @convert(object, place)
