@@ -1,22 +1,14 @@
-// The layouts of every class, which say what column each slot of a row holds.
+// The layouts of every class, which say what columns a row holds.
 //
 // A class gets a new version whenever its live columns change, and that makes all its layouts
 // outdated. One version can have several layouts, since an object keeps the columns of just those
-// switched-off mods that it has met.
-import ./plans { Gap, Plan }
-import ./rows { Format, Rows }
+// switched-off mods that it has met. A column has the same slot in every layout.
+import ./plans { Gap, Plan, Step }
+import ./rows { Slot, cells_for, header_cells }
 import ./schema { Column }
-import ./texts { Texts }
 
-// How to reach a column: it's in this slot of every row that has this version. No two classes share
-// a version, so one comparison shows that an object has the column, and is up to date.
-internal data Access { version: Int, slot: u32 }
-
-// No row has this version.
-const switched_off = Access { version: 0, slot: 0 }
-
-// A plan, and the layout of the rows that it makes.
-internal data Route { plan: Plan, target: Format }
+// A plan's steps, and the layout that they lead to.
+internal data Route { steps: List<Step>, target: u32 }
 
 internal data Layout {
   class: Size,
@@ -24,109 +16,162 @@ internal data Layout {
   columns: List<Size>,
   // For each field, the column that scripts could see most recently, as of this version.
   newest: List<Size>,
+  row_count: Int = 0,
   // This is made when an object first needs it, and leads to the class's current version.
   route: Route? = none,
 }
 
-type ClassLayouts {
+internal data ClassLayouts {
+  // The class's own table, and how many cells its rows have.
+  table: u32,
+  width: u32,
+  slots: List<Slot> = [],
   version: Int = 0,
-  // The columns that scripts can see, in the order of their slots.
+  // The columns that scripts can see.
   live: List<Size> = [],
-  access: List<Access> = [],
   // The last version in which each column was live. That's all that a plan needs to know of the
   // switches so far, so planning takes no longer as they add up.
   last_live: List<Int> = [],
-  layouts: List<Size> = [],
+  layouts: List<u32> = [],
   // The current layouts, by their columns.
-  current: Map<List<Size>, Size> = Map(),
+  current: Map<List<Size>, u32> = Map(),
   // A layout with no columns and no rows. Its route makes a new object.
-  blank: Size = 0,
+  blank: u32 = 0,
+  // No row before this one is outdated.
+  caught_up_to: Int = 0,
 }
 
+// No table has this number.
+const switched_off = -1
+
 internal type Layouts {
-  classes: List<ClassLayouts> = [],
+  internal readonly classes: List<ClassLayouts> = [],
   internal readonly all: List<Layout> = [],
-  vacant: List<Size> = [],
-  last_version: Int = 0,
+  // Whether each layout is current. Every access asks, so this is kept small.
+  is_current: List<Bool> = [],
+  vacant: List<u32> = [],
+  // For each column in the world that's live, its class's table.
+  owners: List<Int> = [],
+  table_count: u32 = 0,
 }
 
 internal fn Layouts.new() -> Layouts { Layouts {} }
 
-internal fn Layouts.add_class(edit self, live: [Size]) {
-  @classes.push(ClassLayouts {})
-  @start_version(@classes.size - 1, live)
+// The game's columns share the class's table, and are all live at first.
+internal fn Layouts.add_class(edit self, columns: [Column]) {
+  width = u32(header_cells + columns.sum(column => Int(cells_for(column.kind))))
+  var state = ClassLayouts { table: @new_table(), width }, offset: u32 = header_cells
+  for column in columns {
+    state.slots.push(Slot { column: @new_column(), table: state.table, width, offset })
+    offset += cells_for(column.kind)
+  }
+
+  @classes.push(state)
+  @start_version(@classes.size - 1, List.filled_by(columns.size, column => Size(column)))
+}
+
+// Gives a slot to each of a class's columns that has none yet.
+internal fn Layouts.add_columns(edit self, class: Size, columns: [Column]) {
+  for column in columns[@classes[class].slots.size..] {
+    width = cells_for(column.kind)
+    slot = Slot { column: @new_column(), table: @new_table(), width, offset: 0 }
+    @classes[class].slots.push(slot)
+  }
+}
+
+fn Layouts.new_table(edit self) -> u32 {
+  @table_count += 1
+  @table_count - 1
+}
+
+fn Layouts.new_column(edit self) -> u32 {
+  @owners.push(switched_off)
+  u32(@owners.size - 1)
 }
 
 // Says which columns scripts can see from now on. If that's a change, the class's layouts become
 // outdated, and those that have no rows are dropped.
-internal fn Layouts.set_live(edit self, class: Size, live: [Size], rows: Rows) {
+internal fn Layouts.set_live(edit self, class: Size, live: [Size]) {
   if @classes[class].live == live { return }
   for layout in replace(edit @classes[class].layouts, []) {
     @all[layout].route = none
-    if rows.has_rows(layout) { @classes[class].layouts.push(layout) } else { @vacant.push(layout) }
+    @is_current[layout] = false
+    if @all[layout].row_count > 0 {
+      @classes[class].layouts.push(layout)
+    } else {
+      @vacant.push(layout)
+    }
   }
 
   @start_version(class, live)
 }
 
 fn Layouts.start_version(edit self, class: Size, live: [Size]) {
-  @last_version += 1
   edit state = @classes[class]
-  state.version = @last_version
+  for column in state.live { @owners[state.slots[column].column] = switched_off }
+  state.version += 1
   state.live = live
+  state.caught_up_to = 0
   state.current.clear()
   state.last_live.grow_to(max(state.last_live.size, (live.max() else -1) + 1), 0)
-  state.access = List.filled(state.last_live.size, switched_off)
-  for slot, column in live {
+  for column in live {
     state.last_live[column] = state.version
-    state.access[column] = Access { version: state.version, slot: u32(slot) }
+    @owners[state.slots[column].column] = state.table
   }
 
   @classes[class].blank = @add_layout(class, [], [])
 }
 
-fn Layouts.add_layout(edit self, class: Size, columns: [Size], newest: [Size]) -> Size {
+fn Layouts.add_layout(edit self, class: Size, columns: [Size], newest: [Size]) -> u32 {
   layout = Layout { class, version: @classes[class].version, columns, newest }
-  id = @vacant.pop() else @all.size
-  if id == @all.size { @all.push(layout) } else { @all[id] = layout }
+  id = @vacant.pop() else u32(@all.size)
+  if id == @all.size {
+    @all.push(layout)
+    @is_current.push(true)
+  } else {
+    @all[id] = layout
+    @is_current[id] = true
+  }
+
   @classes[class].layouts.push(id)
   id
 }
 
-internal inline fn Layouts.access(self, class: u32, column: u32) -> Access {
-  @classes[class].access[column]
+// Whether a column is live, and belongs to the class that has this table.
+internal inline fn Layouts.is_live_in(self, slot: Slot, table: u32) -> Bool {
+  @owners[slot.column] == table
 }
 
-internal fn Access.is_off(self) -> Bool { self == switched_off }
+internal inline fn Layouts.is_outdated(self, layout: u32) -> Bool { not @is_current[layout] }
 
-internal fn Layouts.outdated(self) -> List<Size> {
-  @classes.flat_map(class => class.layouts.filter(id => @all[id].version != class.version))
+internal fn Layouts.outdated_rows(self, class: Size) -> Int {
+  @classes[class].layouts.sum(id => if @is_current[id] { 0 } else { @all[id].row_count })
 }
 
-internal fn Layouts.blank(self, class: Size) -> Size { @classes[class].blank }
+internal inline fn Layouts.count_rows(edit self, layout: u32, change: Int) {
+  @all[layout].row_count += change
+}
 
-// Returns the way from a layout to its class's current version. `columns` are that class's.
-internal inline fn Layouts.route(
+internal fn Layouts.set_caught_up_to(edit self, class: Size, row: Int) {
+  @classes[class].caught_up_to = row
+}
+
+// Works out the way from a layout to its class's current version. `columns` are that class's.
+internal fn Layouts.plan_route(
   edit self,
-  layout: Size,
+  layout: u32,
   columns: [Column],
-  edit texts: Texts,
-) -> edit Route {
-  if @all[layout].route is none { @plan_route(layout, columns, edit texts) }
-  @all[layout].route else panic("the route was just planned")
-}
-
-fn Layouts.plan_route(edit self, layout: Size, columns: [Column], edit texts: Texts) {
+  can_skip: fn(Step) -> Bool,
+) {
   Layout { class, version, columns: held, newest, .. } = @all[layout]
   was_live = @classes[class].last_live.map(last => last >= version)
-  plan = Plan(columns, Gap { held, newest, was_live, live: @classes[class].live }, edit texts)
+  plan = Plan(columns, Gap { held, newest, was_live })
   target = @classes[class].current.get(plan.columns) else {
     @add_layout(class, plan.columns, newest_of(plan.columns, columns, @classes[class].last_live))
   }
 
   @classes[class].current[plan.columns] = target
-  format = Format { layout: target, version: @classes[class].version, slots: plan.columns.size }
-  @all[layout].route = Route { plan, target: format }
+  @all[layout].route = Route { steps: plan.steps.filter(step => not can_skip(step)), target }
 }
 
 fn newest_of(held: [Size], columns: [Column], last_live: [Int]) -> List<Size> {

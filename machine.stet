@@ -1,16 +1,39 @@
 // Runs checked routines on packed values.
 import ./routines { Instruction, Program }
 import ./texts { Texts }
-import ./values { pack_float, unpack_float }
+import ./values { Object, pack_float, unpack_float }
 
-// A Program that's ready to run on one layout. Its literals are words, and its loads name slots.
+// A Program that's ready to run. Its literals are words, and its loads name its inputs.
 internal type Linked { code: List<Instruction>, otherwise: Int, depth: Size }
 
-internal fn link(program: Program, slot_of: fn(Size) -> u32, edit texts: Texts) -> Linked {
-  literals = program.literals.map(text => texts.literal(text))
+// Returns the result if the code does nothing but push it.
+internal fn Linked.constant(self) -> Int? {
+  if @code is [only] and only.opcode == :word { only.operand } else { none }
+}
+
+// Each value is one word. A text's is its number, and a reference's is its position in `objects`.
+internal type Machine {
+  stack: List<Int> = [],
+  temporaries: List<Int> = [],
+  // The references in linked code come first, and stay. The rest are temporary.
+  objects: List<Object?> = [none],
+  linked_objects: Size = 1,
+}
+
+internal fn Machine.new() -> Machine { Machine {} }
+
+// The routine's inputs will be the columns in `loads`, or else the one value that it converts.
+internal fn Machine.link(edit self, program: Program, loads: [Size], edit texts: Texts) -> Linked {
+  literals = program.literals.map(value => match value {
+    :text(text) => texts.literal(text)
+    :object(object) => @hold(object)
+    else => panic("a number is its own word")
+  })
+
+  @linked_objects = @objects.size
   linked = (program.code + [program.otherwise]).map(step => match step.opcode {
     :literal => Instruction { ..step, opcode: :word, operand: literals[step.operand] }
-    :load => Instruction { ..step, operand: slot_of(step.operand) }
+    :load => Instruction { ..step, operand: loads.find(step.operand) else panic("no such input") }
     else => step
   })
 
@@ -18,24 +41,17 @@ internal fn link(program: Program, slot_of: fn(Size) -> u32, edit texts: Texts) 
   Linked { code: linked[..size], otherwise: linked[size].operand, depth: program.depth }
 }
 
-// Returns the result if the code does nothing but push it.
-internal fn Linked.constant(self) -> Int? {
-  if @code is [only] and only.opcode == :word { only.operand } else { none }
+// Returns a word for a reference, which is good until `release_temporaries`.
+internal fn Machine.hold(edit self, object: Object?) -> Int {
+  if object is none { return 0 }
+  @objects.push(object)
+  @objects.size - 1
 }
 
-// Scratch space, which is kept so that running a routine doesn't allocate.
-internal type Machine { stack: List<Int> = [], temporaries: List<Int> = [] }
-
-internal fn Machine.new() -> Machine { Machine {} }
+internal fn Machine.object(self, word: Int) -> Object? { @objects[word] }
 
 // If the result is a text, the caller has to retain it before `release_temporaries`.
-internal fn Machine.run(
-  edit self,
-  routine: Linked,
-  input: Int,
-  row: [Int],
-  edit texts: Texts,
-) -> Int {
+internal fn Machine.run(edit self, routine: Linked, inputs: [Int], edit texts: Texts) -> Int {
   // The extra item lets every op read a right operand, whether or not it has one.
   if @stack.size < routine.depth + 2 { @stack.grow_to(routine.depth + 2, 0) }
   var next = 0
@@ -47,8 +63,7 @@ internal fn Machine.run(
     answer: Int? = match opcode {
       :word => operand
       :literal => panic("linking replaces every literal")
-      :input => input
-      :load => row[operand]
+      :input | :load => inputs[operand]
       :add_int => left.checked_add(right)
       :subtract_int => left.checked_sub(right)
       :multiply_int => left.checked_mul(right)
@@ -68,6 +83,7 @@ internal fn Machine.run(
       :equal_float => Int(unpack_float(left) == unpack_float(right))
       :round_float => finite(unpack_float(left).round())
       :equal_text => Int(texts.get(left) == texts.get(right))
+      :equal_object => Int(@objects[left] == @objects[right])
       :join_text => @temporary(texts.get(left) + texts.get(right), edit texts)
       :invert_bool => Int(left == 0)
       :int_to_float => pack_float(F64(left))
@@ -93,6 +109,7 @@ internal fn Machine.run(
 // Frees the texts that routines have made, unless something has retained them.
 internal inline fn Machine.release_temporaries(edit self, edit texts: Texts) {
   while @temporaries.pop() is some(id) { texts.release(id) }
+  @objects.truncate(@linked_objects)
 }
 
 fn Machine.temporary(edit self, take text: Text, edit texts: Texts) -> Int {

@@ -1,5 +1,25 @@
 import ./routines { Op, Readable, Routine, compile }
-import ./values { Value, pack, unpack }
+import ./values { Kind, Value }
+
+fn Machine.pack(edit self, value: Value, edit texts: Texts) -> Int {
+  match value {
+    :int(number) => number
+    :float(number) => pack_float(number)
+    :bool(truth) => Int(truth)
+    :text(text) => texts.add(text)
+    :object(object) => @hold(object)
+  }
+}
+
+fn Machine.unpack(self, word: Int, kind: Kind, texts: Texts) -> Value {
+  match kind {
+    :int => :int(word)
+    :float => :float(unpack_float(word))
+    :bool => :bool(word != 0)
+    :text => :text(texts.get(word))
+    :object => :object(@object(word))
+  }
+}
 
 // Runs a routine on an object whose "level" is 7. Returns none if the routine is refused.
 fn evaluate(code: [Op], input: Value, otherwise: Value) -> Value? {
@@ -11,9 +31,9 @@ fn evaluate(code: [Op], input: Value, otherwise: Value) -> Value? {
   }
 
   var texts = Texts(), machine = Machine()
-  routine = link(program, column => u32(column - 4), edit texts)
-  word = machine.run(routine, pack(input, edit texts), [0, 7], edit texts)
-  value = unpack(word, program.kind, texts)
+  routine = machine.link(program, [0, 5], edit texts)
+  word = machine.run(routine, [machine.pack(input, edit texts), 7], edit texts)
+  value = machine.unpack(word, program.kind, texts)
   machine.release_temporaries(edit texts)
   expect texts.size() == Int(input is :text(_))
   value

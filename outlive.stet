@@ -4,15 +4,15 @@
 
 pub module
 
+import ./converter { Converter }
 import ./layouts { Layouts }
 import ./mods
-import ./plans { Converter }
 import ./refusals
 import ./routines
-import ./rows { Place, Rows }
+import ./rows { Rows, Slot }
 import ./schema { Fields, Schema, game }
 import ./texts { Texts }
-import ./values { pack, pack_float, pack_object, unpack, unpack_float, unpack_object }
+import ./values { pack_float, unpack_float }
 
 pub type Kind = values.Kind
 pub type Object = values.Object
@@ -39,7 +39,7 @@ pub Class is Equal
 
 // Look a field up once, and use it for any number of objects. It keeps working through a rename,
 // but not while its mod is off or another mod has retyped it.
-pub type Field { class: u32, column: u32, pub readonly kind: Kind }
+pub type Field { class: u32, slot: Slot, pub readonly kind: Kind }
 
 pub Field is Equal
 
@@ -61,6 +61,8 @@ pub type World {
   rows: Rows = Rows(),
   texts: Texts = Texts(),
   converter: Converter = Converter(),
+  // The object that was touched last, which is known to be there and up to date.
+  last: Object? = none,
 }
 
 pub fn World.new() -> World { World {} }
@@ -75,7 +77,12 @@ pub fn World.define(edit self, name: Str, fields: [(Str, Value)]) -> Class fails
   schema = Schema(name, fields)
   columns = schema.fields(Set())
   class = Class { index: u32(@schemas.size) }
-  @layouts.add_class(columns.values())
+  @layouts.add_class(schema.columns)
+  @rows.add_class(
+    class.index,
+    @layouts.classes[class.index].table,
+    @layouts.classes[class.index].width,
+  )
   @schemas.push(schema)
   @fields.push(columns)
   @class_names[name] = class
@@ -88,7 +95,7 @@ pub fn World.class(self, name: Str) -> Class? { @class_names.get(name) }
 pub fn World.field(self, class: Class, name: Str) -> Field? {
   column = try @fields[class.index].get(name)
   kind = @schemas[class.index].columns[column].kind
-  Field { class: class.index, column: u32(column), kind }
+  Field { class: class.index, slot: @layouts.classes[class.index].slots[column], kind }
 }
 
 pub fn World.field_names(self, class: Class) -> List<Text> { @fields[class.index].keys() }
@@ -113,7 +120,10 @@ pub fn World.install(edit self, mod: Mod) fails Refusal {
   })
 
   @installed[mod.name] = Installed { needed, classes: drafts.map(((class, _)) => class) }
-  for (class, draft) in take drafts { @schemas[class.index].accept(draft) }
+  for (class, draft) in take drafts {
+    @schemas[class.index].accept(draft)
+    @layouts.add_columns(class.index, @schemas[class.index].columns)
+  }
 }
 
 pub fn World.is_on(self, mod: Str) -> Bool { @mods_on.has(mod) }
@@ -153,11 +163,12 @@ fn World.switch(edit self, take mods_on: Set<Text>, classes: [Class]) fails Refu
   // Every class is checked before any is changed.
   changed = classes.map(class => (class, @schemas[class.index].fields(mods_on)))
   for (class, fields) in take changed {
-    @layouts.set_live(class.index, fields.values(), @rows)
+    @layouts.set_live(class.index, fields.values())
     @fields[class.index] = fields
   }
 
   @mods_on = mods_on
+  @last = none
 }
 
 // No object has been added, removed, moved or changed.
@@ -166,17 +177,31 @@ spec fn World.has_objects_of(self, other: World) -> Bool {
 }
 
 // The number of objects that are waiting to be converted.
-pub fn World.outdated_count(self) -> Int { @layouts.outdated().sum(layout => @rows.count(layout)) }
+pub fn World.outdated_count(self) -> Int {
+  var count = 0
+  for class in 0..@schemas.size { count += @layouts.outdated_rows(class) }
+  count
+}
 
 // Converts up to `limit` outdated objects now, as on a loading screen or in a frame's spare time,
 // and returns how many that was. Nothing requires it, and it changes no field.
 pub fn World.catch_up(edit self, limit: Int = Int.max_value()) -> Int {
   var count = 0
-  for layout in @layouts.outdated() {
-    while count < limit and @rows.last_of(layout) is some(object) {
-      _ = @convert(object, @rows.find(object) else panic("a row belongs to an object"))
-      count += 1
+  for class in 0..@schemas.size {
+    if count >= limit { break }
+    goal = count + min(limit - count, @layouts.outdated_rows(class))
+    table = @layouts.classes[class].table
+    var row = @layouts.classes[class].caught_up_to
+    while count < goal {
+      if @rows.object_at(table, u32(row)) is some(object) and @is_outdated(object) {
+        @convert(object)
+        count += 1
+      }
+
+      row += 1
     }
+
+    @layouts.set_caught_up_to(class, row)
   }
 
   count
@@ -186,120 +211,161 @@ pub fn World.catch_up(edit self, limit: Int = Int.max_value()) -> Int {
 
 pub fn World.size(self) -> Int { @rows.size }
 
-pub fn World.has(self, object: Object) -> Bool { @rows.find(object) is not none }
+pub inline fn World.has(self, object: Object) -> Bool { @rows.has(object) }
 
-pub fn World.class_of(self, object: Object) -> Class? {
-  place = try @rows.find(object)
-  Class { index: u32(@layouts.all[@rows.format(place).layout].class) }
+pub inline fn World.class_of(self, object: Object) -> Class? {
+  Class { index: try @rows.class_of(object) }
 }
 
 pub fn World.spawn(edit self, class: Class) -> Object fails Full {
-  if @rows.is_full() { fail Full {} }
-  route = @layouts.route(@layouts.blank(class.index), @schemas[class.index].columns, edit @texts)
-  @converter.run(route.plan, [], edit @texts)
-  @rows.add(route.target, @converter.row)
+  table = @layouts.classes[class.index].table
+  if @rows.is_full(table) { fail Full {} }
+
+  // Planning comes first, since it fills in the blank row.
+  blank = @layouts.classes[class.index].blank
+  if @layouts.all[blank].route is none { @plan_route(blank) }
+  object = @rows.add(table)
+  @follow_route(object, blank)
+  object
 }
 
 // Removes an object for good. Returns false if it had already been removed.
 pub fn World.remove(edit self, object: Object) -> Bool {
-  claim result == (old self).has(object) and not @has(object)
-  claim every other: Object { other == object or @has(other) == (old self).has(other) }
+  tested claim result == (old self).has(object) and not @has(object)
+  tested claim every other: Object { other == object or @has(other) == (old self).has(other) }
 
-  place = @rows.find(object) else return false
-  layout = @layouts.all[@rows.format(place).layout]
-  columns = @schemas[layout.class].columns
-  for slot, word in @rows.slots(place) {
-    if columns[layout.columns[slot]].kind == :text { @texts.release(word) }
-  }
-
+  class = @rows.class_of(object) else return false
+  layout = @rows.layout(object.table, object.row)
+  @converter.discard(class, @layouts.all[layout].columns, object.row, edit @rows, edit @texts)
+  @layouts.count_rows(layout, -1)
   @rows.remove(object)
+  @last = none
   true
 }
 
 // Fields
 
 pub fn World.get(edit self, object: Object, field: Field) -> Value fails AccessError {
-  word = @slot(object, field, field.kind)
-  unpack(word, field.kind, @texts)
+  match field.kind {
+    :int => :int(@int(object, field))
+    :float => :float(@float(object, field))
+    :bool => :bool(@bool(object, field))
+    :text => :text(@text(object, field))
+    :object => :object(@object(object, field))
+  }
 }
 
 pub fn World.set(edit self, object: Object, field: Field, value: Value) fails AccessError {
-  previous = @slot(object, field, value.kind())
-  if field.kind == :text { @texts.release(previous) }
-  word = pack(value, edit @texts)
-  @slot(object, field, field.kind) = word
+  match value {
+    :int(number) => @set_int(object, field, number)
+    :float(number) => @set_float(object, field, number)
+    :bool(truth) => @set_bool(object, field, truth)
+    :text(text) => @set_text(object, field, text)
+    :object(other) => @set_object(object, field, other)
+  }
 }
 
 // These do the same for a field whose kind the script knows, and are quicker.
 
 pub inline fn World.int(edit self, object: Object, field: Field) -> Int fails AccessError {
-  @slot(object, field, :int)
+  @touch(object, field, :int)
+  @rows.word(object.row, field.slot)
 }
 
 pub inline fn World.set_int(edit self, object: Object, field: Field, value: Int) fails AccessError {
-  @slot(object, field, :int) = value
+  @touch(object, field, :int)
+  @rows.set_word(object.row, field.slot, value)
 }
 
 pub inline fn World.float(edit self, object: Object, field: Field) -> F64 fails AccessError {
-  unpack_float(@slot(object, field, :float))
+  @touch(object, field, :float)
+  unpack_float(@rows.pair(object.row, field.slot))
 }
 
 pub inline fn World.set_float(edit self, object: Object, field: Field, value: F64)
     fails AccessError {
-  @slot(object, field, :float) = pack_float(value)
+  @touch(object, field, :float)
+  @rows.set_pair(object.row, field.slot, pack_float(value))
 }
 
 pub inline fn World.bool(edit self, object: Object, field: Field) -> Bool fails AccessError {
-  @slot(object, field, :bool) != 0
+  @touch(object, field, :bool)
+  @rows.word(object.row, field.slot) != 0
 }
 
 pub inline fn World.set_bool(edit self, object: Object, field: Field, value: Bool)
     fails AccessError {
-  @slot(object, field, :bool) = Int(value)
+  @touch(object, field, :bool)
+  @rows.set_word(object.row, field.slot, Int(value))
 }
 
 // The object that this returns may have been removed since, which `has` tells.
 pub inline fn World.object(edit self, object: Object, field: Field) -> Object? fails AccessError {
-  unpack_object(@slot(object, field, :object))
+  @touch(object, field, :object)
+  @rows.reference(object.row, field.slot)
 }
 
 pub inline fn World.set_object(edit self, object: Object, field: Field, value: Object?)
     fails AccessError {
-  @slot(object, field, :object) = pack_object(value)
+  @touch(object, field, :object)
+  @rows.set_reference(object.row, field.slot, value)
 }
 
 pub fn World.text(edit self, object: Object, field: Field) -> Text fails AccessError {
-  id = @slot(object, field, :text)
-  @texts.get(id)
+  @touch(object, field, :text)
+  @texts.get(@rows.word(object.row, field.slot))
 }
 
 pub fn World.set_text(edit self, object: Object, field: Field, value: Str) fails AccessError {
-  @set(object, field, :text(value))
+  @touch(object, field, :text)
+  @texts.release(@rows.word(object.row, field.slot))
+  @rows.set_word(object.row, field.slot, @texts.add(value))
 }
 
-// Every read and write goes through here.
-inline fn World.slot(edit self, object: Object, field: Field, kind: Kind) -> edit Int
-    fails AccessError {
+// Every read and write starts here. Afterward the object is up to date, and has the field.
+inline fn World.touch(edit self, object: Object, field: Field, kind: Kind) fails AccessError {
   if field.kind != kind { fail AccessError.wrong_kind }
-  access = @layouts.access(field.class, field.column)
-  var place = @rows.find(object) else fail AccessError.gone
-  if @rows.format(place).version != access.version { place = @touch(object, place, field) }
-  @rows.slot(place, access.slot)
+  if not @layouts.is_live_in(field.slot, object.table) { fail @why_not(object, field) }
+  if @last != object { @visit(object) }
 }
 
-// The slow path of an access: either the call is wrong, or the object is outdated.
-fn World.touch(edit self, object: Object, place: Place, field: Field) -> Place fails AccessError {
-  if @layouts.all[@rows.format(place).layout].class != field.class { fail :wrong_class }
-  if @layouts.access(field.class, field.column).is_off() { fail :field_is_off }
-  @convert(object, place)
+fn World.why_not(self, object: Object, field: Field) -> AccessError {
+  class = @rows.class_of(object) else return :gone
+  if class != field.class { :wrong_class } else { :field_is_off }
 }
 
-// Brings an outdated object up to date, and returns its new place.
-fn World.convert(edit self, object: Object, place: Place) -> Place {
-  claim every other: Object { @has(other) == (old self).has(other) }
+fn World.visit(edit self, object: Object) fails AccessError {
+  if not @rows.has(object) { fail AccessError.gone }
+  if @is_outdated(object) { @convert(object) }
+  @last = object
+}
 
-  layout = @rows.format(place).layout
-  route = @layouts.route(layout, @schemas[@layouts.all[layout].class].columns, edit @texts)
-  @converter.run(route.plan, @rows.slots(place), edit @texts)
-  @rows.move(object, route.target, @converter.row)
+inline fn World.is_outdated(self, object: Object) -> Bool {
+  @layouts.is_outdated(@rows.layout(object.table, object.row))
+}
+
+// Brings an outdated object up to date.
+fn World.convert(edit self, object: Object) {
+  tested claim every other: Object { @has(other) == (old self).has(other) }
+
+  layout = @rows.layout(object.table, object.row)
+  if @layouts.all[layout].route is none { @plan_route(layout) }
+  @layouts.count_rows(layout, -1)
+  @follow_route(object, layout)
+}
+
+fn World.plan_route(edit self, layout: u32) {
+  class = @layouts.all[layout].class
+  columns = @schemas[class].columns
+  @converter.prepare(class, columns, @layouts.classes[class].slots, edit @rows, edit @texts)
+  @layouts.plan_route(layout, columns, step => @converter.can_skip(class, step))
+}
+
+inline fn World.follow_route(edit self, object: Object, from: u32) {
+  layout = @layouts.all[from]
+  route = layout.route else panic("the route has been planned")
+  target = route.target
+  @converter.run(layout.class, route.steps, object.row, edit @rows, edit @texts)
+  @rows.layout(object.table, object.row) = target
+  @layouts.count_rows(target, 1)
 }

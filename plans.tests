@@ -15,18 +15,13 @@ fn columns() -> List<Column> {
   schema.columns
 }
 
-test "a plan puts the live columns first, and takes one step for each column on the way" {
-  var texts = Texts()
+test "a plan takes one step for each column on the way" {
   was_live = [true, true, false, true, true]
-  gap = Gap { held: [0, 3, 1, 2], newest: [0, 3], was_live, live: [0, 4] }
-  plan = Plan(columns(), gap, edit texts)
-  expect plan.columns == [0, 4, 1, 2, 3] and plan.moves == [0, 4, 2, 3]
-  expect plan.steps.map(step => plan.columns[step.slot]) == [2, 1, 4]
+  plan = Plan(columns(), Gap { held: [0, 1, 2, 3], newest: [0, 3], was_live })
+  expect plan == Plan { columns: [0, 1, 2, 3, 4], steps: [:back(3), :back(2), :make(4)] }
 }
 
-test "a field that no switch has changed is only moved" {
-  var texts = Texts()
+test "a field that no switch has changed needs no step" {
   was_live = [true, false, false, true, false]
-  gap = Gap { held: [0, 3, 1, 2], newest: [0, 3], was_live, live: [0, 3] }
-  expect Plan(columns(), gap, edit texts).steps.is_empty()
+  expect Plan(columns(), Gap { held: [0, 1, 2, 3], newest: [0, 3], was_live }).steps.is_empty()
 }

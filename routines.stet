@@ -4,7 +4,7 @@
 // check rules out all that could go wrong then: each op gets operands of the right kinds, jumps
 // only go forward, and an op that has no answer makes the routine return a value that the modder
 // chose.
-import ./values { Kind, Value, pack_float, pack_object }
+import ./values { Kind, Value, pack_float }
 
 // Ops work on a stack. One with two operands pops the right one first, and needs two of one kind.
 pub type Op =
@@ -91,6 +91,7 @@ internal type Opcode =
   | equal_float
   | round_float
   | equal_text
+  | equal_object
   | join_text
   | invert_bool
   | int_to_float
@@ -112,7 +113,7 @@ internal data Instruction { opcode: Opcode, at: Size, operand: Int = 0 }
 internal data Program {
   code: List<Instruction>,
   otherwise: Instruction,
-  literals: List<Text>,
+  literals: List<Value>,
   depth: Size,
   kind: Kind,
 }
@@ -127,36 +128,37 @@ internal data Readable { column: Size, kind: Kind }
 
 // Returns the instruction for an op whose operands are of this kind, and the kind of its result.
 table typed(op: Op, kind: Kind) -> (Opcode, Kind)? {
-  :add       | :int                     => (:add_int, :int)
-  :add       | :float                   => (:add_float, :float)
-  :subtract  | :int                     => (:subtract_int, :int)
-  :subtract  | :float                   => (:subtract_float, :float)
-  :multiply  | :int                     => (:multiply_int, :int)
-  :multiply  | :float                   => (:multiply_float, :float)
-  :divide    | :int                     => (:divide_int, :int)
-  :divide    | :float                   => (:divide_float, :float)
-  :min       | :int                     => (:min_int, :int)
-  :min       | :float                   => (:min_float, :float)
-  :max       | :int                     => (:max_int, :int)
-  :max       | :float                   => (:max_float, :float)
-  :less      | :int                     => (:less_int, :bool)
-  :less      | :float                   => (:less_float, :bool)
-  :remainder | :int                     => (:remainder_int, :int)
-  :equal     | :int or :bool or :object => (:equal_word, :bool)
-  :equal     | :float                   => (:equal_float, :bool)
-  :equal     | :text                    => (:equal_text, :bool)
-  :invert    | :bool                    => (:invert_bool, :bool)
-  :join      | :text                    => (:join_text, :text)
-  :round     | :float                   => (:round_float, :float)
-  :to_int    | :float                   => (:float_to_int, :int)
-  :to_int    | :bool                    => (:bool_to_int, :int)
-  :to_int    | :text                    => (:text_to_int, :int)
-  :to_float  | :int                     => (:int_to_float, :float)
-  :to_float  | :text                    => (:text_to_float, :float)
-  :to_text   | :int                     => (:int_to_text, :text)
-  :to_text   | :float                   => (:float_to_text, :text)
-  :to_text   | :bool                    => (:bool_to_text, :text)
-  _          | _                        => none
+  :add       | :int          => (:add_int, :int)
+  :add       | :float        => (:add_float, :float)
+  :subtract  | :int          => (:subtract_int, :int)
+  :subtract  | :float        => (:subtract_float, :float)
+  :multiply  | :int          => (:multiply_int, :int)
+  :multiply  | :float        => (:multiply_float, :float)
+  :divide    | :int          => (:divide_int, :int)
+  :divide    | :float        => (:divide_float, :float)
+  :min       | :int          => (:min_int, :int)
+  :min       | :float        => (:min_float, :float)
+  :max       | :int          => (:max_int, :int)
+  :max       | :float        => (:max_float, :float)
+  :less      | :int          => (:less_int, :bool)
+  :less      | :float        => (:less_float, :bool)
+  :remainder | :int          => (:remainder_int, :int)
+  :equal     | :int or :bool => (:equal_word, :bool)
+  :equal     | :object       => (:equal_object, :bool)
+  :equal     | :float        => (:equal_float, :bool)
+  :equal     | :text         => (:equal_text, :bool)
+  :invert    | :bool         => (:invert_bool, :bool)
+  :join      | :text         => (:join_text, :text)
+  :round     | :float        => (:round_float, :float)
+  :to_int    | :float        => (:float_to_int, :int)
+  :to_int    | :bool         => (:bool_to_int, :int)
+  :to_int    | :text         => (:text_to_int, :int)
+  :to_float  | :int          => (:int_to_float, :float)
+  :to_float  | :text         => (:text_to_float, :float)
+  :to_text   | :int          => (:int_to_text, :text)
+  :to_text   | :float        => (:float_to_text, :text)
+  :to_text   | :bool         => (:bool_to_text, :text)
+  _          | _             => none
 }
 
 type Checker {
@@ -166,7 +168,7 @@ type Checker {
   is_reached: Bool = true,
   // For each position that a skip leads to, the stack that it brings.
   landings: Map<Int, List<Kind>> = Map(),
-  literals: List<Text> = [],
+  literals: List<Value> = [],
 }
 
 internal fn compile(routine: Routine, input: Kind?, fields: fn(Str) -> Readable?) -> Program {
@@ -224,10 +226,9 @@ fn Checker.push_value(edit self, value: Value) -> Instruction {
     :int(number) => @push(:word, number, :int)
     :float(number) => @push(:word, pack_float(number), :float)
     :bool(truth) => @push(:word, Int(truth), :bool)
-    :object(object) => @push(:word, pack_object(object), :object)
-    :text(text) => {
-      @literals.push(text)
-      @push(:literal, @literals.size - 1, :text)
+    :text(_) | :object(_) => {
+      @literals.push(value)
+      @push(:literal, @literals.size - 1, value.kind())
     }
   }
 }

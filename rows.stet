@@ -1,166 +1,230 @@
-// Where objects live. Each is a row of slots, and the rows of one layout are packed into chunks.
+// Where objects live. A row never moves, so a reference says where it is, and a read goes straight
+// there.
 //
-// A reference goes through `places`, so a row can move, even to another layout, and the object
-// stays the same. A gap is filled at once with its layout's last row. So as objects leave an old
-// layout its chunks are freed one by one, and the memory isn't left in pieces.
-import ./values { Object }
+// Each class has a table, whose rows hold a header and the game's own columns. Each of a mod's
+// columns is a table of its own, with the same row numbers. So a mod can add a column without
+// making room in any row, and the column stays where it is while the mod is off.
+import ./values { Kind, Object }
 
-// A chunk takes no more rows once it has this many words, so that growing never copies much.
-const chunk_words = 8192
+// A header is two cells. The generation is odd while there's an object, and even otherwise.
+const generation_cell = 0
+const layout_cell = 1
+internal const header_cells = 2
 
 const last_generation: u32 = 0xffff_ffff
 
-// Where an object's row starts. The generation is odd while there's an object, and even otherwise.
-internal data Place { generation: u32, chunk: u32, offset: u32 }
+// An int or a text's number takes one cell. This mark says that it didn't fit, and is in `wide`.
+const too_wide: u32 = 0x8000_0000
 
-// What the rows of one layout have in common. `layout` is a small number that the caller chooses.
-internal data Format { layout: Size, version: Int, slots: Size }
+internal table cells_for(kind: Kind) -> u32 {
+  :int or :bool or :text => 1
+  :float                 => 2
+  :object                => 3
+}
 
-// Each row is its slots followed by its object's index, which is needed when the row moves.
-type Chunk { format: Format, words: List<Int> }
+// Where a column is in every row. `column` is unique in the world.
+internal data Slot { column: u32, table: u32, width: u32, offset: u32 }
+
+internal inline fn Slot.cell(self, row: u32) -> Int { Int(row) * @width + @offset }
+
+// Whether the column has a table of its own, where no header comes before it.
+internal fn Slot.is_apart(self) -> Bool { @offset == 0 }
+
+type Table {
+  // A mod's table ends at the last row that was written. The rows after that are blank.
+  cells: List<u32> = [],
+  // A row of constants, which each row starts as.
+  blank: List<u32> = [],
+  // The rest is for a class's own table.
+  class: u32? = none,
+  width: u32 = 0,
+  row_count: Int = 0,
+  vacant: List<u32> = [],
+}
 
 internal type Rows {
-  places: List<Place> = [],
-  vacant_places: List<u32> = [],
-  chunks: List<Chunk> = [],
-  vacant_chunks: List<u32> = [],
-  // The chunks of each layout. None is empty, and only the last has room.
-  tables: List<List<u32>> = [],
+  tables: List<Table> = [],
+  // For each column, the values that need more than a cell, by row.
+  wide: List<List<Int>> = [],
   internal readonly size: Int = 0,
 }
 
 internal fn Rows.new() -> Rows { Rows {} }
 
-// Returns none if the object has been removed. A place is good until the next add, move or remove.
-internal inline fn Rows.find(self, object: Object) -> Place? {
-  place = try @places.get(object.index)
-  if place.generation == object.generation { place } else { none }
+// Tables
+
+internal fn Rows.add_class(edit self, class: u32, table: u32, width: u32) {
+  @add_table(table, width)
+  @tables[table].class = class
 }
 
-internal inline fn Rows.format(self, place: Place) -> Format { @chunks[place.chunk].format }
-
-internal inline fn Rows.slot(self, place: Place, slot: u32) -> edit Int {
-  @chunks[place.chunk].words[Int(place.offset) + slot]
+fn Rows.add_table(edit self, table: u32, width: u32) {
+  if table >= @tables.size { @tables.grow_to(Int(table) + 1, Table {}) }
+  if @tables[table].width == 0 {
+    @tables[table] = Table { width, blank: List.filled(width, u32(0)) }
+  }
 }
 
-internal fn Rows.slots(self, place: Place) -> [Int] {
-  chunk = @chunks[place.chunk]
-  chunk.words[place.offset..place.offset + chunk.format.slots]
-}
-
-internal fn Rows.has_rows(self, layout: Size) -> Bool {
-  @tables.get(layout) is some(table) and not table.is_empty()
-}
-
-internal fn Rows.count(self, layout: Size) -> Int {
-  table = @tables.get(layout) else return 0
-  table.sum(id => @chunks[id].words.size / (@chunks[id].format.slots + 1))
-}
-
-// Returns the object in a layout's last row, which is the cheapest one to move out.
-internal fn Rows.last_of(self, layout: Size) -> Object? {
-  words = @chunks[try (try @tables.get(layout)).last()].words
-  index = u32(words[words.size - 1])
-  Object { index, generation: @places[index].generation }
-}
-
-internal fn Rows.is_full(self) -> Bool { @vacant_places.is_empty() and @places.size >= 1 << 32 }
-
-internal fn Rows.add(edit self, format: Format, slots: [Int]) -> Object {
-  require not @is_full()
-
-  index = @vacant_places.pop() else {
-    @places.push(Place { generation: 0, chunk: 0, offset: 0 })
-    u32(@places.size - 1)
+// Makes a slot ready for use. If it has a constant first value that a blank row can hold, this
+// returns true, and then no row has to be given that value.
+internal fn Rows.add_column(edit self, slot: Slot, kind: Kind, constant: Int?) -> Bool {
+  @add_table(slot.table, slot.width)
+  word = constant else return false
+  edit blank = @tables[slot.table].blank
+  match kind {
+    :int | :bool | :text => blank[slot.offset] = narrow(word) else return false
+    :float => store_pair(edit blank, slot.offset, word)
+    :object => return word == 0
   }
 
-  @places[index].generation += 1
-  @append(index, format, slots)
-  @size += 1
-  Object { index, generation: @places[index].generation }
+  true
 }
 
-// Gives an object a new row in another layout, and returns its new place.
-internal fn Rows.move(edit self, object: Object, format: Format, slots: [Int]) -> Place {
-  require @find(object) is not none
+// Objects
 
-  @close_gap(@places[object.index])
-  @append(object.index, format, slots)
-  @places[object.index]
+internal inline fn Rows.class_of(self, object: Object) -> u32? {
+  table = try @tables.get(object.table)
+  generation = try table.cells.get(Int(object.row) * table.width + generation_cell)
+  if generation == object.generation { table.class } else { none }
+}
+
+internal inline fn Rows.has(self, object: Object) -> Bool { @class_of(object) is not none }
+
+// The layout is a small number that the caller chooses.
+internal inline fn Rows.layout(self, table: u32, row: u32) -> edit u32 {
+  @tables[table].cells[Int(row) * @tables[table].width + layout_cell]
+}
+
+// This counts vacant rows too.
+internal fn Rows.row_count(self, table: u32) -> Int { @tables[table].row_count }
+
+internal inline fn Rows.object_at(self, table: u32, row: u32) -> Object? {
+  generation = @tables[table].cells[Int(row) * @tables[table].width + generation_cell]
+  if generation % 2 == 1 { Object { table, row, generation } } else { none }
+}
+
+internal fn Rows.is_full(self, table: u32) -> Bool {
+  @tables[table].vacant.is_empty() and @tables[table].row_count >= 1 << 32
+}
+
+// Adds an object whose row in the class's table is blank.
+internal fn Rows.add(edit self, table: u32) -> Object {
+  require not @is_full(table)
+
+  @size += 1
+  edit home = @tables[table]
+  if home.vacant.pop() is some(row) {
+    start = Int(row) * home.width
+    generation = home.cells[start + generation_cell] + 1
+    home.cells[start..start + home.width].copy_from(home.blank)
+    home.cells[start + generation_cell] = generation
+    return Object { table, row, generation }
+  }
+
+  start = home.cells.size
+  home.cells.extend(home.blank)
+  home.cells[start + generation_cell] = 1
+  home.row_count += 1
+  Object { table, row: u32(home.row_count - 1), generation: 1 }
 }
 
 internal fn Rows.remove(edit self, object: Object) {
-  require @find(object) is not none
+  require @has(object)
 
-  @close_gap(@places[object.index])
   @size -= 1
-  if object.generation == last_generation {
-    // This place is retired, since counting from the start again would revive old references.
-    @places[object.index].generation = 0
+  edit home = @tables[object.table]
+  edit generation = home.cells[Int(object.row) * home.width + generation_cell]
+  if generation == last_generation {
+    // This row is retired, since counting from the start again would revive old references.
+    generation = 0
   } else {
-    @places[object.index].generation += 1
-    @vacant_places.push(object.index)
+    generation += 1
+    home.vacant.push(object.row)
   }
 }
 
-fn Rows.append(edit self, index: u32, format: Format, slots: [Int]) {
-  require slots.size == format.slots
-
-  id = @chunk_with_room(format)
-  edit words = @chunks[id].words
-  edit place = @places[index]
-  place.chunk = id
-  place.offset = u32(words.size)
-  words.extend(slots)
-  words.push(index)
+// Makes a row of a mod's table blank again.
+internal fn Rows.clear(edit self, row: u32, slot: Slot) {
+  edit table = @tables[slot.table]
+  at = slot.cell(row)
+  if at < table.cells.size { table.cells[at..at + slot.width].copy_from(table.blank) }
 }
 
-fn Rows.chunk_with_room(edit self, format: Format) -> u32 {
-  if format.layout >= @tables.size { @tables.grow_to(format.layout + 1, []) }
-  var words = List<Int>()
-  if @tables[format.layout].last() is some(last) {
-    if @chunks[last].words.size < chunk_words { return last }
+// Slots
 
-    // A layout's first chunk grows as it's filled, since many layouts have only a few rows.
-    words.reserve(chunk_words + format.slots)
-  }
-
-  id = @vacant_chunks.pop() else {
-    @chunks.push(Chunk { format, words: [] })
-    u32(@chunks.size - 1)
-  }
-
-  @chunks[id] = Chunk { format, words }
-  @tables[format.layout].push(id)
-  id
+// Reads an int, a bool or a text's number.
+internal inline fn Rows.word(self, row: u32, slot: Slot) -> Int {
+  table = @tables[slot.table]
+  cell = table.cells.get(slot.cell(row)) else table.blank[0]
+  if cell == too_wide { @wide[slot.column][row] } else { i32.wrap(cell) }
 }
 
-// Drops the row at a place, by moving its layout's last row over it.
-fn Rows.close_gap(edit self, gap: Place) {
-  format = @format(gap)
-  width = format.slots + 1
-  edit table = @tables[format.layout]
-  last = table[table.size - 1]
-  start = @chunks[last].words.size - width
-  if last != gap.chunk or start != gap.offset {
-    if last == gap.chunk {
-      @chunks[last].words.copy_items(start, gap.offset, width)
-    } else {
-      @chunks.edit_two(gap.chunk, last, (edit to, edit from) => {
-        to.words[gap.offset..gap.offset + width].copy_from(from.words[start..])
-      })
-    }
-
-    edit moved = @places[@chunks[last].words[start + format.slots]]
-    moved.chunk = gap.chunk
-    moved.offset = gap.offset
+internal inline fn Rows.set_word(edit self, row: u32, slot: Slot, word: Int) {
+  cell = narrow(word) else {
+    @set_wide(row, slot.column, word)
+    too_wide
   }
 
-  if start > 0 {
-    @chunks[last].words.truncate(start)
+  @tables[slot.table].writable(slot.cell(row), 1)[0] = cell
+}
+
+fn Rows.set_wide(edit self, row: u32, column: u32, word: Int) {
+  if column >= @wide.size { @wide.grow_to(Int(column) + 1, []) }
+  edit words = @wide[column]
+  if row >= words.size { words.grow_to(Int(row) + 1, 0) }
+  words[row] = word
+}
+
+// Reads a float's bits.
+internal inline fn Rows.pair(self, row: u32, slot: Slot) -> Int {
+  cells = @tables[slot.table].readable(slot.cell(row), 2)
+  Int.wrap(u64(cells[0]) | (u64(cells[1]) << 32))
+}
+
+internal inline fn Rows.set_pair(edit self, row: u32, slot: Slot, word: Int) {
+  store_pair(edit @tables[slot.table].writable(slot.cell(row), 2), 0, word)
+}
+
+internal inline fn Rows.reference(self, row: u32, slot: Slot) -> Object? {
+  cells = @tables[slot.table].readable(slot.cell(row), 3)
+  if cells[2] % 2 == 1 {
+    Object { table: cells[0], row: cells[1], generation: cells[2] }
   } else {
-    @chunks[last].words = []
-    table.truncate(table.size - 1)
-    @vacant_chunks.push(last)
+    none
   }
+}
+
+internal inline fn Rows.set_reference(edit self, row: u32, slot: Slot, value: Object?) {
+  edit cells = @tables[slot.table].writable(slot.cell(row), 3)
+  if value is some(object) {
+    (cells[0], cells[1], cells[2]) = (object.table, object.row, object.generation)
+  } else {
+    cells[2] = 0
+  }
+}
+
+inline fn Table.readable(self, at: Int, count: Int) -> [u32] {
+  if at + count <= @cells.size { @cells[at..at + count] } else { @blank[..count] }
+}
+
+inline fn Table.writable(edit self, at: Int, count: Int) -> edit [u32] {
+  if at + count > @cells.size { @grow_to(at + count) }
+  @cells[at..at + count]
+}
+
+fn Table.grow_to(edit self, size: Int) {
+  start = @cells.size
+  @cells.grow_to(size, @blank[0])
+  for offset in 1..@width {
+    for at in start + offset..size by @width { @cells[at] = @blank[offset] }
+  }
+}
+
+inline fn narrow(word: Int) -> u32? {
+  if -0x7fff_ffff <= word <= 0x7fff_ffff { u32.wrap(word) } else { none }
+}
+
+inline fn store_pair(edit cells: [u32], at: Int, word: Int) {
+  cells[at] = u32.wrap(word)
+  cells[at + 1] = u32.wrap(word >> 32)
 }

@@ -1,70 +1,89 @@
 import random
 
-// The widest of these fills a chunk with three rows.
-const widths = [0, 1, 5, 3000]
+const own = Slot { column: 0, table: 0, width: 6, offset: 2 }
+const friend = Slot { column: 1, table: 0, width: 6, offset: 3 }
+const added = Slot { column: 2, table: 1, width: 1, offset: 0 }
+const added_pair = Slot { column: 3, table: 2, width: 2, offset: 0 }
 
-fn format_of(layout: Size) -> Format { Format { layout, version: layout, slots: widths[layout] } }
+fn one_class() -> Rows {
+  var rows = Rows()
+  rows.add_class(0, 0, 6)
+  expect rows.add_column(own, :int, 5) and rows.add_column(friend, :object, 0)
+  expect rows.add_column(added, :int, -7) and rows.add_column(added_pair, :float, 1 << 40)
+  rows
+}
 
-fn Rows.chunks_in_use(self) -> Int { @chunks.count(chunk => not chunk.words.is_empty()) }
+data ModelRow { object: Object, own: Int = 5, added: Int = -7, pair: Int = 1 << 40 }
 
-data ModelRow { object: Object, layout: Size, slots: List<Int> }
+const edges = [0, -1, (1 << 31) - 1, 1 << 31, 1 - (1 << 31), -(1 << 31), 1 << 32, Int.min_value()]
 
-test "every object keeps its row while others come, go and move" (seed: u64) {
-  var rng = random.new(seed), rows = Rows(), model = List<ModelRow>(), gone = List<Object>()
-  for step in 0..150 {
-    layout = rng.below(widths.size)
-    slots = List.filled_by(widths[layout], slot => step * 10_000 + slot)
-    if model.is_empty() or rng.chance(0.45) {
-      model.push(ModelRow { object: rows.add(format_of(layout), slots), layout, slots })
+test "every object keeps its slots while others come, go and change" (seed: u64) {
+  var rng = random.new(seed), rows = one_class(), model = List<ModelRow>(), gone = List<Object>()
+  for _ in 0..150 {
+    if model.is_empty() or rng.chance(0.3) {
+      model.push(ModelRow { object: rows.add(0) })
       continue
     }
 
-    object = model.swap_remove(rng.below(model.size)).object
-    if rng.chance(0.6) {
-      expect rows.move(object, format_of(layout), slots) == rows.find(object)
-      model.push(ModelRow { object, layout, slots })
-    } else {
-      rows.remove(object)
-      gone.push(object)
+    at = rng.below(model.size)
+    object = model[at].object
+    word = edges[rng.below(edges.size)]
+    match rng.below(4) {
+      0 => {
+        rows.set_word(object.row, own, word)
+        model[at].own = word
+      }
+      1 => {
+        rows.set_word(object.row, added, word)
+        model[at].added = word
+      }
+      2 => {
+        rows.set_pair(object.row, added_pair, word)
+        model[at].pair = word
+      }
+      else => {
+        for slot in [added, added_pair] { rows.clear(object.row, slot) }
+        rows.remove(model.swap_remove(at).object)
+        gone.push(object)
+      }
     }
   }
 
   expect rows.size == model.size
-  expect gone.all(object => rows.find(object) is none)
-  for row in model {
-    place = rows.find(row.object) else panic("an object was lost")
-    expect rows.format(place) == format_of(row.layout) and rows.slots(place) == row.slots
-  }
-
-  for layout in 0..widths.size {
-    expect rows.has_rows(layout) == model.any(row => row.layout == layout)
-    expect rows.count(layout) == model.count(row => row.layout == layout)
+  expect gone.all(object => not rows.has(object))
+  for expected in model {
+    row = expected.object.row
+    expect rows.class_of(expected.object) == 0 and rows.object_at(0, row) == expected.object
+    expect rows.word(row, own) == expected.own and rows.word(row, added) == expected.added
+    expect rows.pair(row, added_pair) == expected.pair
   }
 }
 
-test "an old layout's chunks are freed as its objects leave, wherever they leave from" {
-  var rows = Rows()
-  row = List.filled(3000, 7)
-  objects = List.filled_by(30, _ => rows.add(format_of(3), row))
-  expect rows.chunks_in_use() == 10
+test "a mod's constant takes no memory until it's written, and a vacant row is used again" {
+  var rows = one_class()
+  objects = List.filled_by(30, _ => rows.add(0))
+  expect rows.word(objects[29].row, added) == -7 and rows.tables[1].cells.is_empty()
+  rows.remove(objects[3])
+  expect rows.add(0).row == 3 and rows.row_count(0) == 30
+}
 
-  // Two objects leave each chunk. Ten wide rows remain, which need four chunks.
-  for at, object in objects {
-    if at % 3 != 0 { _ = rows.move(object, format_of(1), [at]) }
-  }
-
-  expect rows.chunks_in_use() == 4 + 1
+test "the last possible reference fits in a slot" {
+  var rows = one_class()
+  last = Object { table: 0xffff_ffff, row: 0xffff_ffff, generation: 0xffff_ffff }
+  row = rows.add(0).row
+  rows.set_reference(row, friend, last)
+  expect rows.reference(row, friend) == last
+  rows.set_reference(row, friend, none)
+  expect rows.reference(row, friend) is none
 }
 
 // No generated test would get this far, so it starts just short of the limit.
-test "a place is retired before its generation can wrap around" {
-  var rows = Rows {
-    places: [Place { generation: last_generation - 1, chunk: 0, offset: 0 }],
-    vacant_places: [0],
-  }
-
-  last = rows.add(format_of(0), [])
+test "a row is retired before its generation can wrap around" {
+  var rows = one_class()
+  rows.remove(rows.add(0))
+  rows.tables[0].cells[generation_cell] = last_generation - 1
+  last = rows.add(0)
   rows.remove(last)
-  expect rows.add(format_of(0), []).index == 1
-  expect rows.find(last) is none
+  expect rows.add(0).row == 1
+  expect not rows.has(last)
 }

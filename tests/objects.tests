@@ -1,4 +1,4 @@
-import outlive { AccessError, FieldName, Refusal }
+import outlive { AccessError, FieldName, Refusal, Value, World }
 import ./village { creature_field, look, spawn, village, write }
 
 test "a new object has its class's values, and each object has its own" {
@@ -58,4 +58,16 @@ test "a name can't be used twice" {
   )
 
   expect world.class("Door") is none
+}
+
+test "a value comes out of its field as it went in" (start: Value, value: Value) {
+  var world = World()
+  box = world.spawn(world.define("Box", [("start", start), ("value", value)]))
+  write(edit world, box, "value", value)
+  for (name, before) in [("start", start), ("value", value)] {
+    match (before, look(edit world, box, name)) {
+      (:float(number), some(:float(after))) => expect after.bits() == number.bits()
+      (_, after) => expect after == before
+    }
+  }
 }

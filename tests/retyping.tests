@@ -116,3 +116,20 @@ test "a refusal tells the modder where the mistake is" {
   expect messages[0] == "the mod can't see a field named Creature.luck"
   expect messages[1].starts_with("Creature.is_hostile: the forward routine is wrong at op 1: ")
 }
+
+test "a retyped reference comes back exactly" {
+  var world = village()
+  ann = spawn(edit world, "Creature")
+  bo = spawn(edit world, "Creature")
+  write(edit world, ann, "friend", :object(bo))
+  is_alone = Routine([:input, :push(:object(none)), :equal], :bool(false))
+  apply(edit world, retyping("loners", "friend", is_alone, Routine.constant(:object(ann))))
+  expect look(edit world, ann, "friend") == :bool(false)
+  world.switch_off("loners")
+  expect look(edit world, ann, "friend") == :object(bo)
+
+  // The way back always leads to Ann, so the value that Bo kept still stands for her.
+  write(edit world, bo, "friend", :object(ann))
+  world.switch_on("loners")
+  expect look(edit world, bo, "friend") == :bool(true)
+}

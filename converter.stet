@@ -1,0 +1,181 @@
+// Carries out plans. A column's routines are linked once, and every plan uses them.
+import ./machine { Linked, Machine }
+import ./plans { Step }
+import ./rows { Rows, Slot }
+import ./schema { Column }
+import ./texts { Texts }
+import ./values { Kind }
+
+data Place { slot: Slot, kind: Kind }
+
+// How to work out one column.
+type Recipe {
+  place: Place,
+  // What `forward` reads: a retype's parent, or the fields that a first value comes from.
+  sources: List<Place>,
+  forward: Linked,
+  back: Linked?,
+  // Whether a blank row has its first value already.
+  is_blank: Bool,
+}
+
+internal type Converter {
+  // For each class, the recipes of its columns.
+  recipes: List<List<Recipe>> = [],
+  machine: Machine = Machine(),
+  // Scratch space, so that a row doesn't need an allocation.
+  inputs: List<Int> = [],
+}
+
+internal fn Converter.new() -> Converter { Converter {} }
+
+// Gets ready for any of a class's columns that are new since the last call.
+internal fn Converter.prepare(
+  edit self,
+  class: Size,
+  columns: [Column],
+  slots: [Slot],
+  edit rows: Rows,
+  edit texts: Texts,
+) {
+  if class >= @recipes.size { @recipes.grow_to(class + 1, []) }
+  for at in @recipes[class].size..columns.size {
+    place = Place { slot: slots[at], kind: columns[at].kind }
+    (program, sources) = match columns[at].origin {
+      :first(program) => (program, Set.of(program.loads()).keys())
+      :retype(retype) => (retype.forward, List.filled(1, retype.parent))
+    }
+
+    forward = @machine.link(program, sources, edit texts)
+    back = if columns[at].origin is :retype(retype) {
+      @machine.link(retype.back, [], edit texts)
+    } else {
+      none
+    }
+
+    constant = if back is none { forward.constant() } else { none }
+    @recipes[class].push(Recipe {
+      place,
+      sources: sources.map(source => Place { slot: slots[source], kind: columns[source].kind }),
+      forward,
+      back,
+      is_blank: rows.add_column(place.slot, place.kind, constant),
+    })
+  }
+}
+
+// Whether a step has nothing to do.
+internal fn Converter.can_skip(self, class: Size, step: Step) -> Bool {
+  step is :make(column) and @recipes[class][column].is_blank
+}
+
+internal fn Converter.run(
+  edit self,
+  class: Size,
+  steps: [Step],
+  row: u32,
+  edit rows: Rows,
+  edit texts: Texts,
+) {
+  for step in steps {
+    match step {
+      :make(column) => {
+        recipe = @recipes[class][column]
+        @inputs.clear()
+        for source in recipe.sources { @inputs.push(load(source, row, rows, edit @machine)) }
+        word = @machine.run(recipe.forward, @inputs, edit texts)
+        if recipe.place.kind == :text { texts.retain(word) }
+        store(recipe.place, row, word, edit rows, @machine)
+      }
+      :forward(column) | :back(column) => {
+        recipe = @recipes[class][column]
+        back = recipe.back else panic("only a retype's column is kept in line")
+        if step is :forward(_) {
+          align(
+            recipe.sources[0],
+            recipe.place,
+            recipe.forward,
+            back,
+            row,
+            edit rows,
+            edit texts,
+            edit @machine,
+          )
+        } else {
+          align(
+            recipe.place,
+            recipe.sources[0],
+            back,
+            recipe.forward,
+            row,
+            edit rows,
+            edit texts,
+            edit @machine,
+          )
+        }
+      }
+    }
+  }
+
+  @machine.release_temporaries(edit texts)
+}
+
+// A kept value stays if it still stands for the source, since converting might lose detail. Either
+// way, one of the two then converts to exactly the other.
+fn align(
+  from: Place,
+  to: Place,
+  convert: Linked,
+  undo: Linked,
+  row: u32,
+  edit rows: Rows,
+  edit texts: Texts,
+  edit machine: Machine,
+) {
+  source = load(from, row, rows, edit machine)
+  kept = load(to, row, rows, edit machine)
+  stands_for = machine.run(undo, [kept], edit texts)
+  if stands_for == source { return }
+  if from.kind == :text and texts.get(stands_for) == texts.get(source) { return }
+  if from.kind == :object and machine.object(stands_for) == machine.object(source) { return }
+
+  word = machine.run(convert, [source], edit texts)
+  if to.kind == :text {
+    texts.retain(word)
+    texts.release(kept)
+  }
+
+  store(to, row, word, edit rows, machine)
+}
+
+// Lets go of a row's texts, and leaves its slots as the next object there will need them.
+internal fn Converter.discard(
+  self,
+  class: Size,
+  columns: [Size],
+  row: u32,
+  edit rows: Rows,
+  edit texts: Texts,
+) {
+  for column in columns {
+    Recipe { place, is_blank, .. } = @recipes[class][column]
+    if place.kind == :text { texts.release(rows.word(row, place.slot)) }
+    if is_blank and place.slot.is_apart() { rows.clear(row, place.slot) }
+  }
+}
+
+inline fn load(place: Place, row: u32, rows: Rows, edit machine: Machine) -> Int {
+  match place.kind {
+    :int | :bool | :text => rows.word(row, place.slot)
+    :float => rows.pair(row, place.slot)
+    :object => machine.hold(rows.reference(row, place.slot))
+  }
+}
+
+inline fn store(place: Place, row: u32, word: Int, edit rows: Rows, machine: Machine) {
+  match place.kind {
+    :int | :bool | :text => rows.set_word(row, place.slot, word)
+    :float => rows.set_pair(row, place.slot, word)
+    :object => rows.set_reference(row, place.slot, machine.object(word))
+  }
+}
