@@ -4,7 +4,7 @@
 // outdated. One version can have several layouts, since an object keeps the columns of just those
 // switched-off mods that it has met. A column has the same slot in every layout.
 import ./plans { Gap, Plan, Step }
-import ./rows { Slot, cells_for, header_cells }
+import ./rows { Slot, Width, cells_for, header_cells, home_table, mod_table }
 import ./schema { Column }
 
 // A plan's steps, and the layout that they lead to.
@@ -22,10 +22,10 @@ internal data Layout {
 }
 
 internal data ClassLayouts {
-  // The class's own table, and how many cells its rows have.
-  table: u32,
-  width: u32,
+  // How many cells a row of the class's own table has.
+  width: Width,
   slots: List<Slot> = [],
+  ready: u64 = 0,
   version: Int = 0,
   // The columns that scripts can see.
   live: List<Size> = [],
@@ -41,18 +41,22 @@ internal data ClassLayouts {
   caught_up_to: Int = 0,
 }
 
-// No table has this number.
-const switched_off = -1
+// Each of a class's first 63 columns has a bit. The rest take a slower way.
+internal fn bit_of(column: Size) -> u64 {
+  if column < 63 { 1 << column } else { 0 }
+}
+
+const is_current: u64 = 1 << 63
 
 internal type Layouts {
   internal readonly classes: List<ClassLayouts> = [],
   internal readonly all: List<Layout> = [],
-  // Whether each layout is current. Every access asks, so this is kept small.
-  is_current: List<Bool> = [],
+  // See `Layouts.ready`. Every visit asks, so this is kept apart from `all`.
+  readiness: List<u64> = [],
   vacant: List<u32> = [],
-  // For each column in the world that's live, its class's table.
-  owners: List<Int> = [],
-  table_count: u32 = 0,
+  // Whether scripts can see each column in the world.
+  liveness: List<Bool> = [],
+  mod_tables: u32 = 0,
 }
 
 internal fn Layouts.new() -> Layouts { Layouts {} }
@@ -60,9 +64,15 @@ internal fn Layouts.new() -> Layouts { Layouts {} }
 // The game's columns share the class's table, and are all live at first.
 internal fn Layouts.add_class(edit self, columns: [Column]) {
   width = u32(header_cells + columns.sum(column => Int(cells_for(column.kind))))
-  var state = ClassLayouts { table: @new_table(), width }, offset: u32 = header_cells
+  var state = ClassLayouts { width }, offset: u32 = header_cells
   for column in columns {
-    state.slots.push(Slot { column: @new_column(), table: state.table, width, offset })
+    state.slots.push(Slot {
+      column: @new_column(),
+      table: u32(home_table(u32(@classes.size))),
+      width,
+      offset,
+    })
+
     offset += cells_for(column.kind)
   }
 
@@ -74,19 +84,15 @@ internal fn Layouts.add_class(edit self, columns: [Column]) {
 internal fn Layouts.add_columns(edit self, class: Size, columns: [Column]) {
   for column in columns[@classes[class].slots.size..] {
     width = cells_for(column.kind)
-    slot = Slot { column: @new_column(), table: @new_table(), width, offset: 0 }
+    slot = Slot { column: @new_column(), table: u32(mod_table(@mod_tables)), width, offset: 0 }
+    @mod_tables += 1
     @classes[class].slots.push(slot)
   }
 }
 
-fn Layouts.new_table(edit self) -> u32 {
-  @table_count += 1
-  @table_count - 1
-}
-
 fn Layouts.new_column(edit self) -> u32 {
-  @owners.push(switched_off)
-  u32(@owners.size - 1)
+  @liveness.push(false)
+  u32(@liveness.size - 1)
 }
 
 // Says which columns scripts can see from now on. If that's a change, the class's layouts become
@@ -95,7 +101,7 @@ internal fn Layouts.set_live(edit self, class: Size, live: [Size]) {
   if @classes[class].live == live { return }
   for layout in replace(edit @classes[class].layouts, []) {
     @all[layout].route = none
-    @is_current[layout] = false
+    @readiness[layout] = 0
     if @all[layout].row_count > 0 {
       @classes[class].layouts.push(layout)
     } else {
@@ -108,15 +114,17 @@ internal fn Layouts.set_live(edit self, class: Size, live: [Size]) {
 
 fn Layouts.start_version(edit self, class: Size, live: [Size]) {
   edit state = @classes[class]
-  for column in state.live { @owners[state.slots[column].column] = switched_off }
+  for column in state.live { @liveness[state.slots[column].column] = false }
   state.version += 1
   state.live = live
   state.caught_up_to = 0
   state.current.clear()
   state.last_live.grow_to(max(state.last_live.size, (live.max() else -1) + 1), 0)
+  state.ready = is_current
   for column in live {
+    if state.slots[column].is_near() { state.ready |= bit_of(column) }
     state.last_live[column] = state.version
-    @owners[state.slots[column].column] = state.table
+    @liveness[state.slots[column].column] = true
   }
 
   @classes[class].blank = @add_layout(class, [], [])
@@ -127,25 +135,24 @@ fn Layouts.add_layout(edit self, class: Size, columns: [Size], newest: [Size]) -
   id = @vacant.pop() else u32(@all.size)
   if id == @all.size {
     @all.push(layout)
-    @is_current.push(true)
+    @readiness.push(@classes[class].ready)
   } else {
     @all[id] = layout
-    @is_current[id] = true
+    @readiness[id] = @classes[class].ready
   }
 
   @classes[class].layouts.push(id)
   id
 }
 
-// Whether a column is live, and belongs to the class that has this table.
-internal inline fn Layouts.is_live_in(self, slot: Slot, table: u32) -> Bool {
-  @owners[slot.column] == table
-}
+internal inline fn Layouts.is_live(self, slot: Slot) -> Bool { @liveness[slot.column] }
 
-internal inline fn Layouts.is_outdated(self, layout: u32) -> Bool { not @is_current[layout] }
+// Returns 0 if a layout is outdated, and only then. Otherwise the result has the bits of the live
+// columns that are fetched along with a row's header.
+internal inline fn Layouts.ready(self, layout: u32) -> u64 { @readiness[layout] }
 
 internal fn Layouts.outdated_rows(self, class: Size) -> Int {
-  @classes[class].layouts.sum(id => if @is_current[id] { 0 } else { @all[id].row_count })
+  @classes[class].layouts.sum(id => if @ready(id) != 0 { 0 } else { @all[id].row_count })
 }
 
 internal inline fn Layouts.count_rows(edit self, layout: u32, change: Int) {

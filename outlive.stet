@@ -5,13 +5,14 @@
 pub module
 
 import ./converter { Converter }
-import ./layouts { Layouts }
+import ./layouts { Layouts, bit_of }
 import ./mods
 import ./refusals
 import ./routines
-import ./rows { Rows, Slot }
+import ./rows { Rows, Slot, home_table }
 import ./schema { Fields, Schema, game }
 import ./texts { Texts }
+import ./trail { Spot, Trail }
 import ./values { pack_float, unpack_float }
 
 pub type Kind = values.Kind
@@ -39,7 +40,7 @@ pub Class is Equal
 
 // Look a field up once, and use it for any number of objects. It keeps working through a rename,
 // but not while its mod is off or another mod has retyped it.
-pub type Field { class: u32, slot: Slot, pub readonly kind: Kind }
+pub type Field { key: Int, bit: u64, slot: Slot, pub readonly kind: Kind }
 
 pub Field is Equal
 
@@ -49,6 +50,11 @@ type Installed {
   // The classes that the mod changes.
   classes: List<Class>,
 }
+
+// The object that was touched last, which is known to be there and up to date. Scripts tend to use
+// several of its fields in a row. `ready` has the bits of those that are known to be live, and need
+// no spot of their own on the trail. No object has a key of 0.
+type Last { class: u32 = 0, key: u64 = 0, ready: u64 = 0 }
 
 pub type World {
   schemas: List<Schema> = [],
@@ -61,8 +67,8 @@ pub type World {
   rows: Rows = Rows(),
   texts: Texts = Texts(),
   converter: Converter = Converter(),
-  // The object that was touched last, which is known to be there and up to date.
-  last: Object? = none,
+  last: Last = Last {},
+  trail: Trail = Trail(),
 }
 
 pub fn World.new() -> World { World {} }
@@ -78,11 +84,7 @@ pub fn World.define(edit self, name: Str, fields: [(Str, Value)]) -> Class fails
   columns = schema.fields(Set())
   class = Class { index: u32(@schemas.size) }
   @layouts.add_class(schema.columns)
-  @rows.add_class(
-    class.index,
-    @layouts.classes[class.index].table,
-    @layouts.classes[class.index].width,
-  )
+  @rows.add_class(class.index, @layouts.classes[class.index].width)
   @schemas.push(schema)
   @fields.push(columns)
   @class_names[name] = class
@@ -95,7 +97,8 @@ pub fn World.class(self, name: Str) -> Class? { @class_names.get(name) }
 pub fn World.field(self, class: Class, name: Str) -> Field? {
   column = try @fields[class.index].get(name)
   kind = @schemas[class.index].columns[column].kind
-  Field { class: class.index, slot: @layouts.classes[class.index].slots[column], kind }
+  slot = @layouts.classes[class.index].slots[column]
+  Field { key: field_key(class.index, kind), bit: bit_of(column), slot, kind }
 }
 
 pub fn World.field_names(self, class: Class) -> List<Text> { @fields[class.index].keys() }
@@ -168,7 +171,7 @@ fn World.switch(edit self, take mods_on: Set<Text>, classes: [Class]) fails Refu
   }
 
   @mods_on = mods_on
-  @last = none
+  @last = Last {}
 }
 
 // No object has been added, removed, moved or changed.
@@ -190,10 +193,9 @@ pub fn World.catch_up(edit self, limit: Int = Int.max_value()) -> Int {
   for class in 0..@schemas.size {
     if count >= limit { break }
     goal = count + min(limit - count, @layouts.outdated_rows(class))
-    table = @layouts.classes[class].table
     var row = @layouts.classes[class].caught_up_to
     while count < goal {
-      if @rows.object_at(table, u32(row)) is some(object) and @is_outdated(object) {
+      if @rows.object_at(u32(class), u32(row)) is some(object) and @is_outdated(object) {
         @convert(object)
         count += 1
       }
@@ -214,18 +216,18 @@ pub fn World.size(self) -> Int { @rows.size }
 pub inline fn World.has(self, object: Object) -> Bool { @rows.has(object) }
 
 pub inline fn World.class_of(self, object: Object) -> Class? {
-  Class { index: try @rows.class_of(object) }
+  if @rows.has(object) { Class { index: object.class } } else { none }
 }
 
 pub fn World.spawn(edit self, class: Class) -> Object fails Full {
-  table = @layouts.classes[class.index].table
-  if @rows.is_full(table) { fail Full {} }
+  if @rows.is_full(class.index) { fail Full {} }
 
   // Planning comes first, since it fills in the blank row.
   blank = @layouts.classes[class.index].blank
   if @layouts.all[blank].route is none { @plan_route(blank) }
-  object = @rows.add(table)
+  object = @rows.add(class.index)
   @follow_route(object, blank)
+  @trail.fit(@rows.size)
   object
 }
 
@@ -234,12 +236,18 @@ pub fn World.remove(edit self, object: Object) -> Bool {
   tested claim result == (old self).has(object) and not @has(object)
   tested claim every other: Object { other == object or @has(other) == (old self).has(other) }
 
-  class = @rows.class_of(object) else return false
-  layout = @rows.layout(object.table, object.row)
-  @converter.discard(class, @layouts.all[layout].columns, object.row, edit @rows, edit @texts)
+  if not @rows.has(object) { return false }
+  layout = @rows.layout(object)
+  @converter.discard(
+    object.class,
+    @layouts.all[layout].columns,
+    object.row,
+    edit @rows,
+    edit @texts,
+  )
   @layouts.count_rows(layout, -1)
   @rows.remove(object)
-  @last = none
+  @last = Last {}
   true
 }
 
@@ -324,31 +332,65 @@ pub fn World.set_text(edit self, object: Object, field: Field, value: Str) fails
 
 // Every read and write starts here. Afterward the object is up to date, and has the field.
 inline fn World.touch(edit self, object: Object, field: Field, kind: Kind) fails AccessError {
-  if field.kind != kind { fail AccessError.wrong_kind }
-  if not @layouts.is_live_in(field.slot, object.table) { fail @why_not(object, field) }
-  if @last != object { @visit(object) }
+  if @last.key != object.key() or @last.class != object.class { @visit(object, field, kind) }
+  if field.key != field_key(object.class, kind) or @last.ready & field.bit == 0 {
+    @reach(object, field, kind)
+  }
 }
 
-fn World.why_not(self, object: Object, field: Field) -> AccessError {
-  class = @rows.class_of(object) else return :gone
-  if class != field.class { :wrong_class } else { :field_is_off }
+inline fn field_key(class: u32, kind: Kind) -> Int { Int(class) * 8 + Int(kind) }
+
+// Moves on to another object.
+fn World.visit(edit self, object: Object, field: Field, kind: Kind) fails AccessError {
+  (start, layout) = @rows.find(object) else fail @why_not(object, field, kind)
+  var ready = @layouts.ready(layout)
+  if ready == 0 { ready = @first_touch(object, field, kind) }
+  @last = Last { class: object.class, key: object.key(), ready }
+  if @trail.is_kept() {
+    @trail.arrive((u64(object.class) << 32) | u64(object.row))
+    @note(home_table(object.class), start)
+  }
 }
 
-fn World.visit(edit self, object: Object) fails AccessError {
-  if not @rows.has(object) { fail AccessError.gone }
-  if @is_outdated(object) { @convert(object) }
-  @last = object
+fn World.first_touch(edit self, object: Object, field: Field, kind: Kind) -> u64 fails AccessError {
+  @check(object, field, kind)
+  @convert(object)
+  @layouts.ready(@rows.layout(object))
+}
+
+// Makes one more of the last object's fields ready.
+fn World.reach(edit self, object: Object, field: Field, kind: Kind) fails AccessError {
+  @check(object, field, kind)
+  @last.ready |= field.bit
+  if @trail.is_kept() { @note(field.slot.table, field.slot.cell(object.row)) }
+}
+
+inline fn World.check(self, object: Object, field: Field, kind: Kind) fails AccessError {
+  if field.key != field_key(object.class, kind) or not @layouts.is_live(field.slot) {
+    fail @why_not(object, field, kind)
+  }
+}
+
+fn World.why_not(self, object: Object, field: Field, kind: Kind) -> AccessError {
+  if field.kind != kind { return :wrong_kind }
+  if not @has(object) { return :gone }
+  if field.key != field_key(object.class, kind) { :wrong_class } else { :field_is_off }
+}
+
+inline fn World.note(edit self, table: Int, cell: Int) {
+  next = @trail.follow(Spot { table: u32.wrap(table), cell: u32.wrap(cell) })
+  @rows.prefetch(next.table, next.cell)
 }
 
 inline fn World.is_outdated(self, object: Object) -> Bool {
-  @layouts.is_outdated(@rows.layout(object.table, object.row))
+  @layouts.ready(@rows.layout(object)) == 0
 }
 
 // Brings an outdated object up to date.
 fn World.convert(edit self, object: Object) {
   tested claim every other: Object { @has(other) == (old self).has(other) }
 
-  layout = @rows.layout(object.table, object.row)
+  layout = @rows.layout(object)
   if @layouts.all[layout].route is none { @plan_route(layout) }
   @layouts.count_rows(layout, -1)
   @follow_route(object, layout)
@@ -366,6 +408,6 @@ inline fn World.follow_route(edit self, object: Object, from: u32) {
   route = layout.route else panic("the route has been planned")
   target = route.target
   @converter.run(layout.class, route.steps, object.row, edit @rows, edit @texts)
-  @rows.layout(object.table, object.row) = target
+  @rows.layout(object) = target
   @layouts.count_rows(target, 1)
 }

@@ -22,22 +22,36 @@ internal table cells_for(kind: Kind) -> u32 {
   :object                => 3
 }
 
+internal type Width = u32 where it < 1 << 30
+
+// Classes and mods' columns take turns in the list of tables, so each is numbered by itself.
+internal inline fn home_table(class: u32) -> Int { Int(class) * 2 }
+
+internal fn mod_table(number: u32) -> Int { Int(number) * 2 + 1 }
+
 // Where a column is in every row. `column` is unique in the world.
-internal data Slot { column: u32, table: u32, width: u32, offset: u32 }
+internal data Slot { column: u32, table: u32, width: Width, offset: u32 }
 
 internal inline fn Slot.cell(self, row: u32) -> Int { Int(row) * @width + @offset }
 
 // Whether the column has a table of its own, where no header comes before it.
 internal fn Slot.is_apart(self) -> Bool { @offset == 0 }
 
+// A prefetch covers this many cells of a row, which is at most two cache lines.
+const fetched_cells = 16
+
+// Whether the column comes into the cache along with its row's header.
+internal fn Slot.is_near(self) -> Bool { not @is_apart() and @offset + 2 <= fetched_cells }
+
 type Table {
   // A mod's table ends at the last row that was written. The rows after that are blank.
   cells: List<u32> = [],
   // A row of constants, which each row starts as.
   blank: List<u32> = [],
+  width: Width = 0,
+  // How far the last cell that's prefetched is from the first.
+  span: u32 = 0,
   // The rest is for a class's own table.
-  class: u32? = none,
-  width: u32 = 0,
   row_count: Int = 0,
   vacant: List<u32> = [],
 }
@@ -53,15 +67,18 @@ internal fn Rows.new() -> Rows { Rows {} }
 
 // Tables
 
-internal fn Rows.add_class(edit self, class: u32, table: u32, width: u32) {
-  @add_table(table, width)
-  @tables[table].class = class
+internal fn Rows.add_class(edit self, class: u32, width: Width) {
+  @add_table(home_table(class), width)
 }
 
-fn Rows.add_table(edit self, table: u32, width: u32) {
-  if table >= @tables.size { @tables.grow_to(Int(table) + 1, Table {}) }
+fn Rows.add_table(edit self, table: Int, width: Width) {
+  if table >= @tables.size { @tables.grow_to(table + 1, Table {}) }
   if @tables[table].width == 0 {
-    @tables[table] = Table { width, blank: List.filled(width, u32(0)) }
+    @tables[table] = Table {
+      width,
+      span: u32(min(width, fetched_cells) - 1),
+      blank: List.filled(width, u32(0)),
+    }
   }
 }
 
@@ -82,63 +99,69 @@ internal fn Rows.add_column(edit self, slot: Slot, kind: Kind, constant: Int?) -
 
 // Objects
 
-internal inline fn Rows.class_of(self, object: Object) -> u32? {
-  table = try @tables.get(object.table)
-  generation = try table.cells.get(Int(object.row) * table.width + generation_cell)
-  if generation == object.generation { table.class } else { none }
+internal inline fn Rows.has(self, object: Object) -> Bool {
+  home = @tables.get(home_table(object.class)) else return false
+  home.cells.get(home.start(object.row) + generation_cell) == object.generation
 }
 
-internal inline fn Rows.has(self, object: Object) -> Bool { @class_of(object) is not none }
+// Returns the cell where an object's row starts, and its layout.
+internal inline fn Rows.find(self, object: Object) -> (Int, u32)? {
+  home = try @tables.get(home_table(object.class))
+  start = home.start(object.row)
+  layout = try home.cells.get(start + layout_cell)
+  if home.cells[start + generation_cell] == object.generation { (start, layout) } else { none }
+}
 
 // The layout is a small number that the caller chooses.
-internal inline fn Rows.layout(self, table: u32, row: u32) -> edit u32 {
-  @tables[table].cells[Int(row) * @tables[table].width + layout_cell]
+internal inline fn Rows.layout(self, object: Object) -> edit u32 {
+  home = home_table(object.class)
+  @tables[home].cells[@tables[home].start(object.row) + layout_cell]
 }
 
-// This counts vacant rows too.
-internal fn Rows.row_count(self, table: u32) -> Int { @tables[table].row_count }
-
-internal inline fn Rows.object_at(self, table: u32, row: u32) -> Object? {
-  generation = @tables[table].cells[Int(row) * @tables[table].width + generation_cell]
-  if generation % 2 == 1 { Object { table, row, generation } } else { none }
+// Returns none if the row is vacant.
+internal inline fn Rows.object_at(self, class: u32, row: u32) -> Object? {
+  home = @tables[home_table(class)]
+  generation = home.cells[home.start(row) + generation_cell]
+  if generation % 2 == 1 { Object { class, row, generation } } else { none }
 }
 
-internal fn Rows.is_full(self, table: u32) -> Bool {
-  @tables[table].vacant.is_empty() and @tables[table].row_count >= 1 << 32
+internal fn Rows.is_full(self, class: u32) -> Bool {
+  home = @tables[home_table(class)]
+  home.vacant.is_empty() and home.row_count >= 1 << 32
 }
 
 // Adds an object whose row in the class's table is blank.
-internal fn Rows.add(edit self, table: u32) -> Object {
-  require not @is_full(table)
+internal fn Rows.add(edit self, class: u32) -> Object {
+  require not @is_full(class)
 
   @size += 1
-  edit home = @tables[table]
+  edit home = @tables[home_table(class)]
   if home.vacant.pop() is some(row) {
-    start = Int(row) * home.width
+    start = home.start(row)
     generation = home.cells[start + generation_cell] + 1
     home.cells[start..start + home.width].copy_from(home.blank)
     home.cells[start + generation_cell] = generation
-    return Object { table, row, generation }
+    return Object { class, row, generation }
   }
 
   start = home.cells.size
   home.cells.extend(home.blank)
   home.cells[start + generation_cell] = 1
   home.row_count += 1
-  Object { table, row: u32(home.row_count - 1), generation: 1 }
+  Object { class, row: u32(home.row_count - 1), generation: 1 }
 }
 
 internal fn Rows.remove(edit self, object: Object) {
   require @has(object)
 
   @size -= 1
-  edit home = @tables[object.table]
-  edit generation = home.cells[Int(object.row) * home.width + generation_cell]
-  if generation == last_generation {
+  edit home = @tables[home_table(object.class)]
+  at = home.start(object.row) + generation_cell
+  if object.generation == last_generation {
     // This row is retired, since counting from the start again would revive old references.
-    generation = 0
+    home.cells[at] = 0
   } else {
-    generation += 1
+    home.cells[at] += 1
     home.vacant.push(object.row)
   }
 }
@@ -152,6 +175,12 @@ internal fn Rows.clear(edit self, row: u32, slot: Slot) {
 
 // Slots
 
+internal inline fn Rows.prefetch(self, table: u32, cell: u32) {
+  Table { cells, span, .. } = @tables[table]
+  cells.prefetch(cell)
+  cells.prefetch(Int(cell) + span)
+}
+
 // Reads an int, a bool or a text's number.
 internal inline fn Rows.word(self, row: u32, slot: Slot) -> Int {
   table = @tables[slot.table]
@@ -160,6 +189,15 @@ internal inline fn Rows.word(self, row: u32, slot: Slot) -> Int {
 }
 
 internal inline fn Rows.set_word(edit self, row: u32, slot: Slot, word: Int) {
+  if narrow(word) is some(cell)
+      and edit @tables[slot.table].cells.get(slot.cell(row)) is some(place) {
+    place = cell
+  } else {
+    @make_room_for_word(row, slot, word)
+  }
+}
+
+fn Rows.make_room_for_word(edit self, row: u32, slot: Slot, word: Int) {
   cell = narrow(word) else {
     @set_wide(row, slot.column, word)
     too_wide
@@ -188,7 +226,7 @@ internal inline fn Rows.set_pair(edit self, row: u32, slot: Slot, word: Int) {
 internal inline fn Rows.reference(self, row: u32, slot: Slot) -> Object? {
   cells = @tables[slot.table].readable(slot.cell(row), 3)
   if cells[2] % 2 == 1 {
-    Object { table: cells[0], row: cells[1], generation: cells[2] }
+    Object { class: cells[0], row: cells[1], generation: cells[2] }
   } else {
     none
   }
@@ -197,18 +235,21 @@ internal inline fn Rows.reference(self, row: u32, slot: Slot) -> Object? {
 internal inline fn Rows.set_reference(edit self, row: u32, slot: Slot, value: Object?) {
   edit cells = @tables[slot.table].writable(slot.cell(row), 3)
   if value is some(object) {
-    (cells[0], cells[1], cells[2]) = (object.table, object.row, object.generation)
+    (cells[0], cells[1], cells[2]) = (object.class, object.row, object.generation)
   } else {
     cells[2] = 0
   }
 }
+
+inline fn Table.start(self, row: u32) -> Int { Int(row) * @width }
 
 inline fn Table.readable(self, at: Int, count: Int) -> [u32] {
   if at + count <= @cells.size { @cells[at..at + count] } else { @blank[..count] }
 }
 
 inline fn Table.writable(edit self, at: Int, count: Int) -> edit [u32] {
-  if at + count > @cells.size { @grow_to(at + count) }
+  if at + count <= @cells.size { return @cells[at..at + count] }
+  @grow_to(at + count)
   @cells[at..at + count]
 }
 

@@ -3,11 +3,11 @@ import random
 const own = Slot { column: 0, table: 0, width: 6, offset: 2 }
 const friend = Slot { column: 1, table: 0, width: 6, offset: 3 }
 const added = Slot { column: 2, table: 1, width: 1, offset: 0 }
-const added_pair = Slot { column: 3, table: 2, width: 2, offset: 0 }
+const added_pair = Slot { column: 3, table: 3, width: 2, offset: 0 }
 
 fn one_class() -> Rows {
   var rows = Rows()
-  rows.add_class(0, 0, 6)
+  rows.add_class(0, 6)
   expect rows.add_column(own, :int, 5) and rows.add_column(friend, :object, 0)
   expect rows.add_column(added, :int, -7) and rows.add_column(added_pair, :float, 1 << 40)
   rows
@@ -53,7 +53,7 @@ test "every object keeps its slots while others come, go and change" (seed: u64)
   expect gone.all(object => not rows.has(object))
   for expected in model {
     row = expected.object.row
-    expect rows.class_of(expected.object) == 0 and rows.object_at(0, row) == expected.object
+    expect rows.has(expected.object) and rows.object_at(0, row) == expected.object
     expect rows.word(row, own) == expected.own and rows.word(row, added) == expected.added
     expect rows.pair(row, added_pair) == expected.pair
   }
@@ -64,12 +64,12 @@ test "a mod's constant takes no memory until it's written, and a vacant row is u
   objects = List.filled_by(30, _ => rows.add(0))
   expect rows.word(objects[29].row, added) == -7 and rows.tables[1].cells.is_empty()
   rows.remove(objects[3])
-  expect rows.add(0).row == 3 and rows.row_count(0) == 30
+  expect rows.add(0).row == 3 and rows.tables[0].row_count == 30
 }
 
 test "the last possible reference fits in a slot" {
   var rows = one_class()
-  last = Object { table: 0xffff_ffff, row: 0xffff_ffff, generation: 0xffff_ffff }
+  last = Object { class: 0xffff_ffff, row: 0xffff_ffff, generation: 0xffff_ffff }
   row = rows.add(0).row
   rows.set_reference(row, friend, last)
   expect rows.reference(row, friend) == last

@@ -6,10 +6,13 @@ pub type Value = int(Int) | float(F64) | bool(Bool) | text(Text) | object(Object
 
 // Refers to one object for as long as it exists, and to nothing afterward. Use it only with the
 // world that it came from. The generation is odd, so it matches no vacant row.
-pub type Object { internal table: u32, internal row: u32, internal generation: u32 }
+pub type Object { internal class: u32, internal row: u32, internal generation: u32 }
   where generation % 2 == 1
 
 pub Object is Equal
+
+// With the class, this tells objects apart. It's never 0.
+internal inline fn Object.key(self) -> u64 { u64(@row) | (u64(@generation) << 32) }
 
 pub fn Value.kind(self) -> Kind {
   match self {

@@ -1,5 +1,5 @@
-import outlive { AccessError, FieldName, Refusal, Value, World }
-import ./village { creature_field, look, spawn, village, write }
+import outlive { AccessError, FieldName, Mod, Refusal, Routine, Value, World }
+import ./village { apply, creature_field, look, magic, spawn, village, write }
 
 test "a new object has its class's values, and each object has its own" {
   var world = village()
@@ -70,4 +70,41 @@ test "a value comes out of its field as it went in" (start: Value, value: Value)
       (_, after) => expect after == before
     }
   }
+}
+
+test "the object that was just used is still checked after a removal or a switch" {
+  var world = village()
+  ann = spawn(edit world, "Creature")
+  apply(edit world, magic())
+  mana = creature_field(world, "mana")
+  level = creature_field(world, "level")
+  expect world.int(ann, mana) == 10 and world.int(ann, level) == 1
+  expect world.float(ann, level) fails AccessError.wrong_kind
+  world.switch_off("magic")
+  expect world.int(ann, mana) fails AccessError.field_is_off
+  expect world.outdated_count() == 1
+  expect world.int(ann, level) == 1
+  expect world.remove(ann)
+  expect world.int(ann, level) fails AccessError.gone
+  expect world.int(ann, mana) fails AccessError.gone
+  expect world.float(ann, mana) fails AccessError.wrong_kind
+}
+
+test "a class can have any number of fields" {
+  var world = World(), mod = Mod("halves")
+  names = List.filled_by(200, at => "{at}")
+  class = world.define("Ledger", names.map(name => (name[..], Value.int(0))))
+  ledger = world.spawn(class)
+  for at, name in names { write(edit world, ledger, name, :int(at)) }
+  retyped = each("2", "62", "63", "64", "199")
+  before = world.field(class, retyped) else panic("no field")
+  to_int = Routine([:input, :to_int], :int(0))
+  mod.retype("Ledger", retyped, Routine([:input, :to_text], :text("")), to_int)
+  apply(edit world, mod)
+  for at, name in names {
+    expected: Value = if name == retyped { :text(name) } else { :int(at) }
+    expect look(edit world, ledger, name) == expected
+  }
+
+  expect world.int(ledger, before) fails AccessError.field_is_off
 }
