@@ -23,8 +23,6 @@ internal type Converter {
   // For each class, the recipes of its columns.
   recipes: List<List<Recipe>> = [],
   machine: Machine = Machine(),
-  // Scratch space, so that a row doesn't need an allocation.
-  inputs: List<Int> = [],
 }
 
 internal fn Converter.new() -> Converter { Converter {} }
@@ -46,14 +44,15 @@ internal fn Converter.prepare(
       :retype(retype) => (retype.forward, List.filled(1, retype.parent))
     }
 
-    forward = @machine.link(program, sources, edit texts)
+    forward =
+      @machine.link(program, sources, sources.map(source => columns[source].kind), edit texts)
     back = if columns[at].origin is :retype(retype) {
-      @machine.link(retype.back, [], edit texts)
+      @machine.link(retype.back, [], [place.kind], edit texts)
     } else {
       none
     }
 
-    constant = if back is none { forward.constant() } else { none }
+    constant = if back is none { @machine.constant(forward, sources.size) } else { none }
     @recipes[class].push(Recipe {
       place,
       sources: sources.map(source => Place { slot: slots[source], kind: columns[source].kind }),
@@ -81,11 +80,12 @@ internal fn Converter.run(
     match step {
       :make(column) => {
         recipe = @recipes[class][column]
-        @inputs.clear()
-        for source in recipe.sources { @inputs.push(load(source, row, rows, edit @machine)) }
-        word = @machine.run(recipe.forward, @inputs, edit texts)
-        if recipe.place.kind == :text { texts.retain(word) }
-        store(recipe.place, row, word, edit rows, @machine)
+        for at, source in recipe.sources {
+          word = load(source, row, rows, edit @machine)
+          @machine.registers[recipe.forward.inputs + at] = word
+        }
+
+        store(recipe.place, recipe.forward, row, edit rows, edit texts, edit @machine)
       }
       :forward(column) | :back(column) => {
         recipe = @recipes[class][column]
@@ -117,7 +117,7 @@ internal fn Converter.run(
     }
   }
 
-  @machine.release_temporaries(edit texts)
+  @machine.clear()
 }
 
 // A kept value stays if it still stands for the source, since converting might lose detail. Either
@@ -134,18 +134,15 @@ fn align(
 ) {
   source = load(from, row, rows, edit machine)
   kept = load(to, row, rows, edit machine)
-  stands_for = machine.run(undo, [kept], edit texts)
+  machine.registers[undo.inputs] = kept
+  stands_for = machine.run(undo, texts)
   if stands_for == source { return }
-  if from.kind == :text and texts.get(stands_for) == texts.get(source) { return }
+  if from.kind == :text and machine.bytes(stands_for, texts) == texts.bytes(source) { return }
   if from.kind == :object and machine.object(stands_for) == machine.object(source) { return }
 
-  word = machine.run(convert, [source], edit texts)
-  if to.kind == :text {
-    texts.retain(word)
-    texts.release(kept)
-  }
-
-  store(to, row, word, edit rows, machine)
+  machine.registers[convert.inputs] = source
+  store(to, convert, row, edit rows, edit texts, edit machine)
+  if to.kind == :text { texts.release(kept) }
 }
 
 // Lets go of a row's texts, and leaves its slots as the next object there will need them.
@@ -172,10 +169,22 @@ inline fn load(place: Place, row: u32, rows: Rows, edit machine: Machine) -> Int
   }
 }
 
-inline fn store(place: Place, row: u32, word: Int, edit rows: Rows, machine: Machine) {
+// Runs a routine whose inputs have been loaded, and stores its result.
+inline fn store(
+  place: Place,
+  routine: Linked,
+  row: u32,
+  edit rows: Rows,
+  edit texts: Texts,
+  edit machine: Machine,
+) {
   match place.kind {
-    :int | :bool | :text => rows.set_word(row, place.slot, word)
-    :float => rows.set_pair(row, place.slot, word)
-    :object => rows.set_reference(row, place.slot, machine.object(word))
+    :int | :bool => rows.set_word(row, place.slot, machine.run(routine, texts))
+    :text => rows.set_word(row, place.slot, machine.make_text(routine, edit texts))
+    :float => rows.set_pair(row, place.slot, machine.run(routine, texts))
+    :object => {
+      word = machine.run(routine, texts)
+      rows.set_reference(row, place.slot, machine.object(word))
+    }
   }
 }

@@ -1,5 +1,5 @@
 import ./routines { Op, Readable, Routine, compile }
-import ./values { Kind, Value }
+import ./values { Value }
 
 fn Machine.pack(edit self, value: Value, edit texts: Texts) -> Int {
   match value {
@@ -16,7 +16,7 @@ fn Machine.unpack(self, word: Int, kind: Kind, texts: Texts) -> Value {
     :int => :int(word)
     :float => :float(unpack_float(word))
     :bool => :bool(word != 0)
-    :text => :text(texts.get(word))
+    :text => :text(@bytes(word, texts).utf8_lossy())
     :object => :object(@object(word))
   }
 }
@@ -31,11 +31,14 @@ fn evaluate(code: [Op], input: Value, otherwise: Value) -> Value? {
   }
 
   var texts = Texts(), machine = Machine()
-  routine = machine.link(program, [0, 5], edit texts)
-  word = machine.run(routine, [machine.pack(input, edit texts), 7], edit texts)
-  value = machine.unpack(word, program.kind, texts)
-  machine.release_temporaries(edit texts)
-  expect texts.size() == Int(input is :text(_))
+  routine = machine.link(program, [0, 5], [input.kind(), :int], edit texts)
+  word = machine.pack(input, edit texts)
+  machine.registers[routine.inputs] = word
+  machine.registers[routine.inputs + 1] = 7
+  result = machine.run(routine, texts)
+  value = machine.unpack(result, program.kind, texts)
+  machine.clear()
+  expect texts.size == Int(input is :text(_))
   value
 }
 

@@ -388,8 +388,6 @@ inline fn World.is_outdated(self, object: Object) -> Bool {
 
 // Brings an outdated object up to date.
 fn World.convert(edit self, object: Object) {
-  tested claim every other: Object { @has(other) == (old self).has(other) }
-
   layout = @rows.layout(object)
   if @layouts.all[layout].route is none { @plan_route(layout) }
   @layouts.count_rows(layout, -1)

@@ -1,4 +1,5 @@
 // These look inside a World. The tests of what its users see are in tests/.
+import ./memo { max_entries }
 import ./tests/random_play { play }
 
 test "a text is freed when it's overwritten, and when its object is removed" {
@@ -7,9 +8,9 @@ test "a text is freed when it's overwritten, and when its object is removed" {
   words = world.field(sign, "words") else panic("no field")
   gate = world.spawn(sign)
   for count in 0..5 { world.set_text(gate, words, "{count} days without a dragon") }
-  expect world.texts.size() == 1
+  expect world.texts.size == 1
   expect world.remove(gate)
-  expect world.texts.size() == 0
+  expect world.texts.size == 0
 }
 
 // A world with one Sign, and a mod, not yet on, that retypes its field and adds one.
@@ -41,5 +42,19 @@ test "no text outlives the objects that held it, whatever mods came and went" (s
   played = play(seed)
   var world = copy played.late
   for object in played.objects { expect world.remove(object) }
-  expect world.texts.size() == 0
+  expect world.texts.size == 0
+}
+
+test "objects share a routine's text, until its memo is full" {
+  var world = World(), mod = Mod("labels")
+  sign = world.define("Sign", [("miles", :int(3))])
+  miles = world.field(sign, "miles") else panic("no field")
+  signs = List.filled_by(max_entries + 20, _ => world.spawn(sign))
+  for at, object in signs { world.set_int(object, miles, max(at, 10)) }
+  mod.add("Sign", "label", Routine([:field("miles"), :to_text], :text("")))
+  world.install(mod)
+  world.switch_on("labels")
+  label = world.field(sign, "label") else panic("no field")
+  for at, object in signs { expect world.text(object, label) == "{max(at, 10)}" }
+  expect world.texts.size == 10
 }

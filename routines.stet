@@ -105,6 +105,8 @@ internal type Opcode =
   | jump
   | jump_unless
 
+internal fn Opcode.is_jump(self) -> Bool { self is :jump | :jump_unless }
+
 // The stack's depth at each op is known, so `at` says where the first operand and the result are.
 internal data Instruction { opcode: Opcode, at: Size, operand: Int = 0 }
 

@@ -1,4 +1,4 @@
-test "a text lasts until its last holder lets go, and then its number is used again" {
+test "a text lasts until its last holder lets go, and then one of a like size takes its place" {
   var texts = Texts()
   goblin = texts.add("Goblin")
   texts.retain(goblin)
@@ -7,7 +7,23 @@ test "a text lasts until its last holder lets go, and then its number is used ag
   expect texts.get(goblin) == "Goblin" and texts.get(troll) == "Troll"
 
   texts.release(goblin)
-  expect texts.size() == 1
-  expect texts.add("Imp") == goblin
-  expect texts.get(goblin) == "Imp"
+  expect texts.size == 1
+  expect texts.add("Ghoul") == goblin
+  expect texts.get(goblin) == "Ghoul"
+}
+
+test "texts of any size keep their bytes while others come and go" (changes: List<(u8, u8)>) {
+  var texts = Texts(), held = List<(Int, Text)>()
+  for at, (size, choice) in changes {
+    if choice % 3 == 0 and not held.is_empty() {
+      texts.release(held.swap_remove(choice % held.size).0)
+    } else {
+      text = "{at % 10}".repeat(size % 70)
+      held.push((texts.add(text), text))
+    }
+  }
+
+  expect texts.size == held.size and held.all(((id, text)) => texts.get(id) == text)
+  for (id, _) in held { texts.release(id) }
+  expect texts.long.all(text => text.is_empty())
 }

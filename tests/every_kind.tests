@@ -163,6 +163,9 @@ fn Game.step(edit self) {
     else => @touch(at)
   }
 
+  // Nothing but a removal ends a reference, and nothing revives one.
+  expect @objects.all(plain => @world.has(plain.object))
+  expect @gone.all(object => not @world.has(object))
   expect @world.size() == @objects.size
   expect @world.outdated_count() == @objects.count(plain => plain.is_outdated)
 }
@@ -170,7 +173,6 @@ fn Game.step(edit self) {
 test "every kind of value is kept, and exactly the touched objects are converted" (seed: u64) {
   var game = Game(seed)
   for _ in 0..200 { game.step() }
-  expect game.gone.all(object => not game.world.has(object))
   for plain in game.objects {
     expect game.world.class_of(plain.object) == game.world.class(plain.class)
     for (name, field) in game.fields(plain.class) {

@@ -1,0 +1,97 @@
+// Compares made-up routines, run by a world on many objects, with the plain machine.
+import outlive { Kind, Mod, Op, Routine, Value, World }
+import random { Rng }
+import ./plain_machine { run_plainly }
+import ./village { apply, look, write }
+
+const kinds: List<Kind> = [:int, :float, :bool, :text]
+
+fn pick<T: Copy + Owned>(edit rng: Rng, items: [T]) -> T { items[rng.below(items.size)] }
+
+fn some_value(edit rng: Rng, kind: Kind) -> Value {
+  match kind {
+    :int => :int(pick(edit rng, [0, 1, -1, 12, -7, 1 << 32, (1 << 32) + 1, Int.min_value()]))
+    :float => :float(pick(edit rng, [0.0, -0.0, 2.5, -0.1, 1e19, 1e300, F64.infinity()]))
+    :bool => :bool(rng.chance(0.5))
+    else =>
+      :text(pick<Text>(edit rng, ["", "7", "-12", "+3", "2.5", "1e3", " 4", "é", "orc".repeat(19)]))
+  }
+}
+
+// Returns code that pushes one value of a kind. The input and the field "b" are of the kind
+// `source`.
+fn expression(edit rng: Rng, kind: Kind, source: Kind, depth: Int) -> List<Op> {
+  if depth == 0 or rng.chance(0.15) {
+    if kind == source and rng.chance(0.7) { return [pick<Op>(edit rng, [:input, :field("b")])] }
+    return [:push(some_value(edit rng, kind))]
+  }
+
+  if rng.chance(0.25) {
+    yes = expression(edit rng, kind, source, depth - 1)
+    no = expression(edit rng, kind, source, depth - 1)
+    choice = expression(edit rng, :bool, source, depth - 1)
+    return choice + [:skip_unless(yes.size + 1)] + yes + [:skip(no.size)] + no
+  }
+
+  arithmetic: List<Op> = [:add, :subtract, :multiply, :divide, :min, :max]
+  ways: List<(Op, Kind, Int)> = match kind {
+    :int => [
+      (pick(edit rng, arithmetic + [:remainder]), :int, 2),
+      (:to_int, pick(edit rng, kinds[1..]), 1),
+    ]
+    :float => [
+      (pick(edit rng, arithmetic), :float, 2),
+      (:round, :float, 1),
+      (:to_float, :int, 1),
+      (:to_float, :text, 1),
+    ]
+    :bool => [
+      (:less, pick(edit rng, kinds[..2]), 2),
+      (:equal, pick(edit rng, kinds), 2),
+      (:invert, :bool, 1),
+    ]
+    else => [(:join, :text, 2), (:join, :text, 2), (:to_text, pick(edit rng, kinds[..3]), 1)]
+  }
+
+  (op, operand, count) = pick(edit rng, ways)
+  List.filled_by(count, _ => expression(edit rng, operand, source, depth - 1)).flatten() + [op]
+}
+
+test "a routine gives each object what the plain machine does" (seed: u64) {
+  var rng = random.new(seed), world = World(), mod = Mod("mod")
+  source = pick(edit rng, kinds)
+  start = some_value(edit rng, source)
+  class = world.define("Thing", [("a", start), ("b", start)])
+  routines = List.filled_by(6, _ => {
+    kind = pick(edit rng, kinds + [:text])
+    Routine(expression(edit rng, kind, source, 4), some_value(edit rng, kind))
+  })
+
+  for at, routine in routines {
+    code = routine.code.map(op => if op is :input { Op.field("a") } else { op })
+    mod.add("Thing", "{at}", Routine(code, routine.otherwise))
+  }
+
+  // Some objects keep the class's values, and many have the same ones as another.
+  things = List.filled_by(20, _ => {
+    object = world.spawn(class)
+    values = ["a", "b"].map(name => {
+      if rng.chance(0.3) { return start }
+      value = some_value(edit rng, source)
+      write(edit world, object, name, value)
+      value
+    })
+
+    (object, values)
+  })
+
+  apply(edit world, mod)
+  for (object, values) in things {
+    for at, routine in routines {
+      match (look(edit world, object, "{at}"), run_plainly(routine, values[0], values[1])) {
+        (some(:float(number)), :float(expected)) => expect number.bits() == expected.bits()
+        (value, expected) => expect value == expected
+      }
+    }
+  }
+}
