@@ -68,6 +68,19 @@ internal fn Converter.can_skip(self, class: Size, step: Step) -> Bool {
   step is :make(column) and @recipes[class][column].is_blank
 }
 
+// The slots that some steps read or write, apart from those that come along with a row's header.
+internal fn Converter.far_slots(self, class: Size, steps: [Step]) -> List<Slot> {
+  places = steps.flat_map(step => {
+    :make(column) | :forward(column) | :back(column) = step
+    @recipes[class][column].sources + [@recipes[class][column].place]
+  })
+
+  var slots = places.map(place => place.slot).filter(slot => not slot.is_near())
+  slots.sort_by(slot => slot.column)
+  slots.dedup()
+  slots
+}
+
 internal fn Converter.run(
   edit self,
   class: Size,

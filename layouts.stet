@@ -25,7 +25,10 @@ internal data ClassLayouts {
   // How many cells a row of the class's own table has.
   width: Width,
   slots: List<Slot> = [],
+  // What `Layouts.ready` returns for a current layout.
   ready: u64 = 0,
+  // The bits of the game's reference columns.
+  references: u64 = 0,
   version: Int = 0,
   // The columns that scripts can see.
   live: List<Size> = [],
@@ -76,6 +79,10 @@ internal fn Layouts.add_class(edit self, columns: [Column]) {
     offset += cells_for(column.kind)
   }
 
+  for at, column in columns {
+    if column.kind == :object { state.references |= bit_of(at) }
+  }
+
   @classes.push(state)
   @start_version(@classes.size - 1, List.filled_by(columns.size, column => Size(column)))
 }
@@ -96,9 +103,9 @@ fn Layouts.new_column(edit self) -> u32 {
 }
 
 // Says which columns scripts can see from now on. If that's a change, the class's layouts become
-// outdated, and those that have no rows are dropped.
-internal fn Layouts.set_live(edit self, class: Size, live: [Size]) {
-  if @classes[class].live == live { return }
+// outdated, and those that have no rows are dropped. Returns whether it was.
+internal fn Layouts.set_live(edit self, class: Size, live: [Size]) -> Bool {
+  if @classes[class].live == live { return false }
   for layout in replace(edit @classes[class].layouts, []) {
     @all[layout].route = none
     @readiness[layout] = 0
@@ -110,6 +117,7 @@ internal fn Layouts.set_live(edit self, class: Size, live: [Size]) {
   }
 
   @start_version(class, live)
+  true
 }
 
 fn Layouts.start_version(edit self, class: Size, live: [Size]) {

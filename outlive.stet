@@ -4,6 +4,8 @@
 
 pub module
 
+part access
+
 import ./converter { Converter }
 import ./layouts { Layouts, bit_of }
 import ./mods
@@ -11,6 +13,7 @@ import ./refusals
 import ./routines
 import ./rows { Rows, Slot, home_table }
 import ./schema { Fields, Schema, game }
+import ./scout { Scout }
 import ./texts { Texts }
 import ./trail { Spot, Trail }
 import ./values { pack_float, unpack_float }
@@ -51,11 +54,6 @@ type Installed {
   classes: List<Class>,
 }
 
-// The object that was touched last, which is known to be there and up to date. Scripts tend to use
-// several of its fields in a row. `ready` has the bits of those that are known to be live, and need
-// no spot of their own on the trail. No object has a key of 0.
-type Last { class: u32 = 0, key: u64 = 0, ready: u64 = 0 }
-
 pub type World {
   schemas: List<Schema> = [],
   // Each class's fields, with the mods that are on now.
@@ -68,6 +66,7 @@ pub type World {
   texts: Texts = Texts(),
   converter: Converter = Converter(),
   last: Last = Last {},
+  scout: Scout = Scout(),
   trail: Trail = Trail(),
 }
 
@@ -85,6 +84,7 @@ pub fn World.define(edit self, name: Str, fields: [(Str, Value)]) -> Class fails
   class = Class { index: u32(@schemas.size) }
   @layouts.add_class(schema.columns)
   @rows.add_class(class.index, @layouts.classes[class.index].width)
+  @scout.reset(class.index)
   @schemas.push(schema)
   @fields.push(columns)
   @class_names[name] = class
@@ -166,7 +166,7 @@ fn World.switch(edit self, take mods_on: Set<Text>, classes: [Class]) fails Refu
   // Every class is checked before any is changed.
   changed = classes.map(class => (class, @schemas[class.index].fields(mods_on)))
   for (class, fields) in take changed {
-    @layouts.set_live(class.index, fields.values())
+    if @layouts.set_live(class.index, fields.values()) { @scout.reset(class.index) }
     @fields[class.index] = fields
   }
 
@@ -228,6 +228,14 @@ pub fn World.spawn(edit self, class: Class) -> Object fails Full {
   object = @rows.add(class.index)
   @follow_route(object, blank)
   @trail.fit(@rows.size)
+
+  // Its fields are likely to be set next, and are in the cache already.
+  @last = Last {
+    class: object.class,
+    key: object.key(),
+    ready: @layouts.ready(@rows.layout(object)),
+  }
+
   object
 }
 
@@ -330,57 +338,7 @@ pub fn World.set_text(edit self, object: Object, field: Field, value: Str) fails
   @rows.set_word(object.row, field.slot, @texts.add(value))
 }
 
-// Every read and write starts here. Afterward the object is up to date, and has the field.
-inline fn World.touch(edit self, object: Object, field: Field, kind: Kind) fails AccessError {
-  if @last.key != object.key() or @last.class != object.class { @visit(object, field, kind) }
-  if field.key != field_key(object.class, kind) or @last.ready & field.bit == 0 {
-    @reach(object, field, kind)
-  }
-}
-
-inline fn field_key(class: u32, kind: Kind) -> Int { Int(class) * 8 + Int(kind) }
-
-// Moves on to another object.
-fn World.visit(edit self, object: Object, field: Field, kind: Kind) fails AccessError {
-  (start, layout) = @rows.find(object) else fail @why_not(object, field, kind)
-  var ready = @layouts.ready(layout)
-  if ready == 0 { ready = @first_touch(object, field, kind) }
-  @last = Last { class: object.class, key: object.key(), ready }
-  if @trail.is_kept() {
-    @trail.arrive((u64(object.class) << 32) | u64(object.row))
-    @note(home_table(object.class), start)
-  }
-}
-
-fn World.first_touch(edit self, object: Object, field: Field, kind: Kind) -> u64 fails AccessError {
-  @check(object, field, kind)
-  @convert(object)
-  @layouts.ready(@rows.layout(object))
-}
-
-// Makes one more of the last object's fields ready.
-fn World.reach(edit self, object: Object, field: Field, kind: Kind) fails AccessError {
-  @check(object, field, kind)
-  @last.ready |= field.bit
-  if @trail.is_kept() { @note(field.slot.table, field.slot.cell(object.row)) }
-}
-
-inline fn World.check(self, object: Object, field: Field, kind: Kind) fails AccessError {
-  if field.key != field_key(object.class, kind) or not @layouts.is_live(field.slot) {
-    fail @why_not(object, field, kind)
-  }
-}
-
-fn World.why_not(self, object: Object, field: Field, kind: Kind) -> AccessError {
-  if field.kind != kind { return :wrong_kind }
-  if not @has(object) { return :gone }
-  if field.key != field_key(object.class, kind) { :wrong_class } else { :field_is_off }
-}
-
-inline fn World.note(edit self, table: Int, cell: Int) {
-  next = @trail.follow(Spot { table: u32.wrap(table), cell: u32.wrap(cell) })
-  @rows.prefetch(next.table, next.cell)
-}
+// Conversion
 
 inline fn World.is_outdated(self, object: Object) -> Bool {
   @layouts.ready(@rows.layout(object)) == 0
@@ -391,6 +349,7 @@ fn World.convert(edit self, object: Object) {
   layout = @rows.layout(object)
   if @layouts.all[layout].route is none { @plan_route(layout) }
   @layouts.count_rows(layout, -1)
+  @scout.note_conversion(object.class)
   @follow_route(object, layout)
 }
 
@@ -399,6 +358,12 @@ fn World.plan_route(edit self, layout: u32) {
   columns = @schemas[class].columns
   @converter.prepare(class, columns, @layouts.classes[class].slots, edit @rows, edit @texts)
   @layouts.plan_route(layout, columns, step => @converter.can_skip(class, step))
+  @scout.note_plan(class, @layouts.all[layout].row_count, () => {
+    @converter.far_slots(
+      class,
+      (@layouts.all[layout].route else panic("it was just planned")).steps,
+    )
+  })
 }
 
 inline fn World.follow_route(edit self, object: Object, from: u32) {

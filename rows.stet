@@ -175,10 +175,16 @@ internal fn Rows.clear(edit self, row: u32, slot: Slot) {
 
 // Slots
 
-internal inline fn Rows.prefetch(self, table: u32, cell: u32) {
+internal inline fn Rows.prefetch(self, table: u32, cell: Int) {
   Table { cells, span, .. } = @tables[table]
   cells.prefetch(cell)
-  cells.prefetch(Int(cell) + span)
+  cells.prefetch(cell +% Int(span))
+}
+
+internal inline fn Rows.prefetch_row(self, object: Object) {
+  home = @tables.get(home_table(object.class)) else return
+  home.cells.prefetch(home.start(object.row))
+  home.cells.prefetch(home.start(object.row) + home.span)
 }
 
 // Reads an int, a bool or a text's number.

@@ -26,7 +26,6 @@ internal type Trail {
   // How far back the prediction is. At 0 a spot predicts itself, which fetches nothing new.
   lag: u32 = 0,
   landmarks: List<Landmark> = [],
-  previous: u64 = 0,
   // How many landmarks in a row were new.
   misses: Int = 0,
   // The number of steps between the two sightings of the last landmark that wasn't.
@@ -49,6 +48,8 @@ fn Trail.resize(edit self, size: Int) {
 
 internal inline fn Trail.is_kept(self) -> Bool { @mask != 0 }
 
+internal inline fn Trail.is_lost(self) -> Bool { @lag == 0 }
+
 // Records a spot, and returns the one that's likely to be needed soon.
 internal inline fn Trail.follow(edit self, spot: Spot) -> Spot {
   step = @step
@@ -57,10 +58,9 @@ internal inline fn Trail.follow(edit self, spot: Spot) -> Spot {
   @spots[(step -% @lag) & @mask]
 }
 
-// Says that scripts have moved on to another object, which `place` stands for.
-internal inline fn Trail.arrive(edit self, place: u64) {
-  hash = (@previous +% place) *% 0x9e37_79b9_7f4a_7c15
-  @previous = place.rotate_left(21)
+// Says that scripts have moved on from one object to another.
+internal inline fn Trail.arrive(edit self, from: u64, to: u64) {
+  hash = (from.rotate_left(16) +% to) *% 0x9e37_79b9_7f4a_7c15
   if hash >> 58 == 0 { @take_bearings(hash) }
 }
 

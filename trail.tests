@@ -3,8 +3,8 @@ import random
 // Visits each object, and returns how many of the spots had been predicted `lead` spots before.
 fn Trail.run_frame(edit self, objects: [u32]) -> Int {
   var predictions = List<u32>()
-  for object in objects {
-    @arrive(object)
+  for at, object in objects {
+    @arrive(objects[max(at - 1, 0)], object)
     predictions.push(@follow(Spot { table: 0, cell: object }).cell)
   }
 

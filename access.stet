@@ -1,0 +1,86 @@
+// The checks that every read and write starts with, which also convert an outdated object.
+//
+// Scripts tend to use several fields of one object in a row. So the object is looked up once, and a
+// field that's known to be ready takes a few comparisons and no call.
+part of outlive
+
+// The object that was touched last, which is known to be there. No object has a key of 0. `ready`
+// has the bits of the fields that need no more work, and is 0 until the object is up to date.
+type Last { class: u32 = 0, key: u64 = 0, ready: u64 = 0 }
+
+// One comparison of these shows that a field is of the right class and the right kind.
+inline fn field_key(class: u32, kind: Kind) -> Int { Int(class) * 8 + Int(kind) }
+
+// Afterward the object is up to date, and has the field.
+inline fn World.touch(edit self, object: Object, field: Field, kind: Kind) fails AccessError {
+  if @last.key != object.key() or @last.class != object.class { @visit(object) }
+  if field.key != field_key(object.class, kind) or @last.ready & field.bit == 0 {
+    @reach(object, field, kind)
+  }
+}
+
+// Moves on to another object.
+fn World.visit(edit self, object: Object) {
+  (start, layout) = @rows.find(object) else {
+    @last = Last {}
+    return
+  }
+
+  previous = @last.key
+  @last = Last { class: object.class, key: object.key(), ready: @layouts.ready(layout) }
+  if @trail.is_kept() {
+    @note(home_table(object.class), start)
+    if @trail.is_lost() { @scout_for(object) }
+    @trail.arrive(previous, @last.key)
+  }
+}
+
+fn World.scout_for(edit self, object: Object) {
+  @scout.fetch_for(object, @rows)
+
+  // This sends each reference by way of `reach`, so that the scout learns which one is followed.
+  @last.ready &= ~@layouts.classes[object.class].references
+}
+
+// Makes one more of the last object's fields ready, or says why it can't be.
+fn World.reach(edit self, object: Object, field: Field, kind: Kind) fails AccessError {
+  if field.key != field_key(object.class, kind) or not @layouts.is_live(field.slot) {
+    fail @why_not(object, field, kind)
+  }
+
+  if @last.ready == 0 or @trail.is_lost() {
+    @first_touch(object, field)
+  } else {
+    @last.ready |= field.bit
+    @note(field.slot.table, field.slot.cell(object.row))
+  }
+}
+
+// The part of `reach` for an object that hasn't been seen lately, and may be outdated.
+fn World.first_touch(edit self, object: Object, field: Field) fails AccessError {
+  if @last.ready == 0 {
+    if @last.key == 0 { fail AccessError.gone }
+    if @is_outdated(object) { @convert(object) }
+    @last.ready = @layouts.ready(@rows.layout(object)) & ~@layouts.classes[object.class].references
+  }
+
+  @last.ready |= field.bit
+  if not @trail.is_kept() { return }
+  is_near = field.slot.is_near()
+  if not is_near { @note(field.slot.table, field.slot.cell(object.row)) }
+  if not is_near or field.kind == :object {
+    @scout.note_field(object.class, field.slot, field.kind)
+  }
+}
+
+fn World.why_not(self, object: Object, field: Field, kind: Kind) -> AccessError {
+  if field.kind != kind { return :wrong_kind }
+  if not @has(object) { return :gone }
+  if field.key != field_key(object.class, kind) { :wrong_class } else { :field_is_off }
+}
+
+// Puts a cell on the trail, and starts to fetch the one that's predicted.
+inline fn World.note(edit self, table: Int, cell: Int) {
+  next = @trail.follow(Spot { table: u32.wrap(table), cell: u32.wrap(cell) })
+  @rows.prefetch(next.table, next.cell)
+}
