@@ -79,6 +79,13 @@ fn World.why_not(self, object: Object, field: Field, kind: Kind) -> AccessError 
   if field.key != field_key(object.class, kind) { :wrong_class } else { :field_is_off }
 }
 
+// An int that needs more than a cell is kept elsewhere, and so is a spot of its own on the trail.
+fn World.wide_int(edit self, row: u32, slot: Slot) -> Int {
+  wide = slot.wide()
+  if @trail.is_kept() { @note(wide.table, wide.cell(row)) }
+  @rows.pair(row, wide)
+}
+
 // Puts a cell on the trail, and starts to fetch the one that's predicted.
 inline fn World.note(edit self, table: Int, cell: Int) {
   next = @trail.follow(Spot { table: u32.wrap(table), cell: u32.wrap(cell) })

@@ -59,7 +59,6 @@ internal type Layouts {
   vacant: List<u32> = [],
   // Whether scripts can see each column in the world.
   liveness: List<Bool> = [],
-  mod_tables: u32 = 0,
 }
 
 internal fn Layouts.new() -> Layouts { Layouts {} }
@@ -91,8 +90,8 @@ internal fn Layouts.add_class(edit self, columns: [Column]) {
 internal fn Layouts.add_columns(edit self, class: Size, columns: [Column]) {
   for column in columns[@classes[class].slots.size..] {
     width = cells_for(column.kind)
-    slot = Slot { column: @new_column(), table: u32(mod_table(@mod_tables)), width, offset: 0 }
-    @mod_tables += 1
+    id = @new_column()
+    slot = Slot { column: id, table: u32(mod_table(id)), width, offset: 0 }
     @classes[class].slots.push(slot)
   }
 }

@@ -285,7 +285,7 @@ pub fn World.set(edit self, object: Object, field: Field, value: Value) fails Ac
 
 pub inline fn World.int(edit self, object: Object, field: Field) -> Int fails AccessError {
   @touch(object, field, :int)
-  @rows.word(object.row, field.slot)
+  @rows.narrow_word(object.row, field.slot) else @wide_int(object.row, field.slot)
 }
 
 pub inline fn World.set_int(edit self, object: Object, field: Field, value: Int) fails AccessError {

@@ -13,7 +13,8 @@ internal const header_cells = 2
 
 const last_generation: u32 = 0xffff_ffff
 
-// An int or a text's number takes one cell. This mark says that it didn't fit, and is in `wide`.
+// An int or a text's number takes one cell. This mark says that it didn't fit, and is in
+// `Slot.wide`.
 const too_wide: u32 = 0x8000_0000
 
 internal table cells_for(kind: Kind) -> u32 {
@@ -24,10 +25,16 @@ internal table cells_for(kind: Kind) -> u32 {
 
 internal type Width = u32 where it < 1 << 30
 
-// Classes and mods' columns take turns in the list of tables, so each is numbered by itself.
-internal inline fn home_table(class: u32) -> Int { Int(class) * 2 }
+// Three kinds of table take turns in one list, so that each kind is numbered by itself.
+internal inline fn home_table(class: u32) -> Int { Int(class) * 3 }
 
-internal fn mod_table(number: u32) -> Int { Int(number) * 2 + 1 }
+internal fn mod_table(column: u32) -> Int { Int(column) * 3 + 1 }
+
+// Where a column's values are if they need more than a cell. The table is made by the first of
+// them.
+internal inline fn Slot.wide(self) -> Slot {
+  Slot { column: @column, table: @column * 3 + 2, width: 2, offset: 0 }
+}
 
 // Where a column is in every row. `column` is unique in the world.
 internal data Slot { column: u32, table: u32, width: Width, offset: u32 }
@@ -56,12 +63,7 @@ type Table {
   vacant: List<u32> = [],
 }
 
-internal type Rows {
-  tables: List<Table> = [],
-  // For each column, the values that need more than a cell, by row.
-  wide: List<List<Int>> = [],
-  internal readonly size: Int = 0,
-}
+internal type Rows { tables: List<Table> = [], internal readonly size: Int = 0 }
 
 internal fn Rows.new() -> Rows { Rows {} }
 
@@ -71,7 +73,7 @@ internal fn Rows.add_class(edit self, class: u32, width: Width) {
   @add_table(home_table(class), width)
 }
 
-fn Rows.add_table(edit self, table: Int, width: Width) {
+inline fn Rows.add_table(edit self, table: Int, width: Width) {
   if table >= @tables.size { @tables.grow_to(table + 1, Table {}) }
   if @tables[table].width == 0 {
     @tables[table] = Table {
@@ -189,9 +191,14 @@ internal inline fn Rows.prefetch_row(self, object: Object) {
 
 // Reads an int, a bool or a text's number.
 internal inline fn Rows.word(self, row: u32, slot: Slot) -> Int {
+  @narrow_word(row, slot) else @pair(row, slot.wide())
+}
+
+// Returns none if the word is in `slot.wide()`.
+internal inline fn Rows.narrow_word(self, row: u32, slot: Slot) -> Int? {
   table = @tables[slot.table]
   cell = table.cells.get(slot.cell(row)) else table.blank[0]
-  if cell == too_wide { @wide[slot.column][row] } else { i32.wrap(cell) }
+  if cell == too_wide { none } else { Int(i32.wrap(cell)) }
 }
 
 internal inline fn Rows.set_word(edit self, row: u32, slot: Slot, word: Int) {
@@ -205,18 +212,13 @@ internal inline fn Rows.set_word(edit self, row: u32, slot: Slot, word: Int) {
 
 fn Rows.make_room_for_word(edit self, row: u32, slot: Slot, word: Int) {
   cell = narrow(word) else {
-    @set_wide(row, slot.column, word)
+    wide = slot.wide()
+    @add_table(wide.table, wide.width)
+    @set_pair(row, wide, word)
     too_wide
   }
 
   @tables[slot.table].writable(slot.cell(row), 1)[0] = cell
-}
-
-fn Rows.set_wide(edit self, row: u32, column: u32, word: Int) {
-  if column >= @wide.size { @wide.grow_to(Int(column) + 1, []) }
-  edit words = @wide[column]
-  if row >= words.size { words.grow_to(Int(row) + 1, 0) }
-  words[row] = word
 }
 
 // Reads a float's bits.

@@ -2,8 +2,8 @@ import random
 
 const own = Slot { column: 0, table: 0, width: 6, offset: 2 }
 const friend = Slot { column: 1, table: 0, width: 6, offset: 3 }
-const added = Slot { column: 2, table: 1, width: 1, offset: 0 }
-const added_pair = Slot { column: 3, table: 3, width: 2, offset: 0 }
+const added = Slot { column: 2, table: 7, width: 1, offset: 0 }
+const added_pair = Slot { column: 3, table: 10, width: 2, offset: 0 }
 
 fn one_class() -> Rows {
   var rows = Rows()
@@ -62,7 +62,7 @@ test "every object keeps its slots while others come, go and change" (seed: u64)
 test "a mod's constant takes no memory until it's written, and a vacant row is used again" {
   var rows = one_class()
   objects = List.filled_by(30, _ => rows.add(0))
-  expect rows.word(objects[29].row, added) == -7 and rows.tables[1].cells.is_empty()
+  expect rows.word(objects[29].row, added) == -7 and rows.tables[7].cells.is_empty()
   rows.remove(objects[3])
   expect rows.add(0).row == 3 and rows.tables[0].row_count == 30
 }
