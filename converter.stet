@@ -58,7 +58,7 @@ internal fn Converter.prepare(
       sources: sources.map(source => Place { slot: slots[source], kind: columns[source].kind }),
       forward,
       back,
-      is_blank: rows.add_column(place.slot, place.kind, constant),
+      is_blank: rows.add_column(u32(class), place.slot, place.kind, constant),
     })
   }
 }

@@ -51,13 +51,15 @@ const fetched_cells = 16
 internal fn Slot.is_near(self) -> Bool { not @is_apart() and @offset + 2 <= fetched_cells }
 
 type Table {
-  // A mod's table ends at the last row that was written. The rows after that are blank.
+  // A mod's table is empty until it's written, and may lack the latest rows. Those are blank.
   cells: List<u32> = [],
   // A row of constants, which each row starts as.
   blank: List<u32> = [],
   width: Width = 0,
   // How far the last cell that's prefetched is from the first.
   span: u32 = 0,
+  // The class's own table, which says how many rows there may be.
+  home: u32 = 0,
   // The rest is for a class's own table.
   row_count: Int = 0,
   vacant: List<u32> = [],
@@ -70,24 +72,25 @@ internal fn Rows.new() -> Rows { Rows {} }
 // Tables
 
 internal fn Rows.add_class(edit self, class: u32, width: Width) {
-  @add_table(home_table(class), width)
+  @add_table(home_table(class), width, u32(home_table(class)))
 }
 
-inline fn Rows.add_table(edit self, table: Int, width: Width) {
+inline fn Rows.add_table(edit self, table: Int, width: Width, home: u32) {
   if table >= @tables.size { @tables.grow_to(table + 1, Table {}) }
   if @tables[table].width == 0 {
     @tables[table] = Table {
       width,
       span: u32(min(width, fetched_cells) - 1),
       blank: List.filled(width, u32(0)),
+      home,
     }
   }
 }
 
 // Makes a slot ready for use. If it has a constant first value that a blank row can hold, this
 // returns true, and then no row has to be given that value.
-internal fn Rows.add_column(edit self, slot: Slot, kind: Kind, constant: Int?) -> Bool {
-  @add_table(slot.table, slot.width)
+internal fn Rows.add_column(edit self, class: u32, slot: Slot, kind: Kind, constant: Int?) -> Bool {
+  @add_table(slot.table, slot.width, u32(home_table(class)))
   word = constant else return false
   edit blank = @tables[slot.table].blank
   match kind {
@@ -213,12 +216,12 @@ internal inline fn Rows.set_word(edit self, row: u32, slot: Slot, word: Int) {
 fn Rows.make_room_for_word(edit self, row: u32, slot: Slot, word: Int) {
   cell = narrow(word) else {
     wide = slot.wide()
-    @add_table(wide.table, wide.width)
+    @add_table(wide.table, wide.width, @tables[slot.table].home)
     @set_pair(row, wide, word)
     too_wide
   }
 
-  @tables[slot.table].writable(slot.cell(row), 1)[0] = cell
+  @writable(row, slot, 1)[0] = cell
 }
 
 // Reads a float's bits.
@@ -228,7 +231,7 @@ internal inline fn Rows.pair(self, row: u32, slot: Slot) -> Int {
 }
 
 internal inline fn Rows.set_pair(edit self, row: u32, slot: Slot, word: Int) {
-  store_pair(edit @tables[slot.table].writable(slot.cell(row), 2), 0, word)
+  store_pair(edit @writable(row, slot, 2), 0, word)
 }
 
 internal inline fn Rows.reference(self, row: u32, slot: Slot) -> Object? {
@@ -241,7 +244,7 @@ internal inline fn Rows.reference(self, row: u32, slot: Slot) -> Object? {
 }
 
 internal inline fn Rows.set_reference(edit self, row: u32, slot: Slot, value: Object?) {
-  edit cells = @tables[slot.table].writable(slot.cell(row), 3)
+  edit cells = @writable(row, slot, 3)
   if value is some(object) {
     (cells[0], cells[1], cells[2]) = (object.class, object.row, object.generation)
   } else {
@@ -255,17 +258,23 @@ inline fn Table.readable(self, at: Int, count: Int) -> [u32] {
   if at + count <= @cells.size { @cells[at..at + count] } else { @blank[..count] }
 }
 
-inline fn Table.writable(edit self, at: Int, count: Int) -> edit [u32] {
-  if at + count <= @cells.size { return @cells[at..at + count] }
-  @grow_to(at + count)
-  @cells[at..at + count]
+inline fn Rows.writable(edit self, row: u32, slot: Slot, count: Int) -> edit [u32] {
+  at = slot.cell(row)
+  if at + count > @tables[slot.table].cells.size { @grow(slot.table) }
+  @tables[slot.table].cells[at..at + count]
 }
 
-fn Table.grow_to(edit self, size: Int) {
-  start = @cells.size
-  @cells.grow_to(size, @blank[0])
-  for offset in 1..@width {
-    for at in start + offset..size by @width { @cells[at] = @blank[offset] }
+// Gives a column's table a row for each of its class's, and a few to spare. Rows are written in any
+// order, so growing to fit each one would leave the table up to twice as large as it need be.
+fn Rows.grow(edit self, id: u32) {
+  rows = @tables[@tables[id].home].row_count
+  edit table = @tables[id]
+  start = table.cells.size
+  size = max(rows + rows / 64, start / table.width * 5 / 4) * table.width
+  table.cells.reserve_exact(size - start)
+  table.cells.grow_to(size, table.blank[0])
+  for offset in 1..table.width {
+    for at in start + offset..size by table.width { table.cells[at] = table.blank[offset] }
   }
 }
 

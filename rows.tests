@@ -8,8 +8,8 @@ const added_pair = Slot { column: 3, table: 10, width: 2, offset: 0 }
 fn one_class() -> Rows {
   var rows = Rows()
   rows.add_class(0, 6)
-  expect rows.add_column(own, :int, 5) and rows.add_column(friend, :object, 0)
-  expect rows.add_column(added, :int, -7) and rows.add_column(added_pair, :float, 1 << 40)
+  expect rows.add_column(0, own, :int, 5) and rows.add_column(0, friend, :object, 0)
+  expect rows.add_column(0, added, :int, -7) and rows.add_column(0, added_pair, :float, 1 << 40)
   rows
 }
 

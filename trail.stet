@@ -15,7 +15,7 @@ data Landmark { key: u32 = 0, step: u32 = 0 }
 const lead = 24
 
 // A smaller world stays in the processor's caches, and keeps no trail.
-const min_objects = 1 << 14
+const min_objects = 1 << 16
 
 internal type Trail {
   // A ring of the latest spots. Its size is a power of two, and `mask` is one less.

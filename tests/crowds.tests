@@ -5,7 +5,7 @@ import ./village { apply, creature_field, magic, spawn, village }
 
 test "scripts that follow references through a crowd get the right objects, frame after frame" {
   var world = village(), rng = random.new(1)
-  crowd = List.filled_by(17_000, _ => spawn(edit world, "Creature"))
+  crowd = List.filled_by(66_000, _ => spawn(edit world, "Creature"))
   level = creature_field(world, "level")
   friend = creature_field(world, "friend")
   active = List.filled_by(600, _ => rng.below(crowd.size - 1))
