@@ -28,18 +28,19 @@ fn World.visit(edit self, object: Object) {
 
   previous = @last.key
   @last = Last { class: object.class, key: object.key(), ready: @layouts.ready(layout) }
-  if @trail.is_kept() {
+
+  // The processor fetches rows that are read in order by itself.
+  if u32.wrap(previous) +% 1 == object.row { return }
+  if not @trail.is_lost() {
     @note(home_table(object.class), start)
-    if @trail.is_lost() { @scout_for(object) }
-    @trail.arrive(previous, @last.key)
+  } else if @trail.is_kept() {
+    @trail.record(spot(home_table(object.class), start))
+    if @last.ready == 0 or @scout.is_interested() { @scout.fetch_for(object, @rows) }
+  } else {
+    return
   }
-}
 
-fn World.scout_for(edit self, object: Object) {
-  @scout.fetch_for(object, @rows)
-
-  // This sends each reference by way of `reach`, so that the scout learns which one is followed.
-  @last.ready &= ~@layouts.classes[object.class].references
+  @trail.arrive(previous, @last.key)
 }
 
 // Makes one more of the last object's fields ready, or says why it can't be.
@@ -61,15 +62,13 @@ fn World.first_touch(edit self, object: Object, field: Field) fails AccessError 
   if @last.ready == 0 {
     if @last.key == 0 { fail AccessError.gone }
     if @is_outdated(object) { @convert(object) }
-    @last.ready = @layouts.ready(@rows.layout(object)) & ~@layouts.classes[object.class].references
+    @last.ready = @layouts.ready(@rows.layout(object))
   }
 
   @last.ready |= field.bit
-  if not @trail.is_kept() { return }
-  is_near = field.slot.is_near()
-  if not is_near { @note(field.slot.table, field.slot.cell(object.row)) }
-  if not is_near or field.kind == :object {
-    @scout.note_field(object.class, field.slot, field.kind)
+  if @trail.is_kept() and not field.slot.is_near() {
+    @note(field.slot.table, field.slot.cell(object.row))
+    @scout.note_field(object.class, field.slot)
   }
 }
 
@@ -88,6 +87,11 @@ fn World.wide_int(edit self, row: u32, slot: Slot) -> Int {
 
 // Puts a cell on the trail, and starts to fetch the one that's predicted.
 inline fn World.note(edit self, table: Int, cell: Int) {
-  next = @trail.follow(Spot { table: u32.wrap(table), cell: u32.wrap(cell) })
+  next = @trail.follow(spot(table, cell))
   @rows.prefetch(next.table, next.cell)
+}
+
+// A spot is only a hint, so in a table of over 16 GB it's allowed to be wrong.
+inline fn spot(table: Int, cell: Int) -> Spot {
+  Spot { table: u32.wrap(table), cell: u32.wrap(cell) }
 }

@@ -4,7 +4,7 @@ import ./plans { Step }
 import ./rows { Rows, Slot }
 import ./schema { Column }
 import ./texts { Texts }
-import ./values { Kind }
+import ./values { Kind, Object }
 
 data Place { slot: Slot, kind: Kind }
 
@@ -22,6 +22,8 @@ type Recipe {
 internal type Converter {
   // For each class, the recipes of its columns.
   recipes: List<List<Recipe>> = [],
+  // For each class, its texts and its mods' constants. Those that a row doesn't hold are blank.
+  to_discard: List<List<Place>> = [],
   machine: Machine = Machine(),
 }
 
@@ -36,7 +38,11 @@ internal fn Converter.prepare(
   edit rows: Rows,
   edit texts: Texts,
 ) {
-  if class >= @recipes.size { @recipes.grow_to(class + 1, []) }
+  if class >= @recipes.size {
+    @recipes.grow_to(class + 1, [])
+    @to_discard.grow_to(class + 1, [])
+  }
+
   for at in @recipes[class].size..columns.size {
     place = Place { slot: slots[at], kind: columns[at].kind }
     (program, sources) = match columns[at].origin {
@@ -53,12 +59,17 @@ internal fn Converter.prepare(
     }
 
     constant = if back is none { @machine.constant(forward, sources.size) } else { none }
+    is_blank = rows.add_column(u32(class), place.slot, place.kind, constant)
+    if place.kind == :text or (is_blank and place.slot.is_apart()) {
+      @to_discard[class].push(place)
+    }
+
     @recipes[class].push(Recipe {
       place,
       sources: sources.map(source => Place { slot: slots[source], kind: columns[source].kind }),
       forward,
       back,
-      is_blank: rows.add_column(u32(class), place.slot, place.kind, constant),
+      is_blank,
     })
   }
 }
@@ -101,31 +112,14 @@ internal fn Converter.run(
         store(recipe.place, recipe.forward, row, edit rows, edit texts, edit @machine)
       }
       :forward(column) | :back(column) => {
-        recipe = @recipes[class][column]
-        back = recipe.back else panic("only a retype's column is kept in line")
-        if step is :forward(_) {
-          align(
-            recipe.sources[0],
-            recipe.place,
-            recipe.forward,
-            back,
-            row,
-            edit rows,
-            edit texts,
-            edit @machine,
-          )
-        } else {
-          align(
-            recipe.place,
-            recipe.sources[0],
-            back,
-            recipe.forward,
-            row,
-            edit rows,
-            edit texts,
-            edit @machine,
-          )
-        }
+        align(
+          @recipes[class][column],
+          step is :forward(_),
+          row,
+          edit rows,
+          edit texts,
+          edit @machine,
+        )
       }
     }
   }
@@ -136,15 +130,18 @@ internal fn Converter.run(
 // A kept value stays if it still stands for the source, since converting might lose detail. Either
 // way, one of the two then converts to exactly the other.
 fn align(
-  from: Place,
-  to: Place,
-  convert: Linked,
-  undo: Linked,
+  recipe: Recipe,
+  is_forward: Bool,
   row: u32,
   edit rows: Rows,
   edit texts: Texts,
   edit machine: Machine,
 ) {
+  back = recipe.back else panic("only a retype's column is kept in line")
+  from = if is_forward { recipe.sources[0] } else { recipe.place }
+  to = if is_forward { recipe.place } else { recipe.sources[0] }
+  convert = if is_forward { recipe.forward } else { back }
+  undo = if is_forward { back } else { recipe.forward }
   source = load(from, row, rows, edit machine)
   kept = load(to, row, rows, edit machine)
   machine.registers[undo.inputs] = kept
@@ -159,18 +156,10 @@ fn align(
 }
 
 // Lets go of a row's texts, and leaves its slots as the next object there will need them.
-internal fn Converter.discard(
-  self,
-  class: Size,
-  columns: [Size],
-  row: u32,
-  edit rows: Rows,
-  edit texts: Texts,
-) {
-  for column in columns {
-    Recipe { place, is_blank, .. } = @recipes[class][column]
-    if place.kind == :text { texts.release(rows.word(row, place.slot)) }
-    if is_blank and place.slot.is_apart() { rows.clear(row, place.slot) }
+internal fn Converter.discard(self, object: Object, edit rows: Rows, edit texts: Texts) {
+  for place in @to_discard[object.class] {
+    if place.kind == :text { texts.release(rows.word(object.row, place.slot)) }
+    rows.clear(object.row, place.slot.column)
   }
 }
 

@@ -27,8 +27,6 @@ internal data ClassLayouts {
   slots: List<Slot> = [],
   // What `Layouts.ready` returns for a current layout.
   ready: u64 = 0,
-  // The bits of the game's reference columns.
-  references: u64 = 0,
   version: Int = 0,
   // The columns that scripts can see.
   live: List<Size> = [],
@@ -76,10 +74,6 @@ internal fn Layouts.add_class(edit self, columns: [Column]) {
     })
 
     offset += cells_for(column.kind)
-  }
-
-  for at, column in columns {
-    if column.kind == :object { state.references |= bit_of(at) }
   }
 
   @classes.push(state)

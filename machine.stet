@@ -74,7 +74,7 @@ internal fn Machine.link(
     depth = at + 1
     match step.opcode {
       :input => holders[at] = inputs
-      :load => holders[at] = inputs + (loads.find(step.operand) else panic("no such input"))
+      :load => holders[at] = inputs + (loads.find(Size(step.operand)) else panic("no such input"))
       :word | :literal => {
         holders[at] = @registers.size
         @registers.push(if step.opcode == :word { step.operand } else { literals[step.operand] })

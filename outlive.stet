@@ -7,7 +7,7 @@ pub module
 part access
 
 import ./converter { Converter }
-import ./layouts { Layouts, bit_of }
+import ./layouts { Layout, Layouts, bit_of }
 import ./mods
 import ./refusals
 import ./routines
@@ -43,6 +43,8 @@ pub Class is Equal
 
 // Look a field up once, and use it for any number of objects. It keeps working through a rename,
 // but not while its mod is off or another mod has retyped it.
+//
+// `key` and `bit` are for the quick checks in access.stet.
 pub type Field { key: Int, bit: u64, slot: Slot, pub readonly kind: Kind }
 
 pub Field is Equal
@@ -241,19 +243,12 @@ pub fn World.spawn(edit self, class: Class) -> Object fails Full {
 
 // Removes an object for good. Returns false if it had already been removed.
 pub fn World.remove(edit self, object: Object) -> Bool {
-  tested claim result == (old self).has(object) and not @has(object)
-  tested claim every other: Object { other == object or @has(other) == (old self).has(other) }
+  claim result == (old self).has(object) and not @has(object)
+  claim every other: Object { other == object or @has(other) == (old self).has(other) }
 
   if not @rows.has(object) { return false }
-  layout = @rows.layout(object)
-  @converter.discard(
-    object.class,
-    @layouts.all[layout].columns,
-    object.row,
-    edit @rows,
-    edit @texts,
-  )
-  @layouts.count_rows(layout, -1)
+  @layouts.count_rows(@rows.layout(object), -1)
+  @converter.discard(object, edit @rows, edit @texts)
   @rows.remove(object)
   @last = Last {}
   true
@@ -318,6 +313,7 @@ pub inline fn World.set_bool(edit self, object: Object, field: Field, value: Boo
 // The object that this returns may have been removed since, which `has` tells.
 pub inline fn World.object(edit self, object: Object, field: Field) -> Object? fails AccessError {
   @touch(object, field, :object)
+  if @trail.is_lost() { @scout.note_reference(object.class, field.slot) }
   @rows.reference(object.row, field.slot)
 }
 
@@ -358,12 +354,9 @@ fn World.plan_route(edit self, layout: u32) {
   columns = @schemas[class].columns
   @converter.prepare(class, columns, @layouts.classes[class].slots, edit @rows, edit @texts)
   @layouts.plan_route(layout, columns, step => @converter.can_skip(class, step))
-  @scout.note_plan(class, @layouts.all[layout].row_count, () => {
-    @converter.far_slots(
-      class,
-      (@layouts.all[layout].route else panic("it was just planned")).steps,
-    )
-  })
+  Layout { route, row_count, .. } = @layouts.all[layout]
+  steps = (route else panic("it was just planned")).steps
+  @scout.note_plan(class, row_count, () => @converter.far_slots(class, steps))
 }
 
 inline fn World.follow_route(edit self, object: Object, from: u32) {

@@ -23,7 +23,7 @@ internal table cells_for(kind: Kind) -> u32 {
   :object                => 3
 }
 
-internal type Width = u32 where it < 1 << 30
+internal type Width = u32 where 1 <= it < 1 << 30
 
 // Three kinds of table take turns in one list, so that each kind is numbered by itself.
 internal inline fn home_table(class: u32) -> Int { Int(class) * 3 }
@@ -53,9 +53,9 @@ internal fn Slot.is_near(self) -> Bool { not @is_apart() and @offset + 2 <= fetc
 type Table {
   // A mod's table is empty until it's written, and may lack the latest rows. Those are blank.
   cells: List<u32> = [],
-  // A row of constants, which each row starts as.
+  // A row of constants, which each row starts as. It's empty if there's no such table.
   blank: List<u32> = [],
-  width: Width = 0,
+  width: Width = 1,
   // How far the last cell that's prefetched is from the first.
   span: u32 = 0,
   // The class's own table, which says how many rows there may be.
@@ -77,7 +77,7 @@ internal fn Rows.add_class(edit self, class: u32, width: Width) {
 
 inline fn Rows.add_table(edit self, table: Int, width: Width, home: u32) {
   if table >= @tables.size { @tables.grow_to(table + 1, Table {}) }
-  if @tables[table].width == 0 {
+  if @tables[table].blank.is_empty() {
     @tables[table] = Table {
       width,
       span: u32(min(width, fetched_cells) - 1),
@@ -171,11 +171,11 @@ internal fn Rows.remove(edit self, object: Object) {
   }
 }
 
-// Makes a row of a mod's table blank again.
-internal fn Rows.clear(edit self, row: u32, slot: Slot) {
-  edit table = @tables[slot.table]
-  at = slot.cell(row)
-  if at < table.cells.size { table.cells[at..at + slot.width].copy_from(table.blank) }
+// Makes a row blank again in a column's own table, if it has one.
+internal fn Rows.clear(edit self, row: u32, column: u32) {
+  edit table = @tables.get(mod_table(column)) else return
+  at = table.start(row)
+  if at < table.cells.size { table.cells[at..at + table.width].copy_from(table.blank) }
 }
 
 // Slots

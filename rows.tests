@@ -42,7 +42,7 @@ test "every object keeps its slots while others come, go and change" (seed: u64)
         model[at].pair = word
       }
       else => {
-        for slot in [added, added_pair] { rows.clear(object.row, slot) }
+        for slot in [added, added_pair] { rows.clear(object.row, slot.column) }
         rows.remove(model.swap_remove(at).object)
         gone.push(object)
       }

@@ -1,7 +1,7 @@
 // Guesses what a script will need of an object when the trail has no prediction, as in the first
 // frame in a new place. Fetching it all at once means one wait for memory, in place of several.
 import ./rows { Rows, Slot }
-import ./values { Kind, Object }
+import ./values { Object }
 
 // What one class's objects are likely to need, apart from the cells near their headers.
 data Needs {
@@ -42,15 +42,21 @@ internal fn Scout.note_plan(edit self, class: Size, rows: Int, slots: fn() -> Li
 
 internal inline fn Scout.note_conversion(edit self, class: Size) { @classes[class].rows_left -= 1 }
 
-internal inline fn Scout.note_field(edit self, class: Size, slot: Slot, kind: Kind) {
+internal fn Scout.note_field(edit self, class: Size, slot: Slot) {
   @interest = patience
-  edit needs = @classes[class]
-  if kind == :object { needs.reference = slot }
-  if slot.is_near() or needs.for_scripts.size == max_script_slots { return }
-  if not needs.for_scripts.any(known => known.column == slot.column) {
-    needs.for_scripts.push(slot)
+  edit slots = @classes[class].for_scripts
+  if slots.size < max_script_slots and not slots.any(known => known.column == slot.column) {
+    slots.push(slot)
   }
 }
+
+internal inline fn Scout.note_reference(edit self, class: Size, slot: Slot) {
+  @interest = patience
+  @classes[class].reference = slot
+}
+
+// Whether scripts have lately needed more than the cells near a header.
+internal inline fn Scout.is_interested(self) -> Bool { @interest > 0 }
 
 internal fn Scout.fetch_for(edit self, object: Object, rows: Rows) {
   if @expected == object { return }

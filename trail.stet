@@ -50,12 +50,16 @@ internal inline fn Trail.is_kept(self) -> Bool { @mask != 0 }
 
 internal inline fn Trail.is_lost(self) -> Bool { @lag == 0 }
 
+internal inline fn Trail.record(edit self, spot: Spot) {
+  @spots[@step & @mask] = spot
+  @step +%= 1
+}
+
 // Records a spot, and returns the one that's likely to be needed soon.
 internal inline fn Trail.follow(edit self, spot: Spot) -> Spot {
-  step = @step
-  @step = step +% 1
-  @spots[step & @mask] = spot
-  @spots[(step -% @lag) & @mask]
+  ahead = @step -% @lag
+  @record(spot)
+  @spots[ahead & @mask]
 }
 
 // Says that scripts have moved on from one object to another.
