@@ -57,7 +57,7 @@ fn World.reach(edit self, object: Object, field: Field, kind: Kind) fails Access
   }
 }
 
-// The part of `reach` for an object that hasn't been seen lately, and may be outdated.
+// The part of `reach` for an object that may be outdated or gone, or that wasn't predicted.
 fn World.first_touch(edit self, object: Object, field: Field) fails AccessError {
   if @last.ready == 0 {
     if @last.key == 0 { fail AccessError.gone }
