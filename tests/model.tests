@@ -1,6 +1,6 @@
 // A slow, plain version of the runtime. It converts every object at every switch, one change at a
 // time, and has no layouts, plans or bytecode. It uses nothing of the package's but its values.
-import outlive { Kind, Value }
+import outlive { Kind, Object, Value }
 
 // Most of these lose something, and any two may be paired, so a way back is seldom an inverse.
 pub table Conversion | from: Kind | to: Kind {
@@ -16,9 +16,25 @@ pub table Conversion | from: Kind | to: Kind {
   parse_float        | :text      | :float
   append_one         | :text      | :text
   nine               | :text      | :text
+  lengthen           | :text      | :text
+  exceeds_three      | :int       | :bool
+  count              | :bool      | :int
+  invert             | :bool      | :bool
+  say                | :bool      | :text
+  says_true          | :text      | :bool
+  is_nobody          | :object    | :bool
+  summon             | :bool      | :object
+  same_object        | :object    | :object
+  hero               | :object    | :object
+  describe           | :object    | :text
+  recognize          | :text      | :object
 }
 
-fn convert(conversion: Conversion, value: Value) -> Value {
+// This is too long for objects to share.
+pub const saga: Text = "1234567890".repeat(6)
+
+// The hero is the one object that routines name.
+fn convert(conversion: Conversion, value: Value, hero: Object) -> Value {
   match (conversion, value) {
     (:halve, :int(n)) => :int(n / 2)
     (:triple, :int(n)) => :int(n.checked_mul(3) else -1)
@@ -26,18 +42,35 @@ fn convert(conversion: Conversion, value: Value) -> Value {
     (:widen, :int(n)) => :float(F64(n))
     (:spell, :int(n)) => :text("{n}")
     (:cut, :float(x)) => :int(x.to_int() else -1)
-    (:quarter, :float(x)) => :float(x / 4.0)
+    (:quarter, :float(x)) => :float(if x.is_finite() { x / 4.0 } else { -1.0 })
     (:print, :float(x)) => :text("{x}")
     (:parse, :text(s)) => :int(s.to_int() else -1)
     (:parse_float, :text(s)) => :float(s.to_float() else -1.0)
     (:append_one, :text(s)) => :text(s + "1")
     (:nine, _) => :text("9")
+    (:lengthen, :text(s)) => :text(s + saga)
+    (:exceeds_three, :int(n)) => :bool(n > 3)
+    (:count, :bool(truth)) => :int(Int(truth))
+    (:invert, :bool(truth)) => :bool(not truth)
+    (:say, :bool(truth)) => :text("{truth}")
+    (:says_true, :text(s)) => :bool(s == "true")
+    (:is_nobody, :object(object)) => :bool(object is none)
+    (:summon, :bool(truth)) => :object(if truth { hero } else { none })
+    (:same_object, :object(object)) => :object(object)
+    (:hero, _) => :object(hero)
+    (:describe, :object(object)) => :text(if object == hero { saga } else { "orc" })
+    (:recognize, :text(s)) => :object(if s == saga { hero } else { none })
     else => panic("the value is of the wrong kind")
   }
 }
 
+// Unlike `==`, this tells 0 from -0, and finds a NaN the same as itself.
+pub fn is_exactly(a: Value, b: Value) -> Bool {
+  if (a, b) is (:float(x), :float(y)) { x.bits() == y.bits() } else { a == b }
+}
+
 // A field, after some retypes. Each is its way forward and its way back.
-pub data Form { field: Int, retypes: List<(Conversion, Conversion)> = [] }
+pub data Form { class: Text, field: Int, retypes: List<(Conversion, Conversion)> = [] }
 
 pub fn Form.then(self, forward: Conversion, back: Conversion) -> Form {
   Form { ..self, retypes: @retypes + [(forward, back)] }
@@ -48,7 +81,7 @@ fn Form.before(self) -> Form { Form { ..self, retypes: @retypes[..@retypes.size 
 pub type Start = constant(Value) | derived(Form, Conversion)
 
 // A rename has all the field's names so far, and a retype has the form that it leads to.
-pub type Change = add(Int, Text, Start) | rename(Int, List<Text>) | retype(Form)
+pub type Change = add(Form, Text, Start) | rename(Int, List<Text>) | retype(Form)
 
 pub data ModelMod { needs: Set<Int>, changes: List<Change> }
 
@@ -56,8 +89,10 @@ pub data ModelField { form: Form, names: List<Text> }
 
 pub fn ModelField.name(self) -> Str { @names[@names.size - 1] }
 
+pub data ModelObject { class: Text, values: Map<Form, Value> = Map() }
+
 // Mods are known by their positions, and the first is the game.
-pub data Model { mods: List<ModelMod>, on: Set<Int>, objects: List<Map<Form, Value>> = [] }
+pub data Model { mods: List<ModelMod>, on: Set<Int>, hero: Object, objects: List<ModelObject> = [] }
 
 pub fn Model.changes(self, on: Set<Int>) -> List<Change> {
   on.keys().sorted().flat_map(mod => @mods[mod].changes)
@@ -67,7 +102,7 @@ pub fn fields_after(changes: [Change]) -> Map<Int, ModelField> {
   var fields = Map<Int, ModelField>()
   for change in changes {
     match change {
-      :add(field, name, _) => fields[field] = ModelField { form: Form { field }, names: [name] }
+      :add(form, name, _) => fields[form.field] = ModelField { form, names: [name] }
       :rename(id, names) => if edit fields.get(id) is some(field) {
         if names.size > field.names.size { field.names = names }
       }
@@ -91,7 +126,7 @@ fn clash(a: Change, b: Change) -> Bool {
 
 pub fn Model.allows(self, on: Set<Int>) -> Bool {
   changes = @changes(on)
-  names = fields_after(changes).map((_, field) => copy field.name())
+  names = fields_after(changes).map((_, field) => (field.form.class, copy field.name()))
   on.all(mod => on.has_all(@mods[mod].needs))
     and not changes.any(a => changes.any(b => clash(a, b)))
     and Set.of(names).size == names.size
@@ -107,10 +142,10 @@ pub fn Model.toggle(edit self, mod: Int) -> Bool {
   changes = @mods[mod].changes.filter(change => not (change is :retype(_) and others.has(change)))
   for edit object in @objects {
     if on.has(mod) {
-      apply(edit object, others, changes)
+      object.apply(others, changes, @hero)
     } else {
       for change in reverse changes {
-        if change is :retype(form) { step_back(edit object, form) }
+        if change is :retype(form) and form.class == object.class { object.step_back(form, @hero) }
       }
     }
   }
@@ -119,53 +154,60 @@ pub fn Model.toggle(edit self, mod: Int) -> Bool {
   true
 }
 
-pub fn Model.spawn(edit self) {
-  var object = Map<Form, Value>()
-  apply(edit object, [], @changes(@on))
+pub fn Model.spawn(edit self, class: Str) {
+  var object = ModelObject { class }
+  object.apply([], @changes(@on), @hero)
   @objects.push(object)
 }
 
-fn apply(edit object: Map<Form, Value>, earlier: [Change], changes: [Change]) {
+fn ModelObject.apply(edit self, earlier: [Change], changes: [Change], hero: Object) {
   for at, change in changes {
     match change {
-      :add(field, _, start) => if not object.has(Form { field }) {
+      :add(added, _, start) => if added.class == @class and not @values.has(added) {
         value = match start {
           :constant(value) => value
           :derived(source, conversion) => {
             fields = fields_after(earlier + changes[..at])
             var form = copy (fields.get(source.field) else panic("no such field")).form
             while form != source {
-              step_back(edit object, form)
+              @step_back(form, hero)
               form = form.before()
             }
 
-            convert(conversion, value_of(object, source))
+            convert(conversion, @value(source), hero)
           }
         }
 
-        object[Form { field }] = value
+        @values[added] = value
       }
       :rename(_, _) => {}
-      :retype(form) => {
+      :retype(form) => if form.class == @class {
         (forward, back) = form.retypes[form.retypes.size - 1]
-        carry(edit object, form.before(), form, forward, back)
+        @carry(form.before(), form, forward, back, hero)
       }
     }
   }
 }
 
-fn step_back(edit object: Map<Form, Value>, form: Form) {
+fn ModelObject.step_back(edit self, form: Form, hero: Object) {
   (forward, back) = form.retypes[form.retypes.size - 1]
-  carry(edit object, form, form.before(), back, forward)
+  @carry(form, form.before(), back, forward, hero)
 }
 
 // The value that a form had before comes back, unless the field has moved on from it.
-fn carry(edit object: Map<Form, Value>, from: Form, to: Form, there: Conversion, home: Conversion) {
-  value = value_of(object, from)
-  if object.get(to) is some(kept) and convert(home, kept) == value { return }
-  object[to] = convert(there, value)
+fn ModelObject.carry(
+  edit self,
+  from: Form,
+  to: Form,
+  there: Conversion,
+  home: Conversion,
+  hero: Object,
+) {
+  value = @value(from)
+  if @values.get(to) is some(kept) and is_exactly(convert(home, kept, hero), value) { return }
+  @values[to] = convert(there, value, hero)
 }
 
-pub fn value_of(object: Map<Form, Value>, form: Form) -> Value {
-  object.get(form) else panic("the object has never had that form")
+pub fn ModelObject.value(self, form: Form) -> Value {
+  @values.get(form) else panic("the object has never had that form")
 }

@@ -1,41 +1,47 @@
 // Plays made-up mods on the model, on a world that converts late, and on one that converts at once.
-import outlive { Kind, Mod, Object, Op, Routine, Value, World }
+import outlive { AccessError, Field, Kind, Mod, Object, Op, Routine, Value, World }
 import random { Rng }
-import ./model { Change, Conversion, Form, Model, ModelField, ModelMod, fields_after, value_of }
+import ./model {
+  Change, Conversion, Form, Model, ModelField, ModelMod, fields_after, is_exactly, saga,
+}
 import ./village { look, spawn, write }
 
-table code_of(conversion: Conversion) -> List<Op> {
-  :halve                 => [:input, :push(:int(2)), :divide]
-  :triple                => [:input, :push(:int(3)), :multiply]
-  :seven                 => [:push(:int(7))]
-  :widen or :parse_float => [:input, :to_float]
-  :spell or :print       => [:input, :to_text]
-  :cut or :parse         => [:input, :to_int]
-  :quarter               => [:input, :push(:float(4.0)), :divide]
-  :append_one            => [:input, :push(:text("1")), :join]
-  :nine                  => [:push(:text("9"))]
-}
+const classes = ["Thing", "Beast"]
 
-fn routine(conversion: Conversion, input: Op = :input) -> Routine {
-  otherwise: Value = match conversion.to {
-    :int => :int(-1)
-    :float => :float(-1.0)
-    else => :text("")
+fn code_of(conversion: Conversion, hero: Object) -> List<Op> {
+  summon: List<Op> = [:skip_unless(2), :push(:object(hero)), :skip(1), :push(:object(none))]
+  match conversion {
+    :halve => [:input, :push(:int(2)), :divide]
+    :triple => [:input, :push(:int(3)), :multiply]
+    :seven => [:push(:int(7))]
+    :widen | :parse_float => [:input, :to_float]
+    :spell | :print | :say => [:input, :to_text]
+    :cut | :parse | :count => [:input, :to_int]
+    :quarter => [:input, :push(:float(4.0)), :divide]
+    :append_one => [:input, :push(:text("1")), :join]
+    :nine => [:push(:text("9"))]
+    :lengthen => [:input, :push(:text(saga)), :join]
+    :exceeds_three => [:push(:int(3)), :input, :less]
+    :invert => [:input, :invert]
+    :says_true => [:input, :push(:text("true")), :equal]
+    :is_nobody => [:input, :push(:object(none)), :equal]
+    :summon => [Op.input] + summon
+    :same_object => [:input]
+    :hero => [:push(:object(hero))]
+    :describe => [
+      :input,
+      :push(:object(hero)),
+      :equal,
+      :skip_unless(2),
+      :push(:text(saga)),
+      :skip(1),
+      :push(:text("orc")),
+    ]
+    :recognize => [Op.input, :push(:text(saga)), :equal] + summon
   }
-
-  Routine(code_of(conversion).map(op => if op is :input { input } else { op }), otherwise)
 }
 
-fn pick<T: Copy + Owned>(edit rng: Rng, items: [T]) -> T { items[rng.below(items.size)] }
-
-// There are few values, so that a field is often set back to one that it had.
-fn some_value(edit rng: Rng, kind: Kind) -> Value {
-  match kind {
-    :int => :int(rng.below(9))
-    :float => :float(F64(rng.below(17)) / 2.0)
-    else => :text(pick(edit rng, ["3", "9", "2.5", "orc"]))
-  }
-}
+pub fn pick<T: Copy + Owned>(edit rng: Rng, items: [T]) -> T { items[rng.below(items.size)] }
 
 pub data Game {
   model: Model,
@@ -43,22 +49,67 @@ pub data Game {
   late: World,
   at_once: World,
   objects: List<Object>,
+  // Every Field that a script has looked up in the late world, however long ago.
+  kept: Map<Form, Field> = Map(),
+}
+
+fn Game.routine(self, conversion: Conversion, input: Op = :input) -> Routine {
+  otherwise: Value = match conversion.to {
+    :int => :int(-1)
+    :float => :float(-1.0)
+    :bool => :bool(false)
+    :text => :text("")
+    :object => :object(none)
+  }
+
+  code = code_of(conversion, @model.hero)
+  Routine(code.map(op => if op is :input { input } else { op }), otherwise)
+}
+
+// There are few values, so that a field is often set back to one that it had.
+fn Game.some_value(self, edit rng: Rng, kind: Kind) -> Value {
+  is_odd = rng.chance(0.2)
+  match kind {
+    :int if is_odd => :int(pick(edit rng, [1 << 30, -(1 << 31), 1 << 32, Int.max_value()]))
+    :int => :int(rng.below(9))
+    :float if is_odd => :float(pick(edit rng, [-0.0, 1e19, F64.infinity(), 0.0 / 0.0]))
+    :float => :float(F64(rng.below(17)) / 2.0)
+    :bool => :bool(rng.chance(0.5))
+    :text => :text(pick<Text>(edit rng, ["3", "9", "2.5", "orc", "true", saga, saga + "1"]))
+    :object if is_odd => :object(@model.hero)
+    :object => :object(@objects.get(rng.below(@objects.size + 1)))
+  }
 }
 
 fn Game.kind_of(self, form: Form) -> Kind {
   if form.retypes.last() is some((forward, _)) { forward.to } else { @kinds[form.field] }
 }
 
-fn Game.new() -> Game {
-  var world = World()
-  fields: List<(Str, Value)> = [("a", :int(5)), ("b", :float(2.5)), ("c", :text("4"))]
-  _ = world.define("Thing", fields)
-  changes = List.filled_by(3, at => Change.add(at, fields[at].0, :constant(fields[at].1)))
-  model = Model { mods: [ModelMod { needs: Set(), changes }], on: Set.of([0]) }
-  Game { model, kinds: [:int, :float, :text], late: world, at_once: world, objects: [] }
+// `prepare` may do anything to the world that leaves no objects in its two classes.
+pub fn Game.new<E>(prepare: fn(edit World) fails E) -> Game {
+  var world = World(), changes = List<Change>(), kinds = List<Kind>()
+  hero = world.spawn(world.define("Hero", []))
+  starts: List<(Str, Value)> = [
+    ("a", :int(5)),
+    ("b", :float(2.5)),
+    ("c", :text("4")),
+    ("x", :bool(true)),
+    ("y", :object(hero)),
+  ]
+  for class, fields in [starts, starts.reversed()] {
+    _ = world.define(classes[class], fields)
+    for (name, value) in fields {
+      changes.push(:add(Form { class: classes[class], field: kinds.size }, name, :constant(value)))
+      kinds.push(value.kind())
+    }
+  }
+
+  prepare(edit world)
+  model = Model { mods: [ModelMod { needs: Set(), changes }], on: Set.of([0]), hero }
+  Game { model, kinds, late: world, at_once: world, objects: [] }
 }
 
-fn Game.invent_mod(edit self, edit rng: Rng) {
+pub fn Game.invent_mod(edit self, edit rng: Rng) {
   var mod = Mod("{@model.mods.size}"), needs = Set.of([0])
   for other in 1..@model.mods.size {
     more = needs.union(@model.mods[other].needs).union(Set.of([other]))
@@ -68,27 +119,35 @@ fn Game.invent_mod(edit self, edit rng: Rng) {
     }
   }
 
+  // Mods crowd around the fields that others have retyped, where the hard cases are.
+  retyped = @model.mods.flat_map(other => other.changes).filter_map(change => {
+    if change is :retype(form) { form.field } else { none }
+  })
+
   var changes = List<Change>(), named = Set<Int>()
   for _ in 0..rng.between(1, 3) {
     fields = fields_after(@model.changes(needs) + changes).values()
-    field = pick(edit rng, fields)
+    popular = fields.filter(field => retyped.has(field.form.field))
+    field =
+      pick(edit rng, if rng.chance(0.5) and not popular.is_empty() { popular } else { fields })
+    class = field.form.class
     kind = @kind_of(field.form)
     forward = pick(edit rng, Conversion.all.filter(conversion => conversion.from == kind))
     name = pick(edit rng, ["a", "b", "d", "e", "f", "g", "h", "i"])
-    is_free = fields.all(other => other.name() != name)
+    is_free = fields.all(other => other.name() != name or other.form.class != class)
     choice = rng.below(6)
     if choice < 2 and is_free {
-      value = some_value(edit rng, forward.to)
+      value = @some_value(edit rng, forward.to)
       first = if choice == 0 {
         Routine.constant(value)
       } else {
-        routine(forward, :field(field.name()))
+        @routine(forward, :field(field.name()))
       }
 
-      mod.add("Thing", name, first)
+      mod.add(class, name, first)
       changes.push(
         :add(
-          @kinds.size,
+          Form { class, field: @kinds.size },
           name,
           if choice == 0 { :constant(value) } else { :derived(field.form, forward) },
         )
@@ -96,12 +155,12 @@ fn Game.invent_mod(edit self, edit rng: Rng) {
       named.add(@kinds.size)
       @kinds.push(forward.to)
     } else if choice == 2 and is_free and not named.has(field.form.field) {
-      mod.rename("Thing", field.name(), name)
+      mod.rename(class, field.name(), name)
       changes.push(:rename(field.form.field, field.names + [copy name]))
       named.add(field.form.field)
     } else {
       back = pick(edit rng, Conversion.all.filter(way => way.from == forward.to and way.to == kind))
-      mod.retype("Thing", field.name(), routine(forward), routine(back))
+      mod.retype(class, field.name(), @routine(forward), @routine(back))
       changes.push(:retype(field.form.then(forward, back)))
     }
   }
@@ -122,70 +181,121 @@ fn toggle(edit world: World, mod: Int) -> Bool {
   true
 }
 
-fn Game.fields(self) -> List<ModelField> { fields_after(@model.changes(@model.on)).values() }
+pub fn Game.fields(self, class: Str) -> List<ModelField> {
+  fields_after(@model.changes(@model.on)).values().filter(field => field.form.class == class)
+}
 
-fn Game.compare(edit self, at: Size) {
-  for field in @fields() {
-    expected = value_of(@model.objects[at], field.form)
-    expect look(edit @late, @objects[at], field.name()) == expected
-    expect look(edit @at_once, @objects[at], field.name()) == expected
+pub fn Game.switch_a_mod(edit self, edit rng: Rng) {
+  mod = rng.between(1, @model.mods.size - 1)
+  is_allowed = @model.toggle(mod)
+  expect toggle(edit @late, mod) == is_allowed and toggle(edit @at_once, mod) == is_allowed
+  _ = @at_once.catch_up()
+  expect @at_once.outdated_count() == 0
+  @keep_fields()
+}
+
+// A form has one Field, whatever it's called and however often its mod has been off.
+pub fn Game.keep_fields(edit self) {
+  for name in classes {
+    class = @late.class(name) else panic("no class")
+    fields = @fields(name)
+    expect @late.field_names(class) == fields.map(field => copy field.name())
+    for field in fields {
+      found = @late.field(class, field.name()) else panic("no field")
+      expect @kept.get_or_insert(field.form, found) == found
+    }
   }
 }
 
-fn Game.step(edit self, edit rng: Rng, switch_chance: F64) {
-  if rng.chance(switch_chance) {
-    mod = rng.between(1, @model.mods.size - 1)
-    is_allowed = @model.toggle(mod)
-    expect toggle(edit @late, mod) == is_allowed and toggle(edit @at_once, mod) == is_allowed
-    _ = @at_once.catch_up()
-    expect @at_once.outdated_count() == 0
-    return
-  }
+pub fn Game.spawn(edit self, edit rng: Rng) {
+  class = classes[rng.below(classes.size)]
+  @model.spawn(class)
+  @objects.push(spawn(edit @late, class))
+  expect spawn(edit @at_once, class) == @objects.last()
+}
 
-  choice = if @objects.size < 3 { 0 } else { rng.below(12) }
+pub fn Game.remove(edit self, at: Size) {
+  _ = @model.objects.swap_remove(at)
+  object = @objects.swap_remove(at)
+  expect @late.remove(object) and @at_once.remove(object)
+}
+
+pub fn Game.compare(edit self, at: Size, field: ModelField) {
+  expected = @model.objects[at].value(field.form)
+  kept = @kept.get(field.form) else panic("it was looked up after the last switch")
+  expect is_exactly(@late.get(@objects[at], kept), expected)
+  expect look(edit @at_once, @objects[at], field.name()) is some(value)
+    and is_exactly(value, expected)
+}
+
+fn Game.compare_all(edit self, at: Size) {
+  for field in @fields(@model.objects[at].class) { @compare(at, field) }
+}
+
+pub fn Game.write(edit self, edit rng: Rng, at: Size, field: ModelField) {
+  value = @some_value(edit rng, @kind_of(field.form))
+  @model.objects[at].values[field.form] = value
+  write(edit @late, @objects[at], field.name(), value)
+  write(edit @at_once, @objects[at], field.name(), value)
+}
+
+// A Field that the object doesn't have now can neither read nor write.
+fn Game.try_stale_fields(edit self, edit rng: Rng, at: Size) {
+  class = @model.objects[at].class
+  live = @fields(class).map(field => field.form)
+  for form, field in @kept {
+    if live.has(form) { continue }
+    error: AccessError = if form.class == class { :field_is_off } else { :wrong_class }
+    expect @late.get(@objects[at], field) fails (error)
+    expect @late.set(@objects[at], field, @some_value(edit rng, field.kind)) fails (error)
+  }
+}
+
+fn Game.step(edit self, edit rng: Rng) {
+  choice = if @objects.size < 4 { 0 } else { rng.below(14) }
   at = rng.below(max(@objects.size, 1))
   match choice {
-    0 => {
-      @model.spawn()
-      @objects.push(spawn(edit @late, "Thing"))
-      expect spawn(edit @at_once, "Thing") == @objects.last()
-    }
-    1 => {
-      _ = @model.objects.swap_remove(at)
-      object = @objects.swap_remove(at)
-      expect @late.remove(object) and @at_once.remove(object)
-    }
+    0 => @spawn(edit rng)
+    1 => @remove(at)
     2 => if @model.mods.size < 10 { @invent_mod(edit rng) }
     3 => _ = @late.catch_up(1)
-    4 | 5 => @compare(at)
+    4 => @try_stale_fields(edit rng, at)
+    5 | 6 => {
+      @compare_all(at)
+      @try_stale_fields(edit rng, at)
+    }
     else => {
-      field = pick(edit rng, @fields())
-      value = some_value(edit rng, @kind_of(field.form))
-      @model.objects[at][field.form] = value
-      write(edit @late, @objects[at], field.name(), value)
-      write(edit @at_once, @objects[at], field.name(), value)
+      fields = @fields(@model.objects[at].class)
+      @write(edit rng, at, pick(edit rng, fields))
+      for field in fields {
+        if not field.form.retypes.is_empty() and rng.chance(0.3) { @write(edit rng, at, field) }
+      }
     }
   }
 }
 
 pub fn play(seed: u64) -> Game {
-  var game = Game(), rng = random.new(seed)
+  var game = Game((edit _) => {}), rng = random.new(seed)
+  game.keep_fields()
   for _ in 0..5 { game.invent_mod(edit rng) }
   switch_chance = pick(edit rng, [0.3, 0.6, 0.85])
-  for _ in 0..150 { game.step(edit rng, switch_chance) }
+  for _ in 0..150 {
+    if rng.chance(switch_chance) { game.switch_a_mod(edit rng) } else { game.step(edit rng) }
+  }
+
   game
 }
 
 test "converting late gives the same fields as converting at once" (seed: u64) {
   var game = play(seed)
-  class = game.late.class("Thing") else panic("no class")
-  expect game.late.field_names(class) == game.fields().map(field => copy field.name())
-  for at in 0..game.objects.size { game.compare(at) }
+  for at in 0..game.objects.size { game.compare_all(at) }
 }
 
-fn snapshot(edit world: World, objects: [Object]) -> List<(Text, Value?)> {
-  names = world.field_names(world.class("Thing") else panic("no class"))
-  objects.flat_map(object => names.map(name => (copy name, look(edit world, object, name))))
+fn snapshot(edit world: World, objects: [Object]) -> List<(Text, Value)> {
+  objects.flat_map(object => {
+    names = world.field_names(world.class_of(object) else panic("the object is gone"))
+    names.map(name => (copy name, look(edit world, object, name) else panic("no field")))
+  })
 }
 
 // This one has no use for the model, so it doesn't share any mistake in the rules for a retype.
@@ -200,5 +310,9 @@ test "any switches that end with the same mods on give back every field exactly"
   }
 
   for mod in reverse done { expect toggle(edit world, mod) }
-  expect snapshot(edit world, objects) == before
+  after = snapshot(edit world, objects)
+  expect after.size == before.size
+  for at, (name, value) in after {
+    expect name == before[at].0 and is_exactly(value, before[at].1)
+  }
 }
