@@ -1,6 +1,6 @@
 // These look inside a World. The tests of what its users see are in tests/.
 import ./memo { max_entries }
-import ./tests/random_play { play }
+import ./tests/random_play { play, play_in_crowd }
 
 test "a text is freed when it's overwritten, and when its object is removed" {
   var world = World()
@@ -43,6 +43,13 @@ test "no text outlives the objects that held it, whatever mods came and went" (s
   var world = copy played.late
   for object in played.objects { expect world.remove(object) }
   expect world.texts.size == 0
+}
+
+test "retypes give the model's fields in a world whose trail predicts each frame" {
+  set_time_limit(120s)
+  played = play_in_crowd(u64(each(1..=8)))
+  expect played.model.changes(played.model.on).any(change => change is :retype(_))
+  expect not played.late.trail.is_lost()
 }
 
 test "objects share a routine's text, until its memo is full" {

@@ -41,7 +41,7 @@ fn code_of(conversion: Conversion, hero: Object) -> List<Op> {
   }
 }
 
-pub fn pick<T: Copy + Owned>(edit rng: Rng, items: [T]) -> T { items[rng.below(items.size)] }
+fn pick<T: Copy + Owned>(edit rng: Rng, items: [T]) -> T { items[rng.below(items.size)] }
 
 pub data Game {
   model: Model,
@@ -86,7 +86,7 @@ fn Game.kind_of(self, form: Form) -> Kind {
 }
 
 // `prepare` may do anything to the world that leaves no objects in its two classes.
-pub fn Game.new<E>(prepare: fn(edit World) fails E) -> Game {
+fn Game.new<E>(prepare: fn(edit World) fails E) -> Game {
   var world = World(), changes = List<Change>(), kinds = List<Kind>()
   hero = world.spawn(world.define("Hero", []))
   starts: List<(Str, Value)> = [
@@ -109,7 +109,7 @@ pub fn Game.new<E>(prepare: fn(edit World) fails E) -> Game {
   Game { model, kinds, late: world, at_once: world, objects: [] }
 }
 
-pub fn Game.invent_mod(edit self, edit rng: Rng) {
+fn Game.invent_mod(edit self, edit rng: Rng) {
   var mod = Mod("{@model.mods.size}"), needs = Set.of([0])
   for other in 1..@model.mods.size {
     more = needs.union(@model.mods[other].needs).union(Set.of([other]))
@@ -181,11 +181,11 @@ fn toggle(edit world: World, mod: Int) -> Bool {
   true
 }
 
-pub fn Game.fields(self, class: Str) -> List<ModelField> {
+fn Game.fields(self, class: Str) -> List<ModelField> {
   fields_after(@model.changes(@model.on)).values().filter(field => field.form.class == class)
 }
 
-pub fn Game.switch_a_mod(edit self, edit rng: Rng) {
+fn Game.switch_a_mod(edit self, edit rng: Rng) {
   mod = rng.between(1, @model.mods.size - 1)
   is_allowed = @model.toggle(mod)
   expect toggle(edit @late, mod) == is_allowed and toggle(edit @at_once, mod) == is_allowed
@@ -195,7 +195,7 @@ pub fn Game.switch_a_mod(edit self, edit rng: Rng) {
 }
 
 // A form has one Field, whatever it's called and however often its mod has been off.
-pub fn Game.keep_fields(edit self) {
+fn Game.keep_fields(edit self) {
   for name in classes {
     class = @late.class(name) else panic("no class")
     fields = @fields(name)
@@ -207,20 +207,20 @@ pub fn Game.keep_fields(edit self) {
   }
 }
 
-pub fn Game.spawn(edit self, edit rng: Rng) {
+fn Game.spawn(edit self, edit rng: Rng) {
   class = classes[rng.below(classes.size)]
   @model.spawn(class)
   @objects.push(spawn(edit @late, class))
   expect spawn(edit @at_once, class) == @objects.last()
 }
 
-pub fn Game.remove(edit self, at: Size) {
+fn Game.remove(edit self, at: Size) {
   _ = @model.objects.swap_remove(at)
   object = @objects.swap_remove(at)
   expect @late.remove(object) and @at_once.remove(object)
 }
 
-pub fn Game.compare(edit self, at: Size, field: ModelField) {
+fn Game.compare(edit self, at: Size, field: ModelField) {
   expected = @model.objects[at].value(field.form)
   kept = @kept.get(field.form) else panic("it was looked up after the last switch")
   expect is_exactly(@late.get(@objects[at], kept), expected)
@@ -232,7 +232,7 @@ fn Game.compare_all(edit self, at: Size) {
   for field in @fields(@model.objects[at].class) { @compare(at, field) }
 }
 
-pub fn Game.write(edit self, edit rng: Rng, at: Size, field: ModelField) {
+fn Game.write(edit self, edit rng: Rng, at: Size, field: ModelField) {
   value = @some_value(edit rng, @kind_of(field.form))
   @model.objects[at].values[field.form] = value
   write(edit @late, @objects[at], field.name(), value)
@@ -281,6 +281,42 @@ pub fn play(seed: u64) -> Game {
   switch_chance = pick(edit rng, [0.3, 0.6, 0.85])
   for _ in 0..150 {
     if rng.chance(switch_chance) { game.switch_a_mod(edit rng) } else { game.step(edit rng) }
+  }
+
+  game
+}
+
+// Plays in a world that has held enough objects to keep a trail, on rows that lie far apart. Each
+// frame visits the objects in the same order, so that the trail predicts it.
+pub fn play_in_crowd(seed: u64) -> Game {
+  var rng = random.new(seed)
+  var game = Game((edit world) => {
+    var crowd = List.filled_by(66_000, at => spawn(edit world, classes[at % 2]))
+    rng.shuffle(edit crowd)
+    for object in crowd { expect world.remove(object) }
+  })
+
+  game.keep_fields()
+  for _ in 0..400 { game.spawn(edit rng) }
+  for _ in 0..9 { game.invent_mod(edit rng) }
+  for _ in 0..6 {
+    for _ in 0..4 { game.switch_a_mod(edit rng) }
+    while not game.model.changes(game.model.on).any(change => change is :retype(_)) {
+      game.switch_a_mod(edit rng)
+    }
+
+    fields = Map.of(classes, class => (copy class, game.fields(class)))
+    for _ in 0..3 {
+      for at in 0..game.objects.size {
+        for field in fields.get(game.model.objects[at].class) else panic("no class") {
+          game.compare(at, field)
+          if rng.chance(0.1) { game.write(edit rng, at, field) }
+        }
+      }
+    }
+
+    game.remove(rng.below(game.objects.size))
+    game.spawn(edit rng)
   }
 
   game
