@@ -1,0 +1,73 @@
+// A sparse array of cells, which takes memory a page at a time as it's written. So the first write
+// to a mod's column doesn't pay for every object of the class.
+
+const page_bits = 11
+internal const page_cells = 1 << page_bits
+
+type Page = Box<[u32; page_cells]>
+
+internal type Pages {
+  pages: List<Page?> = [],
+  // What the even and the odd cells hold until they're written.
+  blank: [u32; 2],
+}
+
+internal fn Pages.new(even: u32, odd: u32) -> Pages {
+  claim every at: Size {
+    result.get(at) == if at % 2 == 0 { even } else { odd }
+  }
+
+  Pages { blank: [even, odd] }
+}
+
+internal inline fn Pages.get(self, at: Size) -> u32 {
+  if @pages.get(at >> page_bits) is some(some(page)) {
+    page.value[at % page_cells]
+  } else {
+    @blank[at % 2]
+  }
+}
+
+internal inline fn Pages.set(edit self, at: Size, cell: u32) {
+  claim every other: Size {
+    @get(other) == if other == at { cell } else { (old self).get(other) }
+  }
+
+  if edit @pages.get(at >> page_bits) is some(some(page)) {
+    page.value[at % page_cells] = cell
+  } else {
+    @set_in_new_page(at, cell)
+  }
+}
+
+// Makes a cell blank again, which never takes memory.
+internal inline fn Pages.clear(edit self, at: Size) {
+  claim every other: Size { other == at or @get(other) == (old self).get(other) }
+
+  if edit @pages.get(at >> page_bits) is some(some(page)) {
+    page.value[at % page_cells] = @blank[at % 2]
+  }
+}
+
+fn Pages.set_in_new_page(edit self, at: Size, cell: u32) {
+  proved require @pages.get(at >> page_bits) is not some(some(_))
+  claim every other: Size {
+    @get(other) == if other == at { cell } else { (old self).get(other) }
+  }
+
+  var page = Box.of([u32(0); page_cells])
+  for index in 0..page_cells {
+    invariant every done in 0..index { page.value[done] == @blank[done % 2] }
+
+    page.value[index] = @blank[index % 2]
+  }
+
+  page.value[at % page_cells] = cell
+  number = at >> page_bits
+  if number >= @pages.size { @pages.grow_to(number + 1, none) }
+  @pages[number] = page
+}
+
+internal inline fn Pages.prefetch(self, at: Size) {
+  if @pages.get(at >> page_bits) is some(some(page)) { page.value.prefetch(at % page_cells) }
+}
