@@ -21,7 +21,7 @@ inline fn World.touch(edit self, object: Object, field: Field, kind: Kind) fails
 
 // Moves on to another object.
 fn World.visit(edit self, object: Object) {
-  (start, layout) = @rows.find(object) else {
+  (spot, layout) = @rows.find(object) else {
     @last = Last {}
     return
   }
@@ -32,20 +32,21 @@ fn World.visit(edit self, object: Object) {
   // The processor fetches rows that are read in order by itself.
   if u32.wrap(previous) +% 1 == object.row { return }
   if not @trail.is_lost() {
-    @note(home_table(object.class), start)
+    @note(spot)
   } else if @trail.is_kept() {
-    @trail.record(spot(home_table(object.class), start))
+    @trail.record(spot)
     if @last.ready == 0 or @scout.is_interested() { @scout.fetch_for(object, @rows) }
   } else {
     return
   }
 
   @trail.arrive(previous, @last.key)
+  @page_trail.arrive(previous, @last.key)
 }
 
 // Makes one more of the last object's fields ready, or says why it can't be.
 fn World.reach(edit self, object: Object, field: Field, kind: Kind) fails AccessError {
-  if field.key != field_key(object.class, kind) or not @layouts.is_live(field.slot) {
+  if field.key != field_key(object.class, kind) or not @layouts.is_live(object.class, field.slot) {
     fail @why_not(object, field, kind)
   }
 
@@ -53,7 +54,7 @@ fn World.reach(edit self, object: Object, field: Field, kind: Kind) fails Access
     @first_touch(object, field)
   } else {
     @last.ready |= field.bit
-    @note(field.slot.table, field.slot.cell(object.row))
+    @note_slot(object, field.slot)
   }
 }
 
@@ -67,7 +68,7 @@ fn World.first_touch(edit self, object: Object, field: Field) fails AccessError 
 
   @last.ready |= field.bit
   if @trail.is_kept() and not field.slot.is_near() {
-    @note(field.slot.table, field.slot.cell(object.row))
+    @note_slot(object, field.slot)
     @scout.note_field(object.class, field.slot)
   }
 }
@@ -79,19 +80,15 @@ fn World.why_not(self, object: Object, field: Field, kind: Kind) -> AccessError 
 }
 
 // An int that needs more than a cell is kept elsewhere, and so is a spot of its own on the trail.
-fn World.wide_int(edit self, row: u32, slot: Slot) -> Int {
-  wide = slot.wide()
-  if @trail.is_kept() { @note(wide.table, wide.cell(row)) }
-  @rows.pair(row, wide)
+fn World.wide_int(edit self, object: Object, slot: Slot) -> Int {
+  if @trail.is_kept() { @note_slot(object, slot.wide()) }
+  @rows.pair(object, slot.wide())
 }
 
-// Puts a cell on the trail, and starts to fetch the one that's predicted.
-inline fn World.note(edit self, table: Int, cell: Int) {
-  next = @trail.follow(spot(table, cell))
-  @rows.prefetch(next.table, next.cell)
-}
+// Puts a spot on the trail, and starts to fetch the one that's predicted.
+inline fn World.note(edit self, spot: Spot) { @rows.prefetch_in_table(@trail.follow(spot)) }
 
-// A spot is only a hint, so in a table of over 16 GB it's allowed to be wrong.
-inline fn spot(table: Int, cell: Int) -> Spot {
-  Spot { table: u32.wrap(table), cell: u32.wrap(cell) }
+inline fn World.note_slot(edit self, object: Object, slot: Slot) {
+  spot = @rows.spot(object, slot)
+  if slot.is_apart() { @rows.prefetch_in_pages(@page_trail.follow(spot)) } else { @note(spot) }
 }

@@ -4,15 +4,13 @@ import ./plans { Step }
 import ./rows { Rows, Slot }
 import ./schema { Column }
 import ./texts { Texts }
-import ./values { Kind, Object }
-
-data Place { slot: Slot, kind: Kind }
+import ./values { Object }
 
 // How to work out one column.
 type Recipe {
-  place: Place,
+  slot: Slot,
   // What `forward` reads: a retype's parent, or the fields that a first value comes from.
-  sources: List<Place>,
+  sources: List<Slot>,
   forward: Linked,
   back: Linked?,
   // Whether a blank row has its first value already.
@@ -23,7 +21,7 @@ internal type Converter {
   // For each class, the recipes of its columns.
   recipes: List<List<Recipe>> = [],
   // For each class, its texts and its mods' constants. Those that a row doesn't hold are blank.
-  to_discard: List<List<Place>> = [],
+  to_discard: List<List<Slot>> = [],
   machine: Machine = Machine(),
 }
 
@@ -44,7 +42,7 @@ internal fn Converter.prepare(
   }
 
   for at in @recipes[class].size..columns.size {
-    place = Place { slot: slots[at], kind: columns[at].kind }
+    slot = slots[at]
     (program, sources) = match columns[at].origin {
       :first(program) => (program, Set.of(program.loads()).keys())
       :retype(retype) => (retype.forward, List.filled(1, retype.parent))
@@ -53,20 +51,18 @@ internal fn Converter.prepare(
     forward =
       @machine.link(program, sources, sources.map(source => columns[source].kind), edit texts)
     back = if columns[at].origin is :retype(retype) {
-      @machine.link(retype.back, [], [place.kind], edit texts)
+      @machine.link(retype.back, [], [slot.kind], edit texts)
     } else {
       none
     }
 
     constant = if back is none { @machine.constant(forward, sources.size) } else { none }
-    is_blank = rows.add_column(u32(class), place.slot, place.kind, constant)
-    if place.kind == :text or (is_blank and place.slot.is_apart()) {
-      @to_discard[class].push(place)
-    }
+    is_blank = rows.add_column(u32(class), slot, constant)
+    if slot.kind == :text or (is_blank and slot.is_apart()) { @to_discard[class].push(slot) }
 
     @recipes[class].push(Recipe {
-      place,
-      sources: sources.map(source => Place { slot: slots[source], kind: columns[source].kind }),
+      slot,
+      sources: sources.map(source => slots[source]),
       forward,
       back,
       is_blank,
@@ -81,12 +77,12 @@ internal fn Converter.can_skip(self, class: Size, step: Step) -> Bool {
 
 // The slots that some steps read or write, apart from those that come along with a row's header.
 internal fn Converter.far_slots(self, class: Size, steps: [Step]) -> List<Slot> {
-  places = steps.flat_map(step => {
+  var slots = steps.flat_map(step => {
     :make(column) | :forward(column) | :back(column) = step
-    @recipes[class][column].sources + [@recipes[class][column].place]
+    @recipes[class][column].sources + [@recipes[class][column].slot]
   })
 
-  var slots = places.map(place => place.slot).filter(slot => not slot.is_near())
+  slots.retain(slot => not slot.is_near())
   slots.sort_by(slot => slot.column)
   slots.dedup()
   slots
@@ -94,28 +90,27 @@ internal fn Converter.far_slots(self, class: Size, steps: [Step]) -> List<Slot> 
 
 internal fn Converter.run(
   edit self,
-  class: Size,
   steps: [Step],
-  row: u32,
+  object: Object,
   edit rows: Rows,
   edit texts: Texts,
 ) {
   for step in steps {
     match step {
       :make(column) => {
-        recipe = @recipes[class][column]
+        recipe = @recipes[object.class][column]
         for at, source in recipe.sources {
-          word = load(source, row, rows, edit @machine)
+          word = load(source, object, rows, edit @machine)
           @machine.registers[recipe.forward.inputs + at] = word
         }
 
-        store(recipe.place, recipe.forward, row, edit rows, edit texts, edit @machine)
+        store(recipe.slot, recipe.forward, object, edit rows, edit texts, edit @machine)
       }
       :forward(column) | :back(column) => {
         align(
-          @recipes[class][column],
+          @recipes[object.class][column],
           step is :forward(_),
-          row,
+          object,
           edit rows,
           edit texts,
           edit @machine,
@@ -132,18 +127,18 @@ internal fn Converter.run(
 fn align(
   recipe: Recipe,
   is_forward: Bool,
-  row: u32,
+  object: Object,
   edit rows: Rows,
   edit texts: Texts,
   edit machine: Machine,
 ) {
   back = recipe.back else panic("only a retype's column is kept in line")
-  from = if is_forward { recipe.sources[0] } else { recipe.place }
-  to = if is_forward { recipe.place } else { recipe.sources[0] }
+  from = if is_forward { recipe.sources[0] } else { recipe.slot }
+  to = if is_forward { recipe.slot } else { recipe.sources[0] }
   convert = if is_forward { recipe.forward } else { back }
   undo = if is_forward { back } else { recipe.forward }
-  source = load(from, row, rows, edit machine)
-  kept = load(to, row, rows, edit machine)
+  source = load(from, object, rows, edit machine)
+  kept = load(to, object, rows, edit machine)
   machine.registers[undo.inputs] = kept
   stands_for = machine.run(undo, texts)
   if stands_for == source { return }
@@ -151,42 +146,42 @@ fn align(
   if from.kind == :object and machine.object(stands_for) == machine.object(source) { return }
 
   machine.registers[convert.inputs] = source
-  store(to, convert, row, edit rows, edit texts, edit machine)
+  store(to, convert, object, edit rows, edit texts, edit machine)
   if to.kind == :text { texts.release(kept) }
 }
 
 // Lets go of a row's texts, and leaves its slots as the next object there will need them.
 internal fn Converter.discard(self, object: Object, edit rows: Rows, edit texts: Texts) {
-  for place in @to_discard[object.class] {
-    if place.kind == :text { texts.release(rows.word(object.row, place.slot)) }
-    rows.clear(object.row, place.slot.column)
+  for slot in @to_discard[object.class] {
+    if slot.kind == :text { texts.release(rows.word(object, slot)) }
+    rows.clear(object, slot)
   }
 }
 
-inline fn load(place: Place, row: u32, rows: Rows, edit machine: Machine) -> Int {
-  match place.kind {
-    :int | :bool | :text => rows.word(row, place.slot)
-    :float => rows.pair(row, place.slot)
-    :object => machine.hold(rows.reference(row, place.slot))
+inline fn load(slot: Slot, object: Object, rows: Rows, edit machine: Machine) -> Int {
+  match slot.kind {
+    :int | :bool | :text => rows.word(object, slot)
+    :float => rows.pair(object, slot)
+    :object => machine.hold(rows.reference(object, slot))
   }
 }
 
 // Runs a routine whose inputs have been loaded, and stores its result.
 inline fn store(
-  place: Place,
+  slot: Slot,
   routine: Linked,
-  row: u32,
+  object: Object,
   edit rows: Rows,
   edit texts: Texts,
   edit machine: Machine,
 ) {
-  match place.kind {
-    :int | :bool => rows.set_word(row, place.slot, machine.run(routine, texts))
-    :text => rows.set_word(row, place.slot, machine.make_text(routine, edit texts))
-    :float => rows.set_pair(row, place.slot, machine.run(routine, texts))
+  match slot.kind {
+    :int | :bool => rows.set_word(object, slot, machine.run(routine, texts))
+    :text => rows.set_word(object, slot, machine.make_text(routine, edit texts))
+    :float => rows.set_pair(object, slot, machine.run(routine, texts))
     :object => {
       word = machine.run(routine, texts)
-      rows.set_reference(row, place.slot, machine.object(word))
+      rows.set_reference(object, slot, machine.object(word))
     }
   }
 }

@@ -4,8 +4,9 @@
 // outdated. One version can have several layouts, since an object keeps the columns of just those
 // switched-off mods that it has met. A column has the same slot in every layout.
 import ./plans { Gap, Plan, Step }
-import ./rows { Slot, Width, cells_for, header_cells, home_table, mod_table }
+import ./rows { Slot, Width, cells_for, header_cells }
 import ./schema { Column }
+import ./values { Kind }
 
 // A plan's steps, and the layout that they lead to.
 internal data Route { steps: List<Step>, target: u32 }
@@ -28,8 +29,9 @@ internal data ClassLayouts {
   // What `Layouts.ready` returns for a current layout.
   ready: u64 = 0,
   version: Int = 0,
-  // The columns that scripts can see.
+  // The columns that scripts can see, and for each column, whether it's one of those.
   live: List<Size> = [],
+  liveness: List<Bool> = [],
   // The last version in which each column was live. That's all that a plan needs to know of the
   // switches so far, so planning takes no longer as they add up.
   last_live: List<Int> = [],
@@ -55,8 +57,6 @@ internal type Layouts {
   // See `Layouts.ready`. Every visit asks, so this is kept apart from `all`.
   readiness: List<u64> = [],
   vacant: List<u32> = [],
-  // Whether scripts can see each column in the world.
-  liveness: List<Bool> = [],
 }
 
 internal fn Layouts.new() -> Layouts { Layouts {} }
@@ -66,13 +66,7 @@ internal fn Layouts.add_class(edit self, columns: [Column]) {
   width = u32(header_cells + columns.sum(column => Int(cells_for(column.kind))))
   var state = ClassLayouts { width }, offset: u32 = header_cells
   for column in columns {
-    state.slots.push(Slot {
-      column: @new_column(),
-      table: u32(home_table(u32(@classes.size))),
-      width,
-      offset,
-    })
-
+    state.add_slot(offset, column.kind)
     offset += cells_for(column.kind)
   }
 
@@ -82,17 +76,13 @@ internal fn Layouts.add_class(edit self, columns: [Column]) {
 
 // Gives a slot to each of a class's columns that has none yet.
 internal fn Layouts.add_columns(edit self, class: Size, columns: [Column]) {
-  for column in columns[@classes[class].slots.size..] {
-    width = cells_for(column.kind)
-    id = @new_column()
-    slot = Slot { column: id, table: u32(mod_table(id)), width, offset: 0 }
-    @classes[class].slots.push(slot)
-  }
+  edit state = @classes[class]
+  for column in columns[state.slots.size..] { state.add_slot(0, column.kind) }
 }
 
-fn Layouts.new_column(edit self) -> u32 {
+fn ClassLayouts.add_slot(edit self, offset: u32, kind: Kind) {
+  @slots.push(Slot { column: u32(@slots.size), offset, kind })
   @liveness.push(false)
-  u32(@liveness.size - 1)
 }
 
 // Says which columns scripts can see from now on. If that's a change, the class's layouts become
@@ -115,7 +105,7 @@ internal fn Layouts.set_live(edit self, class: Size, live: [Size]) -> Bool {
 
 fn Layouts.start_version(edit self, class: Size, live: [Size]) {
   edit state = @classes[class]
-  for column in state.live { @liveness[state.slots[column].column] = false }
+  for column in state.live { state.liveness[column] = false }
   state.version += 1
   state.live = live
   state.caught_up_to = 0
@@ -125,7 +115,7 @@ fn Layouts.start_version(edit self, class: Size, live: [Size]) {
   for column in live {
     if state.slots[column].is_near() { state.ready |= bit_of(column) }
     state.last_live[column] = state.version
-    @liveness[state.slots[column].column] = true
+    state.liveness[column] = true
   }
 
   @classes[class].blank = @add_layout(class, [], [])
@@ -146,7 +136,9 @@ fn Layouts.add_layout(edit self, class: Size, columns: [Size], newest: [Size]) -
   id
 }
 
-internal inline fn Layouts.is_live(self, slot: Slot) -> Bool { @liveness[slot.column] }
+internal inline fn Layouts.is_live(self, class: Size, slot: Slot) -> Bool {
+  @classes[class].liveness[slot.column]
+}
 
 // Returns 0 if a layout is outdated, and only then. Otherwise the result has the bits of the live
 // columns that are fetched along with a row's header.

@@ -11,7 +11,7 @@ import ./layouts { Layout, Layouts, bit_of }
 import ./mods
 import ./refusals
 import ./routines
-import ./rows { Rows, Slot, home_table }
+import ./rows { Rows, Slot }
 import ./schema { Fields, Schema, game }
 import ./scout { Scout }
 import ./texts { Texts }
@@ -70,6 +70,8 @@ pub type World {
   last: Last = Last {},
   scout: Scout = Scout(),
   trail: Trail = Trail(),
+  // Spots in pages have a trail of their own, so that a prefetch needn't ask which sort it has.
+  page_trail: Trail = Trail(),
 }
 
 pub fn World.new() -> World { World {} }
@@ -85,7 +87,7 @@ pub fn World.define(edit self, name: Str, fields: [(Str, Value)]) -> Class fails
   columns = schema.fields(Set())
   class = Class { index: u32(@schemas.size) }
   @layouts.add_class(schema.columns)
-  @rows.add_class(class.index, @layouts.classes[class.index].width)
+  @rows.add_class(@layouts.classes[class.index].width)
   @scout.reset(class.index)
   @schemas.push(schema)
   @fields.push(columns)
@@ -98,9 +100,8 @@ pub fn World.class(self, name: Str) -> Class? { @class_names.get(name) }
 // Finds a field by the name that it has now.
 pub fn World.field(self, class: Class, name: Str) -> Field? {
   column = try @fields[class.index].get(name)
-  kind = @schemas[class.index].columns[column].kind
   slot = @layouts.classes[class.index].slots[column]
-  Field { key: field_key(class.index, kind), bit: bit_of(column), slot, kind }
+  Field { key: field_key(class.index, slot.kind), bit: bit_of(column), slot, kind: slot.kind }
 }
 
 pub fn World.field_names(self, class: Class) -> List<Text> { @fields[class.index].keys() }
@@ -230,6 +231,7 @@ pub fn World.spawn(edit self, class: Class) -> Object fails Full {
   object = @rows.add(class.index)
   @follow_route(object, blank)
   @trail.fit(@rows.size)
+  @page_trail.fit(@rows.size)
 
   // Its fields are likely to be set next, and are in the cache already.
   @last = Last {
@@ -280,58 +282,58 @@ pub fn World.set(edit self, object: Object, field: Field, value: Value) fails Ac
 
 pub inline fn World.int(edit self, object: Object, field: Field) -> Int fails AccessError {
   @touch(object, field, :int)
-  @rows.narrow_word(object.row, field.slot) else @wide_int(object.row, field.slot)
+  @rows.narrow_word(object, field.slot) else @wide_int(object, field.slot)
 }
 
 pub inline fn World.set_int(edit self, object: Object, field: Field, value: Int) fails AccessError {
   @touch(object, field, :int)
-  @rows.set_word(object.row, field.slot, value)
+  @rows.set_word(object, field.slot, value)
 }
 
 pub inline fn World.float(edit self, object: Object, field: Field) -> F64 fails AccessError {
   @touch(object, field, :float)
-  unpack_float(@rows.pair(object.row, field.slot))
+  unpack_float(@rows.pair(object, field.slot))
 }
 
 pub inline fn World.set_float(edit self, object: Object, field: Field, value: F64)
     fails AccessError {
   @touch(object, field, :float)
-  @rows.set_pair(object.row, field.slot, pack_float(value))
+  @rows.set_pair(object, field.slot, pack_float(value))
 }
 
 pub inline fn World.bool(edit self, object: Object, field: Field) -> Bool fails AccessError {
   @touch(object, field, :bool)
-  @rows.word(object.row, field.slot) != 0
+  @rows.word(object, field.slot) != 0
 }
 
 pub inline fn World.set_bool(edit self, object: Object, field: Field, value: Bool)
     fails AccessError {
   @touch(object, field, :bool)
-  @rows.set_word(object.row, field.slot, Int(value))
+  @rows.set_word(object, field.slot, Int(value))
 }
 
 // The object that this returns may have been removed since, which `has` tells.
 pub inline fn World.object(edit self, object: Object, field: Field) -> Object? fails AccessError {
   @touch(object, field, :object)
   if @trail.is_lost() { @scout.note_reference(object.class, field.slot) }
-  @rows.reference(object.row, field.slot)
+  @rows.reference(object, field.slot)
 }
 
 pub inline fn World.set_object(edit self, object: Object, field: Field, value: Object?)
     fails AccessError {
   @touch(object, field, :object)
-  @rows.set_reference(object.row, field.slot, value)
+  @rows.set_reference(object, field.slot, value)
 }
 
 pub fn World.text(edit self, object: Object, field: Field) -> Text fails AccessError {
   @touch(object, field, :text)
-  @texts.get(@rows.word(object.row, field.slot))
+  @texts.get(@rows.word(object, field.slot))
 }
 
 pub fn World.set_text(edit self, object: Object, field: Field, value: Str) fails AccessError {
   @touch(object, field, :text)
-  @texts.release(@rows.word(object.row, field.slot))
-  @rows.set_word(object.row, field.slot, @texts.add(value))
+  @texts.release(@rows.word(object, field.slot))
+  @rows.set_word(object, field.slot, @texts.add(value))
 }
 
 // Conversion
@@ -360,10 +362,9 @@ fn World.plan_route(edit self, layout: u32) {
 }
 
 inline fn World.follow_route(edit self, object: Object, from: u32) {
-  layout = @layouts.all[from]
-  route = layout.route else panic("the route has been planned")
+  route = @layouts.all[from].route else panic("the route has been planned")
   target = route.target
-  @converter.run(layout.class, route.steps, object.row, edit @rows, edit @texts)
-  @rows.layout(object) = target
+  @converter.run(route.steps, object, edit @rows, edit @texts)
+  @rows.set_layout(object, target)
   @layouts.count_rows(target, 1)
 }

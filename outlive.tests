@@ -49,7 +49,7 @@ test "retypes give the model's fields in a world whose trail predicts each frame
   set_time_limit(120s)
   played = play_in_crowd(u64(each(1..=8)))
   expect played.model.changes(played.model.on).any(change => change is :retype(_))
-  expect not played.late.trail.is_lost()
+  expect not played.late.trail.is_lost() and not played.late.page_trail.is_lost()
 }
 
 test "objects share a routine's text, until its memo is full" {

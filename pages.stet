@@ -40,6 +40,32 @@ internal inline fn Pages.set(edit self, at: Size, cell: u32) {
   }
 }
 
+// These two take the cells `2 * row` and `2 * row + 1`, which always share a page.
+
+internal inline fn Pages.pair(self, row: u32) -> (u32, u32) {
+  claim result == (@get(2 * Int(row)), @get(2 * Int(row) + 1))
+
+  at = 2 * Int(row)
+  if @pages.get(at >> page_bits) is some(some(page)) {
+    (page.value[at % page_cells], page.value[at % page_cells + 1])
+  } else {
+    (@blank[0], @blank[1])
+  }
+}
+
+internal inline fn Pages.set_pair(edit self, row: u32, even: u32, odd: u32) {
+  claim @pair(row) == (even, odd)
+  claim every other: Size { other / 2 == row or @get(other) == (old self).get(other) }
+
+  at = 2 * Int(row)
+  if edit @pages.get(at >> page_bits) is some(some(page)) {
+    (page.value[at % page_cells], page.value[at % page_cells + 1]) = (even, odd)
+  } else {
+    @set_in_new_page(at, even)
+    @set(at + 1, odd)
+  }
+}
+
 // Makes a cell blank again, which never takes memory.
 internal inline fn Pages.clear(edit self, at: Size) {
   claim every other: Size { other == at or @get(other) == (old self).get(other) }

@@ -2,8 +2,10 @@
 // there.
 //
 // Each class has a table, whose rows hold a header and the game's own columns. Each of a mod's
-// columns is a table of its own, with the same row numbers. So a mod can add a column without
+// columns is kept apart, in pages, under the same row numbers. So a mod can add a column without
 // making room in any row, and the column stays where it is while the mod is off.
+import ./pages { Pages }
+import ./trail { Spot }
 import ./values { Kind, Object }
 
 // A header is two cells. The generation is odd while there's an object, and even otherwise.
@@ -17,7 +19,9 @@ const last_generation: u32 = 0xffff_ffff
 // `Slot.wide`.
 const too_wide: u32 = 0x8000_0000
 
-internal table cells_for(kind: Kind) -> u32 {
+type CellCount = u32 where 1 <= it <= 3
+
+internal table cells_for(kind: Kind) -> CellCount {
   :int or :bool or :text => 1
   :float                 => 2
   :object                => 3
@@ -25,24 +29,13 @@ internal table cells_for(kind: Kind) -> u32 {
 
 internal type Width = u32 where 1 <= it < 1 << 30
 
-// Three kinds of table take turns in one list, so that each kind is numbered by itself.
-internal inline fn home_table(class: u32) -> Int { Int(class) * 3 }
+// Where one of a class's columns is in every row. A column that's kept apart has an offset of 0.
+internal data Slot { column: u32, offset: u32, kind: Kind }
 
-internal fn mod_table(column: u32) -> Int { Int(column) * 3 + 1 }
+internal inline fn Slot.is_apart(self) -> Bool { @offset == 0 }
 
-// Where a column's values are if they need more than a cell. The table is made by the first of
-// them.
-internal inline fn Slot.wide(self) -> Slot {
-  Slot { column: @column, table: @column * 3 + 2, width: 2, offset: 0 }
-}
-
-// Where a column is in every row. `column` is unique in the world.
-internal data Slot { column: u32, table: u32, width: Width, offset: u32 }
-
-internal inline fn Slot.cell(self, row: u32) -> Int { Int(row) * @width + @offset }
-
-// Whether the column has a table of its own, where no header comes before it.
-internal fn Slot.is_apart(self) -> Bool { @offset == 0 }
+// Where a column's words are if they need more than a cell.
+internal inline fn Slot.wide(self) -> Slot { Slot { column: @column, offset: 0, kind: :float } }
 
 // A prefetch covers this many cells of a row, which is at most two cache lines.
 const fetched_cells = 16
@@ -51,16 +44,14 @@ const fetched_cells = 16
 internal fn Slot.is_near(self) -> Bool { not @is_apart() and @offset + 2 <= fetched_cells }
 
 type Table {
-  // A mod's table is empty until it's written, and may lack the latest rows. Those are blank.
   cells: List<u32> = [],
-  // A row of constants, which each row starts as. It's empty if there's no such table.
-  blank: List<u32> = [],
-  width: Width = 1,
+  // A row of constants, which each row starts as.
+  blank: List<u32>,
+  width: Width,
   // How far the last cell that's prefetched is from the first.
-  span: u32 = 0,
-  // The class's own table, which says how many rows there may be.
-  home: u32 = 0,
-  // The rest is for a class's own table.
+  span: u32,
+  // Each column has three of these, for values of one, two and three cells. Most stay empty.
+  apart: List<Pages> = [],
   row_count: Int = 0,
   vacant: List<u32> = [],
 }
@@ -71,68 +62,76 @@ internal fn Rows.new() -> Rows { Rows {} }
 
 // Tables
 
-internal fn Rows.add_class(edit self, class: u32, width: Width) {
-  @add_table(home_table(class), width, u32(home_table(class)))
+internal fn Rows.add_class(edit self, width: Width) {
+  @tables.push(Table {
+    width,
+    span: u32(min(width, fetched_cells) - 1),
+    blank: List.filled(width, u32(0)),
+  })
 }
 
-inline fn Rows.add_table(edit self, table: Int, width: Width, home: u32) {
-  if table >= @tables.size { @tables.grow_to(table + 1, Table {}) }
-  if @tables[table].blank.is_empty() {
-    @tables[table] = Table {
-      width,
-      span: u32(min(width, fetched_cells) - 1),
-      blank: List.filled(width, u32(0)),
-      home,
-    }
+// Makes a class's next column ready for use. If it has a constant first value that a blank row can
+// hold, this returns true, and then no row has to be given that value.
+internal fn Rows.add_column(edit self, class: u32, slot: Slot, constant: Int?) -> Bool {
+  edit table = @tables[class]
+  blank = constant.map(word => blank_cells(slot.kind, word)) else none
+  (even, odd) = blank else (0, 0)
+  if slot.is_apart() {
+    table.apart.append([Pages(even, even), Pages(even, odd), Pages(0, 0)])
+  } else {
+    table.apart.append([Pages(0, 0), Pages(0, 0), Pages(0, 0)])
+    table.blank[slot.offset] = even
+    if slot.kind == :float { table.blank[slot.offset + 1] = odd }
   }
+
+  blank is not none
 }
 
-// Makes a slot ready for use. If it has a constant first value that a blank row can hold, this
-// returns true, and then no row has to be given that value.
-internal fn Rows.add_column(edit self, class: u32, slot: Slot, kind: Kind, constant: Int?) -> Bool {
-  @add_table(slot.table, slot.width, u32(home_table(class)))
-  word = constant else return false
-  edit blank = @tables[slot.table].blank
+fn blank_cells(kind: Kind, word: Int) -> (u32, u32)? {
   match kind {
-    :int | :bool | :text => blank[slot.offset] = narrow(word) else return false
-    :float => store_pair(edit blank, slot.offset, word)
-    :object => return word == 0
+    :int | :bool | :text => (try narrow(word), 0)
+    :float => (u32.wrap(word), u32.wrap(word >> 32))
+    :object => if word == 0 { (0, 0) } else { none }
   }
-
-  true
 }
 
 // Objects
 
 internal inline fn Rows.has(self, object: Object) -> Bool {
-  home = @tables.get(home_table(object.class)) else return false
-  home.cells.get(home.start(object.row) + generation_cell) == object.generation
+  table = @tables.get(object.class) else return false
+  table.cells.get(table.start(object.row) + generation_cell) == object.generation
 }
 
-// Returns the cell where an object's row starts, and its layout.
-internal inline fn Rows.find(self, object: Object) -> (Int, u32)? {
-  home = try @tables.get(home_table(object.class))
-  start = home.start(object.row)
-  layout = try home.cells.get(start + layout_cell)
-  if home.cells[start + generation_cell] == object.generation { (start, layout) } else { none }
+// Returns the spot where an object's row starts, and its layout.
+internal inline fn Rows.find(self, object: Object) -> (Spot, u32)? {
+  table = try @tables.get(object.class)
+  start = table.start(object.row)
+  layout = try table.cells.get(start + layout_cell)
+  if table.cells[start + generation_cell] != object.generation { return none }
+  (Spot.at(object.class, 0, start), layout)
 }
 
 // The layout is a small number that the caller chooses.
-internal inline fn Rows.layout(self, object: Object) -> edit u32 {
-  home = home_table(object.class)
-  @tables[home].cells[@tables[home].start(object.row) + layout_cell]
+internal inline fn Rows.layout(self, object: Object) -> u32 {
+  table = @tables[object.class]
+  table.cells[table.start(object.row) + layout_cell]
+}
+
+internal inline fn Rows.set_layout(edit self, object: Object, layout: u32) {
+  edit table = @tables[object.class]
+  table.cells[table.start(object.row) + layout_cell] = layout
 }
 
 // Returns none if the row is vacant.
 internal inline fn Rows.object_at(self, class: u32, row: u32) -> Object? {
-  home = @tables[home_table(class)]
-  generation = home.cells[home.start(row) + generation_cell]
+  table = @tables[class]
+  generation = table.cells[table.start(row) + generation_cell]
   if generation % 2 == 1 { Object { class, row, generation } } else { none }
 }
 
 internal fn Rows.is_full(self, class: u32) -> Bool {
-  home = @tables[home_table(class)]
-  home.vacant.is_empty() and home.row_count >= 1 << 32
+  table = @tables[class]
+  table.vacant.is_empty() and table.row_count >= 1 << 32
 }
 
 // Adds an object whose row in the class's table is blank.
@@ -140,149 +139,167 @@ internal fn Rows.add(edit self, class: u32) -> Object {
   require not @is_full(class)
 
   @size += 1
-  edit home = @tables[home_table(class)]
-  if home.vacant.pop() is some(row) {
-    start = home.start(row)
-    generation = home.cells[start + generation_cell] + 1
-    home.cells[start..start + home.width].copy_from(home.blank)
-    home.cells[start + generation_cell] = generation
+  edit table = @tables[class]
+  if table.vacant.pop() is some(row) {
+    start = table.start(row)
+    generation = table.cells[start + generation_cell] + 1
+    table.cells[start..start + table.width].copy_from(table.blank)
+    table.cells[start + generation_cell] = generation
     return Object { class, row, generation }
   }
 
-  start = home.cells.size
-  home.cells.extend(home.blank)
-  home.cells[start + generation_cell] = 1
-  home.row_count += 1
-  Object { class, row: u32(home.row_count - 1), generation: 1 }
+  start = table.cells.size
+  table.cells.extend(table.blank)
+  table.cells[start + generation_cell] = 1
+  table.row_count += 1
+  Object { class, row: u32(table.row_count - 1), generation: 1 }
 }
 
 internal fn Rows.remove(edit self, object: Object) {
   require @has(object)
 
   @size -= 1
-  edit home = @tables[home_table(object.class)]
-  at = home.start(object.row) + generation_cell
+  edit table = @tables[object.class]
+  at = table.start(object.row) + generation_cell
   if object.generation == last_generation {
     // This row is retired, since counting from the start again would revive old references.
-    home.cells[at] = 0
+    table.cells[at] = 0
   } else {
-    home.cells[at] += 1
-    home.vacant.push(object.row)
+    table.cells[at] += 1
+    table.vacant.push(object.row)
   }
 }
 
-// Makes a row blank again in a column's own table, if it has one.
-internal fn Rows.clear(edit self, row: u32, column: u32) {
-  edit table = @tables.get(mod_table(column)) else return
-  at = table.start(row)
-  if at < table.cells.size { table.cells[at..at + table.width].copy_from(table.blank) }
+// Makes an object's word or pair blank again, if its column is kept apart.
+internal fn Rows.clear(edit self, object: Object, slot: Slot) {
+  count = cells_for(slot.kind)
+  edit pages = @tables[object.class].apart[pages_of(slot, count)]
+  for part in 0..count { pages.clear(Int(object.row) * count + part) }
+}
+
+// Prefetching
+
+// Where a slot is. That's in a table, or if the slot is apart, in a column's pages.
+internal inline fn Rows.spot(self, object: Object, slot: Slot) -> Spot {
+  if slot.is_apart() {
+    count = cells_for(slot.kind)
+    Spot.at(object.class, pages_of(slot, count), Int(object.row) * count)
+  } else {
+    Spot.at(object.class, 0, @tables[object.class].start(object.row) + slot.offset)
+  }
+}
+
+internal inline fn Rows.prefetch_in_table(self, spot: Spot) {
+  Table { cells, span, .. } = @tables[spot.class]
+  cells.prefetch(spot.cell)
+  cells.prefetch(Int(spot.cell) + span)
+}
+
+internal inline fn Rows.prefetch_in_pages(self, spot: Spot) {
+  table = @tables.get(spot.class) else return
+  if table.apart.get(spot.pages) is some(pages) { pages.prefetch(spot.cell) }
+}
+
+internal inline fn Rows.prefetch_slot(self, object: Object, slot: Slot) {
+  spot = @spot(object, slot)
+  if slot.is_apart() { @prefetch_in_pages(spot) } else { @prefetch_in_table(spot) }
+}
+
+internal inline fn Rows.prefetch_row(self, object: Object) {
+  table = @tables.get(object.class) else return
+  table.cells.prefetch(table.start(object.row))
+  table.cells.prefetch(table.start(object.row) + table.span)
 }
 
 // Slots
 
-internal inline fn Rows.prefetch(self, table: u32, cell: Int) {
-  Table { cells, span, .. } = @tables[table]
-  cells.prefetch(cell)
-  cells.prefetch(cell +% Int(span))
-}
-
-internal inline fn Rows.prefetch_row(self, object: Object) {
-  home = @tables.get(home_table(object.class)) else return
-  home.cells.prefetch(home.start(object.row))
-  home.cells.prefetch(home.start(object.row) + home.span)
-}
-
 // Reads an int, a bool or a text's number.
-internal inline fn Rows.word(self, row: u32, slot: Slot) -> Int {
-  @narrow_word(row, slot) else @pair(row, slot.wide())
+internal inline fn Rows.word(self, object: Object, slot: Slot) -> Int {
+  @narrow_word(object, slot) else @pair(object, slot.wide())
 }
 
 // Returns none if the word is in `slot.wide()`.
-internal inline fn Rows.narrow_word(self, row: u32, slot: Slot) -> Int? {
-  table = @tables[slot.table]
-  cell = table.cells.get(slot.cell(row)) else table.blank[0]
+internal inline fn Rows.narrow_word(self, object: Object, slot: Slot) -> Int? {
+  cell = @tables[object.class].get(object.row, slot, 1, 0)
   if cell == too_wide { none } else { Int(i32.wrap(cell)) }
 }
 
-internal inline fn Rows.set_word(edit self, row: u32, slot: Slot, word: Int) {
-  if narrow(word) is some(cell)
-      and edit @tables[slot.table].cells.get(slot.cell(row)) is some(place) {
-    place = cell
-  } else {
-    @make_room_for_word(row, slot, word)
-  }
-}
-
-fn Rows.make_room_for_word(edit self, row: u32, slot: Slot, word: Int) {
+internal inline fn Rows.set_word(edit self, object: Object, slot: Slot, word: Int) {
   cell = narrow(word) else {
-    wide = slot.wide()
-    @add_table(wide.table, wide.width, @tables[slot.table].home)
-    @set_pair(row, wide, word)
+    @set_wide_word(object, slot, word)
     too_wide
   }
 
-  @writable(row, slot, 1)[0] = cell
+  @tables[object.class].set(object.row, slot, 1, 0, cell)
+}
+
+fn Rows.set_wide_word(edit self, object: Object, slot: Slot, word: Int) {
+  @set_pair(object, slot.wide(), word)
 }
 
 // Reads a float's bits.
-internal inline fn Rows.pair(self, row: u32, slot: Slot) -> Int {
-  cells = @tables[slot.table].readable(slot.cell(row), 2)
-  Int.wrap(u64(cells[0]) | (u64(cells[1]) << 32))
-}
-
-internal inline fn Rows.set_pair(edit self, row: u32, slot: Slot, word: Int) {
-  store_pair(edit @writable(row, slot, 2), 0, word)
-}
-
-internal inline fn Rows.reference(self, row: u32, slot: Slot) -> Object? {
-  cells = @tables[slot.table].readable(slot.cell(row), 3)
-  if cells[2] % 2 == 1 {
-    Object { class: cells[0], row: cells[1], generation: cells[2] }
+internal inline fn Rows.pair(self, object: Object, slot: Slot) -> Int {
+  table = @tables[object.class]
+  (low, high) = if slot.is_apart() {
+    table.apart[pages_of(slot, 2)].pair(object.row)
   } else {
-    none
+    at = table.start(object.row) + slot.offset
+    (table.cells[at], table.cells[at + 1])
+  }
+
+  Int.wrap(u64(low) | (u64(high) << 32))
+}
+
+internal inline fn Rows.set_pair(edit self, object: Object, slot: Slot, word: Int) {
+  edit table = @tables[object.class]
+  (low, high) = (u32.wrap(word), u32.wrap(word >> 32))
+  if slot.is_apart() {
+    table.apart[pages_of(slot, 2)].set_pair(object.row, low, high)
+  } else {
+    at = table.start(object.row) + slot.offset
+    (table.cells[at], table.cells[at + 1]) = (low, high)
   }
 }
 
-internal inline fn Rows.set_reference(edit self, row: u32, slot: Slot, value: Object?) {
-  edit cells = @writable(row, slot, 3)
-  if value is some(object) {
-    (cells[0], cells[1], cells[2]) = (object.class, object.row, object.generation)
-  } else {
-    cells[2] = 0
+internal inline fn Rows.reference(self, object: Object, slot: Slot) -> Object? {
+  table = @tables[object.class]
+  generation = table.get(object.row, slot, 3, 2)
+  if generation % 2 == 0 { return none }
+  class = table.get(object.row, slot, 3, 0)
+  Object { class, row: table.get(object.row, slot, 3, 1), generation }
+}
+
+internal inline fn Rows.set_reference(edit self, object: Object, slot: Slot, value: Object?) {
+  edit table = @tables[object.class]
+  if value is some(other) {
+    table.set(object.row, slot, 3, 0, other.class)
+    table.set(object.row, slot, 3, 1, other.row)
   }
+
+  table.set(object.row, slot, 3, 2, value?.generation else 0)
 }
 
 inline fn Table.start(self, row: u32) -> Int { Int(row) * @width }
 
-inline fn Table.readable(self, at: Int, count: Int) -> [u32] {
-  if at + count <= @cells.size { @cells[at..at + count] } else { @blank[..count] }
+inline fn pages_of(slot: Slot, count: CellCount) -> Size { Int(slot.column) * 3 + count - 1 }
+
+// Reads one part of a value that has `count` cells.
+inline fn Table.get(self, row: u32, slot: Slot, count: CellCount, part: u32) -> u32 {
+  if slot.is_apart() {
+    @apart[pages_of(slot, count)].get(Int(row) * count + part)
+  } else {
+    @cells[@start(row) + slot.offset + part]
+  }
 }
 
-inline fn Rows.writable(edit self, row: u32, slot: Slot, count: Int) -> edit [u32] {
-  at = slot.cell(row)
-  if at + count > @tables[slot.table].cells.size { @grow(slot.table) }
-  @tables[slot.table].cells[at..at + count]
-}
-
-// Gives a column's table a row for each of its class's, and a few to spare. Rows are written in any
-// order, so growing to fit each one would leave the table up to twice as large as it need be.
-fn Rows.grow(edit self, id: u32) {
-  rows = @tables[@tables[id].home].row_count
-  edit table = @tables[id]
-  start = table.cells.size
-  size = max(rows + rows / 64, start / table.width * 5 / 4) * table.width
-  table.cells.reserve_exact(size - start)
-  table.cells.grow_to(size, table.blank[0])
-  for offset in 1..table.width {
-    for at in start + offset..size by table.width { table.cells[at] = table.blank[offset] }
+inline fn Table.set(edit self, row: u32, slot: Slot, count: CellCount, part: u32, cell: u32) {
+  if slot.is_apart() {
+    @apart[pages_of(slot, count)].set(Int(row) * count + part, cell)
+  } else {
+    @cells[@start(row) + slot.offset + part] = cell
   }
 }
 
 inline fn narrow(word: Int) -> u32? {
   if -0x7fff_ffff <= word <= 0x7fff_ffff { u32.wrap(word) } else { none }
-}
-
-inline fn store_pair(edit cells: [u32], at: Int, word: Int) {
-  cells[at] = u32.wrap(word)
-  cells[at + 1] = u32.wrap(word >> 32)
 }

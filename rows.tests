@@ -1,15 +1,16 @@
 import random
+import sim
 
-const own = Slot { column: 0, table: 0, width: 6, offset: 2 }
-const friend = Slot { column: 1, table: 0, width: 6, offset: 3 }
-const added = Slot { column: 2, table: 7, width: 1, offset: 0 }
-const added_pair = Slot { column: 3, table: 10, width: 2, offset: 0 }
+const own = Slot { column: 0, offset: 2, kind: :int }
+const friend = Slot { column: 1, offset: 3, kind: :object }
+const added = Slot { column: 2, offset: 0, kind: :int }
+const added_pair = Slot { column: 3, offset: 0, kind: :float }
 
 fn one_class() -> Rows {
   var rows = Rows()
-  rows.add_class(0, 6)
-  expect rows.add_column(0, own, :int, 5) and rows.add_column(0, friend, :object, 0)
-  expect rows.add_column(0, added, :int, -7) and rows.add_column(0, added_pair, :float, 1 << 40)
+  rows.add_class(6)
+  expect rows.add_column(0, own, 5) and rows.add_column(0, friend, 0)
+  expect rows.add_column(0, added, -7) and rows.add_column(0, added_pair, 1 << 40)
   rows
 }
 
@@ -30,19 +31,19 @@ test "every object keeps its slots while others come, go and change" (seed: u64)
     word = edges[rng.below(edges.size)]
     match rng.below(4) {
       0 => {
-        rows.set_word(object.row, own, word)
+        rows.set_word(object, own, word)
         model[at].own = word
       }
       1 => {
-        rows.set_word(object.row, added, word)
+        rows.set_word(object, added, word)
         model[at].added = word
       }
       2 => {
-        rows.set_pair(object.row, added_pair, word)
+        rows.set_pair(object, added_pair, word)
         model[at].pair = word
       }
       else => {
-        for slot in [added, added_pair] { rows.clear(object.row, slot.column) }
+        for slot in [added, added_pair] { rows.clear(object, slot) }
         rows.remove(model.swap_remove(at).object)
         gone.push(object)
       }
@@ -52,17 +53,19 @@ test "every object keeps its slots while others come, go and change" (seed: u64)
   expect rows.size == model.size
   expect gone.all(object => not rows.has(object))
   for expected in model {
-    row = expected.object.row
-    expect rows.has(expected.object) and rows.object_at(0, row) == expected.object
-    expect rows.word(row, own) == expected.own and rows.word(row, added) == expected.added
-    expect rows.pair(row, added_pair) == expected.pair
+    object = expected.object
+    expect rows.has(object) and rows.object_at(0, object.row) == object
+    expect rows.word(object, own) == expected.own and rows.word(object, added) == expected.added
+    expect rows.pair(object, added_pair) == expected.pair
   }
 }
 
 test "a mod's constant takes no memory until it's written, and a vacant row is used again" {
   var rows = one_class()
   objects = List.filled_by(30, _ => rows.add(0))
-  expect rows.word(objects[29].row, added) == -7 and rows.tables[7].cells.is_empty()
+  var word = 0
+  expect sim.bytes_allocated(() => { word = rows.word(objects[29], added) }) == 0 and word == -7
+  expect sim.bytes_allocated(() => rows.set_word(objects[29], added, 1)) > 0
   rows.remove(objects[3])
   expect rows.add(0).row == 3 and rows.tables[0].row_count == 30
 }
@@ -70,11 +73,11 @@ test "a mod's constant takes no memory until it's written, and a vacant row is u
 test "the last possible reference fits in a slot" {
   var rows = one_class()
   last = Object { class: 0xffff_ffff, row: 0xffff_ffff, generation: 0xffff_ffff }
-  row = rows.add(0).row
-  rows.set_reference(row, friend, last)
-  expect rows.reference(row, friend) == last
-  rows.set_reference(row, friend, none)
-  expect rows.reference(row, friend) is none
+  object = rows.add(0)
+  rows.set_reference(object, friend, last)
+  expect rows.reference(object, friend) == last
+  rows.set_reference(object, friend, none)
+  expect rows.reference(object, friend) is none
 }
 
 // No generated test would get this far, so it starts just short of the limit.

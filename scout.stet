@@ -65,8 +65,8 @@ internal fn Scout.fetch_for(edit self, object: Object, rows: Rows) {
   if @interest == 0 { return }
 
   @interest -= 1
-  for slot in needs.for_scripts { rows.prefetch(slot.table, slot.cell(object.row)) }
-  @expected = rows.reference(object.row, needs.reference else return)
+  for slot in needs.for_scripts { rows.prefetch_slot(object, slot) }
+  @expected = rows.reference(object, needs.reference else return)
   if @expected is some(other) and @classes.get(other.class) is some(its_needs) {
     fetch_row(its_needs, other, rows)
   }
@@ -75,5 +75,5 @@ internal fn Scout.fetch_for(edit self, object: Object, rows: Rows) {
 inline fn fetch_row(needs: Needs, object: Object, rows: Rows) {
   rows.prefetch_row(object)
   if needs.rows_left <= 0 { return }
-  for slot in needs.for_plan { rows.prefetch(slot.table, slot.cell(object.row)) }
+  for slot in needs.for_plan { rows.prefetch_slot(object, slot) }
 }

@@ -5,7 +5,13 @@
 // the spots that are visited, and notices when it has been here before. What came a little later
 // that time is the prediction. It's only a hint, so a wrong one costs nothing but time.
 
-internal data Spot { table: u32, cell: u32 }
+// A cell in a class's table, or in one of its columns' pages.
+internal data Spot { class: u16, pages: u16, cell: u32 }
+
+// A spot is only a hint, so it's allowed to be wrong where a number doesn't fit.
+internal inline fn Spot.at(class: u32, pages: Int, cell: Int) -> Spot {
+  Spot { class: u16.wrap(class), pages: u16.wrap(pages), cell: u32.wrap(cell) }
+}
 
 // A pair of objects that were visited one after the other, and when. About one pair in 64 is a
 // landmark. A single object wouldn't do, since it may come up several times in a frame.
@@ -42,7 +48,7 @@ internal inline fn Trail.fit(edit self, objects: Int) {
 }
 
 fn Trail.resize(edit self, size: Int) {
-  @spots.grow_to(size, Spot { table: 0, cell: 0 })
+  @spots.grow_to(size, Spot.at(0, 0, 0))
   @mask = u32(size - 1)
 }
 

@@ -5,7 +5,7 @@ fn Trail.run_frame(edit self, objects: [u32]) -> Int {
   var predictions = List<u32>()
   for at, object in objects {
     @arrive(objects[max(at - 1, 0)], object)
-    predictions.push(@follow(Spot { table: 0, cell: object }).cell)
+    predictions.push(@follow(Spot.at(0, 0, object)).cell)
   }
 
   List.filled_by(objects.size - lead, at => predictions[at] == objects[at + lead]).count(hit => hit)

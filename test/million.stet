@@ -5,6 +5,7 @@ import random
 const count = 1_000_000
 
 fn main() {
+  check_first_read()
   var world = World()
   creature = world.define("Creature", [
     ("name", :text("Peasant")),
@@ -69,6 +70,36 @@ fn main() {
   time_each("remove, at random", () => {
     for object in shuffled { check(world.remove(object), "an object was lost") }
   })
+}
+
+// The switch and the read that follows it may not take much longer in a large world. When the read
+// paid for the whole class, it took hundreds of times as long.
+fn check_first_read() {
+  small = time_first_read(1000)
+  large = time_first_read(count)
+  Console.print("{"switch and read, of 1,000".pad_end(32)}{small}")
+  Console.print("{"switch and read, of a million".pad_end(32)}{large}")
+  check(large < small * 25, "the first read after a switch is slow in a large world")
+}
+
+// Returns the best of seven mods, since the machine may be busy. Each adds 20 floats.
+fn time_first_read(size: Int) -> Duration {
+  var world = World()
+  class = world.define("Creature", [("level", :int(1))])
+  objects = List.filled_by(size, _ => world.spawn(class))
+  level = field(world, class, "level")
+  times = List.filled_by(7, round => {
+    var mod = Mod("{round}")
+    from_level = Routine([:field("level"), :to_float], :float(0.0))
+    for at in 0..20 { mod.add("Creature", "{round}.{at}", from_level) }
+    world.install(mod)
+    start = Clock.monotonic()
+    world.switch_on(mod.name)
+    check(world.int(objects[size - 1], level) == 1, "a level changed")
+    Clock.monotonic() - start
+  })
+
+  times.min() else panic("there were seven")
 }
 
 fn overhaul() -> Mod {

@@ -1,0 +1,47 @@
+// What a mod costs mustn't grow with the world, either at the switch or in the calls that follow.
+// These count bytes, which repeat exactly. test/million.stet checks the time.
+import outlive { Mod, Routine }
+import sim
+import ./village { creature_field, spawn, village }
+
+// Has a column of every kind that's worked out, a constant and a retype.
+fn overhaul() -> Mod {
+  var mod = Mod("overhaul")
+  to_float = Routine([:input, :to_float], :float(0.0))
+  mod.retype("Creature", "health", to_float, Routine([:input, :to_int], :int(0)))
+  mod.add("Creature", "luck", Routine.constant(:int(3)))
+  mod.add("Creature", "fame", Routine([:field("level"), :push(:int(1 << 40)), :add], :int(0)))
+  mod.add("Creature", "reach", Routine([:field("level"), :to_float], :float(0.0)))
+  mod.add("Creature", "rank", Routine([:field("level"), :to_text], :text("")))
+  mod.add("Creature", "is_calm", Routine([:field("is_hostile"), :invert], :bool(false)))
+  mod.add("Creature", "master", Routine([:field("friend")], :object(none)))
+  mod
+}
+
+// The bytes that each of a few calls takes, on the last of this many objects.
+fn bytes_for_each_call(size: Int) -> List<Int> {
+  var world = village()
+  last = List.filled_by(size, _ => spawn(edit world, "Creature"))[size - 1]
+  level = creature_field(world, "level")
+  [
+    sim.bytes_allocated(() => world.install(overhaul())),
+    sim.bytes_allocated(() => world.switch_on("overhaul")),
+    sim.bytes_allocated(() => { _ = world.int(last, level) }),
+    sim.bytes_allocated(() => world.set_int(last, creature_field(world, "luck"), 4)),
+    sim.bytes_allocated(() => world.set_int(last, level, 1 << 40)),
+    sim.bytes_allocated(() => { _ = world.catch_up(1) }),
+    sim.bytes_allocated(() => world.switch_off("overhaul")),
+    sim.bytes_allocated(() => { _ = world.int(last, level) }),
+  ]
+}
+
+test "a mod, and the first reads and writes after it, take about as much memory in any world" {
+  size = 200_000
+
+  // In this one too, the first object and the last are in different pages.
+  small = bytes_for_each_call(3000)
+  for call, bytes in bytes_for_each_call(size) {
+    // Only the lists of pages grow. One column for the whole class would take 4 bytes an object.
+    expect bytes - small[call] < size / 4
+  }
+}
