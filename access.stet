@@ -13,6 +13,9 @@ inline fn field_key(class: u32, kind: Kind) -> Int { Int(class) * 8 + Int(kind) 
 
 // Afterward the object is up to date, and has the field.
 inline fn World.touch(edit self, object: Object, field: Field, kind: Kind) fails AccessError {
+  claim if succeeds { @has(object) }
+  claim @keeps_references(old self)
+
   if @last.key != object.key() or @last.class != object.class { @visit(object) }
   if field.key != field_key(object.class, kind) or @last.ready & field.bit == 0 {
     @reach(object, field, kind)

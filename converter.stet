@@ -36,6 +36,8 @@ internal fn Converter.prepare(
   edit rows: Rows,
   edit texts: Texts,
 ) {
+  claim rows.keeps_references(old rows)
+
   if class >= @recipes.size {
     @recipes.grow_to(class + 1, [])
     @to_discard.grow_to(class + 1, [])
@@ -95,6 +97,8 @@ internal fn Converter.run(
   edit rows: Rows,
   edit texts: Texts,
 ) {
+  claim rows.keeps_references(old rows)
+
   for step in steps {
     match step {
       :make(column) => {
@@ -132,6 +136,8 @@ fn align(
   edit texts: Texts,
   edit machine: Machine,
 ) {
+  claim rows.keeps_references(old rows)
+
   back = recipe.back else panic("only a retype's column is kept in line")
   from = if is_forward { recipe.sources[0] } else { recipe.slot }
   to = if is_forward { recipe.slot } else { recipe.sources[0] }
@@ -152,6 +158,8 @@ fn align(
 
 // Lets go of a row's texts, and leaves its slots as the next object there will need them.
 internal fn Converter.discard(self, object: Object, edit rows: Rows, edit texts: Texts) {
+  claim rows.keeps_references(old rows)
+
   for slot in @to_discard[object.class] {
     if slot.kind == :text { texts.release(rows.word(object, slot)) }
     rows.clear(object, slot)
@@ -175,6 +183,8 @@ inline fn store(
   edit texts: Texts,
   edit machine: Machine,
 ) {
+  claim rows.keeps_references(old rows)
+
   match slot.kind {
     :int | :bool => rows.set_word(object, slot, machine.run(routine, texts))
     :text => rows.set_word(object, slot, machine.make_text(routine, edit texts))

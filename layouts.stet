@@ -3,8 +3,9 @@
 // A class gets a new version whenever its live columns change, and that makes all its layouts
 // outdated. One version can have several layouts, since an object keeps the columns of just those
 // switched-off mods that it has met. A column has the same slot in every layout.
+import ./grid { Width }
 import ./plans { Gap, Plan, Step }
-import ./rows { Slot, Width, cells_for, header_cells }
+import ./rows { Slot, cells_for, header_cells }
 import ./schema { Column }
 import ./values { Kind }
 

@@ -11,7 +11,7 @@ import ./layouts { Layout, Layouts, bit_of }
 import ./mods
 import ./refusals
 import ./routines
-import ./rows { Rows, Slot }
+import ./rows { Rows, Slot, Standing }
 import ./schema { Fields, Schema, game }
 import ./scout { Scout }
 import ./texts { Texts }
@@ -73,8 +73,24 @@ pub type World {
   // Spots in pages have a trail of their own, so that a prefetch needn't ask which sort it has.
   page_trail: Trail = Trail(),
 }
+  claim every pub method except [spawn, remove] { @keeps_references(old self) }
+  // A read or a write doesn't look the last object up again, so it has to be there.
+  claim every object: Object {
+    if @last.class == object.class and @last.key == object.key() {
+      @rows.standing(object) == :alive
+    }
+  }
 
-pub fn World.new() -> World { World {} }
+// Whether a reference has yet to be handed out, leads to an object, or did once.
+spec fn World.standing(self, object: Object) -> Standing { @rows.standing(object) }
+
+spec fn World.keeps_references(self, before: World) -> Bool { @rows.keeps_references(before.rows) }
+
+pub fn World.new() -> World {
+  claim every object: Object { result.standing(object) == :unborn }
+
+  World {}
+}
 
 // Classes
 
@@ -216,13 +232,28 @@ pub fn World.catch_up(edit self, limit: Int = Int.max_value()) -> Int {
 
 pub fn World.size(self) -> Int { @rows.size }
 
-pub inline fn World.has(self, object: Object) -> Bool { @rows.has(object) }
+pub inline fn World.has(self, object: Object) -> Bool {
+  claim result == (@standing(object) == :alive)
+
+  @rows.has(object)
+}
 
 pub inline fn World.class_of(self, object: Object) -> Class? {
   if @rows.has(object) { Class { index: object.class } } else { none }
 }
 
 pub fn World.spawn(edit self, class: Class) -> Object fails Full {
+  claim if fails { identical(self, old self) }
+  claim if succeeds {
+    (old self).standing(result) == :unborn and @has(result) and @class_of(result) == class
+  }
+
+  claim if succeeds {
+    every other: Object {
+      other == result or @standing(other) == (old self).standing(other)
+    }
+  }
+
   if @rows.is_full(class.index) { fail Full {} }
 
   // Planning comes first, since it fills in the blank row.
@@ -247,12 +278,16 @@ pub fn World.spawn(edit self, class: Class) -> Object fails Full {
 pub fn World.remove(edit self, object: Object) -> Bool {
   claim result == (old self).has(object) and not @has(object)
   claim every other: Object { other == object or @has(other) == (old self).has(other) }
+  claim if result { @standing(object) == :removed } else { identical(self, old self) }
+  claim every other: Object {
+    other == object or @standing(other) == (old self).standing(other)
+  }
 
   if not @rows.has(object) { return false }
   @layouts.count_rows(@rows.layout(object), -1)
   @converter.discard(object, edit @rows, edit @texts)
-  @rows.remove(object)
   @last = Last {}
+  @rows.remove(object)
   true
 }
 
@@ -344,6 +379,8 @@ inline fn World.is_outdated(self, object: Object) -> Bool {
 
 // Brings an outdated object up to date.
 fn World.convert(edit self, object: Object) {
+  claim @keeps_references(old self)
+
   layout = @rows.layout(object)
   if @layouts.all[layout].route is none { @plan_route(layout) }
   @layouts.count_rows(layout, -1)
@@ -352,6 +389,8 @@ fn World.convert(edit self, object: Object) {
 }
 
 fn World.plan_route(edit self, layout: u32) {
+  claim @keeps_references(old self)
+
   class = @layouts.all[layout].class
   columns = @schemas[class].columns
   @converter.prepare(class, columns, @layouts.classes[class].slots, edit @rows, edit @texts)

@@ -4,6 +4,7 @@
 // Each class has a table, whose rows hold a header and the game's own columns. Each of a mod's
 // columns is kept apart, in pages, under the same row numbers. So a mod can add a column without
 // making room in any row, and the column stays where it is while the mod is off.
+import ./grid { Grid, Width, fetched_cells }
 import ./pages { Pages }
 import ./trail { Spot }
 import ./values { Kind, Object }
@@ -27,52 +28,78 @@ internal table cells_for(kind: Kind) -> CellCount {
   :object                => 3
 }
 
-internal type Width = u32 where 1 <= it < 1 << 30
-
 // Where one of a class's columns is in every row. A column that's kept apart has an offset of 0.
 internal data Slot { column: u32, offset: u32, kind: Kind }
+  where offset == 0 or header_cells <= offset < 1 << 30
 
 internal inline fn Slot.is_apart(self) -> Bool { @offset == 0 }
 
 // Where a column's words are if they need more than a cell.
 internal inline fn Slot.wide(self) -> Slot { Slot { column: @column, offset: 0, kind: :float } }
 
-// A prefetch covers this many cells of a row, which is at most two cache lines.
-const fetched_cells = 16
-
 // Whether the column comes into the cache along with its row's header.
 internal fn Slot.is_near(self) -> Bool { not @is_apart() and @offset + 2 <= fetched_cells }
 
 type Table {
-  cells: List<u32> = [],
+  grid: Grid,
   // A row of constants, which each row starts as.
   blank: List<u32>,
-  width: Width,
-  // How far the last cell that's prefetched is from the first.
-  span: u32,
   // Each column has three of these, for values of one, two and three cells. Most stay empty.
   apart: List<Pages> = [],
-  row_count: Int = 0,
   vacant: List<u32> = [],
 }
+  // A vacant row has no object and isn't retired, and none is listed twice.
+  claim every row in @vacant {
+    row < @grid.row_count
+      and @grid.at(row, generation_cell) % 2 == 0
+      and @grid.at(row, generation_cell) != 0
+  }
+  claim every j in 0..@vacant.size {
+    every i in 0..j { @vacant[i] != @vacant[j] }
+  }
 
 internal type Rows { tables: List<Table> = [], internal readonly size: Int = 0 }
 
-internal fn Rows.new() -> Rows { Rows {} }
+// Every reference starts out unborn, is alive while its object is there, and then stays removed.
+internal spec type Standing = unborn | alive | removed
+
+internal spec fn Rows.standing(self, object: Object) -> Standing {
+  opaque
+  table = @tables.get(object.class) else return :unborn
+  if object.row >= table.grid.row_count { return :unborn }
+  generation = table.grid.at(object.row, generation_cell)
+  if generation == object.generation {
+    :alive
+  } else if generation == 0 or generation > object.generation {
+    :removed
+  } else {
+    :unborn
+  }
+}
+
+internal spec fn Rows.keeps_references(self, before: Rows) -> Bool {
+  every object: Object { @standing(object) == before.standing(object) }
+}
+
+internal fn Rows.new() -> Rows {
+  claim every object: Object { result.standing(object) == :unborn }
+
+  Rows {}
+}
 
 // Tables
 
 internal fn Rows.add_class(edit self, width: Width) {
-  @tables.push(Table {
-    width,
-    span: u32(min(width, fetched_cells) - 1),
-    blank: List.filled(width, u32(0)),
-  })
+  claim @keeps_references(old self)
+
+  @tables.push(Table { grid: Grid(width), blank: List.filled(width, u32(0)) })
 }
 
 // Makes a class's next column ready for use. If it has a constant first value that a blank row can
 // hold, this returns true, and then no row has to be given that value.
 internal fn Rows.add_column(edit self, class: u32, slot: Slot, constant: Int?) -> Bool {
+  claim @keeps_references(old self)
+
   edit table = @tables[class]
   blank = constant.map(word => blank_cells(slot.kind, word)) else none
   (even, odd) = blank else (0, 0)
@@ -98,80 +125,92 @@ fn blank_cells(kind: Kind, word: Int) -> (u32, u32)? {
 // Objects
 
 internal inline fn Rows.has(self, object: Object) -> Bool {
+  claim result == (@standing(object) == :alive)
+
   table = @tables.get(object.class) else return false
-  table.cells.get(table.start(object.row) + generation_cell) == object.generation
+  table.grid.find(object.row, generation_cell) == object.generation
 }
 
 // Returns the spot where an object's row starts, and its layout.
 internal inline fn Rows.find(self, object: Object) -> (Spot, u32)? {
-  table = try @tables.get(object.class)
-  start = table.start(object.row)
-  layout = try table.cells.get(start + layout_cell)
-  if table.cells[start + generation_cell] != object.generation { return none }
-  (Spot.at(object.class, 0, start), layout)
+  claim (result is not none) == (@standing(object) == :alive)
+
+  grid = (try @tables.get(object.class)).grid
+  layout = try grid.find(object.row, layout_cell)
+  if grid.get(object.row, generation_cell) != object.generation { return none }
+  (Spot.at(object.class, 0, grid.position(object.row, 0)), layout)
 }
 
 // The layout is a small number that the caller chooses.
 internal inline fn Rows.layout(self, object: Object) -> u32 {
-  table = @tables[object.class]
-  table.cells[table.start(object.row) + layout_cell]
+  @tables[object.class].grid.get(object.row, layout_cell)
 }
 
 internal inline fn Rows.set_layout(edit self, object: Object, layout: u32) {
-  edit table = @tables[object.class]
-  table.cells[table.start(object.row) + layout_cell] = layout
+  claim @keeps_references(old self)
+
+  @tables[object.class].grid.set(object.row, layout_cell, layout)
 }
 
 // Returns none if the row is vacant.
 internal inline fn Rows.object_at(self, class: u32, row: u32) -> Object? {
-  table = @tables[class]
-  generation = table.cells[table.start(row) + generation_cell]
+  claim if result is some(object) { @standing(object) == :alive }
+
+  generation = @tables[class].grid.get(row, generation_cell)
   if generation % 2 == 1 { Object { class, row, generation } } else { none }
 }
 
 internal fn Rows.is_full(self, class: u32) -> Bool {
   table = @tables[class]
-  table.vacant.is_empty() and table.row_count >= 1 << 32
+  table.vacant.is_empty() and table.grid.row_count >= 1 << 32
 }
 
 // Adds an object whose row in the class's table is blank.
 internal fn Rows.add(edit self, class: u32) -> Object {
   require not @is_full(class)
+  claim result.class == class
+  claim (old self).standing(result) == :unborn and @standing(result) == :alive
+  claim every other: Object {
+    other == result or @standing(other) == (old self).standing(other)
+  }
 
   @size += 1
   edit table = @tables[class]
   if table.vacant.pop() is some(row) {
-    start = table.start(row)
-    generation = table.cells[start + generation_cell] + 1
-    table.cells[start..start + table.width].copy_from(table.blank)
-    table.cells[start + generation_cell] = generation
+    generation = table.grid.get(row, generation_cell) + 1
+    table.grid.set_row(row, table.blank)
+    table.grid.set(row, generation_cell, generation)
     return Object { class, row, generation }
   }
 
-  start = table.cells.size
-  table.cells.extend(table.blank)
-  table.cells[start + generation_cell] = 1
-  table.row_count += 1
-  Object { class, row: u32(table.row_count - 1), generation: 1 }
+  row = u32(table.grid.row_count)
+  table.grid.push_row(table.blank)
+  table.grid.set(row, generation_cell, 1)
+  Object { class, row, generation: 1 }
 }
 
 internal fn Rows.remove(edit self, object: Object) {
   require @has(object)
+  claim @standing(object) == :removed
+  claim every other: Object {
+    other == object or @standing(other) == (old self).standing(other)
+  }
 
   @size -= 1
   edit table = @tables[object.class]
-  at = table.start(object.row) + generation_cell
   if object.generation == last_generation {
     // This row is retired, since counting from the start again would revive old references.
-    table.cells[at] = 0
+    table.grid.set(object.row, generation_cell, 0)
   } else {
-    table.cells[at] += 1
+    table.grid.set(object.row, generation_cell, object.generation + 1)
     table.vacant.push(object.row)
   }
 }
 
 // Makes an object's word or pair blank again, if its column is kept apart.
 internal fn Rows.clear(edit self, object: Object, slot: Slot) {
+  claim @keeps_references(old self)
+
   count = cells_for(slot.kind)
   edit pages = @tables[object.class].apart[pages_of(slot, count)]
   for part in 0..count { pages.clear(Int(object.row) * count + part) }
@@ -185,14 +224,12 @@ internal inline fn Rows.spot(self, object: Object, slot: Slot) -> Spot {
     count = cells_for(slot.kind)
     Spot.at(object.class, pages_of(slot, count), Int(object.row) * count)
   } else {
-    Spot.at(object.class, 0, @tables[object.class].start(object.row) + slot.offset)
+    Spot.at(object.class, 0, @tables[object.class].grid.position(object.row, slot.offset))
   }
 }
 
 internal inline fn Rows.prefetch_in_table(self, spot: Spot) {
-  Table { cells, span, .. } = @tables[spot.class]
-  cells.prefetch(spot.cell)
-  cells.prefetch(Int(spot.cell) + span)
+  @tables[spot.class].grid.prefetch(spot.cell)
 }
 
 internal inline fn Rows.prefetch_in_pages(self, spot: Spot) {
@@ -207,8 +244,7 @@ internal inline fn Rows.prefetch_slot(self, object: Object, slot: Slot) {
 
 internal inline fn Rows.prefetch_row(self, object: Object) {
   table = @tables.get(object.class) else return
-  table.cells.prefetch(table.start(object.row))
-  table.cells.prefetch(table.start(object.row) + table.span)
+  table.grid.prefetch(table.grid.position(object.row, 0))
 }
 
 // Slots
@@ -225,6 +261,8 @@ internal inline fn Rows.narrow_word(self, object: Object, slot: Slot) -> Int? {
 }
 
 internal inline fn Rows.set_word(edit self, object: Object, slot: Slot, word: Int) {
+  claim @keeps_references(old self)
+
   cell = narrow(word) else {
     @set_wide_word(object, slot, word)
     too_wide
@@ -234,6 +272,8 @@ internal inline fn Rows.set_word(edit self, object: Object, slot: Slot, word: In
 }
 
 fn Rows.set_wide_word(edit self, object: Object, slot: Slot, word: Int) {
+  claim @keeps_references(old self)
+
   @set_pair(object, slot.wide(), word)
 }
 
@@ -243,21 +283,22 @@ internal inline fn Rows.pair(self, object: Object, slot: Slot) -> Int {
   (low, high) = if slot.is_apart() {
     table.apart[pages_of(slot, 2)].pair(object.row)
   } else {
-    at = table.start(object.row) + slot.offset
-    (table.cells[at], table.cells[at + 1])
+    (table.grid.get(object.row, slot.offset), table.grid.get(object.row, slot.offset + 1))
   }
 
   Int.wrap(u64(low) | (u64(high) << 32))
 }
 
 internal inline fn Rows.set_pair(edit self, object: Object, slot: Slot, word: Int) {
+  claim @keeps_references(old self)
+
   edit table = @tables[object.class]
   (low, high) = (u32.wrap(word), u32.wrap(word >> 32))
   if slot.is_apart() {
     table.apart[pages_of(slot, 2)].set_pair(object.row, low, high)
   } else {
-    at = table.start(object.row) + slot.offset
-    (table.cells[at], table.cells[at + 1]) = (low, high)
+    table.grid.set(object.row, slot.offset, low)
+    table.grid.set(object.row, slot.offset + 1, high)
   }
 }
 
@@ -270,6 +311,8 @@ internal inline fn Rows.reference(self, object: Object, slot: Slot) -> Object? {
 }
 
 internal inline fn Rows.set_reference(edit self, object: Object, slot: Slot, value: Object?) {
+  claim @keeps_references(old self)
+
   edit table = @tables[object.class]
   if value is some(other) {
     table.set(object.row, slot, 3, 0, other.class)
@@ -279,8 +322,6 @@ internal inline fn Rows.set_reference(edit self, object: Object, slot: Slot, val
   table.set(object.row, slot, 3, 2, value?.generation else 0)
 }
 
-inline fn Table.start(self, row: u32) -> Int { Int(row) * @width }
-
 inline fn pages_of(slot: Slot, count: CellCount) -> Size { Int(slot.column) * 3 + count - 1 }
 
 // Reads one part of a value that has `count` cells.
@@ -288,7 +329,7 @@ inline fn Table.get(self, row: u32, slot: Slot, count: CellCount, part: u32) -> 
   if slot.is_apart() {
     @apart[pages_of(slot, count)].get(Int(row) * count + part)
   } else {
-    @cells[@start(row) + slot.offset + part]
+    @grid.get(row, slot.offset + part)
   }
 }
 
@@ -296,7 +337,7 @@ inline fn Table.set(edit self, row: u32, slot: Slot, count: CellCount, part: u32
   if slot.is_apart() {
     @apart[pages_of(slot, count)].set(Int(row) * count + part, cell)
   } else {
-    @cells[@start(row) + slot.offset + part] = cell
+    @grid.set(row, slot.offset + part, cell)
   }
 }
 

@@ -67,7 +67,7 @@ test "a mod's constant takes no memory until it's written, and a vacant row is u
   expect sim.bytes_allocated(() => { word = rows.word(objects[29], added) }) == 0 and word == -7
   expect sim.bytes_allocated(() => rows.set_word(objects[29], added, 1)) > 0
   rows.remove(objects[3])
-  expect rows.add(0).row == 3 and rows.tables[0].row_count == 30
+  expect rows.add(0).row == 3 and rows.tables[0].grid.row_count == 30
 }
 
 test "the last possible reference fits in a slot" {
@@ -84,7 +84,7 @@ test "the last possible reference fits in a slot" {
 test "a row is retired before its generation can wrap around" {
   var rows = one_class()
   rows.remove(rows.add(0))
-  rows.tables[0].cells[generation_cell] = last_generation - 1
+  rows.tables[0].grid.set(0, generation_cell, last_generation - 1)
   last = rows.add(0)
   rows.remove(last)
   expect rows.add(0).row == 1
