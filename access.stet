@@ -13,8 +13,14 @@ inline fn field_key(class: u32, kind: Kind) -> Int { Int(class) * 8 + Int(kind) 
 
 // Afterward the object is up to date, and has the field.
 inline fn World.touch(edit self, object: Object, field: Field, kind: Kind) fails AccessError {
-  claim if succeeds { @has(object) }
-  claim @keeps_references(old self)
+  claim if succeeds {
+    @has(object) and @is_up_to_date(object) and field.kind == kind
+  } else {
+    @has_objects_of(old self)
+  }
+
+  claim if (old self).can_use(object, field, kind) { succeeds }
+  claim @only_converted(old self, object)
 
   if @last.key != object.key() or @last.class != object.class { @visit(object) }
   if field.key != field_key(object.class, kind) or @last.ready & field.bit == 0 {
@@ -22,8 +28,18 @@ inline fn World.touch(edit self, object: Object, field: Field, kind: Kind) fails
   }
 }
 
+spec fn World.has_visited(self, object: Object) -> Bool {
+  if @standing(object) == :alive {
+    @last.class == object.class and @last.key == object.key()
+  } else {
+    @last.key == 0 and @last.ready == 0
+  }
+}
+
 // Moves on to another object.
 fn World.visit(edit self, object: Object) {
+  claim @has_visited(object)
+
   (spot, layout) = @rows.find(object) else {
     @last = Last {}
     return
@@ -49,6 +65,8 @@ fn World.visit(edit self, object: Object) {
 
 // Makes one more of the last object's fields ready, or says why it can't be.
 fn World.reach(edit self, object: Object, field: Field, kind: Kind) fails AccessError {
+  proved require @has_visited(object)
+
   if field.key != field_key(object.class, kind) or not @layouts.is_live(object.class, field.slot) {
     fail @why_not(object, field, kind)
   }
@@ -63,6 +81,11 @@ fn World.reach(edit self, object: Object, field: Field, kind: Kind) fails Access
 
 // The part of `reach` for an object that may be outdated or gone, or that wasn't predicted.
 fn World.first_touch(edit self, object: Object, field: Field) fails AccessError {
+  proved require @has_visited(object)
+  claim fails == not (old self).has(object)
+  claim if succeeds { @is_up_to_date(object) } else { @has_objects_of(old self) }
+  claim @only_converted(old self, object)
+
   if @last.ready == 0 {
     if @last.key == 0 { fail AccessError.gone }
     if @is_outdated(object) { @convert(object) }

@@ -36,7 +36,7 @@ internal fn Converter.prepare(
   edit rows: Rows,
   edit texts: Texts,
 ) {
-  claim rows.keeps_references(old rows)
+  claim rows.keeps_references(old rows) and rows.keeps_others(old rows, none)
 
   if class >= @recipes.size {
     @recipes.grow_to(class + 1, [])
@@ -97,7 +97,7 @@ internal fn Converter.run(
   edit rows: Rows,
   edit texts: Texts,
 ) {
-  claim rows.keeps_references(old rows)
+  claim rows.keeps_references(old rows) and rows.keeps_others(old rows, object)
 
   for step in steps {
     match step {
@@ -136,7 +136,7 @@ fn align(
   edit texts: Texts,
   edit machine: Machine,
 ) {
-  claim rows.keeps_references(old rows)
+  claim rows.keeps_references(old rows) and rows.keeps_others(old rows, object)
 
   back = recipe.back else panic("only a retype's column is kept in line")
   from = if is_forward { recipe.sources[0] } else { recipe.slot }
@@ -158,7 +158,7 @@ fn align(
 
 // Lets go of a row's texts, and leaves its slots as the next object there will need them.
 internal fn Converter.discard(self, object: Object, edit rows: Rows, edit texts: Texts) {
-  claim rows.keeps_references(old rows)
+  claim rows.keeps_references(old rows) and rows.keeps_others(old rows, object)
 
   for slot in @to_discard[object.class] {
     if slot.kind == :text { texts.release(rows.word(object, slot)) }
@@ -183,7 +183,7 @@ inline fn store(
   edit texts: Texts,
   edit machine: Machine,
 ) {
-  claim rows.keeps_references(old rows)
+  claim rows.keeps_references(old rows) and rows.keeps_others(old rows, object)
 
   match slot.kind {
     :int | :bool => rows.set_word(object, slot, machine.run(routine, texts))

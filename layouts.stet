@@ -23,12 +23,33 @@ internal data Layout {
   route: Route? = none,
 }
 
+// Where each of a class's columns is. `width` is how many cells a row of its table has.
+internal type Slots {
+  internal readonly all: List<Slot> = [],
+  internal readonly width: Width = header_cells,
+}
+  claim every column, slot in @all {
+    slot.column == column and (slot.is_apart() or slot.offset + cells_for(slot.kind) <= @width)
+  }
+  claim every a in @all {
+    every b in @all { a == b or not a.overlaps(b) }
+  }
+
+fn Slots.add_in_row(edit self, kind: Kind) {
+  @all.push(Slot { column: u32(@all.size), offset: @width, kind })
+  @width += cells_for(kind)
+}
+
+fn Slots.add_apart(edit self, kind: Kind) {
+  claim (old @all).is_prefix_of(@all)
+
+  @all.push(Slot { column: u32(@all.size), offset: 0, kind })
+}
+
 internal data ClassLayouts {
-  // How many cells a row of the class's own table has.
-  width: Width,
-  slots: List<Slot> = [],
+  slots: Slots,
   // What `Layouts.ready` returns for a current layout.
-  ready: u64 = 0,
+  ready: u64 = is_current,
   version: Int = 0,
   // The columns that scripts can see, and for each column, whether it's one of those.
   live: List<Size> = [],
@@ -59,49 +80,107 @@ internal type Layouts {
   readiness: List<u64> = [],
   vacant: List<u32> = [],
 }
+  claim every method { @keeps_slots(old self) }
+  claim every method except [set_live, outdate] { @keeps_current(old self) }
+  claim @readiness.size == @all.size
+  claim every state in @classes { state.ready != 0 }
+  // A route leads to a current layout of the same class.
+  claim every id, layout in @all {
+    if layout.route is some(route) {
+      is_listed(@classes, layout.class, id)
+        and is_listed(@classes, layout.class, route.target)
+        and is_ready(@readiness, route.target)
+    }
+  }
+  claim every state in @classes {
+    every _, id in state.current { state.layouts.has(id) and is_ready(@readiness, id) }
+  }
+  // Each layout is one class's or vacant, and is listed just once.
+  claim every class, state in @classes {
+    are_distinct(state.layouts) and every id in state.layouts {
+      id < @all.size and @all[id].class == class and not @vacant.has(id)
+    }
+  }
+  claim are_distinct(@vacant) and every id in @vacant { id < @all.size }
+
+spec fn are_distinct(ids: [u32]) -> Bool {
+  every j in 0..ids.size {
+    every i in 0..j { ids[i] != ids[j] }
+  }
+}
+
+spec fn is_listed(classes: [ClassLayouts], class: Int, layout: Int) -> Bool {
+  classes.get(class) is some(state) and any id in state.layouts { id == layout }
+}
+
+spec fn is_ready(readiness: [u64], layout: u32) -> Bool {
+  readiness.get(layout) is some(bits) and bits != 0
+}
+
+internal spec fn Layouts.is_current(self, layout: u32) -> Bool { is_ready(@readiness, layout) }
+
+internal spec fn Layouts.keeps_current(self, before: Layouts) -> Bool {
+  every layout: u32 {
+    if before.is_current(layout) { @is_current(layout) }
+  }
+}
+
+internal spec fn Layouts.has_slot(self, class: Int, slot: Slot) -> Bool {
+  @classes.get(class) is some(state) and state.slots.all.get(slot.column) == slot
+}
+
+internal spec fn Layouts.keeps_slots(self, before: Layouts) -> Bool {
+  every class: u32, slot: Slot {
+    if before.has_slot(class, slot) { @has_slot(class, slot) }
+  }
+}
 
 internal fn Layouts.new() -> Layouts { Layouts {} }
 
 // The game's columns share the class's table, and are all live at first.
 internal fn Layouts.add_class(edit self, columns: [Column]) {
-  width = u32(header_cells + columns.sum(column => Int(cells_for(column.kind))))
-  var state = ClassLayouts { width }, offset: u32 = header_cells
-  for column in columns {
-    state.add_slot(offset, column.kind)
-    offset += cells_for(column.kind)
-  }
-
-  @classes.push(state)
+  var slots = Slots {}
+  for column in columns { slots.add_in_row(column.kind) }
+  @classes.push(ClassLayouts { slots, liveness: List.filled(columns.size, false) })
   @start_version(@classes.size - 1, List.filled_by(columns.size, column => Size(column)))
 }
 
 // Gives a slot to each of a class's columns that has none yet.
 internal fn Layouts.add_columns(edit self, class: Size, columns: [Column]) {
   edit state = @classes[class]
-  for column in columns[state.slots.size..] { state.add_slot(0, column.kind) }
-}
-
-fn ClassLayouts.add_slot(edit self, offset: u32, kind: Kind) {
-  @slots.push(Slot { column: u32(@slots.size), offset, kind })
-  @liveness.push(false)
+  for column in columns[state.slots.all.size..] { state.slots.add_apart(column.kind) }
+  state.liveness.grow_to(columns.size, false)
 }
 
 // Says which columns scripts can see from now on. If that's a change, the class's layouts become
 // outdated, and those that have no rows are dropped. Returns whether it was.
 internal fn Layouts.set_live(edit self, class: Size, live: [Size]) -> Bool {
   if @classes[class].live == live { return false }
-  for layout in replace(edit @classes[class].layouts, []) {
-    @all[layout].route = none
-    @readiness[layout] = 0
-    if @all[layout].row_count > 0 {
-      @classes[class].layouts.push(layout)
-    } else {
-      @vacant.push(layout)
-    }
-  }
-
+  @outdate(class)
   @start_version(class, live)
   true
+}
+
+fn Layouts.outdate(edit self, class: Size) {
+  listed = @classes[class].layouts
+  for at, layout in listed {
+    invariant @all.size == old @all.size and @readiness.size == @all.size
+    invariant every id, kept in @all {
+      kept.class == (old @all)[id].class
+        and if any done in listed[..at] { done == id } {
+          kept.route is none
+        } else {
+          identical(kept, (old @all)[id]) and @readiness[id] == (old @readiness)[id]
+        }
+    }
+
+    @all[layout].route = none
+    @readiness[layout] = 0
+  }
+
+  @vacant.append(listed.filter(layout => @all[layout].row_count <= 0))
+  @classes[class].layouts = listed.filter(layout => @all[layout].row_count > 0)
+  @classes[class].current.clear()
 }
 
 fn Layouts.start_version(edit self, class: Size, live: [Size]) {
@@ -110,11 +189,10 @@ fn Layouts.start_version(edit self, class: Size, live: [Size]) {
   state.version += 1
   state.live = live
   state.caught_up_to = 0
-  state.current.clear()
   state.last_live.grow_to(max(state.last_live.size, (live.max() else -1) + 1), 0)
   state.ready = is_current
   for column in live {
-    if state.slots[column].is_near() { state.ready |= bit_of(column) }
+    if state.slots.all[column].is_near() { state.ready |= bit_of(column) }
     state.last_live[column] = state.version
     state.liveness[column] = true
   }
@@ -123,6 +201,9 @@ fn Layouts.start_version(edit self, class: Size, live: [Size]) {
 }
 
 fn Layouts.add_layout(edit self, class: Size, columns: [Size], newest: [Size]) -> u32 {
+  claim @is_current(result) and is_listed(@classes, class, result)
+  claim every id in (old @classes)[class].layouts { @classes[class].layouts.has(id) }
+
   layout = Layout { class, version: @classes[class].version, columns, newest }
   id = @vacant.pop() else u32(@all.size)
   if id == @all.size {
@@ -165,6 +246,10 @@ internal fn Layouts.plan_route(
   can_skip: fn(Step) -> Bool,
 ) {
   Layout { class, version, columns: held, newest, .. } = @all[layout]
+  if not @classes[class].layouts.has(layout) {
+    panic("a layout is only dropped once it has no rows")
+  }
+
   was_live = @classes[class].last_live.map(last => last >= version)
   plan = Plan(columns, Gap { held, newest, was_live })
   target = @classes[class].current.get(plan.columns) else {

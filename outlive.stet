@@ -11,7 +11,7 @@ import ./layouts { Layout, Layouts, bit_of }
 import ./mods
 import ./refusals
 import ./routines
-import ./rows { Rows, Slot, Standing }
+import ./rows { Rows, Slot, Standing, Stored, stored_reference }
 import ./schema { Fields, Schema, game }
 import ./scout { Scout }
 import ./texts { Texts }
@@ -46,6 +46,7 @@ pub Class is Equal
 //
 // `key` and `bit` are for the quick checks in access.stet.
 pub type Field { key: Int, bit: u64, slot: Slot, pub readonly kind: Kind }
+  claim @key % 8 == Int(@kind) and @kind == @slot.kind
 
 pub Field is Equal
 
@@ -74,10 +75,13 @@ pub type World {
   page_trail: Trail = Trail(),
 }
   claim every pub method except [spawn, remove] { @keeps_references(old self) }
-  // A read or a write doesn't look the last object up again, so it has to be there.
+  // A read or a write doesn't look the last object up again, so it has to be there, and be up to
+  // date if any field is ready.
+  claim every pub method { @layouts.keeps_slots(old @layouts) }
   claim every object: Object {
     if @last.class == object.class and @last.key == object.key() {
       @rows.standing(object) == :alive
+        and (@last.ready == 0 or @layouts.is_current(@rows.layout_of(object)))
     }
   }
 
@@ -103,7 +107,7 @@ pub fn World.define(edit self, name: Str, fields: [(Str, Value)]) -> Class fails
   columns = schema.fields(Set())
   class = Class { index: u32(@schemas.size) }
   @layouts.add_class(schema.columns)
-  @rows.add_class(@layouts.classes[class.index].width)
+  @rows.add_class(@layouts.classes[class.index].slots.width)
   @scout.reset(class.index)
   @schemas.push(schema)
   @fields.push(columns)
@@ -115,8 +119,10 @@ pub fn World.class(self, name: Str) -> Class? { @class_names.get(name) }
 
 // Finds a field by the name that it has now.
 pub fn World.field(self, class: Class, name: Str) -> Field? {
+  claim if result is some(field) { @has_field(class.index, field) }
+
   column = try @fields[class.index].get(name)
-  slot = @layouts.classes[class.index].slots[column]
+  slot = @layouts.classes[class.index].slots.all[column]
   Field { key: field_key(class.index, slot.kind), bit: bit_of(column), slot, kind: slot.kind }
 }
 
@@ -244,6 +250,7 @@ pub inline fn World.class_of(self, object: Object) -> Class? {
 
 pub fn World.spawn(edit self, class: Class) -> Object fails Full {
   claim if fails { identical(self, old self) }
+  claim @rows.keeps_others(old @rows, none)
   claim if succeeds {
     (old self).standing(result) == :unborn and @has(result) and @class_of(result) == class
   }
@@ -278,6 +285,7 @@ pub fn World.spawn(edit self, class: Class) -> Object fails Full {
 pub fn World.remove(edit self, object: Object) -> Bool {
   claim result == (old self).has(object) and not @has(object)
   claim every other: Object { other == object or @has(other) == (old self).has(other) }
+  claim @rows.keeps_others(old @rows, object)
   claim if result { @standing(object) == :removed } else { identical(self, old self) }
   claim every other: Object {
     other == object or @standing(other) == (old self).standing(other)
@@ -293,7 +301,56 @@ pub fn World.remove(edit self, object: Object) -> Bool {
 
 // Fields
 
+// Whether `field` has ever returned this for the class.
+spec fn World.has_field(self, class: u32, field: Field) -> Bool {
+  @layouts.has_slot(class, field.slot)
+}
+
+// The object is there, and the field is one that its class has now, of this kind.
+spec fn World.can_use(self, object: Object, field: Field, kind: Kind) -> Bool {
+  @standing(object) == :alive
+    and field.key == field_key(object.class, kind)
+    and @layouts.classes.get(object.class) is some(state)
+    and state.liveness.get(field.slot.column) == true
+}
+
+spec fn World.is_up_to_date(self, object: Object) -> Bool {
+  @layouts.is_current(@rows.layout_of(object))
+}
+
+spec fn World.stored(self, object: Object, field: Field) -> Stored {
+  @rows.stored(object, field.slot)
+}
+
+// Nothing has happened, except that an outdated object may have been converted.
+spec fn World.only_converted(self, before: World, object: Object) -> Bool {
+  @keeps_references(before)
+    and @rows.keeps_others(before.rows, object)
+    and @layouts.keeps_current(before.layouts)
+    and @layouts.keeps_slots(before.layouts)
+    and if before.is_up_to_date(object) { @has_objects_of(before) }
+}
+
+// The object is there and up to date, and the field holds this value.
+spec fn World.holds(self, object: Object, field: Field, value: Stored) -> Bool {
+  @standing(object) == :alive and @is_up_to_date(object) and @stored(object, field) == value
+}
+
+// No other object has changed. Nor has another field of this one, unless it had to be converted.
+spec fn World.only_wrote(self, before: World, object: Object, field: Field) -> Bool {
+  @rows.keeps_others(before.rows, object) and every other: Field {
+    if before.is_up_to_date(object)
+        and before.has_field(object.class, field)
+        and before.has_field(object.class, other)
+        and other.slot != field.slot {
+      @stored(object, other) == before.stored(object, other)
+    }
+  }
+}
+
 pub fn World.get(edit self, object: Object, field: Field) -> Value fails AccessError {
+  claim @only_converted(old self, object)
+
   match field.kind {
     :int => :int(@int(object, field))
     :float => :float(@float(object, field))
@@ -304,6 +361,8 @@ pub fn World.get(edit self, object: Object, field: Field) -> Value fails AccessE
 }
 
 pub fn World.set(edit self, object: Object, field: Field, value: Value) fails AccessError {
+  claim @only_wrote(old self, object, field)
+
   match value {
     :int(number) => @set_int(object, field, number)
     :float(number) => @set_float(object, field, number)
@@ -316,39 +375,73 @@ pub fn World.set(edit self, object: Object, field: Field, value: Value) fails Ac
 // These do the same for a field whose kind the script knows, and are quicker.
 
 pub inline fn World.int(edit self, object: Object, field: Field) -> Int fails AccessError {
+  claim if (old self).can_use(object, field, :int) { succeeds }
+  claim @only_converted(old self, object)
+  claim if succeeds { @holds(object, field, :word(result)) }
+
   @touch(object, field, :int)
   @rows.narrow_word(object, field.slot) else @wide_int(object, field.slot)
 }
 
 pub inline fn World.set_int(edit self, object: Object, field: Field, value: Int) fails AccessError {
+  claim if (old self).can_use(object, field, :int) { succeeds }
+  claim @only_wrote(old self, object, field)
+  claim if succeeds { @holds(object, field, :word(value)) }
+
   @touch(object, field, :int)
   @rows.set_word(object, field.slot, value)
 }
 
 pub inline fn World.float(edit self, object: Object, field: Field) -> F64 fails AccessError {
+  claim if (old self).can_use(object, field, :float) { succeeds }
+  claim @only_converted(old self, object)
+  claim if succeeds {
+    @stored(object, field) is :word(bits)
+      and @holds(object, field, :word(bits))
+      and identical(result, unpack_float(bits))
+  }
+
   @touch(object, field, :float)
   unpack_float(@rows.pair(object, field.slot))
 }
 
 pub inline fn World.set_float(edit self, object: Object, field: Field, value: F64)
     fails AccessError {
+  claim if (old self).can_use(object, field, :float) { succeeds }
+  claim @only_wrote(old self, object, field)
+  claim if succeeds { @holds(object, field, :word(pack_float(value))) }
+
   @touch(object, field, :float)
   @rows.set_pair(object, field.slot, pack_float(value))
 }
 
 pub inline fn World.bool(edit self, object: Object, field: Field) -> Bool fails AccessError {
+  claim if (old self).can_use(object, field, :bool) { succeeds }
+  claim @only_converted(old self, object)
+  claim if succeeds {
+    @holds(object, field, @stored(object, field)) and result == (@stored(object, field) != :word(0))
+  }
+
   @touch(object, field, :bool)
   @rows.word(object, field.slot) != 0
 }
 
 pub inline fn World.set_bool(edit self, object: Object, field: Field, value: Bool)
     fails AccessError {
+  claim if (old self).can_use(object, field, :bool) { succeeds }
+  claim @only_wrote(old self, object, field)
+  claim if succeeds { @holds(object, field, :word(Int(value))) }
+
   @touch(object, field, :bool)
   @rows.set_word(object, field.slot, Int(value))
 }
 
 // The object that this returns may have been removed since, which `has` tells.
 pub inline fn World.object(edit self, object: Object, field: Field) -> Object? fails AccessError {
+  claim if (old self).can_use(object, field, :object) { succeeds }
+  claim @only_converted(old self, object)
+  claim if succeeds { @holds(object, field, stored_reference(result)) }
+
   @touch(object, field, :object)
   if @trail.is_lost() { @scout.note_reference(object.class, field.slot) }
   @rows.reference(object, field.slot)
@@ -356,16 +449,28 @@ pub inline fn World.object(edit self, object: Object, field: Field) -> Object? f
 
 pub inline fn World.set_object(edit self, object: Object, field: Field, value: Object?)
     fails AccessError {
+  claim if (old self).can_use(object, field, :object) { succeeds }
+  claim @only_wrote(old self, object, field)
+  claim if succeeds { @holds(object, field, stored_reference(value)) }
+
   @touch(object, field, :object)
   @rows.set_reference(object, field.slot, value)
 }
 
 pub fn World.text(edit self, object: Object, field: Field) -> Text fails AccessError {
+  claim if (old self).can_use(object, field, :text) { succeeds }
+  claim @only_converted(old self, object)
+  claim if succeeds { @holds(object, field, @stored(object, field)) }
+
   @touch(object, field, :text)
   @texts.get(@rows.word(object, field.slot))
 }
 
 pub fn World.set_text(edit self, object: Object, field: Field, value: Str) fails AccessError {
+  claim if (old self).can_use(object, field, :text) { succeeds }
+  claim @only_wrote(old self, object, field)
+  claim if succeeds { @holds(object, field, @stored(object, field)) }
+
   @touch(object, field, :text)
   @texts.release(@rows.word(object, field.slot))
   @rows.set_word(object, field.slot, @texts.add(value))
@@ -379,7 +484,8 @@ inline fn World.is_outdated(self, object: Object) -> Bool {
 
 // Brings an outdated object up to date.
 fn World.convert(edit self, object: Object) {
-  claim @keeps_references(old self)
+  proved require @has(object) and not @is_up_to_date(object)
+  claim @only_converted(old self, object) and @is_up_to_date(object)
 
   layout = @rows.layout(object)
   if @layouts.all[layout].route is none { @plan_route(layout) }
@@ -389,11 +495,12 @@ fn World.convert(edit self, object: Object) {
 }
 
 fn World.plan_route(edit self, layout: u32) {
-  claim @keeps_references(old self)
+  claim @keeps_references(old self) and @rows.keeps_others(old @rows, none)
+  claim @layouts.keeps_current(old @layouts) and @layouts.keeps_slots(old @layouts)
 
   class = @layouts.all[layout].class
   columns = @schemas[class].columns
-  @converter.prepare(class, columns, @layouts.classes[class].slots, edit @rows, edit @texts)
+  @converter.prepare(class, columns, @layouts.classes[class].slots.all, edit @rows, edit @texts)
   @layouts.plan_route(layout, columns, step => @converter.can_skip(class, step))
   Layout { route, row_count, .. } = @layouts.all[layout]
   steps = (route else panic("it was just planned")).steps
@@ -401,6 +508,11 @@ fn World.plan_route(edit self, layout: u32) {
 }
 
 inline fn World.follow_route(edit self, object: Object, from: u32) {
+  proved require @has(object)
+  claim @keeps_references(old self) and @rows.keeps_others(old @rows, object)
+  claim @layouts.keeps_current(old @layouts) and @layouts.keeps_slots(old @layouts)
+  claim @is_up_to_date(object)
+
   route = @layouts.all[from].route else panic("the route has been planned")
   target = route.target
   @converter.run(route.steps, object, edit @rows, edit @texts)

@@ -37,6 +37,15 @@ internal inline fn Slot.is_apart(self) -> Bool { @offset == 0 }
 // Where a column's words are if they need more than a cell.
 internal inline fn Slot.wide(self) -> Slot { Slot { column: @column, offset: 0, kind: :float } }
 
+// Whether two slots of a class share a cell.
+internal spec fn Slot.overlaps(self, other: Slot) -> Bool {
+  @column == other.column
+    or (@offset != 0
+      and other.offset != 0
+      and @offset < other.offset + cells_for(other.kind)
+      and other.offset < @offset + cells_for(@kind))
+}
+
 // Whether the column comes into the cache along with its row's header.
 internal fn Slot.is_near(self) -> Bool { not @is_apart() and @offset + 2 <= fetched_cells }
 
@@ -81,6 +90,96 @@ internal spec fn Rows.keeps_references(self, before: Rows) -> Bool {
   every object: Object { @standing(object) == before.standing(object) }
 }
 
+// What a slot holds. A float's word is its bits, and a text's is its number.
+internal spec type Stored = word(Int) | reference(u32, u32, u32) | nobody
+
+internal spec fn Rows.stored(self, object: Object, slot: Slot) -> Stored {
+  opaque
+  table = @tables.get(object.class) else return :nobody
+  row = object.row
+  match slot.kind {
+    :int | :bool | :text => {
+      cell = table.cell(row, slot, 1, 0)
+      :word(if cell == too_wide { table.pair(row, slot.wide()) } else { Int(i32.wrap(cell)) })
+    }
+    :float => :word(table.pair(row, slot))
+    :object => if table.cell(row, slot, 3, 2) % 2 == 0 {
+      :nobody
+    } else {
+      :reference(
+        table.cell(row, slot, 3, 0),
+        table.cell(row, slot, 3, 1),
+        table.cell(row, slot, 3, 2),
+      )
+    }
+  }
+}
+
+internal spec fn stored_reference(value: Object?) -> Stored {
+  if value is some(object) {
+    :reference(object.class, object.row, object.generation)
+  } else {
+    :nobody
+  }
+}
+
+spec fn Table.cell(self, row: u32, slot: Slot, count: CellCount, part: u32) -> u32 {
+  if slot.offset != 0 { return @grid.at(row, slot.offset + part) }
+  pages = @apart.get(slot.column * 3 + count - 1) else return 0
+  pages.get(row * count + part)
+}
+
+spec fn Table.pair(self, row: u32, slot: Slot) -> Int {
+  join(@cell(row, slot, 2, 0), @cell(row, slot, 2, 1))
+}
+
+internal spec fn Rows.layout_of(self, object: Object) -> u32 {
+  opaque
+  table = @tables.get(object.class) else return 0
+  table.grid.at(object.row, layout_cell)
+}
+
+// Whether `add_column` has been called for a slot. Until then, no object has its column.
+internal spec fn Rows.has_column(self, class: u32, slot: Slot) -> Bool {
+  opaque
+  @tables.get(class) is some(table) and slot.column * 3 + 3 <= table.apart.size
+}
+
+// Every object but this one has the layout and the values that it had.
+internal spec fn Rows.keeps_others(self, before: Rows, object: Object?) -> Bool {
+  (every class: u32, slot: Slot {
+    if before.has_column(class, slot) { @has_column(class, slot) }
+  })
+    and (every other: Object {
+      shares_row(other, object)
+        or before.standing(other) != :alive
+        or @layout_of(other) == before.layout_of(other)
+    })
+    and every other: Object, slot: Slot {
+      shares_row(other, object)
+        or before.standing(other) != :alive
+        or not before.has_column(other.class, slot)
+        or @stored(other, slot) == before.stored(other, slot)
+    }
+}
+
+spec fn shares_row(a: Object, b: Object?) -> Bool {
+  b is some(other) and a.class == other.class and a.row == other.row
+}
+
+// Nothing has changed but one slot of one object.
+internal spec fn Rows.keeps_all_but(self, before: Rows, object: Object, slot: Slot) -> Bool {
+  @keeps_references(before)
+    and (every class: u32, any_slot: Slot {
+      @has_column(class, any_slot) == before.has_column(class, any_slot)
+    })
+    and (every other: Object { @layout_of(other) == before.layout_of(other) })
+    and every other: Object, its: Slot {
+      (shares_row(other, object) and its.overlaps(slot))
+        or @stored(other, its) == before.stored(other, its)
+    }
+}
+
 internal fn Rows.new() -> Rows {
   claim every object: Object { result.standing(object) == :unborn }
 
@@ -90,7 +189,7 @@ internal fn Rows.new() -> Rows {
 // Tables
 
 internal fn Rows.add_class(edit self, width: Width) {
-  claim @keeps_references(old self)
+  claim @keeps_references(old self) and @keeps_others(old self, none)
 
   @tables.push(Table { grid: Grid(width), blank: List.filled(width, u32(0)) })
 }
@@ -98,7 +197,7 @@ internal fn Rows.add_class(edit self, width: Width) {
 // Makes a class's next column ready for use. If it has a constant first value that a blank row can
 // hold, this returns true, and then no row has to be given that value.
 internal fn Rows.add_column(edit self, class: u32, slot: Slot, constant: Int?) -> Bool {
-  claim @keeps_references(old self)
+  claim @keeps_references(old self) and @keeps_others(old self, none)
 
   edit table = @tables[class]
   blank = constant.map(word => blank_cells(slot.kind, word)) else none
@@ -117,7 +216,7 @@ internal fn Rows.add_column(edit self, class: u32, slot: Slot, constant: Int?) -
 fn blank_cells(kind: Kind, word: Int) -> (u32, u32)? {
   match kind {
     :int | :bool | :text => (try narrow(word), 0)
-    :float => (u32.wrap(word), u32.wrap(word >> 32))
+    :float => split(word)
     :object => if word == 0 { (0, 0) } else { none }
   }
 }
@@ -134,6 +233,7 @@ internal inline fn Rows.has(self, object: Object) -> Bool {
 // Returns the spot where an object's row starts, and its layout.
 internal inline fn Rows.find(self, object: Object) -> (Spot, u32)? {
   claim (result is not none) == (@standing(object) == :alive)
+  claim if result is some((_, layout)) { layout == @layout_of(object) }
 
   grid = (try @tables.get(object.class)).grid
   layout = try grid.find(object.row, layout_cell)
@@ -143,11 +243,14 @@ internal inline fn Rows.find(self, object: Object) -> (Spot, u32)? {
 
 // The layout is a small number that the caller chooses.
 internal inline fn Rows.layout(self, object: Object) -> u32 {
+  claim result == @layout_of(object)
+
   @tables[object.class].grid.get(object.row, layout_cell)
 }
 
 internal inline fn Rows.set_layout(edit self, object: Object, layout: u32) {
-  claim @keeps_references(old self)
+  claim @keeps_references(old self) and @keeps_others(old self, object)
+  claim @layout_of(object) == layout
 
   @tables[object.class].grid.set(object.row, layout_cell, layout)
 }
@@ -168,7 +271,7 @@ internal fn Rows.is_full(self, class: u32) -> Bool {
 // Adds an object whose row in the class's table is blank.
 internal fn Rows.add(edit self, class: u32) -> Object {
   require not @is_full(class)
-  claim result.class == class
+  claim result.class == class and @keeps_others(old self, none)
   claim (old self).standing(result) == :unborn and @standing(result) == :alive
   claim every other: Object {
     other == result or @standing(other) == (old self).standing(other)
@@ -191,7 +294,7 @@ internal fn Rows.add(edit self, class: u32) -> Object {
 
 internal fn Rows.remove(edit self, object: Object) {
   require @has(object)
-  claim @standing(object) == :removed
+  claim @standing(object) == :removed and @keeps_others(old self, object)
   claim every other: Object {
     other == object or @standing(other) == (old self).standing(other)
   }
@@ -209,7 +312,7 @@ internal fn Rows.remove(edit self, object: Object) {
 
 // Makes an object's word or pair blank again, if its column is kept apart.
 internal fn Rows.clear(edit self, object: Object, slot: Slot) {
-  claim @keeps_references(old self)
+  claim @keeps_all_but(old self, object, slot)
 
   count = cells_for(slot.kind)
   edit pages = @tables[object.class].apart[pages_of(slot, count)]
@@ -251,17 +354,25 @@ internal inline fn Rows.prefetch_row(self, object: Object) {
 
 // Reads an int, a bool or a text's number.
 internal inline fn Rows.word(self, object: Object, slot: Slot) -> Int {
+  claim if cells_for(slot.kind) == 1 { @stored(object, slot) == :word(result) }
+
   @narrow_word(object, slot) else @pair(object, slot.wide())
 }
 
 // Returns none if the word is in `slot.wide()`.
 internal inline fn Rows.narrow_word(self, object: Object, slot: Slot) -> Int? {
+  claim if cells_for(slot.kind) == 1 {
+    @stored(object, slot)
+      == if result is some(word) { :word(word) } else { @stored(object, slot.wide()) }
+  }
+
   cell = @tables[object.class].get(object.row, slot, 1, 0)
   if cell == too_wide { none } else { Int(i32.wrap(cell)) }
 }
 
 internal inline fn Rows.set_word(edit self, object: Object, slot: Slot, word: Int) {
-  claim @keeps_references(old self)
+  proved require cells_for(slot.kind) == 1
+  claim @stored(object, slot) == :word(word) and @keeps_all_but(old self, object, slot)
 
   cell = narrow(word) else {
     @set_wide_word(object, slot, word)
@@ -272,13 +383,15 @@ internal inline fn Rows.set_word(edit self, object: Object, slot: Slot, word: In
 }
 
 fn Rows.set_wide_word(edit self, object: Object, slot: Slot, word: Int) {
-  claim @keeps_references(old self)
+  claim @stored(object, slot.wide()) == :word(word) and @keeps_all_but(old self, object, slot)
 
   @set_pair(object, slot.wide(), word)
 }
 
 // Reads a float's bits.
 internal inline fn Rows.pair(self, object: Object, slot: Slot) -> Int {
+  claim if slot.kind == :float { @stored(object, slot) == :word(result) }
+
   table = @tables[object.class]
   (low, high) = if slot.is_apart() {
     table.apart[pages_of(slot, 2)].pair(object.row)
@@ -286,14 +399,15 @@ internal inline fn Rows.pair(self, object: Object, slot: Slot) -> Int {
     (table.grid.get(object.row, slot.offset), table.grid.get(object.row, slot.offset + 1))
   }
 
-  Int.wrap(u64(low) | (u64(high) << 32))
+  join(low, high)
 }
 
 internal inline fn Rows.set_pair(edit self, object: Object, slot: Slot, word: Int) {
-  claim @keeps_references(old self)
+  proved require slot.kind == :float
+  claim @stored(object, slot) == :word(word) and @keeps_all_but(old self, object, slot)
 
   edit table = @tables[object.class]
-  (low, high) = (u32.wrap(word), u32.wrap(word >> 32))
+  (low, high) = split(word)
   if slot.is_apart() {
     table.apart[pages_of(slot, 2)].set_pair(object.row, low, high)
   } else {
@@ -303,6 +417,8 @@ internal inline fn Rows.set_pair(edit self, object: Object, slot: Slot, word: In
 }
 
 internal inline fn Rows.reference(self, object: Object, slot: Slot) -> Object? {
+  claim if slot.kind == :object { @stored(object, slot) == stored_reference(result) }
+
   table = @tables[object.class]
   generation = table.get(object.row, slot, 3, 2)
   if generation % 2 == 0 { return none }
@@ -311,15 +427,30 @@ internal inline fn Rows.reference(self, object: Object, slot: Slot) -> Object? {
 }
 
 internal inline fn Rows.set_reference(edit self, object: Object, slot: Slot, value: Object?) {
-  claim @keeps_references(old self)
+  proved require slot.kind == :object
+  claim @stored(object, slot) == stored_reference(value) and @keeps_all_but(old self, object, slot)
 
-  edit table = @tables[object.class]
   if value is some(other) {
-    table.set(object.row, slot, 3, 0, other.class)
-    table.set(object.row, slot, 3, 1, other.row)
+    @set_part(object, slot, 0, other.class)
+    @set_part(object, slot, 1, other.row)
   }
 
-  table.set(object.row, slot, 3, 2, value?.generation else 0)
+  @set_part(object, slot, 2, value?.generation else 0)
+}
+
+inline fn Rows.set_part(edit self, object: Object, slot: Slot, part: u32, cell: u32) {
+  proved require slot.kind == :object and part < 3
+  claim @keeps_all_but(old self, object, slot)
+  claim object.class < @tables.size and every other in 0..3 {
+    @tables[object.class].cell(object.row, slot, 3, u32(other))
+      == if other == part {
+        cell
+      } else {
+        (old self).tables[object.class].cell(object.row, slot, 3, u32(other))
+      }
+  }
+
+  @tables[object.class].set(object.row, slot, 3, part, cell)
 }
 
 inline fn pages_of(slot: Slot, count: CellCount) -> Size { Int(slot.column) * 3 + count - 1 }
@@ -341,6 +472,16 @@ inline fn Table.set(edit self, row: u32, slot: Slot, count: CellCount, part: u32
   }
 }
 
+inline fn join(low: u32, high: u32) -> Int { Int.wrap(u64(low) | (u64(high) << 32)) }
+
+inline fn split(word: Int) -> (u32, u32) {
+  claim join(result.0, result.1) == word
+
+  (u32.wrap(word), u32.wrap(word >> 32))
+}
+
 inline fn narrow(word: Int) -> u32? {
+  claim if result is some(cell) { cell != too_wide and Int(i32.wrap(cell)) == word }
+
   if -0x7fff_ffff <= word <= 0x7fff_ffff { u32.wrap(word) } else { none }
 }

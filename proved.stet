@@ -1,0 +1,36 @@
+// Laws about several calls. Each makes the real calls, and is only here to be proved.
+import ./outlive { Field, Object, World }
+
+// A value reads back as it was written, even if its object was outdated.
+pub fn int_reads_back(edit world: World, object: Object, field: Field, value: Int) -> Bool {
+  claim if succeeds { result }
+
+  world.set_int(object, field, value)
+  world.int(object, field) == value
+}
+
+pub fn float_reads_back(edit world: World, object: Object, field: Field, value: F64) -> Bool {
+  claim if succeeds and not value.is_nan() { result }
+
+  world.set_float(object, field, value)
+  world.float(object, field).bits() == value.bits()
+}
+
+pub fn bool_reads_back(edit world: World, object: Object, field: Field, value: Bool) -> Bool {
+  claim if succeeds { result }
+
+  world.set_bool(object, field, value)
+  world.bool(object, field) == value
+}
+
+pub fn reference_reads_back(
+  edit world: World,
+  object: Object,
+  field: Field,
+  value: Object?,
+) -> Bool {
+  claim if succeeds { result }
+
+  world.set_object(object, field, value)
+  world.object(object, field) == value
+}
