@@ -12,7 +12,7 @@ import ./mods
 import ./refusals
 import ./routines
 import ./rows { Rows, Slot, Standing, Stored, stored_reference }
-import ./schema { Fields, Schema, game }
+import ./schema { Draft, Fields, Schema, game }
 import ./scout { Scout }
 import ./texts { Texts }
 import ./trail { Spot, Trail }
@@ -74,6 +74,18 @@ pub type World {
   // Spots in pages have a trail of their own, so that a prefetch needn't ask which sort it has.
   page_trail: Trail = Trail(),
 }
+  // Mods that conflict are never on together.
+  claim every schema in @schemas { not schema.has_conflict(@mods_on) }
+  claim every name in @mods_on { @installed.has(name) }
+  claim every at, schema in @schemas {
+    every mod: Text {
+      if mod != game and schema.is_changed_by(mod) {
+        @installed.get(mod) is some(installed)
+          and any class in installed.classes { class.index == at }
+      }
+    }
+  }
+  claim not @installed.has(game)
   claim every pub method except [spawn, remove] { @keeps_references(old self) }
   // A read or a write doesn't look the last object up again, so it has to be there, and be up to
   // date if any field is ready.
@@ -142,13 +154,18 @@ pub fn World.install(edit self, mod: Mod) fails Refusal {
     needed.add_all((@installed.get(name) else fail :not_installed(name)).needed)
   }
 
-  drafts = mod.changes.map((name, changes) => {
-    class = @class(name) else fail Refusal.no_such_class(name)
-    (class, @schemas[class.index].draft(mod.name, needed, changes))
-  })
+  var drafts = List<(Class, Draft)>()
+  for name, changes in mod.changes {
+    invariant every (_, draft) in drafts { draft.mod == mod.name }
+
+    class = @class(name) else fail :no_such_class(name)
+    drafts.push((class, @schemas[class.index].draft(mod.name, needed, changes)))
+  }
 
   @installed[mod.name] = Installed { needed, classes: drafts.map(((class, _)) => class) }
   for (class, draft) in take drafts {
+    invariant every schema in @schemas { not schema.has_conflict(@mods_on) }
+
     @schemas[class.index].accept(draft)
     @layouts.add_columns(class.index, @schemas[class.index].columns)
   }
@@ -159,7 +176,13 @@ pub fn World.is_on(self, mod: Str) -> Bool { @mods_on.has(mod) }
 // Applies a mod, unless it conflicts with one that's on. Each object is converted when one of its
 // fields is next read or written.
 pub fn World.switch_on(edit self, mod: Str) fails Refusal {
-  claim if fails { identical(self, old self) } else { @is_on(mod) }
+  claim succeeds == (old self).can_switch(mod, true)
+  claim if fails {
+    identical(self, old self)
+  } else {
+    identical(@mods_on, switched(old @mods_on, mod, true))
+  }
+
   claim @has_objects_of(old self)
 
   installed = @installed.get(mod) else fail :not_installed(mod)
@@ -167,14 +190,18 @@ pub fn World.switch_on(edit self, mod: Str) fails Refusal {
     if not @mods_on.has(name) { fail :needs(name) }
   }
 
-  var mods_on = copy @mods_on
-  mods_on.add(mod)
-  @switch(mods_on, installed.classes)
+  @switch(switched(@mods_on, mod, true), installed.classes)
 }
 
 // Takes a mod's changes back. Objects keep its data for when it's on again.
 pub fn World.switch_off(edit self, mod: Str) fails Refusal {
-  claim if fails { identical(self, old self) } else { not @is_on(mod) }
+  claim succeeds == (old self).can_switch(mod, false)
+  claim if fails {
+    identical(self, old self)
+  } else {
+    identical(@mods_on, switched(old @mods_on, mod, false))
+  }
+
   claim @has_objects_of(old self)
 
   installed = @installed.get(mod) else fail :not_installed(mod)
@@ -182,12 +209,40 @@ pub fn World.switch_off(edit self, mod: Str) fails Refusal {
     if other.needed.has(mod) and @mods_on.has(name) { fail :needed_by(name) }
   }
 
-  var mods_on = copy @mods_on
-  _ = mods_on.swap_remove(mod)
-  @switch(mods_on, installed.classes)
+  @switch(switched(@mods_on, mod, false), installed.classes)
+}
+
+fn switched(take mods: Set<Text>, mod: Str, is_on: Bool) -> Set<Text> {
+  claim every name: Text {
+    result.has(name) == if name == mod { is_on } else { (old mods).has(name) }
+  }
+
+  if is_on { mods.add(mod) } else { _ = mods.swap_remove(mod) }
+  mods
+}
+
+// The mod is installed, every mod would have what it needs, and no class would have a conflict.
+spec fn World.can_switch(self, mod: Str, is_on: Bool) -> Bool {
+  installed = @installed.get(mod) else return false
+  has_needs = if is_on {
+    every name in installed.needed { @mods_on.has(name) }
+  } else {
+    every name, other in @installed { not (other.needed.has(mod) and @mods_on.has(name)) }
+  }
+
+  has_needs and every schema in @schemas { not schema.has_conflict(switched(@mods_on, mod, is_on)) }
 }
 
 fn World.switch(edit self, take mods_on: Set<Text>, classes: [Class]) fails Refusal {
+  proved require every name in mods_on { @installed.has(name) }
+  proved require every at, schema in @schemas {
+    (any class in classes { class.index == at }) or not schema.has_conflict(mods_on)
+  }
+
+  claim fails == any schema in old @schemas { schema.has_conflict(old mods_on) }
+  claim if fails { identical(self, old self) } else { identical(@mods_on, old mods_on) }
+  claim @has_objects_of(old self) and @layouts.keeps_slots(old @layouts)
+
   // Every class is checked before any is changed.
   changed = classes.map(class => (class, @schemas[class.index].fields(mods_on)))
   for (class, fields) in take changed {

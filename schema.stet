@@ -33,8 +33,8 @@ fn History.column(self) -> read Entry<Size> { @columns[@columns.size - 1] }
 
 fn History.root(self) -> Size { @columns[0].value }
 
-// The fields that one mod changes.
-data Patch { mod: Text, fields: List<History> }
+// A field that a mod changes.
+data Patch { mod: Text, field: History }
 
 // The column of each field that scripts can see, by its name, in the order that they were declared.
 internal type Fields = Map<Text, Size>
@@ -48,7 +48,7 @@ internal type Schema {
 
 // One mod's changes, while they're checked. The schema stays as it is until it accepts them.
 internal type Draft {
-  mod: Text,
+  internal readonly mod: Text,
   // The fields as the mod sees them, by name.
   view: Map<Text, History>,
   // The columns that will follow the schema's.
@@ -56,35 +56,90 @@ internal type Draft {
 }
 
 internal fn Schema.new(name: Str, fields: [(Str, Value)]) -> Schema {
+  claim if succeeds {
+    every mod: Text {
+      if result.is_changed_by(mod) { mod == game }
+    }
+  }
+
   var schema = Schema { name }
   changes = fields.map(((field, value)) => Change.add(field, Routine.constant(value)))
   schema.accept(schema.draft(game, Set(), changes))
   schema
 }
 
+// Whether one history is the start of the other.
+spec fn agree<T: Equal>(a: [Entry<T>], b: [Entry<T>]) -> Bool {
+  every at in 0..min(a.size, b.size) { a[at].value == b[at].value }
+}
+
+spec fn Patch.is_on(self, mods: Set<Text>) -> Bool { @mod == game or mods.has(@mod) }
+
+// Two mods rename or retype one field differently, and neither builds on the other's change.
+spec fn clash(a: History, b: History) -> Bool {
+  a.root() == b.root() and not (agree(a.names, b.names) and agree(a.columns, b.columns))
+}
+
+// Whether no mod that's on goes on to rename this field again.
+spec fn has_last_name(patches: [Patch], mods: Set<Text>, field: History) -> Bool {
+  every other in patches {
+    if other.is_on(mods) and other.field.root() == field.root() {
+      other.field.names.size <= field.names.size
+    }
+  }
+}
+
+// Two of these mods change one field incompatibly, or leave two fields with one name.
+internal spec fn Schema.has_conflict(self, mods: Set<Text>) -> Bool {
+  opaque
+  any a in @patches {
+    any b in @patches {
+      a.is_on(mods)
+        and b.is_on(mods)
+        and (clash(a.field, b.field)
+          or (a.field.root() != b.field.root()
+            and a.field.name().value == b.field.name().value
+            and has_last_name(@patches, mods, a.field)
+            and has_last_name(@patches, mods, b.field)))
+    }
+  }
+}
+
+internal spec fn Schema.is_changed_by(self, mod: Str) -> Bool {
+  any patch in @patches { patch.mod == mod }
+}
+
+// All that's new is one mod's.
+internal spec fn Schema.extends(self, before: Schema, mod: Str) -> Bool {
+  @patches.size >= before.patches.size and every at, patch in @patches {
+    if at < before.patches.size { identical(patch, before.patches[at]) } else { patch.mod == mod }
+  }
+}
+
 // Returns the fields that the class has with these mods on, or fails if two of them conflict.
 internal fn Schema.fields(self, mods: Set<Text>) -> Fields {
+  claim fails == @has_conflict(mods)
+
   Map.of_pairs(@view(mods).map((name, field) => (name, field.column().value)))
 }
 
 fn Schema.view(self, mods: Set<Text>) -> Map<Text, History> {
-  var merged = Map<Size, History>()
-  for patch in @patches {
-    if patch.mod != game and not mods.has(patch.mod) { continue }
-    for field in patch.fields {
-      edit known = merged.get_or_insert(field.root(), field)
-      if merge(edit known.names, field.names) is some(at) {
-        fail @conflict(known.names[at - 1].value, known.names[at].mod, patch.mod, :renames)
-      }
+  claim fails == @has_conflict(mods)
 
-      if merge(edit known.columns, field.columns) is some(at) {
-        fail @conflict(known.names[0].value, known.columns[at].mod, patch.mod, :retypes)
+  merged = @merged(mods)
+  var view = Map<Text, History>()
+  for root, known in merged {
+    invariant every earlier in 0..root {
+      if merged[earlier] is some(field) {
+        view.get(field.name().value) is some(seen) and seen.root() == earlier
       }
     }
-  }
 
-  var view = Map<Text, History>()
-  for field in merged.values().sorted_by(field => field.root()) {
+    invariant every name, seen in view {
+      seen.root() < root and merged[seen.root()] is some(field) and field.name().value == name
+    }
+
+    field = known else continue
     name = field.name()
     if view.get(name.value) is some(other) {
       fail @conflict(name.value, other.name().mod, name.mod, :same_name)
@@ -96,10 +151,65 @@ fn Schema.view(self, mods: Set<Text>) -> Map<Text, History> {
   view
 }
 
+// Each field that these mods have is at its root, with all that any of them has done to it.
+spec fn is_merged(merged: [History?], patches: [Patch], mods: Set<Text>) -> Bool {
+  (every patch in patches {
+    if patch.is_on(mods) {
+      merged.get(patch.field.root()) is some(some(known))
+        and not clash(known, patch.field)
+        and known.names.size >= patch.field.names.size
+        and known.columns.size >= patch.field.columns.size
+    }
+  })
+    and every root, entry in merged {
+      if entry is some(known) {
+        known.root() == root
+          and (any patch in patches {
+            patch.is_on(mods)
+              and patch.field.root() == root
+              and patch.field.names.size == known.names.size
+          })
+          and any patch in patches {
+            patch.is_on(mods)
+              and patch.field.root() == root
+              and patch.field.columns.size == known.columns.size
+          }
+      }
+    }
+}
+
+fn Schema.merged(self, mods: Set<Text>) -> List<History?> {
+  claim if succeeds { is_merged(result, @patches, mods) } else { @has_conflict(mods) }
+
+  var merged = List<History?>.filled(@columns.size, none)
+  for done, patch in @patches {
+    invariant is_merged(merged, @patches[..done], mods)
+
+    if patch.mod != game and not mods.has(patch.mod) { continue }
+    root = patch.field.root()
+    var known = merged[root].take() else patch.field
+    if merge(edit known.names, patch.field.names) is some(at) {
+      fail @conflict(known.names[at - 1].value, known.names[at].mod, patch.mod, :renames)
+    }
+
+    if merge(edit known.columns, patch.field.columns) is some(at) {
+      fail @conflict(known.names[0].value, known.columns[at].mod, patch.mod, :retypes)
+    }
+
+    merged[root] = known
+  }
+
+  merged
+}
+
 // Adds what's new in another history. If the two disagree, returns where, and changes nothing.
 fn merge<T: Equal + Copy + Owned>(edit known: List<Entry<T>>, other: [Entry<T>]) -> Size? {
-  claim (result is none)
-    == every at in 0..min((old known).size, other.size) { (old known)[at].value == other[at].value }
+  claim (result is none) == agree(old known, other)
+  claim if result is none {
+    identical(known, old known + other[min((old known).size, other.size)..])
+  } else {
+    identical(known, old known)
+  }
 
   common = min(known.size, other.size)
   for at in 0..common {
@@ -111,6 +221,8 @@ fn merge<T: Equal + Copy + Owned>(edit known: List<Entry<T>>, other: [Entry<T>])
 }
 
 internal fn Schema.draft(self, mod: Str, needed: Set<Text>, changes: [Change]) -> Draft {
+  claim if succeeds { result.mod == mod }
+
   var draft = Draft { mod, view: @view(needed) }
   for change in changes {
     match change {
@@ -125,11 +237,19 @@ internal fn Schema.draft(self, mod: Str, needed: Set<Text>, changes: [Change]) -
 
 // The draft has to come from this schema, as it is now.
 internal fn Schema.accept(edit self, take draft: Draft) {
-  fields = draft.view.values().filter(field => {
-    field.name().mod == draft.mod or field.column().mod == draft.mod
-  })
+  claim @extends(old self, old draft.mod)
+  claim every mods: Set<Text> {
+    if old draft.mod != game and not mods.has(old draft.mod) and @has_conflict(mods) {
+      (old self).has_conflict(mods)
+    }
+  }
 
-  @patches.push(Patch { mod: draft.mod, fields })
+  for _, field in draft.view {
+    if field.name().mod == draft.mod or field.column().mod == draft.mod {
+      @patches.push(Patch { mod: draft.mod, field })
+    }
+  }
+
   @columns.append(draft.columns)
 }
 
