@@ -250,7 +250,10 @@ internal fn Layouts.plan_route(
     panic("a layout is only dropped once it has no rows")
   }
 
-  was_live = @classes[class].last_live.map(last => last >= version)
+  was_live = List.filled_by(
+    columns.size,
+    column => @classes[class].last_live.get(column) is some(last) and last >= version,
+  )
   plan = Plan(columns, Gap { held, newest, was_live })
   target = @classes[class].current.get(plan.columns) else {
     @add_layout(class, plan.columns, newest_of(plan.columns, columns, @classes[class].last_live))

@@ -7,6 +7,9 @@
 // the row was written. And once a column has been brought in line with its neighbor, doing that
 // again in either direction changes nothing (see converter.stet). So all that matters is which
 // columns were live at some time, and each follows from its neighbor on the side of the newest.
+// plan_laws.stet proves that.
+part plan_laws, proofs/plans
+
 import ./schema { Column }
 
 // Each is named for the column whose routine it runs.
@@ -32,48 +35,137 @@ internal data Gap {
 
 // Each step comes after those that it reads from.
 internal fn Plan.new(columns: [Column], gap: Gap) -> Plan {
-  // A trunk leads from a field's newest column up to its root. Values flow up it, and down
-  // everywhere else.
-  var is_trunk = List.filled(gap.was_live.size, false)
-  for newest in gap.newest {
-    var column = newest
-    is_trunk[column] = true
-    while columns[column].origin is :retype(retype) {
-      column = retype.parent
-      is_trunk[column] = true
+  require gap.was_live.size == columns.size
+  claim if is_forest(columns) {
+    result.steps == steps_up(columns, gap, 0) + steps_down(columns, gap, columns.size)
+  }
+
+  claim if is_forest(columns) {
+    every column in 0..columns.size {
+      result.columns.has(column) == holds_after(columns, gap, column)
     }
   }
 
-  var is_due = copy gap.was_live
-  for column in reverse 0..is_due.size {
-    if not is_due[column] or is_trunk[column] { continue }
-    match columns[column].origin {
-      :first(program) => for other in program.loads() { is_due[other] = true }
-      :retype(retype) => is_due[retype.parent] = true
-    }
-  }
+  trunk = trunks(columns, gap)
+  due = due_columns(columns, gap, trunk)
 
   // A trunk is followed only as far as its last column that's due.
-  var steps = List<Step>()
-  for newest in gap.newest {
-    var column = newest, needed = steps.size
-    while columns[column].origin is :retype(retype) {
-      steps.push(:back(column))
-      column = retype.parent
-      if is_due[column] { needed = steps.size }
+  var fed = copy due
+  for at, column in columns {
+    invariant fed.size == columns.size
+    invariant if is_forest(columns) {
+      every c in 0..columns.size {
+        fed[c] == if c < at { is_fed(columns, gap, c) } else { is_due(columns, gap, c) }
+      }
     }
 
-    steps.truncate(needed)
+    if column.origin is :retype(retype) and fed[retype.parent] { fed[at] = true }
   }
 
-  var is_held = List.filled(is_due.size, false), after = List<Size>()
-  for column in gap.held { is_held[column] = true }
-  for column in 0..is_due.size {
-    if is_due[column] or is_held[column] { after.push(column) }
-    if is_due[column] and not is_trunk[column] {
+  var steps = List<Step>()
+  for at, column in reverse columns {
+    invariant if is_forest(columns) { steps == steps_up(columns, gap, at) }
+
+    if column.origin is :retype(retype) and trunk[at] and fed[retype.parent] {
+      steps.push(:back(at))
+    }
+  }
+
+  var is_held = List.filled(columns.size, false), after = List<Size>()
+  for at, column in gap.held {
+    invariant is_held.size == columns.size
+      and every c in 0..columns.size { is_held[c] == gap.held[..at].has(c) }
+
+    is_held[column] = true
+  }
+
+  for column in 0..columns.size {
+    invariant if is_forest(columns) {
+      steps == steps_up(columns, gap, 0) + steps_down(columns, gap, column)
+    }
+
+    invariant if is_forest(columns) {
+      every c in 0..columns.size {
+        after.has(c) == (c < column and holds_after(columns, gap, c))
+      }
+    }
+
+    if due[column] or is_held[column] { after.push(column) }
+    if due[column] and not trunk[column] {
       steps.push(if is_held[column] { :forward(column) } else { :make(column) })
     }
   }
 
   Plan { columns: after, steps }
+}
+
+// A trunk leads from a field's newest column up to its root. Values flow up it, and down everywhere
+// else.
+fn trunks(columns: [Column], gap: Gap) -> List<Bool> {
+  claim result.size == columns.size
+  claim if is_forest(columns) {
+    every c in 0..columns.size { result[c] == is_trunk(columns, gap, c) }
+  }
+
+  var trunk = List.filled(columns.size, false)
+  for at, column in gap.newest {
+    invariant trunk.size == columns.size
+      and every c in 0..columns.size { trunk[c] == gap.newest[..at].has(c) }
+
+    trunk[column] = true
+  }
+
+  for at, column in reverse columns {
+    invariant trunk.size == columns.size
+    invariant if is_forest(columns) {
+      every c in 0..columns.size {
+        trunk[c]
+          == (is_newest(gap, c)
+            or any k in at..columns.size { parent(columns, k) == c and is_trunk(columns, gap, k) })
+      }
+    }
+
+    prove if is_forest(columns) { trunk[at] == is_trunk(columns, gap, at) }
+    if trunk[at] and column.origin is :retype(retype) { trunk[retype.parent] = true }
+  }
+
+  trunk
+}
+
+// The columns that scripts could see, and those that they're worked out from.
+fn due_columns(columns: [Column], gap: Gap, trunk: [Bool]) -> List<Bool> {
+  proved require gap.was_live.size == columns.size and trunk.size == columns.size
+  proved require if is_forest(columns) {
+    every c in 0..columns.size { trunk[c] == is_trunk(columns, gap, c) }
+  }
+
+  claim result.size == columns.size
+  claim if is_forest(columns) {
+    every c in 0..columns.size { result[c] == is_due(columns, gap, c) }
+  }
+
+  var due = copy gap.was_live
+  for at in reverse 0..columns.size {
+    invariant due.size == columns.size
+    invariant if is_forest(columns) {
+      every c in 0..columns.size {
+        due[c]
+          == (was_live(gap, c)
+            or any k in at..columns.size { reads(columns, k, c) and is_made(columns, gap, k) })
+      }
+    }
+
+    prove if is_forest(columns) { due[at] == is_due(columns, gap, at) }
+    if not due[at] or trunk[at] { continue }
+    spec before = due
+    sources = columns[at].sources()
+    for done, source in sources {
+      invariant due.size == columns.size
+        and every c in 0..columns.size { due[c] == (before[c] or sources[..done].has(c)) }
+
+      due[source] = true
+    }
+  }
+
+  due
 }

@@ -15,6 +15,23 @@ internal const game = ""
 // of which one at most is live. `root` is the field's first column, and stands for the field.
 internal data Column { root: Size, kind: Kind, origin: Origin }
 
+// The columns that this one is worked out from.
+internal fn Column.sources(self) -> List<Size> {
+  claim every column: Size { result.has(column) == @reads(column) }
+
+  match @origin {
+    :first(program) => program.loads()
+    :retype(retype) => [retype.parent]
+  }
+}
+
+internal spec fn Column.reads(self, column: Int) -> Bool {
+  match @origin {
+    :first(program) => any step in program.code { step.opcode == :load and step.operand == column }
+    :retype(retype) => retype.parent == column
+  }
+}
+
 internal type Origin = first(Program) | retype(Retype)
 
 internal data Retype { parent: Size, forward: Program, back: Program }
