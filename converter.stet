@@ -46,19 +46,18 @@ internal fn Converter.prepare(
   for at in @recipes[class].size..columns.size {
     slot = slots[at]
     (program, sources) = match columns[at].origin {
-      :first(program) => (program, Set.of(program.loads()).keys())
+      :first(program) => (program, program.loads)
       :retype(retype) => (retype.forward, List.filled(1, retype.parent))
     }
 
-    forward =
-      @machine.link(program, sources, sources.map(source => columns[source].kind), edit texts)
+    forward = @machine.link(program, edit texts)
     back = if columns[at].origin is :retype(retype) {
-      @machine.link(retype.back, [], [slot.kind], edit texts)
+      @machine.link(retype.back, edit texts)
     } else {
       none
     }
 
-    constant = if back is none { @machine.constant(forward, sources.size) } else { none }
+    constant = forward.constant()
     is_blank = rows.add_column(u32(class), slot, constant)
     if slot.kind == :text or (is_blank and slot.is_apart()) { @to_discard[class].push(slot) }
 
@@ -100,26 +99,16 @@ internal fn Converter.run(
   claim rows.keeps_references(old rows) and rows.keeps_others(old rows, object)
 
   for step in steps {
-    match step {
-      :make(column) => {
-        recipe = @recipes[object.class][column]
-        for at, source in recipe.sources {
-          word = load(source, object, rows, edit @machine)
-          @machine.registers[recipe.forward.inputs + at] = word
-        }
+    :make(column) | :forward(column) | :back(column) = step
+    edit recipe = @recipes[object.class][column]
+    if step is :make(_) {
+      for at, source in recipe.sources {
+        recipe.forward.set_input(at, load(source, object, rows, edit @machine))
+      }
 
-        store(recipe.slot, recipe.forward, object, edit rows, edit texts, edit @machine)
-      }
-      :forward(column) | :back(column) => {
-        align(
-          @recipes[object.class][column],
-          step is :forward(_),
-          object,
-          edit rows,
-          edit texts,
-          edit @machine,
-        )
-      }
+      store(recipe.slot, edit recipe.forward, object, edit rows, edit texts, edit @machine)
+    } else {
+      align(edit recipe, step is :forward(_), object, edit rows, edit texts, edit @machine)
     }
   }
 
@@ -129,7 +118,7 @@ internal fn Converter.run(
 // A kept value stays if it still stands for the source, since converting might lose detail. Either
 // way, one of the two then converts to exactly the other.
 fn align(
-  recipe: Recipe,
+  edit recipe: Recipe,
   is_forward: Bool,
   object: Object,
   edit rows: Rows,
@@ -138,21 +127,21 @@ fn align(
 ) {
   claim rows.keeps_references(old rows) and rows.keeps_others(old rows, object)
 
-  back = recipe.back else panic("only a retype's column is kept in line")
+  edit back = recipe.back else panic("only a retype's column is kept in line")
   from = if is_forward { recipe.sources[0] } else { recipe.slot }
   to = if is_forward { recipe.slot } else { recipe.sources[0] }
-  convert = if is_forward { recipe.forward } else { back }
-  undo = if is_forward { back } else { recipe.forward }
   source = load(from, object, rows, edit machine)
   kept = load(to, object, rows, edit machine)
-  machine.registers[undo.inputs] = kept
-  stands_for = machine.run(undo, texts)
+  edit undo = if is_forward { back } else { recipe.forward }
+  undo.set_input(0, kept)
+  stands_for = machine.run(edit undo, texts)
   if stands_for == source { return }
   if from.kind == :text and machine.bytes(stands_for, texts) == texts.bytes(source) { return }
   if from.kind == :object and machine.object(stands_for) == machine.object(source) { return }
 
-  machine.registers[convert.inputs] = source
-  store(to, convert, object, edit rows, edit texts, edit machine)
+  edit convert = if is_forward { recipe.forward } else { back }
+  convert.set_input(0, source)
+  store(to, edit convert, object, edit rows, edit texts, edit machine)
   if to.kind == :text { texts.release(kept) }
 }
 
@@ -177,7 +166,7 @@ inline fn load(slot: Slot, object: Object, rows: Rows, edit machine: Machine) ->
 // Runs a routine whose inputs have been loaded, and stores its result.
 inline fn store(
   slot: Slot,
-  routine: Linked,
+  edit routine: Linked,
   object: Object,
   edit rows: Rows,
   edit texts: Texts,
@@ -186,11 +175,11 @@ inline fn store(
   claim rows.keeps_references(old rows) and rows.keeps_others(old rows, object)
 
   match slot.kind {
-    :int | :bool => rows.set_word(object, slot, machine.run(routine, texts))
-    :text => rows.set_word(object, slot, machine.make_text(routine, edit texts))
-    :float => rows.set_pair(object, slot, machine.run(routine, texts))
+    :int | :bool => rows.set_word(object, slot, machine.run(edit routine, texts))
+    :text => rows.set_word(object, slot, machine.make_text(edit routine, edit texts))
+    :float => rows.set_pair(object, slot, machine.run(edit routine, texts))
     :object => {
-      word = machine.run(routine, texts)
+      word = machine.run(edit routine, texts)
       rows.set_reference(object, slot, machine.object(word))
     }
   }

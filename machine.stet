@@ -3,145 +3,148 @@
 // Linking turns a routine's stack code into register code. Its inputs and constants get registers
 // of their own, so an op that only pushes one needs no instruction.
 import ./memo { Memo }
-import ./routines { Opcode, Program }
+import ./routines { Instruction, Opcode, Program }
 import ./texts { Texts, is_counted, max_short_size }
 import ./values { Kind, Object, pack_float, unpack_float }
 
-// These are positions in `Machine.registers`, except that a jump's `result` is where it leads.
+// These are positions in `Linked.registers`, except that a jump's `result` is where it leads.
 data Operation { opcode: Opcode, result: Size, left: Size, right: Size }
 
-// A Program that's ready to run. The caller puts its inputs in the registers from `inputs` on.
+// A Program that's ready to run.
 internal type Linked {
   code: List<Operation>,
-  internal readonly inputs: Size,
+  // Its inputs, its literals, its stack and then its other constants.
+  registers: List<Int>,
+  internal readonly inputs: List<Kind>,
+  internal readonly kind: Kind,
   result: Size,
   otherwise: Int,
   // If it makes a text, and its inputs can be packed into one key.
-  memo: Memoized?,
+  memo: Memo?,
 }
 
-data Memoized { number: Size, inputs: List<Kind> }
+internal inline fn Linked.set_input(edit self, input: Size, word: Int) { @registers[input] = word }
+
+// Returns the result if it's the same whatever the inputs are.
+internal fn Linked.constant(self) -> Int? {
+  if @code.is_empty() and @inputs.is_empty() { @registers[@result] } else { none }
+}
 
 data Span { start: Int, end: Int }
 
 // Each value is one word. A reference's is its position in `objects`. A text's is its number, or if
 // a routine has just made it, the inverse of its position in `spans`.
 internal type Machine {
-  internal registers: List<Int> = [],
   // The references in linked code come first, and stay. The rest are temporary.
   objects: List<Object?> = [none],
   linked_objects: Size = 1,
   // The temporary texts, as parts of `scratch`.
   spans: List<Span> = [],
   scratch: List<u8> = [],
-  memos: List<Memo> = [],
 }
 
 internal fn Machine.new() -> Machine { Machine {} }
 
-// The routine's inputs are of these kinds. They're the columns in `loads`, or else the one value
-// that it converts.
-internal fn Machine.link(
-  edit self,
-  program: Program,
-  loads: [Size],
-  kinds: [Kind],
-  edit texts: Texts,
-) -> Linked {
-  literals = program.literals.map(value => match value {
-    :text(text) => texts.add_lasting(text)
-    :object(object) => @hold(object)
-    else => panic("a number is its own word")
-  })
+internal fn Machine.link(edit self, program: Program, edit texts: Texts) -> Linked {
+  var registers = List.filled(program.inputs.size, 0)
+  for value in program.literals {
+    registers.push(match value {
+      :text(text) => texts.add_lasting(text)
+      :object(object) => @hold(object)
+      else => panic("a number is its own word")
+    })
+  }
 
   @linked_objects = @objects.size
-  inputs = @registers.size
-  stack = inputs + kinds.size
+  var linker = Linker(program, registers)
+  linker.translate(program)
+  Linker { code, holders, .. } = linker
+  operand = program.otherwise.operand
 
-  // The extra register lets every op read a right operand, whether or not it has one.
-  @registers.grow_by(kinds.size + program.depth + 2, 0)
-
-  // For each place on the stack, the register that has its value.
-  var holders = List.filled_by(program.depth + 2, at => Size(stack + at))
-  var code = List<Operation>(), starts = List<Size>()
-  landings =
-    Set.of(program.code.filter_map(step => if step.opcode.is_jump() { step.operand } else { none }))
-  var depth = 0
-  for position, step in program.code {
-    if landings.has(position) { settle(edit holders, depth, stack, edit code) }
-    starts.push(code.size)
-    at = step.at
-    depth = at + 1
-    match step.opcode {
-      :input => holders[at] = inputs
-      :load => holders[at] = inputs + (loads.find(Size(step.operand)) else panic("no such input"))
-      :word | :literal => {
-        holders[at] = @registers.size
-        @registers.push(if step.opcode == :word { step.operand } else { literals[step.operand] })
-      }
-      :jump | :jump_unless => {
-        depth = at
-        settle(edit holders, depth, stack, edit code)
-        code.push(Operation {
-          opcode: step.opcode,
-          result: step.operand,
-          left: holders[at],
-          right: stack,
-        })
-      }
-      else => {
-        code.push(Operation {
-          opcode: step.opcode,
-          result: stack + at,
-          left: holders[at],
-          right: holders[at + 1],
-        })
-
-        holders[at] = stack + at
-      }
-    }
-
-    // What's above the top can only come back by way of a skip, which leaves it in its own
-    // register.
-    for above in depth..min(depth + 1, holders.size) { holders[above] = stack + above }
-  }
-
-  if landings.has(program.code.size) { settle(edit holders, depth, stack, edit code) }
-  starts.push(code.size)
-  for edit operation in code {
-    if operation.opcode.is_jump() { operation.result = starts[operation.result] }
-  }
-
-  otherwise = program.otherwise.operand
+  // A reference's word doesn't last, so it can't be part of a key.
+  has_key = program.inputs.size <= 2 and not program.inputs.has(:object)
   Linked {
     code,
-    inputs,
+    registers: linker.registers,
+    inputs: program.inputs,
+    kind: program.kind,
     result: holders[0],
-    otherwise: if program.otherwise.opcode == :word { otherwise } else { literals[otherwise] },
-    memo: if program.kind == :text and not code.is_empty() { @add_memo(kinds) } else { none },
+    otherwise: if program.otherwise.opcode == :word {
+      operand
+    } else {
+      linker.registers[program.inputs.size + operand]
+    },
+    memo: if program.kind == :text and not code.is_empty() and has_key { Memo() } else { none },
+  }
+}
+
+type Linker {
+  code: List<Operation> = [],
+  registers: List<Int>,
+  // The stack's first register.
+  stack: Size,
+  // For each place on the stack, the register that has its value. What's above the top can only
+  // come back by way of a skip, which leaves it in its own register.
+  holders: List<Size>,
+}
+
+fn Linker.new(program: Program, take registers: List<Int>) -> Linker {
+  stack = registers.size
+
+  // The extra register lets every op read a right operand, whether or not it has one.
+  holders = List.filled_by(program.depth + 1, at => Size(stack + at))
+  registers.grow_by(holders.size, 0)
+  Linker { registers, stack, holders }
+}
+
+fn Linker.translate(edit self, program: Program) {
+  var is_landing = List.filled(program.code.size + 1, false), starts = List<Size>()
+  for position, step in program.code {
+    if is_landing[position] { @settle() }
+    starts.push(@code.size)
+    @add(program, step)
+    if step.opcode.is_jump() { is_landing[step.operand] = true }
+  }
+
+  if is_landing[program.code.size] { @settle() }
+  starts.push(@code.size)
+  for edit operation in @code {
+    if operation.opcode.is_jump() { operation.result = starts[operation.result] }
+  }
+}
+
+fn Linker.add(edit self, program: Program, step: Instruction) {
+  Instruction { opcode, at, operand } = step
+  own = @stack + at
+  match opcode {
+    :input => @holders[at] = operand
+    :literal => @holders[at] = program.inputs.size + operand
+    :word => {
+      @holders[at] = @registers.size
+      @registers.push(operand)
+    }
+    :jump | :jump_unless => {
+      left = replace(edit @holders[at], own)
+      @settle()
+      @code.push(Operation { opcode, result: operand, left, right: left })
+    }
+    else => {
+      left = replace(edit @holders[at], own)
+      right = replace(edit @holders[at + 1], own + 1)
+      @code.push(Operation { opcode, result: own, left, right })
+    }
   }
 }
 
 // Where two branches meet, each has to leave the stack's values in the stack's own registers.
-fn settle(edit holders: [Size], depth: Int, stack: Size, edit code: List<Operation>) {
-  for at in 0..depth {
-    from = replace(edit holders[at], stack + at)
-    if from != stack + at {
-      code.push(Operation { opcode: :load, result: stack + at, left: from, right: from })
+fn Linker.settle(edit self) {
+  for at in 0..@holders.size {
+    own = @stack + at
+    from = replace(edit @holders[at], own)
+    if from != own {
+      @code.push(Operation { opcode: :move, result: own, left: from, right: from })
     }
   }
-}
-
-// Returns the result if it's the same whatever the inputs are.
-internal fn Machine.constant(self, routine: Linked, input_count: Size) -> Int? {
-  if routine.code.is_empty() and input_count == 0 { @registers[routine.result] } else { none }
-}
-
-fn Machine.add_memo(edit self, kinds: [Kind]) -> Memoized? {
-  // A reference's word doesn't last.
-  if kinds.size > 2 or kinds.has(:object) { return none }
-  @memos.push(Memo())
-  Memoized { number: @memos.size - 1, inputs: kinds }
 }
 
 // Returns a word for a reference, which is good until `clear`.
@@ -168,31 +171,34 @@ internal inline fn Machine.clear(edit self) {
 }
 
 // Runs a routine whose result is a text, and makes the caller one of its holders.
-internal fn Machine.make_text(edit self, routine: Linked, edit texts: Texts) -> Int {
-  if routine.memo is some(memo) and @key(memo.inputs, routine.inputs) is some(key) {
-    if @memos[memo.number].get(key) is some(text) { return text }
-    word = @run(routine, texts)
-    if word >= 0 or @memos[memo.number].is_full() or @bytes(word, texts).size > max_short_size {
-      return @keep(word, edit texts)
-    }
-
-    Span { start, end } = @spans[~word]
-    text = texts.add_lasting(@scratch[start..end])
-    @memos[memo.number].add(key, text)
+internal fn Machine.make_text(edit self, edit routine: Linked, edit texts: Texts) -> Int {
+  key = routine.key()
+  if key is some(known) and routine.memo is some(memo) and memo.get(known) is some(text) {
     return text
   }
 
-  @keep(@run(routine, texts), edit texts)
+  word = @run(edit routine, texts)
+  if key is some(new) and edit routine.memo is some(memo) and word < 0 and not memo.is_full() {
+    Span { start, end } = @spans[~word]
+    if end - start <= max_short_size {
+      text = texts.add_lasting(@scratch[start..end])
+      memo.add(new, text)
+      return text
+    }
+  }
+
+  @keep(word, edit texts)
 }
 
-// Packs a routine's inputs into one word, if they fit. A counted text's number may come to mean
-// another text, so it can't be part of a key.
-inline fn Machine.key(self, kinds: [Kind], inputs: Size) -> Int? {
+// Packs a routine's inputs into one word, if it has a memo and they fit. A counted text's number
+// may come to mean another text, so it can't be part of a key.
+inline fn Linked.key(self) -> Int? {
+  if @memo is none { return none }
   var key = 0
-  for at, kind in kinds {
-    word = @registers[inputs + at]
+  for at, kind in @inputs {
+    word = @registers[at]
     if kind == :text and is_counted(word) { return none }
-    if kinds.size == 1 { return word }
+    if @inputs.size == 1 { return word }
     key = (key <<% 32) | Int(u32.wrap(try i32.of(word)))
   }
 
@@ -210,15 +216,15 @@ fn Machine.keep(self, word: Int, edit texts: Texts) -> Int {
 }
 
 // A text or a reference that this returns is good until `clear`.
-internal fn Machine.run(edit self, routine: Linked, texts: Texts) -> Int {
+internal fn Machine.run(edit self, edit routine: Linked, texts: Texts) -> Int {
   var next = 0
   while routine.code.get(next) is some(operation) {
     next += 1
-    left = @registers[operation.left]
-    right = @registers[operation.right]
+    left = routine.registers[operation.left]
+    right = routine.registers[operation.right]
     answer: Int? = match operation.opcode {
       :word | :literal | :input => panic("linking gives each of these a register")
-      :load | :bool_to_int => left
+      :move | :bool_to_int => left
       :add_int => left.checked_add(right)
       :subtract_int => left.checked_sub(right)
       :multiply_int => left.checked_mul(right)
@@ -249,10 +255,10 @@ internal fn Machine.run(edit self, routine: Linked, texts: Texts) -> Int {
       }
     }
 
-    @registers[operation.result] = answer else return routine.otherwise
+    routine.registers[operation.result] = answer else return routine.otherwise
   }
 
-  @registers[routine.result]
+  routine.registers[routine.result]
 }
 
 fn Machine.run_on_text(edit self, opcode: Opcode, left: Int, right: Int, texts: Texts) -> Int? {

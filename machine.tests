@@ -31,11 +31,10 @@ fn evaluate(code: [Op], input: Value, otherwise: Value) -> Value? {
   }
 
   var texts = Texts(), machine = Machine()
-  routine = machine.link(program, [0, 5], [input.kind(), :int], edit texts)
-  word = machine.pack(input, edit texts)
-  machine.registers[routine.inputs] = word
-  machine.registers[routine.inputs + 1] = 7
-  result = machine.run(routine, texts)
+  var routine = machine.link(program, edit texts)
+  routine.set_input(0, machine.pack(input, edit texts))
+  if not program.loads.is_empty() { routine.set_input(1, 7) }
+  result = machine.run(edit routine, texts)
   value = machine.unpack(result, program.kind, texts)
   machine.clear()
   expect texts.size == Int(input is :text(_))

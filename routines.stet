@@ -71,7 +71,8 @@ internal type Opcode =
   | word
   | literal
   | input
-  | load
+  // Only linked code has this.
+  | move
   | add_int
   | subtract_int
   | multiply_int
@@ -110,19 +111,17 @@ internal fn Opcode.is_jump(self) -> Bool { self is :jump | :jump_unless }
 // The stack's depth at each op is known, so `at` says where the first operand and the result are.
 internal data Instruction { opcode: Opcode, at: Size, operand: Int = 0 }
 
-// Checked code. The operand of a `literal` is a position in `literals`, and that of a `load` is a
-// column. `otherwise` is a `word` or a `literal`.
+// Checked code. The operand of a `literal` is a position in `literals`, and that of an `input` is
+// one in `inputs`. `otherwise` is a `word` or a `literal`.
 internal data Program {
   code: List<Instruction>,
   otherwise: Instruction,
   literals: List<Value>,
+  // The kinds of the value that it converts, if there's one, and then of the columns in `loads`.
+  inputs: List<Kind>,
+  loads: List<Size>,
   depth: Size,
   kind: Kind,
-}
-
-// The columns that the code reads.
-internal fn Program.loads(self) -> List<Size> {
-  @code.filter_map(step => if step.opcode == :load { Size(step.operand) } else { none })
 }
 
 // A field that a routine may read.
@@ -171,19 +170,19 @@ type Checker {
   // For each position that a skip leads to, the stack that it brings.
   landings: Map<Int, List<Kind>> = Map(),
   literals: List<Value> = [],
+  inputs: List<Kind>,
+  loads: List<Size> = [],
 }
 
 internal fn compile(routine: Routine, input: Kind?, fields: fn(Str) -> Readable?) -> Program {
-  var checker = Checker {}, code = List<Instruction>(), depth = 0
+  var checker = Checker { inputs: if input is some(kind) { [kind] } else { [] } }
+  var code = List<Instruction>(), depth = 0
   for at, op in routine.code {
     checker.arrive(at)
     code.push(match op {
       :push(value) => checker.push_value(value)
       :input => checker.push(:input, 0, input else fail checker.flawed(:no_input))
-      :field(name) => {
-        field = fields(name) else fail checker.flawed(:no_such_field)
-        checker.push(:load, field.column, field.kind)
-      }
+      :field(name) => checker.push_field(fields(name) else fail checker.flawed(:no_such_field))
       :add | :subtract | :multiply | :divide | :min | :max => checker.apply(op, 2)
       :less | :remainder | :equal | :join => checker.apply(op, 2)
       :invert | :round | :to_int | :to_float | :to_text => checker.apply(op, 1)
@@ -201,7 +200,8 @@ internal fn compile(routine: Routine, input: Kind?, fields: fn(Str) -> Readable?
   kind = routine.otherwise.kind()
   if checker.stack != [kind] { fail checker.flawed(:wrong_result) }
   otherwise = checker.push_value(routine.otherwise)
-  Program { code, otherwise, literals: checker.literals, depth, kind }
+  Checker { literals, inputs, loads, .. } = take checker
+  Program { code, otherwise, literals, inputs, loads, depth, kind }
 }
 
 fn Checker.flawed(self, flaw: Flaw) -> Flawed { Flawed { at: @at, flaw } }
@@ -233,6 +233,18 @@ fn Checker.push_value(edit self, value: Value) -> Instruction {
       @push(:literal, @literals.size - 1, value.kind())
     }
   }
+}
+
+// A field is one input, however often it's read.
+fn Checker.push_field(edit self, field: Readable) -> Instruction {
+  load = @loads.find(field.column) else {
+    @loads.push(field.column)
+    @inputs.push(field.kind)
+    @loads.size - 1
+  }
+
+  input = @inputs.size - @loads.size + load
+  @push(:input, input, @inputs[input])
 }
 
 // Pops operands that all have one kind, and returns it.

@@ -20,14 +20,14 @@ internal fn Column.sources(self) -> List<Size> {
   claim every column: Size { result.has(column) == @reads(column) }
 
   match @origin {
-    :first(program) => program.loads()
+    :first(program) => program.loads
     :retype(retype) => [retype.parent]
   }
 }
 
 internal spec fn Column.reads(self, column: Int) -> Bool {
   match @origin {
-    :first(program) => any step in program.code { step.opcode == :load and step.operand == column }
+    :first(program) => any load in program.loads { load == column }
     :retype(retype) => retype.parent == column
   }
 }
