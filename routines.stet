@@ -4,6 +4,8 @@
 // check rules out all that could go wrong then: each op gets operands of the right kinds, jumps
 // only go forward, and an op that has no answer makes the routine return a value that the modder
 // chose.
+part proofs/routines
+
 import ./values { Kind, Value, pack_float }
 
 // Ops work on a stack. One with two operands pops the right one first, and needs two of one kind.
@@ -113,15 +115,47 @@ internal data Instruction { opcode: Opcode, at: Size, operand: Int = 0 }
 
 // Checked code. The operand of a `literal` is a position in `literals`, and that of an `input` is
 // one in `inputs`. `otherwise` is a `word` or a `literal`.
-internal data Program {
-  code: List<Instruction>,
-  otherwise: Instruction,
-  literals: List<Value>,
+internal type Program {
+  internal readonly code: List<Instruction>,
+  internal readonly otherwise: Instruction,
+  internal readonly literals: List<Value>,
   // The kinds of the value that it converts, if there's one, and then of the columns in `loads`.
-  inputs: List<Kind>,
-  loads: List<Size>,
-  depth: Size,
-  kind: Kind,
+  internal readonly inputs: List<Kind>,
+  internal readonly loads: List<Size>,
+  internal readonly depth: Size,
+  internal readonly kind: Kind,
+  internal readonly effects: ProofOnly<List<Effect>>,
+}
+  claim @effects.size == @code.size and @depth <= @code.size
+  claim every literal in @literals { not is_number(literal.kind()) }
+  claim pushes(@otherwise, @kind, @literals, [])
+  claim stack_at(@effects, 0, @kind) == []
+  // Each instruction gets the operands that it needs, and leaves the stack that the next expects.
+  claim every at, step in @code {
+    is_sound(step, @effects[at], @literals, @inputs)
+      and @effects[at].after.size <= @depth
+      and @effects[at].before.size <= @depth
+  }
+  claim every at, step in @code {
+    step.opcode == :jump or stack_at(@effects, at + 1, @kind) == @effects[at].after
+  }
+  claim every at, step in @code {
+    if step.opcode.is_jump() {
+      at < step.operand <= @code.size
+        and stack_at(@effects, step.operand, @kind) == @effects[at].after
+    }
+  }
+
+// The other fields follow from these.
+pub Program is Equal {
+  fn equals(self, other: Program) -> Bool {
+    @code == other.code
+      and @otherwise == other.otherwise
+      and @literals == other.literals
+      and @inputs == other.inputs
+      and @loads == other.loads
+      and @kind == other.kind
+  }
 }
 
 // A field that a routine may read.
@@ -173,26 +207,48 @@ type Checker {
   inputs: List<Kind>,
   loads: List<Size> = [],
 }
+  claim every literal in @literals { not is_number(literal.kind()) }
 
 internal fn compile(routine: Routine, input: Kind?, fields: fn(Str) -> Readable?) -> Program {
   var checker = Checker { inputs: if input is some(kind) { [kind] } else { [] } }
   var code = List<Instruction>(), depth = 0
+  spec var effects = List<Effect>()
   for at, op in routine.code {
-    checker.arrive(at)
-    code.push(match op {
-      :push(value) => checker.push_value(value)
-      :input => checker.push(:input, 0, input else fail checker.flawed(:no_input))
-      :field(name) => checker.push_field(fields(name) else fail checker.flawed(:no_such_field))
-      :add | :subtract | :multiply | :divide | :min | :max => checker.apply(op, 2)
-      :less | :remainder | :equal | :join => checker.apply(op, 2)
-      :invert | :round | :to_int | :to_float | :to_text => checker.apply(op, 1)
-      :skip(count) => checker.jump(:jump, count, routine.code.size)
-      :skip_unless(count) => {
-        if checker.pop(1) != :bool { fail checker.flawed(:wrong_operands) }
-        checker.jump(:jump_unless, count, routine.code.size)
-      }
-    })
+    invariant code.size == at and effects.size == at and checker.stack.size <= depth <= at
+    invariant if at == 0 {
+      checker.stack == [] and checker.is_reached
+    } else {
+      effects[0].before == []
+        and checker.stack == effects[at - 1].after
+        and checker.is_reached == (code[at - 1].opcode != :jump)
+    }
 
+    invariant every _, stack in checker.landings { stack.size <= depth }
+    invariant every done, step in code {
+      is_sound(step, effects[done], checker.literals, checker.inputs)
+        and effects[done].after.size <= depth
+        and effects[done].before.size <= depth
+    }
+
+    invariant every done in 1..at {
+      code[done - 1].opcode == :jump or effects[done].before == effects[done - 1].after
+    }
+
+    invariant every done, step in code {
+      if step.opcode.is_jump() {
+        done < step.operand <= routine.code.size
+          and if step.operand < at {
+            effects[step.operand].before == effects[done].after
+          } else {
+            checker.landings.get(step.operand) is some(stack) and stack == effects[done].after
+          }
+      }
+    }
+
+    checker.arrive(at)
+    spec before = checker.stack
+    code.push(checker.check(op, routine.code.size, input, fields))
+    spec effects = effects + [Effect { before, after: checker.stack }]
     depth = max(depth, checker.stack.size)
   }
 
@@ -201,7 +257,43 @@ internal fn compile(routine: Routine, input: Kind?, fields: fn(Str) -> Readable?
   if checker.stack != [kind] { fail checker.flawed(:wrong_result) }
   otherwise = checker.push_value(routine.otherwise)
   Checker { literals, inputs, loads, .. } = take checker
-  Program { code, otherwise, literals, inputs, loads, depth, kind }
+  Program { code, otherwise, literals, inputs, loads, depth, kind, effects: proof_only(effects) }
+}
+
+fn Checker.check(
+  edit self,
+  op: Op,
+  end: Size,
+  input: Kind?,
+  fields: fn(Str) -> Readable?,
+) -> Instruction {
+  proved require @is_reached and if input is some(kind) { @inputs.get(0) == kind }
+  claim (old @literals).is_prefix_of(@literals) and (old @inputs).is_prefix_of(@inputs)
+  claim if succeeds {
+    is_sound(result, Effect { before: old @stack, after: @stack }, @literals, @inputs)
+  }
+
+  claim if succeeds { @is_reached == (result.opcode != :jump) }
+  claim if succeeds and result.opcode.is_jump() {
+    old @at < result.operand <= end and @landings.get(result.operand) == @stack
+  }
+
+  claim every target, stack in old @landings { @landings.get(target) == stack }
+  claim every target, stack in @landings { (old @landings).get(target) == stack or stack == @stack }
+
+  match op {
+    :push(value) => @push_value(value)
+    :input => @push(:input, 0, input else fail @flawed(:no_input))
+    :field(name) => @push_field(fields(name) else fail @flawed(:no_such_field))
+    :add | :subtract | :multiply | :divide | :min | :max => @apply(op, 2)
+    :less | :remainder | :equal | :join => @apply(op, 2)
+    :invert | :round | :to_int | :to_float | :to_text => @apply(op, 1)
+    :skip(count) => @jump(:jump, count, end)
+    :skip_unless(count) => {
+      if @pop(1) != :bool { fail @flawed(:wrong_operands) }
+      @jump(:jump_unless, count, end)
+    }
+  }
 }
 
 fn Checker.flawed(self, flaw: Flaw) -> Flawed { Flawed { at: @at, flaw } }
