@@ -16,6 +16,14 @@ type Recipe {
   // Whether a blank row has its first value already.
   is_blank: Bool,
 }
+  claim @forward.kind == @slot.kind and @forward.inputs == @sources.map(source => source.kind)
+  claim if @back is some(back) {
+    @sources.size == 1 and back.kind == @sources[0].kind and back.inputs == [@slot.kind]
+  }
+
+spec fn Recipe.is_linked_in(self, machine: Machine) -> Bool {
+  machine.has_linked(@forward) and if @back is some(back) { machine.has_linked(back) }
+}
 
 internal type Converter {
   // For each class, the recipes of its columns.
@@ -24,6 +32,9 @@ internal type Converter {
   to_discard: List<List<Slot>> = [],
   machine: Machine = Machine(),
 }
+  claim every recipes in @recipes {
+    every recipe in recipes { recipe.is_linked_in(@machine) }
+  }
 
 internal fn Converter.new() -> Converter { Converter {} }
 
@@ -46,7 +57,7 @@ internal fn Converter.prepare(
   for at in @recipes[class].size..columns.size {
     slot = slots[at]
     (program, sources) = match columns[at].origin {
-      :first(program) => (program, program.loads)
+      :first(program) => (program, copy program.loads)
       :retype(retype) => (retype.forward, List.filled(1, retype.parent))
     }
 
@@ -61,13 +72,17 @@ internal fn Converter.prepare(
     is_blank = rows.add_column(u32(class), slot, constant)
     if slot.kind == :text or (is_blank and slot.is_apart()) { @to_discard[class].push(slot) }
 
-    @recipes[class].push(Recipe {
-      slot,
-      sources: sources.map(source => slots[source]),
-      forward,
-      back,
-      is_blank,
-    })
+    from = sources.map(source => slots[source])
+    is_typed = forward.kind == slot.kind
+      and forward.inputs == from.map(source => source.kind)
+      and if back is some(way) {
+        from.size == 1 and way.kind == from[0].kind and way.inputs == [slot.kind]
+      } else {
+        true
+      }
+
+    if not is_typed { panic("a routine was checked for these kinds") }
+    @recipes[class].push(Recipe { slot, sources: from, forward, back, is_blank })
   }
 }
 
@@ -102,7 +117,14 @@ internal fn Converter.run(
     :make(column) | :forward(column) | :back(column) = step
     edit recipe = @recipes[object.class][column]
     if step is :make(_) {
+      spec machine = @machine
+      spec forward = recipe.forward
       for at, source in recipe.sources {
+        invariant @machine.keeps_words(machine) and recipe.forward.is_same_routine(forward)
+        invariant every done in 0..at {
+          @machine.has(recipe.forward.input(done), recipe.sources[done].kind)
+        }
+
         recipe.forward.set_input(at, load(source, object, rows, edit @machine))
       }
 
@@ -125,6 +147,8 @@ fn align(
   edit texts: Texts,
   edit machine: Machine,
 ) {
+  proved require recipe.is_linked_in(machine)
+  claim recipe.is_linked_in(machine) and machine.keeps_words(old machine)
   claim rows.keeps_references(old rows) and rows.keeps_others(old rows, object)
 
   edit back = recipe.back else panic("only a retype's column is kept in line")
@@ -156,8 +180,11 @@ internal fn Converter.discard(self, object: Object, edit rows: Rows, edit texts:
 }
 
 inline fn load(slot: Slot, object: Object, rows: Rows, edit machine: Machine) -> Int {
+  claim machine.has(result, slot.kind) and machine.keeps_words(old machine)
+
   match slot.kind {
-    :int | :bool | :text => rows.word(object, slot)
+    :int | :bool => rows.word(object, slot)
+    :text => Size(rows.word(object, slot))
     :float => rows.pair(object, slot)
     :object => machine.hold(rows.reference(object, slot))
   }
@@ -172,6 +199,8 @@ inline fn store(
   edit texts: Texts,
   edit machine: Machine,
 ) {
+  proved require machine.can_run(routine) and routine.kind == slot.kind
+  claim routine.is_same_routine(old routine) and machine.keeps_words(old machine)
   claim rows.keeps_references(old rows) and rows.keeps_others(old rows, object)
 
   match slot.kind {
