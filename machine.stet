@@ -72,6 +72,8 @@ internal fn Machine.new() -> Machine { Machine {} }
 internal fn Machine.link(edit self, program: Program, edit texts: Texts) -> Linked {
   claim result.inputs == program.inputs and result.kind == program.kind
   claim @has_linked(result) and @keeps_links(old self)
+  claim never panics except [Texts.add_lasting, Texts.add_block]
+  claim terminates
 
   var registers = List.filled(program.inputs.size, 0)
   for done, value in program.literals {
@@ -373,6 +375,17 @@ internal inline fn Machine.clear(edit self) {
 // Runs a routine whose result is a text, and makes the caller one of its holders.
 internal fn Machine.make_text(edit self, edit routine: Linked, edit texts: Texts) -> Int {
   proved require @can_run(routine) and routine.kind == :text
+  claim never panics except [
+    Texts.bytes,
+    Texts.long_position,
+    texts.block_of,
+    Texts.add,
+    Texts.add_lasting,
+    Texts.add_block,
+    Texts.retain,
+    Texts.holders,
+  ]
+  claim terminates
   claim @keeps_words(old self) and routine.is_same_routine(old routine)
 
   key = routine.key()
