@@ -1,5 +1,7 @@
 // These look inside a World. The tests of what its users see are in tests/.
+import ./layouts { ClassLayouts }
 import ./memo { max_entries }
+import ./schema { Column }
 import ./tests/random_play { play, play_in_crowd }
 
 test "a text is freed when it's overwritten, and when its object is removed" {
@@ -50,6 +52,44 @@ test "retypes give the model's fields in a world whose trail predicts each frame
   played = play_in_crowd(u64(each(1..=8)))
   expect played.model.changes(played.model.on).any(change => change is :retype(_))
   expect not played.late.trail.is_lost() and not played.late.page_trail.is_lost()
+}
+
+// plan_laws.stet takes these for granted, as `is_forest`, `is_sound` and `follows`.
+test "columns and layouts are as the laws about plans suppose" (seed: u64) {
+  var world = copy play(seed).late
+  for class in 0..world.schemas.size {
+    columns = copy world.schemas[class].columns
+    for at, column in columns {
+      expect column.sources().all(source => source < at)
+      expect column.root
+        == if column.origin is :retype(retype) { columns[retype.parent].root } else { at }
+    }
+
+    for id in copy world.layouts.classes[class].layouts {
+      expect_sound(world.layouts.all[id], columns)
+      if world.layouts.ready(id) != 0 and id != world.layouts.classes[class].blank { continue }
+
+      world.plan_route(id)
+      from = world.layouts.all[id]
+      target = world.layouts.all[(from.route else panic("it was just planned")).target]
+      expect_sound(target, columns)
+      ClassLayouts { live, last_live, .. } = world.layouts.classes[class]
+      expect live.all(column => target.newest.has(column))
+      expect from.columns.all(column => target.columns.has(column))
+      expect target.newest.all(
+        column => from.newest.has(column) or last_live[column] >= from.version
+      )
+    }
+  }
+}
+
+fn expect_sound(layout: Layout, columns: [Column]) {
+  roots = layout.columns.filter(column => columns[column].root == column)
+  expect layout.newest.map(column => columns[column].root).sorted() == roots
+  expect layout.newest.all(column => layout.columns.has(column))
+  for column in layout.columns {
+    if columns[column].origin is :retype(retype) { expect layout.columns.has(retype.parent) }
+  }
 }
 
 test "objects share a routine's text, until its memo is full" {
