@@ -117,10 +117,7 @@ internal fn Converter.run(
     :make(column) | :forward(column) | :back(column) = step
     edit recipe = @recipes[object.class][column]
     if step is :make(_) {
-      spec machine = @machine
-      spec forward = recipe.forward
       for at, source in recipe.sources {
-        invariant @machine.keeps_words(machine) and recipe.forward.is_same_routine(forward)
         invariant every done in 0..at {
           @machine.has(recipe.forward.input(done), recipe.sources[done].kind)
         }

@@ -221,7 +221,6 @@ fn Linker.add(edit self, program: Program, position: Size) {
 
   Instruction { opcode, at, operand } = program.code[position]
   spec after = program.effects[position].after
-  prove is_sound(step, program.effects[position], program.literals, program.inputs)
   match opcode {
     :input => @push(at, operand, proof_only(after))
     :literal => @push(at, program.inputs.size + operand, proof_only(after))
@@ -269,7 +268,6 @@ fn Linker.apply(edit self, opcode: Opcode, at: Size, after: ProofOnly<List<Kind>
   right = replace(edit @holders[at + 1], own + 1)
   operation = Operation { opcode, result: own, left, right }
   spec next = in_own_registers(@holders, @stack, after)
-  prove is_typed(operation, @fixed, @stacks[@code.size], next)
   @code.push(operation)
   @stacks = proof_only(@stacks + [next])
   @kinds = after
@@ -302,7 +300,6 @@ fn Linker.jump(
   @settle()
   operation = Operation { opcode, result: target, left, right: left }
   spec following = in_own_registers(@holders, @stack, next)
-  prove is_typed(operation, @fixed, @stacks[@code.size], following)
   @code.push(operation)
   @stacks = proof_only(@stacks + [following])
   @kinds = next
@@ -315,10 +312,6 @@ fn Linker.settle(edit self) {
   claim every at in old @code.size..@code.size { @code[at].opcode == :move }
 
   for at in 0..@holders.size {
-    invariant @extends(old self) and @kinds == old @kinds
-    invariant every below in 0..at { @holders[below] == @stack + below }
-    invariant every added in old @code.size..@code.size { @code[added].opcode == :move }
-
     if @holders[at] != @stack + at { @move_home(at) }
   }
 }
@@ -334,7 +327,6 @@ fn Linker.move_home(edit self, at: Size) {
   from = replace(edit @holders[at], @stack + at)
   operation = Operation { opcode: :move, result: @stack + at, left: from, right: from }
   spec next = in_own_registers(@holders, @stack, @kinds)
-  prove is_typed(operation, @fixed, @stacks[@code.size], next)
   @code.push(operation)
   @stacks = proof_only(@stacks + [next])
 }
@@ -444,10 +436,6 @@ internal fn Machine.run(edit self, edit routine: Linked, texts: Texts) -> Int {
   while routine.code.get(next) is some(operation) {
     decreases routine.code.size - next
     invariant 0 <= next <= routine.code.size and @keeps_words(old self)
-    invariant routine.registers.size == old routine.registers.size
-    invariant every at in 0..routine.typing.fixed.size {
-      routine.registers[at] == (old routine.registers)[at]
-    }
 
     invariant every at, word in routine.registers {
       @has(word, kind_in(routine.typing.fixed, routine.typing.stacks[next], at))

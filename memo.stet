@@ -58,10 +58,8 @@ inline fn position(entries: [Entry], key: Int) -> Int {
   mask = entries.size - 1
   var at = Int((u64.wrap(key) *% 0x9e37_79b9_7f4a_7c15).mul_high(u64(entries.size)))
   spec stop = entries.find_where(entry => entry.text == vacant) else 0
-  prove entries[stop].text == vacant
   while entries[at].key != key and entries[at].text != vacant {
     decreases if at <= stop { stop - at } else { stop + entries.size - at }
-    invariant 0 <= at < entries.size
 
     at = (at + 1) & mask
   }

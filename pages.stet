@@ -82,11 +82,7 @@ fn Pages.set_in_new_page(edit self, at: Size, cell: u32) {
   }
 
   var page = Box.of([u32(0); page_cells])
-  for index in 0..page_cells {
-    invariant every done in 0..index { page.value[done] == @blank[done % 2] }
-
-    page.value[index] = @blank[index % 2]
-  }
+  for index in 0..page_cells { page.value[index] = @blank[index % 2] }
 
   page.value[at % page_cells] = cell
   number = at >> page_bits

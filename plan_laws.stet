@@ -34,11 +34,7 @@ internal proof fn late_is_at_once(
   keeps_outlook(columns, routines, row, first, second, outlook)
   reaches_outlook(columns, routines, row, first, outlook)
   reaches_outlook(columns, routines, converted(columns, routines, row, first), second, outlook)
-  prove every c in 0..columns.size {
-    is_trunk(columns, both, c) == is_trunk(columns, first, c)
-  } by {
-    same_trunk(columns, both, first, c)
-  }
+  prove every c in 0..columns.size { is_trunk(columns, both, c) == is_trunk(columns, first, c) }
 
   reaches_outlook(columns, routines, row, both, outlook)
   prove every c in 0..columns.size {
@@ -79,7 +75,6 @@ internal proof fn off_and_on_restores(
   reaches_outlook(columns, routines, row, off, before)
   reaches_outlook(columns, routines, written, on, after)
   root_is_trunk(columns, off, column)
-  held_root_is_trunk(columns, off, on, root(columns, column))
   field_outlook(
     columns,
     routines,

@@ -52,7 +52,6 @@ internal fn Plan.new(columns: [Column], gap: Gap) -> Plan {
   // A trunk is followed only as far as its last column that's due.
   var fed = copy due
   for at, column in columns {
-    invariant fed.size == columns.size
     invariant if is_forest(columns) {
       every c in 0..columns.size {
         fed[c] == if c < at { is_fed(columns, gap, c) } else { is_due(columns, gap, c) }
@@ -116,7 +115,6 @@ fn trunks(columns: [Column], gap: Gap) -> List<Bool> {
   }
 
   for at, column in reverse columns {
-    invariant trunk.size == columns.size
     invariant if is_forest(columns) {
       every c in 0..columns.size {
         trunk[c]
@@ -125,7 +123,6 @@ fn trunks(columns: [Column], gap: Gap) -> List<Bool> {
       }
     }
 
-    prove if is_forest(columns) { trunk[at] == is_trunk(columns, gap, at) }
     if trunk[at] and column.origin is :retype(retype) { trunk[retype.parent] = true }
   }
 
@@ -146,7 +143,6 @@ fn due_columns(columns: [Column], gap: Gap, trunk: [Bool]) -> List<Bool> {
 
   var due = copy gap.was_live
   for at in reverse 0..columns.size {
-    invariant due.size == columns.size
     invariant if is_forest(columns) {
       every c in 0..columns.size {
         due[c]
@@ -155,7 +151,6 @@ fn due_columns(columns: [Column], gap: Gap, trunk: [Bool]) -> List<Bool> {
       }
     }
 
-    prove if is_forest(columns) { due[at] == is_due(columns, gap, at) }
     if not due[at] or trunk[at] { continue }
     spec before = due
     sources = columns[at].sources()

@@ -220,7 +220,6 @@ proof fn only_child(columns: [Column], gap: Gap, k: Int) {
     and trunk_child(columns, gap, above) == k
 
   newest = tip(columns, gap, k)
-  prove is_trunk(columns, gap, above) and not is_newest(gap, above)
   other = trunk_child(columns, gap, above)
   prove tip(columns, gap, other) == newest
   one_way_down(columns, k, other, newest)
@@ -233,16 +232,6 @@ proof fn root_is_trunk(columns: [Column], gap: Gap, c: Int) {
   claim 0 <= root(columns, c) <= c and parent(columns, root(columns, c)) < 0
 
   if parent(columns, c) >= 0 { root_is_trunk(columns, gap, parent(columns, c)) }
-}
-
-proof fn same_trunk(columns: [Column], a: Gap, b: Gap, c: Int) {
-  require a.newest == b.newest
-  decreases columns.size - c
-  claim is_trunk(columns, a, c) == is_trunk(columns, b, c)
-
-  prove every k in c + 1..columns.size { is_trunk(columns, a, k) == is_trunk(columns, b, k) } by {
-    same_trunk(columns, a, b, k)
-  }
 }
 
 // One plan
@@ -331,10 +320,7 @@ proof fn going_up(
           }
   }
 
-  if from < columns.size {
-    going_up(columns, routines, row, gap, outlook, from + 1)
-    prove fits(columns, routines, row, gap, outlook, from)
-  }
+  if from < columns.size { going_up(columns, routines, row, gap, outlook, from + 1) }
 }
 
 proof fn going_down(
@@ -368,14 +354,8 @@ proof fn going_down(
     if is_made(columns, gap, last) {
       so_far =
         run(columns, routines, row, steps_up(columns, gap, 0) + steps_down(columns, gap, last))
-      prove every c in 0..last {
-        if reads(columns, last, c) { is_due(columns, gap, c) and so_far.at(c) == outlook.at(c) }
-      }
 
       same_inputs(columns, routines, so_far, outlook, last)
-      prove fits(columns, routines, row, gap, outlook, last)
-      prove run(columns, routines, row, steps_up(columns, gap, 0) + steps_down(columns, gap, end))
-        == so_far.put(last, outlook.at(last))
     }
   }
 }
@@ -447,11 +427,7 @@ proof fn leaves_trunk(columns: [Column], first: Gap, second: Gap, c: Int) {
       leaves_trunk(columns, first, second, above)
     } else if not is_newest(second, above) {
       other = trunk_child(columns, second, above)
-      if is_trunk(columns, first, other) {
-        only_child(columns, first, other)
-      } else {
-        joins_trunk(columns, first, second, other)
-      }
+      if not is_trunk(columns, first, other) { joins_trunk(columns, first, second, other) }
     }
   }
 }
@@ -502,14 +478,10 @@ proof fn keeps_outlook(
   claim is_outlook(columns, routines, converted(columns, routines, row, first), second, outlook)
 
   reaches_outlook(columns, routines, row, first, outlook)
-  stays_sound(columns, first, second)
   prove every c in 0..columns.size {
     fits(columns, routines, converted(columns, routines, row, first), second, outlook, c)
   } by {
     turn_is_reached(columns, first, second, c)
-    prove fits(columns, routines, row, first, outlook, c)
-    prove if is_newest(second, c) { is_reached(columns, first, c) }
-    cases is_trunk(columns, first, c), is_trunk(columns, second, c)
   }
 }
 
@@ -540,11 +512,7 @@ proof fn reached_is_closed(columns: [Column], gap: Gap, k: Int, c: Int) {
   require is_reached(columns, gap, k), needs(columns, gap, k, c)
   claim is_reached(columns, gap, c)
 
-  if is_trunk(columns, gap, k) {
-    only_child(columns, gap, c)
-  } else {
-    prove is_due(columns, gap, c)
-  }
+  if is_trunk(columns, gap, k) { only_child(columns, gap, c) }
 }
 
 proof fn due_is_least(columns: [Column], gap: Gap, chosen: [Bool], c: Int) {
@@ -566,10 +534,7 @@ proof fn reached_is_least(columns: [Column], gap: Gap, chosen: [Bool], c: Int) {
 
   due_is_least(columns, gap, chosen, c)
   above = parent(columns, c)
-  if is_trunk(columns, gap, c) and above >= 0 {
-    prove is_trunk(columns, gap, above) and needs(columns, gap, above, c)
-    reached_is_least(columns, gap, chosen, above)
-  }
+  if is_trunk(columns, gap, c) and above >= 0 { reached_is_least(columns, gap, chosen, above) }
 }
 
 proof fn reached_by_both(columns: [Column], first: Gap, second: Gap, both: Gap, column: Int) {
@@ -588,11 +553,7 @@ proof fn reached_by_both(columns: [Column], first: Gap, second: Gap, both: Gap, 
   all = range_list(0, columns.size)
   late = all.map(c => is_reached(columns, both, c))
   at_once = all.map(c => is_reached(columns, first, c) or is_reached(columns, second, c))
-  prove every c in 0..columns.size {
-    is_trunk(columns, both, c) == is_trunk(columns, first, c)
-  } by {
-    same_trunk(columns, both, first, c)
-  }
+  prove every c in 0..columns.size { is_trunk(columns, both, c) == is_trunk(columns, first, c) }
 
   prove every c in 0..columns.size { turns_are_reached(columns, first, second, c) } by {
     turn_is_reached(columns, first, second, c)
@@ -600,41 +561,24 @@ proof fn reached_by_both(columns: [Column], first: Gap, second: Gap, both: Gap, 
 
   all_reached_is_closed(columns, first)
   all_reached_is_closed(columns, second)
-  all_reached_is_closed(columns, both)
+
+  // What the late plan reaches is closed for each of the other two, so they reach no more.
   prove is_closed(columns, first, late)
   prove every c in 0..columns.size {
     if is_reached(columns, first, c) { late[c] }
-  } by {
-    reached_is_least(columns, first, late, c)
   }
 
   prove every k in 0..columns.size {
     every c in 0..columns.size {
       needs(columns, first, k, c) == needs(columns, second, k, c) or is_reached(columns, first, c)
     }
-  } by {
-    needs_turn(columns, first, second, k, c)
   }
 
-  prove is_closed(columns, second, late)
   reached_is_least(columns, second, late, column)
+
+  // What those two reach is closed for the late plan, so it reaches no more.
   prove is_closed(columns, both, at_once)
   reached_is_least(columns, both, at_once, column)
-}
-
-proof fn needs_turn(columns: [Column], first: Gap, second: Gap, k: Int, c: Int) {
-  require is_forest(columns), is_sound(columns, first), follows(columns, first, second)
-  require 0 <= k < columns.size, 0 <= c < columns.size
-  claim needs(columns, first, k, c) == needs(columns, second, k, c) or is_reached(columns, first, c)
-
-  turn_is_reached(columns, first, second, k)
-  turn_is_reached(columns, first, second, c)
-  if is_reached(columns, first, k) and needs(columns, first, k, c) {
-    reached_is_closed(columns, first, k, c)
-  }
-
-  if parent(columns, c) == k and is_trunk(columns, first, c) { prove is_trunk(columns, first, k) }
-  if parent(columns, c) == k and is_trunk(columns, second, c) { prove is_trunk(columns, second, k) }
 }
 
 proof fn all_reached_is_closed(columns: [Column], gap: Gap) {
@@ -678,15 +622,10 @@ proof fn field_outlook(
 
   claim of_a.at(column) == of_b.at(column)
 
-  prove fits(columns, routines, a, gap, of_a, column)
-    and fits(columns, routines, b, gap, of_b, column)
-
   if not is_trunk(columns, gap, column) {
     field_outlook(columns, routines, a, b, gap, of_a, of_b, parent(columns, column))
   } else if not is_newest(gap, column) {
     below = trunk_child(columns, gap, column)
     field_outlook(columns, routines, a, b, gap, of_a, of_b, below)
-    prove fits(columns, routines, a, gap, of_a, below)
-      and fits(columns, routines, b, gap, of_b, below)
   }
 }
