@@ -77,6 +77,7 @@ pub type World {
   // Mods that conflict are never on together.
   claim every schema in @schemas { not schema.has_conflict(@mods_on) }
   claim every name in @mods_on { @installed.has(name) }
+  // A switch only checks the classes that its mod lists, so the list has to be complete.
   claim every at, schema in @schemas {
     every mod: Text {
       if mod != game and schema.is_changed_by(mod) {
@@ -86,10 +87,11 @@ pub type World {
     }
   }
   claim not @installed.has(game)
+  // Converting, reading, writing and switching neither end a reference nor revive one.
   claim every pub method except [spawn, remove] { @keeps_references(old self) }
+  claim every pub method { @layouts.keeps_slots(old @layouts) }
   // A read or a write doesn't look the last object up again, so it has to be there, and be up to
   // date if any field is ready.
-  claim every pub method { @layouts.keeps_slots(old @layouts) }
   claim every object: Object {
     if @last.class == object.class and @last.key == object.key() {
       @rows.standing(object) == :alive
@@ -304,6 +306,7 @@ pub inline fn World.class_of(self, object: Object) -> Class? {
 }
 
 pub fn World.spawn(edit self, class: Class) -> Object fails Full {
+  claim fails == (old @rows).is_full(class.index)
   claim if fails { identical(self, old self) }
   claim @rows.keeps_others(old @rows, none)
   claim if succeeds {
@@ -386,9 +389,13 @@ spec fn World.only_converted(self, before: World, object: Object) -> Bool {
     and if before.is_up_to_date(object) { @has_objects_of(before) }
 }
 
-// The object is there and up to date, and the field holds this value.
+// The object is there, and up to date.
+spec fn World.is_current(self, object: Object) -> Bool {
+  @standing(object) == :alive and @is_up_to_date(object)
+}
+
 spec fn World.holds(self, object: Object, field: Field, value: Stored) -> Bool {
-  @standing(object) == :alive and @is_up_to_date(object) and @stored(object, field) == value
+  @is_current(object) and @stored(object, field) == value
 }
 
 // No other object has changed. Nor has another field of this one, unless it had to be converted.
@@ -405,6 +412,7 @@ spec fn World.only_wrote(self, before: World, object: Object, field: Field) -> B
 
 pub fn World.get(edit self, object: Object, field: Field) -> Value fails AccessError {
   claim @only_converted(old self, object)
+  claim if succeeds { @is_current(object) } else { @has_objects_of(old self) }
 
   match field.kind {
     :int => :int(@int(object, field))
@@ -417,6 +425,7 @@ pub fn World.get(edit self, object: Object, field: Field) -> Value fails AccessE
 
 pub fn World.set(edit self, object: Object, field: Field, value: Value) fails AccessError {
   claim @only_wrote(old self, object, field)
+  claim if succeeds { @is_current(object) } else { @has_objects_of(old self) }
 
   match value {
     :int(number) => @set_int(object, field, number)
@@ -432,7 +441,7 @@ pub fn World.set(edit self, object: Object, field: Field, value: Value) fails Ac
 pub inline fn World.int(edit self, object: Object, field: Field) -> Int fails AccessError {
   claim if (old self).can_use(object, field, :int) { succeeds }
   claim @only_converted(old self, object)
-  claim if succeeds { @holds(object, field, :word(result)) }
+  claim if succeeds { @holds(object, field, :word(result)) } else { @has_objects_of(old self) }
 
   @touch(object, field, :int)
   @rows.narrow_word(object, field.slot) else @wide_int(object, field.slot)
@@ -441,7 +450,7 @@ pub inline fn World.int(edit self, object: Object, field: Field) -> Int fails Ac
 pub inline fn World.set_int(edit self, object: Object, field: Field, value: Int) fails AccessError {
   claim if (old self).can_use(object, field, :int) { succeeds }
   claim @only_wrote(old self, object, field)
-  claim if succeeds { @holds(object, field, :word(value)) }
+  claim if succeeds { @holds(object, field, :word(value)) } else { @has_objects_of(old self) }
 
   @touch(object, field, :int)
   @rows.set_word(object, field.slot, value)
@@ -454,6 +463,8 @@ pub inline fn World.float(edit self, object: Object, field: Field) -> F64 fails 
     @stored(object, field) is :word(bits)
       and @holds(object, field, :word(bits))
       and identical(result, unpack_float(bits))
+  } else {
+    @has_objects_of(old self)
   }
 
   @touch(object, field, :float)
@@ -464,7 +475,11 @@ pub inline fn World.set_float(edit self, object: Object, field: Field, value: F6
     fails AccessError {
   claim if (old self).can_use(object, field, :float) { succeeds }
   claim @only_wrote(old self, object, field)
-  claim if succeeds { @holds(object, field, :word(pack_float(value))) }
+  claim if succeeds {
+    @holds(object, field, :word(pack_float(value)))
+  } else {
+    @has_objects_of(old self)
+  }
 
   @touch(object, field, :float)
   @rows.set_pair(object, field.slot, pack_float(value))
@@ -474,7 +489,9 @@ pub inline fn World.bool(edit self, object: Object, field: Field) -> Bool fails 
   claim if (old self).can_use(object, field, :bool) { succeeds }
   claim @only_converted(old self, object)
   claim if succeeds {
-    @holds(object, field, @stored(object, field)) and result == (@stored(object, field) != :word(0))
+    @is_current(object) and result == (@stored(object, field) != :word(0))
+  } else {
+    @has_objects_of(old self)
   }
 
   @touch(object, field, :bool)
@@ -485,7 +502,7 @@ pub inline fn World.set_bool(edit self, object: Object, field: Field, value: Boo
     fails AccessError {
   claim if (old self).can_use(object, field, :bool) { succeeds }
   claim @only_wrote(old self, object, field)
-  claim if succeeds { @holds(object, field, :word(Int(value))) }
+  claim if succeeds { @holds(object, field, :word(Int(value))) } else { @has_objects_of(old self) }
 
   @touch(object, field, :bool)
   @rows.set_word(object, field.slot, Int(value))
@@ -495,7 +512,11 @@ pub inline fn World.set_bool(edit self, object: Object, field: Field, value: Boo
 pub inline fn World.object(edit self, object: Object, field: Field) -> Object? fails AccessError {
   claim if (old self).can_use(object, field, :object) { succeeds }
   claim @only_converted(old self, object)
-  claim if succeeds { @holds(object, field, stored_reference(result)) }
+  claim if succeeds {
+    @holds(object, field, stored_reference(result))
+  } else {
+    @has_objects_of(old self)
+  }
 
   @touch(object, field, :object)
   if @trail.is_lost() { @scout.note_reference(object.class, field.slot) }
@@ -506,7 +527,11 @@ pub inline fn World.set_object(edit self, object: Object, field: Field, value: O
     fails AccessError {
   claim if (old self).can_use(object, field, :object) { succeeds }
   claim @only_wrote(old self, object, field)
-  claim if succeeds { @holds(object, field, stored_reference(value)) }
+  claim if succeeds {
+    @holds(object, field, stored_reference(value))
+  } else {
+    @has_objects_of(old self)
+  }
 
   @touch(object, field, :object)
   @rows.set_reference(object, field.slot, value)
@@ -515,7 +540,7 @@ pub inline fn World.set_object(edit self, object: Object, field: Field, value: O
 pub fn World.text(edit self, object: Object, field: Field) -> Text fails AccessError {
   claim if (old self).can_use(object, field, :text) { succeeds }
   claim @only_converted(old self, object)
-  claim if succeeds { @holds(object, field, @stored(object, field)) }
+  claim if succeeds { @is_current(object) } else { @has_objects_of(old self) }
 
   @touch(object, field, :text)
   @texts.get(@rows.word(object, field.slot))
@@ -524,7 +549,7 @@ pub fn World.text(edit self, object: Object, field: Field) -> Text fails AccessE
 pub fn World.set_text(edit self, object: Object, field: Field, value: Str) fails AccessError {
   claim if (old self).can_use(object, field, :text) { succeeds }
   claim @only_wrote(old self, object, field)
-  claim if succeeds { @holds(object, field, @stored(object, field)) }
+  claim if succeeds { @is_current(object) } else { @has_objects_of(old self) }
 
   @touch(object, field, :text)
   @texts.release(@rows.word(object, field.slot))

@@ -1,4 +1,4 @@
-import outlive { AccessError, BadRoutine, FieldName, Mod, Refusal, Routine }
+import outlive { AccessError, BadRoutine, FieldName, Mod, Op, Refusal, Routine }
 import ./village { apply, conflict, creature_field, look, magic, renaming, spawn, village, write }
 
 fn retyping(name: Str, field: Str, forward: Routine, back: Routine) -> Mod {
@@ -93,6 +93,20 @@ test "the very same retype by two mods is made once" {
   for name in ["a", "b"] { apply(edit world, retyping(name, "health", tenfold, tenth)) }
   world.switch_off("a")
   expect look(edit world, ann, "health") == :int(100)
+}
+
+test "retypes that differ in any one detail aren't the same" {
+  var world = village()
+  code: List<Op> = [:input, :to_text, :push(:text("%")), :join]
+  apply(edit world, retyping("a", "health", Routine(code, :text("")), to_int()))
+  (forward, back) = each(
+    (Routine(code, :text("?")), to_int()),
+    (Routine([:input, :to_text, :push(:text("!")), :join], :text("")), to_int()),
+    (Routine(code, :text("")), Routine([:input, :to_int], :int(1))),
+  )
+
+  world.install(retyping("b", "health", forward, back))
+  expect world.switch_on("b") fails (conflict("health", "a", "b", :retypes))
 }
 
 test "a retype has to lead back to the old kind, and can't read other fields" {
