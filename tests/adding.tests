@@ -115,3 +115,15 @@ test "a class with no fields can gain one, and lose it again" {
   expect world.catch_up() == 1 and look(edit world, rock, "name") is none
   expect world.remove(rock)
 }
+
+test "objects don't share a text that was made from different references" {
+  var world = village(), gossip = Mod("gossip")
+  [ann, bo] = List.filled_by(2, _ => spawn(edit world, "Creature")) else panic("there are two")
+  write(edit world, ann, "friend", :object(bo))
+  write(edit world, bo, "friend", :object(ann))
+  likes_ann = Routine([:field("friend"), :push(:object(ann)), :equal, :to_text], :text(""))
+  gossip.add("Creature", "likes_ann", likes_ann)
+  apply(edit world, gossip)
+  expect look(edit world, ann, "likes_ann") == :text("false")
+  expect look(edit world, bo, "likes_ann") == :text("true")
+}
