@@ -11,7 +11,7 @@
 2. A reference leads to the same object whatever mods come and go, and never to another one.
 3. Switching a mod off and on gives me back its fields exactly.
 4. Two mods that change one field incompatibly are refused, and a refusal changes nothing.
-5. Applying a mod is quick however large my world is, because it touches no object. So is the first read or write after it, which pays for one object and not for its class.
+5. Applying a mod is quick however large my world is, because it touches no object. So is the first read or write after it, which makes room for one object and not for its whole class.
 6. A mod that was accepted can't crash or hang the game later, when an object is converted.
 
 ## Other rules that a user would notice

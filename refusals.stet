@@ -69,7 +69,7 @@ pub AccessError is Shown {
   fn text(self) -> Text { @message }
 }
 
-// A world has room for 2^32 objects.
+// A class has room for 2^32 objects.
 pub data Full {}
 
 pub Full is Shown {
