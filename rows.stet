@@ -264,6 +264,10 @@ internal inline fn Rows.object_at(self, class: u32, row: u32) -> Object? {
 }
 
 internal fn Rows.is_full(self, class: u32) -> Bool {
+  claim if result {
+    @tables.get(class) is some(full) and full.grid.row_count > 0xffff_ffff
+  }
+
   table = @tables[class]
   table.vacant.is_empty() and table.grid.row_count >= 1 << 32
 }
