@@ -45,6 +45,51 @@ test "a write while the mod is off isn't undone when it comes back" {
   expect look(edit world, ann, "health") == :float(2.0)
 }
 
+// Both of these round down, so 1 °C is 33 °F, and 33 °F is 0 °C.
+fn to_fahrenheit() -> Routine {
+  scaled: List<Op> = [:input, :push(:int(9)), :multiply, :push(:int(5)), :divide]
+  Routine(scaled + [:push(:int(32)), :add], :int(0))
+}
+
+fn to_celsius() -> Routine {
+  shifted: List<Op> = [:input, :push(:int(32)), :subtract]
+  Routine(shifted + [:push(:int(5)), :multiply, :push(:int(9)), :divide], :int(0))
+}
+
+test "a write while the mod is off is converted, even if the mod's old value leads back to it" {
+  var world = village()
+  ann = spawn(edit world, "Creature")
+  apply(edit world, retyping("imperial", "level", to_fahrenheit(), to_celsius()))
+  world.switch_off("imperial")
+  expect look(edit world, ann, "level") == :int(1)
+  write(edit world, ann, "level", :int(0))
+  world.switch_on("imperial")
+  expect look(edit world, ann, "level") == :int(32)
+}
+
+test "a write while the mod is on is converted, even if the game's old value leads to it" {
+  var world = village()
+  ann = spawn(edit world, "Creature")
+  apply(edit world, retyping("metric", "level", to_celsius(), to_fahrenheit()))
+  for (celsius, fahrenheit) in [(1, 33), (0, 32)] {
+    write(edit world, ann, "level", :int(celsius))
+    world.switch_off("metric")
+    expect look(edit world, ann, "level") == :int(fahrenheit)
+    world.switch_on("metric")
+  }
+}
+
+test "a creature that's killed while a mod is off stays dead, though the way back gives 0 too" {
+  var world = village()
+  ann = spawn(edit world, "Creature")
+  label = Routine([:input, :to_text, :push(:text(" hp")), :join], :text(""))
+  apply(edit world, retyping("labels", "health", label, to_int()))
+  world.switch_off("labels")
+  write(edit world, ann, "health", :int(0))
+  world.switch_on("labels")
+  expect look(edit world, ann, "health") == :text("0 hp")
+}
+
 test "a value that a routine has no answer for isn't lost" {
   var world = village()
   ann = spawn(edit world, "Creature")
