@@ -87,6 +87,45 @@ internal proof fn off_and_on_restores(
   )
 }
 
+// A write is never undone. One conversion takes a field across a retype, in either direction, and
+// another takes it back. If the value on the near side has changed by then, the hidden side gets
+// just what the routine makes of it, whatever it had kept.
+internal proof fn a_change_is_converted(
+  columns: [Column],
+  routines: Routines,
+  row: Row,
+  there: Gap,
+  written: Row,
+  home: Gap,
+  retype: Size,
+) {
+  require is_forest(columns), is_sound(columns, there), follows(columns, there, home)
+  require parent(columns, retype) >= 0
+  require is_trunk(columns, there, retype) != is_trunk(columns, home, retype)
+
+  spec is_forward = is_trunk(columns, there, retype)
+  spec near = if is_forward { parent(columns, retype) } else { retype }
+  spec hidden = if is_forward { retype } else { parent(columns, retype) }
+  spec before = converted(columns, routines, row, there)
+  spec after = converted(columns, routines, written, home)
+
+  require written.at(hidden) == before.at(hidden), is_reached(columns, home, hidden)
+
+  claim if after.at(near) != before.at(near) {
+    after.at(hidden)
+      == if is_forward {
+        routines.forward(retype, after.at(near))
+      } else {
+        routines.back(retype, after.at(near))
+      }
+  }
+
+  stays_sound(columns, there, home)
+  turn_is_reached(columns, there, home, retype)
+  reaches_outlook(columns, routines, row, there, find_outlook(columns, routines, row, there))
+  reaches_outlook(columns, routines, written, home, find_outlook(columns, routines, written, home))
+}
+
 // Rows and steps
 
 // Any routines at all, as tables from a column and its inputs to a result.

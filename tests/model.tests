@@ -89,7 +89,12 @@ pub data ModelField { form: Form, names: List<Text> }
 
 pub fn ModelField.name(self) -> Str { @names[@names.size - 1] }
 
-pub data ModelObject { class: Text, values: Map<Form, Value> = Map() }
+pub data ModelObject {
+  class: Text,
+  values: Map<Form, Value> = Map(),
+  // For two forms, what the first held when a value last went between them, either way.
+  last_carried: Map<(Form, Form), Value> = Map(),
+}
 
 // Mods are known by their positions, and the first is the game.
 pub data Model { mods: List<ModelMod>, on: Set<Int>, hero: Object, objects: List<ModelObject> = [] }
@@ -182,30 +187,25 @@ fn ModelObject.apply(edit self, earlier: [Change], changes: [Change], hero: Obje
       }
       :rename(_, _) => {}
       :retype(form) => if form.class == @class {
-        (forward, back) = form.retypes[form.retypes.size - 1]
-        @carry(form.before(), form, forward, back, hero)
+        (forward, _) = form.retypes[form.retypes.size - 1]
+        @carry(form.before(), form, forward, hero)
       }
     }
   }
 }
 
 fn ModelObject.step_back(edit self, form: Form, hero: Object) {
-  (forward, back) = form.retypes[form.retypes.size - 1]
-  @carry(form, form.before(), back, forward, hero)
+  (_, back) = form.retypes[form.retypes.size - 1]
+  @carry(form, form.before(), back, hero)
 }
 
 // The value that a form had before comes back, unless the field has moved on from it.
-fn ModelObject.carry(
-  edit self,
-  from: Form,
-  to: Form,
-  there: Conversion,
-  home: Conversion,
-  hero: Object,
-) {
+fn ModelObject.carry(edit self, from: Form, to: Form, conversion: Conversion, hero: Object) {
   value = @value(from)
-  if @values.get(to) is some(kept) and is_exactly(convert(home, kept, hero), value) { return }
-  @values[to] = convert(there, value, hero)
+  if @last_carried.get((from, to)) is some(last) and is_exactly(last, value) { return }
+  @values[to] = convert(conversion, value, hero)
+  @last_carried[(from, to)] = value
+  @last_carried[(to, from)] = @value(to)
 }
 
 pub fn ModelObject.value(self, form: Form) -> Value {
