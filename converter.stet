@@ -126,6 +126,9 @@ internal fn Converter.run(
       }
 
       store(recipe.slot, edit recipe.forward, object, edit rows, edit texts, edit @machine)
+
+      // The row's last object may have left a mark.
+      if recipe.back is not none { rows.set_original(object, recipe.slot, false) }
     } else {
       align(edit recipe, step is :forward(_), object, edit rows, edit texts, edit @machine)
     }
@@ -134,8 +137,12 @@ internal fn Converter.run(
   @machine.clear()
 }
 
-// A kept value stays if it still stands for the source, since converting might lose detail. Either
-// way, one of the two then converts to exactly the other.
+// A kept value stays if the source was converted from it and hasn't changed since, as converting
+// might lose detail. Otherwise the source becomes the original. Either way, the original then
+// converts to exactly the other value.
+//
+// It isn't enough that the kept value converts to the source. The routines needn't be inverses, so
+// a script may have written just that.
 fn align(
   edit recipe: Recipe,
   is_forward: Bool,
@@ -153,12 +160,15 @@ fn align(
   to = if is_forward { recipe.slot } else { recipe.sources[0] }
   source = load(from, object, rows, edit machine)
   kept = load(to, object, rows, edit machine)
-  edit undo = if is_forward { back } else { recipe.forward }
-  undo.set_input(0, kept)
-  stands_for = machine.run(edit undo, texts)
-  if stands_for == source { return }
-  if from.kind == :text and machine.bytes(stands_for, texts) == texts.bytes(source) { return }
-  if from.kind == :object and machine.object(stands_for) == machine.object(source) { return }
+  if rows.is_original(object, recipe.slot) == is_forward {
+    edit undo = if is_forward { back } else { recipe.forward }
+    undo.set_input(0, kept)
+    before = machine.run(edit undo, texts)
+    if before == source { return }
+    if from.kind == :text and machine.bytes(before, texts) == texts.bytes(source) { return }
+    if from.kind == :object and machine.object(before) == machine.object(source) { return }
+    rows.set_original(object, recipe.slot, not is_forward)
+  }
 
   edit convert = if is_forward { recipe.forward } else { back }
   convert.set_input(0, source)

@@ -1,8 +1,8 @@
 // What plans are proved to do, for any columns, routines and values. Nothing here is built.
 //
-// A row is taken to be a number for each column, and `run` says what each step does to it. That
-// converter.stet does the same to real rows, and that layouts.stet describes each gap truly, is
-// only tested.
+// A row is taken to be a number and a mark for each column, and `run` says what each step does to
+// it. That converter.stet does the same to real rows, and that layouts.stet describes each gap
+// truly, is only tested.
 part of plans
 
 // Converting a row twice leaves it just as one conversion for both gaps does, in its hidden columns
@@ -25,6 +25,7 @@ internal proof fn late_is_at_once(
   spec late = converted(columns, routines, row, both)
   claim is_sound(columns, second)
   claim every c in 0..columns.size { at_once.at(c) == late.at(c) }
+  claim every c in 0..columns.size { at_once.is_original(c) == late.is_original(c) }
   claim every c in 0..columns.size {
     holds_after(columns, second, c) == holds_after(columns, both, c)
   }
@@ -42,6 +43,13 @@ internal proof fn late_is_at_once(
       == (is_reached(columns, first, c) or is_reached(columns, second, c))
   } by {
     reached_by_both(columns, first, second, both, c)
+  }
+
+  prove every c in 0..columns.size {
+    is_crossed(columns, both, c)
+      == (is_crossed(columns, first, c) or is_crossed(columns, second, c))
+  } by {
+    turn_is_reached(columns, first, second, c)
   }
 }
 
@@ -63,6 +71,7 @@ internal proof fn off_and_on_restores(
   require every c in 0..columns.size {
     if root(columns, c) == root(columns, column) {
       written.at(c) == converted(columns, routines, row, off).at(c)
+        and written.is_original(c) == converted(columns, routines, row, off).is_original(c)
     }
   }
 
@@ -110,6 +119,7 @@ internal proof fn a_change_is_converted(
   spec after = converted(columns, routines, written, home)
 
   require written.at(hidden) == before.at(hidden), is_reached(columns, home, hidden)
+  require written.is_original(retype) == before.is_original(retype)
 
   claim if after.at(near) != before.at(near) {
     after.at(hidden)
@@ -150,12 +160,19 @@ spec fn Routines.back(self, column: Int, input: u64) -> u64 {
   @backs.get((column, input)) else 0
 }
 
-internal spec data Row { values: SpecMap<Size, u64> }
+internal spec data Row { values: SpecMap<Size, u64>, originals: SpecMap<Size, Bool> }
 
 spec fn Row.at(self, column: Int) -> u64 { @values.get(column) else 0 }
 
 spec fn Row.put(self, column: Size, value: u64) -> Row {
-  Row { values: @values.with_entry(column, value) }
+  Row { ..self, values: @values.with_entry(column, value) }
+}
+
+// Whether a retype's parent was converted from it, and not the other way around.
+spec fn Row.is_original(self, column: Int) -> Bool { @originals.get(column) else false }
+
+spec fn Row.mark(self, column: Size, is_original: Bool) -> Row {
+  Row { ..self, originals: @originals.with_entry(column, is_original) }
 }
 
 // What a column starts as.
@@ -165,21 +182,35 @@ spec fn made(columns: [Column], routines: Routines, row: Row, c: Int) -> u64 {
     .map(other => if reads(columns, c, other) { row.at(other) } else { 0 }))
 }
 
-// In each direction, a kept value stays if it converts to its neighbor's.
-spec fn carried_down(routines: Routines, c: Int, above: u64, kept: u64) -> u64 {
-  if routines.back(c, kept) == above { kept } else { routines.forward(c, above) }
+// In each direction, a kept value stays if it's the original and still converts to its neighbor's.
+spec fn keeps_child(routines: Routines, row: Row, c: Int, above: u64) -> Bool {
+  row.is_original(c) and routines.back(c, row.at(c)) == above
 }
 
-spec fn carried_up(routines: Routines, c: Int, below: u64, kept: u64) -> u64 {
-  if routines.forward(c, kept) == below { kept } else { routines.back(c, below) }
+spec fn keeps_parent(routines: Routines, row: Row, c: Int, parent_column: Int, below: u64) -> Bool {
+  not row.is_original(c) and routines.forward(c, row.at(parent_column)) == below
+}
+
+spec fn carried_down(routines: Routines, row: Row, c: Int, above: u64) -> u64 {
+  if keeps_child(routines, row, c, above) { row.at(c) } else { routines.forward(c, above) }
+}
+
+spec fn carried_up(routines: Routines, row: Row, c: Int, parent_column: Int, below: u64) -> u64 {
+  is_kept = keeps_parent(routines, row, c, parent_column, below)
+  if is_kept { row.at(parent_column) } else { routines.back(c, below) }
 }
 
 spec fn take_step(columns: [Column], routines: Routines, row: Row, step: Step) -> Row {
   match step {
-    :make(c) => row.put(c, made(columns, routines, row, c))
-    :forward(c) => row.put(c, carried_down(routines, c, row.at(parent(columns, c)), row.at(c)))
+    :make(c) => row.put(c, made(columns, routines, row, c)).mark(c, false)
+    :forward(c) => {
+      above = row.at(parent(columns, c))
+      row.put(c, carried_down(routines, row, c, above))
+        .mark(c, keeps_child(routines, row, c, above))
+    }
     :back(c) => if Size.of(parent(columns, c)) is some(above) {
-      row.put(above, carried_up(routines, c, row.at(c), row.at(above)))
+      row.put(above, carried_up(routines, row, c, above, row.at(c)))
+        .mark(c, not keeps_parent(routines, row, c, above, row.at(c)))
     } else {
       row
     }

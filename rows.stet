@@ -5,6 +5,7 @@
 // columns is kept apart, in pages, under the same row numbers. So a mod can add a column without
 // making room in any row, and the column stays where it is while the mod is off.
 import ./grid { Grid, Width, fetched_cells }
+import ./marks { Marks }
 import ./pages { Pages }
 import ./trail { Spot }
 import ./values { Kind, Object }
@@ -55,6 +56,8 @@ type Table {
   blank: List<u32>,
   // Each column has three of these, for values of one, two and three cells. Most stay empty.
   apart: List<Pages> = [],
+  // For each column, the rows where it `is_original`. Only a retype's are ever marked.
+  originals: List<Marks> = [],
   vacant: List<u32> = [],
 }
   // A vacant row has no object and isn't retired, and none is listed twice.
@@ -139,13 +142,20 @@ internal spec fn Rows.layout_of(self, object: Object) -> u32 {
   table.grid.at(object.row, layout_cell)
 }
 
+internal spec fn Rows.is_marked(self, object: Object, column: u32) -> Bool {
+  opaque
+  @tables.get(object.class) is some(table)
+    and table.originals.get(column) is some(marks)
+    and marks.has(object.row)
+}
+
 // Whether `add_column` has been called for a slot. Until then, no object has its column.
 internal spec fn Rows.has_column(self, class: u32, slot: Slot) -> Bool {
   opaque
   @tables.get(class) is some(table) and slot.column * 3 + 3 <= table.apart.size
 }
 
-// Every object but this one has the layout and the values that it had.
+// Every object but this one has the layout, the marks and the values that it had.
 internal spec fn Rows.keeps_others(self, before: Rows, object: Object?) -> Bool {
   (every class: u32, slot: Slot {
     if before.has_column(class, slot) { @has_column(class, slot) }
@@ -154,6 +164,11 @@ internal spec fn Rows.keeps_others(self, before: Rows, object: Object?) -> Bool 
       shares_row(other, object)
         or before.standing(other) != :alive
         or @layout_of(other) == before.layout_of(other)
+    })
+    and (every other: Object, column: u32 {
+      shares_row(other, object)
+        or before.standing(other) != :alive
+        or @is_marked(other, column) == before.is_marked(other, column)
     })
     and every other: Object, slot: Slot {
       shares_row(other, object)
@@ -174,6 +189,9 @@ internal spec fn Rows.keeps_all_but(self, before: Rows, object: Object, slot: Sl
       @has_column(class, any_slot) == before.has_column(class, any_slot)
     })
     and (every other: Object { @layout_of(other) == before.layout_of(other) })
+    and (every other: Object, column: u32 {
+      @is_marked(other, column) == before.is_marked(other, column)
+    })
     and every other: Object, its: Slot {
       (shares_row(other, object) and its.overlaps(slot))
         or @stored(other, its) == before.stored(other, its)
@@ -202,6 +220,7 @@ internal fn Rows.add_column(edit self, class: u32, slot: Slot, constant: Int?) -
   edit table = @tables[class]
   blank = constant.map(word => blank_cells(slot.kind, word)) else none
   (even, odd) = blank else (0, 0)
+  table.originals.push(Marks())
   if slot.is_apart() {
     table.apart.append([Pages(even, even), Pages(even, odd), Pages(0, 0)])
   } else {
@@ -321,6 +340,23 @@ internal fn Rows.clear(edit self, object: Object, slot: Slot) {
   count = cells_for(slot.kind)
   edit pages = @tables[object.class].apart[pages_of(slot, count)]
   for part in 0..count { pages.clear(Int(object.row) * count + part) }
+}
+
+// Retypes
+
+// Of a retype's column and its parent, one holds the original, and the other was converted from it.
+// This says whether that's the retype's column.
+internal inline fn Rows.is_original(self, object: Object, retype: Slot) -> Bool {
+  claim result == @is_marked(object, retype.column)
+
+  @tables[object.class].originals[retype.column].has(object.row)
+}
+
+internal inline fn Rows.set_original(edit self, object: Object, retype: Slot, is_original: Bool) {
+  claim @is_marked(object, retype.column) == is_original
+  claim @keeps_references(old self) and @keeps_others(old self, object)
+
+  @tables[object.class].originals[retype.column].set(object.row, is_original)
 }
 
 // Prefetching

@@ -111,11 +111,15 @@ spec fn fits(
   above = parent(columns, c)
   if is_trunk(columns, gap, c) {
     (not is_newest(gap, c) or outlook.at(c) == row.at(c))
-      and (above < 0 or outlook.at(above) == carried_up(routines, c, outlook.at(c), row.at(above)))
+      and if above >= 0 {
+        outlook.at(above) == carried_up(routines, row, c, above, outlook.at(c))
+          and outlook.is_original(c) != keeps_parent(routines, row, c, above, outlook.at(c))
+      }
   } else if is_held(gap, c) {
-    outlook.at(c) == carried_down(routines, c, outlook.at(above), row.at(c))
+    outlook.at(c) == carried_down(routines, row, c, outlook.at(above))
+      and outlook.is_original(c) == keeps_child(routines, row, c, outlook.at(above))
   } else {
-    outlook.at(c) == made(columns, routines, outlook, c)
+    outlook.at(c) == made(columns, routines, outlook, c) and not outlook.is_original(c)
   }
 }
 
@@ -123,6 +127,12 @@ spec fn fits(
 spec fn is_reached(columns: [Column], gap: Gap, c: Int) -> Bool {
   is_newest(gap, c)
     or if is_trunk(columns, gap, c) { is_fed(columns, gap, c) } else { is_due(columns, gap, c) }
+}
+
+// Whether the plan has a step for the column, which brings its mark to its outlook.
+spec fn is_crossed(columns: [Column], gap: Gap, c: Int) -> Bool {
+  to = if is_trunk(columns, gap, c) { parent(columns, c) } else { c }
+  to >= 0 and is_reached(columns, gap, to)
 }
 
 // Trunks
@@ -265,7 +275,8 @@ spec fn find_outlook(columns: [Column], routines: Routines, row: Row, gap: Gap) 
 
     above = parent(columns, c)
     if is_trunk(columns, gap, c) and above >= 0 {
-      outlook = outlook.put(above, carried_up(routines, c, outlook.at(c), row.at(above)))
+      outlook = outlook.put(above, carried_up(routines, row, c, above, outlook.at(c)))
+        .mark(c, not keeps_parent(routines, row, c, above, outlook.at(c)))
     }
   }
 
@@ -275,13 +286,14 @@ spec fn find_outlook(columns: [Column], routines: Routines, row: Row, gap: Gap) 
     }
 
     if not is_trunk(columns, gap, c) {
+      above = outlook.at(parent(columns, c))
       value = if is_held(gap, c) {
-        carried_down(routines, c, outlook.at(parent(columns, c)), row.at(c))
+        carried_down(routines, row, c, above)
       } else {
         made(columns, routines, outlook, c)
       }
 
-      next = outlook.put(c, value)
+      next = outlook.put(c, value).mark(c, is_held(gap, c) and keeps_child(routines, row, c, above))
       prove every k in 0..=c {
         made(columns, routines, next, k) == made(columns, routines, outlook, k)
       } by {
@@ -320,6 +332,15 @@ proof fn going_up(
           }
   }
 
+  claim every c in 0..columns.size {
+    run(columns, routines, row, steps_up(columns, gap, from)).is_original(c)
+      == if is_trunk(columns, gap, c) and is_crossed(columns, gap, c) and c >= from {
+        outlook.is_original(c)
+      } else {
+        row.is_original(c)
+      }
+  }
+
   if from < columns.size { going_up(columns, routines, row, gap, outlook, from + 1) }
 }
 
@@ -345,6 +366,16 @@ proof fn going_down(
       }
   }
 
+  claim every c in 0..columns.size {
+    run(columns, routines, row, steps_up(columns, gap, 0) + steps_down(columns, gap, end))
+        .is_original(c)
+      == if is_crossed(columns, gap, c) and (c < end or is_trunk(columns, gap, c)) {
+        outlook.is_original(c)
+      } else {
+        row.is_original(c)
+      }
+  }
+
   if end == 0 {
     trunk_is_unforked(columns, gap)
     going_up(columns, routines, row, gap, outlook, 0)
@@ -367,6 +398,11 @@ proof fn reaches_outlook(columns: [Column], routines: Routines, row: Row, gap: G
   claim every c in 0..columns.size {
     converted(columns, routines, row, gap).at(c)
       == if is_reached(columns, gap, c) { outlook.at(c) } else { row.at(c) }
+  }
+
+  claim every c in 0..columns.size {
+    converted(columns, routines, row, gap).is_original(c)
+      == if is_crossed(columns, gap, c) { outlook.is_original(c) } else { row.is_original(c) }
   }
 
   going_down(columns, routines, row, gap, outlook, columns.size)
@@ -611,7 +647,9 @@ proof fn field_outlook(
   require is_outlook(columns, routines, a, gap, of_a), is_outlook(columns, routines, b, gap, of_b)
   require is_trunk(columns, gap, root(columns, column))
   require every c in 0..columns.size {
-    if root(columns, c) == root(columns, column) { a.at(c) == b.at(c) }
+    if root(columns, c) == root(columns, column) {
+      a.at(c) == b.at(c) and a.is_original(c) == b.is_original(c)
+    }
   }
 
   decreases if is_trunk(columns, gap, column) {

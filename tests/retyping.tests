@@ -187,8 +187,15 @@ test "a retyped reference comes back exactly" {
   world.switch_off("loners")
   expect look(edit world, ann, "friend") == :object(bo)
 
-  // The way back always leads to Ann, so the value that Bo kept still stands for her.
+  // The way back always leads to Ann, but Bo's friendship with her is a script's doing.
   write(edit world, bo, "friend", :object(ann))
+  world.switch_on("loners")
+  expect look(edit world, bo, "friend") == :bool(false)
+
+  // This time it's the way back's, so the mod's value returns.
+  write(edit world, bo, "friend", :bool(true))
+  world.switch_off("loners")
+  expect look(edit world, bo, "friend") == :object(ann)
   world.switch_on("loners")
   expect look(edit world, bo, "friend") == :bool(true)
 }
