@@ -1,8 +1,8 @@
 // What a mod costs mustn't grow with the world, either at the switch or in the calls that follow.
 // These count bytes, which repeat exactly. test/million.stet checks the time.
-import outlive { Mod, Routine }
+import outlive { Mod, Op, Routine }
 import sim
-import ./village { creature_field, spawn, village }
+import ./village { apply, creature_field, look, spawn, village }
 
 // Has a column of every kind that's worked out, a constant and a retype.
 fn overhaul() -> Mod {
@@ -44,4 +44,14 @@ test "a mod, and the first reads and writes after it, take about as much memory 
     // Only the lists of pages grow. One column for the whole class would take 4 bytes an object.
     expect bytes - small[call] < size / 4
   }
+}
+
+test "a routine that pushes many texts and then joins them takes memory in proportion" {
+  var world = village(), mod = Mod("chants")
+  ann = spawn(edit world, "Creature")
+  code = List.filled(5000, Op.field("name")) + List.filled(4999, Op.join)
+  mod.add("Creature", "chant", Routine(code, :text("")))
+  apply(edit world, mod)
+  expect sim.bytes_allocated(() => { _ = world.catch_up() }) < 500 * code.size
+  expect look(edit world, ann, "chant") == :text("Peasant".repeat(5000))
 }
