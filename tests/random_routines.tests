@@ -1,6 +1,7 @@
 // Compares made-up routines, run by a world on many objects, with the plain machine.
 import outlive { Kind, Mod, Op, Routine, Value, World }
 import random { Rng }
+import sim
 import ./plain_machine { run_plainly }
 import ./village { apply, look, write }
 
@@ -94,4 +95,47 @@ test "a routine gives each object what the plain machine does" (seed: u64) {
       }
     }
   }
+}
+
+// Returns code for a text, which has an answer whatever the field "b" holds.
+fn piece(edit rng: Rng) -> List<Op> {
+  number: List<Op> = [:push(:int(rng.below(1000))), :to_text]
+  match rng.below(4) {
+    0 => [:field("b")]
+    1 => number
+    2 => [Op.field("b")] + number + [:join]
+    // This makes a text on the way that isn't part of its result.
+    else => number + [:field("b"), :equal, :skip_unless(0), :field("b")]
+  }
+}
+
+// Returns code that joins this many pieces. A join is put off with the chance `delay`, so they nest
+// anywhere from all to the left to all to the right.
+fn joins(edit rng: Rng, pieces: Int, delay: F64) -> List<Op> {
+  var code = List<Op>(), waiting = 0
+  for _ in 0..pieces {
+    code.append(piece(edit rng))
+    waiting += 1
+    while waiting > 1 and not rng.chance(delay) {
+      code.push(:join)
+      waiting -= 1
+    }
+  }
+
+  code + List.filled(waiting - 1, Op.join)
+}
+
+test "however joins nest, they take memory in proportion to the texts that are read" (seed: u64) {
+  var rng = random.new(seed), world = World(), mod = Mod("mod")
+  text = "0123456789".repeat(20)
+  class = world.define("Thing", [("b", :text(text))])
+  routine = Routine(joins(edit rng, 200, pick(edit rng, [0.0, 0.3, 0.6, 1.0])), :text(""))
+  mod.add("Thing", "joined", routine)
+  apply(edit world, mod)
+
+  // The first object pays for linking.
+  first = world.spawn(class)
+  expect look(edit world, first, "joined") == run_plainly(routine, :text(text), :text(text))
+  bytes_read = routine.code.count(op => op is :field(_)) * text.size
+  expect sim.bytes_allocated(() => { _ = world.spawn(class) }) < 10 * bytes_read
 }
