@@ -495,7 +495,7 @@ fn Machine.run_on_text(edit self, opcode: Opcode, left: Int, right: Int, texts: 
   claim never panics except [Texts.bytes, Texts.long_position, texts.block_of]
   claim @keeps_words(old self) and if result is some(word) { @has(word, opcode.signature().2) }
 
-  var start = @scratch.size
+  start = @scratch.size
   match opcode {
     :equal_text => return Int(@bytes(left, texts) == @bytes(right, texts))
     :text_to_int => return @bytes(left, texts).to_int()
@@ -503,21 +503,7 @@ fn Machine.run_on_text(edit self, opcode: Opcode, left: Int, right: Int, texts: 
     :int_to_text => @scratch.extend_number(left, 10)
     :float_to_text => @scratch.extend("{unpack_float(left)}")
     :bool_to_text => @scratch.extend(if left != 0 { "true" } else { "false" })
-    :join_text => {
-      // A text that's built from left to right never has to move.
-      if left < 0 and right < 0 and @spans[~left].end == @spans[~right].start {
-        @spans.push(Span { start: @spans[~left].start, end: @spans[~right].end })
-        return ~(@spans.size - 1)
-      }
-
-      if left < 0 and @spans[~left].end == start {
-        start = @spans[~left].start
-      } else {
-        @append(left, texts)
-      }
-
-      @append(right, texts)
-    }
+    :join_text => return @join(left, right, texts)
     else => panic("the op has nothing to do with texts")
   }
 
@@ -525,14 +511,33 @@ fn Machine.run_on_text(edit self, opcode: Opcode, left: Int, right: Int, texts: 
   ~(@spans.size - 1)
 }
 
-inline fn Machine.append(edit self, word: Int, texts: Texts) {
+// The result takes the place of its operands, so joins need no more memory than their pieces do.
+// That's safe because an op uses up its operands, and temporary texts lie in `scratch` in the order
+// of the stack. So nothing that comes after these two is still needed.
+inline fn Machine.join(edit self, left: Int, right: Int, texts: Texts) -> Int {
+  proved require @has(left, :text) and @has(right, :text)
+
+  first = if left < 0 { left } else { right }
+  start = if first < 0 { @spans[~first].start } else { @scratch.size }
+  middle = start + @bytes(left, texts).size
+  end = middle + @bytes(right, texts).size
+  if end > @scratch.size { @scratch.grow_to(end, 0) }
+
+  // The right one may be where the left one has to go.
+  @place(right, middle, texts)
+  @place(left, start, texts)
+  @spans.push(Span { start, end })
+  ~(@spans.size - 1)
+}
+
+// A text that's built from left to right never has to move.
+inline fn Machine.place(edit self, word: Int, to: Int, texts: Texts) {
   if word >= 0 {
-    @scratch.extend(texts.bytes(word))
+    bytes = texts.bytes(word)
+    @scratch[to..to + bytes.size].copy_from(bytes)
   } else {
     Span { start, end } = @spans[~word]
-    to = @scratch.size
-    @scratch.grow_by(end - start, 0)
-    @scratch.copy_items(start, to, end - start)
+    if start != to { @scratch.copy_items(start, to, end - start) }
   }
 }
 
