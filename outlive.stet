@@ -398,6 +398,20 @@ spec fn World.holds(self, object: Object, field: Field, value: Stored) -> Bool {
   @is_current(object) and @stored(object, field) == value
 }
 
+// This leaves out a text's bytes, and which NaN a NaN is.
+spec fn World.holds_value(self, object: Object, field: Field, value: Value) -> Bool {
+  stored = @stored(object, field)
+  @is_current(object) and value.kind() == field.kind and match value {
+    :int(number) => stored == :word(number)
+    :float(number) => stored is :word(bits)
+      and (number.is_nan() or identical(number, unpack_float(bits)))
+      and number.is_nan() == unpack_float(bits).is_nan()
+    :bool(truth) => truth == (stored != :word(0))
+    :text(_) => true
+    :object(other) => stored == stored_reference(other)
+  }
+}
+
 // No other object has changed. Nor has another field of this one, unless it had to be converted.
 spec fn World.only_wrote(self, before: World, object: Object, field: Field) -> Bool {
   @rows.keeps_others(before.rows, object) and every other: Field {
@@ -411,8 +425,9 @@ spec fn World.only_wrote(self, before: World, object: Object, field: Field) -> B
 }
 
 pub fn World.get(edit self, object: Object, field: Field) -> Value fails AccessError {
+  claim if (old self).can_use(object, field, field.kind) { succeeds }
   claim @only_converted(old self, object)
-  claim if succeeds { @is_current(object) } else { @has_objects_of(old self) }
+  claim if succeeds { @holds_value(object, field, result) } else { @has_objects_of(old self) }
 
   match field.kind {
     :int => :int(@int(object, field))
@@ -424,8 +439,9 @@ pub fn World.get(edit self, object: Object, field: Field) -> Value fails AccessE
 }
 
 pub fn World.set(edit self, object: Object, field: Field, value: Value) fails AccessError {
+  claim if (old self).can_use(object, field, value.kind()) { succeeds }
   claim @only_wrote(old self, object, field)
-  claim if succeeds { @is_current(object) } else { @has_objects_of(old self) }
+  claim if succeeds { @holds_value(object, field, value) } else { @has_objects_of(old self) }
 
   match value {
     :int(number) => @set_int(object, field, number)

@@ -1,5 +1,5 @@
 // Laws about several calls. Each makes the real calls, and is only here to be proved.
-import ./outlive { Field, Object, World }
+import ./outlive { Field, Object, Value, World }
 
 // A value reads back as it was written, even if its object was outdated.
 pub fn int_reads_back(edit world: World, object: Object, field: Field, value: Int) -> Bool {
@@ -33,4 +33,16 @@ pub fn reference_reads_back(
 
   world.set_object(object, field, value)
   world.object(object, field) == value
+}
+
+// The same goes for `set` and `get`.
+pub fn value_reads_back(edit world: World, object: Object, field: Field, value: Value) -> Bool {
+  claim if succeeds
+      and value is not :text(_)
+      and not (value is :float(number) and number.is_nan()) {
+    result
+  }
+
+  world.set(object, field, value)
+  world.get(object, field) == value
 }
