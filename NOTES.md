@@ -2,9 +2,12 @@
 
 ## Open questions about the spec
 - **What if a retyped field is written while its mod is off?** Restoring the mod's value exactly would throw that write away. Here the write wins: it's converted when the mod comes back on. If the field holds what it held when the mod went off, the mod's value comes back exactly.
-- **Which changes to one field are incompatible?** Here, two different new names, or two different retypes, unless one mod needs the other and so builds on its change. A rename beside a retype is fine, and so is the very same change made by both. Two fields with one name are refused too, even if two mods add them alike, since each mod's data is its own.
+- **Which changes to one field are incompatible?** Here, two different new names, or two different retypes, unless one mod needs the other and so builds on its change. A rename beside a retype is fine, and so is the very same change made by both, even if one of them then changes the field again without needing the other. So a mod that makes `hp` a float can be on beside one that makes it the same float and then a text, and its scripts find a text. Refusing that would be stricter. Two fields with one name are refused too, even if two mods add them alike, since each mod's data is its own.
 - **Does removing a mod ever delete its data?** Here it doesn't. Removing a mod is switching it off.
-- **Should a routine's memory be limited?** The spec gives no limit, so there's none. One routine can't blow a text up, but a hostile mod could chain dozens that each double it, and so use up memory when an object is converted. That's the one known exception to rule 6.
+- **Should a mod's size, or the texts that it makes, be limited?** The spec gives no limit, so there's none, and a hostile mod can break rule 6. With 26 small routines that each double a text, the first read of an object takes 2.5 GB, and a few more would end the game. A single routine's time can also grow with the square of its size, to about a second at 120,000 ops. If players can load mods that nobody has vetted, `install` should limit the ops, and a join that's too long should give `otherwise`.
+- **Should a world refuse another world's references?** Here it can't tell, so an `Object` that's kept from an earlier world silently reads or writes some object of the new one. Refusing it would take a world's id in each reference.
+- **Is a rare pause acceptable?** A list that doubles can hold up any one call, even the first read after a switch, which bends rule 5. It's up to about 15 ms with a million objects, when the trail grows. Paging those lists would end that, and slow every access a little.
+- **Should old layouts be limited?** Here only a touch or `catch_up` frees one. With 200 mods on one class and 2,000 switches, each followed by a few reads, a world took 1 GB and a switch 6 ms. The runtime could convert a few objects by itself, but a switch would then touch objects.
 
 ## Rules that must always hold
 1. An object has the same fields whether it's converted late or at once.
@@ -18,9 +21,10 @@
 - An added field's first value comes from the object's fields as they were when the object first met the mod, even if nothing touched it then. It isn't worked out again later.
 - An object that's spawned while a mod is on gets that mod's first values from the class's starting values. One that's spawned while it's off gets them when the mod next comes on.
 - A routine reads another field by the name and kind that its own mod knows, whatever other mods have done to it. Scripts look fields up by their current names.
+- If a retyped field has changed since a switch, the next switch converts its new value, in either direction. The routines needn't be inverses.
 - A retype's routines see only the value that they convert.
 - A mod's needs have to be installed before it, and on while it's on. Nothing is switched automatically.
 - Switching a mod off is refused if that would give two fields one name, which can happen when it had renamed one of them.
 - Switching on a mod that's on, or off one that's off, does nothing. An installed mod can't be replaced, so an update is a new mod that needs the old one.
-- Float arithmetic whose result isn't finite gives the routine's `otherwise`.
+- Float arithmetic whose result isn't finite gives the routine's `otherwise`. `min` and `max` only choose an operand, which may be infinite, and choose the left one if either is a NaN.
 - A reference field keeps its value after that object is removed. `has` tells whether it's still there.
