@@ -22,6 +22,7 @@
 - An object that's spawned while a mod is on gets that mod's first values from the class's starting values. One that's spawned while it's off gets them when the mod next comes on.
 - A routine reads another field by the name and kind that its own mod knows, whatever other mods have done to it. Scripts look fields up by their current names.
 - If a retyped field has changed since a switch, the next switch converts its new value, in either direction. The routines needn't be inverses.
+- If a retyped field is changed and then set back, its hidden value still returns, unless another mod's routine read that value in between.
 - A retype's routines see only the value that they convert.
 - A mod's needs have to be installed before it, and on while it's on. Nothing is switched automatically.
 - Switching a mod off is refused if that would give two fields one name, which can happen when it had renamed one of them.

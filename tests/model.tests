@@ -30,6 +30,8 @@ pub table Conversion | from: Kind | to: Kind {
   recognize          | :text      | :object
 }
 
+fn Conversion.reads_input(self) -> Bool { self is not :seven | :nine | :hero }
+
 // This is too long for objects to share.
 pub const saga: Text = "1234567890".repeat(6)
 
@@ -174,7 +176,7 @@ fn ModelObject.apply(edit self, earlier: [Change], changes: [Change], hero: Obje
           :derived(source, conversion) => {
             fields = fields_after(earlier + changes[..at])
             var form = copy (fields.get(source.field) else panic("no such field")).form
-            while form != source {
+            while conversion.reads_input() and form != source {
               @step_back(form, hero)
               form = form.before()
             }

@@ -119,6 +119,19 @@ test "another mod's routine reads a retyped field's latest value, in the kind th
   expect look(edit world, ann, "mana") == :int(30) and look(edit world, ann, "level") == :float(3.5)
 }
 
+test "a hidden value moves on with its field only when another mod's routine reads it" {
+  var world = village(), sprint = Mod("sprint")
+  ann = spawn(edit world, "Creature")
+  apply(edit world, retyping("grid", "speed", to_int(), to_float()))
+  write(edit world, ann, "speed", :int(3))
+  (op, speed) = each((Op.field("speed"), 1.0), (Op.push(:float(9.0)), 1.5))
+  sprint.add("Creature", "top_speed", Routine([op], :float(0.0)))
+  apply(edit world, sprint)
+  write(edit world, ann, "speed", :int(1))
+  world.switch_off("grid")
+  expect look(edit world, ann, "speed") == :float(speed)
+}
+
 test "two different retypes of one field are refused, but a rename beside one isn't" {
   var world = village()
   ann = spawn(edit world, "Creature")
