@@ -612,8 +612,10 @@ proof fn reached_by_both(columns: [Column], first: Gap, second: Gap, both: Gap, 
 
   reached_is_least(columns, second, late, column)
 
-  // What those two reach is closed for the late plan, so it reaches no more.
+  // What those two reach is closed for the late plan.
   prove is_closed(columns, both, at_once)
+
+  // So it reaches no more than they do.
   reached_is_least(columns, both, at_once, column)
 }
 
