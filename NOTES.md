@@ -1,20 +1,15 @@
 # Notes
 
 ## Open questions about the spec
-- **What if a retyped field is written while its mod is off?** Restoring the mod's value exactly would throw that write away. Here the write wins: it's converted when the mod comes back on. If the field holds what it held when the mod went off, the mod's value comes back exactly.
-- **Which changes to one field are incompatible?** Here, two different new names, or two different retypes, unless one mod needs the other and so builds on its change. A rename beside a retype is fine, and so is the very same change made by both, even if one of them then changes the field again without needing the other. So a mod that makes `hp` a float can be on beside one that makes it the same float and then a text, and its scripts find a text. Refusing that would be stricter. Two fields with one name are refused too, even if two mods add them alike, since each mod's data is its own.
-- **Does removing a mod ever delete its data?** Here it doesn't. Removing a mod is switching it off.
+- **Which changes to one field are incompatible?** Here, two different new names, or two different retypes, unless one mod needs the other and so builds on its change. A rename beside a retype is fine, and so is the very same change made by both, even if one of them then changes the field again without needing the other. So a mod that makes `hp` a float can be on beside one that makes it the same float and then a text, and its scripts find a text. Refusing that would be stricter.
 - **Should a mod's size, or the texts that it makes, be limited?** The spec gives no limit, so there's none, and a hostile mod can break rule 6. With 26 small routines that each double a text, the first read of an object takes 2.5 GB, and a few more would end the game. A single routine's time can also grow with the square of its size, to about a second at 120,000 ops. If players can load mods that nobody has vetted, `install` should limit the ops, and a join that's too long should give `otherwise`.
-- **Should a world refuse another world's references?** Here it can't tell, so an `Object` that's kept from an earlier world silently reads or writes some object of the new one. Refusing it would take a world's id in each reference.
-- **Is a rare pause acceptable?** A list that doubles can hold up any one call, even the first read after a switch, which bends rule 5. It's up to about 15 ms with a million objects, when the trail grows. Paging those lists would end that, and slow every access a little.
-- **Should old layouts be limited?** Here only a touch or `catch_up` frees one. With 200 mods on one class and 2,000 switches, each followed by a few reads, a world took 1 GB and a switch 6 ms. The runtime could convert a few objects by itself, but a switch would then touch objects.
 
 ## Rules that must always hold
 1. An object has the same fields whether it's converted late or at once.
 2. A reference leads to the same object whatever mods come and go, and never to another one.
-3. Switching a mod off and on gives me back its fields exactly.
+3. Switching a mod off and on gives me back its fields exactly. But a write to a retyped field while the mod is off wins, and is converted when it comes back on.
 4. Two mods that change one field incompatibly are refused, and a refusal changes nothing.
-5. Applying a mod is quick however large my world is, because it touches no object. So is the first read or write after it, which makes room for one object and not for its whole class.
+5. Applying a mod is quick however large my world is, because it touches no object. So is the first read or write after it, which makes room for one object and not for its whole class. A rare pause while a list doubles is allowed.
 6. A mod that was accepted can't crash or hang the game later, when an object is converted.
 
 ## Other rules that a user would notice
@@ -25,6 +20,8 @@
 - If a retyped field is changed and then set back, its hidden value still returns, unless another mod's routine read that value in between.
 - A retype's routines see only the value that they convert.
 - A mod's needs have to be installed before it, and on while it's on. Nothing is switched automatically.
+- Two fields with one name are refused, even if two mods add them alike, since each mod's data is its own.
+- Removing a mod is switching it off, and keeps its data.
 - Switching a mod off is refused if that would give two fields one name, which can happen when it had renamed one of them.
 - Switching on a mod that's on, or off one that's off, does nothing. An installed mod can't be replaced, so an update is a new mod that needs the old one.
 - Float arithmetic whose result isn't finite gives the routine's `otherwise`. `min` and `max` only choose an operand, which may be infinite, and choose the left one if either is a NaN.
