@@ -17,6 +17,11 @@ pub fn village() -> World {
   world
 }
 
+// Gives an empty world a plainer Creature, and spawns one.
+pub fn one_creature(edit world: World) -> Object {
+  world.spawn(world.define("Creature", [("name", :text("ab")), ("hp", :int(20))]))
+}
+
 pub fn spawn(edit world: World, class: Str) -> Object {
   world.spawn(world.class(class) else panic("no class is named {class}"))
 }

@@ -1,0 +1,84 @@
+// What a mod that nobody has vetted can cost.
+import outlive { Mod, Op, Routine, Value, World }
+import sim
+import ./village { apply, look, one_creature, write }
+
+const doubling: List<Op> = [:input, :input, :join]
+
+// Retypes the name this many times over.
+fn respelling(forward: [Op], times: Int = 1) -> Mod {
+  var mod = Mod("spelling")
+  for _ in 0..times {
+    mod.retype("Creature", "name", Routine(forward, :text("?")), Routine([:input], :text("?")))
+  }
+
+  mod
+}
+
+test "a name that's doubled past 65,536 bytes gives `otherwise`, and comes back" {
+  var world = World()
+  ann = one_creature(edit world)
+  (doublings, piece, count) = each((15, "ab", 32_768), (16, "?", 1), (28, "?", 4096))
+  apply(edit world, respelling(doubling, doublings))
+  expect look(edit world, ann, "name") == :text(piece.repeat(count))
+  world.switch_off("spelling")
+  expect look(edit world, ann, "name") == :text("ab")
+}
+
+test "a join's limit counts bytes, and a text that was too long comes back whole" {
+  var world = World()
+  ann = one_creature(edit world)
+  (written, piece, count) = each((16_384, "é", 32_768), (16_385, "?", 1))
+  write(edit world, ann, "name", :text("é".repeat(written)))
+  apply(edit world, respelling(doubling))
+  expect look(edit world, ann, "name") == :text(piece.repeat(count))
+  world.switch_off("spelling")
+  expect look(edit world, ann, "name") == :text("é".repeat(written))
+}
+
+test "a text that was too long doesn't come back over a later write" {
+  var world = World()
+  ann = one_creature(edit world)
+  write(edit world, ann, "name", :text("a".repeat(40_000)))
+  apply(edit world, respelling(doubling))
+  write(edit world, ann, "name", :text("Ann"))
+  world.switch_off("spelling")
+  expect look(edit world, ann, "name") == :text("Ann")
+}
+
+test "a text of any length can be written, passed on and compared" {
+  var world = World(), mod = respelling([:input])
+  ann = one_creature(edit world)
+  long = Value.text("a".repeat(1_000_000))
+  write(edit world, ann, "name", long)
+  expect look(edit world, ann, "name") == long
+
+  mod.add("Creature", "is_long", Routine([:field("name"), :push(long), :equal], :bool(false)))
+  apply(edit world, mod)
+  expect look(edit world, ann, "name") == long
+  expect look(edit world, ann, "is_long") == :bool(true)
+}
+
+test "a starting value, a constant and an `otherwise` can be any length" {
+  var world = World(), mod = Mod("notes")
+  long = Value.text("a".repeat(1_000_000))
+  book = world.spawn(world.define("Book", [("words", long)]))
+  mod.add("Book", "notes", Routine.constant(long))
+  mod.add("Book", "both", Routine([:field("words"), :field("notes"), :join], long))
+  apply(edit world, mod)
+  for name in ["words", "notes", "both"] { expect look(edit world, book, name) == long }
+}
+
+test "a text that's too long can't be joined to anything, and isn't copied to find that out" {
+  var world = World()
+  ann = one_creature(edit world)
+  write(edit world, ann, "name", :text("a".repeat(1_000_000)))
+  with_nothing: List<Op> = [:input, :push(:text("")), :join]
+  with_itself = List.filled(5000, Op.input) + List.filled(4999, Op.join)
+  for forward in [with_nothing, with_itself] {
+    var modded = copy world
+    apply(edit modded, respelling(forward))
+    bytes = sim.bytes_allocated(() => { expect look(edit modded, ann, "name") == :text("?") })
+    expect bytes < 5_000_000
+  }
+}
