@@ -48,7 +48,7 @@ fn with_one(op: Op, value: Value) -> Value? {
 fn with_two(op: Op, left: Value, right: Value) -> Value? {
   match (op, left, right) {
     (:equal, _, _) => :bool(left == right)
-    (:join, :text(a), :text(b)) => :text(a + b)
+    (:join, :text(a), :text(b)) => if a.size + b.size <= 65_536 { :text(a + b) } else { none }
     (:add, :int(a), :int(b)) => :int(try a.checked_add(b))
     (:subtract, :int(a), :int(b)) => :int(try a.checked_sub(b))
     (:multiply, :int(a), :int(b)) => :int(try a.checked_mul(b))

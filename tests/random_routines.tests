@@ -139,3 +139,68 @@ test "however joins nest, they take memory in proportion to the texts that are r
   bytes_read = routine.code.count(op => op is :field(_)) * text.size
   expect sim.bytes_allocated(() => { _ = world.spawn(class) }) < 10 * bytes_read
 }
+
+test "however joins nest, they make up to 65,536 bytes, and the old text comes back" (seed: u64) {
+  var rng = random.new(seed), world = World(), mod = Mod("mod")
+  pieces = rng.between(1, 8)
+  text = Value.text("aé".repeat(20_000 / pieces))
+  code = joins(edit rng, pieces, 0.5).map(op => if op is :field(_) { Op.input } else { op })
+
+  // One more piece brings the whole to within a byte of the limit.
+  :text(most) = run_plainly(Routine(code, :text("")), text, text) else panic("it joins texts")
+  excess = each(-1, 0, 1)
+  rest: List<Op> = [:push(:text("z".repeat(65_536 + excess - most.size)))]
+  forward = Routine(pick(edit rng, [code + rest, rest + code]) + [:join], :text("?"))
+  mod.retype("Thing", "b", forward, Routine([:input], :text("")))
+
+  thing = world.spawn(world.define("Thing", [("b", text)]))
+  if rng.chance(0.5) { write(edit world, thing, "b", text) }
+  apply(edit world, mod)
+  expect look(edit world, thing, "b") == run_plainly(forward, text, text)
+  expect (look(edit world, thing, "b") == :text("?")) == (excess > 0)
+  world.switch_off("mod")
+  expect look(edit world, thing, "b") == text
+}
+
+// Returns code that joins the field "b" to something this many times, though its result is short.
+// Each of those texts waits on the stack with the chance `delay`.
+fn uses_of_b(edit rng: Rng, count: Int, delay: F64) -> List<Op> {
+  // Each of these turns a long text and a short one into a short one.
+  endings: List<List<Op>> = [
+    [:equal, :to_int, :to_text],
+    [:join, :field("b"), :equal, :to_int, :to_text],
+    [:field("b"), :join, :equal, :to_int, :to_text],
+    [:join, :to_float, :push(:float(5.0)), :less, :to_int, :to_text],
+  ]
+
+  var code: List<Op> = [:push(:text("0"))]
+  for _ in 0..count {
+    number: List<Op> = [:push(:int(rng.below(2))), :to_text]
+    long = pick(edit rng, [[Op.field("b")] + number, number + [:field("b")]]) + [:join]
+    code = if rng.chance(delay) {
+      long + code + pick(edit rng, endings)
+    } else {
+      code + long + number + pick(edit rng, endings) + [:join]
+    }
+  }
+
+  code
+}
+
+test "however a mod uses a long text, a conversion takes memory for only a few copies" (seed: u64) {
+  var rng = random.new(seed), world = World(), mod = Mod("mod")
+  text = "0".repeat(60_000)
+  thing = world.spawn(world.define("Thing", [("b", :text(text))]))
+  count = pick(edit rng, [1, 6, 60])
+  delay = pick(edit rng, [0.0, 0.5, 1.0])
+  routines = List.filled_by(count, _ => Routine(uses_of_b(edit rng, 60 / count, delay), :text("?")))
+  for at, routine in routines { mod.add("Thing", "{at}", routine) }
+  apply(edit world, mod)
+
+  // This includes linking.
+  expect sim.bytes_allocated(() => { _ = world.catch_up() }) < 10 * text.size
+  for at, routine in routines {
+    expected = run_plainly(routine, :text(text), :text(text))
+    expect look(edit world, thing, "{at}") == expected and expected != :text("?")
+  }
+}
