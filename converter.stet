@@ -119,7 +119,7 @@ internal fn Converter.run(
     if step is :make(_) {
       for at, source in recipe.sources {
         invariant every done in 0..at {
-          @machine.has(recipe.forward.input(done), recipe.sources[done].kind)
+          @machine.can_take(recipe.forward.input(done), recipe.sources[done].kind)
         }
 
         recipe.forward.set_input(at, load(source, object, rows, edit @machine))
@@ -165,7 +165,7 @@ fn align(
     undo.set_input(0, kept)
     before = machine.run(edit undo, texts)
     if before == source { return }
-    if from.kind == :text and machine.bytes(before, texts) == texts.bytes(source) { return }
+    if from.kind == :text and machine.is_same_text(before, source, texts) { return }
     if from.kind == :object and machine.object(before) == machine.object(source) { return }
     rows.set_original(object, recipe.slot, not is_forward)
   }
@@ -187,7 +187,7 @@ internal fn Converter.discard(self, object: Object, edit rows: Rows, edit texts:
 }
 
 inline fn load(slot: Slot, object: Object, rows: Rows, edit machine: Machine) -> Int {
-  claim machine.has(result, slot.kind) and machine.keeps_words(old machine)
+  claim machine.can_take(result, slot.kind) and machine.keeps_words(old machine)
 
   match slot.kind {
     :int | :bool => rows.word(object, slot)

@@ -8,6 +8,7 @@ part proofs/machine
 
 import ./memo { Memo }
 import ./routines { Instruction, Opcode, Program, is_number, is_sound, serves_as, stack_at }
+import ./temporaries { Buffer, Temporaries }
 import ./texts { Texts, is_counted, max_short_size }
 import ./values { Kind, Object, pack_float, unpack_float }
 
@@ -52,20 +53,18 @@ internal fn Linked.constant(self) -> Int? {
   if @code.is_empty() and @inputs.is_empty() { @registers[@result] } else { none }
 }
 
-data Span { start: Int, end: Int }
-
 // Each value is one word. A reference's is its position in `objects`. A text's is its number, or if
-// a routine has just made it, the inverse of its position in `spans`.
+// a routine has just made it, its word in `temporaries`.
 internal type Machine {
   // The references in linked code come first, and stay. The rest are temporary.
   objects: List<Object?> = [none],
   linked_objects: Size = 1,
-  // The temporary texts, as parts of `scratch`.
-  spans: List<Span> = [],
-  scratch: List<u8> = [],
+  temporaries: Temporaries = Temporaries(),
+  buffer: Buffer = Buffer(),
+  // For the other side of a comparison.
+  second_buffer: Buffer = Buffer(),
 }
   claim 1 <= @linked_objects <= @objects.size
-  claim every span in @spans { 0 <= span.start <= span.end <= @scratch.size }
 
 internal fn Machine.new() -> Machine { Machine {} }
 
@@ -346,22 +345,19 @@ internal fn Machine.object(self, word: Int) -> Object? {
   @objects[word]
 }
 
-internal inline fn Machine.bytes(self, word: Int, texts: Texts) -> [u8] {
-  proved require @has(word, :text)
+internal inline fn Machine.is_same_text(edit self, left: Int, right: Int, texts: Texts) -> Bool {
+  proved require @has(left, :text) and @has(right, :text) and @can_read(texts)
 
-  if word >= 0 { return texts.bytes(word) }
-  Span { start, end } = @spans[~word]
-  @scratch[start..end]
+  @temporaries.read(left, texts, edit @buffer, first => {
+    @temporaries.read(right, texts, edit @second_buffer, second => first == second)
+  })
 }
 
-// Forgets the temporary references and texts.
+// Forgets the temporary references.
 internal inline fn Machine.clear(edit self) {
   claim @keeps_links(old self)
 
   @objects.truncate(@linked_objects)
-  if @spans.is_empty() { return }
-  @spans.clear()
-  if @scratch.size > 1 << 16 { @scratch = [] } else { @scratch.clear() }
 }
 
 // Runs a routine whose result is a text, and makes the caller one of its holders.
@@ -386,16 +382,23 @@ internal fn Machine.make_text(edit self, edit routine: Linked, edit texts: Texts
   }
 
   word = @run(edit routine, texts)
-  if key is some(new) and edit routine.memo is some(memo) and word < 0 and not memo.is_full() {
-    Span { start, end } = @spans[~word]
-    if end - start <= max_short_size {
-      text = texts.add_lasting(@scratch[start..end])
-      memo.add(new, text)
-      return text
-    }
+  if word >= 0 {
+    texts.retain(word)
+    return word
   }
 
-  @keep(word, edit texts)
+  @temporaries.write_out(word, texts, edit @buffer)
+  bytes = @buffer.bytes
+  if key is some(new)
+      and edit routine.memo is some(memo)
+      and not memo.is_full()
+      and bytes.size <= max_short_size {
+    text = texts.add_lasting(bytes)
+    memo.add(new, text)
+    return text
+  }
+
+  texts.add(bytes)
 }
 
 // Packs a routine's inputs into one word, if it has a memo and they fit. A counted text's number
@@ -413,29 +416,21 @@ inline fn Linked.key(self) -> Int? {
   key
 }
 
-fn Machine.keep(self, word: Int, edit texts: Texts) -> Int {
-  if word >= 0 {
-    texts.retain(word)
-    return word
-  }
-
-  Span { start, end } = @spans[~word]
-  texts.add(@scratch[start..end])
-}
-
-// A text or a reference that this returns is good until `clear`.
+// A text that this returns is good until the next run, and a reference until `clear`.
 internal fn Machine.run(edit self, edit routine: Linked, texts: Texts) -> Int {
   proved require @can_run(routine)
   claim never panics except [Texts.bytes, Texts.long_position, texts.block_of]
   claim terminates
   claim @has(result, routine.kind)
+    and @can_read(texts)
     and @keeps_words(old self)
     and routine.is_same_routine(old routine)
 
+  @temporaries.clear()
   var next = 0
   while routine.code.get(next) is some(operation) {
     decreases routine.code.size - next
-    invariant 0 <= next <= routine.code.size and @keeps_words(old self)
+    invariant 0 <= next <= routine.code.size and @keeps_words(old self) and @can_read(texts)
 
     invariant every at, word in routine.registers {
       @has(word, kind_in(routine.typing.fixed, routine.typing.stacks[next], at))
@@ -492,52 +487,21 @@ internal fn Machine.run(edit self, edit routine: Linked, texts: Texts) -> Int {
 fn Machine.run_on_text(edit self, opcode: Opcode, left: Int, right: Int, texts: Texts) -> Int? {
   proved require opcode.signature().0 == :text or opcode.signature().2 == :text
   proved require @has(left, opcode.signature().0) and @has(right, opcode.signature().1)
+  proved require @can_read(texts)
   claim never panics except [Texts.bytes, Texts.long_position, texts.block_of]
   claim @keeps_words(old self) and if result is some(word) { @has(word, opcode.signature().2) }
+  claim @can_read(texts) and @temporaries.count() >= (old @temporaries).count()
 
-  start = @scratch.size
   match opcode {
-    :equal_text => return Int(@bytes(left, texts) == @bytes(right, texts))
-    :text_to_int => return @bytes(left, texts).to_int()
-    :text_to_float => return @bytes(left, texts).to_float().map(pack_float)
-    :int_to_text => @scratch.extend_number(left, 10)
-    :float_to_text => @scratch.extend("{unpack_float(left)}")
-    :bool_to_text => @scratch.extend(if left != 0 { "true" } else { "false" })
-    :join_text => return @join(left, right, texts)
+    :equal_text => Int(@is_same_text(left, right, texts))
+    :text_to_int => @temporaries.read(left, texts, edit @buffer, text => text.to_int())
+    :text_to_float =>
+      @temporaries.read(left, texts, edit @buffer, text => text.to_float()).map(pack_float)
+    :int_to_text => @temporaries.add_int(left)
+    :float_to_text => @temporaries.add("{unpack_float(left)}")
+    :bool_to_text => @temporaries.add(if left != 0 { "true" } else { "false" })
+    :join_text => @temporaries.join(left, right, texts)
     else => panic("the op has nothing to do with texts")
-  }
-
-  @spans.push(Span { start, end: @scratch.size })
-  ~(@spans.size - 1)
-}
-
-// The result takes the place of its operands, so joins need no more memory than their pieces do.
-// That's safe because an op uses up its operands, and temporary texts lie in `scratch` in the order
-// of the stack. So nothing that comes after these two is still needed.
-inline fn Machine.join(edit self, left: Int, right: Int, texts: Texts) -> Int {
-  proved require @has(left, :text) and @has(right, :text)
-
-  first = if left < 0 { left } else { right }
-  start = if first < 0 { @spans[~first].start } else { @scratch.size }
-  middle = start + @bytes(left, texts).size
-  end = middle + @bytes(right, texts).size
-  if end > @scratch.size { @scratch.grow_to(end, 0) }
-
-  // The right one may be where the left one has to go.
-  @place(right, middle, texts)
-  @place(left, start, texts)
-  @spans.push(Span { start, end })
-  ~(@spans.size - 1)
-}
-
-// A text that's built from left to right never has to move.
-inline fn Machine.place(edit self, word: Int, to: Int, texts: Texts) {
-  if word >= 0 {
-    bytes = texts.bytes(word)
-    @scratch[to..to + bytes.size].copy_from(bytes)
-  } else {
-    Span { start, end } = @spans[~word]
-    if start != to { @scratch.copy_items(start, to, end - start) }
   }
 }
 

@@ -11,12 +11,12 @@ fn Machine.pack(edit self, value: Value, edit texts: Texts) -> Int {
   }
 }
 
-fn Machine.unpack(self, word: Int, kind: Kind, texts: Texts) -> Value {
+fn Machine.unpack(edit self, word: Int, kind: Kind, texts: Texts) -> Value {
   match kind {
     :int => :int(word)
     :float => :float(unpack_float(word))
     :bool => :bool(word != 0)
-    :text => :text(@bytes(word, texts).utf8_lossy())
+    :text => :text(@temporaries.read(word, texts, edit @buffer, text => text.utf8_lossy()))
     :object => :object(@object(word))
   }
 }

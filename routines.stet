@@ -29,7 +29,7 @@ pub type Op =
   | equal
   // Takes a bool.
   | invert
-  // Takes texts.
+  // Takes texts, and has no answer if the result would be longer than 65,536 bytes.
   | join
   // Rounds a float to the nearest whole float, with halves away from 0.
   | round
@@ -45,7 +45,8 @@ pub type Op =
   | skip_unless(Int)
 
 // The code has to leave one value on the stack, of the same kind as `otherwise`. That's the result
-// if an op has no answer: an overflow, a division by zero, or a text that isn't a number.
+// if an op has no answer: an overflow, a division by zero, a text that isn't a number, or a join
+// that's too long.
 pub data Routine { code: List<Op>, otherwise: Value }
 
 pub fn Routine.new(take code: List<Op>, take otherwise: Value) -> Routine {

@@ -56,7 +56,22 @@ inline fn Texts.add_block(edit self, size: u8, payload: [u8]) -> Int {
   block >> 1
 }
 
+// This is 0 if the number leads nowhere.
+internal spec fn Texts.size_of(self, id: Int) -> Int {
+  opaque
+
+  claim result >= 0
+
+  block = id.floor_div(2) * 4
+  size = @blocks.get(block + size_byte) else return 0
+  if size != is_long { return size }
+  position = @blocks.le64(block + header_bytes) else return 0
+  @long.get(position)?.size else 0
+}
+
 internal inline fn Texts.bytes(self, id: Int) -> [u8] {
+  claim result.size == @size_of(id)
+
   block = block_of(id)
   size = @blocks[block + size_byte]
   start = block + header_bytes

@@ -112,17 +112,22 @@ spec fn fixed_kinds(program: Program) -> [Kind] {
 // Whether a word leads to a text or a reference for now, if it's of that kind.
 internal spec fn Machine.has(self, word: Int, kind: Kind) -> Bool {
   match kind {
-    :text => word >= -@spans.size
+    :text => @temporaries.has(word)
     :object => 0 <= word < @objects.size
     else => true
   }
 }
 
-// Every word that led somewhere still does.
+// A run starts by forgetting the temporary texts, so none of them can be an input.
+internal spec fn Machine.can_take(self, word: Int, kind: Kind) -> Bool {
+  lasts(word, kind, @objects.size)
+}
+
+internal spec fn Machine.can_read(self, texts: Texts) -> Bool { @temporaries.agrees_with(texts) }
+
+// Every word that could be an input still can.
 internal spec fn Machine.keeps_words(self, before: Machine) -> Bool {
-  @spans.size >= before.spans.size
-    and @objects.size >= before.objects.size
-    and @linked_objects == before.linked_objects
+  @objects.size >= before.objects.size and @linked_objects == before.linked_objects
 }
 
 internal spec fn Machine.has_linked(self, routine: Linked) -> Bool {
@@ -137,7 +142,7 @@ internal spec fn Linked.input(self, at: Int) -> Int { @registers.get(at) else 0 
 
 // The routine was linked here, and each of its inputs is a word of the right kind.
 internal spec fn Machine.can_run(self, routine: Linked) -> Bool {
-  @has_linked(routine) and every at, kind in routine.inputs { @has(routine.input(at), kind) }
+  @has_linked(routine) and every at, kind in routine.inputs { @can_take(routine.input(at), kind) }
 }
 
 // Only its registers and its memo may differ.

@@ -176,7 +176,8 @@ fn uses_of_b(edit rng: Rng, count: Int, delay: F64) -> List<Op> {
   var code: List<Op> = [:push(:text("0"))]
   for _ in 0..count {
     number: List<Op> = [:push(:int(rng.below(2))), :to_text]
-    long = pick(edit rng, [[Op.field("b")] + number, number + [:field("b")]]) + [:join]
+    fraction = number + [:push(:text(".")), :field("b"), :join]
+    long = pick(edit rng, [[Op.field("b")] + number, fraction]) + [:join]
     code = if rng.chance(delay) {
       long + code + pick(edit rng, endings)
     } else {
@@ -187,20 +188,28 @@ fn uses_of_b(edit rng: Rng, count: Int, delay: F64) -> List<Op> {
   code
 }
 
-test "however a mod uses a long text, a conversion takes memory for only a few copies" (seed: u64) {
-  var rng = random.new(seed), world = World(), mod = Mod("mod")
-  text = "0".repeat(60_000)
+// The bytes that it takes to give an object a field from each routine, if its "b" is this text.
+fn bytes_to_convert(routines: [Routine], text: Str) -> Int {
+  var world = World(), mod = Mod("mod")
   thing = world.spawn(world.define("Thing", [("b", :text(text))]))
+  for at, routine in routines { mod.add("Thing", "{at}", routine) }
+  apply(edit world, mod)
+  bytes = sim.bytes_allocated(() => { _ = world.catch_up() })
+  for at, routine in routines {
+    expected = run_plainly(routine, :text(text), :text(text))
+    expect look(edit world, thing, "{at}") == expected and expected != routine.otherwise
+  }
+
+  bytes
+}
+
+test "however a mod uses a long text, a conversion takes memory for only a few copies" (seed: u64) {
+  var rng = random.new(seed)
   count = pick(edit rng, [1, 6, 60])
   delay = pick(edit rng, [0.0, 0.5, 1.0])
   routines = List.filled_by(count, _ => Routine(uses_of_b(edit rng, 60 / count, delay), :text("?")))
-  for at, routine in routines { mod.add("Thing", "{at}", routine) }
-  apply(edit world, mod)
 
-  // This includes linking.
-  expect sim.bytes_allocated(() => { _ = world.catch_up() }) < 10 * text.size
-  for at, routine in routines {
-    expected = run_plainly(routine, :text(text), :text(text))
-    expect look(edit world, thing, "{at}") == expected and expected != :text("?")
-  }
+  // Linking takes the same whatever the text is.
+  long = "0".repeat(60_000)
+  expect bytes_to_convert(routines, long) - bytes_to_convert(routines, "0") < 7 * long.size
 }
