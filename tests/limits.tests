@@ -82,3 +82,42 @@ test "a text that's too long can't be joined to anything, and isn't copied to fi
     expect bytes < 5_000_000
   }
 }
+
+// Returns a routine of this many ops, which inverts a bool again and again.
+fn inverting(first: Op, ops: Size) -> Routine {
+  Routine([first] + List.filled(ops - 1, Op.invert), :bool(true))
+}
+
+fn flagging(ops: Size) -> Mod {
+  var mod = Mod("flags")
+  mod.add("Creature", "flag", inverting(:push(:bool(true)), ops))
+  mod
+}
+
+// Returns the refusal's sentence, if there's one.
+fn try_install(edit world: World, mod: Mod) -> Text? {
+  world.install(mod) catch refusal { return "{refusal}" }
+  none
+}
+
+test "a routine can have 10,000 ops, and no more" {
+  var world = World()
+  ann = one_creature(edit world)
+  expect try_install(edit world, flagging(10_001))
+    == "Creature.flag: the first routine is wrong at op 10000: a routine can have 10,000 ops at most"
+  apply(edit world, flagging(10_000))
+  expect look(edit world, ann, "flag") == :bool(false)
+}
+
+test "each of a retype's routines has that limit too" {
+  var world = World(), fitting = flagging(1), too_long = flagging(1)
+  _ = one_creature(edit world)
+  (role, forward, back) = each(("forward", 10_001, 10_000), ("back", 10_000, 10_001))
+  too_long.retype("Creature", "flag", inverting(:input, forward), inverting(:input, back))
+  expect try_install(edit world, too_long) is some(sentence)
+    and sentence.starts_with("Creature.flag: the {role} routine ")
+    and sentence.contains("10,000 ops")
+
+  fitting.retype("Creature", "flag", inverting(:input, 10_000), inverting(:input, 10_000))
+  expect try_install(edit world, fitting) is none
+}
