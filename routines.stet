@@ -127,6 +127,7 @@ internal type Program {
   internal readonly kind: Kind,
   internal readonly effects: ProofOnly<List<Effect>>,
 }
+  claim @code.size <= 10_000
   claim @effects.size == @code.size and @depth <= @code.size
   claim every literal in @literals { not is_number(literal.kind()) }
   claim pushes(@otherwise, @kind, @literals, [])
@@ -211,6 +212,8 @@ type Checker {
   claim every literal in @literals { not is_number(literal.kind()) }
 
 internal fn compile(routine: Routine, input: Kind?, fields: fn(Str) -> Readable?) -> Program {
+  claim if succeeds { result.code.size == routine.code.size }
+
   var checker = Checker { inputs: if input is some(kind) { [kind] } else { [] } }
   var code = List<Instruction>(), depth = 0
   spec var effects = List<Effect>()
