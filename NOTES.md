@@ -2,7 +2,6 @@
 
 ## Open questions about the spec
 - **Which changes to one field are incompatible?** Here, two different new names, or two different retypes, unless one mod needs the other and so builds on its change. A rename beside a retype is fine, and so is the very same change made by both, even if one of them then changes the field again without needing the other. So a mod that makes `hp` a float can be on beside one that makes it the same float and then a text, and its scripts find a text. Refusing that would be stricter.
-- **Should a routine's size be limited?** Its time can grow with the square of its size, to about a second at 120,000 ops.
 
 ## Rules that must always hold
 1. An object has the same fields whether it's converted late or at once.
@@ -11,7 +10,7 @@
 4. Two mods that change one field incompatibly are refused, and a refusal changes nothing.
 5. Applying a mod is quick however large my world is, because it touches no object. So is the first read or write after it, which makes room for one object and not for its whole class. A rare pause while a list doubles is allowed.
 6. A mod that was accepted can't crash or hang the game later, when an object is converted.
-7. No join ever makes a text of more than 65,536 bytes. Using a long text many times doesn't take memory for as many copies.
+7. No join ever makes a text of more than 65,536 bytes, and no installed routine has more than 10,000 ops. Using a long text many times doesn't take memory for as many copies.
 8. A text that was too long to convert comes back whole when the mod is switched off, unless the field has been changed since.
 
 ## Other rules that a user would notice

@@ -44,6 +44,9 @@ pub type Op =
   // Pops a bool, and skips if it's false.
   | skip_unless(Int)
 
+// Code has no loops, so this limits how many ops a routine can run.
+const max_ops = 10_000
+
 // The code has to leave one value on the stack, of the same kind as `otherwise`. That's the result
 // if an op has no answer: an overflow, a division by zero, a text that isn't a number, or a join
 // that's too long.
@@ -65,6 +68,7 @@ pub table Flaw     | message: Str {
   branches_differ  | "the branches that meet here leave different stacks"
   wrong_result     | "it has to leave one value, of the same kind as `otherwise`"
   wrong_way_back   | "it has to give the kind that the field had before"
+  too_many_ops     | "a routine can have 10,000 ops at most"
 }
 
 // `at` is the op's position from 0, or the code's size for a flaw in how it ends.
@@ -214,6 +218,7 @@ type Checker {
 internal fn compile(routine: Routine, input: Kind?, fields: fn(Str) -> Readable?) -> Program {
   claim if succeeds { result.code.size == routine.code.size }
 
+  if routine.code.size > max_ops { fail Flawed { at: max_ops, flaw: :too_many_ops } }
   var checker = Checker { inputs: if input is some(kind) { [kind] } else { [] } }
   var code = List<Instruction>(), depth = 0
   spec var effects = List<Effect>()
