@@ -1,10 +1,5 @@
 import outlive { FieldName, Mod, Refusal, Routine }
-import ./village { apply, conflict, look, magic, renaming, spawn, village }
-
-fn needing(take mod: Mod, other: Str) -> Mod {
-  mod.needs(other)
-  mod
-}
+import ./village { apply, conflict, look, magic, needing, renaming, spawn, village }
 
 test "a mod sees the fields of the mods that it needs, and of theirs, but no others" {
   var world = village(), archmage = needing(Mod("archmage"), "souls")

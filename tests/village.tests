@@ -55,6 +55,11 @@ pub fn renaming(name: Str, field: Str, new_name: Str) -> Mod {
   mod
 }
 
+pub fn needing(take mod: Mod, other: Str) -> Mod {
+  mod.needs(other)
+  mod
+}
+
 pub fn creature_field(world: World, name: Str) -> Field {
   world.field(world.class("Creature") else panic("no class"), name) else panic("no field")
 }
