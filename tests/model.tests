@@ -122,20 +122,36 @@ pub fn fields_after(changes: [Change]) -> Map<Int, ModelField> {
   fields
 }
 
-fn clash(a: Change, b: Change) -> Bool {
+// What a mod leaves of each field that it retypes or renames itself.
+fn ModelMod.last_changes(self) -> List<Change> {
+  var last = List<Change>()
+  for change in @changes {
+    last.retain(earlier => not are_rivals(earlier, change))
+    last.push(change)
+  }
+
+  last
+}
+
+// Whether both rename one field, or both retype it.
+pub fn are_rivals(a: Change, b: Change) -> Bool {
   match (a, b) {
-    (:rename(x, xs), :rename(y, ys)) =>
-      x == y and xs != ys and xs[..xs.size - 1] == ys[..ys.size - 1]
-    (:retype(x), :retype(y)) => x != y and x.before() == y.before()
+    (:rename(x, _), :rename(y, _)) => x == y
+    (:retype(x), :retype(y)) => x.field == y.field
     else => false
   }
 }
 
+pub fn Model.clash(self, a: Int, b: Int) -> Bool {
+  if @mods[a].needs.has(b) or @mods[b].needs.has(a) { return false }
+  theirs = @mods[b].last_changes()
+  @mods[a].last_changes().any(x => theirs.any(y => are_rivals(x, y) and x != y))
+}
+
 pub fn Model.allows(self, on: Set<Int>) -> Bool {
-  changes = @changes(on)
-  names = fields_after(changes).map((_, field) => (field.form.class, copy field.name()))
+  names = fields_after(@changes(on)).map((_, field) => (field.form.class, copy field.name()))
   on.all(mod => on.has_all(@mods[mod].needs))
-    and not changes.any(a => changes.any(b => clash(a, b)))
+    and not on.any(a => on.any(b => a < b and @clash(a, b)))
     and Set.of(names).size == names.size
 }
 
