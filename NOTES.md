@@ -1,13 +1,10 @@
 # Notes
 
-## Open questions about the spec
-- **Which changes to one field are incompatible?** Here, two different new names, or two different retypes, unless one mod needs the other and so builds on its change. A rename beside a retype is fine, and so is the very same change made by both, even if one of them then changes the field again without needing the other. So a mod that makes `hp` a float can be on beside one that makes it the same float and then a text, and its scripts find a text. Refusing that would be stricter.
-
 ## Rules that must always hold
 1. An object has the same fields whether it's converted late or at once.
 2. A reference leads to the same object whatever mods come and go, and never to another one.
 3. Switching a mod off and on gives me back its fields exactly. But a write to a retyped field while the mod is off wins, and is converted when it comes back on.
-4. Two mods that change one field incompatibly are refused, and a refusal changes nothing.
+4. Two mods that change one field incompatibly are refused, and a refusal changes nothing. So two that retype it differently, or rename it differently, are never on together unless one needs the other.
 5. Applying a mod is quick however large my world is, because it touches no object. So is the first read or write after it, which makes room for one object and not for its whole class. A rare pause while a list doubles is allowed.
 6. A mod that was accepted can't crash or hang the game later, when an object is converted.
 7. No join ever makes a text of more than 65,536 bytes, and no installed routine has more than 10,000 ops. Using a long text many times doesn't take memory for as many copies.
@@ -21,6 +18,9 @@
 - If a retyped field is changed and then set back, its hidden value still returns, unless another mod's routine read that value in between.
 - A retype's routines see only the value that they convert.
 - A mod's needs have to be installed before it, and on while it's on. Nothing is switched automatically.
+- Only a mod's last name for a field counts as its rename, so a mod that renames a field and renames it back hasn't renamed it.
+- A conflict over retypes gives the field's first name, and one over renames gives the last name that the two mods agree on.
+- A mod can't be installed if it needs two mods that conflict over a class that it changes.
 - Two fields with one name are refused, even if two mods add them alike, since each mod's data is its own.
 - Removing a mod is switching it off, and keeps its data.
 - Switching a mod off is refused if that would give two fields one name, which can happen when it had renamed one of them.

@@ -39,8 +39,8 @@ internal data Retype { parent: Size, forward: Program, back: Program }
 // One of a field's names or columns, and the mod that gave it.
 data Entry<T> { value: T, mod: Text }
 
-// All that has happened to a field, as some choice of mods sees it, oldest first. Two mods agree on
-// a field if one's history is the start of the other's, so their order never matters.
+// All that has happened to a field, as some choice of mods sees it, oldest first. Of two mods that
+// are on, one's history is always the start of the other's, so their order never matters.
 data History { names: List<Entry<Text>>, columns: List<Entry<Size>> }
   where names.size > 0 and columns.size > 0
 
@@ -50,8 +50,13 @@ fn History.column(self) -> read Entry<Size> { @columns[@columns.size - 1] }
 
 fn History.root(self) -> Size { @columns[0].value }
 
-// A field that a mod changes.
-data Patch { mod: Text, field: History }
+// A field that a mod changes. `needed` includes what those mods need in turn.
+data Patch { mod: Text, needed: Frozen<Set<Text>>, field: History }
+
+// Adding a field counts as both of these.
+fn Patch.renames(self) -> Bool { @field.name().mod == @mod }
+
+fn Patch.retypes(self) -> Bool { @field.column().mod == @mod }
 
 // The column of each field that scripts can see, by its name, in the order that they were declared.
 internal type Fields = Map<Text, Size>
@@ -66,6 +71,7 @@ internal type Schema {
 // One mod's changes, while they're checked. The schema stays as it is until it accepts them.
 internal type Draft {
   internal readonly mod: Text,
+  needed: Frozen<Set<Text>>,
   // The fields as the mod sees them, by name.
   view: Map<Text, History>,
   // The columns that will follow the schema's.
@@ -92,9 +98,25 @@ spec fn agree<T: Equal>(a: [Entry<T>], b: [Entry<T>]) -> Bool {
 
 spec fn Patch.is_on(self, mods: Set<Text>) -> Bool { @mod == game or mods.has(@mod) }
 
-// Two mods rename or retype one field differently, and neither builds on the other's change.
+// Two histories of one field go separate ways.
 spec fn clash(a: History, b: History) -> Bool {
   a.root() == b.root() and not (agree(a.names, b.names) and agree(a.columns, b.columns))
+}
+
+// Neither mod needs the other. Every mod builds on the game.
+spec fn are_strangers(a: Patch, b: Patch) -> Bool {
+  not (a.mod == game or b.mod == game or a.needed.has(b.mod) or b.needed.has(a.mod))
+}
+
+// Two mods each rename one field, or each retype it, and one goes further though neither needs the
+// other.
+spec fn overtakes(a: Patch, b: Patch) -> Bool {
+  both_rename = a.field.name().mod == a.mod and b.field.name().mod == b.mod
+  both_retype = a.field.column().mod == a.mod and b.field.column().mod == b.mod
+  a.field.root() == b.field.root()
+    and are_strangers(a, b)
+    and ((both_rename and a.field.names.size != b.field.names.size)
+      or (both_retype and a.field.columns.size != b.field.columns.size))
 }
 
 // Whether no mod that's on goes on to rename this field again.
@@ -114,6 +136,7 @@ internal spec fn Schema.has_conflict(self, mods: Set<Text>) -> Bool {
       a.is_on(mods)
         and b.is_on(mods)
         and (clash(a.field, b.field)
+          or overtakes(a, b)
           or (a.field.root() != b.field.root()
             and a.field.name().value == b.field.name().value
             and has_last_name(@patches, mods, a.field)
@@ -137,6 +160,23 @@ internal spec fn Schema.extends(self, before: Schema, mod: Str) -> Bool {
 internal fn Schema.fields(self, mods: Set<Text>) -> Fields {
   claim fails == @has_conflict(mods)
 
+  // Two mods that change a field, and know nothing of each other, have to leave it alike.
+  claim if succeeds {
+    every a in @patches {
+      every b in @patches {
+        if a.is_on(mods)
+            and b.is_on(mods)
+            and are_strangers(a, b)
+            and a.field.root() == b.field.root() {
+          (if a.renames() and b.renames() { a.field.name().value == b.field.name().value })
+            and (if a.retypes() and b.retypes() {
+              a.field.column().value == b.field.column().value
+            })
+        }
+      }
+    }
+  }
+
   Map.of_pairs(@view(mods).map((name, field) => (name, field.column().value)))
 }
 
@@ -144,6 +184,7 @@ fn Schema.view(self, mods: Set<Text>) -> Map<Text, History> {
   claim fails == @has_conflict(mods)
 
   merged = @merged(mods)
+  @refuse_overtaking(mods)
   var view = Map<Text, History>()
   for root, known in merged {
     invariant every earlier in 0..root {
@@ -237,10 +278,62 @@ fn merge<T: Equal + Copy + Owned>(edit known: List<Entry<T>>, other: [Entry<T>])
   none
 }
 
+// Fails if a mod changes a field behind another's back. Their histories are known to agree.
+fn Schema.refuse_overtaking(self, mods: Set<Text>) {
+  claim fails == any a in @patches {
+    any b in @patches { a.is_on(mods) and b.is_on(mods) and overtakes(a, b) }
+  }
+
+  // For each field's root, the positions of the mods' patches so far.
+  var by_root = List<List<Size>>.filled(@columns.size, [])
+  for done, patch in @patches {
+    invariant every root, positions in by_root {
+      every at in positions {
+        at < done
+          and @patches[at].mod != game
+          and mods.has(@patches[at].mod)
+          and @patches[at].field.root() == root
+      }
+    }
+
+    invariant every at in 0..done {
+      if @patches[at].mod != game and mods.has(@patches[at].mod) {
+        by_root.get(@patches[at].field.root()) is some(positions) and positions.has(at)
+      }
+    }
+
+    invariant every a in @patches[..done] {
+      every b in @patches[..done] { not (a.is_on(mods) and b.is_on(mods) and overtakes(a, b)) }
+    }
+
+    if patch.mod == game or not mods.has(patch.mod) { continue }
+    for at in by_root[patch.field.root()] {
+      if @overtaking(@patches[at], patch) is some(conflict) { fail conflict }
+    }
+
+    by_root[patch.field.root()].push(done)
+  }
+}
+
+fn Schema.overtaking(self, a: Patch, b: Patch) -> Refusal? {
+  proved require a.field.root() == b.field.root() and a.mod != game and b.mod != game
+  claim (result is not none) == overtakes(a, b)
+
+  renames = a.field.names.size != b.field.names.size and a.renames() and b.renames()
+  retypes = a.field.columns.size != b.field.columns.size and a.retypes() and b.retypes()
+  if not (renames or retypes) or b.needed.has(a.mod) or a.needed.has(b.mod) { return none }
+  if not renames {
+    return @conflict(a.field.names[0].value, a.mod, b.mod, :retypes)
+  }
+
+  shared = min(a.field.names.size, b.field.names.size)
+  @conflict(a.field.names[shared - 1].value, a.mod, b.mod, :renames)
+}
+
 internal fn Schema.draft(self, mod: Str, needed: Set<Text>, changes: [Change]) -> Draft {
   claim if succeeds { result.mod == mod }
 
-  var draft = Draft { mod, view: @view(needed) }
+  var draft = Draft { mod, needed: Frozen.of(needed), view: @view(needed) }
   for change in changes {
     match change {
       :add(name, first) => draft.add(self, name, first)
@@ -263,7 +356,7 @@ internal fn Schema.accept(edit self, take draft: Draft) {
 
   for _, field in draft.view {
     if field.name().mod == draft.mod or field.column().mod == draft.mod {
-      @patches.push(Patch { mod: draft.mod, field })
+      @patches.push(Patch { mod: draft.mod, needed: draft.needed, field })
     }
   }
 
