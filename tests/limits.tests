@@ -83,6 +83,21 @@ test "a text that's too long can't be joined to anything, and isn't copied to fi
   }
 }
 
+test "a world doesn't copy a long constant for each time that a routine pushes it" {
+  var world = World()
+  ann = one_creature(edit world)
+  pushes = ["a", "b"].map(letter => Op.push(:text(letter.repeat(100_000))))
+  comparisons = List.filled(50, pushes + [:equal, :skip_unless(0)]).flatten()
+  mod = respelling(comparisons + pushes[1..])
+  bytes = sim.bytes_allocated(() => {
+    apply(edit world, mod)
+    _ = world.catch_up()
+  })
+
+  expect bytes < 1_000_000
+  expect look(edit world, ann, "name") == :text("b".repeat(100_000))
+}
+
 // Returns a routine of this many ops, which inverts a bool again and again.
 fn inverting(first: Op, ops: Size) -> Routine {
   Routine([first] + List.filled(ops - 1, Op.invert), :bool(true))
