@@ -210,10 +210,13 @@ type Checker {
   // For each position that a skip leads to, the stack that it brings.
   landings: Map<Int, List<Kind>> = Map(),
   literals: List<Value> = [],
+  // Where each text is in `literals`.
+  texts: Map<Text, Size> = Map(),
   inputs: List<Kind>,
   loads: List<Size> = [],
 }
   claim every literal in @literals { not is_number(literal.kind()) }
+  claim every _, at in @texts { @literals.get(at) is some(:text(_)) }
 
 internal fn compile(routine: Routine, input: Kind?, fields: fn(Str) -> Readable?) -> Program {
   claim if succeeds { result.code.size == routine.code.size }
@@ -329,11 +332,23 @@ fn Checker.push_value(edit self, value: Value) -> Instruction {
     :int(number) => @push(:word, number, :int)
     :float(number) => @push(:word, pack_float(number), :float)
     :bool(truth) => @push(:word, Int(truth), :bool)
-    :text(_) | :object(_) => {
+    :text(text) => @push_text(text)
+    :object(_) => {
       @literals.push(value)
-      @push(:literal, @literals.size - 1, value.kind())
+      @push(:literal, @literals.size - 1, :object)
     }
   }
+}
+
+// A text is one literal, however often it's pushed.
+fn Checker.push_text(edit self, text: Str) -> Instruction {
+  literal = @texts.get(text) else {
+    @texts[text] = @literals.size
+    @literals.push(:text(text))
+    @literals.size - 1
+  }
+
+  @push(:literal, literal, :text)
 }
 
 // A field is one input, however often it's read.

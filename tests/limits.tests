@@ -83,19 +83,20 @@ test "a text that's too long can't be joined to anything, and isn't copied to fi
   }
 }
 
-test "a world doesn't copy a long constant for each time that a routine pushes it" {
+// The bytes that it takes to install and run a routine that compares two long constants.
+fn bytes_for_comparisons(count: Size) -> Int {
   var world = World()
   ann = one_creature(edit world)
   pushes = ["a", "b"].map(letter => Op.push(:text(letter.repeat(100_000))))
-  comparisons = List.filled(50, pushes + [:equal, :skip_unless(0)]).flatten()
-  mod = respelling(comparisons + pushes[1..])
-  bytes = sim.bytes_allocated(() => {
+  mod = respelling(List.filled(count, pushes + [:equal, :skip_unless(0)]).flatten() + pushes[1..])
+  sim.bytes_allocated(() => {
     apply(edit world, mod)
-    _ = world.catch_up()
+    expect look(edit world, ann, "name") == :text("b".repeat(100_000))
   })
+}
 
-  expect bytes < 1_000_000
-  expect look(edit world, ann, "name") == :text("b".repeat(100_000))
+test "a world doesn't copy a long constant for each time that a routine pushes it" {
+  expect bytes_for_comparisons(50) - bytes_for_comparisons(1) < 100_000
 }
 
 // Returns a routine of this many ops, which inverts a bool again and again.
