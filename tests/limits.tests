@@ -83,6 +83,16 @@ test "a text that's too long can't be joined to anything, and isn't copied to fi
   }
 }
 
+test "the longest routine can't fill its stack with copies of a text that's short enough to join" {
+  var world = World()
+  ann = one_creature(edit world)
+  write(edit world, ann, "name", :text("a".repeat(65_535)))
+  one_more: List<Op> = [:input, :push(:text("a")), :join]
+  apply(edit world, respelling(List.filled(2500, one_more).flatten() + List.filled(2499, Op.join)))
+  bytes = sim.bytes_allocated(() => { expect look(edit world, ann, "name") == :text("?") })
+  expect bytes < 5_000_000
+}
+
 // The bytes that it takes to install and run a routine that compares two long constants.
 fn bytes_for_comparisons(count: Size) -> Int {
   var world = World()
