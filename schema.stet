@@ -302,6 +302,7 @@ fn Schema.refuse_overtaking(self, mods: Set<Text>) {
       }
     }
 
+    // Only patches of one field can clash, so comparing those has covered every pair.
     invariant every a in @patches[..done] {
       every b in @patches[..done] { not (a.is_on(mods) and b.is_on(mods) and overtakes(a, b)) }
     }
