@@ -9,6 +9,10 @@
 6. A mod that was accepted can't crash or hang the game later, when an object is converted.
 7. No join ever makes a text of more than 65,536 bytes, and no installed routine has more than 10,000 ops. Using a long text many times doesn't take memory for as many copies.
 8. A text that was too long to convert comes back whole when the mod is switched off, unless the field has been changed since.
+9. Saving and loading, at any moment and however often, changes no answer that later calls give about fields, mods or which objects are there. Neither converts an object or runs a routine.
+10. An id taken before a save finds the same object in the loaded world, or nothing once it's removed, and never another.
+11. No bytes can make loading, or the loaded world, crash or hang. A forged save only loads as a world with no bad or overlong routine, and no mods on that conflict or lack their needs. It can't take memory just by claiming a huge count.
+12. A save that's cut short, has bytes added or has any one byte changed is refused.
 
 ## Other rules that a user would notice
 - An added field's first value comes from the object's fields as they were when the object first met the mod, even if nothing touched it then. It isn't worked out again later.
@@ -25,5 +29,8 @@
 - Removing a mod is switching it off, and keeps its data.
 - Switching a mod off is refused if that would give two fields one name, which can happen when it had renamed one of them.
 - Switching on a mod that's on, or off one that's off, does nothing. An installed mod can't be replaced, so an update is a new mod that needs the old one.
+- Installing the very same mod again does nothing. That goes by what the mod declares, and not by what it comes to: naming a need that it only had through another mod makes it a different mod. Constants have to be exactly alike, so 0.0 isn't -0.0, and a NaN is a NaN.
+- An object has just one id. Another spelling of it, as with a leading zero, finds nothing.
+- Damage to a save's first bytes is reported as not a save, or as an unknown format. A forged save that breaks a rule is reported as damaged.
 - Float arithmetic whose result isn't finite gives the routine's `otherwise`. `min` and `max` only choose an operand, which may be infinite, and choose the left one if either is a NaN.
 - A reference field keeps its value after that object is removed. `has` tells whether it's still there.
