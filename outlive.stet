@@ -16,7 +16,7 @@ import ./schema { Draft, Fields, Schema, game }
 import ./scout { Scout }
 import ./texts { Texts }
 import ./trail { Spot, Trail }
-import ./values { pack_float, unpack_float }
+import ./values { pack_float, parse_id, unpack_float }
 
 pub type Kind = values.Kind
 pub type Object = values.Object
@@ -61,7 +61,7 @@ pub type World {
   schemas: List<Schema> = [],
   // Each class's fields, with the mods that are on now.
   fields: List<Fields> = [],
-  class_names: Map<Text, Class> = Map(),
+  classes: Map<Text, Class> = Map(),
   installed: Map<Text, Installed> = Map(),
   mods_on: Set<Text> = Set(),
   layouts: Layouts = Layouts(),
@@ -116,7 +116,7 @@ pub fn World.new() -> World {
 pub fn World.define(edit self, name: Str, fields: [(Str, Value)]) -> Class fails Refusal {
   claim if fails { identical(self, old self) }
 
-  if @class_names.has(name) { fail Refusal.class_exists(name) }
+  if @classes.has(name) { fail Refusal.class_exists(name) }
   schema = Schema(name, fields)
   columns = schema.fields(Set())
   class = Class { index: u32(@schemas.size) }
@@ -125,11 +125,14 @@ pub fn World.define(edit self, name: Str, fields: [(Str, Value)]) -> Class fails
   @scout.reset(class.index)
   @schemas.push(schema)
   @fields.push(columns)
-  @class_names[name] = class
+  @classes[name] = class
   class
 }
 
-pub fn World.class(self, name: Str) -> Class? { @class_names.get(name) }
+pub fn World.class(self, name: Str) -> Class? { @classes.get(name) }
+
+// In the order that they were defined.
+pub fn World.class_names(self) -> List<Text> { @classes.keys() }
 
 // Finds a field by the name that it has now.
 pub fn World.field(self, class: Class, name: Str) -> Field? {
@@ -172,6 +175,9 @@ pub fn World.install(edit self, mod: Mod) fails Refusal {
     @layouts.add_columns(class.index, @schemas[class.index].columns)
   }
 }
+
+// In the order that they were installed.
+pub fn World.mod_names(self) -> List<Text> { @installed.keys() }
 
 pub fn World.is_on(self, mod: Str) -> Bool { @mods_on.has(mod) }
 
@@ -303,6 +309,21 @@ pub inline fn World.has(self, object: Object) -> Bool {
 
 pub inline fn World.class_of(self, object: Object) -> Class? {
   if @rows.has(object) { Class { index: object.class } } else { none }
+}
+
+// Finds an object by its `Object.id`. Returns none for a removed object's id, or any other text.
+pub fn World.find(self, id: Str) -> Object? {
+  claim if result is some(object) { @has(object) and object.id() == id }
+
+  object = try parse_id(id)
+  if @has(object) { object } else { none }
+}
+
+// Lists a class's objects without converting any, in an order that a save keeps.
+pub fn World.objects(self, class: Class) -> List<Object> {
+  claim every object in result { @class_of(object) == class }
+
+  @rows.objects(class.index)
 }
 
 pub fn World.spawn(edit self, class: Class) -> Object fails Full {

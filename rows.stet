@@ -282,6 +282,19 @@ internal inline fn Rows.object_at(self, class: u32, row: u32) -> Object? {
   if generation % 2 == 1 { Object { class, row, generation } } else { none }
 }
 
+// This counts the vacant rows too.
+internal fn Rows.row_count(self, class: u32) -> Size { @tables[class].grid.row_count }
+
+// In the order of their rows.
+internal fn Rows.objects(self, class: u32) -> List<Object> {
+  var objects = List<Object>()
+  for row in 0..@row_count(class) {
+    if @object_at(class, u32(row)) is some(object) { objects.push(object) }
+  }
+
+  objects
+}
+
 internal fn Rows.is_full(self, class: u32) -> Bool {
   claim if result {
     @tables.get(class) is some(full) and full.grid.row_count > 0xffff_ffff

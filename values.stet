@@ -14,6 +14,26 @@ pub Object is Equal
 // With the class, this tells objects apart. It's never 0.
 internal inline fn Object.key(self) -> u64 { u64(@row) | (u64(@generation) << 32) }
 
+// A short text for a game to store beside a save, which `World.find` turns back into the reference.
+// It never changes, and no other object of the world ever gets it.
+pub fn Object.id(self) -> Text { "{@class}.{@row}.{@generation}" }
+
+// Returns the reference that has this id, whether or not its object is there.
+internal fn parse_id(id: Str) -> Object? {
+  claim if result is some(object) { object.id() == id }
+
+  (class, rest) = id.cut('.')
+  (row, last) = (try rest).cut('.')
+  generation = try parse_u32(try last)
+  if generation % 2 == 0 { return none }
+  object = Object { class: try parse_u32(class), row: try parse_u32(row), generation }
+
+  // A number has other spellings, such as 01.
+  if object.id() == id { object } else { none }
+}
+
+fn parse_u32(digits: Str) -> u32? { u32.of(try digits.to_int()) }
+
 pub fn Value.kind(self) -> Kind {
   match self {
     :int(_) => :int
