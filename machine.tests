@@ -1,3 +1,4 @@
+import ./listings { Listing }
 import ./routines { Op, Readable, Routine, compile }
 import ./values { Value }
 
@@ -23,7 +24,7 @@ fn Machine.unpack(edit self, word: Int, kind: Kind, texts: Texts) -> Value {
 
 // Runs a routine on an object whose "level" is 7. Returns none if the routine is refused.
 fn evaluate(code: [Op], input: Value, otherwise: Value) -> Value? {
-  program = compile(Routine(code, otherwise), input.kind(), _ => Readable {
+  program = compile(Listing(Routine(code, otherwise)), input.kind(), _ => Readable {
     column: 5,
     kind: :int,
   }) catch _ {

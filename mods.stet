@@ -1,7 +1,8 @@
 // What a modder declares. Nothing here is checked until a world installs the mod.
+import ./listings { Listing }
 import ./routines { Routine }
 
-internal type Change = add(Text, Routine) | rename(Text, Text) | retype(Text, Routine, Routine)
+internal type Change = add(Text, Listing) | rename(Text, Text) | retype(Text, Listing, Listing)
 
 pub type Mod {
   pub readonly name: Text,
@@ -19,7 +20,7 @@ pub fn Mod.needs(edit self, other: Str) { @needed.push_unique(other) }
 // Adds a field. `first` gives each object its first value, from the fields that the object has when
 // it first meets this mod.
 pub fn Mod.add(edit self, class: Str, field: Str, first: Routine) {
-  @changes.get_or_insert(class, []).push(:add(field, first))
+  @changes.get_or_insert(class, []).push(:add(field, Listing(first)))
 }
 
 // Gives a field another name. Its value stays as it is.
@@ -31,5 +32,5 @@ pub fn Mod.rename(edit self, class: Str, field: Str, new_name: Str) {
 // it goes off. They needn't be exact inverses, because the object keeps both values: one that the
 // field hasn't moved on from comes back as it was.
 pub fn Mod.retype(edit self, class: Str, field: Str, forward: Routine, back: Routine) {
-  @changes.get_or_insert(class, []).push(:retype(field, forward, back))
+  @changes.get_or_insert(class, []).push(:retype(field, Listing(forward), Listing(back)))
 }

@@ -1,3 +1,4 @@
+import ./listings { Listing }
 import ./routines { Routine }
 import ./schema { Schema }
 
@@ -5,8 +6,8 @@ import ./schema { Schema }
 // as 4.
 fn columns() -> List<Column> {
   var schema = Schema("Chest", [("key", :int(0)), ("gold", :int(0))])
-  twice = Routine([:input, :input, :add], :int(0))
-  same = Routine([:input], :int(0))
+  twice = Listing(Routine([:input, :input, :add], :int(0)))
+  same = Listing(Routine([:input], :int(0)))
   schema.accept(schema.draft("a", Set(), [
     :retype("gold", twice, same),
     :retype("gold", twice, same),

@@ -6,7 +6,8 @@
 // chose.
 part proofs/routines
 
-import ./values { Kind, Value, pack_float }
+import ./listings { Constant, Line, Listing }
+import ./values { Kind, Value }
 
 // Ops work on a stack. One with two operands pops the right one first, and needs two of one kind.
 pub type Op =
@@ -210,22 +211,23 @@ type Checker {
   // For each position that a skip leads to, the stack that it brings.
   landings: Map<Int, List<Kind>> = Map(),
   literals: List<Value> = [],
-  // Where each text is in `literals`.
-  texts: Map<Text, Size> = Map(),
+  // Where each of the listing's texts is in `literals`.
+  texts: Map<Size, Size> = Map(),
   inputs: List<Kind>,
   loads: List<Size> = [],
 }
   claim every literal in @literals { not is_number(literal.kind()) }
   claim every _, at in @texts { @literals.get(at) is some(:text(_)) }
 
-internal fn compile(routine: Routine, input: Kind?, fields: fn(Str) -> Readable?) -> Program {
+internal fn compile(routine: Listing, input: Kind?, fields: fn(Str) -> Readable?) -> Program {
   claim if succeeds { result.code.size == routine.code.size }
 
   if routine.code.size > max_ops { fail Flawed { at: max_ops, flaw: :too_many_ops } }
+  readable = routine.texts.map(name => fields(name))
   var checker = Checker { inputs: if input is some(kind) { [kind] } else { [] } }
   var code = List<Instruction>(), depth = 0
   spec var effects = List<Effect>()
-  for at, op in routine.code {
+  for at, line in routine.code {
     invariant code.size == at and effects.size == at and checker.stack.size <= depth <= at
     invariant if at == 0 {
       checker.stack == [] and checker.is_reached
@@ -259,7 +261,7 @@ internal fn compile(routine: Routine, input: Kind?, fields: fn(Str) -> Readable?
 
     checker.arrive(at)
     spec before = checker.stack
-    code.push(checker.check(op, routine.code.size, input, fields))
+    code.push(checker.check(line, routine.code.size, input, routine.texts, readable))
     spec effects = effects + [Effect { before, after: checker.stack }]
     depth = max(depth, checker.stack.size)
   }
@@ -267,17 +269,19 @@ internal fn compile(routine: Routine, input: Kind?, fields: fn(Str) -> Readable?
   checker.arrive(routine.code.size)
   kind = routine.otherwise.kind()
   if checker.stack != [kind] { fail checker.flawed(:wrong_result) }
-  otherwise = checker.push_value(routine.otherwise)
+  otherwise = checker.push_constant(routine.otherwise, routine.texts)
   Checker { literals, inputs, loads, .. } = take checker
   Program { code, otherwise, literals, inputs, loads, depth, kind, effects: proof_only(effects) }
 }
 
+// `fields` has the field that each of the texts names, if any.
 fn Checker.check(
   edit self,
-  op: Op,
+  line: Line,
   end: Size,
   input: Kind?,
-  fields: fn(Str) -> Readable?,
+  texts: [Text],
+  fields: [Readable?],
 ) -> Instruction {
   proved require @is_reached and if input is some(kind) { @inputs.get(0) == kind }
   claim (old @literals).is_prefix_of(@literals) and (old @inputs).is_prefix_of(@inputs)
@@ -293,10 +297,15 @@ fn Checker.check(
   claim every target, stack in old @landings { @landings.get(target) == stack }
   claim every target, stack in @landings { (old @landings).get(target) == stack or stack == @stack }
 
+  op = match line {
+    :push(constant) => return @push_constant(constant, texts)
+    :field(name) => return @push_field(fields[name] else fail @flawed(:no_such_field))
+    :other(other) => other
+  }
+
   match op {
-    :push(value) => @push_value(value)
+    :push(_) | :field(_) => panic("a listing has other lines for these")
     :input => @push(:input, 0, input else fail @flawed(:no_input))
-    :field(name) => @push_field(fields(name) else fail @flawed(:no_such_field))
     :add | :subtract | :multiply | :divide | :min | :max => @apply(op, 2)
     :less | :remainder | :equal | :join => @apply(op, 2)
     :invert | :round | :to_int | :to_float | :to_text => @apply(op, 1)
@@ -327,24 +336,24 @@ fn Checker.push(edit self, opcode: Opcode, operand: Int, kind: Kind) -> Instruct
   Instruction { opcode, at: @stack.size - 1, operand }
 }
 
-fn Checker.push_value(edit self, value: Value) -> Instruction {
-  match value {
+fn Checker.push_constant(edit self, constant: Constant, texts: [Text]) -> Instruction {
+  match constant {
     :int(number) => @push(:word, number, :int)
-    :float(number) => @push(:word, pack_float(number), :float)
+    :float(bits) => @push(:word, bits, :float)
     :bool(truth) => @push(:word, Int(truth), :bool)
-    :text(text) => @push_text(text)
-    :object(_) => {
-      @literals.push(value)
+    :text(text) => @push_text(text, texts)
+    :object(object) => {
+      @literals.push(:object(object))
       @push(:literal, @literals.size - 1, :object)
     }
   }
 }
 
 // A text is one literal, however often it's pushed.
-fn Checker.push_text(edit self, text: Str) -> Instruction {
+fn Checker.push_text(edit self, text: Size, texts: [Text]) -> Instruction {
   literal = @texts.get(text) else {
     @texts[text] = @literals.size
-    @literals.push(:text(text))
+    @literals.push(:text(texts[text]))
     @literals.size - 1
   }
 

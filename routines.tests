@@ -1,6 +1,6 @@
 // Checks code that should give an int, and that can see an int field named "level".
 fn flaw_of(code: [Op], input: Kind?) -> Flawed? {
-  _ = compile(Routine(code, :int(0)), input, name => {
+  _ = compile(Listing(Routine(code, :int(0))), input, name => {
     if name == "level" { Readable { column: 3, kind: :int } } else { none }
   }) catch flawed {
     return flawed

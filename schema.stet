@@ -1,5 +1,6 @@
 // What the game and its mods have declared about one class, and which fields follow from a choice
 // of mods. It knows nothing of objects.
+import ./listings { Listing }
 import ./mods { Change }
 import ./refusals { BadRoutine, Clash, Conflict, FieldName, Refusal, Role }
 import ./routines { Flaw, Program, Readable, Routine, compile }
@@ -86,7 +87,7 @@ internal fn Schema.new(name: Str, fields: [(Str, Value)]) -> Schema {
   }
 
   var schema = Schema { name }
-  changes = fields.map(((field, value)) => Change.add(field, Routine.constant(value)))
+  changes = fields.map(((field, value)) => Change.add(field, Listing(Routine.constant(value))))
   schema.accept(schema.draft(game, Set(), changes))
   schema
 }
@@ -364,7 +365,7 @@ internal fn Schema.accept(edit self, take draft: Draft) {
   @columns.append(draft.columns)
 }
 
-fn Draft.add(edit self, schema: Schema, name: Str, routine: Routine) {
+fn Draft.add(edit self, schema: Schema, name: Str, routine: Listing) {
   if @view.has(name) { fail Refusal.name_taken(schema.field_name(name)) }
   first = schema.compile(name, :first, routine, none, other => {
     column = (try @view.get(other)).column().value
@@ -386,7 +387,7 @@ fn Draft.rename(edit self, schema: Schema, name: Str, new_name: Str) {
   @view[new_name] = History { ..field, names }
 }
 
-fn Draft.retype(edit self, schema: Schema, name: Str, there: Routine, home: Routine) {
+fn Draft.retype(edit self, schema: Schema, name: Str, there: Listing, home: Listing) {
   var field = @view.swap_remove(name) else fail Refusal.no_such_field(schema.field_name(name))
   parent = field.column().value
   kind = @kind_of(schema, parent)
@@ -416,7 +417,7 @@ fn Schema.compile(
   self,
   field: Str,
   role: Role,
-  routine: Routine,
+  routine: Listing,
   input: Kind?,
   fields: fn(Str) -> Readable?,
 ) -> Program {
