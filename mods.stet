@@ -34,3 +34,9 @@ pub fn Mod.rename(edit self, class: Str, field: Str, new_name: Str) {
 pub fn Mod.retype(edit self, class: Str, field: Str, forward: Routine, back: Routine) {
   @changes.get_or_insert(class, []).push(:retype(field, Listing(forward), Listing(back)))
 }
+
+// Whether two mods declare the same needs, in any order, and for each class the same changes in the
+// same order.
+internal fn Mod.is_same_as(self, other: Mod) -> Bool {
+  @name == other.name and Set.of(@needed) == Set.of(other.needed) and @changes == other.changes
+}

@@ -51,7 +51,8 @@ pub type Field { key: Int, bit: u64, slot: Slot, pub readonly kind: Kind }
 pub Field is Equal
 
 type Installed {
-  // This includes what those mods need in turn.
+  mod: Mod,
+  // The mods that it needs, and what those need in turn.
   needed: Set<Text>,
   // The classes that the mod changes.
   classes: List<Class>,
@@ -147,13 +148,22 @@ pub fn World.field_names(self, class: Class) -> List<Text> { @fields[class.index
 
 // Mods
 
-// Checks a mod's changes and routines, and keeps it, switched off.
+// Checks a mod's changes and routines, and keeps it, switched off. If the very same mod is there
+// already, this does nothing.
 pub fn World.install(edit self, mod: Mod) fails Refusal {
   claim if fails { identical(self, old self) }
+  claim if (old @installed).get(mod.name) is some(known) {
+    succeeds == known.mod.is_same_as(mod) and identical(self, old self)
+  }
+
   claim @has_objects_of(old self) and identical(@mods_on, old @mods_on)
 
   if mod.name == game { fail :unnamed_mod }
-  if @installed.has(mod.name) { fail :mod_exists(mod.name) }
+  if @installed.get(mod.name) is some(known) {
+    if known.mod.is_same_as(mod) { return }
+    fail :mod_exists(mod.name)
+  }
+
   var needed = Set.of(mod.needed)
   for name in mod.needed {
     needed.add_all((@installed.get(name) else fail :not_installed(name)).needed)
@@ -167,7 +177,7 @@ pub fn World.install(edit self, mod: Mod) fails Refusal {
     drafts.push((class, @schemas[class.index].draft(mod.name, needed, changes)))
   }
 
-  @installed[mod.name] = Installed { needed, classes: drafts.map(((class, _)) => class) }
+  @installed[mod.name] = Installed { mod, needed, classes: drafts.map(((class, _)) => class) }
   for (class, draft) in take drafts {
     invariant every schema in @schemas { not schema.has_conflict(@mods_on) }
 

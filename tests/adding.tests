@@ -102,7 +102,7 @@ test "a mod with a mistake isn't installed, and can be once that's mended" {
   expect world.switch_on("magic") fails Refusal.not_installed("magic")
   expect world.switch_off("magic") fails Refusal.not_installed("magic")
   apply(edit world, magic())
-  expect world.install(magic()) fails Refusal.mod_exists("magic")
+  expect world.install(Mod("magic")) fails Refusal.mod_exists("magic")
 }
 
 test "a class with no fields can gain one, and lose it again" {
