@@ -75,3 +75,14 @@ pub data Full {}
 pub Full is Shown {
   fn text(self) -> Text { "the world has no room for another object" }
 }
+
+// Why some bytes can't be loaded.
+pub table BadSave | message: Str {
+  not_a_save      | "this isn't a saved world"
+  unknown_format  | "the save is in a format that this version doesn't know"
+  damaged         | "the save is damaged"
+}
+
+pub BadSave is Shown {
+  fn text(self) -> Text { @message }
+}
