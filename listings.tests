@@ -1,8 +1,9 @@
-test "a text is listed once, whether it's pushed, names a field or is the `otherwise`" {
-  listing = Listing(Routine([:push(:text("a")), :field("b"), :field("a"), :join], :text("b")))
-  expect listing.texts == ["a", "b"]
-  expect listing.code == [:push(:text(0)), :field(1), :field(0), :other(:join)]
-  expect listing.otherwise == :text(1)
+test "each constant and each field's name is listed once" {
+  code: List<Op> = [:push(:text("a")), :field("x"), :push(:int(1)), :field("x"), :join]
+  listing = Listing(Routine(code, :text("a")))
+  expect listing.constants == [:text("a"), :int(1)] and listing.names == ["x"]
+  expect listing.code == [:push(0), :field(0), :push(1), :field(0), :apply(:join)]
+  expect listing.otherwise == 0
 }
 
 fn of_float(number: F64) -> Listing { Listing(Routine.constant(:float(number))) }

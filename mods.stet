@@ -13,6 +13,10 @@ pub type Mod {
 
 pub fn Mod.new(name: Str) -> Mod { Mod { name } }
 
+internal fn Mod.of(name: Str, needed: [Text], changes: Map<Text, List<Change>>) -> Mod {
+  Mod { name, needed, changes }
+}
+
 // Builds on another mod, which has to be installed first, and be on whenever this one is. A mod's
 // changes name the fields as the game, the mods it needs and its own earlier changes leave them.
 pub fn Mod.needs(edit self, other: Str) { @needed.push_unique(other) }

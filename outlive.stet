@@ -4,7 +4,7 @@
 
 pub module
 
-part access
+part access, saves
 
 import ./converter { Converter }
 import ./layouts { Layout, Layouts, bit_of }
@@ -28,6 +28,7 @@ pub type Routine = routines.Routine
 
 pub type AccessError = refusals.AccessError
 pub type BadRoutine = refusals.BadRoutine
+pub type BadSave = refusals.BadSave
 pub type Clash = refusals.Clash
 pub type Conflict = refusals.Conflict
 pub type FieldName = refusals.FieldName

@@ -6,7 +6,7 @@
 // chose.
 part proofs/routines
 
-import ./listings { Constant, Line, Listing }
+import ./listings { Constant, Line, Listing, Operator }
 import ./values { Kind, Value }
 
 // Ops work on a stack. One with two operands pops the right one first, and needs two of one kind.
@@ -169,7 +169,7 @@ pub Program is Equal {
 internal data Readable { column: Size, kind: Kind }
 
 // Returns the instruction for an op whose operands are of this kind, and the kind of its result.
-table typed(op: Op, kind: Kind) -> (Opcode, Kind)? {
+table typed(op: Operator, kind: Kind) -> (Opcode, Kind)? {
   :add       | :int          => (:add_int, :int)
   :add       | :float        => (:add_float, :float)
   :subtract  | :int          => (:subtract_int, :int)
@@ -211,7 +211,7 @@ type Checker {
   // For each position that a skip leads to, the stack that it brings.
   landings: Map<Int, List<Kind>> = Map(),
   literals: List<Value> = [],
-  // Where each of the listing's texts is in `literals`.
+  // For each of the listing's constants that's a text, where it is in `literals`.
   texts: Map<Size, Size> = Map(),
   inputs: List<Kind>,
   loads: List<Size> = [],
@@ -223,7 +223,7 @@ internal fn compile(routine: Listing, input: Kind?, fields: fn(Str) -> Readable?
   claim if succeeds { result.code.size == routine.code.size }
 
   if routine.code.size > max_ops { fail Flawed { at: max_ops, flaw: :too_many_ops } }
-  readable = routine.texts.map(name => fields(name))
+  readable = routine.names.map(name => fields(name))
   var checker = Checker { inputs: if input is some(kind) { [kind] } else { [] } }
   var code = List<Instruction>(), depth = 0
   spec var effects = List<Effect>()
@@ -261,26 +261,26 @@ internal fn compile(routine: Listing, input: Kind?, fields: fn(Str) -> Readable?
 
     checker.arrive(at)
     spec before = checker.stack
-    code.push(checker.check(line, routine.code.size, input, routine.texts, readable))
+    code.push(checker.check(line, routine.code.size, input, routine.constants, readable))
     spec effects = effects + [Effect { before, after: checker.stack }]
     depth = max(depth, checker.stack.size)
   }
 
   checker.arrive(routine.code.size)
-  kind = routine.otherwise.kind()
+  kind = routine.constants[routine.otherwise].value().kind()
   if checker.stack != [kind] { fail checker.flawed(:wrong_result) }
-  otherwise = checker.push_constant(routine.otherwise, routine.texts)
+  otherwise = checker.push_constant(routine.otherwise, routine.constants)
   Checker { literals, inputs, loads, .. } = take checker
   Program { code, otherwise, literals, inputs, loads, depth, kind, effects: proof_only(effects) }
 }
 
-// `fields` has the field that each of the texts names, if any.
+// `fields` has the field that each of the listing's names stands for, if any.
 fn Checker.check(
   edit self,
   line: Line,
   end: Size,
   input: Kind?,
-  texts: [Text],
+  constants: [Constant],
   fields: [Readable?],
 ) -> Instruction {
   proved require @is_reached and if input is some(kind) { @inputs.get(0) == kind }
@@ -297,18 +297,11 @@ fn Checker.check(
   claim every target, stack in old @landings { @landings.get(target) == stack }
   claim every target, stack in @landings { (old @landings).get(target) == stack or stack == @stack }
 
-  op = match line {
-    :push(constant) => return @push_constant(constant, texts)
-    :field(name) => return @push_field(fields[name] else fail @flawed(:no_such_field))
-    :other(other) => other
-  }
-
-  match op {
-    :push(_) | :field(_) => panic("a listing has other lines for these")
+  match line {
+    :push(constant) => @push_constant(constant, constants)
     :input => @push(:input, 0, input else fail @flawed(:no_input))
-    :add | :subtract | :multiply | :divide | :min | :max => @apply(op, 2)
-    :less | :remainder | :equal | :join => @apply(op, 2)
-    :invert | :round | :to_int | :to_float | :to_text => @apply(op, 1)
+    :field(name) => @push_field(fields[name] else fail @flawed(:no_such_field))
+    :apply(op) => @apply(op)
     :skip(count) => @jump(:jump, count, end)
     :skip_unless(count) => {
       if @pop(1) != :bool { fail @flawed(:wrong_operands) }
@@ -336,24 +329,24 @@ fn Checker.push(edit self, opcode: Opcode, operand: Int, kind: Kind) -> Instruct
   Instruction { opcode, at: @stack.size - 1, operand }
 }
 
-fn Checker.push_constant(edit self, constant: Constant, texts: [Text]) -> Instruction {
-  match constant {
+fn Checker.push_constant(edit self, constant: Size, constants: [Constant]) -> Instruction {
+  match constants[constant] {
     :int(number) => @push(:word, number, :int)
     :float(bits) => @push(:word, bits, :float)
     :bool(truth) => @push(:word, Int(truth), :bool)
-    :text(text) => @push_text(text, texts)
-    :object(object) => {
-      @literals.push(:object(object))
+    :text(text) => @push_text(constant, text)
+    :object(_) => {
+      @literals.push(constants[constant].value())
       @push(:literal, @literals.size - 1, :object)
     }
   }
 }
 
 // A text is one literal, however often it's pushed.
-fn Checker.push_text(edit self, text: Size, texts: [Text]) -> Instruction {
-  literal = @texts.get(text) else {
-    @texts[text] = @literals.size
-    @literals.push(:text(texts[text]))
+fn Checker.push_text(edit self, constant: Size, text: Str) -> Instruction {
+  literal = @texts.get(constant) else {
+    @texts[constant] = @literals.size
+    @literals.push(:text(text))
     @literals.size - 1
   }
 
@@ -382,8 +375,8 @@ fn Checker.pop(edit self, count: Size) -> Kind {
   kinds[0]
 }
 
-fn Checker.apply(edit self, op: Op, operands: Size) -> Instruction {
-  (opcode, kind) = typed(op, @pop(operands)) else fail @flawed(:wrong_operands)
+fn Checker.apply(edit self, op: Operator) -> Instruction {
+  (opcode, kind) = typed(op, @pop(op.operands)) else fail @flawed(:wrong_operands)
   @push(opcode, 0, kind)
 }
 

@@ -1,6 +1,6 @@
 // What the game and its mods have declared about one class, and which fields follow from a choice
 // of mods. It knows nothing of objects.
-import ./listings { Listing }
+import ./listings { Constant, Listing }
 import ./mods { Change }
 import ./refusals { BadRoutine, Clash, Conflict, FieldName, Refusal, Role }
 import ./routines { Flaw, Program, Readable, Routine, compile }
@@ -64,6 +64,8 @@ internal type Fields = Map<Text, Size>
 
 internal type Schema {
   internal readonly name: Text,
+  // The game's fields, as it defined them.
+  internal readonly starts: List<(Text, Constant)>,
   internal readonly columns: List<Column> = [],
   // In the order that the mods were installed, whether they're on or off.
   patches: List<Patch> = [],
@@ -86,7 +88,8 @@ internal fn Schema.new(name: Str, fields: [(Str, Value)]) -> Schema {
     }
   }
 
-  var schema = Schema { name }
+  starts = fields.map(((field, value)) => (copy field, Constant(value)))
+  var schema = Schema { name, starts }
   changes = fields.map(((field, value)) => Change.add(field, Listing(Routine.constant(value))))
   schema.accept(schema.draft(game, Set(), changes))
   schema
