@@ -255,15 +255,21 @@ internal fn Layouts.plan_route(
     column => @classes[class].last_live.get(column) is some(last) and last >= version,
   )
   plan = Plan(columns, Gap { held, newest, was_live })
-  target = @classes[class].current.get(plan.columns) else {
-    @add_layout(class, plan.columns, newest_of(plan.columns, columns, @classes[class].last_live))
-  }
-
-  @classes[class].current[plan.columns] = target
+  target = @current_with(class, plan.columns, columns)
   @all[layout].route = Route { steps: plan.steps.filter(step => not can_skip(step)), target }
 }
 
-fn newest_of(held: [Size], columns: [Column], last_live: [Int]) -> List<Size> {
+// Returns the class's current layout that holds these columns, which is made if there's none.
+internal fn Layouts.current_with(edit self, class: Size, held: [Size], columns: [Column]) -> u32 {
+  id = @classes[class].current.get(held) else {
+    @add_layout(class, held, newest_of(held, columns, @classes[class].last_live))
+  }
+
+  @classes[class].current[held] = id
+  id
+}
+
+internal fn newest_of(held: [Size], columns: [Column], last_live: [Int]) -> List<Size> {
   var by_field = Map<Size, Size>()
   for column in held {
     edit newest = by_field.get_or_insert(columns[column].root, column)
@@ -271,4 +277,32 @@ fn newest_of(held: [Size], columns: [Column], last_live: [Int]) -> List<Size> {
   }
 
   by_field.values()
+}
+
+// Saving and loading
+
+// A class's layouts that have rows.
+internal fn Layouts.in_use(self, class: Size) -> List<u32> {
+  @classes[class].layouts.filter(id => @all[id].row_count > 0)
+}
+
+// Gives a class that has no rows yet the switches of an earlier sitting.
+internal fn Layouts.set_history(edit self, class: Size, version: Int, last_live: [Int]) {
+  @classes[class].version = version
+  @classes[class].last_live = last_live
+  @all[@classes[class].blank].version = version
+}
+
+internal fn Layouts.add_outdated(
+  edit self,
+  class: Size,
+  version: Int,
+  columns: [Size],
+  newest: [Size],
+) -> u32 {
+  id = u32(@all.size)
+  @all.push(Layout { class, version, columns, newest })
+  @readiness.push(0)
+  @classes[class].layouts.push(id)
+  id
 }
