@@ -25,7 +25,15 @@ internal type Texts {
   internal readonly size: Int = 0,
 }
 
-internal fn Texts.new() -> Texts { Texts {} }
+// What a slot holds before it's given a text. It's a real text, since a forged save may leave a
+// field that scripts can read that way.
+internal const blank_text = 0
+
+internal fn Texts.new() -> Texts {
+  var texts = Texts {}
+  _ = texts.add_lasting("")
+  texts
+}
 
 internal inline fn is_counted(id: Int) -> Bool { id & 1 == 1 }
 
@@ -87,6 +95,10 @@ internal fn Texts.get(self, id: Int) -> Str {
 }
 
 inline fn Texts.holders(self, id: Int) -> u32 { @blocks.load_le32(block_of(id)) }
+
+internal inline fn Texts.may_be_shared(self, id: Int) -> Bool {
+  not is_counted(id) or @holders(id) > 1
+}
 
 internal inline fn Texts.retain(edit self, id: Int) {
   if is_counted(id) { @blocks.store_le32(block_of(id), @holders(id) + 1) }

@@ -27,3 +27,5 @@ test "texts of any size keep their bytes while others come and go" (changes: Lis
   for (id, _) in held { texts.release(id) }
   expect texts.long.all(text => text.is_empty())
 }
+
+expect Texts().get(blank_text) == ""
