@@ -30,6 +30,8 @@ internal type Converter {
   recipes: List<List<Recipe>> = [],
   // For each class, its texts and its mods' constants. Those that a row doesn't hold are blank.
   to_discard: List<List<Slot>> = [],
+  // For each class, the numbers of its routines' texts.
+  constants: List<List<Int>> = [],
   machine: Machine = Machine(),
 }
   claim every recipes in @recipes {
@@ -52,6 +54,7 @@ internal fn Converter.prepare(
   if class >= @recipes.size {
     @recipes.grow_to(class + 1, [])
     @to_discard.grow_to(class + 1, [])
+    @constants.grow_to(class + 1, [])
   }
 
   for at in @recipes[class].size..columns.size {
@@ -62,8 +65,11 @@ internal fn Converter.prepare(
     }
 
     forward = @machine.link(program, edit texts)
+    @constants[class].append(forward.texts(program))
     back = if columns[at].origin is :retype(retype) {
-      @machine.link(retype.back, edit texts)
+      linked = @machine.link(retype.back, edit texts)
+      @constants[class].append(linked.texts(retype.back))
+      linked
     } else {
       none
     }
@@ -85,6 +91,9 @@ internal fn Converter.prepare(
     @recipes[class].push(Recipe { slot, sources: from, forward, back, is_blank })
   }
 }
+
+// The texts of the routines that have been linked so far. Saves rely on their order.
+internal fn Converter.constants_of(self, class: Size) -> [Int] { @constants.get(class) else [] }
 
 // Whether a step has nothing to do.
 internal fn Converter.can_skip(self, class: Size, step: Step) -> Bool {

@@ -53,6 +53,16 @@ internal fn Linked.constant(self) -> Int? {
   if @code.is_empty() and @inputs.is_empty() { @registers[@result] } else { none }
 }
 
+// The numbers of the texts that it has as constants. `program` is what it was linked from.
+internal fn Linked.texts(self, program: Program) -> List<Int> {
+  var texts = List<Int>()
+  for at, literal in program.literals {
+    if literal is :text(_) { texts.push(@registers[@inputs.size + at]) }
+  }
+
+  texts
+}
+
 // Each value is one word. A reference's is its position in `objects`. A text's is its number, or if
 // a routine has just made it, its word in `temporaries`.
 internal type Machine {

@@ -90,6 +90,16 @@ fn Pages.set_in_new_page(edit self, at: Size, cell: u32) {
   @pages[number] = page
 }
 
+// The numbers of the pages that have been made, in order.
+internal fn Pages.written(self) -> List<u32> {
+  var numbers = List<u32>()
+  for number, page in @pages {
+    if page is not none { numbers.push(u32(number)) }
+  }
+
+  numbers
+}
+
 internal inline fn Pages.prefetch(self, at: Size) {
   if @pages.get(at >> page_bits) is some(some(page)) { page.value.prefetch(at % page_cells) }
 }

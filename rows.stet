@@ -6,7 +6,7 @@
 // making room in any row, and the column stays where it is while the mod is off.
 import ./grid { Grid, Width, fetched_cells }
 import ./marks { Marks }
-import ./pages { Pages }
+import ./pages { Pages, page_cells }
 import ./trail { Spot }
 import ./values { Kind, Object }
 
@@ -353,6 +353,48 @@ internal fn Rows.clear(edit self, object: Object, slot: Slot) {
   count = cells_for(slot.kind)
   edit pages = @tables[object.class].apart[pages_of(slot, count)]
   for part in 0..count { pages.clear(Int(object.row) * count + part) }
+}
+
+// Saving and loading
+
+// The generation of a row's object, or else of the last one that it had.
+internal fn Rows.latest_generation(self, class: u32, row: u32) -> u32 {
+  generation = @tables[class].grid.get(row, generation_cell)
+  if generation == 0 { last_generation } else { (generation - 1) | 1 }
+}
+
+// The rows that have no object. Emptying them in this order gives later spawns the same references.
+internal fn Rows.emptied(self, class: u32) -> List<u32> {
+  Table { grid, vacant, .. } = @tables[class]
+  var retired = List<u32>()
+  for row in 0..grid.row_count {
+    if grid.get(u32(row), generation_cell) == 0 { retired.push(u32(row)) }
+  }
+
+  retired + vacant
+}
+
+// Adds a blank row, with an object of this generation.
+internal fn Rows.add_row(edit self, class: u32, generation: u32) {
+  require generation % 2 == 1
+
+  @size += 1
+  edit table = @tables[class]
+  row = u32(table.grid.row_count)
+  table.grid.push_row(table.blank)
+  table.grid.set(row, generation_cell, generation)
+}
+
+// The pages of a column that may not be blank. One that's in the table counts as having them all.
+internal fn Rows.written_pages(self, class: u32, slot: Slot) -> List<u32> {
+  count = cells_for(slot.kind)
+  if not slot.is_apart() {
+    return List.filled_by((@row_count(class) * count).ceil_div(page_cells), page => u32(page))
+  }
+
+  // A column isn't added until a plan is made.
+  pages = @tables[class].apart.get(pages_of(slot, count)) else return []
+  pages.written()
 }
 
 // Retypes

@@ -1,16 +1,25 @@
 // Saving and loading. A save has what the game and its mods declared, and a load makes those calls
 // again. So whatever the bytes say gets the checks that any class, mod or switch does.
+//
+// Columns are saved by their positions, so a change to how they're numbered needs a new format.
 part of outlive
 
 import bytes { Bytes }
 import ./listings { Constant }
+import ./saved_layouts { SavedLayouts }
+import ./saved_rows { ClassParts, SavedRows }
 import ./seal { seal, unseal }
 
 data SavedWorld { classes: List<SavedClass>, mods: List<SavedMod> }
 
 SavedWorld is Bytes
 
-data SavedClass { name: Text, starts: List<(Text, Constant)> }
+data SavedClass {
+  name: Text,
+  starts: List<(Text, Constant)>,
+  layouts: SavedLayouts,
+  rows: SavedRows,
+}
 
 data SavedMod { name: Text, needed: List<Text>, changes: Map<Text, List<mods.Change>>, is_on: Bool }
 
@@ -19,11 +28,27 @@ pub fn World.save(self) -> List<u8> { seal(bytes.encode(@saved())) }
 
 fn World.saved(self) -> SavedWorld {
   SavedWorld {
-    classes: @schemas.map(schema => SavedClass { name: schema.name, starts: schema.starts }),
+    classes: List.filled_by(@schemas.size, class => @saved_class(u32(class))),
     mods: @installed.map((name, installed) => {
       Mod { needed, changes, .. } = installed.mod
       SavedMod { name, needed, changes, is_on: @is_on(name) }
     }),
+  }
+}
+
+fn World.saved_class(self, class: u32) -> SavedClass {
+  parts = ClassParts {
+    class,
+    slots: @layouts.classes[class].slots.all,
+    layouts: @layouts.in_use(class),
+    constants: @converter.constants_of(class),
+  }
+
+  SavedClass {
+    name: @schemas[class].name,
+    starts: @schemas[class].starts,
+    layouts: SavedLayouts(@layouts, class),
+    rows: SavedRows(parts, @rows, @texts),
   }
 }
 
@@ -32,6 +57,7 @@ pub fn World.load(save: [u8]) -> World fails BadSave {
   saved = bytes.try_decode<SavedWorld>(unseal(save)) else fail :damaged
   var world = World()
   world.declare(saved) catch _ { fail :damaged }
+  for class, its in saved.classes { world.restore_objects(u32(class), its) }
   world
 }
 
@@ -54,4 +80,18 @@ fn World.declare(edit self, saved: SavedWorld) fails Refusal {
 
   // They come on together, since a later mod may rename a field whose name two others share.
   @switch(mods_on, List.filled_by(@schemas.size, index => Class { index: u32(index) }))
+}
+
+fn World.restore_objects(edit self, class: u32, saved: SavedClass) fails BadSave {
+  columns = @schemas[class].columns
+  layouts = saved.layouts.restore(edit @layouts, class, columns)
+  slots = @layouts.classes[class].slots.all
+  @converter.prepare(class, columns, slots, edit @rows, edit @texts)
+  parts = ClassParts { class, slots, layouts, constants: @converter.constants_of(class) }
+  saved.rows.restore(parts, edit @rows, edit @texts)
+  for layout in saved.rows.layouts {
+    @layouts.count_rows(layouts[layout], 1)
+    @trail.fit(@rows.size)
+    @page_trail.fit(@rows.size)
+  }
 }
