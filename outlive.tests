@@ -41,7 +41,7 @@ test "layouts don't pile up as a mod is switched off and on" {
 }
 
 test "no text outlives the objects that held it, whatever mods came and went" (seed: u64) {
-  played = play(seed)
+  played = play(seed, reload_chance: each(0.0, 0.03))
   var world = copy played.late
   for object in played.objects { expect world.remove(object) }
   expect world.texts.size == 0
@@ -52,6 +52,11 @@ test "retypes give the model's fields in a world whose trail predicts each frame
   played = play_in_crowd(u64(each(1..=8)))
   expect played.model.changes(played.model.on).any(change => change is :retype(_))
   expect not played.late.trail.is_lost() and not played.late.page_trail.is_lost()
+}
+
+test "a large world gives the model's fields through saves and loads" {
+  set_time_limit(120s)
+  expect play_in_crowd(u64(each(1..=3)), reloads: true).late.size() == 401
 }
 
 // plan_laws.stet takes these for granted, as `is_forest`, `is_sound` and `follows`.

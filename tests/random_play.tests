@@ -4,7 +4,7 @@ import random { Rng }
 import ./model {
   Change, Conversion, Form, Model, ModelField, ModelMod, fields_after, is_exactly, saga,
 }
-import ./village { look, spawn, write }
+import ./village { listed, look, spawn, write }
 
 const classes = ["Thing", "Beast"]
 
@@ -49,6 +49,7 @@ pub data Game {
   late: World,
   at_once: World,
   objects: List<Object>,
+  removed: List<Object> = [],
   // Every Field that a script has looked up in the late world, however long ago.
   kept: Map<Form, Field> = Map(),
 }
@@ -218,6 +219,7 @@ fn Game.remove(edit self, at: Size) {
   _ = @model.objects.swap_remove(at)
   object = @objects.swap_remove(at)
   expect @late.remove(object) and @at_once.remove(object)
+  @removed.push(object)
 }
 
 fn Game.compare(edit self, at: Size, field: ModelField) {
@@ -274,13 +276,27 @@ fn Game.step(edit self, edit rng: Rng) {
   }
 }
 
-pub fn play(seed: u64) -> Game {
-  var game = Game((edit _) => {}), rng = random.new(seed)
+// Only the late world is reloaded, so the other two show what it would have done otherwise.
+fn Game.reload(edit self) {
+  waiting = @late.outdated_count()
+  @late = World.load(@late.save())
+  expect @late.outdated_count() == waiting and @late.size() == @at_once.size()
+  expect @late.class_names() == @at_once.class_names() and @late.mod_names() == @at_once.mod_names()
+  expect @late.mod_names().all(mod => @late.is_on(mod) == @at_once.is_on(mod))
+  expect @objects.all(object => @late.find(object.id()) == object)
+  expect @removed.all(object => @late.find(object.id()) is none)
+  for class in classes { expect listed(@late, class) == listed(@at_once, class) }
+  @keep_fields()
+}
+
+pub fn play(seed: u64, reload_chance: F64 = 0.0) -> Game {
+  var game = Game((edit _) => {}), rng = random.new(seed), reloads = random.new(~seed)
   game.keep_fields()
   for _ in 0..5 { game.invent_mod(edit rng) }
   switch_chance = pick(edit rng, [0.3, 0.6, 0.85])
   for _ in 0..150 {
     if rng.chance(switch_chance) { game.switch_a_mod(edit rng) } else { game.step(edit rng) }
+    if reloads.chance(reload_chance) { game.reload() }
   }
 
   game
@@ -288,7 +304,7 @@ pub fn play(seed: u64) -> Game {
 
 // Plays in a world that has held enough objects to keep a trail, on rows that lie far apart. Each
 // frame visits the objects in the same order, so that the trail predicts it.
-pub fn play_in_crowd(seed: u64) -> Game {
+pub fn play_in_crowd(seed: u64, reloads: Bool = false) -> Game {
   var rng = random.new(seed)
   var game = Game((edit world) => {
     var crowd = List.filled_by(66_000, at => spawn(edit world, classes[at % 2]))
@@ -305,6 +321,7 @@ pub fn play_in_crowd(seed: u64) -> Game {
       game.switch_a_mod(edit rng)
     }
 
+    if reloads { game.reload() }
     fields = Map.of(classes, class => (copy class, game.fields(class)))
     for _ in 0..3 {
       for at in 0..game.objects.size {
@@ -324,6 +341,13 @@ pub fn play_in_crowd(seed: u64) -> Game {
 
 test "converting late gives the same fields as converting at once" (seed: u64) {
   var game = play(seed)
+  for at in 0..game.objects.size { game.compare_all(at) }
+}
+
+test "saving and loading at any moment changes no later answer" (seed: u64) {
+  set_time_limit(120s)
+  var game = play(seed, reload_chance: each(0.03, 0.5))
+  expect game.late.outdated_count() == play(seed).late.outdated_count()
   for at in 0..game.objects.size { game.compare_all(at) }
 }
 

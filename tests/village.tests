@@ -26,6 +26,10 @@ pub fn spawn(edit world: World, class: Str) -> Object {
   world.spawn(world.class(class) else panic("no class is named {class}"))
 }
 
+pub fn listed(world: World, class: Str) -> List<Object> {
+  world.objects(world.class(class) else panic("no class is named {class}"))
+}
+
 // Returns none if the object has no field of that name.
 pub fn look(edit world: World, object: Object, name: Str) -> Value? {
   world.get(object, try world.field(try world.class_of(object), name))
