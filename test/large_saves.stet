@@ -1,0 +1,103 @@
+// Saves and loads worlds of a million objects, checks every one, and prints what that took.
+import outlive { Class, Field, Mod, Object, Routine, Value, World }
+
+const count = 1_000_000
+
+fn main() {
+  check_waiting_creatures()
+  check_eight_fields("fields of every kind", (at, field, objects) => match field {
+    0 => :text("Peasant {at}")
+    1 | 2 => :int(at * field)
+    3 => :int(at << 32)
+    4 | 5 => :float(F64(at) / F64(field))
+    6 => :bool(at % 3 == 0)
+    else => :object(objects[at * 7919 % count])
+  })
+
+  check_eight_fields("eight texts of their own", (at, field, _) => :text("text {field} of {at}"))
+}
+
+fn check_waiting_creatures() {
+  var world = World()
+  var creature = world.define("Creature", [
+    ("name", :text("ab")),
+    ("level", :int(3)),
+    ("hp", :int(20)),
+    ("pet", :object(none)),
+  ])
+
+  (hero, wolf) = (world.spawn(creature), world.spawn(creature))
+  world.set_object(hero, field_of(world, creature, "pet"), wolf)
+  world.set_object(wolf, field_of(world, creature, "pet"), hero)
+  for mod in [magic(), wounds()] { world.install(mod) }
+  level = field_of(world, creature, "level")
+  for at in 0..count - 2 { world.set_int(world.spawn(creature), level, at % 100) }
+  for mod in world.mod_names() { world.switch_on(mod) }
+
+  check(reload(edit world, "four fields, waiting") < 100_000_000, "the save is too large")
+  check(world.size() == count and world.outdated_count() == count, "an object isn't waiting")
+  creature = world.class("Creature") else panic("the class is missing")
+  mana = field_of(world, creature, "mana")
+  total = world.objects(creature).sum(object => world.int(object, mana))
+  check(total == 494_998_090, "the mana is wrong")
+}
+
+// `value_of` takes an object's position, a field's, and all the objects.
+fn check_eight_fields(title: Str, value_of: fn(Int, Int, [Object]) -> Value) {
+  var world = World()
+  names = List.filled_by(8, field => "{field}")
+  nobody = [world.spawn(world.define("Nobody", []))]
+  var class =
+    world.define("Thing", List.filled_by(8, at => (names[at][..], value_of(0, at, nobody))))
+  objects = List.filled_by(count, _ => world.spawn(class))
+  for number, name in names {
+    field = field_of(world, class, name)
+    for at, object in objects { world.set(object, field, value_of(at, number, objects)) }
+  }
+
+  _ = reload(edit world, title)
+  class = world.class("Thing") else panic("the class is missing")
+  check(world.objects(class) == objects, "the objects have changed")
+  for number, name in names {
+    field = field_of(world, class, name)
+    for at, object in objects {
+      check(world.get(object, field) == value_of(at, number, objects), "a value has changed")
+    }
+  }
+}
+
+// Returns the save's size. Each call should take a second at most, but the machine may be busy.
+fn reload(edit world: World, title: Str) -> Size {
+  start = Clock.monotonic()
+  save = world.save()
+  saved = Clock.monotonic()
+  world = World.load(save)
+  (saving, loading) = (saved - start, Clock.monotonic() - saved)
+  Console.print(
+    "{title.pad_end(28)}{save.size / 1_000_000} MB, saved in {saving}, loaded in {loading}"
+  )
+  check(saving < 10s and loading < 10s, "that's too slow")
+  save.size
+}
+
+fn magic() -> Mod {
+  var mod = Mod("magic")
+  mod.add("Creature", "mana", Routine([:field("level"), :push(:int(10)), :multiply], :int(0)))
+  mod
+}
+
+fn wounds() -> Mod {
+  var mod = Mod("wounds")
+  to_float = Routine([:input, :to_float], :float(0.0))
+  mod.retype("Creature", "hp", to_float, Routine([:input, :to_int], :int(0)))
+  mod.rename("Creature", "hp", "health")
+  mod
+}
+
+fn field_of(world: World, class: Class, name: Str) -> Field {
+  world.field(class, name) else panic("a field is missing")
+}
+
+fn check(holds: Bool, problem: Str) {
+  if not holds { panic("{problem}") }
+}
