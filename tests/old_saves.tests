@@ -1,0 +1,38 @@
+// Players keep their saves, so a file here is never written again. saved/ only covers the saved
+// types, and wouldn't notice a change to how columns, constants or pages are numbered.
+import outlive { Value, World }
+import ./village { listed, look, spawn }
+
+// Of four Creatures, the last was removed. wounds and scars share a retype of hp, and titles needs
+// wounds. Those two came on and went off. The first Creature was touched after each switch, the
+// second while they were on, and the third never.
+const format_1: [u8] = embed "golden/format-1.save"
+
+test "a save of the first format still loads" {
+  var world = World.load(format_1)
+  expect world.mod_names() == ["wounds", "scars", "titles"] and world.outdated_count() == 2
+  for mod in world.mod_names() { world.switch_on(mod) }
+
+  home = Value.object(try world.find("0.0.1"))
+  ann: List<Value> = [
+    :text("Ann"),
+    :float(12.75),
+    :bool(true),
+    home,
+    :text("foe"),
+    :text("Sir Ann"),
+  ]
+  peasant: List<Value> = [
+    :text("Peasant"),
+    :float(20.0),
+    :bool(false),
+    home,
+    :text("friend"),
+    :text("Sir Peasant"),
+  ]
+  names = ["name", "health", "is_hostile", "home", "side", "title"]
+  expect listed(world, "Creature")
+      .map(object => names.filter_map(name => look(edit world, object, name)))
+    == [ann, peasant, peasant]
+  expect spawn(edit world, "Creature").id() == "1.3.3"
+}
