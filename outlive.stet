@@ -261,6 +261,7 @@ fn World.switch(edit self, take mods_on: Set<Text>, classes: [Class]) fails Refu
   claim fails == any schema in old @schemas { schema.has_conflict(old mods_on) }
   claim if fails { identical(self, old self) } else { identical(@mods_on, old mods_on) }
   claim @has_objects_of(old self) and @layouts.keeps_slots(old @layouts)
+  claim if succeeds { @last.key == 0 }
 
   // Every class is checked before any is changed.
   changed = classes.map(class => (class, @schemas[class.index].fields(mods_on)))
@@ -332,7 +333,11 @@ pub fn World.find(self, id: Str) -> Object? {
 
 // Lists a class's objects without converting any, in an order that a save keeps.
 pub fn World.objects(self, class: Class) -> List<Object> {
-  claim every object in result { @class_of(object) == class }
+  claim every object: Object {
+    result.has(object) == (@standing(object) == :alive and object.class == class.index)
+  }
+
+  claim every at in 1..result.size { result[at - 1].row < result[at].row }
 
   @rows.objects(class.index)
 }

@@ -1,5 +1,6 @@
 // Laws about several calls. Each makes the real calls, and is only here to be proved.
 import ./outlive { Field, Object, Value, World }
+import ./values { id_reads_back }
 
 // A value reads back as it was written, even if its object was outdated.
 pub fn int_reads_back(edit world: World, object: Object, field: Field, value: Int) -> Bool {
@@ -45,4 +46,12 @@ pub fn value_reads_back(edit world: World, object: Object, field: Field, value: 
 
   world.set(object, field, value)
   world.get(object, field) == value
+}
+
+// An id finds its own object if that's there, and otherwise nothing.
+pub fn id_finds_its_object(world: World, object: Object) -> Bool {
+  claim result
+
+  proof id_reads_back(object)
+  world.find(object.id()) == if world.has(object) { some(object) } else { none }
 }

@@ -287,8 +287,21 @@ internal fn Rows.row_count(self, class: u32) -> Size { @tables[class].grid.row_c
 
 // In the order of their rows.
 internal fn Rows.objects(self, class: u32) -> List<Object> {
+  claim every object: Object {
+    result.has(object) == (@standing(object) == :alive and object.class == class)
+  }
+
+  claim every at in 1..result.size { result[at - 1].row < result[at].row }
+
   var objects = List<Object>()
   for row in 0..@row_count(class) {
+    invariant every object: Object {
+      objects.has(object)
+        == (@standing(object) == :alive and object.class == class and object.row < row)
+    }
+
+    invariant every at in 1..objects.size { objects[at - 1].row < objects[at].row }
+
     if @object_at(class, u32(row)) is some(object) { objects.push(object) }
   }
 

@@ -8,7 +8,7 @@ import bytes { Bytes }
 import ./listings { Constant }
 import ./saved_layouts { SavedLayouts }
 import ./saved_rows { ClassParts, SavedRows }
-import ./seal { seal, unseal }
+import ./seal { is_sealed, seal, unseal }
 
 data SavedWorld { classes: List<SavedClass>, mods: List<SavedMod> }
 
@@ -24,7 +24,11 @@ data SavedClass {
 data SavedMod { name: Text, needed: List<Text>, changes: Map<Text, List<mods.Change>>, is_on: Bool }
 
 // Returns bytes that `World.load` makes the same world from, hidden fields and all.
-pub fn World.save(self) -> List<u8> { seal(bytes.encode(@saved())) }
+pub fn World.save(self) -> List<u8> {
+  claim is_sealed(result)
+
+  seal(bytes.encode(@saved()))
+}
 
 fn World.saved(self) -> SavedWorld {
   SavedWorld {
@@ -54,14 +58,31 @@ fn World.saved_class(self, class: u32) -> SavedClass {
 
 // Look classes and fields up again by their names afterward, and objects by their ids.
 pub fn World.load(save: [u8]) -> World fails BadSave {
+  claim if succeeds { is_sealed(save) and result.has_every_need() }
+
   saved = bytes.try_decode<SavedWorld>(unseal(save)) else fail :damaged
   var world = World()
   world.declare(saved) catch _ { fail :damaged }
+  if world.installed.any(
+    (name, mod) => world.is_on(name) and not world.mods_on.has_all(mod.needed)
+  ) {
+    fail :damaged
+  }
+
   for class, its in saved.classes { world.restore_objects(u32(class), its) }
   world
 }
 
+spec fn World.has_every_need(self) -> Bool {
+  every name in @mods_on {
+    @installed.get(name) is some(installed)
+      and every need in installed.needed { @mods_on.has(need) }
+  }
+}
+
 fn World.declare(edit self, saved: SavedWorld) fails Refusal {
+  claim if succeeds { @last.key == 0 }
+
   for class in saved.classes {
     _ = @define(class.name, class.starts.map(((name, start)) => (name[..], start.value())))
   }
@@ -72,17 +93,14 @@ fn World.declare(edit self, saved: SavedWorld) fails Refusal {
     if mod.is_on { mods_on.add(mod.name) }
   }
 
-  for name in mods_on {
-    for need in @installed[name].needed {
-      if not mods_on.has(need) { fail :needs(need) }
-    }
-  }
-
   // They come on together, since a later mod may rename a field whose name two others share.
   @switch(mods_on, List.filled_by(@schemas.size, index => Class { index: u32(index) }))
 }
 
 fn World.restore_objects(edit self, class: u32, saved: SavedClass) fails BadSave {
+  // No object has been touched yet.
+  proved require @last.key == 0
+
   columns = @schemas[class].columns
   layouts = saved.layouts.restore(edit @layouts, class, columns)
   slots = @layouts.classes[class].slots.all

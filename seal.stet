@@ -15,7 +15,18 @@ const size_at = 12
 const checksum_at = 20
 const header_size = 24
 
+internal spec fn is_sealed(save: [u8]) -> Bool {
+  save.size >= header_size
+    and save.le64(0) == signature
+    and save.le32(format_at) == format
+    and save.le64(size_at) is some(size)
+    and size == save.size - header_size
+    and save.le32(checksum_at) == crc.crc32_of(0, save[header_size..])
+}
+
 internal fn seal(body: [u8]) -> List<u8> {
+  claim is_sealed(result) and result[header_size..] == body
+
   var save = List<u8>()
   save.put_le64(signature)
   save.put_le32(format)
@@ -26,6 +37,9 @@ internal fn seal(body: [u8]) -> List<u8> {
 }
 
 internal fn unseal(save: [u8]) -> [u8] fails BadSave {
+  claim succeeds == is_sealed(save)
+  claim if succeeds { result == save[header_size..] }
+
   if save.le64(0) != signature { fail :not_a_save }
   if save.le32(format_at) is some(number) and number != format { fail :unknown_format }
   if save.size < header_size { fail :damaged }
@@ -33,4 +47,21 @@ internal fn unseal(save: [u8]) -> [u8] fails BadSave {
   if save.le64(size_at) != u64(body.size) { fail :damaged }
   if save.le32(checksum_at) != crc.crc32(0, body) { fail :damaged }
   body
+}
+
+// A save that's cut short, or has bytes added at its end, is no longer sealed.
+internal proof fn size_is_sealed(shorter: [u8], longer: [u8]) {
+  require shorter.is_prefix_of(longer), shorter.size < longer.size
+  claim not (is_sealed(shorter) and is_sealed(longer))
+}
+
+internal proof fn each_byte_is_sealed(save: [u8], at: Size, byte: u8) {
+  require is_sealed(save), at < save.size, byte != save[at]
+  claim not is_sealed(save.with_item_at(at, byte))
+
+  if at >= header_size {
+    crc.crc32_shows_change(0, save[header_size..], at - header_size, byte)
+    prove save.with_item_at(at, byte)[header_size..]
+      == save[header_size..].with_item_at(at - header_size, byte)
+  }
 }

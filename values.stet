@@ -32,6 +32,9 @@ internal fn parse_id(id: Str) -> Object? {
   if object.id() == id { object } else { none }
 }
 
+// So no two objects have one id.
+internal proof fn id_reads_back(object: Object) { claim parse_id(object.id()) == object }
+
 fn parse_u32(digits: Str) -> u32? { u32.of(try digits.to_int()) }
 
 pub fn Value.kind(self) -> Kind {
