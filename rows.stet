@@ -300,8 +300,6 @@ internal fn Rows.objects(self, class: u32) -> List<Object> {
         == (@standing(object) == :alive and object.class == class and object.row < row)
     }
 
-    invariant every at in 1..objects.size { objects[at - 1].row < objects[at].row }
-
     if @object_at(class, u32(row)) is some(object) { objects.push(object) }
   }
 

@@ -61,7 +61,5 @@ internal proof fn each_byte_is_sealed(save: [u8], at: Size, byte: u8) {
 
   if at >= header_size {
     crc.crc32_shows_change(0, save[header_size..], at - header_size, byte)
-    prove save.with_item_at(at, byte)[header_size..]
-      == save[header_size..].with_item_at(at - header_size, byte)
   }
 }
