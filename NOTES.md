@@ -1,5 +1,17 @@
 # Notes
 
+## Open question
+**Should a world's mods be limited?** Rule 11 doesn't fully hold without that. A load installs the save's mods, and installing costs more than in proportion to them:
+
+| The save's mods | Its size | Loading it |
+|-|-:|-|
+| 200 that each need the last, and retype one field again | 12 KB | 0.02 s |
+| 1,000 like that | 61 KB | 8 s, which grows with the cube or faster |
+| 4,000 that each need the last | 50 KB | 640 MB, which grows with the square |
+| One with a name of 50,000 bytes, and 1,000 fields | 81 KB | 250 MB, which grows with the product |
+
+So a forged save of under a megabyte could stall a game for hours, or use up its memory, just as the same mods would from its mod folder. A game can build and save such a world today, so refusing it at the load would break rule 9, and the ticket gives no limit. I added none. Limits in `install` on the number of mods, their changes and the length of a name would settle it, and a load would get them with no more work.
+
 ## Rules that must always hold
 1. An object has the same fields whether it's converted late or at once.
 2. A reference leads to the same object whatever mods come and go, and never to another one.
@@ -11,7 +23,7 @@
 8. A text that was too long to convert comes back whole when the mod is switched off, unless the field has been changed since.
 9. Saving and loading, at any moment and however often, changes no answer that later calls give about fields, mods or which objects are there. Neither converts an object or runs a routine.
 10. An id taken before a save finds the same object in the loaded world, or nothing once it's removed, and never another.
-11. No bytes can make loading, or the loaded world, crash or hang. A forged save only loads as a world with no bad or overlong routine, and no mods on that conflict or lack their needs. It can't take memory just by claiming a huge count.
+11. No bytes can make loading, or the loaded world, crash or hang (but see the open question). A forged save only loads as a world with no bad or overlong routine, and no mods on that conflict or lack their needs. It can't take memory just by claiming a huge count.
 12. A save that's cut short, has bytes added or has any one byte changed is refused.
 
 ## Other rules that a user would notice
