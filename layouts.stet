@@ -279,6 +279,30 @@ internal fn newest_of(held: [Size], columns: [Column], last_live: [Int]) -> List
   by_field.values()
 }
 
+// Resetting
+
+// Makes it as if a class's rows had never held any but the kept columns, and scripts had never seen
+// them. That may leave some layouts alike, until their rows are next converted.
+internal fn Layouts.forget(edit self, class: Size, columns: [Column], kept: [Bool]) {
+  for column, edit version in @classes[class].last_live {
+    if not kept[column] { version = 0 }
+  }
+
+  @classes[class].current.clear()
+  for id in @classes[class].layouts { @all[id].forget(columns, kept, @classes[class].last_live) }
+}
+
+fn Layout.forget(edit self, columns: [Column], kept: [Bool], last_live: [Int]) {
+  @route = none
+  @columns.retain(column => kept[column])
+
+  // A field that's left needs a newest column, even if it has just lost the one that it had.
+  by_field =
+    Map.of(@newest.filter(column => kept[column]), column => (columns[column].root, column))
+  @newest = newest_of(@columns, columns, last_live)
+    .map(column => by_field.get(columns[column].root) else column)
+}
+
 // Saving and loading
 
 // A class's layouts that have rows.

@@ -4,7 +4,7 @@
 
 pub module
 
-part access, saves
+part access, resets, saves
 
 import ./converter { Converter }
 import ./layouts { Layout, Layouts, bit_of }
@@ -66,6 +66,8 @@ pub type World {
   classes: Map<Text, Class> = Map(),
   installed: Map<Text, Installed> = Map(),
   mods_on: Set<Text> = Set(),
+  // The mods that have been on since they were installed or last reset. No others have any data.
+  mods_used: Set<Text> = Set(),
   layouts: Layouts = Layouts(),
   rows: Rows = Rows(),
   texts: Texts = Texts(),
@@ -210,6 +212,7 @@ pub fn World.switch_on(edit self, mod: Str) fails Refusal {
   }
 
   @switch(switched(@mods_on, mod, true), installed.classes)
+  @mods_used.add(mod)
 }
 
 // Takes a mod's changes back. Objects keep its data for when it's on again.

@@ -75,6 +75,9 @@ internal inline fn Pages.clear(edit self, at: Size) {
   }
 }
 
+// Makes every cell blank again, and frees the pages.
+internal fn Pages.clear_all(edit self) { @pages = [] }
+
 fn Pages.set_in_new_page(edit self, at: Size, cell: u32) {
   proved require @pages.get(at >> page_bits) is not some(some(_))
   claim every other: Size {

@@ -1,7 +1,7 @@
 // Why a world turns a call down. A call that fails has changed nothing.
 import ./routines { Flaw }
 
-// A class, a mod or a switch that can't be accepted.
+// A class, a mod, a switch or a reset that can't be accepted.
 pub type Refusal =
   | class_exists(Text)
   | no_such_class(Text)
@@ -12,6 +12,7 @@ pub type Refusal =
   | not_installed(Text)
   | needs(Text)
   | needed_by(Text)
+  | still_on(Text)
   | bad_routine(BadRoutine)
   | conflict(Conflict)
 
@@ -47,7 +48,7 @@ pub Refusal is Shown {
       :mod_exists(mod) => "there's already a mod named {mod}"
       :not_installed(mod) => "the mod {mod} isn't installed"
       :needs(mod) => "the mod {mod} has to be switched on first"
-      :needed_by(mod) => "the mod {mod} has to be switched off first"
+      :needed_by(mod) | :still_on(mod) => "the mod {mod} has to be switched off first"
       :bad_routine(bad) => {
         "{bad.name}: the {bad.role.name} routine is wrong at op {bad.at}: {bad.flaw.message}"
       }

@@ -366,6 +366,20 @@ internal fn Rows.clear(edit self, object: Object, slot: Slot) {
   for part in 0..count { pages.clear(Int(object.row) * count + part) }
 }
 
+// Makes one of a mod's columns blank in every row, and frees its memory.
+internal fn Rows.clear_column(edit self, class: u32, slot: Slot) {
+  require slot.is_apart()
+  claim @keeps_references(old self)
+  claim every object: Object { @layout_of(object) == (old self).layout_of(object) }
+
+  edit table = @tables[class]
+
+  // A column isn't added until a plan is made.
+  if slot.column >= table.originals.size { return }
+  table.originals[slot.column] = Marks()
+  for count in 1..=3 { table.apart[pages_of(slot, u32(count))].clear_all() }
+}
+
 // Saving and loading
 
 // The generation of a row's object, or else of the last one that it had.

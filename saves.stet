@@ -21,7 +21,14 @@ data SavedClass {
   rows: SavedRows,
 }
 
-data SavedMod { name: Text, needed: List<Text>, changes: Map<Text, List<mods.Change>>, is_on: Bool }
+data SavedMod {
+  name: Text,
+  needed: List<Text>,
+  changes: Map<Text, List<mods.Change>>,
+  is_on: Bool,
+  // A save from before resets doesn't say, so any of its mods may have data.
+  is_used: Bool = true,
+}
 
 // Returns bytes that `World.load` makes the same world from, hidden fields and all.
 pub fn World.save(self) -> List<u8> {
@@ -35,7 +42,7 @@ fn World.saved(self) -> SavedWorld {
     classes: List.filled_by(@schemas.size, class => @saved_class(u32(class))),
     mods: @installed.map((name, installed) => {
       Mod { needed, changes, .. } = installed.mod
-      SavedMod { name, needed, changes, is_on: @is_on(name) }
+      SavedMod { name, needed, changes, is_on: @is_on(name), is_used: @mods_used.has(name) }
     }),
   }
 }
@@ -63,14 +70,19 @@ pub fn World.load(save: [u8]) -> World fails BadSave {
   saved = bytes.try_decode<SavedWorld>(unseal(save)) else fail :damaged
   var world = World()
   world.declare(saved) catch _ { fail :damaged }
-  if world.installed.any(
-    (name, mod) => world.is_on(name) and not world.mods_on.has_all(mod.needed)
-  ) {
+  if world.lacks_a_need(world.mods_on) { fail :damaged }
+
+  // Otherwise a reset might forget a column that's live, or that another is worked out from.
+  if world.lacks_a_need(world.mods_used) or not world.mods_used.has_all(world.mods_on) {
     fail :damaged
   }
 
   for class, its in saved.classes { world.restore_objects(u32(class), its) }
   world
+}
+
+fn World.lacks_a_need(self, names: Set<Text>) -> Bool {
+  @installed.any((name, mod) => names.has(name) and not names.has_all(mod.needed))
 }
 
 spec fn World.has_every_need(self) -> Bool {
@@ -91,6 +103,7 @@ fn World.declare(edit self, saved: SavedWorld) fails Refusal {
   for mod in saved.mods {
     @install(Mod.of(mod.name, mod.needed, mod.changes))
     if mod.is_on { mods_on.add(mod.name) }
+    if mod.is_used { @mods_used.add(mod.name) }
   }
 
   // They come on together, since a later mod may rename a field whose name two others share.

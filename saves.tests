@@ -52,6 +52,17 @@ test "a save whose mods conflict or lack their needs is refused" {
   expect load_forged(saved) fails BadSave.damaged
 }
 
+test "a save is refused if a mod that's on, or that a used one needs, is said to be unused" {
+  var saved = saved_village()
+  if each(true, false) {
+    saved.mods[1].is_used = false
+  } else {
+    saved.mods.push(SavedMod { name: "halos", needed: ["auras"], changes: Map(), is_on: false })
+  }
+
+  expect load_forged(saved) fails BadSave.damaged
+}
+
 test "a save whose rows don't fit their class is refused" {
   var saved = saved_village()
   edit rows = saved.classes[0].rows

@@ -184,6 +184,17 @@ internal fn Schema.fields(self, mods: Set<Text>) -> Fields {
   Map.of_pairs(@view(mods).map((name, field) => (name, field.column().value)))
 }
 
+// Says for each column whether the game or one of these mods has it, even if only as a hidden one.
+internal fn Schema.columns_of(self, mods: Set<Text>) -> List<Bool> {
+  var has = List.filled(@columns.size, false)
+  for patch in @patches {
+    if patch.mod != game and not mods.has(patch.mod) { continue }
+    for column in patch.field.columns { has[column.value] = true }
+  }
+
+  has
+}
+
 fn Schema.view(self, mods: Set<Text>) -> Map<Text, History> {
   claim fails == @has_conflict(mods)
 

@@ -36,3 +36,13 @@ test "a save of the first format still loads" {
     == [ann, peasant, peasant]
   expect spawn(edit world, "Creature").id() == "1.3.3"
 }
+
+test "its mods can be reset, and each counts as having data" {
+  var world = World.load(format_1)
+  ann = try world.find("1.0.1")
+  world.reset("wounds")
+  (is_scars_reset, health) = each((false, 12.75), (true, 12.0))
+  if is_scars_reset { world.reset("scars") }
+  world.switch_on("wounds")
+  expect look(edit world, ann, "hp") == :float(health)
+}

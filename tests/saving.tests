@@ -8,17 +8,17 @@ fn magic(factor: Int = 10) -> Mod {
   mod
 }
 
-fn wounds() -> Mod {
-  var mod = Mod("wounds")
+pub fn wounds(name: Str = "wounds") -> Mod {
+  var mod = Mod(name)
   forward = Routine([:input, :to_float], :float(0.0))
   mod.retype("Creature", "hp", forward, Routine([:input, :to_int], :int(0)))
   mod.rename("Creature", "hp", "health")
   mod
 }
 
-data Sitting { world: World, hero: Object, wolf: Object }
+pub data Sitting { world: World, hero: Object, wolf: Object }
 
-fn Sitting.new() -> Sitting {
+pub fn Sitting.new() -> Sitting {
   var world = World()
   creature = world.define("Creature", [
     ("name", :text("ab")),
@@ -36,14 +36,14 @@ fn Sitting.new() -> Sitting {
   Sitting { world, hero, wolf }
 }
 
-fn Sitting.reload(edit self) {
+pub fn Sitting.reload(edit self) {
   @world = World.load(@world.save())
   @hero = @world.find(@hero.id()) else panic("the hero is lost")
   @wolf = @world.find(@wolf.id()) else panic("the wolf is lost")
 }
 
 // Returns the hero's field and the wolf's.
-fn Sitting.both(edit self, name: Str) -> (Value?, Value?) {
+pub fn Sitting.both(edit self, name: Str) -> (Value?, Value?) {
   (look(edit @world, @hero, name), look(edit @world, @wolf, name))
 }
 
@@ -52,7 +52,7 @@ fn creatures(world: World) -> List<Object> {
 }
 
 // The hero has data in both mods, which are off.
-fn after_a_fight() -> Sitting {
+pub fn after_a_fight() -> Sitting {
   var sitting = Sitting()
   for mod in ["magic", "wounds"] { sitting.world.switch_on(mod) }
   write(edit sitting.world, sitting.hero, "health", :float(12.75))

@@ -1,0 +1,56 @@
+// Resetting a mod. Its columns keep their places, but no row holds them any more.
+part of outlive
+
+import ./pages { page_cells }
+
+// Forgets the data of a mod that's off, and of the mods that need it. This can't be undone. A
+// retype that another mod shares is kept for as long as that mod has data.
+pub fn World.reset(edit self, mod: Str) fails Refusal {
+  claim succeeds == ((old @installed).has(mod) and not (old @mods_on).has(mod))
+  claim if fails { identical(self, old self) }
+  claim identical(@installed, old @installed) and identical(@mods_on, old @mods_on)
+
+  if not @installed.has(mod) { fail :not_installed(mod) }
+  if @is_on(mod) { fail :still_on(mod) }
+
+  var used = copy @mods_used
+  for name, other in @installed {
+    if name == mod or other.needed.has(mod) { _ = used.swap_remove(name) }
+  }
+
+  for class in 0..@schemas.size {
+    kept = @schemas[class].columns_of(used)
+    if kept != @schemas[class].columns_of(@mods_used) { @forget(u32(class), kept) }
+  }
+
+  @mods_used = used
+}
+
+// Forgets all of a class's columns but those that are kept.
+fn World.forget(edit self, class: u32, kept: [Bool]) {
+  @settle(class)
+  @layouts.forget(class, @schemas[class].columns, kept)
+  for slot in @layouts.classes[class].slots.all {
+    if kept[slot.column] { continue }
+    if slot.kind == :text { release_texts(class, slot, @rows, edit @texts) }
+    @rows.clear_column(class, slot)
+  }
+}
+
+// An outdated object may have a field's latest value in a column that's about to be forgotten.
+fn World.settle(edit self, class: u32) {
+  for row in 0..@rows.row_count(class) {
+    if @rows.object_at(class, u32(row)) is some(object) and @is_outdated(object) {
+      @convert(object)
+    }
+  }
+}
+
+fn release_texts(class: u32, slot: Slot, rows: Rows, edit texts: Texts) {
+  for page in rows.written_pages(class, slot) {
+    start = Int(page) * page_cells
+    for row in start..min(start + page_cells, rows.row_count(class)) {
+      if rows.object_at(class, u32(row)) is some(object) { texts.release(rows.word(object, slot)) }
+    }
+  }
+}
