@@ -3,6 +3,7 @@ import ./layouts { ClassLayouts }
 import ./memo { max_entries }
 import ./schema { Column }
 import ./tests/random_play { play, play_in_crowd }
+import ./texts { is_counted }
 
 test "a text is freed when it's overwritten, and when its object is removed" {
   var world = World()
@@ -41,10 +42,31 @@ test "layouts don't pile up as a mod is switched off and on" {
 }
 
 test "no text outlives the objects that held it, whatever mods came and went" (seed: u64) {
-  played = play(seed, reload_chance: each(0.0, 0.03))
+  played = play(seed, reload_chance: each(0.0, 0.03), reset_chance: each(0.0, 0.2))
   var world = copy played.late
   for object in played.objects { expect world.remove(object) }
   expect world.texts.size == 0
+}
+
+test "once every mod has been reset, no page, layout or text is left for any" (seed: u64) {
+  played = play(seed)
+  var world = copy played.late
+  world.switch(Set(), world.classes.values())
+  for mod in world.mod_names() { world.reset(mod) }
+
+  var held = Set<Int>()
+  for class, state in world.layouts.classes {
+    for slot in state.slots.all {
+      if slot.is_apart() {
+        expect [slot, slot.wide()].all(its => world.rows.written_pages(u32(class), its) == [])
+        expect state.layouts.all(id => not world.layouts.all[id].columns.has(slot.column))
+      } else if slot.kind == :text {
+        held.extend(world.rows.objects(u32(class)).map(object => world.rows.word(object, slot)))
+      }
+    }
+  }
+
+  expect world.texts.size == held.count(id => is_counted(id))
 }
 
 test "retypes give the model's fields in a world whose trail predicts each frame" {
@@ -61,7 +83,7 @@ test "a large world gives the model's fields through saves and loads" {
 
 // plan_laws.stet takes these for granted, as `is_forest`, `is_sound` and `follows`.
 test "columns and layouts are as the laws about plans suppose" (seed: u64) {
-  var world = copy play(seed).late
+  var world = copy play(seed, reset_chance: each(0.0, 0.2)).late
   for class in 0..world.schemas.size {
     columns = copy world.schemas[class].columns
     for at, column in columns {

@@ -170,8 +170,9 @@ fn SavedClass.tamper(edit self, edit rng: Rng) {
   }
 }
 
-// Uses every field with many choices of mods, reloads, and removes every object.
+// Uses every field with many choices of mods, resets some, reloads, and removes every object.
 fn exercise(take world: World, edit rng: Rng) {
+  has_resets = rng.chance(0.5)
   for _ in 0..6 {
     for class in world.class_names() {
       for object in listed(world, class) + [spawn(edit world, class)] {
@@ -183,6 +184,10 @@ fn exercise(take world: World, edit rng: Rng) {
       {
         if rng.chance(0.5) { world.switch_on(mod) } else { world.switch_off(mod) }
       } catch _ {}
+    }
+
+    for mod in world.mod_names() {
+      if has_resets and not world.is_on(mod) and rng.chance(0.3) { world.reset(mod) }
     }
   }
 
@@ -212,6 +217,10 @@ test "a forged save is refused, or loads as a world that goes on working" (seed:
     var body = bytes.encode(saved), forged = copy saved
     tamper(edit body, edit rng)
     for _ in 0..rng.between(1, 4) { forged.classes[rng.between(1, 2)].tamper(edit rng) }
+    if rng.chance(0.2) {
+      forged.mods[rng.below(forged.mods.size)].is_used = rng.chance(0.5)
+    }
+
     for save in [seal(body), seal(bytes.encode(forged))] {
       world = World.load(save) catch :damaged { continue }
       exercise(world, edit rng)

@@ -99,7 +99,14 @@ pub data ModelObject {
 }
 
 // Mods are known by their positions, and the first is the game.
-pub data Model { mods: List<ModelMod>, on: Set<Int>, hero: Object, objects: List<ModelObject> = [] }
+pub data Model {
+  mods: List<ModelMod>,
+  on: Set<Int>,
+  hero: Object,
+  objects: List<ModelObject> = [],
+  // The mods that have been switched, and not reset since.
+  played: Set<Int> = Set(),
+}
 
 pub fn Model.changes(self, on: Set<Int>) -> List<Change> {
   on.keys().sorted().flat_map(mod => @mods[mod].changes)
@@ -174,7 +181,29 @@ pub fn Model.toggle(edit self, mod: Int) -> Bool {
   }
 
   @on = on
+  @played.add(mod)
   true
+}
+
+// Returns false if the reset is refused.
+pub fn Model.reset(edit self, mod: Int) -> Bool {
+  if @on.has(mod) { return false }
+  reset = Set.of(@played.keys().filter(other => other == mod or @mods[other].needs.has(mod)))
+  @played = @played.difference(reset)
+  own = @forms(reset).difference(@forms(@played))
+  for edit object in @objects {
+    object.values.retain((form, _) => not own.has(form))
+    object.last_carried.retain(((from, to), _) => not own.has(from) and not own.has(to))
+  }
+
+  true
+}
+
+// The forms that these mods add, or retype a field to.
+fn Model.forms(self, mods: Set<Int>) -> Set<Form> {
+  Set.of(@changes(mods).filter_map(change => {
+    if change is :add(form, _, _) | :retype(form) { form } else { none }
+  }))
 }
 
 pub fn Model.spawn(edit self, class: Str) {

@@ -195,6 +195,19 @@ fn Game.switch_a_mod(edit self, edit rng: Rng) {
   @keep_fields()
 }
 
+// Returns false if the reset is refused.
+fn reset(edit world: World, mod: Int) -> Bool {
+  world.reset("{mod}") catch _ { return false }
+  true
+}
+
+fn Game.reset_a_mod(edit self, edit rng: Rng) {
+  mod = rng.between(1, @model.mods.size - 1)
+  is_allowed = @model.reset(mod)
+  expect reset(edit @late, mod) == is_allowed and reset(edit @at_once, mod) == is_allowed
+  expect @at_once.outdated_count() == 0
+}
+
 // A form has one Field, whatever it's called and however often its mod has been off.
 fn Game.keep_fields(edit self) {
   for name in classes {
@@ -289,13 +302,15 @@ fn Game.reload(edit self) {
   @keep_fields()
 }
 
-pub fn play(seed: u64, reload_chance: F64 = 0.0) -> Game {
+pub fn play(seed: u64, reload_chance: F64 = 0.0, reset_chance: F64 = 0.0) -> Game {
   var game = Game((edit _) => {}), rng = random.new(seed), reloads = random.new(~seed)
+  var resets = random.new(seed +% 1)
   game.keep_fields()
   for _ in 0..5 { game.invent_mod(edit rng) }
   switch_chance = pick(edit rng, [0.3, 0.6, 0.85])
   for _ in 0..150 {
     if rng.chance(switch_chance) { game.switch_a_mod(edit rng) } else { game.step(edit rng) }
+    if resets.chance(reset_chance) { game.reset_a_mod(edit resets) }
     if reloads.chance(reload_chance) { game.reload() }
   }
 
@@ -351,6 +366,23 @@ test "saving and loading at any moment changes no later answer" (seed: u64) {
   for at in 0..game.objects.size { game.compare_all(at) }
 }
 
+test "resets at any moment give the model's fields, with or without saves" (seed: u64) {
+  set_time_limit(120s)
+  reset_chance = each(0.1, 0.5)
+  var games = [play(seed, reset_chance: reset_chance), play(seed, 0.1, reset_chance)]
+  expect games[0].late.outdated_count() == games[1].late.outdated_count()
+  for edit game in games {
+    for at in 0..game.objects.size { game.compare_all(at) }
+  }
+}
+
+fn expect_same(before: [(Text, Value)], after: [(Text, Value)]) {
+  expect after.size == before.size
+  for at, (name, value) in after {
+    expect name == before[at].0 and is_exactly(value, before[at].1)
+  }
+}
+
 fn snapshot(edit world: World, objects: [Object]) -> List<(Text, Value)> {
   objects.flat_map(object => {
     names = world.field_names(world.class_of(object) else panic("the object is gone"))
@@ -370,9 +402,23 @@ test "any switches that end with the same mods on give back every field exactly"
   }
 
   for mod in reverse done { expect toggle(edit world, mod) }
-  after = snapshot(edit world, objects)
-  expect after.size == before.size
-  for at, (name, value) in after {
-    expect name == before[at].0 and is_exactly(value, before[at].1)
+  expect_same(before, snapshot(edit world, objects))
+}
+
+// Nor has this one, so it doesn't share any mistake about what's a mod's own.
+test "a reset changes no field that scripts can see without that mod" (seed: u64) {
+  Game { late, objects, model, .. } = play(seed, reset_chance: 0.03)
+  var world = copy late, untouched = copy late, rng = random.new(seed)
+  mod = rng.between(1, model.mods.size - 1)
+
+  // A mod that had yet to be on would have inherited a retype that it shares.
+  others = model.played.keys().filter(other => other != mod)
+  if not reset(edit world, mod) or others.is_empty() { return }
+  for _ in 0..20 {
+    other = pick(edit rng, others)
+    expect toggle(edit world, other) == toggle(edit untouched, other)
+    if rng.chance(0.3) {
+      expect_same(snapshot(edit untouched, objects), snapshot(edit world, objects))
+    }
   }
 }
