@@ -245,18 +245,20 @@ internal fn Layouts.plan_route(
   columns: [Column],
   can_skip: fn(Step) -> Bool,
 ) {
-  Layout { class, version, columns: held, newest, .. } = @all[layout]
+  class = @all[layout].class
   if not @classes[class].layouts.has(layout) {
     panic("a layout is only dropped once it has no rows")
   }
 
-  was_live = List.filled_by(
-    columns.size,
-    column => @classes[class].last_live.get(column) is some(last) and last >= version,
-  )
-  plan = Plan(columns, Gap { held, newest, was_live })
+  plan = @all[layout].plan(columns, @classes[class].last_live)
   target = @current_with(class, plan.columns, columns)
   @all[layout].route = Route { steps: plan.steps.filter(step => not can_skip(step)), target }
+}
+
+fn Layout.plan(self, columns: [Column], last_live: [Int]) -> Plan {
+  was_live =
+    List.filled_by(columns.size, column => last_live.get(column) is some(last) and last >= @version)
+  Plan(columns, Gap { held: @columns, newest: @newest, was_live })
 }
 
 // Returns the class's current layout that holds these columns, which is made if there's none.
@@ -281,15 +283,42 @@ internal fn newest_of(held: [Size], columns: [Column], last_live: [Int]) -> List
 
 // Resetting
 
+// Whether a layout's rows have to be converted before all but the kept columns are forgotten. They
+// may have a field's latest value in one of the others, or be due to meet a routine of one that
+// brings a hidden column in line. Either shows as a difference in their plan.
+internal fn Layouts.cannot_wait(self, id: u32, columns: [Column], kept: [Bool]) -> Bool {
+  last_live = @classes[@all[id].class].last_live
+  steps = @all[id].plan(columns, last_live).steps.filter(step => serves(step, columns, kept))
+  var after = copy @all[id]
+  after.forget(columns, kept, last_live)
+  after.plan(columns, only_kept(last_live, kept)).steps != steps
+}
+
+// Spares a layout's rows from working out columns that are about to be forgotten.
+internal fn Layouts.trim_route(edit self, id: u32, columns: [Column], kept: [Bool]) {
+  edit route = @all[id].route else panic("the route has been planned")
+  route.steps.retain(step => serves(step, columns, kept))
+}
+
+// Whether a step may have a part in a kept column's value.
+fn serves(step: Step, columns: [Column], kept: [Bool]) -> Bool {
+  match step {
+    :make(column) | :forward(column) => kept[column]
+    :back(column) => kept[columns[column].root]
+  }
+}
+
 // Makes it as if a class's rows had never held any but the kept columns, and scripts had never seen
 // them. That may leave some layouts alike, until their rows are next converted.
 internal fn Layouts.forget(edit self, class: Size, columns: [Column], kept: [Bool]) {
-  for column, edit version in @classes[class].last_live {
-    if not kept[column] { version = 0 }
-  }
-
+  @classes[class].last_live = only_kept(@classes[class].last_live, kept)
   @classes[class].current.clear()
   for id in @classes[class].layouts { @all[id].forget(columns, kept, @classes[class].last_live) }
+}
+
+// Every layout's version is above 0.
+fn only_kept(last_live: [Int], kept: [Bool]) -> List<Int> {
+  List.filled_by(last_live.size, column => if kept[column] { last_live[column] } else { 0 })
 }
 
 fn Layout.forget(edit self, columns: [Column], kept: [Bool], last_live: [Int]) {

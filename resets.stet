@@ -28,7 +28,7 @@ pub fn World.reset(edit self, mod: Str) fails Refusal {
 
 // Forgets all of a class's columns but those that are kept.
 fn World.forget(edit self, class: u32, kept: [Bool]) {
-  @settle(class)
+  @settle(class, kept)
   @layouts.forget(class, @schemas[class].columns, kept)
   for slot in @layouts.classes[class].slots.all {
     if kept[slot.column] { continue }
@@ -37,12 +37,22 @@ fn World.forget(edit self, class: u32, kept: [Bool]) {
   }
 }
 
-// An outdated object may have a field's latest value in a column that's about to be forgotten.
-fn World.settle(edit self, class: u32) {
-  for row in 0..@rows.row_count(class) {
-    if @rows.object_at(class, u32(row)) is some(object) and @is_outdated(object) {
-      @convert(object)
+// Converts the outdated objects that need what's about to be forgotten. The rest go on waiting, so
+// that they don't take time and room for other mods' fields.
+fn World.settle(edit self, class: u32, kept: [Bool]) {
+  var due = Set<u32>()
+  for layout in @layouts.in_use(class) {
+    if @layouts.ready(layout) == 0 and @layouts.cannot_wait(layout, @schemas[class].columns, kept) {
+      @plan_route(layout)
+      @layouts.trim_route(layout, @schemas[class].columns, kept)
+      due.add(layout)
     }
+  }
+
+  if due.is_empty() { return }
+  for row in 0..@rows.row_count(class) {
+    object = @rows.object_at(class, u32(row)) else continue
+    if @is_outdated(object) and due.has(@rows.layout(object)) { @convert(object) }
   }
 }
 

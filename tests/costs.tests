@@ -2,7 +2,7 @@
 // These count bytes, which repeat exactly. test/million.stet checks the time.
 import outlive { Mod, Op, Routine }
 import sim
-import ./village { apply, creature_field, look, spawn, village }
+import ./village { apply, creature_field, look, magic, needing, spawn, village }
 
 // Has a column of every kind that's worked out, a constant and a retype.
 fn overhaul() -> Mod {
@@ -54,4 +54,26 @@ test "a routine that pushes many texts and then joins them takes memory in propo
   apply(edit world, mod)
   expect sim.bytes_allocated(() => { _ = world.catch_up() }) < 500 * code.size
   expect look(edit world, ann, "chant") == :text("Peasant".repeat(5000))
+}
+
+test "a reset leaves objects waiting if they had yet to be given the mod's fields" {
+  var world = village()
+  for _ in 0..10 { _ = spawn(edit world, "Creature") }
+  apply(edit world, magic())
+  apply(edit world, overhaul())
+  world.switch_off("overhaul")
+  world.reset("overhaul")
+  expect world.outdated_count() == 10
+}
+
+test "a reset that has to convert objects doesn't work out the fields that it forgets" {
+  var world = village(), sagas = needing(Mod("sagas"), "overhaul")
+  apply(edit world, overhaul())
+  for _ in 0..1000 { _ = spawn(edit world, "Creature") }
+  saga = Op.push(:text("a".repeat(60_000)))
+  sagas.add("Creature", "saga", Routine([:field("name"), saga, :join], :text("")))
+  apply(edit world, sagas)
+  for mod in ["sagas", "overhaul"] { world.switch_off(mod) }
+  expect sim.bytes_allocated(() => world.reset("overhaul")) < 1_000_000
+  expect world.outdated_count() == 0
 }

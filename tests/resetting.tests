@@ -1,5 +1,5 @@
 // The hero and the wolf start their mods afresh.
-import outlive { Mod, Refusal, Routine }
+import outlive { Mod, Op, Refusal, Routine }
 import ./saving { Sitting, after_a_fight, wounds }
 import ./village { apply, look, needing, write }
 
@@ -114,4 +114,22 @@ test "a shared retype isn't kept for a mod that has never been on" {
   sitting.world.reset("wounds")
   sitting.world.switch_on("wounds")
   expect look(edit sitting.world, sitting.hero, "health") == :float(12.0)
+}
+
+test "a hidden value that the mod's routine was due to read has still moved on" {
+  var sitting = Sitting(), armor = Mod("armor"), tens = Mod("tens")
+  ten = Op.push(:int(10))
+  tenth = Routine([:input, ten, :divide], :int(0))
+  tens.retype("Creature", "level", tenth, Routine([:input, ten, :multiply], :int(0)))
+  apply(edit sitting.world, tens)
+  write(edit sitting.world, sitting.hero, "level", :int(5))
+  armor.add("Creature", "armor", Routine([:field("level")], :int(0)))
+  apply(edit sitting.world, armor)
+  if each(true, false) { _ = sitting.world.catch_up() }
+  sitting.world.switch_off("armor")
+  sitting.world.reset("armor")
+
+  write(edit sitting.world, sitting.hero, "level", :int(0))
+  sitting.world.switch_off("tens")
+  expect sitting.both("level") == (:int(0), :int(3))
 }
