@@ -8,6 +8,7 @@ part access, resets, saves
 
 import ./converter { Converter }
 import ./layouts { Layout, Layouts, bit_of }
+import ./limits { Totals }
 import ./mods
 import ./refusals
 import ./routines
@@ -34,6 +35,7 @@ pub type Conflict = refusals.Conflict
 pub type FieldName = refusals.FieldName
 pub type Flaw = routines.Flaw
 pub type Full = refusals.Full
+pub type Limit = limits.Limit
 pub type Refusal = refusals.Refusal
 pub type Role = refusals.Role
 
@@ -68,6 +70,7 @@ pub type World {
   mods_on: Set<Text> = Set(),
   // The mods that have been on since they were installed or last reset. No others have any data.
   mods_used: Set<Text> = Set(),
+  totals: Totals = Totals {},
   layouts: Layouts = Layouts(),
   rows: Rows = Rows(),
   texts: Texts = Texts(),
@@ -121,6 +124,7 @@ pub fn World.define(edit self, name: Str, fields: [(Str, Value)]) -> Class fails
   claim if fails { identical(self, old self) }
 
   if @classes.has(name) { fail Refusal.class_exists(name) }
+  totals = @totals.with_class(name, fields.map(((field, _)) => field))
   schema = Schema(name, fields)
   columns = schema.fields(Set())
   class = Class { index: u32(@schemas.size) }
@@ -130,6 +134,7 @@ pub fn World.define(edit self, name: Str, fields: [(Str, Value)]) -> Class fails
   @schemas.push(schema)
   @fields.push(columns)
   @classes[name] = class
+  @totals = totals
   class
 }
 
@@ -167,6 +172,7 @@ pub fn World.install(edit self, mod: Mod) fails Refusal {
     fail :mod_exists(mod.name)
   }
 
+  totals = @totals.with_mod(mod)
   var needed = Set.of(mod.needed)
   for name in mod.needed {
     needed.add_all((@installed.get(name) else fail :not_installed(name)).needed)
@@ -180,6 +186,7 @@ pub fn World.install(edit self, mod: Mod) fails Refusal {
     drafts.push((class, @schemas[class.index].draft(mod.name, needed, changes)))
   }
 
+  @totals = totals
   @installed[mod.name] = Installed { mod, needed, classes: drafts.map(((class, _)) => class) }
   for (class, draft) in take drafts {
     invariant every schema in @schemas { not schema.has_conflict(@mods_on) }

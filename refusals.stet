@@ -1,4 +1,5 @@
 // Why a world turns a call down. A call that fails has changed nothing.
+import ./limits { Limit }
 import ./routines { Flaw }
 
 // A class, a mod, a switch or a reset that can't be accepted.
@@ -15,6 +16,7 @@ pub type Refusal =
   | still_on(Text)
   | bad_routine(BadRoutine)
   | conflict(Conflict)
+  | past_limit(Limit)
 
 pub data FieldName { class: Text, field: Text }
 
@@ -55,6 +57,7 @@ pub Refusal is Shown {
       :conflict(Conflict { name, first, second, clash }) => {
         "{name}: the mods {first} and {second} {clash.message}"
       }
+      :past_limit(limit) => "{limit}"
     }
   }
 }
@@ -82,6 +85,7 @@ pub table BadSave | message: Str {
   not_a_save      | "this isn't a saved world"
   unknown_format  | "the save is in a format that this version doesn't know"
   damaged         | "the save is damaged"
+  past_limit      | "the save is past a limit on what a world can declare"
 }
 
 pub BadSave is Shown {

@@ -68,8 +68,15 @@ pub fn World.load(save: [u8]) -> World fails BadSave {
   claim if succeeds { is_sealed(save) and result.has_every_need() }
 
   saved = bytes.try_decode<SavedWorld>(unseal(save)) else fail :damaged
+
+  // Installing a mod again counts toward no limit, but takes time.
+  if Set.of(saved.mods.map(mod => mod.name)).size < saved.mods.size { fail :damaged }
+
   var world = World()
-  world.declare(saved) catch _ { fail :damaged }
+  world.declare(saved) catch refusal {
+    fail if refusal is :past_limit(_) { BadSave.past_limit } else { BadSave.damaged }
+  }
+
   if world.lacks_a_need(world.mods_on) { fail :damaged }
 
   // Otherwise a reset might forget a column that's live, or that another is worked out from.

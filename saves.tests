@@ -63,6 +63,28 @@ test "a save is refused if a mod that's on, or that a used one needs, is said to
   expect load_forged(saved) fails BadSave.damaged
 }
 
+test "a save that's past a limit is refused" {
+  var saved = saved_village()
+  for at in 0..1021 {
+    saved.mods.push(SavedMod { name: "{at}", needed: [], changes: Map(), is_on: false })
+  }
+
+  expect load_forged(saved).mod_names().size == 1024
+  if each(true, false) {
+    saved.mods.push(SavedMod { ..saved.mods[3], name: "more" })
+  } else {
+    saved.classes[1].name = "a".repeat(129)
+  }
+
+  expect load_forged(saved) fails BadSave.past_limit
+}
+
+test "a save can't get around the limits by repeating a mod" {
+  var saved = saved_village()
+  saved.mods.push(saved.mods[0])
+  expect load_forged(saved) fails BadSave.damaged
+}
+
 test "a save whose rows don't fit their class is refused" {
   var saved = saved_village()
   edit rows = saved.classes[0].rows

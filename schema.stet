@@ -1,5 +1,6 @@
 // What the game and its mods have declared about one class, and which fields follow from a choice
 // of mods. It knows nothing of objects.
+import ./limits { Limit }
 import ./listings { Constant, Listing }
 import ./mods { Change }
 import ./refusals { BadRoutine, Clash, Conflict, FieldName, Refusal, Role }
@@ -50,6 +51,8 @@ fn History.name(self) -> read Entry<Text> { @names[@names.size - 1] }
 fn History.column(self) -> read Entry<Size> { @columns[@columns.size - 1] }
 
 fn History.root(self) -> Size { @columns[0].value }
+
+fn History.is_changed_by(self, mod: Str) -> Bool { @name().mod == mod or @column().mod == mod }
 
 // A field that a mod changes. `needed` includes what those mods need in turn.
 data Patch { mod: Text, needed: Frozen<Set<Text>>, field: History }
@@ -358,7 +361,20 @@ internal fn Schema.draft(self, mod: Str, needed: Set<Text>, changes: [Change]) -
     }
   }
 
+  @refuse_crowding(draft)
   draft
+}
+
+// Fails if the draft changes a field that has all the mods it can.
+fn Schema.refuse_crowding(self, draft: Draft) {
+  var mod_counts = List.filled(draft.next_column(self), 0)
+  for patch in @patches {
+    if patch.mod != game { mod_counts[patch.field.root()] += 1 }
+  }
+
+  for _, field in draft.view {
+    if field.is_changed_by(draft.mod) { Limit.mods_of_field.check(mod_counts[field.root()] + 1) }
+  }
 }
 
 // The draft has to come from this schema, as it is now.
@@ -371,7 +387,7 @@ internal fn Schema.accept(edit self, take draft: Draft) {
   }
 
   for _, field in draft.view {
-    if field.name().mod == draft.mod or field.column().mod == draft.mod {
+    if field.is_changed_by(draft.mod) {
       @patches.push(Patch { mod: draft.mod, needed: draft.needed, field })
     }
   }

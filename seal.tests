@@ -11,5 +11,6 @@ test "each way to be bad has its own sentence" {
     "this isn't a saved world",
     "the save is in a format that this version doesn't know",
     "the save is damaged",
+    "the save is past a limit on what a world can declare",
   ]
 }

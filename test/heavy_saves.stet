@@ -1,0 +1,102 @@
+// Builds worlds that cost the most to load for their size, and prints what loading each took.
+import outlive { Limit, Mod, Routine, Value, World }
+
+fn main() {
+  check_roomy_worlds()
+  check_oversized_worlds()
+}
+
+// The limits have to leave room for these two.
+fn check_roomy_worlds() {
+  var world = one_creature()
+  for at in 0..1000 { world.install(adding(Mod(named(at, 64)), 5 * at, 5, 64)) }
+  world = reloaded(world, "1,000 mods of five fields")
+  creature = world.class("Creature") else panic("the class is missing")
+  check(world.field_names(creature).size == 5004, "a field is missing")
+
+  world = one_creature()
+  for at in 0..200 { world.install(retyping(chained(at, 1), "hp")) }
+  world = reloaded(world, "200 retypes in a chain")
+  hp = world.field(creature, "hp") else panic("the field is missing")
+  check(world.int(world.objects(creature)[0], hp) == 20, "the hp is wrong")
+}
+
+fn check_oversized_worlds() {
+  check_refused(
+    "1,000 retypes in a chain",
+    1000,
+    :mods_of_field,
+    at => retyping(chained(at, 1), "hp"),
+  )
+  check_refused("4,000 mods in a chain", 4000, :mods, at => chained(at, 1))
+  check_refused(
+    "a name of 50,000 bytes",
+    1,
+    :name,
+    at => adding(Mod(named(at, 50_000)), 0, 1000, 1),
+  )
+}
+
+fn check_refused(title: Str, count: Int, limit: Limit, mod_at: fn(Int) -> Mod) {
+  var world = one_creature()
+  for at in 0..count {
+    world.install(mod_at(at)) catch refusal {
+      check(refusal == :past_limit(limit), "the refusal is wrong")
+      check(reloaded(world, "{title}, cut at {at}").mod_names().size == at, "the mod is listed")
+      return
+    }
+  }
+
+  panic("no mod was refused")
+}
+
+// Switches every mod on first. A load should take 5 s at most, but the machine may be busy.
+fn reloaded(take world: World, title: Str) -> World {
+  for mod in world.mod_names() { world.switch_on(mod) }
+  save = world.save()
+  start = Clock.monotonic()
+  loaded = World.load(save)
+  taken = Clock.monotonic() - start
+  Console.print("{title.pad_end(40)}{save.size / 1000} KB, loaded in {taken}")
+  check(taken < 10s, "that's too slow")
+  loaded
+}
+
+fn one_creature() -> World {
+  var world = World()
+  _ = world.spawn(world.define("Creature", [
+    ("name", :text("ab")),
+    ("level", :int(3)),
+    ("hp", :int(20)),
+    ("pet", :object(none)),
+  ]))
+
+  world
+}
+
+fn named(number: Int, size: Size) -> Text { "{number}".pad_start(size, '_') }
+
+// Returns a mod that needs the one before.
+fn chained(at: Int, name_size: Size) -> Mod {
+  var mod = Mod(named(at, name_size))
+  if at > 0 { mod.needs(named(at - 1, name_size)) }
+  mod
+}
+
+fn adding(take mod: Mod, first: Int, count: Int, name_size: Size) -> Mod {
+  for at in first..first + count {
+    mod.add("Creature", named(at, name_size), Routine.constant(:int(0)))
+  }
+
+  mod
+}
+
+fn retyping(take mod: Mod, field: Str) -> Mod {
+  same = Routine([:input], :int(0))
+  mod.retype("Creature", field, same, same)
+  mod
+}
+
+fn check(holds: Bool, problem: Str) {
+  if not holds { panic("{problem}") }
+}
