@@ -56,7 +56,7 @@ pub Field is Equal
 type Installed {
   mod: Mod,
   // The mods that it needs, and what those need in turn.
-  needed: Set<Text>,
+  needed: Frozen<Set<Text>>,
   // The classes that the mod changes.
   classes: List<Class>,
 }
@@ -173,11 +173,7 @@ pub fn World.install(edit self, mod: Mod) fails Refusal {
   }
 
   totals = @totals.with_mod(mod)
-  var needed = Set.of(mod.needed)
-  for name in mod.needed {
-    needed.add_all((@installed.get(name) else fail :not_installed(name)).needed)
-  }
-
+  needed = Frozen.of(@all_needs(mod))
   var drafts = List<(Class, Draft)>()
   for name, changes in mod.changes {
     invariant every (_, draft) in drafts { draft.mod == mod.name }
@@ -194,6 +190,15 @@ pub fn World.install(edit self, mod: Mod) fails Refusal {
     @schemas[class.index].accept(draft)
     @layouts.add_columns(class.index, @schemas[class.index].columns)
   }
+}
+
+fn World.all_needs(self, mod: Mod) -> Set<Text> fails Refusal {
+  var needed = Set.of(mod.needed)
+  for name in mod.needed {
+    needed.add_all((@installed.get(name) else fail :not_installed(name)).needed)
+  }
+
+  needed
 }
 
 // In the order that they were installed.

@@ -8,11 +8,11 @@ fn columns() -> List<Column> {
   var schema = Schema("Chest", [("key", :int(0)), ("gold", :int(0))])
   twice = Listing(Routine([:input, :input, :add], :int(0)))
   same = Listing(Routine([:input], :int(0)))
-  schema.accept(schema.draft("a", Set(), [
+  schema.accept(schema.draft("a", Frozen.of(Set<Text>()), [
     :retype("gold", twice, same),
     :retype("gold", twice, same),
   ]))
-  schema.accept(schema.draft("b", Set(), [:retype("gold", same, twice)]))
+  schema.accept(schema.draft("b", Frozen.of(Set<Text>()), [:retype("gold", same, twice)]))
   schema.columns
 }
 

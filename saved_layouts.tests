@@ -6,7 +6,7 @@ import ./schema { Schema }
 fn columns() -> List<Column> {
   var schema = Schema("Chest", [("gold", :int(0))])
   same = Listing(Routine([:input], :int(0)))
-  schema.accept(schema.draft("a", Set(), [
+  schema.accept(schema.draft("a", Frozen.of(Set<Text>()), [
     :retype("gold", same, same),
     :add("gems", Listing(Routine.constant(:int(0)))),
     :retype("gems", same, same),

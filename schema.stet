@@ -39,18 +39,23 @@ internal type Origin = first(Program) | retype(Retype)
 internal data Retype { parent: Size, forward: Program, back: Program }
 
 // One of a field's names or columns, and the mod that gave it.
-data Entry<T> { value: T, mod: Text }
+data Entry<T> { given: T, mod: Text }
+
+// Each mod that changes a field has its own history of it, so they share their entries.
+fn entry_of<T: Owned>(take given: T, mod: Str) -> Frozen<Entry<T>> {
+  Frozen.of(Entry { given, mod })
+}
 
 // All that has happened to a field, as some choice of mods sees it, oldest first. Of two mods that
 // are on, one's history is always the start of the other's, so their order never matters.
-data History { names: List<Entry<Text>>, columns: List<Entry<Size>> }
+data History { names: List<Frozen<Entry<Text>>>, columns: List<Frozen<Entry<Size>>> }
   where names.size > 0 and columns.size > 0
 
 fn History.name(self) -> read Entry<Text> { @names[@names.size - 1] }
 
 fn History.column(self) -> read Entry<Size> { @columns[@columns.size - 1] }
 
-fn History.root(self) -> Size { @columns[0].value }
+fn History.root(self) -> Size { @columns[0].given }
 
 fn History.is_changed_by(self, mod: Str) -> Bool { @name().mod == mod or @column().mod == mod }
 
@@ -72,7 +77,12 @@ internal type Schema {
   internal readonly columns: List<Column> = [],
   // In the order that the mods were installed, whether they're on or off.
   patches: List<Patch> = [],
+  // For each patch, the earlier ones that it overtakes or is overtaken by. Every install and switch
+  // asks, so each pair is compared just once.
+  rivals: List<List<Size>> = [],
 }
+  claim @rivals.size == @patches.size
+    and every at, patch in @patches { are_rivals(@rivals[at], @patches[..at], patch) }
 
 // One mod's changes, while they're checked. The schema stays as it is until it accepts them.
 internal type Draft {
@@ -94,13 +104,13 @@ internal fn Schema.new(name: Str, fields: [(Str, Value)]) -> Schema {
   starts = fields.map(((field, value)) => (copy field, Constant(value)))
   var schema = Schema { name, starts }
   changes = fields.map(((field, value)) => Change.add(field, Listing(Routine.constant(value))))
-  schema.accept(schema.draft(game, Set(), changes))
+  schema.accept(schema.draft(game, Frozen.of(Set<Text>()), changes))
   schema
 }
 
 // Whether one history is the start of the other.
-spec fn agree<T: Equal>(a: [Entry<T>], b: [Entry<T>]) -> Bool {
-  every at in 0..min(a.size, b.size) { a[at].value == b[at].value }
+spec fn agree<T: Equal + Owned>(a: [Frozen<Entry<T>>], b: [Frozen<Entry<T>>]) -> Bool {
+  every at in 0..min(a.size, b.size) { a[at].given == b[at].given }
 }
 
 spec fn Patch.is_on(self, mods: Set<Text>) -> Bool { @mod == game or mods.has(@mod) }
@@ -145,7 +155,7 @@ internal spec fn Schema.has_conflict(self, mods: Set<Text>) -> Bool {
         and (clash(a.field, b.field)
           or overtakes(a, b)
           or (a.field.root() != b.field.root()
-            and a.field.name().value == b.field.name().value
+            and a.field.name().given == b.field.name().given
             and has_last_name(@patches, mods, a.field)
             and has_last_name(@patches, mods, b.field)))
     }
@@ -175,16 +185,16 @@ internal fn Schema.fields(self, mods: Set<Text>) -> Fields {
             and b.is_on(mods)
             and are_strangers(a, b)
             and a.field.root() == b.field.root() {
-          (if a.renames() and b.renames() { a.field.name().value == b.field.name().value })
+          (if a.renames() and b.renames() { a.field.name().given == b.field.name().given })
             and (if a.retypes() and b.retypes() {
-              a.field.column().value == b.field.column().value
+              a.field.column().given == b.field.column().given
             })
         }
       }
     }
   }
 
-  Map.of_pairs(@view(mods).map((name, field) => (name, field.column().value)))
+  Map.of_pairs(@view(mods).map((name, field) => (name, field.column().given)))
 }
 
 // Says for each column whether the game or one of these mods has it, even if only as a hidden one.
@@ -192,7 +202,7 @@ internal fn Schema.columns_of(self, mods: Set<Text>) -> List<Bool> {
   var has = List.filled(@columns.size, false)
   for patch in @patches {
     if patch.mod != game and not mods.has(patch.mod) { continue }
-    for column in patch.field.columns { has[column.value] = true }
+    for column in patch.field.columns { has[column.given] = true }
   }
 
   has
@@ -207,21 +217,21 @@ fn Schema.view(self, mods: Set<Text>) -> Map<Text, History> {
   for root, known in merged {
     invariant every earlier in 0..root {
       if merged[earlier] is some(field) {
-        view.get(field.name().value) is some(seen) and seen.root() == earlier
+        view.get(field.name().given) is some(seen) and seen.root() == earlier
       }
     }
 
     invariant every name, seen in view {
-      seen.root() < root and merged[seen.root()] is some(field) and field.name().value == name
+      seen.root() < root and merged[seen.root()] is some(field) and field.name().given == name
     }
 
     field = known else continue
     name = field.name()
-    if view.get(name.value) is some(other) {
-      fail @conflict(name.value, other.name().mod, name.mod, :same_name)
+    if view.get(name.given) is some(other) {
+      fail @conflict(name.given, other.name().mod, name.mod, :same_name)
     }
 
-    view[name.value] = field
+    view[name.given] = field
   }
 
   view
@@ -265,11 +275,11 @@ fn Schema.merged(self, mods: Set<Text>) -> List<History?> {
     root = patch.field.root()
     var known = merged[root].take() else patch.field
     if merge(edit known.names, patch.field.names) is some(at) {
-      fail @conflict(known.names[at - 1].value, known.names[at].mod, patch.mod, :renames)
+      fail @conflict(known.names[at - 1].given, known.names[at].mod, patch.mod, :renames)
     }
 
     if merge(edit known.columns, patch.field.columns) is some(at) {
-      fail @conflict(known.names[0].value, known.columns[at].mod, patch.mod, :retypes)
+      fail @conflict(known.names[0].given, known.columns[at].mod, patch.mod, :retypes)
     }
 
     merged[root] = known
@@ -279,7 +289,10 @@ fn Schema.merged(self, mods: Set<Text>) -> List<History?> {
 }
 
 // Adds what's new in another history. If the two disagree, returns where, and changes nothing.
-fn merge<T: Equal + Copy + Owned>(edit known: List<Entry<T>>, other: [Entry<T>]) -> Size? {
+fn merge<T: Equal + Copy + Owned>(
+  edit known: List<Frozen<Entry<T>>>,
+  other: [Frozen<Entry<T>>],
+) -> Size? {
   claim (result is none) == agree(old known, other)
   claim if result is none {
     identical(known, old known + other[min((old known).size, other.size)..])
@@ -289,7 +302,7 @@ fn merge<T: Equal + Copy + Owned>(edit known: List<Entry<T>>, other: [Entry<T>])
 
   common = min(known.size, other.size)
   for at in 0..common {
-    if known[at].value != other[at].value { return at }
+    if known[at].given != other[at].given { return at }
   }
 
   known.extend(other[common..])
@@ -302,57 +315,63 @@ fn Schema.refuse_overtaking(self, mods: Set<Text>) {
     any b in @patches { a.is_on(mods) and b.is_on(mods) and overtakes(a, b) }
   }
 
-  // For each field's root, the positions of the mods' patches so far.
-  var by_root = List<List<Size>>.filled(@columns.size, [])
+  is_on = @patches.map(patch => patch.mod == game or mods.has(patch.mod))
   for done, patch in @patches {
-    invariant every root, positions in by_root {
-      every at in positions {
-        at < done
-          and @patches[at].mod != game
-          and mods.has(@patches[at].mod)
-          and @patches[at].field.root() == root
-      }
-    }
-
-    invariant every at in 0..done {
-      if @patches[at].mod != game and mods.has(@patches[at].mod) {
-        by_root.get(@patches[at].field.root()) is some(positions) and positions.has(at)
-      }
-    }
-
-    // Only patches of one field can clash, so comparing those has covered every pair.
     invariant every a in @patches[..done] {
       every b in @patches[..done] { not (a.is_on(mods) and b.is_on(mods) and overtakes(a, b)) }
     }
 
-    if patch.mod == game or not mods.has(patch.mod) { continue }
-    for at in by_root[patch.field.root()] {
-      if @overtaking(@patches[at], patch) is some(conflict) { fail conflict }
+    if not is_on[done] { continue }
+    for at in @rivals[done] {
+      if is_on[at] { fail @overtaking(@patches[at], patch) }
     }
-
-    by_root[patch.field.root()].push(done)
   }
 }
 
-fn Schema.overtaking(self, a: Patch, b: Patch) -> Refusal? {
-  proved require a.field.root() == b.field.root() and a.mod != game and b.mod != game
-  claim (result is not none) == overtakes(a, b)
-
-  renames = a.field.names.size != b.field.names.size and a.renames() and b.renames()
-  retypes = a.field.columns.size != b.field.columns.size and a.retypes() and b.retypes()
-  if not (renames or retypes) or b.needed.has(a.mod) or a.needed.has(b.mod) { return none }
-  if not renames {
-    return @conflict(a.field.names[0].value, a.mod, b.mod, :retypes)
+fn Schema.overtaking(self, a: Patch, b: Patch) -> Refusal {
+  if not rename_unequally(a, b) {
+    return @conflict(a.field.names[0].given, a.mod, b.mod, :retypes)
   }
 
   shared = min(a.field.names.size, b.field.names.size)
-  @conflict(a.field.names[shared - 1].value, a.mod, b.mod, :renames)
+  @conflict(a.field.names[shared - 1].given, a.mod, b.mod, :renames)
 }
 
-internal fn Schema.draft(self, mod: Str, needed: Set<Text>, changes: [Change]) -> Draft {
+spec fn are_rivals(rivals: [Size], earlier: [Patch], patch: Patch) -> Bool {
+  (every at in rivals { at < earlier.size and overtakes(earlier[at], patch) })
+    and every at, other in earlier {
+      if overtakes(other, patch) { rivals.has(at) }
+    }
+}
+
+fn Patch.rivals_among(self, earlier: [Patch]) -> List<Size> {
+  claim are_rivals(result, earlier, self)
+
+  var rivals = List<Size>()
+  if @mod == game { return rivals }
+  for at, other in earlier {
+    invariant are_rivals(rivals, earlier[..at], self)
+
+    if other.field.root() != @field.root() or other.mod == game { continue }
+    if not (rename_unequally(other, self) or retype_unequally(other, self)) { continue }
+    if not (@needed.has(other.mod) or other.needed.has(@mod)) { rivals.push(at) }
+  }
+
+  rivals
+}
+
+fn rename_unequally(a: Patch, b: Patch) -> Bool {
+  a.field.names.size != b.field.names.size and a.renames() and b.renames()
+}
+
+fn retype_unequally(a: Patch, b: Patch) -> Bool {
+  a.field.columns.size != b.field.columns.size and a.retypes() and b.retypes()
+}
+
+internal fn Schema.draft(self, mod: Str, needed: Frozen<Set<Text>>, changes: [Change]) -> Draft {
   claim if succeeds { result.mod == mod }
 
-  var draft = Draft { mod, needed: Frozen.of(needed), view: @view(needed) }
+  var draft = Draft { mod, needed, view: @view(needed) }
   for change in changes {
     match change {
       :add(name, first) => draft.add(self, name, first)
@@ -388,7 +407,9 @@ internal fn Schema.accept(edit self, take draft: Draft) {
 
   for _, field in draft.view {
     if field.is_changed_by(draft.mod) {
-      @patches.push(Patch { mod: draft.mod, needed: draft.needed, field })
+      patch = Patch { mod: draft.mod, needed: draft.needed, field }
+      @rivals.push(patch.rivals_among(@patches))
+      @patches.push(patch)
     }
   }
 
@@ -398,14 +419,13 @@ internal fn Schema.accept(edit self, take draft: Draft) {
 fn Draft.add(edit self, schema: Schema, name: Str, routine: Listing) {
   if @view.has(name) { fail Refusal.name_taken(schema.field_name(name)) }
   first = schema.compile(name, :first, routine, none, other => {
-    column = (try @view.get(other)).column().value
+    column = (try @view.get(other)).column().given
     Readable { column, kind: @kind_of(schema, column) }
   })
 
   root = @next_column(schema)
   @columns.push(Column { root, kind: first.kind, origin: :first(first) })
-  names: List<Entry<Text>> = [Entry { value: name, mod: @mod }]
-  @view[name] = History { names, columns: [Entry { value: root, mod: @mod }] }
+  @view[name] = History { names: [entry_of<Text>(name, @mod)], columns: [entry_of(root, @mod)] }
 }
 
 // Only a mod's last name for a field counts, so that it can swap two names by way of a third.
@@ -413,13 +433,13 @@ fn Draft.rename(edit self, schema: Schema, name: Str, new_name: Str) {
   field = @view.swap_remove(name) else fail Refusal.no_such_field(schema.field_name(name))
   if @view.has(new_name) { fail Refusal.name_taken(schema.field_name(new_name)) }
   var names = field.names.filter(entry => entry.mod != @mod)
-  if names.last()?.value != new_name { names.push(Entry { value: new_name, mod: @mod }) }
+  if names.last()?.given != new_name { names.push(entry_of<Text>(new_name, @mod)) }
   @view[new_name] = History { ..field, names }
 }
 
 fn Draft.retype(edit self, schema: Schema, name: Str, there: Listing, home: Listing) {
   var field = @view.swap_remove(name) else fail Refusal.no_such_field(schema.field_name(name))
-  parent = field.column().value
+  parent = field.column().given
   kind = @kind_of(schema, parent)
   forward = schema.compile(name, :forward, there, kind, _ => none)
   back = schema.compile(name, :back, home, forward.kind, _ => none)
@@ -431,7 +451,7 @@ fn Draft.retype(edit self, schema: Schema, name: Str, there: Listing, home: List
   origin = Origin.retype(Retype { parent, forward, back })
   column = Column { root: field.root(), kind: forward.kind, origin }
   shared = schema.columns.find(column)
-  field.columns.push(Entry { value: shared else @next_column(schema), mod: @mod })
+  field.columns.push(entry_of(shared else @next_column(schema), @mod))
   if shared is none { @columns.push(column) }
   @view[name] = field
 }

@@ -4,6 +4,9 @@ import outlive { Limit, Mod, Routine, Value, World }
 fn main() {
   check_roomy_worlds()
   check_oversized_worlds()
+  _ = reloaded(with_many_classes(), "many needs and classes")
+  _ = reloaded(at_every_limit(true), "every limit, with renames")
+  _ = reloaded(at_every_limit(false), "every limit, with retypes")
 }
 
 // The limits have to leave room for these two.
@@ -48,6 +51,44 @@ fn check_refused(title: Str, count: Int, limit: Limit, mod_at: fn(Int) -> Mod) {
   }
 
   panic("no mod was refused")
+}
+
+fn with_many_classes() -> World {
+  var world = World(), last = chained(Limit.mods.most - 1, Limit.name.most)
+  for at in 0..Limit.mods.most - 1 { world.install(chained(at, Limit.name.most)) }
+  for class in 0..Limit.fields.most {
+    _ = world.define("{class}", [])
+    last.add("{class}", "a", Routine.constant(:int(0)))
+  }
+
+  world.install(last)
+  world
+}
+
+// Each mod needs all those before it, so installing it goes over all that they've declared. The
+// first adds most of the fields, the next ones change the same few, and the rest add one each.
+fn at_every_limit(is_renaming: Bool) -> World {
+  (mod_count, long, depth) = (Limit.mods.most, Limit.name.most, Limit.mods_of_field.most)
+  width = Limit.changes.most / depth
+  var world = one_creature(), field_count = Limit.fields.most - 4 - (mod_count - depth)
+  world.install(adding(adding(chained(0, long), 0, width, long), width, field_count - width, 16))
+  for at in 1..mod_count {
+    var mod = chained(at, long)
+    if at >= depth {
+      mod = adding(mod, field_count, 1, 16)
+      field_count += 1
+    } else if is_renaming {
+      for name in at * width..(at + 1) * width {
+        mod.rename("Creature", named(name - width, long), named(name, long))
+      }
+    } else {
+      for field in 0..width { mod = retyping(mod, named(field, long)) }
+    }
+
+    world.install(mod)
+  }
+
+  world
 }
 
 // Switches every mod on first. A load should take 5 s at most, but the machine may be busy.
