@@ -94,6 +94,7 @@ pub type World {
     }
   }
   claim not @installed.has(game)
+  claim @installed.size == @totals.mods and @totals.mods <= 1024
   // Converting, reading, writing and switching neither end a reference nor revive one.
   claim every pub method except [spawn, remove] { @keeps_references(old self) }
   claim every pub method { @layouts.keeps_slots(old @layouts) }

@@ -9,6 +9,15 @@ pub fn World.reset(edit self, mod: Str) fails Refusal {
   claim succeeds == ((old @installed).has(mod) and not (old @mods_on).has(mod))
   claim if fails { identical(self, old self) }
   claim identical(@installed, old @installed) and identical(@mods_on, old @mods_on)
+  claim if succeeds {
+    every name, other in @installed {
+      @mods_used.has(name)
+        == ((old @mods_used).has(name) and name != mod and not other.needed.has(mod))
+    }
+  }
+
+  // Neither the game nor a mod that isn't reset loses a value.
+  claim @keeps_data_of(@mods_used, old self)
 
   if not @installed.has(mod) { fail :not_installed(mod) }
   if @is_on(mod) { fail :still_on(mod) }
@@ -19,6 +28,8 @@ pub fn World.reset(edit self, mod: Str) fails Refusal {
   }
 
   for class in 0..@schemas.size {
+    invariant @keeps_objects(old self) and @keeps_data_of(used, old self)
+
     kept = @schemas[class].columns_of(used)
     if kept != @schemas[class].columns_of(@mods_used) { @forget(u32(class), kept) }
   }
@@ -26,22 +37,63 @@ pub fn World.reset(edit self, mod: Str) fails Refusal {
   @mods_used = used
 }
 
+// The same objects are there, and those that were up to date still are.
+spec fn World.keeps_objects(self, before: World) -> Bool {
+  @keeps_references(before)
+    and @layouts.keeps_slots(before.layouts)
+    and (every object: Object {
+      if before.is_current(object) { @is_current(object) }
+    })
+    and every class: u32, slot: Slot {
+      if before.rows.has_column(class, slot) { @rows.has_column(class, slot) }
+    }
+}
+
+// This leaves out an object that was outdated, since it may have been converted.
+spec fn World.keeps_value(self, before: World, object: Object, slot: Slot) -> Bool {
+  if before.is_current(object) and before.rows.has_column(object.class, slot) {
+    @rows.stored(object, slot) == before.rows.stored(object, slot)
+  }
+}
+
+spec fn World.keeps_data_of(self, used: Set<Text>, before: World) -> Bool {
+  every object: Object, slot: Slot {
+    if before.schemas.get(object.class) is some(schema) and schema.has_column(used, slot.column) {
+      @keeps_value(before, object, slot)
+    }
+  }
+}
+
 // Forgets all of a class's columns but those that are kept.
 fn World.forget(edit self, class: u32, kept: [Bool]) {
+  claim @only_forgot(old self, class, kept)
+
   @settle(class, kept)
   @layouts.forget(class, @schemas[class].columns, kept)
   for slot in @layouts.classes[class].slots.all {
+    invariant @only_forgot(old self, class, kept)
+
     if kept[slot.column] { continue }
     if slot.kind == :text { release_texts(class, slot, @rows, edit @texts) }
     @rows.clear_column(class, slot)
   }
 }
 
+spec fn World.only_forgot(self, before: World, class: u32, kept: [Bool]) -> Bool {
+  @keeps_objects(before) and every object: Object, slot: Slot {
+    if object.class != class or kept.get(slot.column) == true { @keeps_value(before, object, slot) }
+  }
+}
+
 // Converts the outdated objects that need what's about to be forgotten. The rest go on waiting, so
 // that they don't take time and room for other mods' fields.
 fn World.settle(edit self, class: u32, kept: [Bool]) {
+  claim @only_forgot(old self, class, kept)
+
   var due = Set<u32>()
   for layout in @layouts.in_use(class) {
+    invariant @only_forgot(old self, class, kept)
+
     if @layouts.ready(layout) == 0 and @layouts.cannot_wait(layout, @schemas[class].columns, kept) {
       @plan_route(layout)
       @layouts.trim_route(layout, @schemas[class].columns, kept)
@@ -51,6 +103,8 @@ fn World.settle(edit self, class: u32, kept: [Bool]) {
 
   if due.is_empty() { return }
   for row in 0..@rows.row_count(class) {
+    invariant @only_forgot(old self, class, kept)
+
     object = @rows.object_at(class, u32(row)) else continue
     if @is_outdated(object) and due.has(@rows.layout(object)) { @convert(object) }
   }

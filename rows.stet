@@ -371,6 +371,11 @@ internal fn Rows.clear_column(edit self, class: u32, slot: Slot) {
   require slot.is_apart()
   claim @keeps_references(old self)
   claim every object: Object { @layout_of(object) == (old self).layout_of(object) }
+  claim every its: u32, other: Slot { @has_column(its, other) == (old self).has_column(its, other) }
+  claim every object: Object, other: Slot {
+    (object.class == class and other.column == slot.column)
+      or @stored(object, other) == (old self).stored(object, other)
+  }
 
   edit table = @tables[class]
 

@@ -197,12 +197,36 @@ internal fn Schema.fields(self, mods: Set<Text>) -> Fields {
   Map.of_pairs(@view(mods).map((name, field) => (name, field.column().given)))
 }
 
-// Says for each column whether the game or one of these mods has it, even if only as a hidden one.
+// Whether the game or one of these mods has a column, even if only as a hidden one.
+internal spec fn Schema.has_column(self, mods: Set<Text>, column: Int) -> Bool {
+  any patch in @patches { patch.is_on(mods) and patch.field.has_column(column) }
+}
+
+spec fn History.has_column(self, column: Int) -> Bool {
+  any entry in @columns { entry.given == column }
+}
+
 internal fn Schema.columns_of(self, mods: Set<Text>) -> List<Bool> {
+  claim every column: Int { (result.get(column) == true) == @has_column(mods, column) }
+
   var has = List.filled(@columns.size, false)
-  for patch in @patches {
+  for done, patch in @patches {
+    invariant every column: Int {
+      (has.get(column) == true)
+        == any other in @patches[..done] { other.is_on(mods) and other.field.has_column(column) }
+    }
+
     if patch.mod != game and not mods.has(patch.mod) { continue }
-    for column in patch.field.columns { has[column.given] = true }
+    spec before = has
+    for at, entry in patch.field.columns {
+      invariant every column: Int {
+        (has.get(column) == true)
+          == (before.get(column) == true
+            or any other in patch.field.columns[..at] { other.given == column })
+      }
+
+      has[entry.given] = true
+    }
   }
 
   has
