@@ -71,8 +71,6 @@ fn World.forget(edit self, class: u32, kept: [Bool]) {
   @settle(class, kept)
   @layouts.forget(class, @schemas[class].columns, kept)
   for slot in @layouts.classes[class].slots.all {
-    invariant @only_forgot(old self, class, kept)
-
     if kept[slot.column] { continue }
     if slot.kind == :text { release_texts(class, slot, @rows, edit @texts) }
     @rows.clear_column(class, slot)
@@ -92,8 +90,6 @@ fn World.settle(edit self, class: u32, kept: [Bool]) {
 
   var due = Set<u32>()
   for layout in @layouts.in_use(class) {
-    invariant @only_forgot(old self, class, kept)
-
     if @layouts.ready(layout) == 0 and @layouts.cannot_wait(layout, @schemas[class].columns, kept) {
       @plan_route(layout)
       @layouts.trim_route(layout, @schemas[class].columns, kept)

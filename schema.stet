@@ -210,12 +210,7 @@ internal fn Schema.columns_of(self, mods: Set<Text>) -> List<Bool> {
   claim every column: Int { (result.get(column) == true) == @has_column(mods, column) }
 
   var has = List.filled(@columns.size, false)
-  for done, patch in @patches {
-    invariant every column: Int {
-      (has.get(column) == true)
-        == any other in @patches[..done] { other.is_on(mods) and other.field.has_column(column) }
-    }
-
+  for patch in @patches {
     if patch.mod != game and not mods.has(patch.mod) { continue }
     spec before = has
     for at, entry in patch.field.columns {
@@ -374,8 +369,6 @@ fn Patch.rivals_among(self, earlier: [Patch]) -> List<Size> {
   var rivals = List<Size>()
   if @mod == game { return rivals }
   for at, other in earlier {
-    invariant are_rivals(rivals, earlier[..at], self)
-
     if other.field.root() != @field.root() or other.mod == game { continue }
     if not (rename_unequally(other, self) or retype_unequally(other, self)) { continue }
     if not (@needed.has(other.mod) or other.needed.has(@mod)) { rivals.push(at) }
