@@ -1,0 +1,46 @@
+# Reviews
+
+## 2027-01-08, at 0eb0727
+
+One bug, in what a reset costs. I found no wrong field value. The times are from a machine on which the long play takes 8.2 s, where README.md has 4.5 s.
+
+### Bug: resetting one small mod can take 8 s or more, and make the save 13 times larger
+
+**Input.**
+1. Define the ticket's Creature (`name` "ab", `level` 3, `hp` 20, `pet` none).
+2. Install `wounds`, which retypes `hp` by `input, to_float` and back by `input, to_int`. Switch it on, and spawn Creatures until there are a million.
+3. Install 40 other mods that each add five int fields as `level` times 10. Switch each on and off again, and touch no object.
+4. Switch `wounds` off, and save. Reset `wounds`, and save again.
+
+**The right answer.** The reset takes about a second at most, which is what TICKET.md allows for a million objects. README.md's exception is for slow routines, and these have three ops. The second save should be no larger, since a player resets a mod to get rid of what it adds to saves. Without step 3, the reset takes 50 ms and the save goes from 16 MB to 8 MB.
+
+**What it did.** The reset took 7.5 s, and the save went from 16,038,013 to 208,661,270 bytes.
+
+| With this in step 3 | The reset | Also |
+|-|-:|-|
+| 40 mods of one field | 1.3 s | the save goes from 16 MB to 48 MB |
+| 40 mods of five fields, left on | 7.7 s | memory peaks at 835 MB |
+| 200 mods of five fields, left on | 39 s | memory peaks at 4 GB |
+
+### For the owner to decide
+
+README.md or NOTES.md names each of these gaps, and I saw each one.
+
+- **A `Field` that's kept across a load can crash the game, or overwrite another mod's data.** Save, install a mod, switch it on, look up a field that it adds or retypes, and load the earlier save. Using that `Field` then panics (index out of range, layouts.stet:222). If another mod is installed and switched on in its place, the old `Field` reaches that one's data: a write of 0 to `mana` changed `gold` from 500 to 0, with no error. README.md says to look fields up again, but doesn't mention a panic.
+- **A reset can succeed and forget nothing, because of a mod that the player once tried.** `scars` makes the same retype as `wounds`. Switch `scars` on and off. Then switch `wounds` on, spawn a wolf, write its `hp` 12.75, switch it off and reset it. With `wounds` on again, the wolf has 12.75 and not 12.0, though it never met `scars`. With a save from before resets, `scars` only has to be installed. This is the open question in NOTES.md.
+- **Loading has no room to spare under "about 5 s".** Here, the 1,000 KB world of test/heavy_saves.stet took 5.8 to 6.0 s, where README.md has 2.4 s. An 821 KB world of mine took 6.5 to 7.0 s: a chain of 1,024 mods, with about 19,000 needs, 8,172 fields and 2,048 retypes of one field. I don't count that as a bug, on a slower machine.
+- **An accepted mod can stall a game, in spite of rule 6.** One that keeps parsing a number of a million digits took over 6 s for each object.
+- **A world can run out of mods for good.** After 1,024 installs, the next is refused even if those mods are off and reset. Nothing uninstalls one, and each update counts as another.
+- **A write that sets a field back is lost.** With 12.75 hidden, write `hp` 99 and then 12. `wounds` comes back with 12.75.
+- **An id from after a save can find another object** once that save is loaded and something is spawned.
+- **The previous version calls a good new save "damaged",** which might lead a player to delete it.
+
+### What else I tried
+
+- 32,000 random plays of 200 steps, with a generator of my own. A world that converts late and is reloaded at random always matched one that converts at once. They had resets, many shared retypes, first values from two fields, long texts, large ints and reused rows, and 2,000 had objects at the edges of pages.
+- After 76,000 of those resets, the mod gave the same fields as a twin of it that had never been on.
+- Resets of a million objects after up to 2,000 switches, or among 1,000 mods, with no `catch_up`. Where the other mods only add constants, they took 1.7 s at most.
+- Loading 55,000 empty classes, and routines of 10,000 ops with deep stacks and thousands of skips. Each took under a second.
+- Names of 128 and 130 bytes outside ASCII, negative limits for `catch_up`, and `to_float` of "1e999", "inf", "NaN" and "".
+
+I only read the checks on forged saves, and forged none of my own.
