@@ -59,8 +59,9 @@ fn History.root(self) -> Size { @columns[0].given }
 
 fn History.is_changed_by(self, mod: Str) -> Bool { @name().mod == mod or @column().mod == mod }
 
-// A field that a mod changes. `needed` includes what those mods need in turn.
-data Patch { mod: Text, needed: Frozen<Set<Text>>, field: History }
+// A field that a mod changes. `needed` includes what those mods need in turn. Every install and
+// switch gathers the histories of a whole class, so they're shared and not copied.
+data Patch { mod: Text, needed: Frozen<Set<Text>>, field: Frozen<History> }
 
 // Adding a field counts as both of these.
 fn Patch.renames(self) -> Bool { @field.name().mod == @mod }
@@ -88,8 +89,8 @@ internal type Schema {
 internal type Draft {
   internal readonly mod: Text,
   needed: Frozen<Set<Text>>,
-  // The fields as the mod sees them, by name.
-  view: Map<Text, History>,
+  // The fields as the mod sees them, by name. A finished draft keeps only those that it changes.
+  view: Map<Text, Frozen<History>>,
   // The columns that will follow the schema's.
   columns: List<Column> = [],
 }
@@ -227,12 +228,12 @@ internal fn Schema.columns_of(self, mods: Set<Text>) -> List<Bool> {
   has
 }
 
-fn Schema.view(self, mods: Set<Text>) -> Map<Text, History> {
+fn Schema.view(self, mods: Set<Text>) -> Map<Text, Frozen<History>> {
   claim fails == @has_conflict(mods)
 
   merged = @merged(mods)
   @refuse_overtaking(mods)
-  var view = Map<Text, History>()
+  var view = Map<Text, Frozen<History>>()
   for root, known in merged {
     invariant every earlier in 0..root {
       if merged[earlier] is some(field) {
@@ -257,7 +258,7 @@ fn Schema.view(self, mods: Set<Text>) -> Map<Text, History> {
 }
 
 // Each field that these mods have is at its root, with all that any of them has done to it.
-spec fn is_merged(merged: [History?], patches: [Patch], mods: Set<Text>) -> Bool {
+spec fn is_merged(merged: [Frozen<History>?], patches: [Patch], mods: Set<Text>) -> Bool {
   (every patch in patches {
     if patch.is_on(mods) {
       merged.get(patch.field.root()) is some(some(known))
@@ -283,16 +284,21 @@ spec fn is_merged(merged: [History?], patches: [Patch], mods: Set<Text>) -> Bool
     }
 }
 
-fn Schema.merged(self, mods: Set<Text>) -> List<History?> {
+fn Schema.merged(self, mods: Set<Text>) -> List<Frozen<History>?> {
   claim if succeeds { is_merged(result, @patches, mods) } else { @has_conflict(mods) }
 
-  var merged = List<History?>.filled(@columns.size, none)
+  var merged = List<Frozen<History>?>.filled(@columns.size, none)
   for done, patch in @patches {
     invariant is_merged(merged, @patches[..done], mods)
 
     if patch.mod != game and not mods.has(patch.mod) { continue }
     root = patch.field.root()
-    var known = merged[root].take() else patch.field
+    earlier = merged[root].take() else {
+      merged[root] = patch.field
+      continue
+    }
+
+    var known = earlier.into_owned()
     if merge(edit known.names, patch.field.names) is some(at) {
       fail @conflict(known.names[at - 1].given, known.names[at].mod, patch.mod, :renames)
     }
@@ -301,7 +307,7 @@ fn Schema.merged(self, mods: Set<Text>) -> List<History?> {
       fail @conflict(known.names[0].given, known.columns[at].mod, patch.mod, :retypes)
     }
 
-    merged[root] = known
+    merged[root] = Frozen.of(known)
   }
 
   merged
@@ -334,15 +340,15 @@ fn Schema.refuse_overtaking(self, mods: Set<Text>) {
     any b in @patches { a.is_on(mods) and b.is_on(mods) and overtakes(a, b) }
   }
 
-  is_on = @patches.map(patch => patch.mod == game or mods.has(patch.mod))
   for done, patch in @patches {
     invariant every a in @patches[..done] {
       every b in @patches[..done] { not (a.is_on(mods) and b.is_on(mods) and overtakes(a, b)) }
     }
 
-    if not is_on[done] { continue }
+    // Few patches have rivals, and the game's never do, so few names have to be looked up.
+    if @rivals[done].is_empty() or not mods.has(patch.mod) { continue }
     for at in @rivals[done] {
-      if is_on[at] { fail @overtaking(@patches[at], patch) }
+      if mods.has(@patches[at].mod) { fail @overtaking(@patches[at], patch) }
     }
   }
 }
@@ -397,6 +403,7 @@ internal fn Schema.draft(self, mod: Str, needed: Frozen<Set<Text>>, changes: [Ch
     }
   }
 
+  draft.view.retain((_, field) => field.is_changed_by(mod))
   @refuse_crowding(draft)
   draft
 }
@@ -408,9 +415,7 @@ fn Schema.refuse_crowding(self, draft: Draft) {
     if patch.mod != game { mod_counts[patch.field.root()] += 1 }
   }
 
-  for _, field in draft.view {
-    if field.is_changed_by(draft.mod) { Limit.mods_of_field.check(mod_counts[field.root()] + 1) }
-  }
+  for _, field in draft.view { Limit.mods_of_field.check(mod_counts[field.root()] + 1) }
 }
 
 // The draft has to come from this schema, as it is now.
@@ -423,11 +428,9 @@ internal fn Schema.accept(edit self, take draft: Draft) {
   }
 
   for _, field in draft.view {
-    if field.is_changed_by(draft.mod) {
-      patch = Patch { mod: draft.mod, needed: draft.needed, field }
-      @rivals.push(patch.rivals_among(@patches))
-      @patches.push(patch)
-    }
+    patch = Patch { mod: draft.mod, needed: draft.needed, field }
+    @rivals.push(patch.rivals_among(@patches))
+    @patches.push(patch)
   }
 
   @columns.append(draft.columns)
@@ -442,7 +445,8 @@ fn Draft.add(edit self, schema: Schema, name: Str, routine: Listing) {
 
   root = @next_column(schema)
   @columns.push(Column { root, kind: first.kind, origin: :first(first) })
-  @view[name] = History { names: [entry_of<Text>(name, @mod)], columns: [entry_of(root, @mod)] }
+  field = History { names: [entry_of<Text>(name, @mod)], columns: [entry_of(root, @mod)] }
+  @view[name] = Frozen.of(field)
 }
 
 // Only a mod's last name for a field counts, so that it can swap two names by way of a third.
@@ -451,11 +455,12 @@ fn Draft.rename(edit self, schema: Schema, name: Str, new_name: Str) {
   if @view.has(new_name) { fail Refusal.name_taken(schema.field_name(new_name)) }
   var names = field.names.filter(entry => entry.mod != @mod)
   if names.last()?.given != new_name { names.push(entry_of<Text>(new_name, @mod)) }
-  @view[new_name] = History { ..field, names }
+  @view[new_name] = Frozen.of(History { names, columns: field.columns })
 }
 
 fn Draft.retype(edit self, schema: Schema, name: Str, there: Listing, home: Listing) {
-  var field = @view.swap_remove(name) else fail Refusal.no_such_field(schema.field_name(name))
+  seen = @view.swap_remove(name) else fail Refusal.no_such_field(schema.field_name(name))
+  var field = seen.into_owned()
   parent = field.column().given
   kind = @kind_of(schema, parent)
   forward = schema.compile(name, :forward, there, kind, _ => none)
@@ -470,7 +475,7 @@ fn Draft.retype(edit self, schema: Schema, name: Str, there: Listing, home: List
   shared = schema.columns.find(column)
   field.columns.push(entry_of(shared else @next_column(schema), @mod))
   if shared is none { @columns.push(column) }
-  @view[name] = field
+  @view[name] = Frozen.of(field)
 }
 
 fn Draft.next_column(self, schema: Schema) -> Size { schema.columns.size + @columns.size }
