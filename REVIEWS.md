@@ -48,3 +48,42 @@ README.md or NOTES.md names each of these gaps, and I saw each one.
 - Names of 128 and 130 bytes outside ASCII, negative limits for `catch_up`, and `to_float` of "1e999", "inf", "NaN" and "".
 
 I only read the checks on forged saves, and forged none of my own.
+
+## 2027-01-08, a second review, at 116ba98
+
+Two more bugs are open, both in how long a reset takes. I found no wrong field value and no panic. On this machine, the 1,000 KB world of test/heavy_saves.stet loads in 1.5 to 2.4 s, so it's about twice as fast as the one above.
+
+### Bug: resetting a mod of constants can take 8 s, though it converts no object
+
+**Input.**
+1. Define the ticket's Creature, and install 400 mods that each add five int fields as the constant 0.
+2. Switch them all on, in order, and then off in the same order. Before each of the 800 switches spawn 1,250 Creatures, and after it read the `level` of 1,000 at random. That makes a million.
+3. Reset the first mod.
+
+**The right answer.** It takes about a second at most, as TICKET.md says. The world has fewer mods than case 7, and no mod's field was ever written. README.md says "under a millisecond" if no object has a value to convert back, and at worst as long as `catch_up`.
+
+**What it did.** The reset took 7.5 to 8.4 s, and the objects went on waiting. A `catch_up` of them all then took 0.9 to 1.4 s. Even after that, resetting the second mod took 2.0 to 3.7 s.
+
+With 200 such mods and 2,000 switches, the reset took 3.5 to 4.3 s. Without the reads in step 2, it took 0.1 s.
+
+### Bug: resetting case 7's chain of retypes takes 2 to 4 s
+
+**Input.** Spawn a million Creatures. Install and switch on the 200 mods of case 7 that each need the one before and retype `hp` by `input` both ways. Call `catch_up`, switch them all off, and reset the first.
+
+**The right answer.** It takes about a second. The ticket asks for room for these mods, and README.md's exception for slow routines doesn't fit ones of a single op.
+
+**What it did.** It took 2.4 to 4.2 s, where a chain of 40 takes 0.5 s. This one is mild, since it does forget 200 million values, and the save goes back from 209 MB to 8 MB.
+
+### For the owner to decide
+
+- **test/heavy_saves.stet doesn't have the slowest saves, and the fix above made some slower.** Define a class of eight ints, and give every mod a name of 128 bytes. Install 128 mods that all rename the eight fields alike. Then install a separate chain of 896 that each need the one before. Its first 128 each rename all eight, and the rest each add a constant field. That 307 KB save loads in 1.9 to 2.9 s, and took 0.6 to 0.7 s at 0eb0727. If the chain's first mod also adds 7,400 fields, the 543 KB save takes 2.7 to 4.7 s, about twice as long as the one that README.md calls the slowest. I never saw over 5 s, but would expect about 8 s on the last review's machine.
+- **A reset doesn't free short texts' memory, which only texts of about the same size can use again.** With a million Creatures, fill a mod's five text fields with texts of 56 bytes, switch it off and reset it. Do the same for three more mods, with 52, 48 and 44 bytes. After each reset the game held 0.4, 0.8, 1.1 and 1.4 GB, though no mod had any data. README.md has this rule under "Speed and memory", but not beside resets.
+- **A small mod or save can take gigabytes, in spite of rules 6 and 11.** A mod adds `bio`, as `name` joined to a constant of 60,000 bytes. With 30,000 Creatures, switch it on and off, save and load. The save is 301 KB, but reading each Creature's `hp` then takes 1.8 GB, though the mod is off and the texts are all alike. At that rate a million would need 60 GB. README.md says that each object may hold a joined text of its own.
+
+### What else I tried
+
+- 5,000 random plays of 1,000 steps, on this version and on the one before resets (6f1b769), with a save and a load halfway. Both gave the same values, ids and refusals, word for word, and so did this version from the old one's saves. They had bad mods, conflicts, shared retypes, repeated renames, empty names and classes defined late. So I saw no answer that the fix above changed.
+- Resets in those 5,000 old saves. Converting late matched converting at once.
+- 18,000 forged saves, made to pass the checks, with invented layouts, extreme versions, marks, stray references, last generations and data for unused mods. Each loaded, and went on working through switches, resets, another save and removing every object.
+- 25 plays with resets and loads in worlds large enough to keep a trail, some in the middle of a frame. They matched the model in tests/model.tests.
+- README.md's `stet add` and its three samples, from another project. They print what it says.
