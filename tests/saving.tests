@@ -1,8 +1,8 @@
 // A hero and a wolf, who are each other's pets, go through saves and loads.
-import outlive { BadSave, Mod, Object, Refusal, Routine, Value, World }
+import outlive { BadSave, Class, Mod, Object, Refusal, Routine, Value, World }
 import ./village { apply, conflict, look, needing, renaming, spawn, write }
 
-fn magic(factor: Int = 10) -> Mod {
+pub fn magic(factor: Int = 10) -> Mod {
   var mod = Mod("magic")
   mod.add("Creature", "mana", Routine([:field("level"), :push(:int(factor)), :multiply], :int(0)))
   mod
@@ -16,17 +16,20 @@ pub fn wounds(name: Str = "wounds") -> Mod {
   mod
 }
 
-pub data Sitting { world: World, hero: Object, wolf: Object }
-
-pub fn Sitting.new() -> Sitting {
-  var world = World()
-  creature = world.define("Creature", [
+pub fn define_creature(edit world: World) -> Class {
+  world.define("Creature", [
     ("name", :text("ab")),
     ("level", :int(3)),
     ("hp", :int(20)),
     ("pet", :object(none)),
   ])
+}
 
+pub data Sitting { world: World, hero: Object, wolf: Object }
+
+pub fn Sitting.new() -> Sitting {
+  var world = World()
+  creature = define_creature(edit world)
   hero = world.spawn(creature)
   wolf = world.spawn(creature)
   write(edit world, hero, "pet", :object(wolf))
