@@ -1,8 +1,5 @@
 # Notes
 
-## Open question
-**Whose data is a retype that two mods share?** Mods that make the very same retype of a field have one value between them, so a reset can't forget it for just one. I took it not to be the reset mod's own if the other mod has been on since it was installed or last reset, because forgetting it would break rule 3 for that mod. So it's forgotten once both have been reset, and until then the reset mod gets it back. A save from before resets doesn't say which mods have been on, so all of its mods count.
-
 ## Rules that must always hold
 1. An object has the same fields whether it's converted late or at once.
 2. A reference leads to the same object whatever mods come and go, and never to another one.
@@ -18,6 +15,7 @@
 12. A save that's cut short, has bytes added or has any one byte changed is refused.
 13. After a reset, the mod's own fields start as they would for objects that had never met it. So do those of the mods that need it. What was forgotten takes no room in later saves, and its memory is freed or used again.
 14. A refused reset changes nothing.
+15. A field or a class from another world never crashes the game, and never reaches a different field or class.
 
 ## Other rules that a user would notice
 - An added field's first value comes from the object's fields as they were when the object first met the mod, even if nothing touched it then. It isn't worked out again, unless the mod is reset.
@@ -33,6 +31,7 @@
 - Two fields with one name are refused, even if two mods add them alike, since each mod's data is its own.
 - Removing a mod is switching it off, and keeps its data until it's reset.
 - A reset doesn't undo what a mod did to other fields. A value that was written to a field while the mod had retyped it stays, converted back, even if nothing has touched the object since.
+- A save from before resets doesn't say which mods have been on, so all of its mods count as having been. A retype that they share is kept until each has been reset.
 - Mods count toward the limits whether they're on, off or reset. Installing the very same mod again counts for nothing.
 - Switching a mod off is refused if that would give two fields one name, which can happen when it had renamed one of them.
 - Switching on a mod that's on, or off one that's off, does nothing. An installed mod can't be replaced, so an update is a new mod that needs the old one.

@@ -11,6 +11,8 @@ type Last { class: u32 = 0, key: u64 = 0, ready: u64 = 0 }
 // One comparison of these shows that a field is of the right class and the right kind.
 inline fn field_key(class: u32, kind: Kind) -> Int { Int(class) * 8 + Int(kind) }
 
+fn Field.class(self) -> u32 { u32(@key / 8) }
+
 // Afterward the object is up to date, and has the field.
 inline fn World.touch(edit self, object: Object, field: Field, kind: Kind) fails AccessError {
   claim if succeeds {
@@ -20,12 +22,15 @@ inline fn World.touch(edit self, object: Object, field: Field, kind: Kind) fails
   }
 
   claim if (old self).can_use(object, field, kind) { succeeds }
+  claim if not (old self).knows_field(object.class, field) { fails }
   claim @only_converted(old self, object)
 
   if @last.key != object.key() or @last.class != object.class { @visit(object) }
-  if field.key != field_key(object.class, kind) or @last.ready & field.bit == 0 {
-    @reach(object, field, kind)
+  if field.key != field_key(object.class, kind) or not @knows_field(object.class, field) {
+    fail @why_not(object, field, kind)
   }
+
+  if @last.ready & field.bit == 0 { @reach(object, field) }
 }
 
 spec fn World.has_visited(self, object: Object) -> Bool {
@@ -64,13 +69,10 @@ fn World.visit(edit self, object: Object) {
 }
 
 // Makes one more of the last object's fields ready, or says why it can't be.
-fn World.reach(edit self, object: Object, field: Field, kind: Kind) fails AccessError {
+fn World.reach(edit self, object: Object, field: Field) fails AccessError {
   proved require @has_visited(object)
 
-  if field.key != field_key(object.class, kind) or not @layouts.is_live(object.class, field.slot) {
-    fail @why_not(object, field, kind)
-  }
-
+  if not @layouts.is_live(object.class, field.slot) { fail @why_not(object, field, field.kind) }
   if @last.ready == 0 or @trail.is_lost() {
     @first_touch(object, field)
   } else {
@@ -102,6 +104,7 @@ fn World.first_touch(edit self, object: Object, field: Field) fails AccessError 
 fn World.why_not(self, object: Object, field: Field, kind: Kind) -> AccessError {
   if field.kind != kind { return :wrong_kind }
   if not @has(object) { return :gone }
+  if not @knows_field(field.class(), field) { return :foreign_field }
   if field.key != field_key(object.class, kind) { :wrong_class } else { :field_is_off }
 }
 

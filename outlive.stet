@@ -15,6 +15,7 @@ import ./routines
 import ./rows { Rows, Slot, Standing, Stored, stored_reference }
 import ./schema { Draft, Fields, Schema, game }
 import ./scout { Scout }
+import ./stamps { Stamp, Stamps, stamp_of_mod }
 import ./texts { Texts }
 import ./trail { Spot, Trail }
 import ./values { pack_float, parse_id, unpack_float }
@@ -34,13 +35,15 @@ pub type Clash = refusals.Clash
 pub type Conflict = refusals.Conflict
 pub type FieldName = refusals.FieldName
 pub type Flaw = routines.Flaw
+pub type ForeignClass = refusals.ForeignClass
 pub type Full = refusals.Full
 pub type Limit = limits.Limit
 pub type Refusal = refusals.Refusal
 pub type Role = refusals.Role
 
-// Like an Object, a Class or a Field is only for use with the world that it came from.
-pub type Class { index: u32 }
+// Another world, such as a loaded one, refuses a Class or a Field unless it has declared it in just
+// the same way.
+pub type Class { index: u32, stamp: Stamp }
 
 pub Class is Equal
 
@@ -48,7 +51,7 @@ pub Class is Equal
 // but not while its mod is off or another mod has retyped it.
 //
 // `key` and `bit` are for the quick checks in access.stet.
-pub type Field { key: Int, bit: u64, slot: Slot, pub readonly kind: Kind }
+pub type Field { key: Int, bit: u64, slot: Slot, stamp: Stamp, pub readonly kind: Kind }
   claim @key % 8 == Int(@kind) and @kind == @slot.kind
 
 pub Field is Equal
@@ -59,6 +62,7 @@ type Installed {
   needed: Frozen<Set<Text>>,
   // The classes that the mod changes.
   classes: List<Class>,
+  stamp: Stamp,
 }
 
 pub type World {
@@ -71,6 +75,7 @@ pub type World {
   // The mods that have been on since they were installed or last reset. No others have any data.
   mods_used: Set<Text> = Set(),
   totals: Totals = Totals {},
+  stamps: Stamps = Stamps(),
   layouts: Layouts = Layouts(),
   rows: Rows = Rows(),
   texts: Texts = Texts(),
@@ -128,7 +133,8 @@ pub fn World.define(edit self, name: Str, fields: [(Str, Value)]) -> Class fails
   totals = @totals.with_class(name, fields.map(((field, _)) => field))
   schema = Schema(name, fields)
   columns = schema.fields(Set())
-  class = Class { index: u32(@schemas.size) }
+  @stamps.add_class(schema)
+  class = @class_at(u32(@schemas.size))
   @layouts.add_class(schema.columns)
   @rows.add_class(@layouts.classes[class.index].slots.width)
   @scout.reset(class.index)
@@ -141,19 +147,43 @@ pub fn World.define(edit self, name: Str, fields: [(Str, Value)]) -> Class fails
 
 pub fn World.class(self, name: Str) -> Class? { @classes.get(name) }
 
+inline fn World.class_at(self, index: u32) -> Class {
+  Class { index, stamp: @stamps.of_class(index) else panic("every class has a stamp") }
+}
+
+inline fn World.knows_class(self, class: Class) -> Bool {
+  @stamps.of_class(class.index) == class.stamp
+}
+
+inline fn World.knows_field(self, class: u32, field: Field) -> Bool {
+  @stamps.of_column(class, field.slot.column) is some(stamp) and stamp == field.stamp
+}
+
 // In the order that they were defined.
 pub fn World.class_names(self) -> List<Text> { @classes.keys() }
 
 // Finds a field by the name that it has now.
 pub fn World.field(self, class: Class, name: Str) -> Field? {
-  claim if result is some(field) { @has_field(class.index, field) }
+  claim if result is some(field) {
+    @knows_class(class) and @knows_field(class.index, field) and @has_field(class.index, field)
+  }
 
+  if not @knows_class(class) { return none }
   column = try @fields[class.index].get(name)
   slot = @layouts.classes[class.index].slots.all[column]
-  Field { key: field_key(class.index, slot.kind), bit: bit_of(column), slot, kind: slot.kind }
+  stamp = @stamps.of_column(class.index, column) else panic("every column has a stamp")
+  Field {
+    key: field_key(class.index, slot.kind),
+    bit: bit_of(column),
+    slot,
+    stamp,
+    kind: slot.kind,
+  }
 }
 
-pub fn World.field_names(self, class: Class) -> List<Text> { @fields[class.index].keys() }
+pub fn World.field_names(self, class: Class) -> List<Text> {
+  if @knows_class(class) { @fields[class.index].keys() } else { [] }
+}
 
 // Mods
 
@@ -183,13 +213,16 @@ pub fn World.install(edit self, mod: Mod) fails Refusal {
     drafts.push((class, @schemas[class.index].draft(mod.name, needed, changes)))
   }
 
+  stamp = stamp_of_mod(mod, need => @installed[need].stamp)
+  classes = drafts.map(((class, _)) => class)
   @totals = totals
-  @installed[mod.name] = Installed { mod, needed, classes: drafts.map(((class, _)) => class) }
+  @installed[mod.name] = Installed { mod, needed, classes, stamp }
   for (class, draft) in take drafts {
     invariant every schema in @schemas { not schema.has_conflict(@mods_on) }
 
     @schemas[class.index].accept(draft)
     @layouts.add_columns(class.index, @schemas[class.index].columns)
+    @stamps.add_mod(class.index, stamp, @schemas[class.index].columns.size)
   }
 }
 
@@ -336,7 +369,7 @@ pub inline fn World.has(self, object: Object) -> Bool {
 }
 
 pub inline fn World.class_of(self, object: Object) -> Class? {
-  if @rows.has(object) { Class { index: object.class } } else { none }
+  if @rows.has(object) { @class_at(object.class) } else { none }
 }
 
 // Finds an object by its `Object.id`. Returns none for a removed object's id, or any other text.
@@ -350,16 +383,17 @@ pub fn World.find(self, id: Str) -> Object? {
 // Lists a class's objects without converting any, in an order that a save keeps.
 pub fn World.objects(self, class: Class) -> List<Object> {
   claim every object: Object {
-    result.has(object) == (@standing(object) == :alive and object.class == class.index)
+    result.has(object)
+      == (@knows_class(class) and @standing(object) == :alive and object.class == class.index)
   }
 
   claim every at in 1..result.size { result[at - 1].row < result[at].row }
 
-  @rows.objects(class.index)
+  if @knows_class(class) { @rows.objects(class.index) } else { [] }
 }
 
-pub fn World.spawn(edit self, class: Class) -> Object fails Full {
-  claim fails == (old @rows).is_full(class.index)
+pub fn World.spawn(edit self, class: Class) -> Object fails ForeignClass | Full {
+  claim fails == (not (old self).knows_class(class) or (old @rows).is_full(class.index))
   claim if fails { identical(self, old self) }
   claim @rows.keeps_others(old @rows, none)
   claim if succeeds {
@@ -372,6 +406,7 @@ pub fn World.spawn(edit self, class: Class) -> Object fails Full {
     }
   }
 
+  if not @knows_class(class) { fail ForeignClass {} }
   if @rows.is_full(class.index) { fail Full {} }
 
   // Planning comes first, since it fills in the blank row.
@@ -421,6 +456,7 @@ spec fn World.has_field(self, class: u32, field: Field) -> Bool {
 spec fn World.can_use(self, object: Object, field: Field, kind: Kind) -> Bool {
   @standing(object) == :alive
     and field.key == field_key(object.class, kind)
+    and @knows_field(object.class, field)
     and @layouts.classes.get(object.class) is some(state)
     and state.liveness.get(field.slot.column) == true
 }
@@ -479,6 +515,7 @@ spec fn World.only_wrote(self, before: World, object: Object, field: Field) -> B
 
 pub fn World.get(edit self, object: Object, field: Field) -> Value fails AccessError {
   claim if (old self).can_use(object, field, field.kind) { succeeds }
+  claim if not (old self).knows_field(object.class, field) { fails }
   claim @only_converted(old self, object)
   claim if succeeds { @holds_value(object, field, result) } else { @has_objects_of(old self) }
 
@@ -493,6 +530,7 @@ pub fn World.get(edit self, object: Object, field: Field) -> Value fails AccessE
 
 pub fn World.set(edit self, object: Object, field: Field, value: Value) fails AccessError {
   claim if (old self).can_use(object, field, value.kind()) { succeeds }
+  claim if not (old self).knows_field(object.class, field) { fails }
   claim @only_wrote(old self, object, field)
   claim if succeeds { @holds_value(object, field, value) } else { @has_objects_of(old self) }
 
@@ -509,6 +547,7 @@ pub fn World.set(edit self, object: Object, field: Field, value: Value) fails Ac
 
 pub inline fn World.int(edit self, object: Object, field: Field) -> Int fails AccessError {
   claim if (old self).can_use(object, field, :int) { succeeds }
+  claim if not (old self).knows_field(object.class, field) { fails }
   claim @only_converted(old self, object)
   claim if succeeds { @holds(object, field, :word(result)) } else { @has_objects_of(old self) }
 
@@ -518,6 +557,7 @@ pub inline fn World.int(edit self, object: Object, field: Field) -> Int fails Ac
 
 pub inline fn World.set_int(edit self, object: Object, field: Field, value: Int) fails AccessError {
   claim if (old self).can_use(object, field, :int) { succeeds }
+  claim if not (old self).knows_field(object.class, field) { fails }
   claim @only_wrote(old self, object, field)
   claim if succeeds { @holds(object, field, :word(value)) } else { @has_objects_of(old self) }
 
@@ -527,6 +567,7 @@ pub inline fn World.set_int(edit self, object: Object, field: Field, value: Int)
 
 pub inline fn World.float(edit self, object: Object, field: Field) -> F64 fails AccessError {
   claim if (old self).can_use(object, field, :float) { succeeds }
+  claim if not (old self).knows_field(object.class, field) { fails }
   claim @only_converted(old self, object)
   claim if succeeds {
     @stored(object, field) is :word(bits)
@@ -543,6 +584,7 @@ pub inline fn World.float(edit self, object: Object, field: Field) -> F64 fails 
 pub inline fn World.set_float(edit self, object: Object, field: Field, value: F64)
     fails AccessError {
   claim if (old self).can_use(object, field, :float) { succeeds }
+  claim if not (old self).knows_field(object.class, field) { fails }
   claim @only_wrote(old self, object, field)
   claim if succeeds {
     @holds(object, field, :word(pack_float(value)))
@@ -556,6 +598,7 @@ pub inline fn World.set_float(edit self, object: Object, field: Field, value: F6
 
 pub inline fn World.bool(edit self, object: Object, field: Field) -> Bool fails AccessError {
   claim if (old self).can_use(object, field, :bool) { succeeds }
+  claim if not (old self).knows_field(object.class, field) { fails }
   claim @only_converted(old self, object)
   claim if succeeds {
     @is_current(object) and result == (@stored(object, field) != :word(0))
@@ -570,6 +613,7 @@ pub inline fn World.bool(edit self, object: Object, field: Field) -> Bool fails 
 pub inline fn World.set_bool(edit self, object: Object, field: Field, value: Bool)
     fails AccessError {
   claim if (old self).can_use(object, field, :bool) { succeeds }
+  claim if not (old self).knows_field(object.class, field) { fails }
   claim @only_wrote(old self, object, field)
   claim if succeeds { @holds(object, field, :word(Int(value))) } else { @has_objects_of(old self) }
 
@@ -580,6 +624,7 @@ pub inline fn World.set_bool(edit self, object: Object, field: Field, value: Boo
 // The object that this returns may have been removed since, which `has` tells.
 pub inline fn World.object(edit self, object: Object, field: Field) -> Object? fails AccessError {
   claim if (old self).can_use(object, field, :object) { succeeds }
+  claim if not (old self).knows_field(object.class, field) { fails }
   claim @only_converted(old self, object)
   claim if succeeds {
     @holds(object, field, stored_reference(result))
@@ -595,6 +640,7 @@ pub inline fn World.object(edit self, object: Object, field: Field) -> Object? f
 pub inline fn World.set_object(edit self, object: Object, field: Field, value: Object?)
     fails AccessError {
   claim if (old self).can_use(object, field, :object) { succeeds }
+  claim if not (old self).knows_field(object.class, field) { fails }
   claim @only_wrote(old self, object, field)
   claim if succeeds {
     @holds(object, field, stored_reference(value))
@@ -608,6 +654,7 @@ pub inline fn World.set_object(edit self, object: Object, field: Field, value: O
 
 pub fn World.text(edit self, object: Object, field: Field) -> Text fails AccessError {
   claim if (old self).can_use(object, field, :text) { succeeds }
+  claim if not (old self).knows_field(object.class, field) { fails }
   claim @only_converted(old self, object)
   claim if succeeds { @is_current(object) } else { @has_objects_of(old self) }
 
@@ -617,6 +664,7 @@ pub fn World.text(edit self, object: Object, field: Field) -> Text fails AccessE
 
 pub fn World.set_text(edit self, object: Object, field: Field, value: Str) fails AccessError {
   claim if (old self).can_use(object, field, :text) { succeeds }
+  claim if not (old self).knows_field(object.class, field) { fails }
   claim @only_wrote(old self, object, field)
   claim if succeeds { @is_current(object) } else { @has_objects_of(old self) }
 

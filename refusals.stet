@@ -67,10 +67,18 @@ pub table AccessError | message: Str {
   wrong_class         | "the field belongs to another class"
   wrong_kind          | "the field holds another kind of value"
   field_is_off        | "the field has been switched off or retyped since it was looked up"
+  foreign_field       | "the field was looked up in another world"
 }
 
 pub AccessError is Shown {
   fn text(self) -> Text { @message }
+}
+
+// A class that this world hasn't declared.
+pub data ForeignClass {}
+
+pub ForeignClass is Shown {
+  fn text(self) -> Text { "the class was defined in another world" }
 }
 
 // A class has room for 2^32 objects.

@@ -1,7 +1,7 @@
 // Scripts hold on to classes and fields while the player goes back to an earlier save.
-import outlive { Mod, Routine, World }
-import ./saving { define_creature, magic }
-import ./village { apply, creature_field, look }
+import outlive { AccessError, ForeignClass, Mod, Routine, World }
+import ./saving { define_creature, magic, wounds }
+import ./village { apply, creature_field, look, needing }
 
 test "a field from after a save is refused once that's loaded, even if another takes its place" {
   var world = World(), coins = Mod("coins")
@@ -12,14 +12,14 @@ test "a field from after a save is refused once that's loaded, even if another t
 
   world = World.load(save)
   hero = try world.find(id)
-  expect world.int(hero, mana) fails _
-  expect world.set_int(hero, mana, 0) fails _
+  expect world.int(hero, mana) fails AccessError.foreign_field
+  expect world.set_int(hero, mana, 0) fails AccessError.foreign_field
 
   coins.add("Creature", "gold", Routine.constant(:int(500)))
   apply(edit world, coins)
   for _ in 0..2 {
-    expect world.int(hero, mana) fails _
-    expect world.set_int(hero, mana, 0) fails _
+    expect world.int(hero, mana) fails AccessError.foreign_field
+    expect world.set_int(hero, mana, 0) fails AccessError.foreign_field
     expect look(edit world, hero, "gold") == :int(500)
   }
 }
@@ -31,12 +31,47 @@ test "so is a class, which has no fields and no objects" {
   item = world.define("Item", [("weight", :int(1))])
 
   world = World.load(save)
-  expect world.spawn(item) fails _
+  expect world.spawn(item) fails ForeignClass {}
   door = world.define("Door", [("open", :bool(false))])
-  expect world.spawn(item) fails _
+  expect world.spawn(item) fails ForeignClass {}
   expect world.size() == 0
 
   _ = world.spawn(door)
   expect world.objects(item) == [] and world.field_names(item) == []
   expect world.field(item, "open") is none
+}
+
+expect "{AccessError.foreign_field}" == "the field was looked up in another world"
+expect "{ForeignClass {}}" == "the class was defined in another world"
+
+test "what was in the save still works, and so does what's declared again in the same way" {
+  var world = World()
+  creature = define_creature(edit world)
+  (save, level) = (world.save(), creature_field(world, "level"))
+  apply(edit world, magic())
+  mana = creature_field(world, "mana")
+
+  world = World.load(save)
+  hero = world.spawn(creature)
+  world.set_int(hero, level, 5)
+  if each(true, false) {
+    apply(edit world, magic())
+    expect world.int(hero, mana) == 50
+  } else {
+    apply(edit world, magic(factor: 11))
+    expect world.int(hero, mana) fails AccessError.foreign_field
+  }
+}
+
+test "a mod isn't the same if one that it needs is different" {
+  worlds = [Mod("base"), needing(Mod("base"), "wounds")].map(base => {
+    var world = World()
+    _ = world.spawn(define_creature(edit world))
+    for mod in [wounds(), base, needing(magic(), "base")] { apply(edit world, mod) }
+    world
+  })
+
+  var world = copy worlds[0]
+  mana = creature_field(worlds[1], "mana")
+  expect world.int(try world.find("0.0.1"), mana) fails AccessError.foreign_field
 }
