@@ -1,0 +1,99 @@
+// Resets mods among a million Creatures and many other mods, and checks what that costs.
+import outlive { Class, Field, Mod, Object, Routine, World }
+
+const count = 1_000_000
+
+fn main() {
+  check_waiting_mods_that_are_off()
+  check_waiting_mods_that_read_hp()
+}
+
+fn check_waiting_mods_that_are_off() {
+  var world = after_resetting_wounds("level", false)
+  hero = creatures(world)[0]
+  world.set_int(hero, field(world, "level"), 5)
+  world.switch_on("0")
+  check(world.int(hero, field(world, "hp")) == 12, "the hp is wrong")
+  check(added_ints(edit world, hero) == List.filled(5, 30), "a first value is wrong")
+  world.switch_on("wounds")
+  check(world.float(hero, field(world, "hp")) == 12.0, "the hp wasn't forgotten")
+}
+
+fn check_waiting_mods_that_read_hp() {
+  var world = after_resetting_wounds("hp", true)
+  [hero, second, ..] = creatures(world) else panic("there are a million")
+  world.set_int(hero, field(world, "hp"), 5)
+  check(added_ints(edit world, hero) == List.filled(200, 120), "a first value is wrong")
+  check(added_ints(edit world, second) == List.filled(200, 200), "a first value is wrong")
+}
+
+// Every Creature is waiting for 200 first values, which are each ten times the `source` field.
+fn after_resetting_wounds(source: Str, leaves_mods_on: Bool) -> World {
+  var world = World(), wounds = Mod("wounds")
+  creature = define_creature(edit world)
+  to_float = Routine([:input, :to_float], :float(0.0))
+  wounds.retype("Creature", "hp", to_float, Routine([:input, :to_int], :int(0)))
+  world.install(wounds)
+  world.switch_on("wounds")
+  for _ in 0..count { _ = world.spawn(creature) }
+  world.set_float(creatures(world)[0], field(world, "hp"), 12.75)
+
+  tenfold = Routine([:field(source), :push(:int(10)), :multiply], :int(0))
+  for mod in 0..40 {
+    world.install(adding_five("{mod}", tenfold))
+    world.switch_on("{mod}")
+    if not leaves_mods_on { world.switch_off("{mod}") }
+  }
+
+  world.switch_off("wounds")
+  size = world.save().size
+  reset(edit world, "wounds", "40 mods waiting for {source}")
+  save = world.save()
+  check(save.size <= size, "the save has grown")
+  World.load(save)
+}
+
+// It should take about a second at most, but the machine may be busy.
+fn reset(edit world: World, mod: Str, title: Str) {
+  start = Clock.monotonic()
+  world.reset(mod)
+  taken = Clock.monotonic() - start
+  Console.print("{title.pad_end(32)}{taken}")
+  check(taken < 2s, "that's too slow")
+}
+
+fn define_creature(edit world: World) -> Class {
+  world.define("Creature", [
+    ("name", :text("ab")),
+    ("level", :int(3)),
+    ("hp", :int(20)),
+    ("pet", :object(none)),
+  ])
+}
+
+fn adding_five(name: Str, first: Routine) -> Mod {
+  var mod = Mod(name)
+  for at in 0..5 { mod.add("Creature", "{name}.{at}", first) }
+  mod
+}
+
+fn creature_class(world: World) -> Class { world.class("Creature") else panic("it's missing") }
+
+fn creatures(world: World) -> List<Object> { world.objects(creature_class(world)) }
+
+fn field(world: World, name: Str) -> Field {
+  world.field(creature_class(world), name) else panic("a field is missing")
+}
+
+// The fields that the mods which are on have added to the game's four.
+fn added_fields(world: World) -> List<Field> {
+  world.field_names(creature_class(world))[4..].map(name => field(world, name))
+}
+
+fn added_ints(edit world: World, object: Object) -> List<Int> {
+  added_fields(world).map(added => world.int(object, added))
+}
+
+fn check(holds: Bool, problem: Str) {
+  if not holds { panic("{problem}") }
+}
