@@ -69,6 +69,80 @@ test "once every mod has been reset, no page, layout or text is left for any" (s
   expect world.texts.size == held.count(id => is_counted(id))
 }
 
+// A world at the end of a play, and each of the mods that could be reset there.
+fn at_the_menu(seed: u64) -> (World, List<Text>) {
+  world = play(seed, reset_chance: 0.03, shares_retypes: each(false, true)).late
+  (world, world.mod_names().filter(mod => not world.is_on(mod)))
+}
+
+fn World.all_objects(self) -> List<Object> { @classes.values().flat_map(class => @objects(class)) }
+
+fn World.held(self, object: Object) -> [Size] { @layouts.all[@rows.layout(object)].columns }
+
+test "a reset gives no object a column that it didn't have, nor makes room for one" (seed: u64) {
+  set_time_limit(120s)
+  (before, mods) = at_the_menu(seed)
+  for mod in mods {
+    var world = copy before, held = Set<(u32, Size)>()
+    world.reset(mod)
+    for object in world.all_objects() {
+      expect world.held(object).all(column => before.held(object).has(column))
+      held.extend(world.held(object).map(column => (object.class, column)))
+    }
+
+    expect world.outdated_count() == before.outdated_count()
+    for _, Class { index, .. } in world.classes {
+      for slot in world.layouts.classes[index].slots.all {
+        expect held.has((index, slot.column))
+          or world.rows.written_pages(index, slot).size
+            <= before.rows.written_pages(index, slot).size
+      }
+    }
+  }
+}
+
+// What an object keeps in a column, even a hidden one, and whether that's the original.
+fn World.peek(self, object: Object, column: Size) -> (Value, Bool) {
+  slot = @layouts.classes[object.class].slots.all[column]
+  value: Value = match slot.kind {
+    :int | :bool => :int(@rows.word(object, slot))
+    :float => :int(@rows.pair(object, slot))
+    :text => :text(@texts.get(@rows.word(object, slot)))
+    :object => :object(@rows.reference(object, slot))
+  }
+
+  (value, @rows.is_original(object, slot))
+}
+
+test "an object that waits through a reset ends up as if it had been converted first" (seed: u64) {
+  set_time_limit(120s)
+  (before, mods) = at_the_menu(seed)
+  for first in 0..mods.size {
+    var waiting = copy before, at_once = copy before
+    _ = at_once.catch_up()
+    for mod in mods[first..] {
+      waiting.reset(mod)
+      at_once.reset(mod)
+      var late = World.load(waiting.save())
+      _ = late.catch_up()
+      for object in late.all_objects() { expect_alike(late, at_once, object) }
+    }
+  }
+}
+
+fn expect_alike(late: World, at_once: World, object: Object) {
+  expect late.held(object).all(column => at_once.held(object).has(column))
+  for column in at_once.held(object) {
+    (value, is_original) = at_once.peek(object, column)
+    if late.held(object).has(column) {
+      expect late.peek(object, column) == (value, is_original)
+    } else {
+      // Such a value is converted afresh before anything reads it.
+      expect at_once.schemas[object.class].columns[column].origin is :retype(_) and not is_original
+    }
+  }
+}
+
 test "retypes give the model's fields in a world whose trail predicts each frame" {
   set_time_limit(120s)
   played = play_in_crowd(u64(each(1..=8)))
