@@ -16,6 +16,7 @@
 13. After a reset, the mod's own fields start as they would for objects that had never met it. So do those of the mods that need it. What was forgotten takes no room in later saves, and its memory is freed or used again.
 14. A refused reset changes nothing.
 15. A field or a class from another world never crashes the game, and never reaches a different field or class.
+16. A reset doesn't work out other mods' waiting first values, and doesn't change what they'll be.
 
 ## Other rules that a user would notice
 - An added field's first value comes from the object's fields as they were when the object first met the mod, even if nothing touched it then. It isn't worked out again, unless the mod is reset.

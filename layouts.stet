@@ -3,6 +3,7 @@
 // A class gets a new version whenever its live columns change, and that makes all its layouts
 // outdated. One version can have several layouts, since an object keeps the columns of just those
 // switched-off mods that it has met. A column has the same slot in every layout.
+import ./forgetting { heir_of }
 import ./grid { Width }
 import ./plans { Gap, Plan, Step }
 import ./rows { Slot, cells_for, header_cells }
@@ -250,15 +251,16 @@ internal fn Layouts.plan_route(
     panic("a layout is only dropped once it has no rows")
   }
 
-  plan = @all[layout].plan(columns, @classes[class].last_live)
+  plan = Plan(columns, @gap(layout))
   target = @current_with(class, plan.columns, columns)
   @all[layout].route = Route { steps: plan.steps.filter(step => not can_skip(step)), target }
 }
 
-fn Layout.plan(self, columns: [Column], last_live: [Int]) -> Plan {
-  was_live =
-    List.filled_by(columns.size, column => last_live.get(column) is some(last) and last >= @version)
-  Plan(columns, Gap { held: @columns, newest: @newest, was_live })
+internal fn Layouts.gap(self, layout: u32) -> Gap {
+  Layout { class, version, columns, newest, .. } = @all[layout]
+  ClassLayouts { slots, last_live, .. } = @classes[class]
+  was_live = slots.all.map(slot => last_live.get(slot.column) is some(last) and last >= version)
+  Gap { held: columns, newest, was_live }
 }
 
 // Returns the class's current layout that holds these columns, which is made if there's none.
@@ -283,31 +285,6 @@ internal fn newest_of(held: [Size], columns: [Column], last_live: [Int]) -> List
 
 // Resetting
 
-// Whether a layout's rows have to be converted before all but the kept columns are forgotten. They
-// may have a field's latest value in one of the others, or be due to meet a routine of one that
-// brings a hidden column in line. Either shows as a difference in their plan.
-internal fn Layouts.cannot_wait(self, id: u32, columns: [Column], kept: [Bool]) -> Bool {
-  last_live = @classes[@all[id].class].last_live
-  steps = @all[id].plan(columns, last_live).steps.filter(step => serves(step, columns, kept))
-  var after = copy @all[id]
-  after.forget(columns, kept, last_live)
-  after.plan(columns, only_kept(last_live, kept)).steps != steps
-}
-
-// Spares a layout's rows from working out columns that are about to be forgotten.
-internal fn Layouts.trim_route(edit self, id: u32, columns: [Column], kept: [Bool]) {
-  edit route = @all[id].route else panic("the route has been planned")
-  route.steps.retain(step => serves(step, columns, kept))
-}
-
-// Whether a step may have a part in a kept column's value.
-fn serves(step: Step, columns: [Column], kept: [Bool]) -> Bool {
-  match step {
-    :make(column) | :forward(column) => kept[column]
-    :back(column) => kept[columns[column].root]
-  }
-}
-
 // Makes it as if a class's rows had never held any but the kept columns, and scripts had never seen
 // them. That may leave some layouts alike, until their rows are next converted.
 internal fn Layouts.forget(edit self, class: Size, columns: [Column], kept: [Bool]) {
@@ -325,11 +302,16 @@ fn Layout.forget(edit self, columns: [Column], kept: [Bool], last_live: [Int]) {
   @route = none
   @columns.retain(column => kept[column])
 
-  // A field that's left needs a newest column, even if it has just lost the one that it had.
-  by_field =
-    Map.of(@newest.filter(column => kept[column]), column => (columns[column].root, column))
-  @newest = newest_of(@columns, columns, last_live)
-    .map(column => by_field.get(columns[column].root) else column)
+  @newest = @newest.filter_map(column => {
+    if kept[column] { return column }
+    heir = try heir_of(column, columns, kept)
+
+    // Scripts have seen one of the field's kept columns since, unless a save was forged. Then it
+    // has to get the newest column that a load expects of a field that's been off.
+    held = @columns.filter(other => columns[other].root == columns[heir].root)
+    latest = newest_of(held, columns, last_live)[0]
+    if last_live[latest] >= @version { heir } else { latest }
+  })
 }
 
 // Saving and loading

@@ -1,7 +1,9 @@
 // Resetting a mod. Its columns keep their places, but no row holds them any more.
 part of outlive
 
+import ./forgetting { urgent_steps }
 import ./pages { page_cells }
+import ./plans { Step }
 
 // Forgets the data of a mod that's off, and of the mods that need it. This can't be undone. A
 // retype that another mod shares is kept for as long as that mod has data.
@@ -83,26 +85,26 @@ spec fn World.only_forgot(self, before: World, class: u32, kept: [Bool]) -> Bool
   }
 }
 
-// Converts the outdated objects that need what's about to be forgotten. The rest go on waiting, so
-// that they don't take time and room for other mods' fields.
+// Takes the steps that need what's about to be forgotten. Every outdated object goes on waiting, so
+// that it doesn't take time and room for other mods' fields.
 fn World.settle(edit self, class: u32, kept: [Bool]) {
   claim @only_forgot(old self, class, kept)
 
-  var due = Set<u32>()
+  var urgent = Map<u32, List<Step>>()
   for layout in @layouts.in_use(class) {
-    if @layouts.ready(layout) == 0 and @layouts.cannot_wait(layout, @schemas[class].columns, kept) {
-      @plan_route(layout)
-      @layouts.trim_route(layout, @schemas[class].columns, kept)
-      due.add(layout)
-    }
+    if @layouts.ready(layout) != 0 { continue }
+    steps = urgent_steps(@schemas[class].columns, kept, @layouts.gap(layout))
+    if not steps.is_empty() { urgent[layout] = steps }
   }
 
-  if due.is_empty() { return }
+  if urgent.is_empty() { return }
   for row in 0..@rows.row_count(class) {
     invariant @only_forgot(old self, class, kept)
 
     object = @rows.object_at(class, u32(row)) else continue
-    if @is_outdated(object) and due.has(@rows.layout(object)) { @convert(object) }
+    if @is_outdated(object) and urgent.get(@rows.layout(object)) is some(steps) {
+      @converter.run(steps, object, edit @rows, edit @texts)
+    }
   }
 }
 

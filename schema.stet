@@ -27,6 +27,10 @@ internal fn Column.sources(self) -> List<Size> {
   }
 }
 
+internal fn Column.parent(self) -> Size? {
+  if @origin is :retype(retype) { retype.parent } else { none }
+}
+
 internal spec fn Column.reads(self, column: Int) -> Bool {
   match @origin {
     :first(program) => any load in program.loads { load == column }

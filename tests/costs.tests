@@ -66,7 +66,7 @@ test "a reset leaves objects waiting if they had yet to be given the mod's field
   expect world.outdated_count() == 10
 }
 
-test "a reset that has to convert objects doesn't work out the fields that it forgets" {
+test "a reset that has to convert a field back doesn't work out the fields that it forgets" {
   var world = village(), sagas = needing(Mod("sagas"), "overhaul")
   apply(edit world, overhaul())
   for _ in 0..1000 { _ = spawn(edit world, "Creature") }
@@ -75,5 +75,5 @@ test "a reset that has to convert objects doesn't work out the fields that it fo
   apply(edit world, sagas)
   for mod in ["sagas", "overhaul"] { world.switch_off(mod) }
   expect sim.bytes_allocated(() => world.reset("overhaul")) < 1_000_000
-  expect world.outdated_count() == 0
+  expect world.outdated_count() == 1000
 }

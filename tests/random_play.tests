@@ -304,12 +304,20 @@ fn Game.reload(edit self) {
   @keep_fields()
 }
 
-pub fn play(seed: u64, reload_chance: F64 = 0.0, reset_chance: F64 = 0.0, shares_retypes: Bool = false) -> Game {
+pub fn play(
+  seed: u64,
+  reload_chance: F64 = 0.0,
+  reset_chance: F64 = 0.0,
+  shares_retypes: Bool = false,
+) -> Game {
   var game = Game((edit _) => {}), rng = random.new(seed), reloads = random.new(~seed)
   var resets = random.new(seed +% 1)
 
   // With so few to choose from, mods often make the very same retype, or start with the same one.
-  if shares_retypes { game.conversions = [:halve, :quarter, :append_one, :invert, :same_object] }
+  if shares_retypes {
+    game.conversions = [:halve, :quarter, :append_one, :invert, :same_object]
+  }
+
   game.keep_fields()
   for _ in 0..5 { game.invent_mod(edit rng) }
   switch_chance = pick(edit rng, [0.3, 0.6, 0.85])
