@@ -1,11 +1,13 @@
 // Resets mods among a million Creatures and many other mods, and checks what that costs.
 import outlive { Class, Field, Mod, Object, Routine, World }
+import random
 
 const count = 1_000_000
 
 fn main() {
   check_waiting_mods_that_are_off()
   check_waiting_mods_that_read_hp()
+  check_many_switches()
 }
 
 fn check_waiting_mods_that_are_off() {
@@ -51,6 +53,26 @@ fn after_resetting_wounds(source: Str, leaves_mods_on: Bool) -> World {
   save = world.save()
   check(save.size <= size, "the save has grown")
   World.load(save)
+}
+
+fn check_many_switches() {
+  var world = World(), objects = List<Object>(), rng = random.new(1)
+  creature = define_creature(edit world)
+  level = field(world, "level")
+  for mod in 0..400 {
+    world.install(adding_five("{mod}", Routine.constant(:int(0))))
+  }
+
+  for switch in 0..800 {
+    for _ in 0..1250 { objects.push(world.spawn(creature)) }
+    if switch < 400 { world.switch_on("{switch}") } else { world.switch_off("{switch - 400}") }
+    for _ in 0..1000 { _ = world.int(objects[rng.below(objects.size)], level) }
+  }
+
+  reset(edit world, "0", "after 800 switches")
+  _ = world.catch_up()
+  reset(edit world, "1", "after catching up")
+  check(objects.sum(object => world.int(object, level)) == 3 * count, "the levels are wrong")
 }
 
 // It should take about a second at most, but the machine may be busy.
