@@ -1,6 +1,7 @@
 // What a mod costs mustn't grow with the world, either at the switch or in the calls that follow.
 // These count bytes, which repeat exactly. test/million.stet checks the time.
 import outlive { Mod, Op, Routine }
+import random
 import sim
 import ./village { apply, creature_field, look, magic, needing, spawn, village }
 
@@ -76,4 +77,39 @@ test "a reset that has to convert a field back doesn't work out the fields that 
   for mod in ["sagas", "overhaul"] { world.switch_off(mod) }
   expect sim.bytes_allocated(() => world.reset("overhaul")) < 1_000_000
   expect world.outdated_count() == 1000
+}
+
+// The bytes that it takes to reset a mod, after it and others have been switched at random. If
+// there are reads in between, they leave many of the 200 objects in layouts of their own.
+fn bytes_to_reset(mod: Mod, is_needed: Bool, seed: u64, reads: Size) -> Int {
+  var world = village(), switches = random.new(seed), picks = random.new(~seed)
+  world.install(mod)
+  for name in 0..12 {
+    var other = Mod("{name}")
+    if is_needed { other.needs(mod.name) }
+    first = Routine([if name % 2 == 0 { :push(:int(0)) } else { :field("level") }], :int(0))
+    for field in 0..40 { other.add("Creature", "{name}.{field}", first) }
+    world.install(other)
+  }
+
+  creatures = List.filled_by(200, _ => spawn(edit world, "Creature"))
+  names = world.mod_names()
+  world.switch_on(mod.name)
+  for _ in 0..40 {
+    name = names[switches.below(names.size)]
+    (if world.is_on(name) { world.switch_off(name) } else { world.switch_on(name) }) catch _ {}
+    for _ in 0..reads { _ = look(edit world, creatures[picks.below(200)], "level") }
+  }
+
+  for name in reverse names { world.switch_off(name) }
+  sim.bytes_allocated(() => world.reset(mod.name))
+}
+
+test "no kind of reset goes over all of a class's fields afresh for each layout" {
+  set_time_limit(120s)
+  (mod, is_needed, seed) = (each(magic(), overhaul()), each(false, true), u64(each(1..=3)))
+
+  // Anything that's made for each of the 500 columns takes a byte at least.
+  expect bytes_to_reset(mod, is_needed, seed, 5) - bytes_to_reset(mod, is_needed, seed, 0)
+    < 200 * 500
 }
