@@ -3,6 +3,7 @@
 //
 // A row can take those early, for the reason given in plans.stet: each step brings one column in
 // line with the field's newest, and that changes what no other column comes to.
+import ./layouts { Layout }
 import ./plans { Gap, Plan, Step }
 import ./schema { Column }
 
@@ -14,22 +15,122 @@ internal fn heir_of(column: Size, columns: [Column], kept: [Bool]) -> Size? {
   heir
 }
 
-// The steps that a row has to take before all but the kept columns are forgotten. It may have a
-// field's latest value in one of the others, or be due to meet a routine of one that brings a
-// hidden column in line. Either shows as a step that its plan would lose.
-internal fn urgent_steps(columns: [Column], kept: [Bool], gap: Gap) -> List<Step> {
-  // A column that the row doesn't hold yet comes out the same whenever it's made.
+// A first value that reads some tangled columns, and the last version in which its field was on.
+data Reader { column: Size, loads: List<Size>, last_live: Int }
+
+// A layout's Gap, for just the tangled columns. `due` are those that scripts could see or that a
+// waiting first value reads, and `still_due` are those that will be after the reset.
+data Outline { held: List<Size>, newest: List<Size>, due: List<Size>, still_due: List<Size> }
+
+// Whether a plan needs a column until the reset, or after it too.
+type Need = unneeded | until_reset | lasting
+
+// One class's reset. A class may have thousands of columns in tens of thousands of layouts, so
+// planning each layout would take seconds. But few columns matter, and most layouts agree on those.
+internal type Forgetting {
+  columns: [Column],
+  kept: [Bool],
+  last_live: List<Int>,
+  // The columns of the fields that may have urgent steps, and for each column, whether it's one.
+  tangled: List<Size>,
+  is_tangled: List<Bool>,
+  readers: List<Reader>,
+  known: Map<Outline, List<Step>> = Map(),
+  // `outline` fills these in afresh for each layout.
+  is_held: List<Bool>,
+  needs: List<Need>,
+}
+
+internal fn Forgetting.new(
+  columns: [Column],
+  kept: [Bool],
+  take last_live: List<Int>,
+) -> Forgetting {
+  last_live.grow_to(columns.size, 0)
+  is_tangled = tangled_columns(columns, kept)
+  var tangled = List<Size>(), readers = Map<Size, Reader>()
+  for at, column in columns {
+    if is_tangled[at] { tangled.push(at) }
+    if column.origin is :first(program) and program.loads.any(load => is_tangled[load]) {
+      loads = program.loads.filter(load => is_tangled[load])
+      readers[at] = Reader { column: at, loads, last_live: last_live[at] }
+    } else if edit readers.get(column.root) is some(reader) {
+      reader.last_live = max(reader.last_live, last_live[at])
+    }
+  }
+
+  Forgetting {
+    columns,
+    kept,
+    last_live,
+    tangled,
+    is_tangled,
+    readers: readers.values(),
+    is_held: List.filled(columns.size, false),
+    needs: List.filled(columns.size, Need.unneeded),
+  }
+}
+
+// A field is tangled if it's kept, it has a retype, and a forgotten column is worked out from it.
+fn tangled_columns(columns: [Column], kept: [Bool]) -> List<Bool> {
+  var retyped = Set<Size>(), feeding = Set<Size>()
+  for at, column in columns {
+    if column.origin is :retype(_) { retyped.add(column.root) }
+    if not kept[at] {
+      feeding.extend(column.sources().map(source => columns[source].root))
+    }
+  }
+
+  columns.map(column => kept[column.root] and retyped.has(column.root) and feeding.has(column.root))
+}
+
+// The steps that a layout's rows have to take before all but the kept columns are forgotten. They
+// may have a field's latest value in one of the others, or be due to meet a routine of one that
+// brings a hidden column in line. Either shows as a step that their plan would lose.
+internal fn Forgetting.urgent_steps(edit self, layout: Layout) -> List<Step> {
+  if @tangled.is_empty() { return [] }
+  outline = @outline(layout)
+  if not @known.has(outline) { @known[outline] = outline.urgent_steps(@columns, @kept) }
+  @known[outline]
+}
+
+fn Forgetting.outline(edit self, layout: Layout) -> Outline {
+  @is_held.fill(false)
+  for column in layout.columns { @is_held[column] = true }
+  for column in @tangled {
+    @needs[column] = if @last_live[column] >= layout.version { :lasting } else { :unneeded }
+  }
+
+  for reader in @readers {
+    if reader.last_live < layout.version or @is_held[reader.column] { continue }
+    need: Need = if @kept[reader.column] { :lasting } else { :until_reset }
+    for load in reader.loads {
+      if @needs[load] != :lasting { @needs[load] = need }
+    }
+  }
+
+  Outline {
+    held: @tangled.filter(column => @is_held[column]),
+    newest: layout.newest.filter(column => @is_tangled[column]),
+    due: @tangled.filter(column => @needs[column] != :unneeded),
+    still_due: @tangled.filter(column => @needs[column] == :lasting and @kept[column]),
+  }
+}
+
+fn Outline.urgent_steps(self, columns: [Column], kept: [Bool]) -> List<Step> {
+  // A column that a row doesn't hold yet comes out the same whenever it's made.
   claim every step in result { step is not :make(_) }
 
+  before = Gap { held: @held, newest: @newest, was_live: flags(@due, columns.size) }
   after = Gap {
-    held: gap.held.filter(column => kept[column]),
-    newest: gap.newest.filter_map(column => heir_of(column, columns, kept)),
-    was_live: List.filled_by(columns.size, column => gap.was_live[column] and kept[column]),
+    held: @held.filter(column => kept[column]),
+    newest: @newest.filter_map(column => heir_of(column, columns, kept)),
+    was_live: flags(@still_due, columns.size),
   }
 
   later = Set.of(Plan(columns, after).steps)
   var urgent = List<Step>(), is_read = List.filled(columns.size, false)
-  for step in reverse Plan(columns, gap).steps {
+  for step in reverse Plan(columns, before).steps {
     :forward(column) | :back(column) = step else continue
     parent = columns[column].parent() else panic("only a retype's column is kept in line")
     (from, to) = if step is :back(_) { (column, parent) } else { (parent, column) }
@@ -40,4 +141,10 @@ internal fn urgent_steps(columns: [Column], kept: [Bool], gap: Gap) -> List<Step
   }
 
   urgent.reversed()
+}
+
+fn flags(chosen: [Size], count: Size) -> List<Bool> {
+  var is_chosen = List.filled(count, false)
+  for column in chosen { is_chosen[column] = true }
+  is_chosen
 }

@@ -251,16 +251,15 @@ internal fn Layouts.plan_route(
     panic("a layout is only dropped once it has no rows")
   }
 
-  plan = Plan(columns, @gap(layout))
+  plan = @all[layout].plan(columns, @classes[class].last_live)
   target = @current_with(class, plan.columns, columns)
   @all[layout].route = Route { steps: plan.steps.filter(step => not can_skip(step)), target }
 }
 
-internal fn Layouts.gap(self, layout: u32) -> Gap {
-  Layout { class, version, columns, newest, .. } = @all[layout]
-  ClassLayouts { slots, last_live, .. } = @classes[class]
-  was_live = slots.all.map(slot => last_live.get(slot.column) is some(last) and last >= version)
-  Gap { held: columns, newest, was_live }
+fn Layout.plan(self, columns: [Column], last_live: [Int]) -> Plan {
+  was_live =
+    List.filled_by(columns.size, column => last_live.get(column) is some(last) and last >= @version)
+  Plan(columns, Gap { held: @columns, newest: @newest, was_live })
 }
 
 // Returns the class's current layout that holds these columns, which is made if there's none.
@@ -302,16 +301,18 @@ fn Layout.forget(edit self, columns: [Column], kept: [Bool], last_live: [Int]) {
   @route = none
   @columns.retain(column => kept[column])
 
-  @newest = @newest.filter_map(column => {
-    if kept[column] { return column }
-    heir = try heir_of(column, columns, kept)
+  @newest.retain(column => kept[column] or kept[columns[column].root])
+  for edit newest in @newest {
+    if kept[newest] { continue }
+    newest = heir_of(newest, columns, kept) else panic("its field is kept")
+    if last_live[newest] >= @version { continue }
 
     // Scripts have seen one of the field's kept columns since, unless a save was forged. Then it
     // has to get the newest column that a load expects of a field that's been off.
-    held = @columns.filter(other => columns[other].root == columns[heir].root)
+    held = @columns.filter(other => columns[other].root == columns[newest].root)
     latest = newest_of(held, columns, last_live)[0]
-    if last_live[latest] >= @version { heir } else { latest }
-  })
+    if last_live[latest] < @version { newest = latest }
+  }
 }
 
 // Saving and loading

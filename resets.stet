@@ -1,7 +1,7 @@
 // Resetting a mod. Its columns keep their places, but no row holds them any more.
 part of outlive
 
-import ./forgetting { urgent_steps }
+import ./forgetting { Forgetting }
 import ./pages { page_cells }
 import ./plans { Step }
 
@@ -90,13 +90,7 @@ spec fn World.only_forgot(self, before: World, class: u32, kept: [Bool]) -> Bool
 fn World.settle(edit self, class: u32, kept: [Bool]) {
   claim @only_forgot(old self, class, kept)
 
-  var urgent = Map<u32, List<Step>>()
-  for layout in @layouts.in_use(class) {
-    if @layouts.ready(layout) != 0 { continue }
-    steps = urgent_steps(@schemas[class].columns, kept, @layouts.gap(layout))
-    if not steps.is_empty() { urgent[layout] = steps }
-  }
-
+  urgent = @urgent_steps(class, kept)
   if urgent.is_empty() { return }
   for row in 0..@rows.row_count(class) {
     invariant @only_forgot(old self, class, kept)
@@ -106,6 +100,19 @@ fn World.settle(edit self, class: u32, kept: [Bool]) {
       @converter.run(steps, object, edit @rows, edit @texts)
     }
   }
+}
+
+// For each of a class's layouts that has any.
+fn World.urgent_steps(self, class: u32, kept: [Bool]) -> Map<u32, List<Step>> {
+  var forgetting = Forgetting(@schemas[class].columns, kept, @layouts.classes[class].last_live)
+  var urgent = Map<u32, List<Step>>()
+  for layout in @layouts.in_use(class) {
+    if @layouts.ready(layout) != 0 { continue }
+    steps = forgetting.urgent_steps(@layouts.all[layout])
+    if not steps.is_empty() { urgent[layout] = steps }
+  }
+
+  urgent
 }
 
 fn release_texts(class: u32, slot: Slot, rows: Rows, edit texts: Texts) {
