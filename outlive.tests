@@ -3,6 +3,7 @@ import ./layouts { ClassLayouts }
 import ./memo { max_entries }
 import ./schema { Column }
 import ./tests/random_play { play, play_in_crowd }
+import ./tests/tangles { tangled_world }
 import ./texts { is_counted }
 
 test "a text is freed when it's overwritten, and when its object is removed" {
@@ -71,7 +72,12 @@ test "once every mod has been reset, no page, layout or text is left for any" (s
 
 // A world at the end of a play, and each of the mods that could be reset there.
 fn at_the_menu(seed: u64) -> (World, List<Text>) {
-  world = play(seed, reset_chance: 0.03, shares_retypes: each(false, true)).late
+  world = if each(true, false) {
+    tangled_world(seed *% 16 +% u64(each(0..16)))
+  } else {
+    play(seed, reset_chance: 0.03).late
+  }
+
   (world, world.mod_names().filter(mod => not world.is_on(mod)))
 }
 

@@ -52,8 +52,6 @@ pub data Game {
   removed: List<Object> = [],
   // Every Field that a script has looked up in the late world, however long ago.
   kept: Map<Form, Field> = Map(),
-  // The ones that mods choose from.
-  conversions: List<Conversion> = Conversion.all,
 }
 
 fn Game.routine(self, conversion: Conversion, input: Op = :input) -> Routine {
@@ -135,7 +133,7 @@ fn Game.invent_mod(edit self, edit rng: Rng) {
       pick(edit rng, if rng.chance(0.5) and not popular.is_empty() { popular } else { fields })
     class = field.form.class
     kind = @kind_of(field.form)
-    forward = pick(edit rng, @conversions.filter(conversion => conversion.from == kind))
+    forward = pick(edit rng, Conversion.all.filter(conversion => conversion.from == kind))
     name = pick(edit rng, ["a", "b", "d", "e", "f", "g", "h", "i"])
     is_free = fields.all(other => other.name() != name or other.form.class != class)
     choice = rng.below(6)
@@ -162,7 +160,7 @@ fn Game.invent_mod(edit self, edit rng: Rng) {
       changes.push(:rename(field.form.field, field.names + [copy name]))
       named.add(field.form.field)
     } else {
-      back = pick(edit rng, @conversions.filter(way => way.from == forward.to and way.to == kind))
+      back = pick(edit rng, Conversion.all.filter(way => way.from == forward.to and way.to == kind))
       mod.retype(class, field.name(), @routine(forward), @routine(back))
       changes.push(:retype(field.form.then(forward, back)))
     }
@@ -304,20 +302,9 @@ fn Game.reload(edit self) {
   @keep_fields()
 }
 
-pub fn play(
-  seed: u64,
-  reload_chance: F64 = 0.0,
-  reset_chance: F64 = 0.0,
-  shares_retypes: Bool = false,
-) -> Game {
+pub fn play(seed: u64, reload_chance: F64 = 0.0, reset_chance: F64 = 0.0) -> Game {
   var game = Game((edit _) => {}), rng = random.new(seed), reloads = random.new(~seed)
   var resets = random.new(seed +% 1)
-
-  // With so few to choose from, mods often make the very same retype, or start with the same one.
-  if shares_retypes {
-    game.conversions = [:halve, :quarter, :append_one, :invert, :same_object]
-  }
-
   game.keep_fields()
   for _ in 0..5 { game.invent_mod(edit rng) }
   switch_chance = pick(edit rng, [0.3, 0.6, 0.85])
