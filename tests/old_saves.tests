@@ -46,3 +46,20 @@ test "its mods can be reset, and each counts as having data" {
   world.switch_on("wounds")
   expect look(edit world, ann, "hp") == :float(health)
 }
+
+// The version that brought resets added to its saves, but kept the first format's number. wounds
+// and scars share a retype of hp, and only wounds has been on. The hero's 12.75 has yet to go back.
+const format_1_with_resets: [u8] = embed "golden/format-1-with-resets.save"
+
+// Every version refuses a number that it doesn't know as that, before it looks any further.
+fn format_of(save: [u8]) -> u32? { save.le32(8) }
+
+test "a save from the first version with resets loads, and is saved again in a new format" {
+  var world = World.load(format_1_with_resets)
+  hero = try world.find("0.0.1")
+  if each(true, false) { expect look(edit world, hero, "hp") == :int(12) }
+  world.reset("wounds")
+  world.switch_on("wounds")
+  expect look(edit world, hero, "hp") == :float(12.0)
+  expect world.save().starts_with(format_1[..8]) and format_of(world.save()) != 1
+}
