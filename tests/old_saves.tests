@@ -63,3 +63,10 @@ test "a save from the first version with resets loads, and is saved again in a n
   expect look(edit world, hero, "hp") == :float(12.0)
   expect world.save().starts_with(format_1[..8]) and format_of(world.save()) != 1
 }
+
+// If this fails after a change to what's saved, give the format a new number, and add a file here.
+test "a save only has a format's number if it's just what the first version of that format wrote" {
+  first_of_each = [format_1]
+  current = first_of_each.first_where(save => format_of(save) == format_of(World().save()))
+  expect current is some(save) and World.load(save).save() == save
+}
