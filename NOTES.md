@@ -38,6 +38,6 @@
 - Switching on a mod that's on, or off one that's off, does nothing. An installed mod can't be replaced, so an update is a new mod that needs the old one.
 - Installing the very same mod again does nothing. That goes by what the mod declares, and not by what it comes to: naming a need that it only had through another mod makes it a different mod. Constants have to be exactly alike, so 0.0 isn't -0.0, and a NaN is a NaN.
 - An object has just one id. Another spelling of it, as with a leading zero, finds nothing.
-- Damage to a save's first bytes is reported as not a save, or as an unknown format. A save that's past a limit is reported as that, without saying which. A forged save that breaks another rule, or lists a mod twice, is reported as damaged.
+- Damage to a save's first bytes may be reported as not a save, or as an unknown format. A save that's past a limit is reported as that, without saying which. A forged save that breaks another rule, or lists a mod twice, is reported as damaged.
 - Float arithmetic whose result isn't finite gives the routine's `otherwise`. `min` and `max` only choose an operand, which may be infinite, and choose the left one if either is a NaN.
 - A reference field keeps its value after that object is removed. `has` tells whether it's still there.

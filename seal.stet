@@ -8,20 +8,28 @@ import ./refusals { BadSave }
 // This spells "outlive" and a zero byte.
 const signature: u64 = 0x0065_7669_6c74_756f
 
-const format: u32 = 1
+// Any change to what's saved needs a new number, or earlier versions will call the save damaged.
+// The second format says which mods have been used, as the later saves of the first one did
+// already.
+const first_format: u32 = 1
+const format: u32 = 2
 
 const format_at = 8
 const size_at = 12
 const checksum_at = 20
 const header_size = 24
 
+// Each format has its own, or changing the one byte of a save's number would go unnoticed.
+fn checksum(number: u32, body_crc: u32) -> u32 { body_crc +% (number -% first_format) }
+
 internal spec fn is_sealed(save: [u8]) -> Bool {
   save.size >= header_size
     and save.le64(0) == signature
-    and save.le32(format_at) == format
+    and save.le32(format_at) is some(number)
+    and first_format <= number <= format
     and save.le64(size_at) is some(size)
     and size == save.size - header_size
-    and save.le32(checksum_at) == crc.crc32_of(0, save[header_size..])
+    and save.le32(checksum_at) == checksum(number, crc.crc32_of(0, save[header_size..]))
 }
 
 internal fn seal(body: [u8]) -> List<u8> {
@@ -31,7 +39,7 @@ internal fn seal(body: [u8]) -> List<u8> {
   save.put_le64(signature)
   save.put_le32(format)
   save.put_le64(u64(body.size))
-  save.put_le32(crc.crc32(0, body))
+  save.put_le32(checksum(format, crc.crc32(0, body)))
   save.extend(body)
   save
 }
@@ -41,11 +49,12 @@ internal fn unseal(save: [u8]) -> [u8] fails BadSave {
   claim if succeeds { result == save[header_size..] }
 
   if save.le64(0) != signature { fail :not_a_save }
-  if save.le32(format_at) is some(number) and number != format { fail :unknown_format }
+  number = save.le32(format_at) else fail :damaged
+  if not first_format <= number <= format { fail :unknown_format }
   if save.size < header_size { fail :damaged }
   body = save[header_size..]
   if save.le64(size_at) != u64(body.size) { fail :damaged }
-  if save.le32(checksum_at) != crc.crc32(0, body) { fail :damaged }
+  if save.le32(checksum_at) != checksum(number, crc.crc32(0, body)) { fail :damaged }
   body
 }
 

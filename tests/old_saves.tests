@@ -8,8 +8,8 @@ import ./village { listed, look, spawn }
 // second while they were on, and the third never.
 const format_1: [u8] = embed "golden/format-1.save"
 
-test "a save of the first format still loads" {
-  var world = World.load(format_1)
+test "a save of each format still loads" {
+  var world = World.load(each(format_1, format_2))
   expect world.mod_names() == ["wounds", "scars", "titles"] and world.outdated_count() == 2
   for mod in world.mod_names() { world.switch_on(mod) }
 
@@ -64,9 +64,12 @@ test "a save from the first version with resets loads, and is saved again in a n
   expect world.save().starts_with(format_1[..8]) and format_of(world.save()) != 1
 }
 
+// This has the same world as `format_1`.
+const format_2: [u8] = embed "golden/format-2.save"
+
 // If this fails after a change to what's saved, give the format a new number, and add a file here.
 test "a save only has a format's number if it's just what the first version of that format wrote" {
-  first_of_each = [format_1]
+  first_of_each = [format_1, format_2]
   current = first_of_each.first_where(save => format_of(save) == format_of(World().save()))
   expect current is some(save) and World.load(save).save() == save
 }
