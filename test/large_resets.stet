@@ -1,13 +1,42 @@
 // Resets mods among a million Creatures and many other mods, and checks what that costs.
 import outlive { Class, Field, Mod, Object, Routine, World }
 import random
+import unix { Process }
 
 const count = 1_000_000
 
 fn main() {
+  // This goes by the program's peak memory, so it has to come first.
+  check_texts()
   check_waiting_mods_that_are_off()
   check_waiting_mods_that_read_hp()
   check_many_switches()
+}
+
+fn check_texts() {
+  var world = World()
+  creature = define_creature(edit world)
+  objects = List.filled_by(count, _ => world.spawn(creature))
+  name = field(world, "name")
+  peaks = [56, 52, 48, 44].map(size => {
+    (mod, text) = ("{size}", "a".repeat(size))
+    world.install(adding_five(mod, Routine.constant(:text(""))))
+    world.switch_on(mod)
+    fields = added_fields(world)
+    for object in objects {
+      for added in fields { world.set_text(object, added, text) }
+    }
+
+    world.set_text(objects[0], name, "Ann")
+    world.switch_off(mod)
+    reset(edit world, mod, "texts of {size} bytes")
+    :ok(_, _, peak) = Process.resource_usage() else panic("the peak memory is unknown")
+    peak / 1_000_000
+  })
+
+  Console.print("{"peak memory after each, in MB".pad_end(32)}{peaks}")
+  check(peaks[3] * 3 <= peaks[0] * 4, "the texts' memory wasn't freed")
+  check(objects[..2].map(object => world.text(object, name)) == ["Ann", "ab"], "a name is wrong")
 }
 
 fn check_waiting_mods_that_are_off() {
