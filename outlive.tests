@@ -1,4 +1,5 @@
 // These look inside a World. The tests of what its users see are in tests/.
+import random
 import ./layouts { ClassLayouts }
 import ./memo { max_entries }
 import ./schema { Column }
@@ -70,7 +71,63 @@ test "once every mod has been reset, no page, layout or text is left for any" (s
   expect world.texts.size == held.count(id => is_counted(id))
 }
 
-// A world at the end of a play, and each of the mods that could be reset there.
+// Each class gets a text field named for the mod, which starts by sharing the game's text.
+fn noting(name: Str, classes: [Str]) -> Mod {
+  var mod = Mod(name)
+  for class in classes { mod.add(class, name, Routine([:field("name")], :text(""))) }
+  mod
+}
+
+test "a reset frees texts of any size from among others, which stay as they were" (seed: u64) {
+  set_time_limit(120s)
+  var world = World(), rng = random.new(seed)
+  classes = ["Sign", "Book"]
+  for name in classes {
+    class = world.define(name, [("name", :text("ab")), ("age", :int(1))])
+    for _ in 0..30 { _ = world.spawn(class) }
+  }
+
+  for round in 0..3 {
+    (mod, other, size) = ("reset {round}", "kept {round}", rng.below(100))
+    for name in [mod, other] {
+      world.install(noting(name, classes))
+      world.switch_on(name)
+    }
+
+    for object in world.all_objects() {
+      class = try world.class_of(object)
+      for name in ["name", mod, other] {
+        if name != mod and rng.chance(0.8) { continue }
+        world.set_text(object, try world.field(class, name), "{rng.below(1000)}".pad_end(size))
+      }
+    }
+
+    expect world.remove(world.all_objects()[rng.below(world.size())])
+    var untouched = copy world
+    for name in [mod, other] { world.switch_off(name) }
+    world.reset(mod)
+
+    // A loaded world has only the texts that are held. A little may be left over, in
+    // proportion to those and to the cells that refer to them.
+    needed = try bytes.memory_size(World.load(world.save()).texts)
+    cells = 60 * (round + 2)
+    expect (try bytes.memory_size(world.texts)) - needed <= (needed + 4 * cells) / 2
+
+    world.switch_on(other)
+    for object in world.all_objects() {
+      class = try world.class_of(object)
+      for name in world.field_names(class) {
+        field = try world.field(class, name)
+        expect world.get(object, field) == untouched.get(object, field)
+      }
+    }
+  }
+
+  for object in world.all_objects() { expect world.remove(object) }
+  expect world.texts.size == 0
+}
+
+// A made-up world, and each of the mods that could be reset there.
 fn at_the_menu(seed: u64) -> (World, List<Text>) {
   world = if each(true, false) {
     tangled_world(seed *% 16 +% u64(each(0..16)))
