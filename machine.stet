@@ -81,7 +81,7 @@ internal fn Machine.new() -> Machine { Machine {} }
 internal fn Machine.link(edit self, program: Program, edit texts: Texts) -> Linked {
   claim result.inputs == program.inputs and result.kind == program.kind
   claim @has_linked(result) and @keeps_links(old self)
-  claim never panics except [Texts.add_lasting, Texts.add_block]
+  claim never panics except [texts.Store.add, texts.Store.add_block]
   claim terminates
 
   var registers = List.filled(program.inputs.size, 0)
@@ -375,11 +375,11 @@ internal fn Machine.make_text(edit self, edit routine: Linked, edit texts: Texts
   proved require @can_run(routine) and routine.kind == :text
   claim never panics except [
     Texts.bytes,
-    Texts.long_position,
+    texts.Store.long_position,
     texts.block_of,
     Texts.add,
-    Texts.add_lasting,
-    Texts.add_block,
+    texts.Store.add,
+    texts.Store.add_block,
     Texts.retain,
     Texts.holders,
   ]
@@ -429,7 +429,7 @@ inline fn Linked.key(self) -> Int? {
 // A text that this returns is good until the next run, and a reference until `clear`.
 internal fn Machine.run(edit self, edit routine: Linked, texts: Texts) -> Int {
   proved require @can_run(routine)
-  claim never panics except [Texts.bytes, Texts.long_position, texts.block_of]
+  claim never panics except [Texts.bytes, texts.Store.long_position, texts.block_of]
   claim terminates
   claim @has(result, routine.kind)
     and @can_read(texts)
@@ -498,7 +498,7 @@ fn Machine.run_on_text(edit self, opcode: Opcode, left: Int, right: Int, texts: 
   proved require opcode.signature().0 == :text or opcode.signature().2 == :text
   proved require @has(left, opcode.signature().0) and @has(right, opcode.signature().1)
   proved require @can_read(texts)
-  claim never panics except [Texts.bytes, Texts.long_position, texts.block_of]
+  claim never panics except [Texts.bytes, texts.Store.long_position, texts.block_of]
   claim @keeps_words(old self) and if result is some(word) { @has(word, opcode.signature().2) }
   claim @can_read(texts) and @temporaries.count() >= (old @temporaries).count()
 

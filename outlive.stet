@@ -4,7 +4,7 @@
 
 pub module
 
-part access, resets, saves
+part access, packing, resets, saves
 
 import ./converter { Converter }
 import ./layouts { Layout, Layouts, bit_of }
@@ -16,7 +16,7 @@ import ./rows { Rows, Slot, Standing, Stored, stored_reference }
 import ./schema { Draft, Fields, Schema, game }
 import ./scout { Scout }
 import ./stamps { Stamp, Stamps, stamp_of_mod }
-import ./texts { Texts }
+import ./texts { Moves, Texts, is_counted }
 import ./trail { Spot, Trail }
 import ./values { pack_float, parse_id, unpack_float }
 
@@ -134,7 +134,7 @@ pub fn World.define(edit self, name: Str, fields: [(Str, Value)]) -> Class fails
   schema = Schema(name, fields)
   columns = schema.fields(Set())
   @stamps.add_class(schema)
-  class = @class_at(u32(@schemas.size))
+  class = @class_at(u32(@schemas.size)) else panic("it was just stamped")
   @layouts.add_class(schema.columns)
   @rows.add_class(@layouts.classes[class.index].slots.width)
   @scout.reset(class.index)
@@ -147,8 +147,8 @@ pub fn World.define(edit self, name: Str, fields: [(Str, Value)]) -> Class fails
 
 pub fn World.class(self, name: Str) -> Class? { @classes.get(name) }
 
-inline fn World.class_at(self, index: u32) -> Class {
-  Class { index, stamp: @stamps.of_class(index) else panic("every class has a stamp") }
+inline fn World.class_at(self, index: u32) -> Class? {
+  Class { index, stamp: try @stamps.of_class(index) }
 }
 
 inline fn World.knows_class(self, class: Class) -> Bool {

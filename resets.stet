@@ -18,8 +18,12 @@ pub fn World.reset(edit self, mod: Str) fails Refusal {
     }
   }
 
-  // Neither the game nor a mod that isn't reset loses a value.
-  claim @keeps_data_of(@mods_used, old self)
+  // Neither the game nor a mod that isn't reset loses a value, though a text may get a new number.
+  claim every object: Object, slot: Slot {
+    if (old self).is_data_of(@mods_used, object, slot) and not (old self).may_move(object, slot) {
+      @keeps_value(old self, object, slot)
+    }
+  }
 
   if not @installed.has(mod) { fail :not_installed(mod) }
   if @is_on(mod) { fail :still_on(mod) }
@@ -37,6 +41,7 @@ pub fn World.reset(edit self, mod: Str) fails Refusal {
   }
 
   @mods_used = used
+  @pack_texts()
 }
 
 // The same objects are there, and those that were up to date still are.
@@ -58,11 +63,13 @@ spec fn World.keeps_value(self, before: World, object: Object, slot: Slot) -> Bo
   }
 }
 
+spec fn World.is_data_of(self, used: Set<Text>, object: Object, slot: Slot) -> Bool {
+  @schemas.get(object.class) is some(schema) and schema.has_column(used, slot.column)
+}
+
 spec fn World.keeps_data_of(self, used: Set<Text>, before: World) -> Bool {
   every object: Object, slot: Slot {
-    if before.schemas.get(object.class) is some(schema) and schema.has_column(used, slot.column) {
-      @keeps_value(before, object, slot)
-    }
+    if before.is_data_of(used, object, slot) { @keeps_value(before, object, slot) }
   }
 }
 
@@ -115,10 +122,17 @@ fn World.urgent_steps(self, class: u32, kept: [Bool]) -> Map<u32, List<Step>> {
   urgent
 }
 
-fn release_texts(class: u32, slot: Slot, rows: Rows, edit texts: Texts) {
-  for page in rows.written_pages(class, slot) {
+// The rows where a column of texts may not be blank, each as a start and an end.
+fn written_rows(class: u32, slot: Slot, rows: Rows) -> List<(Int, Int)> {
+  rows.written_pages(class, slot).map(page => {
     start = Int(page) * page_cells
-    for row in start..min(start + page_cells, rows.row_count(class)) {
+    (start, min(start + page_cells, rows.row_count(class)))
+  })
+}
+
+fn release_texts(class: u32, slot: Slot, rows: Rows, edit texts: Texts) {
+  for (start, end) in written_rows(class, slot, rows) {
+    for row in start..end {
       if rows.object_at(class, u32(row)) is some(object) { texts.release(rows.word(object, slot)) }
     }
   }

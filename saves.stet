@@ -114,7 +114,7 @@ fn World.declare(edit self, saved: SavedWorld) fails Refusal {
   }
 
   // They come on together, since a later mod may rename a field whose name two others share.
-  @switch(mods_on, List.filled_by(@schemas.size, index => @class_at(u32(index))))
+  @switch(mods_on, List.filled_by(@schemas.size, at => @class_at(u32(at)) else panic("it's there")))
 }
 
 fn World.restore_objects(edit self, class: u32, saved: SavedClass) fails BadSave {

@@ -123,7 +123,7 @@ internal inline fn Temporaries.read<R: Owned>(
 internal fn Temporaries.write_out(self, word: Int, texts: Texts, edit buffer: Buffer) {
   proved require word < 0 and @has(word) and @agrees_with(texts)
   claim buffer.bytes.size == @size_of(word, texts)
-  claim never panics except [Texts.bytes, Texts.long_position, texts.block_of]
+  claim never panics except [Texts.bytes, texts.Store.long_position, texts.block_of]
   claim terminates
 
   buffer.bytes.clear()

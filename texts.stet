@@ -2,7 +2,7 @@
 // and it's freed when its last holder lets go. A lasting text is never freed, and so needs no
 // count.
 //
-// Each has a block in one list of bytes: its count, its size, and then the text. A long text is
+// Each has a block in a list of bytes: its count, its size, and then the text. A long text is
 // kept apart, and its block says where.
 
 const size_byte = 4
@@ -14,13 +14,19 @@ internal const max_short_size = 59
 // In place of a size.
 const is_long: u8 = 255
 
-// A block starts at a multiple of 4. A text's number is half that, plus one if it's counted.
-internal type Texts {
+type Store {
   blocks: List<u8> = [],
   // The vacant blocks, by a quarter of their size.
   vacant: List<List<Int>> = List.filled(block_size(max_short_size) / 4 + 1, []),
   long: List<List<u8>> = [],
   vacant_long: List<Int> = [],
+}
+
+// A block starts at a multiple of 4. A text's number is half that, plus one if it's counted.
+internal type Texts {
+  // Routines know these by number, so they stay where they are when the others are packed.
+  lasting: Store = Store {},
+  counted: Store = Store {},
   // The number of counted texts that something still holds.
   internal readonly size: Int = 0,
 }
@@ -44,17 +50,19 @@ inline fn block_size(payload: Int) -> Int { (header_bytes + payload + 3) & ~3 }
 // Stores a text, with the caller as its one holder.
 internal fn Texts.add(edit self, text: [u8]) -> Int {
   @size += 1
-  @add_lasting(text) + 1
+  @counted.add(text) + 1
 }
 
-internal fn Texts.add_lasting(edit self, text: [u8]) -> Int {
+internal fn Texts.add_lasting(edit self, text: [u8]) -> Int { @lasting.add(text) }
+
+fn Store.add(edit self, text: [u8]) -> Int {
   if text.size <= max_short_size { return @add_block(u8(text.size), text) }
   at = @vacant_long.pop() else @long.size
   if at == @long.size { @long.push(text) } else { @long[at] = text }
   @add_block(is_long, u64(at).le_bytes())
 }
 
-inline fn Texts.add_block(edit self, size: u8, payload: [u8]) -> Int {
+inline fn Store.add_block(edit self, size: u8, payload: [u8]) -> Int {
   block = @vacant[block_size(payload.size) >> 2].pop() else @blocks.size
   if block == @blocks.size { @blocks.grow_by(block_size(payload.size), 0) }
   @blocks.store_le32(block, 1)
@@ -64,6 +72,10 @@ inline fn Texts.add_block(edit self, size: u8, payload: [u8]) -> Int {
   block >> 1
 }
 
+inline fn Texts.store_of(self, id: Int) -> read Store {
+  if is_counted(id) { @counted } else { @lasting }
+}
+
 // This is 0 if the number leads nowhere.
 internal spec fn Texts.size_of(self, id: Int) -> Int {
   opaque
@@ -71,22 +83,28 @@ internal spec fn Texts.size_of(self, id: Int) -> Int {
   claim result >= 0
 
   block = id.floor_div(2) * 4
-  size = @blocks.get(block + size_byte) else return 0
+  store = @store_of(id)
+  size = store.blocks.get(block + size_byte) else return 0
   if size != is_long { return size }
-  position = @blocks.le64(block + header_bytes) else return 0
-  @long.get(position)?.size else 0
+  position = store.blocks.le64(block + header_bytes) else return 0
+  store.long.get(position)?.size else 0
 }
 
 internal inline fn Texts.bytes(self, id: Int) -> [u8] {
   claim result.size == @size_of(id)
 
+  store = @store_of(id)
   block = block_of(id)
-  size = @blocks[block + size_byte]
+  size = store.blocks[block + size_byte]
   start = block + header_bytes
-  if size == is_long { @long[@long_position(block)] } else { @blocks[start..start + size] }
+  if size == is_long {
+    store.long[store.long_position(block)]
+  } else {
+    store.blocks[start..start + size]
+  }
 }
 
-fn Texts.long_position(self, block: Int) -> Int { Int(@blocks.load_le64(block + header_bytes)) }
+fn Store.long_position(self, block: Int) -> Int { Int(@blocks.load_le64(block + header_bytes)) }
 
 internal fn Texts.get(self, id: Int) -> Str {
   require @holders(id) > 0
@@ -94,14 +112,14 @@ internal fn Texts.get(self, id: Int) -> Str {
   @bytes(id).utf8() else panic("texts are only joined whole")
 }
 
-inline fn Texts.holders(self, id: Int) -> u32 { @blocks.load_le32(block_of(id)) }
+inline fn Texts.holders(self, id: Int) -> u32 { @store_of(id).blocks.load_le32(block_of(id)) }
 
 internal inline fn Texts.may_be_shared(self, id: Int) -> Bool {
   not is_counted(id) or @holders(id) > 1
 }
 
 internal inline fn Texts.retain(edit self, id: Int) {
-  if is_counted(id) { @blocks.store_le32(block_of(id), @holders(id) + 1) }
+  if is_counted(id) { @counted.blocks.store_le32(block_of(id), @holders(id) + 1) }
 }
 
 internal inline fn Texts.release(edit self, id: Int) {
@@ -113,16 +131,85 @@ fn Texts.release_counted(edit self, id: Int) {
 
   block = block_of(id)
   holders = @holders(id) - 1
-  @blocks.store_le32(block, holders)
+  @counted.blocks.store_le32(block, holders)
   if holders > 0 { return }
-
-  var payload = Int(@blocks[block + size_byte])
-  if payload == is_long {
-    @long[@long_position(block)] = []
-    @vacant_long.push(@long_position(block))
-    payload = 8
-  }
-
-  @vacant[block_size(payload) >> 2].push(block)
+  @counted.vacate(block)
   @size -= 1
 }
+
+inline fn Store.vacate(edit self, block: Int) {
+  if @blocks[block + size_byte] == is_long {
+    @long[@long_position(block)] = []
+    @vacant_long.push(@long_position(block))
+  }
+
+  @vacant[@size_at(block) >> 2].push(block)
+}
+
+inline fn Store.size_at(self, block: Int) -> Int {
+  size = @blocks[block + size_byte]
+  block_size(if size == is_long { 8 } else { size })
+}
+
+// Packing
+
+fn Store.vacant_bytes(self) -> Int {
+  var total = 0
+  for quarter, blocks in @vacant { total += 4 * quarter * blocks.size }
+  total
+}
+
+// Packing goes over every block, and its caller over every cell that may refer to one. So it waits
+// until it would free an eighth as many bytes.
+internal fn Texts.is_worth_packing(self, cell_count: Int) -> Bool {
+  @counted.vacant_bytes() * 8 > @counted.blocks.size + 4 * cell_count
+}
+
+// Moves the counted texts together, and frees the vacant blocks. Every holder then has to ask the
+// result for its text's new number.
+internal fn Texts.pack(edit self) -> Moves {
+  var from = replace(edit @counted, Store {}), block = 0
+  var stretches = List.filled(from.blocks.size.ceil_div(stretch_bytes), Stretch {})
+  edit to = @counted
+  to.blocks.reserve_exact(from.blocks.size - from.vacant_bytes())
+  while block < from.blocks.size {
+    end = block + from.size_at(block)
+    if from.blocks.load_le32(block) > 0 {
+      new_block = to.blocks.size
+      stretches[block / stretch_bytes].note(block, end, new_block)
+      to.blocks.extend(from.blocks[block..end])
+      if from.blocks[block + size_byte] == is_long {
+        to.blocks.store_le64(new_block + header_bytes, u64(to.long.size))
+        to.long.push(replace(edit from.long[from.long_position(block)], []))
+      }
+    }
+
+    block = end
+  }
+
+  Moves { stretches }
+}
+
+// Where `pack` has put each text.
+internal type Moves { stretches: List<Stretch> }
+
+const stretch_bytes = 64 * 4
+
+// The held blocks that started in one stretch of bytes now follow one another from `start`. `held`
+// has a bit for each 4 bytes of the stretch that they covered.
+data Stretch { start: Int = 0, held: u64 = 0 }
+
+fn Stretch.note(edit self, block: Int, end: Int, new_block: Int) {
+  if @held == 0 { @start = new_block }
+  @held |= low_bits((end - block) / 4) <<% u64(block % stretch_bytes / 4)
+}
+
+internal inline fn Moves.new_number(self, id: Int) -> Int {
+  require is_counted(id)
+
+  block = block_of(id)
+  Stretch { start, held } = @stretches[block / stretch_bytes]
+  (start + 4 * (held & low_bits(block % stretch_bytes / 4)).count_ones()) / 2 + 1
+}
+
+inline fn low_bits(count: Int) -> u64 { (1 << count) - 1 }

@@ -17,6 +17,10 @@ test "texts of any size keep their bytes while others come and go" (changes: Lis
   for at, (size, choice) in changes {
     if choice % 3 == 0 and not held.is_empty() {
       texts.release(held.swap_remove(choice % held.size).0)
+    } else if choice % 16 == 1 {
+      moves = texts.pack()
+      for edit holder in held { holder.0 = moves.new_number(holder.0) }
+      expect texts.counted.blocks.size == held.sum(((id, _)) => texts.counted.size_at(block_of(id)))
     } else {
       text = "{at % 10}".repeat(size % 70)
       held.push((texts.add(text), text))
@@ -25,7 +29,7 @@ test "texts of any size keep their bytes while others come and go" (changes: Lis
 
   expect texts.size == held.size and held.all(((id, text)) => texts.get(id) == text)
   for (id, _) in held { texts.release(id) }
-  expect texts.long.all(text => text.is_empty())
+  expect texts.counted.long.all(text => text.is_empty())
 }
 
 expect Texts().get(blank_text) == ""
