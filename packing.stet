@@ -12,11 +12,7 @@ fn World.pack_texts(edit self) {
 
   if not @texts.is_worth_packing(cell_count) { return }
   moves = @texts.pack()
-  for (class, slot) in slots {
-    invariant @only_moved_texts(old self)
-
-    renumber_texts(class, slot, moves, edit @rows)
-  }
+  for (class, slot) in slots { renumber_texts(class, slot, moves, edit @rows) }
 }
 
 // Each with its class.
@@ -52,8 +48,6 @@ fn renumber_texts(class: u32, slot: Slot, moves: Moves, edit rows: Rows) {
     invariant only_renumbered(rows, old rows, class, slot)
 
     for row in start..end {
-      invariant only_renumbered(rows, old rows, class, slot)
-
       object = rows.object_at(class, u32(row)) else continue
       id = rows.word(object, slot)
       if is_counted(id) { rows.set_word(object, slot, moves.new_number(id)) }

@@ -34,6 +34,7 @@ pub fn World.reset(edit self, mod: Str) fails Refusal {
   }
 
   for class in 0..@schemas.size {
+    // Until the texts are packed, even their numbers stay the same.
     invariant @keeps_objects(old self) and @keeps_data_of(used, old self)
 
     kept = @schemas[class].columns_of(used)
