@@ -1,6 +1,8 @@
 # Notes
 
 ## Rules that must always hold
+README.md gives the limits that the owner has accepted on rules 2, 3, 6 and 11.
+
 1. An object has the same fields whether it's converted late or at once.
 2. A reference leads to the same object whatever mods come and go, and never to another one.
 3. Switching a mod off and on gives me back its fields exactly, unless it's reset in between. But a write to a retyped field while the mod is off wins, and is converted when it comes back on.

@@ -1,5 +1,7 @@
 # Reviews
 
+These are as they were written. Five of their findings have since been mended: the kept `Field`, the reset that made saves larger, the slow reset of constants, a new save being called damaged, and a reset's texts. The owner has accepted the rest as limits, which README.md gives.
+
 ## 2027-01-08, at 0eb0727
 
 One bug is open, in what a reset costs. Another, in what a load costs, is fixed. I found no wrong field value. The times are from a machine on which the long play takes 8.2 s, where README.md has 4.5 s.
