@@ -1,5 +1,6 @@
 // Builds worlds that cost the most to load for their size, and prints what loading each took.
 import outlive { Limit, Mod, Routine, Value, World }
+import /support/scripts { check, check_time }
 
 fn main() {
   check_roomy_worlds()
@@ -91,15 +92,12 @@ fn at_every_limit(is_renaming: Bool) -> World {
   world
 }
 
-// Switches every mod on first. A load should take 5 s at most, but the machine may be busy.
+// Switches every mod on first. A load should take about 5 s at most.
 fn reloaded(take world: World, title: Str) -> World {
   for mod in world.mod_names() { world.switch_on(mod) }
   save = world.save()
-  start = Clock.monotonic()
-  loaded = World.load(save)
-  taken = Clock.monotonic() - start
-  Console.print("{title.pad_end(40)}{save.size / 1000} KB, loaded in {taken}")
-  check(taken < 10s, "that's too slow")
+  var loaded = World()
+  check_time("loading {title}, {save.size / 1000} KB", 10s, () => { loaded = World.load(save) })
   loaded
 }
 
@@ -136,8 +134,4 @@ fn retyping(take mod: Mod, field: Str) -> Mod {
   same = Routine([:input], :int(0))
   mod.retype("Creature", field, same, same)
   mod
-}
-
-fn check(holds: Bool, problem: Str) {
-  if not holds { panic("{problem}") }
 }

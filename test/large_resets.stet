@@ -2,6 +2,7 @@
 import outlive { Class, Field, Mod, Object, Routine, World }
 import random
 import unix { Process }
+import /support/scripts { check, check_time, report }
 
 const count = 1_000_000
 
@@ -34,7 +35,7 @@ fn check_texts() {
     peak / 1_000_000
   })
 
-  Console.print("{"peak memory after each, in MB".pad_end(32)}{peaks}")
+  report("peak memory after each, in MB", "{peaks}")
   check(peaks[3] * 3 <= peaks[0] * 4, "the texts' memory wasn't freed")
   check(objects[..2].map(object => world.text(object, name)) == ["Ann", "ab"], "a name is wrong")
 }
@@ -104,14 +105,8 @@ fn check_many_switches() {
   check(objects.sum(object => world.int(object, level)) == 3 * count, "the levels are wrong")
 }
 
-// It should take about a second at most, but the machine may be busy.
-fn reset(edit world: World, mod: Str, title: Str) {
-  start = Clock.monotonic()
-  world.reset(mod)
-  taken = Clock.monotonic() - start
-  Console.print("{title.pad_end(32)}{taken}")
-  check(taken < 2s, "that's too slow")
-}
+// It should take about a second at most.
+fn reset(edit world: World, mod: Str, title: Str) { check_time(title, 2s, () => world.reset(mod)) }
 
 fn define_creature(edit world: World) -> Class {
   world.define("Creature", [
@@ -143,8 +138,4 @@ fn added_fields(world: World) -> List<Field> {
 
 fn added_ints(edit world: World, object: Object) -> List<Int> {
   added_fields(world).map(added => world.int(object, added))
-}
-
-fn check(holds: Bool, problem: Str) {
-  if not holds { panic("{problem}") }
 }

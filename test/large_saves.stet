@@ -1,5 +1,6 @@
 // Saves, loads and resets worlds of a million objects, checks every one, and prints what that took.
 import outlive { Class, Field, Mod, Object, Routine, Value, World }
+import /support/scripts { check, check_time }
 
 const count = 1_000_000
 
@@ -80,11 +81,7 @@ fn check_resets() {
 
 // `size` is that of a save without the mod's data.
 fn reset(edit world: World, mod: Str, size: Size) {
-  start = Clock.monotonic()
-  world.reset(mod)
-  taken = Clock.monotonic() - start
-  Console.print("{"resetting {mod}".pad_end(28)}{taken}")
-  check(taken < 2s, "that's too slow")
+  check_time("resetting {mod}", 2s, () => world.reset(mod))
   check((world.save().size - size).abs() < size / 100, "the data still takes room")
 }
 
@@ -112,17 +109,11 @@ fn check_eight_fields(title: Str, value_of: fn(Int, Int, [Object]) -> Value) {
   }
 }
 
-// Returns the save's size. Each call should take a second at most, but the machine may be busy.
+// Returns the save's size. Each call should take a second at most.
 fn reload(edit world: World, title: Str) -> Size {
-  start = Clock.monotonic()
-  save = world.save()
-  saved = Clock.monotonic()
-  world = World.load(save)
-  (saving, loading) = (saved - start, Clock.monotonic() - saved)
-  Console.print(
-    "{title.pad_end(28)}{save.size / 1_000_000} MB, saved in {saving}, loaded in {loading}"
-  )
-  check(saving < 10s and loading < 10s, "that's too slow")
+  var save = List<u8>()
+  check_time("saving {title}", 10s, () => { save = world.save() })
+  check_time("loading {title}, {save.size / 1_000_000} MB", 10s, () => { world = World.load(save) })
   save.size
 }
 
@@ -142,8 +133,4 @@ fn wounds() -> Mod {
 
 fn field_of(world: World, class: Class, name: Str) -> Field {
   world.field(class, name) else panic("a field is missing")
-}
-
-fn check(holds: Bool, problem: Str) {
-  if not holds { panic("{problem}") }
 }

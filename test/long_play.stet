@@ -4,6 +4,7 @@
 // Usage: long_play [OBJECTS [SPREAD]], where the game's ints start below SPREAD.
 import outlive { Class, Field, Mod, Object, Op, Routine, Value, World }
 import random { Rng }
+import /support/scripts { report, time_of }
 
 const class_count = 8
 const mod_count = 40
@@ -42,27 +43,31 @@ fn main() {
   numbers = Env.args().map(arg => arg.to_int() else panic("the arguments are numbers"))
   count = numbers.get(0) else usual_count
   var game = Game { spread: numbers.get(1) else usual_spread }, times = Map<Text, Duration>()
-  time(edit times, "setting up", () => game.set_up(count))
+  add_time(edit times, "setting up", () => game.set_up(count))
   for round in 1..=60 {
-    time(edit times, "switches", () => game.switch_a_mod())
+    add_time(edit times, "switches", () => game.switch_a_mod())
     active = List.filled_by(count.ceil_div(20), _ => game.any_object())
     for frame in 0..10 {
-      time(edit times, if frame == 0 { "first frames" } else { "later frames" }, () => {
+      add_time(edit times, if frame == 0 { "first frames" } else { "later frames" }, () => {
         game.run_scripts(active)
       })
 
-      time(edit times, "removing and spawning", () => game.replace_objects(count.ceil_div(10_000)))
+      add_time(
+        edit times,
+        "removing and spawning",
+        () => game.replace_objects(count.ceil_div(10_000)),
+      )
     }
 
     if round % 20 == 0 {
-      time(edit times, "catching up", () => game.note(game.world.catch_up()))
-      time(edit times, "passes after that", () => game.read_all())
+      add_time(edit times, "catching up", () => game.note(game.world.catch_up()))
+      add_time(edit times, "passes after that", () => game.read_all())
     } else if round % 10 == 0 {
-      time(edit times, "passes that convert", () => game.read_all())
+      add_time(edit times, "passes that convert", () => game.read_all())
     }
   }
 
-  for title, total in times { Console.print("{title.pad_end(24)}{total.ms()} ms") }
+  for title, total in times { report(title, "{total.ms()} ms") }
   game.read_every_field_of_some()
   Console.print("digest {game.digest}")
   if numbers.is_empty() and game.digest != usual_digest { panic("the answers have changed") }
@@ -248,8 +253,6 @@ fn Game.read_every_field_of_some(edit self) {
 
 fn Game.note(edit self, number: Int) { @digest = @digest *% 1_000_003 +% number }
 
-fn time<E>(edit times: Map<Text, Duration>, title: Str, work: fn() fails E) fails E {
-  start = Clock.monotonic()
-  work()
-  times.get_or_insert(title, 0s) += Clock.monotonic() - start
+fn add_time<E>(edit times: Map<Text, Duration>, title: Str, work: fn() fails E) fails E {
+  times.get_or_insert(title, 0s) += time_of(work)
 }

@@ -1,6 +1,7 @@
 // Plays mods on a world of a million objects, checks every one, and prints how long each part took.
 import outlive { Class, Field, Mod, Object, Routine, World }
 import random
+import /support/scripts { check, report, time_of }
 
 const count = 1_000_000
 
@@ -33,7 +34,7 @@ fn main() {
   time_each("read, at random", () => read_levels(edit world, shuffled, level))
   time_plain_list()
 
-  time("install a mod and switch it on", () => {
+  time_all("install a mod and switch it on", () => {
     world.install(overhaul())
     world.switch_on("overhaul")
   })
@@ -44,7 +45,7 @@ fn main() {
   vigor = field(world, creature, "vigor")
   for at, object in objects { world.set_float(object, vigor, F64(at) + 0.25) }
 
-  time("switch it off", () => world.switch_off("overhaul"))
+  time_all("switch it off", () => world.switch_off("overhaul"))
   time_each("first touch, at random", () => read_levels(edit world, shuffled, level))
   health = field(world, creature, "health")
   for at, object in objects {
@@ -52,7 +53,7 @@ fn main() {
   }
 
   // A few objects are touched between switches, and so are left behind in a thousand layouts.
-  time("switch it 1,001 times", () => {
+  time_all("switch it 1,001 times", () => {
     for round in 0..=1000 {
       if round % 2 == 0 { world.switch_on("overhaul") } else { world.switch_off("overhaul") }
       if round < 1000 { _ = world.int(shuffled[round], level) }
@@ -77,8 +78,8 @@ fn main() {
 fn check_first_read() {
   small = time_first_read(1000)
   large = time_first_read(count)
-  Console.print("{"switch and read, of 1,000".pad_end(32)}{small}")
-  Console.print("{"switch and read, of a million".pad_end(32)}{large}")
+  report("switch and read, of 1,000", "{small}")
+  report("switch and read, of a million", "{large}")
   check(large < small * 25, "the first read after a switch is slow in a large world")
 }
 
@@ -93,10 +94,10 @@ fn time_first_read(size: Int) -> Duration {
     from_level = Routine([:field("level"), :to_float], :float(0.0))
     for at in 0..20 { mod.add("Creature", "{round}.{at}", from_level) }
     world.install(mod)
-    start = Clock.monotonic()
-    world.switch_on(mod.name)
-    check(world.int(objects[size - 1], level) == 1, "a level changed")
-    Clock.monotonic() - start
+    time_of(() => {
+      world.switch_on(mod.name)
+      check(world.int(objects[size - 1], level) == 1, "a level changed")
+    })
   })
 
   times.min() else panic("there were seven")
@@ -135,19 +136,9 @@ fn field(world: World, class: Class, name: Str) -> Field {
   world.field(class, name) else panic("a field is missing")
 }
 
-fn check(holds: Bool, problem: Str) {
-  if not holds { panic("{problem}") }
-}
-
-fn time<E>(title: Str, work: fn() fails E) fails E {
-  start = Clock.monotonic()
-  work()
-  Console.print("{title.pad_end(32)}{Clock.monotonic() - start}")
-}
+fn time_all<E>(title: Str, work: fn() fails E) fails E { report(title, "{time_of(work)}") }
 
 fn time_each<E>(title: Str, work: fn() fails E) fails E {
-  start = Clock.monotonic()
-  work()
-  nanoseconds = (Clock.monotonic() - start).float_seconds() * 1e9 / F64(count)
-  Console.print("{title.pad_end(32)}{nanoseconds.to_fixed(1)} ns an object")
+  nanoseconds = time_of(work).float_seconds() * 1e9 / F64(count)
+  report(title, "{nanoseconds.to_fixed(1)} ns an object")
 }
