@@ -1,5 +1,6 @@
 // These look inside a World. The tests of what its users see are in tests/.
 import random
+import /support/shortcuts { field_named }
 import ./layouts { ClassLayouts }
 import ./memo { max_entries }
 import ./schema { Column }
@@ -10,7 +11,7 @@ import ./texts { is_counted }
 test "a text is freed when it's overwritten, and when its object is removed" {
   var world = World()
   sign = world.define("Sign", [("words", :text("Keep out"))])
-  words = world.field(sign, "words") else panic("no field")
+  words = field_named(world, sign, "words")
   gate = world.spawn(sign)
   for count in 0..5 { world.set_text(gate, words, "{count} days without a dragon") }
   expect world.texts.size == 1
@@ -259,13 +260,13 @@ fn expect_sound(layout: Layout, columns: [Column]) {
 test "objects share a routine's text, until its memo is full" {
   var world = World(), mod = Mod("labels")
   sign = world.define("Sign", [("miles", :int(3))])
-  miles = world.field(sign, "miles") else panic("no field")
+  miles = field_named(world, sign, "miles")
   signs = List.filled_by(max_entries + 20, _ => world.spawn(sign))
   for at, object in signs { world.set_int(object, miles, max(at, 10)) }
   mod.add("Sign", "label", Routine([:field("miles"), :to_text], :text("")))
   world.install(mod)
   world.switch_on("labels")
-  label = world.field(sign, "label") else panic("no field")
+  label = field_named(world, sign, "label")
   for at, object in signs { expect world.text(object, label) == "{max(at, 10)}" }
   expect world.texts.size == 10
 }

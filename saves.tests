@@ -1,9 +1,10 @@
 // Saves that have a good seal around a body that no world wrote.
 import random { Rng }
 import sim
+import /support/shortcuts { apply, listed, look, spawn, write }
 import ./listings { Line, Listing }
 import ./tests/random_play { play }
-import ./tests/village { apply, listed, look, magic, needing, renaming, spawn, village, write }
+import ./tests/village { magic, needing, renaming, village }
 
 fn load_forged(saved: SavedWorld) -> World { World.load(seal(bytes.encode(saved))) }
 

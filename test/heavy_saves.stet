@@ -1,6 +1,7 @@
 // Builds worlds that cost the most to load for their size, and prints what loading each took.
-import outlive { Limit, Mod, Routine, Value, World }
+import outlive { Limit, Mod, Routine, World }
 import /support/scripts { check, check_time }
+import /support/shortcuts { class_named, field_named }
 
 fn main() {
   check_roomy_worlds()
@@ -15,13 +16,13 @@ fn check_roomy_worlds() {
   var world = one_creature()
   for at in 0..1000 { world.install(adding(Mod(named(at, 64)), 5 * at, 5, 64)) }
   world = reloaded(world, "1,000 mods of five fields")
-  creature = world.class("Creature") else panic("the class is missing")
+  creature = class_named(world, "Creature")
   check(world.field_names(creature).size == 5004, "a field is missing")
 
   world = one_creature()
   for at in 0..200 { world.install(retyping(chained(at, 1), "hp")) }
   world = reloaded(world, "200 retypes in a chain")
-  hp = world.field(creature, "hp") else panic("the field is missing")
+  hp = field_named(world, creature, "hp")
   check(world.int(world.objects(creature)[0], hp) == 20, "the hp is wrong")
 }
 

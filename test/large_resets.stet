@@ -3,6 +3,7 @@ import outlive { Class, Field, Mod, Object, Routine, World }
 import random
 import unix { Process }
 import /support/scripts { check, check_time, report }
+import /support/shortcuts { class_named, creature_field, listed }
 
 const count = 1_000_000
 
@@ -18,7 +19,7 @@ fn check_texts() {
   var world = World()
   creature = define_creature(edit world)
   objects = List.filled_by(count, _ => world.spawn(creature))
-  name = field(world, "name")
+  name = creature_field(world, "name")
   peaks = [56, 52, 48, 44].map(size => {
     (mod, text) = ("{size}", "a".repeat(size))
     world.install(adding_five(mod, Routine.constant(:text(""))))
@@ -42,19 +43,19 @@ fn check_texts() {
 
 fn check_waiting_mods_that_are_off() {
   var world = after_resetting_wounds("level", false)
-  hero = creatures(world)[0]
-  world.set_int(hero, field(world, "level"), 5)
+  hero = listed(world, "Creature")[0]
+  world.set_int(hero, creature_field(world, "level"), 5)
   world.switch_on("0")
-  check(world.int(hero, field(world, "hp")) == 12, "the hp is wrong")
+  check(world.int(hero, creature_field(world, "hp")) == 12, "the hp is wrong")
   check(added_ints(edit world, hero) == List.filled(5, 30), "a first value is wrong")
   world.switch_on("wounds")
-  check(world.float(hero, field(world, "hp")) == 12.0, "the hp wasn't forgotten")
+  check(world.float(hero, creature_field(world, "hp")) == 12.0, "the hp wasn't forgotten")
 }
 
 fn check_waiting_mods_that_read_hp() {
   var world = after_resetting_wounds("hp", true)
-  [hero, second, ..] = creatures(world) else panic("there are a million")
-  world.set_int(hero, field(world, "hp"), 5)
+  [hero, second, ..] = listed(world, "Creature") else panic("there are a million")
+  world.set_int(hero, creature_field(world, "hp"), 5)
   check(added_ints(edit world, hero) == List.filled(200, 120), "a first value is wrong")
   check(added_ints(edit world, second) == List.filled(200, 200), "a first value is wrong")
 }
@@ -68,7 +69,7 @@ fn after_resetting_wounds(source: Str, leaves_mods_on: Bool) -> World {
   world.install(wounds)
   world.switch_on("wounds")
   for _ in 0..count { _ = world.spawn(creature) }
-  world.set_float(creatures(world)[0], field(world, "hp"), 12.75)
+  world.set_float(listed(world, "Creature")[0], creature_field(world, "hp"), 12.75)
 
   tenfold = Routine([:field(source), :push(:int(10)), :multiply], :int(0))
   for mod in 0..40 {
@@ -88,7 +89,7 @@ fn after_resetting_wounds(source: Str, leaves_mods_on: Bool) -> World {
 fn check_many_switches() {
   var world = World(), objects = List<Object>(), rng = random.new(1)
   creature = define_creature(edit world)
-  level = field(world, "level")
+  level = creature_field(world, "level")
   for mod in 0..400 {
     world.install(adding_five("{mod}", Routine.constant(:int(0))))
   }
@@ -123,17 +124,9 @@ fn adding_five(name: Str, first: Routine) -> Mod {
   mod
 }
 
-fn creature_class(world: World) -> Class { world.class("Creature") else panic("it's missing") }
-
-fn creatures(world: World) -> List<Object> { world.objects(creature_class(world)) }
-
-fn field(world: World, name: Str) -> Field {
-  world.field(creature_class(world), name) else panic("a field is missing")
-}
-
 // The fields that the mods which are on have added to the game's four.
 fn added_fields(world: World) -> List<Field> {
-  world.field_names(creature_class(world))[4..].map(name => field(world, name))
+  world.field_names(class_named(world, "Creature"))[4..].map(name => creature_field(world, name))
 }
 
 fn added_ints(edit world: World, object: Object) -> List<Int> {

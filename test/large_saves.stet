@@ -1,6 +1,7 @@
 // Saves, loads and resets worlds of a million objects, checks every one, and prints what that took.
-import outlive { Class, Field, Mod, Object, Routine, Value, World }
+import outlive { Class, Mod, Object, Routine, Value, World }
 import /support/scripts { check, check_time }
+import /support/shortcuts { class_named, field_named }
 
 const count = 1_000_000
 
@@ -32,17 +33,17 @@ fn check_waiting_creatures() {
   var world = World()
   var creature = define_creature(edit world)
   (hero, wolf) = (world.spawn(creature), world.spawn(creature))
-  world.set_object(hero, field_of(world, creature, "pet"), wolf)
-  world.set_object(wolf, field_of(world, creature, "pet"), hero)
+  world.set_object(hero, field_named(world, creature, "pet"), wolf)
+  world.set_object(wolf, field_named(world, creature, "pet"), hero)
   for mod in [magic(), wounds()] { world.install(mod) }
-  level = field_of(world, creature, "level")
+  level = field_named(world, creature, "level")
   for at in 0..count - 2 { world.set_int(world.spawn(creature), level, at % 100) }
   for mod in world.mod_names() { world.switch_on(mod) }
 
   check(reload(edit world, "four fields, waiting") < 100_000_000, "the save is too large")
   check(world.size() == count and world.outdated_count() == count, "an object isn't waiting")
-  creature = world.class("Creature") else panic("the class is missing")
-  mana = field_of(world, creature, "mana")
+  creature = class_named(world, "Creature")
+  mana = field_named(world, creature, "mana")
   total = world.objects(creature).sum(object => world.int(object, mana))
   check(total == 494_998_090, "the mana is wrong")
 }
@@ -53,11 +54,11 @@ fn check_resets() {
   (hero, _) = (world.spawn(creature), world.spawn(creature))
   for mod in [magic(), wounds()] { world.install(mod) }
   for mod in world.mod_names() { world.switch_on(mod) }
-  (health, mana) = (field_of(world, creature, "health"), field_of(world, creature, "mana"))
+  (health, mana) = (field_named(world, creature, "health"), field_named(world, creature, "mana"))
   world.set_float(hero, health, 12.75)
   world.set_int(hero, mana, 33)
   for mod in world.mod_names() { world.switch_off(mod) }
-  hp = field_of(world, creature, "hp")
+  hp = field_named(world, creature, "hp")
   for _ in 0..count - 2 { _ = world.spawn(creature) }
   (creatures, size) = (world.objects(creature), world.save().size)
 
@@ -94,15 +95,15 @@ fn check_eight_fields(title: Str, value_of: fn(Int, Int, [Object]) -> Value) {
     world.define("Thing", List.filled_by(8, at => (names[at][..], value_of(0, at, nobody))))
   objects = List.filled_by(count, _ => world.spawn(class))
   for number, name in names {
-    field = field_of(world, class, name)
+    field = field_named(world, class, name)
     for at, object in objects { world.set(object, field, value_of(at, number, objects)) }
   }
 
   _ = reload(edit world, title)
-  class = world.class("Thing") else panic("the class is missing")
+  class = class_named(world, "Thing")
   check(world.objects(class) == objects, "the objects have changed")
   for number, name in names {
-    field = field_of(world, class, name)
+    field = field_named(world, class, name)
     for at, object in objects {
       check(world.get(object, field) == value_of(at, number, objects), "a value has changed")
     }
@@ -129,8 +130,4 @@ fn wounds() -> Mod {
   mod.retype("Creature", "hp", to_float, Routine([:input, :to_int], :int(0)))
   mod.rename("Creature", "hp", "health")
   mod
-}
-
-fn field_of(world: World, class: Class, name: Str) -> Field {
-  world.field(class, name) else panic("a field is missing")
 }

@@ -5,6 +5,7 @@
 import outlive { Class, Field, Mod, Object, Op, Routine, Value, World }
 import random { Rng }
 import /support/scripts { report, time_of }
+import /support/shortcuts { field_named, toggle }
 
 const class_count = 8
 const mod_count = 40
@@ -137,8 +138,7 @@ fn class_name(number: Int) -> Text { "Class{number % class_count}" }
 fn scaling(op: Op) -> Routine { Routine([:input, :push(:int(100)), op], :int(0)) }
 
 fn Game.switch_a_mod(edit self) {
-  name = "mod{@rng.below(mod_count)}"
-  if @world.is_on(name) { @world.switch_off(name) } else { @world.switch_on(name) }
+  toggle(edit @world, "mod{@rng.below(mod_count)}")
   @look_up_fields()
 }
 
@@ -149,18 +149,14 @@ fn script_for(world: World, class: Class) -> Script {
   bonus = names.first_where(name => name.starts_with("bonus"))
   numbers = names.filter(name => name.starts_with("stat") or name == "level" or name == "x")
   Script {
-    name: field(world, class, "name"),
-    friend: field(world, class, "friend"),
-    level: field(world, class, "level"),
-    x: field(world, class, "x"),
-    stat: world.field(class, "new_stat0") else field(world, class, "stat0"),
-    bonus: bonus.map(name => field(world, class, name)),
-    numbers: numbers.map(name => field(world, class, name)),
+    name: field_named(world, class, "name"),
+    friend: field_named(world, class, "friend"),
+    level: field_named(world, class, "level"),
+    x: field_named(world, class, "x"),
+    stat: world.field(class, "new_stat0") else field_named(world, class, "stat0"),
+    bonus: bonus.map(name => field_named(world, class, name)),
+    numbers: numbers.map(name => field_named(world, class, name)),
   }
-}
-
-fn field(world: World, class: Class, name: Str) -> Field {
-  world.field(class, name) else panic("a field is missing")
 }
 
 // Returns the position of an object's script, or none if the object has been removed.
@@ -238,7 +234,7 @@ fn Game.read_every_field_of_some(edit self) {
     object = @any_object()
     class = @world.class_of(object) else continue
     for name in @world.field_names(class) {
-      shown = match @world.get(object, field(@world, class, name)) {
+      shown = match @world.get(object, field_named(@world, class, name)) {
         :int(number) => "{number}"
         :float(number) => "{number}"
         :bool(truth) => "{truth}"

@@ -1,7 +1,8 @@
 // Plays mods on a world of a million objects, checks every one, and prints how long each part took.
-import outlive { Class, Field, Mod, Object, Routine, World }
+import outlive { Field, Mod, Object, Routine, World }
 import random
 import /support/scripts { check, report, time_of }
+import /support/shortcuts { field_named }
 
 const count = 1_000_000
 
@@ -21,8 +22,8 @@ fn main() {
 
   var objects = List<Object>()
   time_each("spawn", () => { objects = List.filled_by(count, _ => world.spawn(creature)) })
-  level = field(world, creature, "level")
-  friend = field(world, creature, "friend")
+  level = field_named(world, creature, "level")
+  friend = field_named(world, creature, "friend")
   for at, object in objects {
     world.set_int(object, level, at)
     world.set_object(object, friend, objects[(at + 1) % count])
@@ -42,12 +43,12 @@ fn main() {
   check(world.outdated_count() == count, "a switch converted something")
   time_each("first touch, in order", () => read_levels(edit world, objects, level))
   time_each("read again, in order", () => read_levels(edit world, objects, level))
-  vigor = field(world, creature, "vigor")
+  vigor = field_named(world, creature, "vigor")
   for at, object in objects { world.set_float(object, vigor, F64(at) + 0.25) }
 
   time_all("switch it off", () => world.switch_off("overhaul"))
   time_each("first touch, at random", () => read_levels(edit world, shuffled, level))
-  health = field(world, creature, "health")
+  health = field_named(world, creature, "health")
   for at, object in objects {
     check(world.int(object, health) == at, "health wasn't converted")
   }
@@ -61,7 +62,7 @@ fn main() {
   })
 
   time_each("catch up", () => check(world.catch_up() == count, "an object was left outdated"))
-  mana = field(world, creature, "mana")
+  mana = field_named(world, creature, "mana")
   for at, object in objects {
     check(world.float(object, vigor) == F64(at) + 0.25, "vigor wasn't restored")
     check(world.int(object, mana) == at * 10, "mana wasn't restored")
@@ -88,7 +89,7 @@ fn time_first_read(size: Int) -> Duration {
   var world = World()
   class = world.define("Creature", [("level", :int(1))])
   objects = List.filled_by(size, _ => world.spawn(class))
-  level = field(world, class, "level")
+  level = field_named(world, class, "level")
   times = List.filled_by(7, round => {
     var mod = Mod("{round}")
     from_level = Routine([:field("level"), :to_float], :float(0.0))
@@ -130,10 +131,6 @@ fn time_plain_list() {
 
     rng.shuffle(edit order)
   }
-}
-
-fn field(world: World, class: Class, name: Str) -> Field {
-  world.field(class, name) else panic("a field is missing")
 }
 
 fn time_all<E>(title: Str, work: fn() fails E) fails E { report(title, "{time_of(work)}") }

@@ -1,5 +1,6 @@
 import outlive { AccessError, BadRoutine, Conflict, FieldName, Mod, Refusal, Routine }
-import ./village { apply, creature_field, look, magic, spawn, village, write }
+import /support/shortcuts { apply, creature_field, look, spawn, write }
+import ./village { magic, village }
 
 test "an added field starts from the object's own fields, as they were when the mod came on" {
   var world = village()

@@ -1,4 +1,5 @@
-import ./village { apply, look, magic, renaming, spawn, village }
+import /support/shortcuts { apply, look, spawn }
+import ./village { magic, renaming, village }
 
 test "a switch converts nothing, and a touch converts one object" {
   var world = village()

@@ -1,6 +1,7 @@
 // Which mods can change one field together.
 import outlive { Mod, Routine, World }
-import ./village { apply, conflict, look, needing, one_creature, renaming }
+import /support/shortcuts { apply, look }
+import ./village { conflict, needing, one_creature, renaming }
 
 fn to_float(take mod: Mod) -> Mod {
   forward = Routine([:input, :to_float], :float(0.0))

@@ -3,7 +3,8 @@
 import outlive { Mod, Op, Routine }
 import random
 import sim
-import ./village { apply, creature_field, look, magic, needing, spawn, village }
+import /support/shortcuts { apply, creature_field, look, spawn, try_toggle }
+import ./village { magic, needing, village }
 
 // Has a column of every kind that's worked out, a constant and a retype.
 fn overhaul() -> Mod {
@@ -97,7 +98,7 @@ fn bytes_to_reset(mod: Mod, is_needed: Bool, seed: u64, reads: Size) -> Int {
   world.switch_on(mod.name)
   for _ in 0..40 {
     name = names[switches.below(names.size)]
-    (if world.is_on(name) { world.switch_off(name) } else { world.switch_on(name) }) catch _ {}
+    _ = try_toggle(edit world, name)
     for _ in 0..reads { _ = look(edit world, creatures[picks.below(200)], "level") }
   }
 

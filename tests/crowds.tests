@@ -1,7 +1,8 @@
 // A large world predicts what scripts will need, which mustn't change what they get.
 import outlive { AccessError }
 import random
-import ./village { apply, creature_field, magic, spawn, village }
+import /support/shortcuts { apply, creature_field, spawn }
+import ./village { magic, village }
 
 test "scripts that follow references through a crowd get the right objects, frame after frame" {
   var world = village(), rng = random.new(1)

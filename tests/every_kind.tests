@@ -3,7 +3,7 @@
 // harder mods.
 import outlive { AccessError, Field, Kind, Mod, Object, Op, Routine, Value, World }
 import random { Rng }
-import ./village { spawn }
+import /support/shortcuts { class_named, field_named, spawn }
 
 const classes = ["Ant", "Bee", "Cat"]
 
@@ -118,8 +118,8 @@ fn Game.spawn(edit self, class: Str) {
 }
 
 fn Game.fields(self, name: Str) -> List<(Text, Field)> {
-  class = @world.class(name) else panic("no such class")
-  @world.field_names(class).map(field => (field, @world.field(class, field) else panic("no field")))
+  class = class_named(@world, name)
+  @world.field_names(class).map(field => (field, field_named(@world, class, field)))
 }
 
 // Reads or writes a field, which may be the wrong class's.

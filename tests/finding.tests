@@ -1,5 +1,6 @@
 import outlive { Mod, World }
-import ./village { apply, magic, spawn, village }
+import /support/shortcuts { apply, spawn }
+import ./village { magic, village }
 
 test "an id finds its object until that's removed, and never the one that takes its place" {
   var world = village()

@@ -1,5 +1,6 @@
 import outlive { Mod, Refusal, Routine, Value, World }
-import ./village { apply, look, magic, needing, spawn, village, write }
+import /support/shortcuts { apply, look, spawn, write }
+import ./village { magic, needing, village }
 
 test "installing the very same mod again does nothing, whether it's on or off" {
   var world = village()

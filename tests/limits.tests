@@ -1,7 +1,8 @@
 // What a mod that nobody has vetted can cost.
 import outlive { Mod, Op, Routine, Value, World }
 import sim
-import ./village { apply, look, one_creature, write }
+import /support/shortcuts { apply, look, write }
+import ./village { one_creature }
 
 const doubling: List<Op> = [:input, :input, :join]
 

@@ -1,5 +1,6 @@
 import outlive { FieldName, Mod, Refusal, Routine }
-import ./village { apply, conflict, look, magic, needing, renaming, spawn, village }
+import /support/shortcuts { apply, look, spawn }
+import ./village { conflict, magic, needing, renaming, village }
 
 test "a mod sees the fields of the mods that it needs, and of theirs, but no others" {
   var world = village(), archmage = needing(Mod("archmage"), "souls")

@@ -1,5 +1,6 @@
 import outlive { AccessError, FieldName, Mod, Refusal, Routine, Value, World }
-import ./village { apply, creature_field, look, magic, spawn, village, write }
+import /support/shortcuts { apply, creature_field, field_named, look, spawn, write }
+import ./village { magic, village }
 
 test "a new object has its class's values, and each object has its own" {
   var world = village()
@@ -97,7 +98,7 @@ test "a class can have any number of fields" {
   ledger = world.spawn(class)
   for at, name in names { write(edit world, ledger, name, :int(at)) }
   retyped = each("2", "62", "63", "64", "199")
-  before = world.field(class, retyped) else panic("no field")
+  before = field_named(world, class, retyped)
   to_int = Routine([:input, :to_int], :int(0))
   mod.retype("Ledger", retyped, Routine([:input, :to_text], :text("")), to_int)
   apply(edit world, mod)

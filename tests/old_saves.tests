@@ -1,7 +1,7 @@
 // Players keep their saves, so a file here is never written again. saved/ only covers the saved
 // types, and wouldn't notice a change to how columns, constants or pages are numbered.
 import outlive { Value, World }
-import ./village { listed, look, spawn }
+import /support/shortcuts { listed, look, spawn }
 
 // Of four Creatures, the last was removed. wounds and scars share a retype of hp, and titles needs
 // wounds. Those two came on and went off. The first Creature was touched after each switch, the

@@ -2,8 +2,8 @@
 // one another's.
 import outlive { Conflict, Field, Mod, Op, Refusal, Routine, World }
 import random { Rng }
+import /support/shortcuts { class_named, creature_field, toggle, try_toggle }
 import ./model { Change, Form, Model, ModelMod, are_rivals, fields_after }
-import ./village { creature_field }
 
 data Crowd { model: Model, world: World }
 
@@ -59,21 +59,12 @@ fn Crowd.invent_mod(edit self, edit rng: Rng) {
   @world.install(mod)
 }
 
-fn toggle(edit world: World, mod: Int) -> Refusal? {
-  {
-    if world.is_on("{mod}") { world.switch_off("{mod}") } else { world.switch_on("{mod}") }
-  } catch refusal {
-    return refusal
-  }
-
-  none
-}
-
 test "a switch is refused when the model's is, and names two mods that really clash" (seed: u64) {
   var rng = random.new(seed), crowd = Crowd(edit rng)
   for _ in 0..40 {
     mod = rng.between(1, 8)
-    refusal = toggle(edit crowd.world, mod)
+    var refusal: Refusal? = none
+    toggle(edit crowd.world, "{mod}") catch e { refusal = e }
     expect (refusal is none) == crowd.model.toggle(mod)
     some(:conflict(Conflict { name, first, second, clash })) = refusal else continue
 
@@ -91,9 +82,7 @@ test "a switch is refused when the model's is, and names two mods that really cl
   }
 }
 
-fn name_of(world: World, id: Int) -> Text {
-  world.field_names(world.class("Creature") else panic("no class"))[id]
-}
+fn name_of(world: World, id: Int) -> Text { world.field_names(class_named(world, "Creature"))[id] }
 
 fn field_of(world: World, id: Int) -> Field { creature_field(world, name_of(world, id)) }
 
@@ -111,7 +100,7 @@ test "a mod's scripts find a field as it left it, unless a mod that needs it goe
   })
 
   for _ in 0..40 {
-    _ = toggle(edit crowd.world, rng.between(1, 8))
+    _ = try_toggle(edit crowd.world, "{rng.between(1, 8)}")
     on = List.filled_by(mods.size, mod => mod).filter(mod => crowd.world.is_on("{mod}"))
     for mod in on {
       later = on.filter(other => mods[other].needs.has(mod)).flat_map(other => mods[other].changes)

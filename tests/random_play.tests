@@ -1,10 +1,10 @@
 // Plays made-up mods on the model, on a world that converts late, and on one that converts at once.
 import outlive { AccessError, Field, Kind, Mod, Object, Op, Routine, Value, World }
 import random { Rng }
+import /support/shortcuts { class_named, field_named, listed, look, pick, spawn, try_toggle, write }
 import ./model {
   Change, Conversion, Form, Model, ModelField, ModelMod, fields_after, is_exactly, saga,
 }
-import ./village { listed, look, spawn, write }
 
 const classes = ["Thing", "Beast"]
 
@@ -40,8 +40,6 @@ fn code_of(conversion: Conversion, hero: Object) -> List<Op> {
     :recognize => [Op.input, :push(:text(saga)), :equal] + summon
   }
 }
-
-fn pick<T: Copy + Owned>(edit rng: Rng, items: [T]) -> T { items[rng.below(items.size)] }
 
 pub data Game {
   model: Model,
@@ -171,17 +169,6 @@ fn Game.invent_mod(edit self, edit rng: Rng) {
   @at_once.install(mod)
 }
 
-// Returns false if the switch is refused.
-fn toggle(edit world: World, mod: Int) -> Bool {
-  {
-    if world.is_on("{mod}") { world.switch_off("{mod}") } else { world.switch_on("{mod}") }
-  } catch _ {
-    return false
-  }
-
-  true
-}
-
 fn Game.fields(self, class: Str) -> List<ModelField> {
   fields_after(@model.changes(@model.on)).values().filter(field => field.form.class == class)
 }
@@ -189,7 +176,8 @@ fn Game.fields(self, class: Str) -> List<ModelField> {
 fn Game.switch_a_mod(edit self, edit rng: Rng) {
   mod = rng.between(1, @model.mods.size - 1)
   is_allowed = @model.toggle(mod)
-  expect toggle(edit @late, mod) == is_allowed and toggle(edit @at_once, mod) == is_allowed
+  expect try_toggle(edit @late, "{mod}") == is_allowed
+  expect try_toggle(edit @at_once, "{mod}") == is_allowed
   _ = @at_once.catch_up()
   expect @at_once.outdated_count() == 0
   @keep_fields()
@@ -211,11 +199,11 @@ fn Game.reset_a_mod(edit self, edit rng: Rng) {
 // A form has one Field, whatever it's called and however often its mod has been off.
 fn Game.keep_fields(edit self) {
   for name in classes {
-    class = @late.class(name) else panic("no class")
+    class = class_named(@late, name)
     fields = @fields(name)
     expect @late.field_names(class) == fields.map(field => copy field.name())
     for field in fields {
-      found = @late.field(class, field.name()) else panic("no field")
+      found = field_named(@late, class, field.name())
       expect @kept.get_or_insert(field.form, found) == found
     }
   }
@@ -397,11 +385,11 @@ test "any switches that end with the same mods on give back every field exactly"
   before = snapshot(edit untouched, objects)
   for _ in 0..12 {
     mod = rng.between(1, model.mods.size - 1)
-    if toggle(edit world, mod) { done.push(mod) }
+    if try_toggle(edit world, "{mod}") { done.push(mod) }
     _ = world.catch_up(rng.below(4))
   }
 
-  for mod in reverse done { expect toggle(edit world, mod) }
+  for mod in reverse done { expect try_toggle(edit world, "{mod}") }
   expect_same(before, snapshot(edit world, objects))
 }
 
@@ -416,7 +404,7 @@ test "a reset changes no field that scripts can see without that mod" (seed: u64
   if not reset(edit world, mod) or others.is_empty() { return }
   for _ in 0..20 {
     other = pick(edit rng, others)
-    expect toggle(edit world, other) == toggle(edit untouched, other)
+    expect try_toggle(edit world, "{other}") == try_toggle(edit untouched, "{other}")
     if rng.chance(0.3) {
       expect_same(snapshot(edit untouched, objects), snapshot(edit world, objects))
     }

@@ -2,12 +2,10 @@
 import outlive { Kind, Mod, Op, Routine, Value, World }
 import random { Rng }
 import sim
+import /support/shortcuts { apply, look, pick, write }
 import ./plain_machine { run_plainly }
-import ./village { apply, look, write }
 
 const kinds: List<Kind> = [:int, :float, :bool, :text]
-
-fn pick<T: Copy + Owned>(edit rng: Rng, items: [T]) -> T { items[rng.below(items.size)] }
 
 fn some_value(edit rng: Rng, kind: Kind) -> Value {
   match kind {

@@ -2,7 +2,7 @@
 // fields. They draw on the same few names, so only a field's value tells whose it is.
 import outlive { Class, Field, Mod, Routine, Value, World }
 import random { Rng }
-import ./village { listed, look }
+import /support/shortcuts { class_named, listed, look, toggle }
 
 const class_names = ["Item", "Door"]
 
@@ -41,7 +41,7 @@ fn declare_something(edit world: World, edit rng: Rng) {
   } else {
     mod = some_mod(edit rng)
     if not world.mod_names().has(mod.name) { world.install(mod) }
-    if world.is_on(mod.name) { world.switch_off(mod.name) } else { world.switch_on(mod.name) }
+    toggle(edit world, mod.name)
   }
 }
 
@@ -75,7 +75,7 @@ fn try_class(take world: World, kept: KeptClass) {
 }
 
 fn try_field(take world: World, class: Str, kept: KeptField, is_warm: Bool) {
-  own = world.class(class) else panic("no class")
+  own = class_named(world, class)
   object = listed(world, class)[0]
 
   // A field that has just been used takes a quicker way.

@@ -1,5 +1,6 @@
 import outlive { FieldName, Refusal, Routine }
-import ./village { apply, conflict, creature_field, look, magic, renaming, spawn, village, write }
+import /support/shortcuts { apply, class_named, creature_field, look, spawn, write }
+import ./village { conflict, magic, renaming, village }
 
 test "a renamed field keeps its value, and scripts that had looked it up carry on" {
   var world = village()
@@ -24,7 +25,7 @@ test "a mod can swap two names, or give an old name to a new field" {
   apply(edit world, mod)
   expect look(edit world, ann, "level") == :int(10) and look(edit world, ann, "health") == :int(1)
   expect look(edit world, ann, "name") == :text("A Peasant")
-  expect world.field_names(world.class("Creature") else panic("no class"))
+  expect world.field_names(class_named(world, "Creature"))
     == ["job", "health", "level", "speed", "is_hostile", "friend", "name"]
 }
 

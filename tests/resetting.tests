@@ -1,7 +1,8 @@
 // The hero and the wolf start their mods afresh.
 import outlive { Mod, Op, Refusal, Routine }
+import /support/shortcuts { apply, look, write }
 import ./saving { Sitting, after_a_fight, wounds }
-import ./village { apply, look, needing, write }
+import ./village { needing }
 
 fn switch_on(edit sitting: Sitting, mods: [Str]) {
   for mod in mods { sitting.world.switch_on(mod) }

@@ -1,5 +1,6 @@
 import outlive { AccessError, BadRoutine, FieldName, Mod, Op, Refusal, Routine }
-import ./village { apply, conflict, creature_field, look, magic, renaming, spawn, village, write }
+import /support/shortcuts { apply, creature_field, look, spawn, write }
+import ./village { conflict, magic, renaming, village }
 
 fn retyping(name: Str, field: Str, forward: Routine, back: Routine) -> Mod {
   var mod = Mod(name)

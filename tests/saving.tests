@@ -1,6 +1,7 @@
 // A hero and a wolf, who are each other's pets, go through saves and loads.
 import outlive { BadSave, Class, Mod, Object, Refusal, Routine, Value, World }
-import ./village { apply, conflict, look, needing, renaming, spawn, write }
+import /support/shortcuts { apply, listed, look, spawn, write }
+import ./village { conflict, needing, renaming }
 
 pub fn magic(factor: Int = 10) -> Mod {
   var mod = Mod("magic")
@@ -50,10 +51,6 @@ pub fn Sitting.both(edit self, name: Str) -> (Value?, Value?) {
   (look(edit @world, @hero, name), look(edit @world, @wolf, name))
 }
 
-fn creatures(world: World) -> List<Object> {
-  world.objects(world.class("Creature") else panic("no class"))
-}
-
 // The hero has data in both mods, which are off.
 pub fn after_a_fight() -> Sitting {
   var sitting = Sitting()
@@ -94,7 +91,7 @@ test "an object that waits through two saves has still met the mod that came and
   sitting.world.switch_on("magic")
   loaded = World.load(sitting.world.save())
   for world in [sitting.world, loaded] {
-    expect creatures(world).size == 2 and world.outdated_count() == 2
+    expect listed(world, "Creature").size == 2 and world.outdated_count() == 2
   }
 
   sitting.reload()
@@ -102,7 +99,10 @@ test "an object that waits through two saves has still met the mod that came and
   cub = spawn(edit sitting.world, "Creature")
   sitting.reload()
   expect sitting.world.find(cub.id()) == cub
-  for object in creatures(sitting.world) { write(edit sitting.world, object, "level", :int(9)) }
+  for object in listed(sitting.world, "Creature") {
+    write(edit sitting.world, object, "level", :int(9))
+  }
+
   sitting.world.switch_on("magic")
   expect sitting.both("mana") == (:int(50), :int(30))
   expect look(edit sitting.world, cub, "mana") == :int(90)
@@ -117,7 +117,7 @@ test "after a load, a constant leads to the same object, and a removed one stays
 
   world = World.load(world.save())
   for _ in 0..3 { _ = spawn(edit world, "Creature") }
-  ids = creatures(world).map(object => object.id())
+  ids = listed(world, "Creature").map(object => object.id())
   expect ids.size == 4 and Set.of(ids).size == 4 and not ids.has(wolf.id())
   expect world.find(wolf.id()) is none and world.find("") is none
   expect look(edit world, try world.find(hero.id()), "pet") is some(:object(some(pet)))
@@ -125,7 +125,9 @@ test "after a load, a constant leads to the same object, and a removed one stays
     and not world.has(pet)
 
   world.switch_on("leash")
-  for object in creatures(world) { expect look(edit world, object, "owner") == :object(hero) }
+  for object in listed(world, "Creature") {
+    expect look(edit world, object, "owner") == :object(hero)
+  }
 }
 
 test "a loaded world takes its mods again, and new ones, by the usual rules" {

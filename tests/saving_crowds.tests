@@ -1,8 +1,9 @@
 // Saves of many objects. These count bytes, and test/large_saves.stet measures the time.
 import outlive { Mod, Object, Routine, Value, World }
 import sim
+import /support/shortcuts { apply, creature_field, look, spawn, write }
 import ./model { is_exactly }
-import ./village { apply, creature_field, look, spawn, village, write }
+import ./village { village }
 
 // Returns the bytes that the load took.
 fn reload(edit world: World) -> Int {

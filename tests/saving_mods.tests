@@ -1,7 +1,8 @@
 // What a save keeps of a world's classes and mods.
 import outlive { Mod, Op, Refusal, Routine, World }
 import sim
-import ./village { apply, conflict, look, magic, needing, renaming, spawn, village }
+import /support/shortcuts { apply, look, spawn }
+import ./village { conflict, magic, needing, renaming, village }
 
 test "an empty world can be saved" {
   loaded = World.load(World().save())

@@ -2,7 +2,7 @@
 // the field behind them, far more often than those of random_play.tests do.
 import outlive { Mod, Op, Routine, World }
 import random { Rng }
-import ./village { write }
+import /support/shortcuts { try_toggle, write }
 
 // Both ways lose something, so a hidden value shows whether it has been brought in line.
 fn halving(input: Op) -> Routine { Routine([input, :push(:int(2)), :divide], :int(0)) }
@@ -42,10 +42,7 @@ pub fn tangled_world(seed: u64) -> World {
   for number in 0..mod_count { world.install(some_mod(edit rng, number)) }
   for _ in 0..30 {
     mod = "{rng.below(mod_count)}"
-    (if world.is_on(mod) { world.switch_off(mod) } else { world.switch_on(mod) }) catch _ {
-      continue
-    }
-
+    if not try_toggle(edit world, mod) { continue }
     object = objects[rng.below(objects.size)]
     for name in world.field_names(creature) {
       write(edit world, object, name, :int(rng.below(1000)))

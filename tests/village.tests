@@ -1,5 +1,5 @@
 // A small world that the tests share.
-import outlive { Clash, Conflict, Field, FieldName, Mod, Object, Refusal, Routine, Value, World }
+import outlive { Clash, Conflict, FieldName, Mod, Object, Refusal, Routine, World }
 
 // Returns a world with no objects, whose classes are Creature and Item.
 pub fn village() -> World {
@@ -22,29 +22,6 @@ pub fn one_creature(edit world: World) -> Object {
   world.spawn(world.define("Creature", [("name", :text("ab")), ("hp", :int(20))]))
 }
 
-pub fn spawn(edit world: World, class: Str) -> Object {
-  world.spawn(world.class(class) else panic("no class is named {class}"))
-}
-
-pub fn listed(world: World, class: Str) -> List<Object> {
-  world.objects(world.class(class) else panic("no class is named {class}"))
-}
-
-// Returns none if the object has no field of that name.
-pub fn look(edit world: World, object: Object, name: Str) -> Value? {
-  world.get(object, try world.field(try world.class_of(object), name))
-}
-
-pub fn write(edit world: World, object: Object, name: Str, value: Value) {
-  class = world.class_of(object) else panic("the object is gone")
-  world.set(object, world.field(class, name) else panic("no field is named {name}"), value)
-}
-
-pub fn apply(edit world: World, mod: Mod) {
-  world.install(mod)
-  world.switch_on(mod.name)
-}
-
 // Gives each creature ten mana for each level, and a school.
 pub fn magic() -> Mod {
   var mod = Mod("magic")
@@ -62,10 +39,6 @@ pub fn renaming(name: Str, field: Str, new_name: Str) -> Mod {
 pub fn needing(take mod: Mod, other: Str) -> Mod {
   mod.needs(other)
   mod
-}
-
-pub fn creature_field(world: World, name: Str) -> Field {
-  world.field(world.class("Creature") else panic("no class"), name) else panic("no field")
 }
 
 pub fn conflict(field: Str, first: Str, second: Str, clash: Clash) -> Refusal {
