@@ -1,5 +1,6 @@
 // These look inside a World. The tests of what its users see are in tests/.
 import random
+import /support/creatures { to_int, to_text }
 import /support/shortcuts { field_named }
 import ./layouts { ClassLayouts }
 import ./memo { max_entries }
@@ -23,8 +24,7 @@ test "a text is freed when it's overwritten, and when its object is removed" {
 fn world_with_sign() -> (World, Object) {
   var world = World(), mod = Mod("labels")
   sign = world.define("Sign", [("miles", :int(3))])
-  to_text = Routine([:input, :to_text], :text(""))
-  mod.retype("Sign", "miles", to_text, Routine([:input, :to_int], :int(0)))
+  mod.retype("Sign", "miles", to_text(), to_int())
   mod.add("Sign", "label", Routine([:field("miles"), :push(:text(" miles")), :join], :text("")))
   world.install(mod)
   object = world.spawn(sign)

@@ -1,17 +1,18 @@
 // Saves that have a good seal around a body that no world wrote.
 import random { Rng }
 import sim
+import /support/creatures { needing, renaming }
 import /support/shortcuts { apply, listed, look, spawn, write }
 import ./listings { Line, Listing }
 import ./tests/random_play { play }
-import ./tests/village { magic, needing, renaming, village }
+import ./tests/village { schooled_magic, village }
 
 fn load_forged(saved: SavedWorld) -> World { World.load(seal(bytes.encode(saved))) }
 
 // Of three Creatures, the second has been removed. Only the first two mods are on.
 fn saved_village() -> SavedWorld {
   var world = village()
-  apply(edit world, magic())
+  apply(edit world, schooled_magic())
   apply(edit world, needing(renaming("spirits", "mana", "spirit"), "magic"))
   world.install(needing(renaming("auras", "mana", "aura"), "magic"))
   creatures = List.filled_by(3, _ => spawn(edit world, "Creature"))

@@ -1,5 +1,6 @@
 // Builds worlds that cost the most to load for their size, and prints what loading each took.
 import outlive { Limit, Mod, Routine, World }
+import /support/creatures { define_creature }
 import /support/scripts { check, check_time }
 import /support/shortcuts { class_named, field_named }
 
@@ -13,13 +14,13 @@ fn main() {
 
 // The limits have to leave room for these two.
 fn check_roomy_worlds() {
-  var world = one_creature()
+  var world = with_hero()
   for at in 0..1000 { world.install(adding(Mod(named(at, 64)), 5 * at, 5, 64)) }
   world = reloaded(world, "1,000 mods of five fields")
   creature = class_named(world, "Creature")
   check(world.field_names(creature).size == 5004, "a field is missing")
 
-  world = one_creature()
+  world = with_hero()
   for at in 0..200 { world.install(retyping(chained(at, 1), "hp")) }
   world = reloaded(world, "200 retypes in a chain")
   hp = field_named(world, creature, "hp")
@@ -43,7 +44,7 @@ fn check_oversized_worlds() {
 }
 
 fn check_refused(title: Str, count: Int, limit: Limit, mod_at: fn(Int) -> Mod) {
-  var world = one_creature()
+  var world = with_hero()
   for at in 0..count {
     world.install(mod_at(at)) catch refusal {
       check(refusal == :past_limit(limit), "the refusal is wrong")
@@ -72,7 +73,7 @@ fn with_many_classes() -> World {
 fn at_every_limit(is_renaming: Bool) -> World {
   (mod_count, long, depth) = (Limit.mods.most, Limit.name.most, Limit.mods_of_field.most)
   width = Limit.changes.most / depth
-  var world = one_creature(), field_count = Limit.fields.most - 4 - (mod_count - depth)
+  var world = with_hero(), field_count = Limit.fields.most - 4 - (mod_count - depth)
   world.install(adding(adding(chained(0, long), 0, width, long), width, field_count - width, 16))
   for at in 1..mod_count {
     var mod = chained(at, long)
@@ -102,15 +103,9 @@ fn reloaded(take world: World, title: Str) -> World {
   loaded
 }
 
-fn one_creature() -> World {
+fn with_hero() -> World {
   var world = World()
-  _ = world.spawn(world.define("Creature", [
-    ("name", :text("ab")),
-    ("level", :int(3)),
-    ("hp", :int(20)),
-    ("pet", :object(none)),
-  ]))
-
+  _ = world.spawn(define_creature(edit world))
   world
 }
 

@@ -1,9 +1,10 @@
 // Resets mods among a million Creatures and many other mods, and checks what that costs.
-import outlive { Class, Field, Mod, Object, Routine, World }
+import outlive { Field, Mod, Object, Routine, World }
 import random
 import unix { Process }
+import /support/creatures { define_creature, making_float }
 import /support/scripts { check, check_time, report }
-import /support/shortcuts { class_named, creature_field, listed }
+import /support/shortcuts { apply, class_named, creature_field, listed }
 
 const count = 1_000_000
 
@@ -62,12 +63,9 @@ fn check_waiting_mods_that_read_hp() {
 
 // Every Creature is waiting for 200 first values, which are each ten times the `source` field.
 fn after_resetting_wounds(source: Str, leaves_mods_on: Bool) -> World {
-  var world = World(), wounds = Mod("wounds")
+  var world = World()
   creature = define_creature(edit world)
-  to_float = Routine([:input, :to_float], :float(0.0))
-  wounds.retype("Creature", "hp", to_float, Routine([:input, :to_int], :int(0)))
-  world.install(wounds)
-  world.switch_on("wounds")
+  apply(edit world, making_float(Mod("wounds"), "hp"))
   for _ in 0..count { _ = world.spawn(creature) }
   world.set_float(listed(world, "Creature")[0], creature_field(world, "hp"), 12.75)
 
@@ -108,15 +106,6 @@ fn check_many_switches() {
 
 // It should take about a second at most.
 fn reset(edit world: World, mod: Str, title: Str) { check_time(title, 2s, () => world.reset(mod)) }
-
-fn define_creature(edit world: World) -> Class {
-  world.define("Creature", [
-    ("name", :text("ab")),
-    ("level", :int(3)),
-    ("hp", :int(20)),
-    ("pet", :object(none)),
-  ])
-}
 
 fn adding_five(name: Str, first: Routine) -> Mod {
   var mod = Mod(name)

@@ -1,5 +1,6 @@
 // Saves, loads and resets worlds of a million objects, checks every one, and prints what that took.
-import outlive { Class, Mod, Object, Routine, Value, World }
+import outlive { Object, Value, World }
+import /support/creatures { define_creature, magic, wounds }
 import /support/scripts { check, check_time }
 import /support/shortcuts { class_named, field_named }
 
@@ -18,15 +19,6 @@ fn main() {
   })
 
   check_eight_fields("eight texts of their own", (at, field, _) => :text("text {field} of {at}"))
-}
-
-fn define_creature(edit world: World) -> Class {
-  world.define("Creature", [
-    ("name", :text("ab")),
-    ("level", :int(3)),
-    ("hp", :int(20)),
-    ("pet", :object(none)),
-  ])
 }
 
 fn check_waiting_creatures() {
@@ -116,18 +108,4 @@ fn reload(edit world: World, title: Str) -> Size {
   check_time("saving {title}", 10s, () => { save = world.save() })
   check_time("loading {title}, {save.size / 1_000_000} MB", 10s, () => { world = World.load(save) })
   save.size
-}
-
-fn magic() -> Mod {
-  var mod = Mod("magic")
-  mod.add("Creature", "mana", Routine([:field("level"), :push(:int(10)), :multiply], :int(0)))
-  mod
-}
-
-fn wounds() -> Mod {
-  var mod = Mod("wounds")
-  to_float = Routine([:input, :to_float], :float(0.0))
-  mod.retype("Creature", "hp", to_float, Routine([:input, :to_int], :int(0)))
-  mod.rename("Creature", "hp", "health")
-  mod
 }

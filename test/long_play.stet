@@ -4,6 +4,7 @@
 // Usage: long_play [OBJECTS [SPREAD]], where the game's ints start below SPREAD.
 import outlive { Class, Field, Mod, Object, Op, Routine, Value, World }
 import random { Rng }
+import /support/creatures { to_float, to_int, to_text }
 import /support/scripts { report, time_of }
 import /support/shortcuts { field_named, toggle }
 
@@ -119,13 +120,11 @@ fn make_mod(number: Int) -> Mod {
   stat = number / 8
   if stat >= 4 { return mod }
 
-  to_int = Routine([:input, :to_int], :int(0))
-  to_float = Routine([:input, :to_float], :float(0.0))
   (forward, back) = match stat {
-    0 => (to_float, to_int)
+    0 => (to_float(), to_int())
     1 => (scaling(:multiply), scaling(:divide))
-    2 => (Routine([:input, :round, :to_int], :int(0)), to_float)
-    else => (Routine([:input, :to_text], :text("")), to_int)
+    2 => (Routine([:input, :round, :to_int], :int(0)), to_float())
+    else => (to_text(), to_int())
   }
 
   mod.retype(class_name(number + 6), "stat{stat}", forward, back)

@@ -1,6 +1,7 @@
 // Plays mods on a world of a million objects, checks every one, and prints how long each part took.
 import outlive { Field, Mod, Object, Routine, World }
 import random
+import /support/creatures { to_float, to_int }
 import /support/scripts { check, report, time_of }
 import /support/shortcuts { field_named }
 
@@ -108,8 +109,7 @@ fn overhaul() -> Mod {
   var mod = Mod("overhaul")
   mod.add("Creature", "mana", Routine([:field("level"), :push(:int(10)), :multiply], :int(0)))
   mod.add("Creature", "school", Routine.constant(:text("none")))
-  to_float = Routine([:input, :to_float], :float(0.0))
-  mod.retype("Creature", "health", to_float, Routine([:input, :to_int], :int(0)))
+  mod.retype("Creature", "health", to_float(), to_int())
   mod.rename("Creature", "health", "vigor")
   mod
 }

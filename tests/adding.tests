@@ -1,12 +1,12 @@
 import outlive { AccessError, BadRoutine, Conflict, FieldName, Mod, Refusal, Routine }
 import /support/shortcuts { apply, creature_field, look, spawn, write }
-import ./village { magic, village }
+import ./village { schooled_magic, village }
 
 test "an added field starts from the object's own fields, as they were when the mod came on" {
   var world = village()
   ann = spawn(edit world, "Creature")
   write(edit world, ann, "level", :int(4))
-  apply(edit world, magic())
+  apply(edit world, schooled_magic())
   write(edit world, ann, "level", :int(5))
   expect look(edit world, ann, "mana") == :int(40)
   expect look(edit world, spawn(edit world, "Creature"), "mana") == :int(10)
@@ -15,7 +15,7 @@ test "an added field starts from the object's own fields, as they were when the 
 test "a mod's fields are hidden while it's off, and come back as they were" {
   var world = village()
   ann = spawn(edit world, "Creature")
-  apply(edit world, magic())
+  apply(edit world, schooled_magic())
   write(edit world, ann, "school", :text("fire"))
   mana = creature_field(world, "mana")
 
@@ -32,7 +32,7 @@ test "a mod's fields are hidden while it's off, and come back as they were" {
 test "an object meets a mod even if nothing touches it, but not if it was made afterward" {
   var world = village()
   ann = spawn(edit world, "Creature")
-  apply(edit world, magic())
+  apply(edit world, schooled_magic())
   world.switch_off("magic")
   bo = spawn(edit world, "Creature")
   for each_one in [ann, bo] { write(edit world, each_one, "level", :int(7)) }
@@ -58,7 +58,7 @@ test "references lead to the same objects, whichever of them is converted first"
 test "two mods that add one name can take turns, and each keeps its own data" {
   var world = village()
   ann = spawn(edit world, "Creature")
-  apply(edit world, magic())
+  apply(edit world, schooled_magic())
   var rival = Mod("rival")
   rival.add("Item", "charge", Routine.constant(:int(0)))
   rival.add("Creature", "mana", Routine.constant(:float(0.5)))
@@ -83,7 +83,10 @@ test "two mods that add one name can take turns, and each keeps its own data" {
 }
 
 test "a mod with a mistake isn't installed, and can be once that's mended" {
-  var world = village(), ghost = magic(), twice = magic(), unsound = magic()
+  var world = village()
+  var ghost = schooled_magic()
+  var twice = schooled_magic()
+  var unsound = schooled_magic()
   ghost.add("Ghost", "chill", Routine.constant(:int(1)))
   expect world.install(ghost) fails Refusal.no_such_class("Ghost")
 
@@ -102,7 +105,7 @@ test "a mod with a mistake isn't installed, and can be once that's mended" {
   expect world.install(Mod("")) fails Refusal.unnamed_mod
   expect world.switch_on("magic") fails Refusal.not_installed("magic")
   expect world.switch_off("magic") fails Refusal.not_installed("magic")
-  apply(edit world, magic())
+  apply(edit world, schooled_magic())
   expect world.install(Mod("magic")) fails Refusal.mod_exists("magic")
 }
 

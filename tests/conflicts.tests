@@ -1,25 +1,20 @@
 // Which mods can change one field together.
-import outlive { Mod, Routine, World }
+import outlive { Mod, World }
+import /support/creatures { making_float, needing, renaming, to_float, to_text }
 import /support/shortcuts { apply, look }
-import ./village { conflict, needing, one_creature, renaming }
+import ./village { conflict, one_creature }
 
-fn to_float(take mod: Mod) -> Mod {
-  forward = Routine([:input, :to_float], :float(0.0))
-  mod.retype("Creature", "hp", forward, Routine([:input, :to_int], :int(0)))
-  mod
-}
-
-fn to_text(take mod: Mod) -> Mod {
-  forward = Routine([:input, :to_text], :text(""))
-  mod.retype("Creature", "hp", forward, Routine([:input, :to_float], :float(0.0)))
+// Retypes `hp` again, once it's a float.
+fn making_text(take mod: Mod) -> Mod {
+  mod.retype("Creature", "hp", to_text(), to_float())
   mod
 }
 
 test "a mod can't repeat another's retype and go further, whichever comes on first" {
   var world = World()
   ann = one_creature(edit world)
-  world.install(to_float(Mod("a")))
-  world.install(to_text(to_float(Mod("b"))))
+  world.install(making_float(Mod("a"), "hp"))
+  world.install(making_text(making_float(Mod("b"), "hp")))
   (first, second) = each(("a", "b"), ("b", "a"))
   world.switch_on(first)
   expect world.switch_on(second) fails (conflict("hp", "a", "b", :retypes))
@@ -29,8 +24,8 @@ test "a mod can't repeat another's retype and go further, whichever comes on fir
 test "to retype a field again, it isn't enough to need one of the mods that retyped it" {
   var world = World()
   ann = one_creature(edit world)
-  for name in ["a", "b"] { apply(edit world, to_float(Mod(name))) }
-  world.install(needing(to_text(Mod("c")), "b"))
+  for name in ["a", "b"] { apply(edit world, making_float(Mod(name), "hp")) }
+  world.install(needing(making_text(Mod("c")), "b"))
   expect world.switch_on("c") fails (conflict("hp", "a", "c", :retypes))
   world.switch_off("a")
   world.switch_on("c")
@@ -41,9 +36,9 @@ test "to retype a field again, it isn't enough to need one of the mods that rety
 test "a mod can retype a field again if it needs them all, even through another mod" {
   var world = World()
   ann = one_creature(edit world)
-  for name in ["a", "b"] { apply(edit world, to_float(Mod(name))) }
+  for name in ["a", "b"] { apply(edit world, making_float(Mod(name), "hp")) }
   apply(edit world, needing(needing(Mod("d"), "a"), "b"))
-  apply(edit world, needing(to_text(Mod("e")), "d"))
+  apply(edit world, needing(making_text(Mod("e")), "d"))
   expect look(edit world, ann, "hp") == :text("20")
 }
 
@@ -55,6 +50,6 @@ test "the same goes for renaming a field again, and a retype beside that is fine
   expect world.switch_on("r") fails (conflict("health", "p", "r", :renames))
   world.switch_off("p")
   world.switch_on("r")
-  apply(edit world, to_float(Mod("a")))
+  apply(edit world, making_float(Mod("a"), "hp"))
   expect look(edit world, ann, "life") == :float(20.0)
 }

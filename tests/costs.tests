@@ -3,14 +3,13 @@
 import outlive { Mod, Op, Routine }
 import random
 import sim
+import /support/creatures { making_float, needing }
 import /support/shortcuts { apply, creature_field, look, spawn, try_toggle }
-import ./village { magic, needing, village }
+import ./village { schooled_magic, village }
 
 // Has a column of every kind that's worked out, a constant and a retype.
 fn overhaul() -> Mod {
-  var mod = Mod("overhaul")
-  to_float = Routine([:input, :to_float], :float(0.0))
-  mod.retype("Creature", "health", to_float, Routine([:input, :to_int], :int(0)))
+  var mod = making_float(Mod("overhaul"), "health")
   mod.add("Creature", "luck", Routine.constant(:int(3)))
   mod.add("Creature", "fame", Routine([:field("level"), :push(:int(1 << 40)), :add], :int(0)))
   mod.add("Creature", "reach", Routine([:field("level"), :to_float], :float(0.0)))
@@ -61,7 +60,7 @@ test "a routine that pushes many texts and then joins them takes memory in propo
 test "a reset leaves objects waiting if they had yet to be given the mod's fields" {
   var world = village()
   for _ in 0..10 { _ = spawn(edit world, "Creature") }
-  apply(edit world, magic())
+  apply(edit world, schooled_magic())
   apply(edit world, overhaul())
   world.switch_off("overhaul")
   world.reset("overhaul")
@@ -108,7 +107,7 @@ fn bytes_to_reset(mod: Mod, is_needed: Bool, seed: u64, reads: Size) -> Int {
 
 test "no kind of reset goes over all of a class's fields afresh for each layout" {
   set_time_limit(120s)
-  (mod, is_needed, seed) = (each(magic(), overhaul()), each(false, true), u64(each(1..=3)))
+  (mod, is_needed, seed) = (each(schooled_magic(), overhaul()), each(false, true), u64(each(1..=3)))
 
   // Anything that's made for each of the 500 columns takes a byte at least.
   expect bytes_to_reset(mod, is_needed, seed, 5) - bytes_to_reset(mod, is_needed, seed, 0)

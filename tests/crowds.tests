@@ -2,7 +2,7 @@
 import outlive { AccessError }
 import random
 import /support/shortcuts { apply, creature_field, spawn }
-import ./village { magic, village }
+import ./village { schooled_magic, village }
 
 test "scripts that follow references through a crowd get the right objects, frame after frame" {
   var world = village(), rng = random.new(1)
@@ -17,7 +17,7 @@ test "scripts that follow references through a crowd get the right objects, fram
 
   gone = crowd[active[0] + 1]
   expect world.remove(gone)
-  apply(edit world, magic())
+  apply(edit world, schooled_magic())
   mana = creature_field(world, "mana")
   for frame in 0..6 {
     if frame == 3 {

@@ -1,12 +1,12 @@
 import outlive { Mod, World }
 import /support/shortcuts { apply, spawn }
-import ./village { magic, village }
+import ./village { schooled_magic, village }
 
 test "an id finds its object until that's removed, and never the one that takes its place" {
   var world = village()
   ann = spawn(edit world, "Creature")
   sword = spawn(edit world, "Item")
-  apply(edit world, magic())
+  apply(edit world, schooled_magic())
   expect world.find(ann.id()) == ann and world.find(sword.id()) == sword
 
   expect world.remove(ann)
@@ -44,7 +44,7 @@ test "a class's objects are each listed once, and aren't converted" {
   creatures = List.filled_by(3, _ => world.spawn(creature))
   _ = spawn(edit world, "Item")
   expect world.remove(creatures[1])
-  apply(edit world, magic())
+  apply(edit world, schooled_magic())
   expect world.objects(creature) == [creatures[0], creatures[2]]
   expect world.outdated_count() == 2
 }

@@ -1,18 +1,19 @@
 import outlive { Mod, Refusal, Routine, Value, World }
+import /support/creatures { needing }
 import /support/shortcuts { apply, look, spawn, write }
-import ./village { magic, needing, village }
+import ./village { schooled_magic, village }
 
 test "installing the very same mod again does nothing, whether it's on or off" {
   var world = village()
   ann = spawn(edit world, "Creature")
-  apply(edit world, magic())
+  apply(edit world, schooled_magic())
   write(edit world, ann, "mana", :int(33))
-  world.install(magic())
+  world.install(schooled_magic())
   expect world.is_on("magic") and world.mod_names() == ["magic"] and world.outdated_count() == 0
   expect look(edit world, ann, "mana") == :int(33)
 
   world.switch_off("magic")
-  world.install(magic())
+  world.install(schooled_magic())
   expect not world.is_on("magic")
 }
 

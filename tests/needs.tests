@@ -1,11 +1,12 @@
 import outlive { FieldName, Mod, Refusal, Routine }
+import /support/creatures { needing, renaming }
 import /support/shortcuts { apply, look, spawn }
-import ./village { conflict, magic, needing, renaming, village }
+import ./village { conflict, schooled_magic, village }
 
 test "a mod sees the fields of the mods that it needs, and of theirs, but no others" {
   var world = village(), archmage = needing(Mod("archmage"), "souls")
   ann = spawn(edit world, "Creature")
-  apply(edit world, magic())
+  apply(edit world, schooled_magic())
   expect world.install(renaming("souls", "mana", "soul")) fails Refusal.no_such_field(FieldName {
     class: "Creature",
     field: "mana",
@@ -25,7 +26,7 @@ test "a mod is only on while those that it needs are" {
   var world = village()
   souls = needing(renaming("souls", "mana", "soul"), "magic")
   expect world.install(souls) fails Refusal.not_installed("magic")
-  world.install(magic())
+  world.install(schooled_magic())
   world.install(souls)
   expect world.switch_on("souls") fails Refusal.needs("magic")
   world.switch_on("magic")
@@ -48,7 +49,7 @@ test "a mod can change a field again if it needs the mod that changed it first" 
 test "a mod can't be switched off if that would give two fields one name" {
   var world = village(), rival = Mod("rival")
   rival.add("Creature", "mana", Routine.constant(:int(0)))
-  apply(edit world, magic())
+  apply(edit world, schooled_magic())
   apply(edit world, needing(renaming("souls", "mana", "soul"), "magic"))
   apply(edit world, rival)
   expect world.switch_off("souls") fails (conflict("mana", "magic", "rival", :same_name))
@@ -59,7 +60,7 @@ test "a mod can't need two mods that conflict over a class that it changes" {
   var world = village()
   world.install(renaming("vigor", "health", "vigor"))
   world.install(renaming("life", "health", "life"))
-  expect world.install(needing(needing(magic(), "vigor"), "life")) fails (conflict(
+  expect world.install(needing(needing(schooled_magic(), "vigor"), "life")) fails (conflict(
     "health",
     "vigor",
     "life",

@@ -1,6 +1,7 @@
-import outlive { AccessError, FieldName, Mod, Refusal, Routine, Value, World }
+import outlive { AccessError, FieldName, Mod, Refusal, Value, World }
+import /support/creatures { to_int, to_text }
 import /support/shortcuts { apply, creature_field, field_named, look, spawn, write }
-import ./village { magic, village }
+import ./village { schooled_magic, village }
 
 test "a new object has its class's values, and each object has its own" {
   var world = village()
@@ -76,7 +77,7 @@ test "a value comes out of its field as it went in" (start: Value, value: Value)
 test "the object that was just used is still checked after a removal or a switch" {
   var world = village()
   ann = spawn(edit world, "Creature")
-  apply(edit world, magic())
+  apply(edit world, schooled_magic())
   mana = creature_field(world, "mana")
   level = creature_field(world, "level")
   expect world.int(ann, mana) == 10 and world.int(ann, level) == 1
@@ -99,8 +100,7 @@ test "a class can have any number of fields" {
   for at, name in names { write(edit world, ledger, name, :int(at)) }
   retyped = each("2", "62", "63", "64", "199")
   before = field_named(world, class, retyped)
-  to_int = Routine([:input, :to_int], :int(0))
-  mod.retype("Ledger", retyped, Routine([:input, :to_text], :text("")), to_int)
+  mod.retype("Ledger", retyped, to_text(), to_int())
   apply(edit world, mod)
   for at, name in names {
     expected: Value = if name == retyped { :text(name) } else { :int(at) }

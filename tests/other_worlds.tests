@@ -1,8 +1,7 @@
 // Scripts hold on to classes and fields while the player goes back to an earlier save.
 import outlive { AccessError, ForeignClass, Mod, Routine, World }
+import /support/creatures { define_creature, magic, needing, wounds }
 import /support/shortcuts { apply, creature_field, look }
-import ./saving { define_creature, magic, wounds }
-import ./village { needing }
 
 test "a field from after a save is refused once that's loaded, even if another takes its place" {
   var world = World(), coins = Mod("coins")

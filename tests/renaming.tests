@@ -1,6 +1,7 @@
 import outlive { FieldName, Refusal, Routine }
+import /support/creatures { renaming }
 import /support/shortcuts { apply, class_named, creature_field, look, spawn, write }
-import ./village { conflict, magic, renaming, village }
+import ./village { conflict, schooled_magic, village }
 
 test "a renamed field keeps its value, and scripts that had looked it up carry on" {
   var world = village()
@@ -34,7 +35,7 @@ test "a routine reads a field by the name that its own mod knows" {
   ann = spawn(edit world, "Creature")
   write(edit world, ann, "level", :int(3))
   apply(edit world, renaming("ranks", "level", "rank"))
-  apply(edit world, magic())
+  apply(edit world, schooled_magic())
   expect look(edit world, ann, "mana") == :int(30)
 }
 
@@ -61,7 +62,7 @@ test "two mods can give one field the same name, which lasts until both are off"
 
 test "a rename can't take the name of another mod's field" {
   var world = village()
-  apply(edit world, magic())
+  apply(edit world, schooled_magic())
   world.install(renaming("odd", "speed", "mana"))
   expect world.switch_on("odd") fails (conflict("mana", "odd", "magic", :same_name))
 }

@@ -1,8 +1,8 @@
 // The hero and the wolf start their mods afresh.
 import outlive { Mod, Op, Refusal, Routine }
+import /support/creatures { needing, wounds }
 import /support/shortcuts { apply, look, write }
-import ./saving { Sitting, after_a_fight, wounds }
-import ./village { needing }
+import ./village { Sitting, after_a_fight }
 
 fn switch_on(edit sitting: Sitting, mods: [Str]) {
   for mod in mods { sitting.world.switch_on(mod) }

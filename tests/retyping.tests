@@ -1,18 +1,13 @@
 import outlive { AccessError, BadRoutine, FieldName, Mod, Op, Refusal, Routine }
+import /support/creatures { renaming, to_float, to_int, to_text }
 import /support/shortcuts { apply, creature_field, look, spawn, write }
-import ./village { conflict, magic, renaming, village }
+import ./village { conflict, schooled_magic, village }
 
 fn retyping(name: Str, field: Str, forward: Routine, back: Routine) -> Mod {
   var mod = Mod(name)
   mod.retype("Creature", field, forward, back)
   mod
 }
-
-fn to_int() -> Routine { Routine([:input, :to_int], :int(0)) }
-
-fn to_float() -> Routine { Routine([:input, :to_float], :float(0.0)) }
-
-fn to_text() -> Routine { Routine([:input, :to_text], :text("")) }
 
 test "a retyped field comes back exactly, though the way back loses its fraction" {
   var world = village()
@@ -116,7 +111,7 @@ test "another mod's routine reads a retyped field's latest value, in the kind th
   ann = spawn(edit world, "Creature")
   apply(edit world, retyping("progress", "level", to_float(), to_int()))
   write(edit world, ann, "level", :float(3.5))
-  apply(edit world, magic())
+  apply(edit world, schooled_magic())
   expect look(edit world, ann, "mana") == :int(30) and look(edit world, ann, "level") == :float(3.5)
 }
 

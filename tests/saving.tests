@@ -1,65 +1,8 @@
 // A hero and a wolf, who are each other's pets, go through saves and loads.
-import outlive { BadSave, Class, Mod, Object, Refusal, Routine, Value, World }
+import outlive { BadSave, Mod, Refusal, Routine, World }
+import /support/creatures { magic, needing, renaming, wounds }
 import /support/shortcuts { apply, listed, look, spawn, write }
-import ./village { conflict, needing, renaming }
-
-pub fn magic(factor: Int = 10) -> Mod {
-  var mod = Mod("magic")
-  mod.add("Creature", "mana", Routine([:field("level"), :push(:int(factor)), :multiply], :int(0)))
-  mod
-}
-
-pub fn wounds(name: Str = "wounds") -> Mod {
-  var mod = Mod(name)
-  forward = Routine([:input, :to_float], :float(0.0))
-  mod.retype("Creature", "hp", forward, Routine([:input, :to_int], :int(0)))
-  mod.rename("Creature", "hp", "health")
-  mod
-}
-
-pub fn define_creature(edit world: World) -> Class {
-  world.define("Creature", [
-    ("name", :text("ab")),
-    ("level", :int(3)),
-    ("hp", :int(20)),
-    ("pet", :object(none)),
-  ])
-}
-
-pub data Sitting { world: World, hero: Object, wolf: Object }
-
-pub fn Sitting.new() -> Sitting {
-  var world = World()
-  creature = define_creature(edit world)
-  hero = world.spawn(creature)
-  wolf = world.spawn(creature)
-  write(edit world, hero, "pet", :object(wolf))
-  write(edit world, wolf, "pet", :object(hero))
-  world.install(magic())
-  world.install(wounds())
-  Sitting { world, hero, wolf }
-}
-
-pub fn Sitting.reload(edit self) {
-  @world = World.load(@world.save())
-  @hero = @world.find(@hero.id()) else panic("the hero is lost")
-  @wolf = @world.find(@wolf.id()) else panic("the wolf is lost")
-}
-
-// Returns the hero's field and the wolf's.
-pub fn Sitting.both(edit self, name: Str) -> (Value?, Value?) {
-  (look(edit @world, @hero, name), look(edit @world, @wolf, name))
-}
-
-// The hero has data in both mods, which are off.
-pub fn after_a_fight() -> Sitting {
-  var sitting = Sitting()
-  for mod in ["magic", "wounds"] { sitting.world.switch_on(mod) }
-  write(edit sitting.world, sitting.hero, "health", :float(12.75))
-  write(edit sitting.world, sitting.hero, "mana", :int(33))
-  for mod in ["magic", "wounds"] { sitting.world.switch_off(mod) }
-  sitting
-}
+import ./village { Sitting, after_a_fight, conflict }
 
 test "a save keeps the data of mods that are off" {
   var sitting = after_a_fight()

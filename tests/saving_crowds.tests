@@ -1,6 +1,7 @@
 // Saves of many objects. These count bytes, and test/large_saves.stet measures the time.
 import outlive { Mod, Object, Routine, Value, World }
 import sim
+import /support/creatures { making_float }
 import /support/shortcuts { apply, creature_field, look, spawn, write }
 import ./model { is_exactly }
 import ./village { village }
@@ -77,10 +78,8 @@ test "a mod's constants take no room for each object, in a save or after it" {
 }
 
 test "values and marks are kept on every page" {
-  var world = village(), mod = Mod("halves")
+  var world = village(), mod = making_float(Mod("halves"), "level")
   creatures = crowd(edit world)
-  to_int = Routine([:input, :to_int], :int(0))
-  mod.retype("Creature", "level", Routine([:input, :to_float], :float(0.0)), to_int)
   mod.add("Creature", "rival", Routine.constant(:object(none)))
   apply(edit world, mod)
 

@@ -1,8 +1,9 @@
 // What a save keeps of a world's classes and mods.
 import outlive { Mod, Op, Refusal, Routine, World }
 import sim
+import /support/creatures { needing, renaming }
 import /support/shortcuts { apply, look, spawn }
-import ./village { conflict, magic, needing, renaming, village }
+import ./village { conflict, schooled_magic, village }
 
 test "an empty world can be saved" {
   loaded = World.load(World().save())
@@ -12,7 +13,7 @@ test "an empty world can be saved" {
 test "a loaded world has the same classes and mods, with the same ones on" {
   var world = village()
   world.install(renaming("ranks", "level", "rank"))
-  apply(edit world, magic())
+  apply(edit world, schooled_magic())
   _ = world.define("Door", [])
   apply(edit world, needing(renaming("spirits", "mana", "spirit"), "magic"))
 
@@ -21,7 +22,7 @@ test "a loaded world has the same classes and mods, with the same ones on" {
   expect loaded.mod_names() == ["ranks", "magic", "spirits"]
   expect loaded.mod_names().map(name => loaded.is_on(name)) == [false, true, true]
   expect loaded.switch_off("magic") fails Refusal.needed_by("spirits")
-  expect loaded.install(magic()) succeeds
+  expect loaded.install(schooled_magic()) succeeds
   ann = spawn(edit loaded, "Creature")
   expect look(edit loaded, ann, "name") == :text("Peasant")
   expect look(edit loaded, ann, "spirit") == :int(10)
@@ -30,7 +31,7 @@ test "a loaded world has the same classes and mods, with the same ones on" {
 test "mods stay on even if they couldn't come on in the order that they were installed" {
   var world = village(), potions = Mod("potions")
   potions.add("Creature", "mana", Routine.constant(:int(1)))
-  apply(edit world, magic())
+  apply(edit world, schooled_magic())
   world.install(potions)
   apply(edit world, needing(renaming("spirits", "mana", "spirit"), "magic"))
   world.switch_on("potions")

@@ -1,6 +1,7 @@
 // How much a world can declare. test/heavy_saves.stet loads the costliest worlds that fit.
 import outlive { Mod, Routine, Value, World }
-import ./village { needing, one_creature, renaming }
+import /support/creatures { needing, renaming }
+import ./village { one_creature }
 
 fn adding(name: Str, fields: [Text]) -> Mod {
   var mod = Mod(name)
