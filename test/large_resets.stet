@@ -1,16 +1,17 @@
-// Resets mods among a million Creatures and many other mods, and checks what that costs.
+// Resets mods among a million Creatures, and checks what that costs.
 import outlive { Field, Mod, Object, Routine, World }
 import random
 import unix { Process }
-import /support/creatures { define_creature, making_float }
+import /support/creatures { define_creature, magic, making_float, wounds }
 import /support/scripts { check, check_time, report }
-import /support/shortcuts { apply, class_named, creature_field, listed }
+import /support/shortcuts { apply, class_named, creature_field, field_named, listed }
 
 const count = 1_000_000
 
 fn main() {
   // This goes by the program's peak memory, so it has to come first.
   check_texts()
+  check_magic_and_wounds()
   check_waiting_mods_that_are_off()
   check_waiting_mods_that_read_hp()
   check_many_switches()
@@ -40,6 +41,45 @@ fn check_texts() {
   report("peak memory after each, in MB", "{peaks}")
   check(peaks[3] * 3 <= peaks[0] * 4, "the texts' memory wasn't freed")
   check(objects[..2].map(object => world.text(object, name)) == ["Ann", "ab"], "a name is wrong")
+}
+
+fn check_magic_and_wounds() {
+  var world = World()
+  creature = define_creature(edit world)
+  (hero, _) = (world.spawn(creature), world.spawn(creature))
+  for mod in [magic(), wounds()] { world.install(mod) }
+  for mod in world.mod_names() { world.switch_on(mod) }
+  (health, mana) = (field_named(world, creature, "health"), field_named(world, creature, "mana"))
+  world.set_float(hero, health, 12.75)
+  world.set_int(hero, mana, 33)
+  for mod in world.mod_names() { world.switch_off(mod) }
+  hp = field_named(world, creature, "hp")
+  for _ in 0..count - 2 { _ = world.spawn(creature) }
+  (creatures, size) = (world.objects(creature), world.save().size)
+
+  world.switch_on("magic")
+  for object in creatures { world.set_int(object, mana, 1_000_000) }
+  world.switch_off("magic")
+  check(creatures.sum(object => world.int(object, hp)) == 19_999_992, "the hp is wrong")
+  reset(edit world, "magic", "nothing to convert back")
+  check_save_size(world, size)
+  world.switch_on("magic")
+  check(creatures.sum(object => world.int(object, mana)) == 30_000_000, "the mana is wrong")
+
+  // This time every object has a value that has yet to be converted back.
+  with_mana = world.save().size
+  world.switch_on("wounds")
+  for object in creatures { world.set_float(object, health, 7.5) }
+  world.switch_off("wounds")
+  reset(edit world, "wounds", "every value to convert back")
+  check_save_size(world, with_mana)
+  world.switch_on("wounds")
+  check(creatures.all(object => world.float(object, health) == 7.0), "the health is wrong")
+}
+
+// `size` is that of a save without the data of the mod that was reset.
+fn check_save_size(world: World, size: Size) {
+  check((world.save().size - size).abs() < size / 100, "the data still takes room")
 }
 
 fn check_waiting_mods_that_are_off() {

@@ -1,4 +1,4 @@
-// Saves, loads and resets worlds of a million objects, checks every one, and prints what that took.
+// Saves and loads worlds of a million objects, checks every one, and prints what that took.
 import outlive { Object, Value, World }
 import /support/creatures { define_creature, magic, wounds }
 import /support/scripts { check, check_time }
@@ -8,7 +8,6 @@ const count = 1_000_000
 
 fn main() {
   check_waiting_creatures()
-  check_resets()
   check_eight_fields("fields of every kind", (at, field, objects) => match field {
     0 => :text("Peasant {at}")
     1 | 2 => :int(at * field)
@@ -38,44 +37,6 @@ fn check_waiting_creatures() {
   mana = field_named(world, creature, "mana")
   total = world.objects(creature).sum(object => world.int(object, mana))
   check(total == 494_998_090, "the mana is wrong")
-}
-
-fn check_resets() {
-  var world = World()
-  creature = define_creature(edit world)
-  (hero, _) = (world.spawn(creature), world.spawn(creature))
-  for mod in [magic(), wounds()] { world.install(mod) }
-  for mod in world.mod_names() { world.switch_on(mod) }
-  (health, mana) = (field_named(world, creature, "health"), field_named(world, creature, "mana"))
-  world.set_float(hero, health, 12.75)
-  world.set_int(hero, mana, 33)
-  for mod in world.mod_names() { world.switch_off(mod) }
-  hp = field_named(world, creature, "hp")
-  for _ in 0..count - 2 { _ = world.spawn(creature) }
-  (creatures, size) = (world.objects(creature), world.save().size)
-
-  world.switch_on("magic")
-  for object in creatures { world.set_int(object, mana, 1_000_000) }
-  world.switch_off("magic")
-  check(creatures.sum(object => world.int(object, hp)) == 19_999_992, "the hp is wrong")
-  reset(edit world, "magic", size)
-  world.switch_on("magic")
-  check(creatures.sum(object => world.int(object, mana)) == 30_000_000, "the mana is wrong")
-
-  // This time every object has a value that has yet to be converted back.
-  with_mana = world.save().size
-  world.switch_on("wounds")
-  for object in creatures { world.set_float(object, health, 7.5) }
-  world.switch_off("wounds")
-  reset(edit world, "wounds", with_mana)
-  world.switch_on("wounds")
-  check(creatures.all(object => world.float(object, health) == 7.0), "the health is wrong")
-}
-
-// `size` is that of a save without the mod's data.
-fn reset(edit world: World, mod: Str, size: Size) {
-  check_time("resetting {mod}", 2s, () => world.reset(mod))
-  check((world.save().size - size).abs() < size / 100, "the data still takes room")
 }
 
 // `value_of` takes an object's position, a field's, and all the objects.
