@@ -1,11 +1,11 @@
 // The Creature and the mods that tests and scripts share.
 import outlive { Class, Mod, Routine, World }
 
-pub fn define_creature(edit world: World) -> Class {
+pub fn define_creature(edit world: World, hp: Int = 20) -> Class {
   world.define("Creature", [
     ("name", :text("ab")),
     ("level", :int(3)),
-    ("hp", :int(20)),
+    ("hp", :int(hp)),
     ("pet", :object(none)),
   ])
 }
@@ -20,6 +20,12 @@ pub fn to_text() -> Routine { Routine([:input, :to_text], :text("")) }
 pub fn magic(factor: Int = 10) -> Mod {
   var mod = Mod("magic")
   mod.add("Creature", "mana", Routine([:field("level"), :push(:int(factor)), :multiply], :int(0)))
+  mod
+}
+
+pub fn coins(name: Str = "coins") -> Mod {
+  var mod = Mod(name)
+  mod.add("Creature", "gold", Routine.constant(:int(500)))
   mod
 }
 

@@ -1,5 +1,5 @@
-import outlive { AccessError, BadRoutine, Conflict, FieldName, Mod, Refusal, Routine }
-import /support/shortcuts { apply, creature_field, look, spawn, write }
+import outlive { AccessError, BadRoutine, Conflict, FieldName, Mod, Op, Refusal, Routine, World }
+import /support/shortcuts { apply, creature_field, field_named, look, spawn, write }
 import ./village { schooled_magic, village }
 
 test "an added field starts from the object's own fields, as they were when the mod came on" {
@@ -130,4 +130,26 @@ test "objects don't share a text that was made from different references" {
   apply(edit world, gossip)
   expect look(edit world, ann, "likes_ann") == :text("false")
   expect look(edit world, bo, "likes_ann") == :text("true")
+}
+
+test "min and max choose an operand, the left one beside a NaN, but a sum has to be finite" {
+  var world = World(), mod = Mod("sums")
+  (one, nan, inf) = (1.0, 0.0 / 0.0, F64.infinity())
+  class = world.define("Orb", [("one", :float(one)), ("nan", :float(nan)), ("inf", :float(inf))])
+  orb = world.spawn(class)
+  cases: List<(Str, Str, Op, F64)> = [
+    ("nan", "one", :min, nan),
+    ("one", "nan", :min, one),
+    ("one", "nan", :max, one),
+    ("one", "inf", :max, inf),
+    ("one", "inf", :add, -1.0),
+  ]
+  for at, (left, right, op, _) in cases {
+    mod.add("Orb", "{at}", Routine([:field(left), :field(right), op], :float(-1.0)))
+  }
+
+  apply(edit world, mod)
+  for at, (_, _, _, expected) in cases {
+    expect world.float(orb, field_named(world, class, "{at}")).bits() == expected.bits()
+  }
 }

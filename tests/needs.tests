@@ -1,5 +1,5 @@
-import outlive { FieldName, Mod, Refusal, Routine }
-import /support/creatures { needing, renaming }
+import outlive { FieldName, Mod, Refusal, Routine, World }
+import /support/creatures { define_creature, needing, renaming }
 import /support/shortcuts { apply, look, spawn }
 import ./village { conflict, schooled_magic, village }
 
@@ -66,4 +66,22 @@ test "a mod can't need two mods that conflict over a class that it changes" {
     "life",
     :renames,
   ))
+}
+
+test "it can if it changes nothing there, though it can never be on" {
+  var world = World()
+  _ = world.spawn(define_creature(edit world))
+  world.install(renaming("lives", "hp", "life"))
+  world.install(renaming("vigor", "hp", "vigor"))
+  world.install(needing(needing(Mod("bundle"), "lives"), "vigor"))
+  world.switch_on("lives")
+  (unmet, clash) = (Refusal.needs("vigor"), conflict("hp", "lives", "vigor", :renames))
+  expect world.switch_on("bundle") fails (unmet)
+  expect world.switch_on("vigor") fails (clash)
+  expect "{unmet}" == "the mod vigor has to be switched on first"
+  expect "{clash}" == "Creature.hp: the mods lives and vigor give it different names"
+
+  loaded = World.load(world.save())
+  expect loaded.mod_names() == ["lives", "vigor", "bundle"]
+  expect loaded.mod_names().filter(mod => loaded.is_on(mod)) == ["lives"]
 }

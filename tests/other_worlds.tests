@@ -1,10 +1,10 @@
 // Scripts hold on to classes and fields while the player goes back to an earlier save.
-import outlive { AccessError, ForeignClass, Mod, Routine, World }
-import /support/creatures { define_creature, magic, needing, wounds }
-import /support/shortcuts { apply, creature_field, look }
+import outlive { AccessError, ForeignClass, Mod, Object, World }
+import /support/creatures { coins, define_creature, magic, needing, wounds }
+import /support/shortcuts { apply, creature_field, listed, look }
 
 test "a field from after a save is refused once that's loaded, even if another takes its place" {
-  var world = World(), coins = Mod("coins")
+  var world = World()
   id = world.spawn(define_creature(edit world)).id()
   save = world.save()
   apply(edit world, magic())
@@ -15,8 +15,7 @@ test "a field from after a save is refused once that's loaded, even if another t
   expect world.int(hero, mana) fails AccessError.foreign_field
   expect world.set_int(hero, mana, 0) fails AccessError.foreign_field
 
-  coins.add("Creature", "gold", Routine.constant(:int(500)))
-  apply(edit world, coins)
+  apply(edit world, coins())
   for _ in 0..2 {
     expect world.int(hero, mana) fails AccessError.foreign_field
     expect world.set_int(hero, mana, 0) fails AccessError.foreign_field
@@ -75,3 +74,34 @@ test "a mod isn't the same if one that it needs is different" {
   mana = creature_field(worlds[1], "mana")
   expect world.int(try world.find("0.0.1"), mana) fails AccessError.foreign_field
 }
+
+// Returns a world that has been saved and loaded, with a hero and these mods.
+fn loaded_with(mods: [Mod], on: [Str], hp: Int = 20) -> World {
+  var world = World()
+  _ = world.spawn(define_creature(edit world, hp))
+  for mod in mods { world.install(mod) }
+  for mod in on { world.switch_on(mod) }
+  World.load(world.save())
+}
+
+test "a world that was made separately takes a field only if it declared the same, in order" {
+  var home = World()
+  _ = home.spawn(define_creature(edit home))
+  apply(edit home, magic())
+  home.install(coins())
+  (mana, level) = (creature_field(home, "mana"), creature_field(home, "level"))
+
+  var reordered = loaded_with([coins(), magic()], ["magic"])
+  expect reordered.int(hero_of(reordered), mana) fails AccessError.foreign_field
+  expect reordered.int(hero_of(reordered), level) == 3
+
+  var fewer = loaded_with([magic()], [])
+  expect fewer.int(hero_of(fewer), mana) fails AccessError.field_is_off
+  fewer.switch_on("magic")
+  expect fewer.int(hero_of(fewer), mana) == 30
+
+  var tougher = loaded_with([], [], hp: 21)
+  expect tougher.int(hero_of(tougher), level) fails AccessError.foreign_field
+}
+
+fn hero_of(world: World) -> Object { listed(world, "Creature")[0] }

@@ -1,5 +1,5 @@
-import outlive { FieldName, Refusal, Routine }
-import /support/creatures { renaming }
+import outlive { FieldName, Refusal, Routine, World }
+import /support/creatures { define_creature, renaming }
 import /support/shortcuts { apply, class_named, creature_field, look, spawn, write }
 import ./village { conflict, schooled_magic, village }
 
@@ -78,4 +78,13 @@ test "a rename needs a field, and a free name" {
     class: "Creature",
     field: "level",
   })
+}
+
+test "a mod that renames a field and renames it back hasn't renamed it" {
+  var world = World(), detour = renaming("detour", "hp", "spare")
+  hero = world.spawn(define_creature(edit world))
+  detour.rename("Creature", "spare", "hp")
+  for mod in [detour, renaming("lives", "hp", "life")] { world.install(mod) }
+  for mod in world.mod_names() { world.switch_on(mod) }
+  expect world.outdated_count() == 0 and look(edit world, hero, "life") == :int(20)
 }

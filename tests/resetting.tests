@@ -1,8 +1,8 @@
 // The hero and the wolf start their mods afresh.
-import outlive { Mod, Op, Refusal, Routine }
-import /support/creatures { needing, wounds }
+import outlive { Mod, Op, Refusal, Routine, World }
+import /support/creatures { coins, define_creature, needing, wounds }
 import /support/shortcuts { apply, look, write }
-import ./village { Sitting, after_a_fight }
+import ./village { Sitting, after_a_fight, conflict }
 
 fn switch_on(edit sitting: Sitting, mods: [Str]) {
   for mod in mods { sitting.world.switch_on(mod) }
@@ -133,4 +133,23 @@ test "a hidden value that the mod's routine was due to read has still moved on" 
   write(edit sitting.world, sitting.hero, "level", :int(0))
   sitting.world.switch_off("tens")
   expect sitting.both("level") == (:int(0), :int(3))
+}
+
+test "two mods that add a field alike each have their own, and a reset forgets only one" {
+  var world = World()
+  hero = world.spawn(define_creature(edit world))
+  for name in ["coins", "purse"] { world.install(coins(name)) }
+  world.switch_on("coins")
+  write(edit world, hero, "gold", :int(7))
+  refusal = conflict("gold", "coins", "purse", :same_name)
+  expect world.switch_on("purse") fails (refusal)
+  expect "{refusal}" == "Creature.gold: the mods coins and purse each have a field of that name"
+
+  world.switch_off("coins")
+  world.switch_on("purse")
+  expect look(edit world, hero, "gold") == :int(500)
+  world.switch_off("purse")
+  world.reset("purse")
+  world.switch_on("coins")
+  expect look(edit world, hero, "gold") == :int(7)
 }
