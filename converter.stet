@@ -1,8 +1,8 @@
 // Carries out plans. A column's routines are linked once, and every plan uses them.
+import ./columns { Column }
 import ./machine { Linked, Machine }
 import ./plans { Step }
 import ./rows { Rows, Slot }
-import ./schema { Column }
 import ./texts { Texts }
 import ./values { Object }
 

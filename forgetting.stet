@@ -3,16 +3,32 @@
 //
 // A row can take those early, for the reason given in plans.stet: each step brings one column in
 // line with the field's newest, and that changes what no other column comes to.
-import ./layouts { Layout }
+import ./columns { Column, heir_of }
+import ./layouts { Layout, Layouts }
 import ./plans { Gap, Plan, Step }
-import ./schema { Column }
 
-// The column that takes a field's newest one's place, which is the nearest kept one at or above it.
-// Returns none if the whole field is forgotten.
-internal fn heir_of(column: Size, columns: [Column], kept: [Bool]) -> Size? {
-  var heir = column
-  while not kept[heir] { heir = try columns[heir].parent() }
-  heir
+// The steps that a class's rows have to take before all but the kept columns are forgotten, for
+// each layout that has any. A row may have a field's latest value in one of the others, or be due
+// to meet a routine of one that brings a hidden column in line. Either shows as a step that its
+// plan would lose.
+internal fn urgent_steps(
+  layouts: Layouts,
+  class: Size,
+  columns: [Column],
+  kept: [Bool],
+) -> Map<u32, List<Step>> {
+  var forgetting = Forgetting(columns, kept, layouts.classes[class].last_live)
+  var urgent = Map<u32, List<Step>>(), known = Map<Outline, List<Step>>()
+  if forgetting.tangled.is_empty() { return urgent }
+  for id in layouts.in_use(class) {
+    if layouts.ready(id) != 0 { continue }
+    outline = forgetting.outline(layouts.all[id])
+    if not known.has(outline) { known[outline] = outline.lost_steps(columns, kept) }
+    steps = known[outline]
+    if not steps.is_empty() { urgent[id] = steps }
+  }
+
+  urgent
 }
 
 // A first value that reads some tangled columns, and the last version in which its field was on.
@@ -27,7 +43,7 @@ type Need = unneeded | until_reset | lasting
 
 // One class's reset. A class may have thousands of columns in tens of thousands of layouts, so
 // planning each layout would take seconds. But few columns matter, and most layouts agree on those.
-internal type Forgetting {
+type Forgetting {
   columns: [Column],
   kept: [Bool],
   last_live: List<Int>,
@@ -35,17 +51,12 @@ internal type Forgetting {
   tangled: List<Size>,
   is_tangled: List<Bool>,
   readers: List<Reader>,
-  known: Map<Outline, List<Step>> = Map(),
   // `outline` fills these in afresh for each layout.
   is_held: List<Bool>,
   needs: List<Need>,
 }
 
-internal fn Forgetting.new(
-  columns: [Column],
-  kept: [Bool],
-  take last_live: List<Int>,
-) -> Forgetting {
+fn Forgetting.new(columns: [Column], kept: [Bool], take last_live: List<Int>) -> Forgetting {
   last_live.grow_to(columns.size, 0)
   is_tangled = tangled_columns(columns, kept)
   var tangled = List<Size>(), readers = Map<Size, Reader>()
@@ -84,16 +95,6 @@ fn tangled_columns(columns: [Column], kept: [Bool]) -> List<Bool> {
   columns.map(column => kept[column.root] and retyped.has(column.root) and feeding.has(column.root))
 }
 
-// The steps that a layout's rows have to take before all but the kept columns are forgotten. They
-// may have a field's latest value in one of the others, or be due to meet a routine of one that
-// brings a hidden column in line. Either shows as a step that their plan would lose.
-internal fn Forgetting.urgent_steps(edit self, layout: Layout) -> List<Step> {
-  if @tangled.is_empty() { return [] }
-  outline = @outline(layout)
-  if not @known.has(outline) { @known[outline] = outline.urgent_steps(@columns, @kept) }
-  @known[outline]
-}
-
 fn Forgetting.outline(edit self, layout: Layout) -> Outline {
   @is_held.fill(false)
   for column in layout.columns { @is_held[column] = true }
@@ -117,7 +118,8 @@ fn Forgetting.outline(edit self, layout: Layout) -> Outline {
   }
 }
 
-fn Outline.urgent_steps(self, columns: [Column], kept: [Bool]) -> List<Step> {
+// The steps that the plan has now and won't have after the reset, and those that they read from.
+fn Outline.lost_steps(self, columns: [Column], kept: [Bool]) -> List<Step> {
   // A column that a row doesn't hold yet comes out the same whenever it's made.
   claim every step in result { step is not :make(_) }
 

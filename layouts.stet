@@ -3,11 +3,10 @@
 // A class gets a new version whenever its live columns change, and that makes all its layouts
 // outdated. One version can have several layouts, since an object keeps the columns of just those
 // switched-off mods that it has met. A column has the same slot in every layout.
-import ./forgetting { heir_of }
+import ./columns { Column, heir_of }
 import ./grid { Width }
 import ./plans { Gap, Plan, Step }
 import ./rows { Slot, cells_for, header_cells }
-import ./schema { Column }
 import ./values { Kind }
 
 // A plan's steps, and the layout that they lead to.

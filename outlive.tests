@@ -2,9 +2,9 @@
 import random
 import /support/creatures { to_int, to_text }
 import /support/shortcuts { field_named }
+import ./columns { Column }
 import ./layouts { ClassLayouts }
 import ./memo { max_entries }
-import ./schema { Column }
 import ./tests/random_play { play, play_in_crowd }
 import ./tests/tangles { tangled_world }
 import ./texts { is_counted }

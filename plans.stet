@@ -10,7 +10,7 @@
 // plan_laws.stet proves that.
 part plan_laws, proofs/plans
 
-import ./schema { Column }
+import ./columns { Column }
 
 // Each is named for the column whose routine it runs.
 internal type Step =

@@ -1,9 +1,8 @@
 // Resetting a mod. Its columns keep their places, but no row holds them any more.
 part of outlive
 
-import ./forgetting { Forgetting }
+import ./forgetting { urgent_steps }
 import ./pages { page_cells }
-import ./plans { Step }
 
 // Forgets the data of a mod that's off, and of the mods that need it. This can't be undone. A
 // retype that another mod shares is kept for as long as that mod has data.
@@ -98,7 +97,7 @@ spec fn World.only_forgot(self, before: World, class: u32, kept: [Bool]) -> Bool
 fn World.settle(edit self, class: u32, kept: [Bool]) {
   claim @only_forgot(old self, class, kept)
 
-  urgent = @urgent_steps(class, kept)
+  urgent = urgent_steps(@layouts, class, @schemas[class].columns, kept)
   if urgent.is_empty() { return }
   for row in 0..@rows.row_count(class) {
     invariant @only_forgot(old self, class, kept)
@@ -108,19 +107,6 @@ fn World.settle(edit self, class: u32, kept: [Bool]) {
       @converter.run(steps, object, edit @rows, edit @texts)
     }
   }
-}
-
-// For each of a class's layouts that has any.
-fn World.urgent_steps(self, class: u32, kept: [Bool]) -> Map<u32, List<Step>> {
-  var forgetting = Forgetting(@schemas[class].columns, kept, @layouts.classes[class].last_live)
-  var urgent = Map<u32, List<Step>>()
-  for layout in @layouts.in_use(class) {
-    if @layouts.ready(layout) != 0 { continue }
-    steps = forgetting.urgent_steps(@layouts.all[layout])
-    if not steps.is_empty() { urgent[layout] = steps }
-  }
-
-  urgent
 }
 
 // The rows where a column of texts may not be blank, each as a start and an end.

@@ -1,8 +1,8 @@
 // What a save keeps of one class's layouts. With these, an object that was waiting gets just the
 // conversion after a load that it would have had without one.
+import ./columns { Column }
 import ./layouts { ClassLayouts, Layouts, newest_of }
 import ./refusals { BadSave }
-import ./schema { Column }
 
 // The fields are as in ClassLayouts and Layout. `last_live` has an entry for every column.
 internal data SavedLayouts { version: Int, last_live: List<Int>, in_use: List<SavedLayout> }

@@ -1,5 +1,6 @@
 // What the game and its mods have declared about one class, and which fields follow from a choice
 // of mods. It knows nothing of objects.
+import ./columns { Column, Origin, Retype }
 import ./limits { Limit }
 import ./listings { Constant, Listing }
 import ./mods { Change }
@@ -9,38 +10,6 @@ import ./values { Kind, Value }
 
 // The game's own fields are declared as if by a mod of this name, which is always on.
 internal const game = ""
-
-// A column is what one slot of an object holds. It's known by its position in `Schema.columns`, and
-// only depends on columns that come before it.
-//
-// A retype doesn't replace a field's column, but gives it a child. So a field is a tree of columns,
-// of which one at most is live. `root` is the field's first column, and stands for the field.
-internal data Column { root: Size, kind: Kind, origin: Origin }
-
-// The columns that this one is worked out from.
-internal fn Column.sources(self) -> List<Size> {
-  claim every column: Size { result.has(column) == @reads(column) }
-
-  match @origin {
-    :first(program) => program.loads
-    :retype(retype) => [retype.parent]
-  }
-}
-
-internal fn Column.parent(self) -> Size? {
-  if @origin is :retype(retype) { retype.parent } else { none }
-}
-
-internal spec fn Column.reads(self, column: Int) -> Bool {
-  match @origin {
-    :first(program) => any load in program.loads { load == column }
-    :retype(retype) => retype.parent == column
-  }
-}
-
-internal type Origin = first(Program) | retype(Retype)
-
-internal data Retype { parent: Size, forward: Program, back: Program }
 
 // One of a field's names or columns, and the mod that gave it.
 data Entry<T> { given: T, mod: Text }
