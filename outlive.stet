@@ -4,7 +4,7 @@
 
 pub module
 
-part access, packing, resets, saves
+part access, resets, saves
 
 import ./converter { Converter }
 import ./layouts { Layout, Layouts, bit_of }
@@ -16,7 +16,7 @@ import ./rows { Rows, Slot, Standing, Stored, stored_reference }
 import ./schema { Draft, Fields, Schema, game }
 import ./scout { Scout }
 import ./stamps { Stamp, Stamps, stamp_of_mod }
-import ./texts { Moves, Texts, is_counted }
+import ./texts { Texts }
 import ./trail { Spot, Trail }
 import ./values { pack_float, parse_id, unpack_float }
 

@@ -2,7 +2,7 @@
 part of outlive
 
 import ./forgetting { urgent_steps }
-import ./pages { page_cells }
+import ./held_texts { compact_texts, may_move, release_texts }
 
 // Forgets the data of a mod that's off, and of the mods that need it. This can't be undone. A
 // retype that another mod shares is kept for as long as that mod has data.
@@ -19,7 +19,8 @@ pub fn World.reset(edit self, mod: Str) fails Refusal {
 
   // Neither the game nor a mod that isn't reset loses a value, though a text may get a new number.
   claim every object: Object, slot: Slot {
-    if (old self).is_data_of(@mods_used, object, slot) and not (old self).may_move(object, slot) {
+    if (old self).is_data_of(@mods_used, object, slot)
+        and not may_move(old @layouts, old @rows, object, slot) {
       @keeps_value(old self, object, slot)
     }
   }
@@ -33,7 +34,7 @@ pub fn World.reset(edit self, mod: Str) fails Refusal {
   }
 
   for class in 0..@schemas.size {
-    // Until the texts are packed, even their numbers stay the same.
+    // Until the texts are compacted, even their numbers stay the same.
     invariant @keeps_objects(old self) and @keeps_data_of(used, old self)
 
     kept = @schemas[class].columns_of(used)
@@ -41,7 +42,7 @@ pub fn World.reset(edit self, mod: Str) fails Refusal {
   }
 
   @mods_used = used
-  @pack_texts()
+  compact_texts(@layouts, edit @rows, edit @texts)
 }
 
 // The same objects are there, and those that were up to date still are.
@@ -81,7 +82,7 @@ fn World.forget(edit self, class: u32, kept: [Bool]) {
   @layouts.forget(class, @schemas[class].columns, kept)
   for slot in @layouts.classes[class].slots.all {
     if kept[slot.column] { continue }
-    if slot.kind == :text { release_texts(class, slot, @rows, edit @texts) }
+    if slot.kind == :text { release_texts(class, slot, edit @rows, edit @texts) }
     @rows.clear_column(class, slot)
   }
 }
@@ -105,22 +106,6 @@ fn World.settle(edit self, class: u32, kept: [Bool]) {
     object = @rows.object_at(class, u32(row)) else continue
     if @is_outdated(object) and urgent.get(@rows.layout(object)) is some(steps) {
       @converter.run(steps, object, edit @rows, edit @texts)
-    }
-  }
-}
-
-// The rows where a column of texts may not be blank, each as a start and an end.
-fn written_rows(class: u32, slot: Slot, rows: Rows) -> List<(Int, Int)> {
-  rows.written_pages(class, slot).map(page => {
-    start = Int(page) * page_cells
-    (start, min(start + page_cells, rows.row_count(class)))
-  })
-}
-
-fn release_texts(class: u32, slot: Slot, rows: Rows, edit texts: Texts) {
-  for (start, end) in written_rows(class, slot, rows) {
-    for row in start..end {
-      if rows.object_at(class, u32(row)) is some(object) { texts.release(rows.word(object, slot)) }
     }
   }
 }

@@ -182,13 +182,16 @@ spec fn shares_row(a: Object, b: Object?) -> Bool {
   b is some(other) and a.class == other.class and a.row == other.row
 }
 
+// The same references are alive, with the same layouts, and no column has been added.
+internal spec fn Rows.keeps_shape(self, before: Rows) -> Bool {
+  @keeps_references(before)
+    and (every object: Object { @layout_of(object) == before.layout_of(object) })
+    and every class: u32, slot: Slot { @has_column(class, slot) == before.has_column(class, slot) }
+}
+
 // Nothing has changed but one slot of one object.
 internal spec fn Rows.keeps_all_but(self, before: Rows, object: Object, slot: Slot) -> Bool {
-  @keeps_references(before)
-    and (every class: u32, any_slot: Slot {
-      @has_column(class, any_slot) == before.has_column(class, any_slot)
-    })
-    and (every other: Object { @layout_of(other) == before.layout_of(other) })
+  @keeps_shape(before)
     and (every other: Object, column: u32 {
       @is_marked(other, column) == before.is_marked(other, column)
     })
@@ -369,9 +372,7 @@ internal fn Rows.clear(edit self, object: Object, slot: Slot) {
 // Makes one of a mod's columns blank in every row, and frees its memory.
 internal fn Rows.clear_column(edit self, class: u32, slot: Slot) {
   require slot.is_apart()
-  claim @keeps_references(old self)
-  claim every object: Object { @layout_of(object) == (old self).layout_of(object) }
-  claim every its: u32, other: Slot { @has_column(its, other) == (old self).has_column(its, other) }
+  claim @keeps_shape(old self)
   claim every object: Object, other: Slot {
     (object.class == class and other.column == slot.column)
       or @stored(object, other) == (old self).stored(object, other)

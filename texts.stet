@@ -24,7 +24,7 @@ type Store {
 
 // A block starts at a multiple of 4. A text's number is half that, plus one if it's counted.
 internal type Texts {
-  // Routines know these by number, so they stay where they are when the others are packed.
+  // Routines know these by number, so they stay where they are when the others are compacted.
   lasting: Store = Store {},
   counted: Store = Store {},
   // The number of counted texts that something still holds.
@@ -151,7 +151,7 @@ inline fn Store.size_at(self, block: Int) -> Int {
   block_size(if size == is_long { 8 } else { size })
 }
 
-// Packing
+// Compacting
 
 fn Store.vacant_bytes(self) -> Int {
   var total = 0
@@ -159,15 +159,15 @@ fn Store.vacant_bytes(self) -> Int {
   total
 }
 
-// Packing goes over every block, and its caller over every cell that may refer to one. So it waits
-// until it would free an eighth as many bytes.
-internal fn Texts.is_worth_packing(self, cell_count: Int) -> Bool {
+// Compacting goes over every block, and its caller over every cell that may refer to one. So it
+// waits until it would free an eighth as many bytes.
+internal fn Texts.is_worth_compacting(self, cell_count: Int) -> Bool {
   @counted.vacant_bytes() * 8 > @counted.blocks.size + 4 * cell_count
 }
 
 // Moves the counted texts together, and frees the vacant blocks. Every holder then has to ask the
 // result for its text's new number.
-internal fn Texts.pack(edit self) -> Moves {
+internal fn Texts.compact(edit self) -> Moves {
   var from = replace(edit @counted, Store {}), block = 0
   var stretches = List.filled(from.blocks.size.ceil_div(stretch_bytes), Stretch {})
   edit to = @counted
@@ -190,7 +190,7 @@ internal fn Texts.pack(edit self) -> Moves {
   Moves { stretches }
 }
 
-// Where `pack` has put each text.
+// Where `compact` has put each text.
 internal type Moves { stretches: List<Stretch> }
 
 const stretch_bytes = 64 * 4

@@ -18,7 +18,7 @@ test "texts of any size keep their bytes while others come and go" (changes: Lis
     if choice % 3 == 0 and not held.is_empty() {
       texts.release(held.swap_remove(choice % held.size).0)
     } else if choice % 16 == 1 {
-      moves = texts.pack()
+      moves = texts.compact()
       for edit holder in held { holder.0 = moves.new_number(holder.0) }
       expect texts.counted.blocks.size == held.sum(((id, _)) => texts.counted.size_at(block_of(id)))
     } else {
