@@ -5,8 +5,8 @@
 part of outlive
 
 // The object that was touched last, which is known to be there. No object has a key of 0. `ready`
-// has the bits of the fields that need no more work, and is 0 until the object is up to date.
-type Last { class: u32 = 0, key: u64 = 0, ready: u64 = 0 }
+// starts as its layout's, and gains each field that's reached.
+type Last { class: u32 = 0, key: u64 = 0, ready: Readiness = Readiness.outdated() }
 
 // One comparison of these shows that a field is of the right class and the right kind.
 inline fn field_key(class: u32, kind: Kind) -> Int { Int(class) * 8 + Int(kind) }
@@ -16,7 +16,7 @@ fn Field.class(self) -> u32 { u32(@key / 8) }
 // Afterward the object is up to date, and has the field.
 inline fn World.touch(edit self, object: Object, field: Field, kind: Kind) fails AccessError {
   claim if succeeds {
-    @has(object) and @is_up_to_date(object) and field.kind == kind
+    @is_up_to_date(object) and field.kind == kind
   } else {
     @has_objects_of(old self)
   }
@@ -30,14 +30,14 @@ inline fn World.touch(edit self, object: Object, field: Field, kind: Kind) fails
     fail @why_not(object, field, kind)
   }
 
-  if @last.ready & field.bit == 0 { @reach(object, field) }
+  if not @last.ready.has(field.bit) { @reach(object, field) }
 }
 
 spec fn World.has_visited(self, object: Object) -> Bool {
   if @standing(object) == :alive {
     @last.class == object.class and @last.key == object.key()
   } else {
-    @last.key == 0 and @last.ready == 0
+    @last.key == 0 and @last.ready.bits == 0
   }
 }
 
@@ -59,7 +59,7 @@ fn World.visit(edit self, object: Object) {
     @note(spot)
   } else if @trail.is_kept() {
     @trail.record(spot)
-    if @last.ready == 0 or @scout.is_interested() { @scout.fetch_for(object, @rows) }
+    if @last.ready.is_outdated() or @scout.is_interested() { @scout.fetch_for(object, @rows) }
   } else {
     return
   }
@@ -73,10 +73,10 @@ fn World.reach(edit self, object: Object, field: Field) fails AccessError {
   proved require @has_visited(object)
 
   if not @layouts.is_live(object.class, field.slot) { fail @why_not(object, field, field.kind) }
-  if @last.ready == 0 or @trail.is_lost() {
+  if @last.ready.is_outdated() or @trail.is_lost() {
     @first_touch(object, field)
   } else {
-    @last.ready |= field.bit
+    @last.ready.add(field.bit)
     @note_slot(object, field.slot)
   }
 }
@@ -88,13 +88,13 @@ fn World.first_touch(edit self, object: Object, field: Field) fails AccessError 
   claim if succeeds { @is_up_to_date(object) } else { @has_objects_of(old self) }
   claim @only_converted(old self, object)
 
-  if @last.ready == 0 {
+  if @last.ready.is_outdated() {
     if @last.key == 0 { fail AccessError.gone }
     if @is_outdated(object) { @convert(object) }
     @last.ready = @layouts.ready(@rows.layout(object))
   }
 
-  @last.ready |= field.bit
+  @last.ready.add(field.bit)
   if @trail.is_kept() and not field.slot.is_near() {
     @note_slot(object, field.slot)
     @scout.note_field(object.class, field.slot)

@@ -21,7 +21,7 @@ internal fn urgent_steps(
   var urgent = Map<u32, List<Step>>(), known = Map<Outline, List<Step>>()
   if forgetting.tangled.is_empty() { return urgent }
   for id in layouts.in_use(class) {
-    if layouts.ready(id) != 0 { continue }
+    if not layouts.is_outdated(id) { continue }
     outline = forgetting.outline(layouts.all[id])
     if not known.has(outline) { known[outline] = outline.lost_steps(columns, kept) }
     steps = known[outline]

@@ -1,11 +1,15 @@
 // The layouts of every class, which say what columns a row holds.
 //
-// A class gets a new version whenever its live columns change, and that makes all its layouts
-// outdated. One version can have several layouts, since an object keeps the columns of just those
+// A column is live while scripts can see it, and a class gets a new version whenever its live
+// columns change. A layout is current until then, and outdated afterward. An object is up to date
+// if its layout is current.
+//
+// One version can have several layouts, since an object keeps the columns of just those
 // switched-off mods that it has met. A column has the same slot in every layout.
 import ./columns { Column, heir_of }
 import ./grid { Width }
 import ./plans { Gap, Plan, Step }
+import ./readiness { Readiness, bit_of }
 import ./rows { Slot, cells_for, header_cells }
 import ./values { Kind }
 
@@ -49,7 +53,7 @@ fn Slots.add_apart(edit self, kind: Kind) {
 internal data ClassLayouts {
   slots: Slots,
   // What `Layouts.ready` returns for a current layout.
-  ready: u64 = is_current,
+  ready: Readiness = Readiness.current(),
   version: Int = 0,
   // The columns that scripts can see, and for each column, whether it's one of those.
   live: List<Size> = [],
@@ -66,34 +70,27 @@ internal data ClassLayouts {
   caught_up_to: Int = 0,
 }
 
-// Each of a class's first 63 columns has a bit. The rest take a slower way.
-internal fn bit_of(column: Size) -> u64 {
-  if column < 63 { 1 << column } else { 0 }
-}
-
-const is_current: u64 = 1 << 63
-
 internal type Layouts {
   internal readonly classes: List<ClassLayouts> = [],
   internal readonly all: List<Layout> = [],
   // See `Layouts.ready`. Every visit asks, so this is kept apart from `all`.
-  readiness: List<u64> = [],
+  readiness: List<Readiness> = [],
   vacant: List<u32> = [],
 }
   claim every method { @keeps_slots(old self) }
   claim every method except [set_live, outdate] { @keeps_current(old self) }
   claim @readiness.size == @all.size
-  claim every state in @classes { state.ready != 0 }
+  claim every state in @classes { state.ready.bits != 0 }
   // A route leads to a current layout of the same class.
   claim every id, layout in @all {
     if layout.route is some(route) {
       is_listed(@classes, layout.class, id)
         and is_listed(@classes, layout.class, route.target)
-        and is_ready(@readiness, route.target)
+        and is_current_in(@readiness, route.target)
     }
   }
   claim every state in @classes {
-    every _, id in state.current { state.layouts.has(id) and is_ready(@readiness, id) }
+    every _, id in state.current { state.layouts.has(id) and is_current_in(@readiness, id) }
   }
   // Each layout is one class's or vacant, and is listed just once.
   claim every class, state in @classes {
@@ -113,11 +110,11 @@ spec fn is_listed(classes: [ClassLayouts], class: Int, layout: Int) -> Bool {
   classes.get(class) is some(state) and any id in state.layouts { id == layout }
 }
 
-spec fn is_ready(readiness: [u64], layout: u32) -> Bool {
-  readiness.get(layout) is some(bits) and bits != 0
+spec fn is_current_in(readiness: [Readiness], layout: u32) -> Bool {
+  readiness.get(layout) is some(ready) and ready.bits != 0
 }
 
-internal spec fn Layouts.is_current(self, layout: u32) -> Bool { is_ready(@readiness, layout) }
+internal spec fn Layouts.is_current(self, layout: u32) -> Bool { is_current_in(@readiness, layout) }
 
 internal spec fn Layouts.keeps_current(self, before: Layouts) -> Bool {
   every layout: u32 {
@@ -175,7 +172,7 @@ fn Layouts.outdate(edit self, class: Size) {
     }
 
     @all[layout].route = none
-    @readiness[layout] = 0
+    @readiness[layout] = Readiness.outdated()
   }
 
   @vacant.append(listed.filter(layout => @all[layout].row_count <= 0))
@@ -190,9 +187,9 @@ fn Layouts.start_version(edit self, class: Size, live: [Size]) {
   state.live = live
   state.caught_up_to = 0
   state.last_live.grow_to(max(state.last_live.size, (live.max() else -1) + 1), 0)
-  state.ready = is_current
+  state.ready = Readiness.current()
   for column in live {
-    if state.slots.all[column].is_near() { state.ready |= bit_of(column) }
+    if state.slots.all[column].is_near() { state.ready.add(bit_of(column)) }
     state.last_live[column] = state.version
     state.liveness[column] = true
   }
@@ -222,12 +219,17 @@ internal inline fn Layouts.is_live(self, class: Size, slot: Slot) -> Bool {
   @classes[class].liveness[slot.column]
 }
 
-// Returns 0 if a layout is outdated, and only then. Otherwise the result has the bits of the live
-// columns that are fetched along with a row's header.
-internal inline fn Layouts.ready(self, layout: u32) -> u64 { @readiness[layout] }
+// If a layout is current, its live columns that are fetched along with a row's header are ready.
+internal inline fn Layouts.ready(self, layout: u32) -> Readiness { @readiness[layout] }
+
+internal inline fn Layouts.is_outdated(self, layout: u32) -> Bool {
+  claim result == not @is_current(layout)
+
+  @readiness[layout].is_outdated()
+}
 
 internal fn Layouts.outdated_rows(self, class: Size) -> Int {
-  @classes[class].layouts.sum(id => if @ready(id) != 0 { 0 } else { @all[id].row_count })
+  @classes[class].layouts.sum(id => if @is_outdated(id) { @all[id].row_count } else { 0 })
 }
 
 internal inline fn Layouts.count_rows(edit self, layout: u32, change: Int) {
@@ -337,7 +339,7 @@ internal fn Layouts.add_outdated(
 ) -> u32 {
   id = u32(@all.size)
   @all.push(Layout { class, version, columns, newest })
-  @readiness.push(0)
+  @readiness.push(Readiness.outdated())
   @classes[class].layouts.push(id)
   id
 }

@@ -7,9 +7,10 @@ pub module
 part access, resets, saves
 
 import ./converter { Converter }
-import ./layouts { Layout, Layouts, bit_of }
+import ./layouts { Layout, Layouts }
 import ./limits { Totals }
 import ./mods
+import ./readiness { Readiness, bit_of }
 import ./refusals
 import ./routines
 import ./rows { Rows, Slot, Standing, Stored, stored_reference }
@@ -108,7 +109,7 @@ pub type World {
   claim every object: Object {
     if @last.class == object.class and @last.key == object.key() {
       @rows.standing(object) == :alive
-        and (@last.ready == 0 or @layouts.is_current(@rows.layout_of(object)))
+        and (@last.ready.bits == 0 or @layouts.is_current(@rows.layout_of(object)))
     }
   }
 
@@ -461,8 +462,9 @@ spec fn World.can_use(self, object: Object, field: Field, kind: Kind) -> Bool {
     and state.liveness.get(field.slot.column) == true
 }
 
+// The object is there, and isn't waiting to be converted.
 spec fn World.is_up_to_date(self, object: Object) -> Bool {
-  @layouts.is_current(@rows.layout_of(object))
+  @standing(object) == :alive and @layouts.is_current(@rows.layout_of(object))
 }
 
 spec fn World.stored(self, object: Object, field: Field) -> Stored {
@@ -478,19 +480,14 @@ spec fn World.only_converted(self, before: World, object: Object) -> Bool {
     and if before.is_up_to_date(object) { @has_objects_of(before) }
 }
 
-// The object is there, and up to date.
-spec fn World.is_current(self, object: Object) -> Bool {
-  @standing(object) == :alive and @is_up_to_date(object)
-}
-
 spec fn World.holds(self, object: Object, field: Field, value: Stored) -> Bool {
-  @is_current(object) and @stored(object, field) == value
+  @is_up_to_date(object) and @stored(object, field) == value
 }
 
 // This leaves out a text's bytes, and which NaN a NaN is.
 spec fn World.holds_value(self, object: Object, field: Field, value: Value) -> Bool {
   stored = @stored(object, field)
-  @is_current(object) and value.kind() == field.kind and match value {
+  @is_up_to_date(object) and value.kind() == field.kind and match value {
     :int(number) => stored == :word(number)
     :float(number) => stored is :word(bits)
       and (number.is_nan() or identical(number, unpack_float(bits)))
@@ -601,7 +598,7 @@ pub inline fn World.bool(edit self, object: Object, field: Field) -> Bool fails 
   claim if not (old self).knows_field(object.class, field) { fails }
   claim @only_converted(old self, object)
   claim if succeeds {
-    @is_current(object) and result == (@stored(object, field) != :word(0))
+    @is_up_to_date(object) and result == (@stored(object, field) != :word(0))
   } else {
     @has_objects_of(old self)
   }
@@ -656,7 +653,7 @@ pub fn World.text(edit self, object: Object, field: Field) -> Text fails AccessE
   claim if (old self).can_use(object, field, :text) { succeeds }
   claim if not (old self).knows_field(object.class, field) { fails }
   claim @only_converted(old self, object)
-  claim if succeeds { @is_current(object) } else { @has_objects_of(old self) }
+  claim if succeeds { @is_up_to_date(object) } else { @has_objects_of(old self) }
 
   @touch(object, field, :text)
   @texts.get(@rows.word(object, field.slot))
@@ -666,7 +663,7 @@ pub fn World.set_text(edit self, object: Object, field: Field, value: Str) fails
   claim if (old self).can_use(object, field, :text) { succeeds }
   claim if not (old self).knows_field(object.class, field) { fails }
   claim @only_wrote(old self, object, field)
-  claim if succeeds { @is_current(object) } else { @has_objects_of(old self) }
+  claim if succeeds { @is_up_to_date(object) } else { @has_objects_of(old self) }
 
   @touch(object, field, :text)
   @texts.release(@rows.word(object, field.slot))
@@ -676,7 +673,7 @@ pub fn World.set_text(edit self, object: Object, field: Field, value: Str) fails
 // Conversion
 
 inline fn World.is_outdated(self, object: Object) -> Bool {
-  @layouts.ready(@rows.layout(object)) == 0
+  @layouts.is_outdated(@rows.layout(object))
 }
 
 // Brings an outdated object up to date.

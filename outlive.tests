@@ -232,7 +232,7 @@ test "columns and layouts are as the laws about plans suppose" (seed: u64) {
 
     for id in copy world.layouts.classes[class].layouts {
       expect_sound(world.layouts.all[id], columns)
-      if world.layouts.ready(id) != 0 and id != world.layouts.classes[class].blank { continue }
+      if not world.layouts.is_outdated(id) and id != world.layouts.classes[class].blank { continue }
 
       world.plan_route(id)
       from = world.layouts.all[id]

@@ -50,7 +50,7 @@ spec fn World.keeps_objects(self, before: World) -> Bool {
   @keeps_references(before)
     and @layouts.keeps_slots(before.layouts)
     and (every object: Object {
-      if before.is_current(object) { @is_current(object) }
+      if before.is_up_to_date(object) { @is_up_to_date(object) }
     })
     and every class: u32, slot: Slot {
       if before.rows.has_column(class, slot) { @rows.has_column(class, slot) }
@@ -59,7 +59,7 @@ spec fn World.keeps_objects(self, before: World) -> Bool {
 
 // This leaves out an object that was outdated, since it may have been converted.
 spec fn World.keeps_value(self, before: World, object: Object, slot: Slot) -> Bool {
-  if before.is_current(object) and before.rows.has_column(object.class, slot) {
+  if before.is_up_to_date(object) and before.rows.has_column(object.class, slot) {
     @rows.stored(object, slot) == before.rows.stored(object, slot)
   }
 }

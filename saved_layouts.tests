@@ -35,7 +35,7 @@ fn saved() -> SavedLayouts {
 test "a restored layout is as outdated as it was, and still meets the mod that came and went" {
   var layouts = with_mod_off()
   ids = saved().restore(edit layouts, 0, columns())
-  expect ids.map(id => layouts.ready(id) != 0) == [false, false, true]
+  expect ids.map(id => layouts.is_outdated(id)) == [true, true, false]
   layouts.plan_route(ids[0], columns(), _ => false)
   expect layouts.all[ids[0]].route?.steps == [:make(1), :make(2), :make(3)]
 }
