@@ -46,7 +46,7 @@ type Need = unneeded | until_reset | lasting
 type Forgetting {
   columns: [Column],
   kept: [Bool],
-  last_live: List<Int>,
+  last_live: [Int],
   // The columns of the fields that may have urgent steps, and for each column, whether it's one.
   tangled: List<Size>,
   is_tangled: List<Bool>,
@@ -56,8 +56,7 @@ type Forgetting {
   needs: List<Need>,
 }
 
-fn Forgetting.new(columns: [Column], kept: [Bool], take last_live: List<Int>) -> Forgetting {
-  last_live.grow_to(columns.size, 0)
+fn Forgetting.new(columns: [Column], kept: [Bool], last_live: [Int]) -> Forgetting {
   is_tangled = tangled_columns(columns, kept)
   var tangled = List<Size>(), readers = Map<Size, Reader>()
   for at, column in columns {

@@ -55,12 +55,9 @@ internal data ClassLayouts {
   // What `Layouts.ready` returns for a current layout.
   ready: Readiness = Readiness.current(),
   version: Int = 0,
-  // The columns that scripts can see, and for each column, whether it's one of those.
-  live: List<Size> = [],
-  liveness: List<Bool> = [],
-  // The last version in which each column was live. That's all that a plan needs to know of the
-  // switches so far, so planning takes no longer as they add up.
-  last_live: List<Int> = [],
+  // For each column, the last version in which it was live. Versions start at 1, so 0 is never.
+  // That's all that a plan needs to know of the switches, so it takes no longer as they add up.
+  last_live: List<Int>,
   layouts: List<u32> = [],
   // The current layouts, by their columns.
   current: Map<List<Size>, u32> = Map(),
@@ -69,6 +66,12 @@ internal data ClassLayouts {
   // No row before this one is outdated.
   caught_up_to: Int = 0,
 }
+
+internal inline fn ClassLayouts.is_live(self, column: Size) -> Bool {
+  @last_live[column] == @version
+}
+
+internal fn ClassLayouts.live_count(self) -> Size { @last_live.count(last => last == @version) }
 
 internal type Layouts {
   internal readonly classes: List<ClassLayouts> = [],
@@ -81,6 +84,7 @@ internal type Layouts {
   claim every method except [set_live, outdate] { @keeps_current(old self) }
   claim @readiness.size == @all.size
   claim every state in @classes { state.ready.bits != 0 }
+  claim every state in @classes { state.last_live.size == state.slots.all.size }
   // A route leads to a current layout of the same class.
   claim every id, layout in @all {
     if layout.route is some(route) {
@@ -138,7 +142,7 @@ internal fn Layouts.new() -> Layouts { Layouts {} }
 internal fn Layouts.add_class(edit self, columns: [Column]) {
   var slots = Slots {}
   for column in columns { slots.add_in_row(column.kind) }
-  @classes.push(ClassLayouts { slots, liveness: List.filled(columns.size, false) })
+  @classes.push(ClassLayouts { slots, last_live: List.filled(columns.size, 0) })
   @start_version(@classes.size - 1, List.filled_by(columns.size, column => Size(column)))
 }
 
@@ -146,13 +150,14 @@ internal fn Layouts.add_class(edit self, columns: [Column]) {
 internal fn Layouts.add_columns(edit self, class: Size, columns: [Column]) {
   edit state = @classes[class]
   for column in columns[state.slots.all.size..] { state.slots.add_apart(column.kind) }
-  state.liveness.grow_to(columns.size, false)
+  state.last_live.grow_to(columns.size, 0)
 }
 
-// Says which columns scripts can see from now on. If that's a change, the class's layouts become
-// outdated, and those that have no rows are dropped. Returns whether it was.
+// Says which columns scripts can see from now on, each once. If that's a change, the class's
+// layouts become outdated, and those that have no rows are dropped. Returns whether it was.
 internal fn Layouts.set_live(edit self, class: Size, live: [Size]) -> Bool {
-  if @classes[class].live == live { return false }
+  state = @classes[class]
+  if live.all(column => state.is_live(column)) and live.size == state.live_count() { return false }
   @outdate(class)
   @start_version(class, live)
   true
@@ -182,16 +187,12 @@ fn Layouts.outdate(edit self, class: Size) {
 
 fn Layouts.start_version(edit self, class: Size, live: [Size]) {
   edit state = @classes[class]
-  for column in state.live { state.liveness[column] = false }
   state.version += 1
-  state.live = live
   state.caught_up_to = 0
-  state.last_live.grow_to(max(state.last_live.size, (live.max() else -1) + 1), 0)
   state.ready = Readiness.current()
   for column in live {
     if state.slots.all[column].is_near() { state.ready.add(bit_of(column)) }
     state.last_live[column] = state.version
-    state.liveness[column] = true
   }
 
   @classes[class].blank = @add_layout(class, [], [])
@@ -216,7 +217,7 @@ fn Layouts.add_layout(edit self, class: Size, columns: [Size], newest: [Size]) -
 }
 
 internal inline fn Layouts.is_live(self, class: Size, slot: Slot) -> Bool {
-  @classes[class].liveness[slot.column]
+  @classes[class].is_live(slot.column)
 }
 
 // If a layout is current, its live columns that are fetched along with a row's header are ready.
@@ -258,8 +259,7 @@ internal fn Layouts.plan_route(
 }
 
 fn Layout.plan(self, columns: [Column], last_live: [Int]) -> Plan {
-  was_live =
-    List.filled_by(columns.size, column => last_live.get(column) is some(last) and last >= @version)
+  was_live = last_live.map(last => last >= @version)
   Plan(columns, Gap { held: @columns, newest: @newest, was_live })
 }
 
@@ -325,6 +325,8 @@ internal fn Layouts.in_use(self, class: Size) -> List<u32> {
 
 // Gives a class that has no rows yet the switches of an earlier sitting.
 internal fn Layouts.set_history(edit self, class: Size, version: Int, last_live: [Int]) {
+  require last_live.size == @classes[class].last_live.size
+
   @classes[class].version = version
   @classes[class].last_live = last_live
   @all[@classes[class].blank].version = version

@@ -459,7 +459,7 @@ spec fn World.can_use(self, object: Object, field: Field, kind: Kind) -> Bool {
     and field.key == field_key(object.class, kind)
     and @knows_field(object.class, field)
     and @layouts.classes.get(object.class) is some(state)
-    and state.liveness.get(field.slot.column) == true
+    and state.last_live.get(field.slot.column) == state.version
 }
 
 // The object is there, and isn't waiting to be converted.

@@ -3,7 +3,6 @@ import random
 import /support/creatures { to_int, to_text }
 import /support/shortcuts { field_named }
 import ./columns { Column }
-import ./layouts { ClassLayouts }
 import ./memo { max_entries }
 import ./tests/random_play { play, play_in_crowd }
 import ./tests/tangles { tangled_world }
@@ -238,8 +237,8 @@ test "columns and layouts are as the laws about plans suppose" (seed: u64) {
       from = world.layouts.all[id]
       target = world.layouts.all[(from.route else panic("it was just planned")).target]
       expect_sound(target, columns)
-      ClassLayouts { live, last_live, .. } = world.layouts.classes[class]
-      expect live.all(column => target.newest.has(column))
+      last_live = world.layouts.classes[class].last_live
+      expect world.fields[class].values().all(column => target.newest.has(column))
       expect from.columns.all(column => target.columns.has(column))
       expect target.newest.all(
         column => from.newest.has(column) or last_live[column] >= from.version

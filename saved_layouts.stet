@@ -4,21 +4,19 @@ import ./columns { Column }
 import ./layouts { ClassLayouts, Layouts, newest_of }
 import ./refusals { BadSave }
 
-// The fields are as in ClassLayouts and Layout. `last_live` has an entry for every column.
+// The fields are as in ClassLayouts and Layout.
 internal data SavedLayouts { version: Int, last_live: List<Int>, in_use: List<SavedLayout> }
 
 internal data SavedLayout { version: Int, columns: List<Size>, newest: List<Size> }
 
 internal fn SavedLayouts.new(layouts: Layouts, class: Size) -> SavedLayouts {
   state = layouts.classes[class]
-  var last_live = copy state.last_live
-  last_live.grow_to(state.liveness.size, 0)
   in_use = layouts.in_use(class).map(id => {
     layout = layouts.all[id]
     SavedLayout { version: layout.version, columns: layout.columns, newest: layout.newest }
   })
 
-  SavedLayouts { version: state.version, last_live, in_use }
+  SavedLayouts { version: state.version, last_live: state.last_live, in_use }
 }
 
 // Adds the layouts to a class that has its mods on and no rows yet, and returns their numbers.
@@ -44,9 +42,12 @@ internal fn SavedLayouts.restore(
 fn rank(sorted: [Int], version: Int) -> Int { sorted.partition_point(other => other < version) + 1 }
 
 fn SavedLayouts.is_sound(self, state: ClassLayouts, columns: [Column]) -> Bool {
-  @last_live.map(last => last == @version) == state.liveness
+  live_count = state.live_count()
+  @last_live.map(last => last == @version) == List.filled_by(columns.size, at => state.is_live(at))
     and @last_live.all(last => last <= @version)
-    and @in_use.all(layout => layout.is_sound(columns) and @agrees_with(layout, state, columns))
+    and @in_use.all(
+      layout => layout.is_sound(columns) and @agrees_with(layout, live_count, columns)
+    )
 }
 
 // This is what the planner takes for granted. Otherwise a plan might treat a field's first column
@@ -69,12 +70,13 @@ fn SavedLayout.is_sound(self, columns: [Column]) -> Bool {
 fn SavedLayouts.agrees_with(
   self,
   layout: SavedLayout,
-  state: ClassLayouts,
+  live_count: Size,
   columns: [Column],
 ) -> Bool {
   newest = Set.of(layout.newest)
   layout.version <= @version
-    and (layout.version < @version or state.live.all(column => newest.has(column)))
+    and (layout.version < @version
+      or newest.count(column => @last_live[column] == @version) == live_count)
     and newest_of(layout.columns, columns, @last_live)
       .all(column => @last_live[column] >= layout.version or newest.has(column))
 }
