@@ -23,6 +23,14 @@ internal fn Column.sources(self) -> List<Size> {
   }
 }
 
+// The routine that works it out from those.
+internal fn Column.forward(self) -> read Program {
+  match @origin {
+    :first(program) => program
+    :retype(retype) => retype.forward
+  }
+}
+
 internal fn Column.parent(self) -> Size? {
   if @origin is :retype(retype) { retype.parent } else { none }
 }

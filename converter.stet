@@ -14,7 +14,7 @@ type Recipe {
   forward: Linked,
   back: Linked?,
   // Whether a blank row has its first value already.
-  is_blank: Bool,
+  is_blank: Bool = false,
 }
   claim @forward.kind == @slot.kind and @forward.inputs == @sources.map(source => source.kind)
   claim if @back is some(back) {
@@ -25,22 +25,60 @@ spec fn Recipe.is_linked_in(self, machine: Machine) -> Bool {
   machine.has_linked(@forward) and if @back is some(back) { machine.has_linked(back) }
 }
 
-internal type Converter {
-  // For each class, the recipes of its columns.
-  recipes: List<List<Recipe>> = [],
-  // For each class, its texts and its mods' constants. Those that a row doesn't hold are blank.
-  to_discard: List<List<Slot>> = [],
-  // For each class, the numbers of its routines' texts.
-  constants: List<List<Int>> = [],
-  machine: Machine = Machine(),
+// Links a column's routines. `slots` are all of its class's.
+fn Recipe.new(
+  column: Column,
+  slot: Slot,
+  slots: [Slot],
+  edit machine: Machine,
+  edit texts: Texts,
+) -> Recipe {
+  claim result.is_linked_in(machine) and machine.keeps_links(old machine)
+
+  sources = column.sources().map(source => slots[source])
+  forward = machine.link(column.forward(), edit texts)
+  back = if column.origin is :retype(retype) { machine.link(retype.back, edit texts) } else { none }
+  if not kinds_match(slot, sources, forward, back) {
+    panic("a routine was checked for these kinds")
+  }
+
+  Recipe { slot, sources, forward, back }
 }
-  claim every recipes in @recipes {
-    every recipe in recipes { recipe.is_linked_in(@machine) }
+
+fn kinds_match(slot: Slot, sources: [Slot], forward: Linked, back: Linked?) -> Bool {
+  forward.kind == slot.kind
+    and forward.inputs == sources.map(source => source.kind)
+    and if back is some(way) {
+      sources.size == 1 and way.kind == sources[0].kind and way.inputs == [slot.kind]
+    } else {
+      true
+    }
+}
+
+data ClassRecipes {
+  // One for each column that has been prepared.
+  recipes: List<Recipe> = [],
+  // Its texts and its mods' constants. Those that a row doesn't hold are blank.
+  to_discard: List<Slot> = [],
+}
+
+fn ClassRecipes.add(edit self, take recipe: Recipe) {
+  slot = recipe.slot
+  if slot.kind == :text or (recipe.is_blank and slot.is_apart()) { @to_discard.push(slot) }
+  @recipes.push(recipe)
+}
+
+internal type Converter { classes: List<ClassRecipes> = [], machine: Machine = Machine() }
+  claim every class in @classes {
+    every recipe in class.recipes { recipe.is_linked_in(@machine) }
   }
 
 internal fn Converter.new() -> Converter { Converter {} }
 
-// Gets ready for any of a class's columns that are new since the last call.
+internal fn Converter.add_class(edit self) { @classes.push(ClassRecipes {}) }
+
+// Gives each of a class's columns that's new since the last call a recipe, and adds it to the rows.
+// That waits for a plan or a load, so that installing a mod changes no row and no stored text.
 internal fn Converter.prepare(
   edit self,
   class: Size,
@@ -51,60 +89,37 @@ internal fn Converter.prepare(
 ) {
   claim rows.keeps_references(old rows) and rows.keeps_others(old rows, none)
 
-  if class >= @recipes.size {
-    @recipes.grow_to(class + 1, [])
-    @to_discard.grow_to(class + 1, [])
-    @constants.grow_to(class + 1, [])
-  }
-
-  for at in @recipes[class].size..columns.size {
-    slot = slots[at]
-    (program, sources) = match columns[at].origin {
-      :first(program) => (program, copy program.loads)
-      :retype(retype) => (retype.forward, List.filled(1, retype.parent))
-    }
-
-    forward = @machine.link(program, edit texts)
-    @constants[class].append(forward.texts(program))
-    back = if columns[at].origin is :retype(retype) {
-      linked = @machine.link(retype.back, edit texts)
-      @constants[class].append(linked.texts(retype.back))
-      linked
-    } else {
-      none
-    }
-
-    constant = forward.constant()
-    is_blank = rows.add_column(u32(class), slot, constant)
-    if slot.kind == :text or (is_blank and slot.is_apart()) { @to_discard[class].push(slot) }
-
-    from = sources.map(source => slots[source])
-    is_typed = forward.kind == slot.kind
-      and forward.inputs == from.map(source => source.kind)
-      and if back is some(way) {
-        from.size == 1 and way.kind == from[0].kind and way.inputs == [slot.kind]
-      } else {
-        true
-      }
-
-    if not is_typed { panic("a routine was checked for these kinds") }
-    @recipes[class].push(Recipe { slot, sources: from, forward, back, is_blank })
+  for at in @classes[class].recipes.size..columns.size {
+    var recipe = Recipe(columns[at], slots[at], slots, edit @machine, edit texts)
+    recipe.is_blank = rows.add_column(u32(class), recipe.slot, recipe.forward.constant())
+    @classes[class].add(recipe)
   }
 }
 
 // The texts of the routines that have been linked so far. Saves rely on their order.
-internal fn Converter.constants_of(self, class: Size) -> [Int] { @constants.get(class) else [] }
+internal fn Converter.constants_of(self, class: Size, columns: [Column]) -> List<Int> {
+  var constants = List<Int>()
+  for at, recipe in @classes[class].recipes {
+    constants.append(recipe.forward.texts(columns[at].forward()))
+    if recipe.back is some(back) and columns[at].origin is :retype(retype) {
+      constants.append(back.texts(retype.back))
+    }
+  }
+
+  constants
+}
 
 // Whether a step has nothing to do.
 internal fn Converter.can_skip(self, class: Size, step: Step) -> Bool {
-  step is :make(column) and @recipes[class][column].is_blank
+  step is :make(column) and @classes[class].recipes[column].is_blank
 }
 
 // The slots that some steps read or write, apart from those that come along with a row's header.
 internal fn Converter.far_slots(self, class: Size, steps: [Step]) -> List<Slot> {
   var slots = steps.flat_map(step => {
     :make(column) | :forward(column) | :back(column) = step
-    @recipes[class][column].sources + [@recipes[class][column].slot]
+    recipe = @classes[class].recipes[column]
+    recipe.sources + [recipe.slot]
   })
 
   slots.retain(slot => not slot.is_near())
@@ -124,7 +139,7 @@ internal fn Converter.run(
 
   for step in steps {
     :make(column) | :forward(column) | :back(column) = step
-    edit recipe = @recipes[object.class][column]
+    edit recipe = @classes[object.class].recipes[column]
     if step is :make(_) {
       for at, source in recipe.sources {
         invariant every done in 0..at {
@@ -189,7 +204,7 @@ fn align(
 internal fn Converter.discard(self, object: Object, edit rows: Rows, edit texts: Texts) {
   claim rows.keeps_references(old rows) and rows.keeps_others(old rows, object)
 
-  for slot in @to_discard[object.class] {
+  for slot in @classes[object.class].to_discard {
     if slot.kind == :text { texts.release(rows.word(object, slot)) }
     rows.clear(object, slot)
   }

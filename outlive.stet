@@ -138,6 +138,7 @@ pub fn World.define(edit self, name: Str, fields: [(Str, Value)]) -> Class fails
   class = @class_at(u32(@schemas.size)) else panic("it was just stamped")
   @layouts.add_class(schema.columns)
   @rows.add_class(@layouts.classes[class.index].slots.width)
+  @converter.add_class()
   @scout.reset(class.index)
   @schemas.push(schema)
   @fields.push(columns)

@@ -52,7 +52,7 @@ fn World.saved_class(self, class: u32) -> SavedClass {
     class,
     slots: @layouts.classes[class].slots.all,
     layouts: @layouts.in_use(class),
-    constants: @converter.constants_of(class),
+    constants: @converter.constants_of(class, @schemas[class].columns),
   }
 
   SavedClass {
@@ -125,7 +125,7 @@ fn World.restore_objects(edit self, class: u32, saved: SavedClass) fails BadSave
   layouts = saved.layouts.restore(edit @layouts, class, columns)
   slots = @layouts.classes[class].slots.all
   @converter.prepare(class, columns, slots, edit @rows, edit @texts)
-  parts = ClassParts { class, slots, layouts, constants: @converter.constants_of(class) }
+  parts = ClassParts { class, slots, layouts, constants: @converter.constants_of(class, columns) }
   saved.rows.restore(parts, edit @rows, edit @texts)
   for layout in saved.rows.layouts {
     @layouts.count_rows(layouts[layout], 1)
