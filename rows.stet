@@ -50,11 +50,20 @@ internal spec fn Slot.overlaps(self, other: Slot) -> Bool {
 // Whether the column comes into the cache along with its row's header.
 internal fn Slot.is_near(self) -> Bool { not @is_apart() and @offset + 2 <= fetched_cells }
 
+// A column has one Pages for each size of value, which is one, two or three cells. An int uses two
+// of them, since it moves to `Slot.wide` if it outgrows its cell, even one in the grid. With three
+// for every column, `pages_of` needs no lookup, and one that's never written has no pages.
+const pages_per_column = 3
+
+inline fn pages_of(slot: Slot, count: CellCount) -> Size {
+  Int(slot.column) * pages_per_column + count - 1
+}
+
 type Table {
   grid: Grid,
   // A row of constants, which each row starts as.
   blank: List<u32>,
-  // Each column has three of these, for values of one, two and three cells. Most stay empty.
+  // The values that aren't in the grid, by `pages_of`.
   apart: List<Pages> = [],
   // For each column, the rows where it `is_original`. Only a retype's are ever marked.
   originals: List<Marks> = [],
@@ -128,7 +137,7 @@ internal spec fn stored_reference(value: Object?) -> Stored {
 
 spec fn Table.cell(self, row: u32, slot: Slot, count: CellCount, part: u32) -> u32 {
   if slot.offset != 0 { return @grid.at(row, slot.offset + part) }
-  pages = @apart.get(slot.column * 3 + count - 1) else return 0
+  pages = @apart.get(slot.column * pages_per_column + count - 1) else return 0
   pages.get(row * count + part)
 }
 
@@ -152,7 +161,7 @@ internal spec fn Rows.is_marked(self, object: Object, column: u32) -> Bool {
 // Whether `add_column` has been called for a slot. Until then, no object has its column.
 internal spec fn Rows.has_column(self, class: u32, slot: Slot) -> Bool {
   opaque
-  @tables.get(class) is some(table) and slot.column * 3 + 3 <= table.apart.size
+  @tables.get(class) is some(table) and (slot.column + 1) * pages_per_column <= table.apart.size
 }
 
 // Every object but this one has the layout, the marks and the values that it had.
@@ -233,6 +242,14 @@ internal fn Rows.add_column(edit self, class: u32, slot: Slot, constant: Int?) -
   }
 
   blank is not none
+}
+
+// A column gets its slot when it's declared, but isn't added until `Converter.prepare`. A save or a
+// reset may come in between, and then the column has no data.
+fn Rows.is_added(self, class: u32, slot: Slot) -> Bool {
+  claim result == @has_column(class, slot)
+
+  pages_of(slot, pages_per_column) < @tables[class].apart.size
 }
 
 fn blank_cells(kind: Kind, word: Int) -> (u32, u32)? {
@@ -378,12 +395,10 @@ internal fn Rows.clear_column(edit self, class: u32, slot: Slot) {
       or @stored(object, other) == (old self).stored(object, other)
   }
 
+  if not @is_added(class, slot) { return }
   edit table = @tables[class]
-
-  // A column isn't added until a plan is made.
-  if slot.column >= table.originals.size { return }
   table.originals[slot.column] = Marks()
-  for count in 1..=3 { table.apart[pages_of(slot, u32(count))].clear_all() }
+  for count in 1..=pages_per_column { table.apart[pages_of(slot, u32(count))].clear_all() }
 }
 
 // Saving and loading
@@ -418,14 +433,13 @@ internal fn Rows.add_row(edit self, class: u32, generation: u32) {
 
 // The pages of a column that may not be blank. One that's in the table counts as having them all.
 internal fn Rows.written_pages(self, class: u32, slot: Slot) -> List<u32> {
+  if not @is_added(class, slot) { return [] }
   count = cells_for(slot.kind)
   if not slot.is_apart() {
     return List.filled_by((@row_count(class) * count).ceil_div(page_cells), page => u32(page))
   }
 
-  // A column isn't added until a plan is made.
-  pages = @tables[class].apart.get(pages_of(slot, count)) else return []
-  pages.written()
+  @tables[class].apart[pages_of(slot, count)].written()
 }
 
 // Retypes
@@ -578,8 +592,6 @@ inline fn Rows.set_part(edit self, object: Object, slot: Slot, part: u32, cell: 
 
   @tables[object.class].set(object.row, slot, 3, part, cell)
 }
-
-inline fn pages_of(slot: Slot, count: CellCount) -> Size { Int(slot.column) * 3 + count - 1 }
 
 // Reads one part of a value that has `count` cells.
 inline fn Table.get(self, row: u32, slot: Slot, count: CellCount, part: u32) -> u32 {
