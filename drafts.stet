@@ -54,8 +54,8 @@ internal fn Schema.accept(edit self, take draft: Draft) {
   }
 
   for _, field in draft.view {
-    patch = Patch { mod: draft.mod, needed: draft.needed, field }
-    @rivals.push(patch.rivals_among(@patches))
+    var patch = Patch { mod: draft.mod, needed: draft.needed, field }
+    patch.rivals = patch.rivals_among(@patches)
     @patches.push(patch)
   }
 

@@ -1,6 +1,6 @@
 // What the game and its mods have declared about one class, and which fields follow from a choice
 // of mods. It knows nothing of objects.
-part drafts
+part conflict_rule, drafts
 
 import ./columns { Column }
 import ./listings { Constant, Listing }
@@ -35,7 +35,14 @@ fn History.is_changed_by(self, mod: Str) -> Bool { @name().mod == mod or @column
 
 // A field that a mod changes. `needed` includes what those mods need in turn. Every install and
 // switch gathers the histories of a whole class, so they're shared and not copied.
-data Patch { mod: Text, needed: Frozen<Set<Text>>, field: Frozen<History> }
+data Patch {
+  mod: Text,
+  needed: Frozen<Set<Text>>,
+  field: Frozen<History>,
+  // The earlier patches that it overtakes or is overtaken by. Every install and switch asks, so
+  // each pair is compared just once.
+  rivals: List<Size> = [],
+}
 
 // Adding a field counts as both of these.
 fn Patch.renames(self) -> Bool { @field.name().mod == @mod }
@@ -52,12 +59,8 @@ internal type Schema {
   internal readonly columns: List<Column> = [],
   // In the order that the mods were installed, whether they're on or off.
   patches: List<Patch> = [],
-  // For each patch, the earlier ones that it overtakes or is overtaken by. Every install and switch
-  // asks, so each pair is compared just once.
-  rivals: List<List<Size>> = [],
 }
-  claim @rivals.size == @patches.size
-    and every at, patch in @patches { are_rivals(@rivals[at], @patches[..at], patch) }
+  claim every at, patch in @patches { are_rivals(patch.rivals, @patches[..at], patch) }
 
 internal fn Schema.new(name: Str, fields: [(Str, Value)]) -> Schema {
   claim if succeeds {
@@ -73,59 +76,7 @@ internal fn Schema.new(name: Str, fields: [(Str, Value)]) -> Schema {
   schema
 }
 
-// Whether one history is the start of the other.
-spec fn agree<T: Equal + Owned>(a: [Frozen<Entry<T>>], b: [Frozen<Entry<T>>]) -> Bool {
-  every at in 0..min(a.size, b.size) { a[at].given == b[at].given }
-}
-
 spec fn Patch.is_on(self, mods: Set<Text>) -> Bool { @mod == game or mods.has(@mod) }
-
-// Two histories of one field go separate ways.
-spec fn clash(a: History, b: History) -> Bool {
-  a.root() == b.root() and not (agree(a.names, b.names) and agree(a.columns, b.columns))
-}
-
-// Neither mod needs the other. Every mod builds on the game.
-spec fn are_strangers(a: Patch, b: Patch) -> Bool {
-  not (a.mod == game or b.mod == game or a.needed.has(b.mod) or b.needed.has(a.mod))
-}
-
-// Two mods each rename one field, or each retype it, and one goes further though neither needs the
-// other.
-spec fn overtakes(a: Patch, b: Patch) -> Bool {
-  both_rename = a.field.name().mod == a.mod and b.field.name().mod == b.mod
-  both_retype = a.field.column().mod == a.mod and b.field.column().mod == b.mod
-  a.field.root() == b.field.root()
-    and are_strangers(a, b)
-    and ((both_rename and a.field.names.size != b.field.names.size)
-      or (both_retype and a.field.columns.size != b.field.columns.size))
-}
-
-// Whether no mod that's on goes on to rename this field again.
-spec fn has_last_name(patches: [Patch], mods: Set<Text>, field: History) -> Bool {
-  every other in patches {
-    if other.is_on(mods) and other.field.root() == field.root() {
-      other.field.names.size <= field.names.size
-    }
-  }
-}
-
-// Two of these mods change one field incompatibly, or leave two fields with one name.
-internal spec fn Schema.has_conflict(self, mods: Set<Text>) -> Bool {
-  opaque
-  any a in @patches {
-    any b in @patches {
-      a.is_on(mods)
-        and b.is_on(mods)
-        and (clash(a.field, b.field)
-          or overtakes(a, b)
-          or (a.field.root() != b.field.root()
-            and a.field.name().given == b.field.name().given
-            and has_last_name(@patches, mods, a.field)
-            and has_last_name(@patches, mods, b.field)))
-    }
-  }
-}
 
 internal spec fn Schema.is_changed_by(self, mod: Str) -> Bool {
   any patch in @patches { patch.mod == mod }
@@ -310,8 +261,8 @@ fn Schema.refuse_overtaking(self, mods: Set<Text>) {
     }
 
     // Few patches have rivals, and the game's never do, so few names have to be looked up.
-    if @rivals[done].is_empty() or not mods.has(patch.mod) { continue }
-    for at in @rivals[done] {
+    if patch.rivals.is_empty() or not mods.has(patch.mod) { continue }
+    for at in patch.rivals {
       if mods.has(@patches[at].mod) { fail @overtaking(@patches[at], patch) }
     }
   }
