@@ -1,11 +1,11 @@
 // What the game and its mods have declared about one class, and which fields follow from a choice
 // of mods. It knows nothing of objects.
-part conflict_rule, drafts
+part conflict_rule, conflicts, drafts
 
 import ./columns { Column }
 import ./listings { Constant, Listing }
 import ./mods { Change }
-import ./refusals { Clash, Conflict, FieldName, Refusal }
+import ./refusals { FieldName, Refusal }
 import ./routines { Routine }
 import ./values { Value }
 
@@ -76,8 +76,6 @@ internal fn Schema.new(name: Str, fields: [(Str, Value)]) -> Schema {
   schema
 }
 
-spec fn Patch.is_on(self, mods: Set<Text>) -> Bool { @mod == game or mods.has(@mod) }
-
 internal spec fn Schema.is_changed_by(self, mod: Str) -> Bool {
   any patch in @patches { patch.mod == mod }
 }
@@ -88,6 +86,20 @@ internal spec fn Schema.extends(self, before: Schema, mod: Str) -> Bool {
     if at < before.patches.size { identical(patch, before.patches[at]) } else { patch.mod == mod }
   }
 }
+
+fn Schema.field_name(self, field: Str) -> FieldName { FieldName { class: @name, field } }
+
+// Which patches are on
+
+spec fn Patch.is_on(self, mods: Set<Text>) -> Bool { @mod == game or mods.has(@mod) }
+
+inline fn Patch.applies(self, mods: Set<Text>) -> Bool {
+  claim result == @is_on(mods)
+
+  @mod == game or mods.has(@mod)
+}
+
+// Fields
 
 // Returns the fields that the class has with these mods on, or fails if two of them conflict.
 internal fn Schema.fields(self, mods: Set<Text>) -> Fields {
@@ -113,36 +125,6 @@ internal fn Schema.fields(self, mods: Set<Text>) -> Fields {
   Map.of_pairs(@view(mods).map((name, field) => (name, field.column().given)))
 }
 
-// Whether the game or one of these mods has a column, even if only as a hidden one.
-internal spec fn Schema.has_column(self, mods: Set<Text>, column: Int) -> Bool {
-  any patch in @patches { patch.is_on(mods) and patch.field.has_column(column) }
-}
-
-spec fn History.has_column(self, column: Int) -> Bool {
-  any entry in @columns { entry.given == column }
-}
-
-internal fn Schema.columns_of(self, mods: Set<Text>) -> List<Bool> {
-  claim every column: Int { (result.get(column) == true) == @has_column(mods, column) }
-
-  var has = List.filled(@columns.size, false)
-  for patch in @patches {
-    if patch.mod != game and not mods.has(patch.mod) { continue }
-    spec before = has
-    for at, entry in patch.field.columns {
-      invariant every column: Int {
-        (has.get(column) == true)
-          == (before.get(column) == true
-            or any other in patch.field.columns[..at] { other.given == column })
-      }
-
-      has[entry.given] = true
-    }
-  }
-
-  has
-}
-
 fn Schema.view(self, mods: Set<Text>) -> Map<Text, Frozen<History>> {
   claim fails == @has_conflict(mods)
 
@@ -161,15 +143,40 @@ fn Schema.view(self, mods: Set<Text>) -> Map<Text, Frozen<History>> {
     }
 
     field = known else continue
-    name = field.name()
-    if view.get(name.given) is some(other) {
-      fail @conflict(name.given, other.name().mod, name.mod, :same_name)
-    }
-
-    view[name.given] = field
+    namesake = view.put(field.name().given, field)
+    @refuse_shared_name(namesake, field)
   }
 
   view
+}
+
+fn Schema.merged(self, mods: Set<Text>) -> List<Frozen<History>?> {
+  claim if succeeds { is_merged(result, @patches, mods) } else { @has_conflict(mods) }
+
+  var merged = List<Frozen<History>?>.filled(@columns.size, none)
+  for done, patch in @patches {
+    invariant is_merged(merged, @patches[..done], mods)
+
+    if not patch.applies(mods) { continue }
+    root = patch.field.root()
+    earlier = merged[root].take() else {
+      merged[root] = patch.field
+      continue
+    }
+
+    @refuse_clash(earlier, patch)
+    var known = earlier.into_owned()
+    known.merge(patch.field)
+    merged[root] = Frozen.of(known)
+  }
+
+  merged
+}
+
+// Adds what's new in another history, which agrees with this one.
+fn History.merge(edit self, other: History) {
+  @names.extend(other.names[min(@names.size, other.names.size)..])
+  @columns.extend(other.columns[min(@columns.size, other.columns.size)..])
 }
 
 // Each field that these mods have is at its root, with all that any of them has done to it.
@@ -199,115 +206,34 @@ spec fn is_merged(merged: [Frozen<History>?], patches: [Patch], mods: Set<Text>)
     }
 }
 
-fn Schema.merged(self, mods: Set<Text>) -> List<Frozen<History>?> {
-  claim if succeeds { is_merged(result, @patches, mods) } else { @has_conflict(mods) }
+// Resets
 
-  var merged = List<Frozen<History>?>.filled(@columns.size, none)
-  for done, patch in @patches {
-    invariant is_merged(merged, @patches[..done], mods)
-
-    if patch.mod != game and not mods.has(patch.mod) { continue }
-    root = patch.field.root()
-    earlier = merged[root].take() else {
-      merged[root] = patch.field
-      continue
-    }
-
-    var known = earlier.into_owned()
-    if merge(edit known.names, patch.field.names) is some(at) {
-      fail @conflict(known.names[at - 1].given, known.names[at].mod, patch.mod, :renames)
-    }
-
-    if merge(edit known.columns, patch.field.columns) is some(at) {
-      fail @conflict(known.names[0].given, known.columns[at].mod, patch.mod, :retypes)
-    }
-
-    merged[root] = Frozen.of(known)
-  }
-
-  merged
+// Whether the game or one of these mods has a column, even if only as a hidden one.
+internal spec fn Schema.has_column(self, mods: Set<Text>, column: Int) -> Bool {
+  any patch in @patches { patch.is_on(mods) and patch.field.has_column(column) }
 }
 
-// Adds what's new in another history. If the two disagree, returns where, and changes nothing.
-fn merge<T: Equal + Copy + Owned>(
-  edit known: List<Frozen<Entry<T>>>,
-  other: [Frozen<Entry<T>>],
-) -> Size? {
-  claim (result is none) == agree(old known, other)
-  claim if result is none {
-    identical(known, old known + other[min((old known).size, other.size)..])
-  } else {
-    identical(known, old known)
-  }
-
-  common = min(known.size, other.size)
-  for at in 0..common {
-    if known[at].given != other[at].given { return at }
-  }
-
-  known.extend(other[common..])
-  none
+spec fn History.has_column(self, column: Int) -> Bool {
+  any entry in @columns { entry.given == column }
 }
 
-// Fails if a mod changes a field behind another's back. Their histories are known to agree.
-fn Schema.refuse_overtaking(self, mods: Set<Text>) {
-  claim fails == any a in @patches {
-    any b in @patches { a.is_on(mods) and b.is_on(mods) and overtakes(a, b) }
-  }
+internal fn Schema.columns_of(self, mods: Set<Text>) -> List<Bool> {
+  claim every column: Int { (result.get(column) == true) == @has_column(mods, column) }
 
-  for done, patch in @patches {
-    invariant every a in @patches[..done] {
-      every b in @patches[..done] { not (a.is_on(mods) and b.is_on(mods) and overtakes(a, b)) }
-    }
+  var has = List.filled(@columns.size, false)
+  for patch in @patches {
+    if not patch.applies(mods) { continue }
+    spec before = has
+    for at, entry in patch.field.columns {
+      invariant every column: Int {
+        (has.get(column) == true)
+          == (before.get(column) == true
+            or any other in patch.field.columns[..at] { other.given == column })
+      }
 
-    // Few patches have rivals, and the game's never do, so few names have to be looked up.
-    if patch.rivals.is_empty() or not mods.has(patch.mod) { continue }
-    for at in patch.rivals {
-      if mods.has(@patches[at].mod) { fail @overtaking(@patches[at], patch) }
+      has[entry.given] = true
     }
   }
-}
 
-fn Schema.overtaking(self, a: Patch, b: Patch) -> Refusal {
-  if not rename_unequally(a, b) {
-    return @conflict(a.field.names[0].given, a.mod, b.mod, :retypes)
-  }
-
-  shared = min(a.field.names.size, b.field.names.size)
-  @conflict(a.field.names[shared - 1].given, a.mod, b.mod, :renames)
-}
-
-spec fn are_rivals(rivals: [Size], earlier: [Patch], patch: Patch) -> Bool {
-  (every at in rivals { at < earlier.size and overtakes(earlier[at], patch) })
-    and every at, other in earlier {
-      if overtakes(other, patch) { rivals.has(at) }
-    }
-}
-
-fn Patch.rivals_among(self, earlier: [Patch]) -> List<Size> {
-  claim are_rivals(result, earlier, self)
-
-  var rivals = List<Size>()
-  if @mod == game { return rivals }
-  for at, other in earlier {
-    if other.field.root() != @field.root() or other.mod == game { continue }
-    if not (rename_unequally(other, self) or retype_unequally(other, self)) { continue }
-    if not (@needed.has(other.mod) or other.needed.has(@mod)) { rivals.push(at) }
-  }
-
-  rivals
-}
-
-fn rename_unequally(a: Patch, b: Patch) -> Bool {
-  a.field.names.size != b.field.names.size and a.renames() and b.renames()
-}
-
-fn retype_unequally(a: Patch, b: Patch) -> Bool {
-  a.field.columns.size != b.field.columns.size and a.retypes() and b.retypes()
-}
-
-fn Schema.field_name(self, field: Str) -> FieldName { FieldName { class: @name, field } }
-
-fn Schema.conflict(self, field: Str, first: Str, second: Str, clash: Clash) -> Refusal {
-  :conflict(Conflict { name: @field_name(field), first, second, clash })
+  has
 }
