@@ -1,4 +1,4 @@
-// Runs checked routines on packed values.
+// Runs checked routines on values that are each packed into a word.
 //
 // Linking turns a routine's stack code into register code. Its inputs and constants get registers
 // of their own, so an op that only pushes one needs no instruction.

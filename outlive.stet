@@ -139,7 +139,7 @@ pub fn World.define(edit self, name: Str, fields: [(Str, Value)]) -> Class fails
   @layouts.add_class(schema.columns)
   @rows.add_class(@layouts.classes[class.index].slots.width)
   @converter.add_class()
-  @scout.reset(class.index)
+  @scout.note_new_version(class.index)
   @schemas.push(schema)
   @fields.push(columns)
   @classes[name] = class
@@ -317,7 +317,7 @@ fn World.switch(edit self, take mods_on: Set<Text>, classes: [Class]) fails Refu
   // Every class is checked before any is changed.
   changed = classes.map(class => (class, @schemas[class.index].fields(mods_on)))
   for (class, fields) in take changed {
-    if @layouts.set_live(class.index, fields.values()) { @scout.reset(class.index) }
+    if @layouts.set_live(class.index, fields.values()) { @scout.note_new_version(class.index) }
     @fields[class.index] = fields
   }
 

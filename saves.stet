@@ -63,7 +63,8 @@ fn World.saved_class(self, class: u32) -> SavedClass {
   }
 }
 
-// Look classes and fields up again by their names afterward, and objects by their ids.
+// A Class, a Field or an Object that was in the save works in the loaded world too. A later run of
+// the game can find them by their names and ids.
 pub fn World.load(save: [u8]) -> World fails BadSave {
   claim if succeeds { is_sealed(save) and result.has_every_need() }
 

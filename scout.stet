@@ -30,7 +30,8 @@ internal type Scout {
 
 internal fn Scout.new() -> Scout { Scout {} }
 
-internal fn Scout.reset(edit self, class: Size) {
+// What objects needed in the class's last version says nothing about this one.
+internal fn Scout.note_new_version(edit self, class: Size) {
   if class >= @classes.size { @classes.grow_to(class + 1, Needs {}) }
   @classes[class] = Needs {}
 }

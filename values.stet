@@ -4,8 +4,9 @@ pub type Kind = int | float | bool | text | object
 
 pub type Value = int(Int) | float(F64) | bool(Bool) | text(Text) | object(Object?)
 
-// Refers to one object for as long as it exists, and to nothing afterward. Use it only with the
-// world that it came from. The generation is odd, so it matches no vacant row.
+// Refers to one object for as long as it exists, and to nothing afterward. It works in the world
+// that it came from, and in those loaded from that world's later saves. Any other world may take it
+// for one of its own. The generation is odd, so it matches no vacant row.
 pub type Object { internal class: u32, internal row: u32, internal generation: u32 }
   where generation % 2 == 1
 

@@ -1,4 +1,5 @@
-// Builds worlds that cost the most to load for their size, and prints what loading each took.
+// Builds worlds at the limits, which are slow to load for their size, and prints what loading each
+// took. README.md describes one that's slower still, under "Loading".
 import outlive { Limit, Mod, Routine, World }
 import /support/creatures { define_creature }
 import /support/scripts { check, check_time }

@@ -1,5 +1,9 @@
-// A long stretch of play, as TICKET.md describes it. It prints how long each part took, and a
-// digest of everything that the scripts read.
+// A long stretch of play, on a million objects of eight classes with 40 mods. It prints how long
+// each part took, and a digest of everything that the scripts read.
+//
+// Each of 60 rounds switches a mod and runs ten frames. A frame runs scripts on a twentieth of the
+// objects, and replaces a few. Every tenth round ends by reading every object, and every twentieth
+// catches up first.
 //
 // Usage: long_play [OBJECTS [SPREAD]], where the game's ints start below SPREAD.
 import outlive { Class, Field, Mod, Object, Op, Routine, Value, World }

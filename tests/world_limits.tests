@@ -1,4 +1,4 @@
-// How much a world can declare. test/heavy_saves.stet loads the costliest worlds that fit.
+// How much a world can declare. test/heavy_saves.stet times the loading of worlds at these limits.
 import outlive { Mod, Routine, Value, World }
 import /support/creatures { needing, renaming }
 import ./village { one_creature }
