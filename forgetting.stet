@@ -44,7 +44,6 @@ type Need = unneeded | until_reset | lasting
 // One class's reset. A class may have thousands of columns in tens of thousands of layouts, so
 // planning each layout would take seconds. But few columns matter, and most layouts agree on those.
 type Forgetting {
-  columns: [Column],
   kept: [Bool],
   last_live: [Int],
   // The columns of the fields that may have urgent steps, and for each column, whether it's one.
@@ -70,7 +69,6 @@ fn Forgetting.new(columns: [Column], kept: [Bool], last_live: [Int]) -> Forgetti
   }
 
   Forgetting {
-    columns,
     kept,
     last_live,
     tangled,

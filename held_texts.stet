@@ -6,16 +6,17 @@
 import ./layouts { Layouts }
 import ./pages { page_cells }
 import ./rows { Rows, Slot }
-import ./texts { Texts, blank_text, is_counted }
+import ./texts { Texts, is_counted }
 import ./values { Object }
 
+// The rows keep the numbers, so the caller has to clear the column next.
 internal fn release_texts(class: u32, slot: Slot, edit rows: Rows, edit texts: Texts) {
   proved require slot.kind == :text
   claim only_replaced(rows, old rows, class, slot)
 
   replace_texts(class, slot, edit rows, id => {
     texts.release(id)
-    blank_text
+    none
   })
 }
 
@@ -48,8 +49,8 @@ fn text_slots(layouts: Layouts) -> List<(u32, Slot)> {
   slots
 }
 
-// Replaces the number of each counted text in a column.
-fn replace_texts(class: u32, slot: Slot, edit rows: Rows, replacement: fn(Int) -> Int) {
+// Replaces the number of each counted text in a column, unless its replacement is none.
+fn replace_texts(class: u32, slot: Slot, edit rows: Rows, replacement: fn(Int) -> Int?) {
   proved require slot.kind == :text
   claim only_replaced(rows, old rows, class, slot)
 
@@ -59,7 +60,7 @@ fn replace_texts(class: u32, slot: Slot, edit rows: Rows, replacement: fn(Int) -
     for row in start..end {
       object = rows.object_at(class, u32(row)) else continue
       id = rows.word(object, slot)
-      if is_counted(id) { rows.set_word(object, slot, replacement(id)) }
+      if is_counted(id) and replacement(id) is some(new) { rows.set_word(object, slot, new) }
     }
   }
 }
