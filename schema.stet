@@ -175,6 +175,12 @@ fn Schema.merged(self, mods: Set<Text>) -> List<Frozen<History>?> {
 
 // Adds what's new in another history, which agrees with this one.
 fn History.merge(edit self, other: History) {
+  claim identical(@names, old @names + other.names[min(old @names.size, other.names.size)..])
+  claim identical(
+    @columns,
+    old @columns + other.columns[min(old @columns.size, other.columns.size)..],
+  )
+
   @names.extend(other.names[min(@names.size, other.names.size)..])
   @columns.extend(other.columns[min(@columns.size, other.columns.size)..])
 }
