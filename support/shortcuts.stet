@@ -2,12 +2,14 @@
 import outlive { Class, Field, Mod, Object, Value, World }
 import random { Rng }
 
+pub type Missing = class(Text) | field(Text) | object
+
 pub fn class_named(world: World, name: Str) -> Class {
-  world.class(name) else panic("no class is named {name}")
+  world.class(name) else fail Missing.class(name)
 }
 
 pub fn field_named(world: World, class: Class, name: Str) -> Field {
-  world.field(class, name) else panic("no field is named {name}")
+  world.field(class, name) else fail Missing.field(name)
 }
 
 pub fn creature_field(world: World, name: Str) -> Field {
@@ -24,7 +26,7 @@ pub fn look(edit world: World, object: Object, name: Str) -> Value? {
 }
 
 pub fn write(edit world: World, object: Object, name: Str, value: Value) {
-  class = world.class_of(object) else panic("the object is gone")
+  class = world.class_of(object) else fail Missing.object
   world.set(object, field_named(world, class, name), value)
 }
 
